@@ -1,0 +1,18 @@
+# Notes
+
+## Open questions about the spec
+- **Which term order?** The spec packs the total degree with the exponents, but names no order. It's
+  graded lexicographic: the higher total degree comes first, and ties go to the higher power of the
+  ring's earliest variable.
+- **What if the fields outgrow a machine word?** The spec's "one integer" then has several words, so
+  a ring can have any number of variables.
+- **How far do fields widen?** To 64 bits, one of which is the guard. A total degree can be any Int
+  up to 2^63 - 1, and an operation that would pass that fails.
+
+## Rules that must always hold
+1. An exponent never spills into its neighbor, however large the powers grow.
+2. Quotient times divisor plus remainder always equals the original.
+3. No term of a remainder is divisible by the divisor's leading term.
+4. Results contain no zero or repeated terms, and their terms are in order.
+5. Every answer is the one that I'd get by hand, modulo my prime.
+6. A product with a million terms needs little memory beyond the result.

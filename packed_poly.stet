@@ -1,0 +1,3 @@
+// Polynomials in many variables, with coefficients modulo a prime.
+
+pub module
