@@ -1,0 +1,92 @@
+// Arithmetic modulo a number below 2^63, which is where coefficients live.
+
+pub type Modulus = u64 where 2 <= it < 1 << 63
+
+pub fn add(a: u64, b: u64, modulus: Modulus) -> u64 {
+  require a < modulus, b < modulus
+  claim result == (a + b) % modulus
+
+  if a + b >= modulus { a + b - modulus } else { a + b }
+}
+
+pub fn negate(a: u64, modulus: Modulus) -> u64 {
+  require a < modulus
+  claim result < modulus and (a + result) % modulus == 0
+
+  if a == 0 { 0 } else { modulus - a }
+}
+
+pub fn multiply(a: u64, b: u64, modulus: Modulus) -> u64 {
+  require a < modulus, b < modulus
+  claim result == a * b % modulus
+
+  reduce(i128(a) * b, modulus)
+}
+
+// Adds a * b to a running sum without dividing, so that a long sum needs only one `reduce`. The sum
+// is kept below modulus * 2^63, which leaves room in an i128 for one more product.
+pub inline fn add_product(sum: i128, a: u64, b: u64, modulus: Modulus) -> i128 {
+  require 0 <= sum < i128(modulus) << 63, a < modulus, b < modulus
+  claim 0 <= result < modulus * (1 << 63)
+  claim result % modulus == (sum + a * b) % modulus
+
+  limit = i128(modulus) << 63
+  total = sum + i128(a) * b
+  if total >= limit { total - limit } else { total }
+}
+
+pub inline fn reduce(sum: i128, modulus: Modulus) -> u64 {
+  require 0 <= sum < i128(modulus) << 63
+  claim result == sum % modulus
+
+  u64(sum >> 64).div_wide(u64.wrap(sum), modulus).1
+}
+
+// Returns the residue of any Int, so -1 becomes modulus - 1.
+pub fn residue(n: Int, modulus: Modulus) -> u64 {
+  claim result < modulus and (n - result) % modulus == 0
+
+  u64(n.floor_mod(Int(modulus)))
+}
+
+// Anything to the power 0 is 1, including 0.
+pub fn power(base: u64, exponent: u64, modulus: Modulus) -> u64 {
+  require base < modulus
+  claim result < modulus
+
+  var answer: u64 = 1
+  for bit in reverse 0..exponent.bit_width() {
+    answer = multiply(answer, answer, modulus)
+    if ((exponent >> bit) & 1) == 1 { answer = multiply(answer, base, modulus) }
+  }
+
+  answer
+}
+
+// This uses Fermat's little theorem, so it only works for a prime.
+pub fn inverse(a: u64, prime: Modulus) -> u64 {
+  require 0 < a < prime
+
+  power(a, prime - 2, prime)
+}
+
+// No composite number below 2^64 passes the Miller-Rabin test for all of these.
+const witnesses: [u64] = [2, 3, 5, 7, 11, 13, 17, 19, 23, 29, 31, 37]
+
+pub fn is_prime(n: Modulus) -> Bool {
+  witnesses.has(n) or witnesses.all(witness => passes_miller_rabin(n, witness % n))
+}
+
+fn passes_miller_rabin(n: Modulus, witness: u64) -> Bool {
+  require witness < n
+
+  twos = (n - 1).trailing_zeros()
+  var value = power(witness, (n - 1) >> twos, n)
+  if value == 1 { return true }
+  for _ in 0..twos {
+    if value == n - 1 { return true }
+    value = multiply(value, value, n)
+  }
+
+  false
+}
