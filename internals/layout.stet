@@ -1,0 +1,91 @@
+// Where a term's exponents go in its key.
+//
+// A key is one integer, stored as words with the most significant first. Its top field is the total
+// degree, and the exponents follow in the order of their variables. So the larger of two keys is
+// the one that comes first in graded lexicographic order. No field crosses from one word to the
+// next, which lets each word be added or subtracted by itself.
+
+import ./word { Format }
+
+pub type Degree = Int where it >= 0
+
+pub type Layout {
+  pub readonly variables: Size,
+  pub readonly words: Size,
+  pub readonly format: Format,
+} where words >= 1
+
+// Returns the layout for terms up to a total degree, which no single exponent can exceed. It has as
+// few words as it can, and then fields that are as wide as those allow. So two layouts for the same
+// variables only differ if they have different numbers of words.
+pub fn Layout.new(variables: Size, degree: Degree) -> Layout {
+  claim result.variables == variables
+  claim result.format.capacity() >= degree
+  claim result.words * result.format.count > variables
+
+  narrowest = Format.all.first_where(format => format.capacity() >= degree)
+    else panic("64 bits hold any degree")
+  words = variables / narrowest.count + 1
+  format = Format.all.last_where(format => words * format.count > variables)
+    else panic("the narrowest format fits")
+  Layout { variables, words, format }
+}
+
+pub fn Layout.degree(self, key: [u64]) -> Degree { Int(@format.field(key[0], @format.count - 1)) }
+
+pub fn Layout.exponent(self, key: [u64], variable: Size) -> Degree {
+  (word, index) = @position(variable)
+  Int(@format.field(key[word], index))
+}
+
+pub fn Layout.exponents(self, key: [u64]) -> List<Int> {
+  List.filled_by(@variables, variable => @exponent(key, variable))
+}
+
+// Returns the word that holds a variable's exponent, and its field in that word.
+fn Layout.position(self, variable: Size) -> (Int, Int) {
+  require variable < @variables
+
+  ((variable + 1) / @format.count, @format.count - 1 - (variable + 1) % @format.count)
+}
+
+// Returns the key of a constant term, which also serves as scratch space.
+pub fn Layout.constant_key(self) -> List<u64> { List.filled(@words, u64(0)) }
+
+pub fn Layout.pack(self, exponents: [Int], edit key: [u64]) {
+  require exponents.size == @variables
+
+  key.fill(0)
+  key[0] = @format.only(u64(exponents.sum()), @format.count - 1)
+  for variable, exponent in exponents {
+    (word, index) = @position(variable)
+    key[word] |= @format.only(u64(exponent), index)
+  }
+}
+
+// Writes a key from another layout in this one, whose fields have to be wide enough for it.
+pub fn Layout.repack(self, source: Layout, source_key: [u64], edit key: [u64]) {
+  require source.variables == @variables
+
+  if source.words == @words { return key.copy_from(source_key) }
+
+  key.fill(0)
+  var from = Cursor { index: source.format.count - 1 }, to = Cursor { index: @format.count - 1 }
+  for _ in 0..=@variables {
+    key[to.word] |= @format.only(source.format.field(source_key[from.word], from.index), to.index)
+    from.advance(source.format)
+    to.advance(@format)
+  }
+}
+
+// Steps through a key's fields, without the division that `position` needs.
+type Cursor { word: Int = 0, index: Int }
+
+inline fn Cursor.advance(edit self, format: Format) {
+  if @index > 0 {
+    @index -= 1
+  } else {
+    @word += 1
+    @index = format.count - 1
+  }
+}
