@@ -1,3 +1,136 @@
 // Polynomials in many variables, with coefficients modulo a prime.
+//
+// Each term's exponents and total degree are packed into one integer, whose fields widen as the
+// powers grow. Terms are in graded lexicographic order: the higher total degree comes first, and
+// ties go to the higher power of the ring's earliest variable.
 
 pub module
+
+import ./internals/layout { Layout }
+import ./internals/modular { Modulus }
+import ./internals/notation
+import ./internals/terms { Pile, Terms }
+
+pub type Problem =
+  | not_prime(Int)
+  | bad_name(Text)
+  | repeated_name(Text)
+  | unknown_variable(Text)
+  | not_one_per_variable
+  | negative_exponent
+  | degree_too_large
+
+Problem is Shown {
+  fn text(self) -> Text {
+    match self {
+      :not_prime(n) => "{n} isn't a prime"
+      :bad_name(name) => "\"{name}\" can't be a variable's name"
+      :repeated_name(name) => "two variables are named {name}"
+      :unknown_variable(name) => "the ring has no variable named {name}"
+      :not_one_per_variable => "a list needs one number for each of the ring's variables"
+      :negative_exponent => "an exponent can't be negative"
+      :degree_too_large => "a term's total degree would be over 2^63 - 1"
+    }
+  }
+}
+
+// A prime and some variables. It's cheap to copy, and each polynomial has a copy of its own ring.
+pub type Ring { modulus: Modulus, names: Frozen<notation.Names> }
+
+pub Ring is Equal
+
+// The exponents are in the order of the ring's variables. A coefficient that's passed in may be any
+// Int, and one that's returned is from 1 to the prime minus 1.
+pub data Term { coefficient: Int, exponents: List<Int> }
+
+// Two of these are `==` when they have the same ring and the same terms.
+pub type Polynomial { pub readonly ring: Ring, packed: Terms }
+
+pub Polynomial is Equal
+
+// A coefficient is shown as the residue that's nearest to zero, as in "3*x^2*y - z + 1".
+Polynomial is Shown {
+  fn text(self) -> Text { notation.write(@packed, @ring.names, @ring.modulus) }
+}
+
+// A variable's name has letters, digits, underscores or anything outside ASCII, and can't begin
+// with a digit.
+pub fn Ring.new(prime: Int, variables: [Str]) -> Ring fails Problem {
+  if prime < 2 or not modular.is_prime(u64(prime)) { fail :not_prime(prime) }
+
+  var names = notation.Names {}
+  for name in variables {
+    if not notation.is_name(name) { fail :bad_name(name) }
+    if names.position(name) is not none { fail :repeated_name(name) }
+    names.add(name)
+  }
+
+  Ring { modulus: u64(prime), names: Frozen.of(names) }
+}
+
+pub fn Ring.prime(self) -> Int { Int(@modulus) }
+
+pub fn Ring.variables(self) -> [Text] { @names.in_order }
+
+pub fn Ring.constant(self, value: Int) -> Polynomial {
+  @wrap(Terms.constant(@variables().size, modular.residue(value, @modulus)))
+}
+
+pub fn Ring.variable(self, name: Str) -> Polynomial fails Problem {
+  var exponents = List.filled(@variables().size, 0)
+  exponents[@position(name)] = 1
+  @polynomial([Term { coefficient: 1, exponents }])
+}
+
+// Returns the sum of some terms, which may be in any order, repeated or zero.
+pub fn Ring.polynomial(self, summands: [Term]) -> Polynomial fails Problem {
+  var degree = 0
+  for term in summands { degree = max(degree, @checked_degree(term.exponents)) }
+
+  var pile = Pile.new(Layout.new(@variables().size, degree))
+  for term in summands {
+    pile.add(term.exponents, modular.residue(term.coefficient, @modulus))
+  }
+
+  @wrap(pile.combined(@modulus))
+}
+
+pub fn Polynomial.is_zero(self) -> Bool { @packed.is_empty() }
+
+pub fn Polynomial.term_count(self) -> Size { @packed.size }
+
+// Returns the highest total degree of any term, or none for zero.
+pub fn Polynomial.degree(self) -> Int? {
+  if @is_zero() { none } else { @packed.degree() }
+}
+
+// Unpacks one term. The leading term is at 0.
+pub fn Polynomial.term(self, at: Int) -> Term? {
+  if at < 0 or at >= @packed.size { none } else { @unpack(at) }
+}
+
+// Unpacks all the terms, which takes several times the polynomial's own memory.
+pub fn Polynomial.terms(self) -> List<Term> { List.filled_by(@packed.size, at => @unpack(at)) }
+
+fn Polynomial.unpack(self, at: Size) -> Term {
+  exponents = @packed.layout.exponents(@packed.key(at))
+  Term { coefficient: Int(@packed.coefficient(at)), exponents }
+}
+
+fn Ring.wrap(self, take packed: Terms) -> Polynomial { Polynomial { ring: self, packed } }
+
+fn Ring.position(self, name: Str) -> Size fails Problem {
+  @names.position(name) else fail :unknown_variable(name)
+}
+
+fn Ring.checked_degree(self, exponents: [Int]) -> Int fails Problem {
+  if exponents.size != @variables().size { fail :not_one_per_variable }
+
+  var degree = 0
+  for exponent in exponents {
+    if exponent < 0 { fail :negative_exponent }
+    degree = degree.checked_add(exponent) else fail :degree_too_large
+  }
+
+  degree
+}

@@ -15,6 +15,8 @@ pub type Layout {
   pub readonly format: Format,
 } where words >= 1
 
+pub Layout is Equal
+
 // Returns the layout for terms up to a total degree, which no single exponent can exceed. It has as
 // few words as it can, and then fields that are as wide as those allow. So two layouts for the same
 // variables only differ if they have different numbers of words.

@@ -11,6 +11,8 @@ const page_terms = 1 << page_bits
 
 pub type Terms { pub readonly layout: Layout, pub readonly size: Size, pages: List<List<u64>> }
 
+pub Terms is Equal
+
 pub fn Terms.new(layout: Layout) -> Terms { Terms { layout, size: 0, pages: [] } }
 
 pub fn Terms.zero(variables: Size) -> Terms { Terms.new(Layout.new(variables, 0)) }
