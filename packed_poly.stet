@@ -6,7 +6,7 @@
 
 pub module
 
-import ./internals/layout { Layout }
+import scan
 import ./internals/modular { Modulus }
 import ./internals/notation
 import ./internals/terms { Pile, Terms }
@@ -33,6 +33,9 @@ Problem is Shown {
     }
   }
 }
+
+// This has a message, and the line and column where the text went wrong.
+pub type ParseError = scan.ParseError
 
 // A prime and some variables. It's cheap to copy, and each polynomial has a copy of its own ring.
 pub type Ring { modulus: Modulus, names: Frozen<notation.Names> }
@@ -84,15 +87,19 @@ pub fn Ring.variable(self, name: Str) -> Polynomial fails Problem {
 
 // Returns the sum of some terms, which may be in any order, repeated or zero.
 pub fn Ring.polynomial(self, summands: [Term]) -> Polynomial fails Problem {
-  var degree = 0
-  for term in summands { degree = max(degree, @checked_degree(term.exponents)) }
-
-  var pile = Pile.new(Layout.new(@variables().size, degree))
+  var pile = Pile.new(@variables().size)
   for term in summands {
+    @check_exponents(term.exponents)
     pile.add(term.exponents, modular.residue(term.coefficient, @modulus))
   }
 
   @wrap(pile.combined(@modulus))
+}
+
+// Reads a sum of terms, such as "3*x^2*y - z + 1", which is how a polynomial is shown. The terms
+// may be in any order, and a coefficient may have any number of digits. There are no parentheses.
+pub fn Ring.parse(self, text: Str) -> Polynomial fails ParseError {
+  @wrap(notation.read(text, @names, @modulus))
 }
 
 pub fn Polynomial.is_zero(self) -> Bool { @packed.is_empty() }
@@ -123,14 +130,13 @@ fn Ring.position(self, name: Str) -> Size fails Problem {
   @names.position(name) else fail :unknown_variable(name)
 }
 
-fn Ring.checked_degree(self, exponents: [Int]) -> Int fails Problem {
+fn Ring.check_exponents(self, exponents: [Int]) fails Problem {
   if exponents.size != @variables().size { fail :not_one_per_variable }
 
-  var degree = 0
+  var room = Int.max_value()
   for exponent in exponents {
     if exponent < 0 { fail :negative_exponent }
-    degree = degree.checked_add(exponent) else fail :degree_too_large
+    if exponent > room { fail :degree_too_large }
+    room -= exponent
   }
-
-  degree
 }

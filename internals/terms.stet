@@ -96,13 +96,29 @@ pub fn Terms.narrowed(take self) -> Terms {
 // Terms in any order, some of which may have the same key or a coefficient of zero.
 pub type Pile { layout: Layout, keys: List<u64>, coefficients: List<u64> }
 
-pub fn Pile.new(layout: Layout) -> Pile { Pile { layout, keys: [], coefficients: [] } }
+pub fn Pile.new(variables: Size) -> Pile {
+  Pile { layout: Layout.new(variables, 0), keys: [], coefficients: [] }
+}
 
+// The exponents have to add up to a Degree.
 pub fn Pile.add(edit self, exponents: [Int], coefficient: u64) {
+  degree = exponents.sum()
+  if degree > @layout.format.capacity() { @widen(Layout.new(@layout.variables, degree)) }
+
   start = @keys.size
   @keys.grow_by(@layout.words, 0)
   @layout.pack(exponents, edit @keys[start..])
   @coefficients.push(coefficient)
+}
+
+fn Pile.widen(edit self, wider: Layout) {
+  var keys = List.filled(@coefficients.size * wider.words, u64(0))
+  for at in 0..@coefficients.size {
+    wider.repack(@layout, @key(at), edit keys[at * wider.words..(at + 1) * wider.words])
+  }
+
+  @keys = keys
+  @layout = wider
 }
 
 fn Pile.key(self, at: Int) -> [u64] { @keys[at * @layout.words..(at + 1) * @layout.words] }

@@ -3,7 +3,7 @@ fn Terms.listed(self) -> List<(List<Int>, u64)> {
 }
 
 test "a pile is sorted, its repeats are added up, and its zeros are dropped" {
-  var pile = Pile.new(Layout.new(2, 3))
+  var pile = Pile.new(2)
   pile.add([0, 1], 3)
   pile.add([1, 1], 2)
   pile.add([3, 0], 0)
@@ -13,17 +13,17 @@ test "a pile is sorted, its repeats are added up, and its zeros are dropped" {
   expect pile.combined(7).listed() == [([1, 0], 6), ([0, 1], 1)]
 }
 
-test "fields narrow again when the high terms cancel" {
-  var pile = Pile.new(Layout.new(2, 1 << 40))
-  pile.add([1 << 40, 0], 1)
+test "fields widen for a high term, and narrow again when it cancels" {
+  var pile = Pile.new(2)
   pile.add([0, 0], 4)
+  pile.add([1 << 40, 0], 1)
   pile.add([1 << 40, 0], 6)
   expect pile.combined(7) == Terms.constant(2, 4)
 }
 
 test "terms are kept across the edges of pages, in any layout" {
   count = each(page_terms - 1, page_terms, page_terms + 1, 2 * page_terms + 1)
-  var pile = Pile.new(Layout.new(2, count + 1))
+  var pile = Pile.new(2)
   for n in 0..count { pile.add([n, 1], u64(n + 1)) }
   terms = pile.combined(65_537)
   wide = terms.into_layout(Layout.new(2, Int.max_value()))
