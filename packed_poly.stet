@@ -7,6 +7,7 @@
 pub module
 
 import scan
+import ./internals/linear
 import ./internals/modular { Modulus }
 import ./internals/notation
 import ./internals/terms { Pile, Terms }
@@ -16,6 +17,7 @@ pub type Problem =
   | bad_name(Text)
   | repeated_name(Text)
   | unknown_variable(Text)
+  | different_rings
   | not_one_per_variable
   | negative_exponent
   | degree_too_large
@@ -27,6 +29,7 @@ Problem is Shown {
       :bad_name(name) => "\"{name}\" can't be a variable's name"
       :repeated_name(name) => "two variables are named {name}"
       :unknown_variable(name) => "the ring has no variable named {name}"
+      :different_rings => "the polynomials have different primes or variables"
       :not_one_per_variable => "a list needs one number for each of the ring's variables"
       :negative_exponent => "an exponent can't be negative"
       :degree_too_large => "a term's total degree would be over 2^63 - 1"
@@ -118,6 +121,25 @@ pub fn Polynomial.term(self, at: Int) -> Term? {
 
 // Unpacks all the terms, which takes several times the polynomial's own memory.
 pub fn Polynomial.terms(self) -> List<Term> { List.filled_by(@packed.size, at => @unpack(at)) }
+
+pub fn Polynomial.add(self, other: Polynomial) -> Polynomial fails Problem {
+  @check_ring(other)
+  @ring.wrap(linear.sum(@packed, :plus, other.packed, @ring.modulus))
+}
+
+pub fn Polynomial.subtract(self, other: Polynomial) -> Polynomial fails Problem {
+  @check_ring(other)
+  @ring.wrap(linear.sum(@packed, :minus, other.packed, @ring.modulus))
+}
+
+// Multiplies by a number, so `scale(-1)` negates.
+pub fn Polynomial.scale(self, factor: Int) -> Polynomial {
+  @ring.wrap(linear.scaled(@packed, modular.residue(factor, @ring.modulus), @ring.modulus))
+}
+
+fn Polynomial.check_ring(self, other: Polynomial) fails Problem {
+  if other.ring != @ring { fail :different_rings }
+}
 
 fn Polynomial.unpack(self, at: Size) -> Term {
   exponents = @packed.layout.exponents(@packed.key(at))

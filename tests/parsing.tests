@@ -1,4 +1,5 @@
 import packed_poly { ParseError, Ring }
+import ./samples { Sampler }
 
 fn reprinted(text: Str) -> Text { "{Ring.new(101, ["x", "y", "θ_2"]).parse(text)}" }
 
@@ -28,4 +29,10 @@ test complaint {
   "x^-1"                    => "3: expected an exponent of 0 or more"
   "x^9223372036854775808"   => "1: a term's total degree can't be over 2^63 - 1"
   "x^9223372036854775807*y" => "23: a term's total degree can't be over 2^63 - 1"
+}
+
+test "what's shown reads back the same" (seed: Int) {
+  var sampler = Sampler.new(seed)
+  polynomial = sampler.next(10).polynomial
+  expect sampler.ring.parse("{polynomial}") == polynomial
 }

@@ -1,0 +1,64 @@
+// The operations that pass over their terms just once.
+
+import ./layout { Layout }
+import ./modular { Modulus }
+import ./terms { Terms, is_greater }
+
+pub type Sign = plus | minus
+
+// Returns a + b or a - b. If one has narrower fields, its keys are widened as they're read.
+pub fn sum(a: Terms, sign: Sign, b: Terms, prime: Modulus) -> Terms {
+  layout = Layout.new(a.layout.variables, max(a.degree(), b.degree()))
+  var out = Terms.new(layout), left = Reader.new(a, layout), right = Reader.new(b, layout)
+  while not (left.is_done() and right.is_done()) {
+    is_left_due = not right.is_ahead_of(left)
+    is_right_due = not left.is_ahead_of(right)
+    from_left = if is_left_due { left.coefficient() } else { 0 }
+    from_right = if is_right_due { right.coefficient() } else { 0 }
+    signed = if sign is :minus { modular.negate(from_right, prime) } else { from_right }
+    out.push(
+      if is_left_due { left.key[..] } else { right.key[..] },
+      modular.add(from_left, signed, prime),
+    )
+
+    if is_left_due { left.advance() }
+    if is_right_due { right.advance() }
+  }
+
+  out.narrowed()
+}
+
+pub fn scaled(a: Terms, factor: u64, prime: Modulus) -> Terms {
+  var out = Terms.new(a.layout)
+  for at in 0..a.size {
+    out.push(a.key(at), modular.multiply(a.coefficient(at), factor, prime))
+  }
+
+  out.narrowed()
+}
+
+// Goes through some terms, and has the current one's key in another layout.
+type Reader { source: read Terms, layout: Layout, at: Size, key: List<u64> }
+
+fn Reader.new(source: Terms, layout: Layout) -> Reader {
+  var reader = Reader { source, layout, at: 0, key: layout.constant_key() }
+  reader.load()
+  reader
+}
+
+fn Reader.is_done(self) -> Bool { @at == @source.size }
+
+fn Reader.is_ahead_of(self, other: Reader) -> Bool {
+  not @is_done() and (other.is_done() or is_greater(@key, other.key))
+}
+
+fn Reader.coefficient(self) -> u64 { @source.coefficient(@at) }
+
+fn Reader.advance(edit self) {
+  @at += 1
+  @load()
+}
+
+fn Reader.load(edit self) {
+  if not @is_done() { @layout.repack(@source.layout, @source.key(@at), edit @key) }
+}

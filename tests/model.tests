@@ -1,0 +1,43 @@
+// Polynomials as they'd be worked out by hand. Nothing here is packed, and none of the arithmetic
+// calls the package.
+
+import packed_poly { Polynomial, Ring, Term }
+
+pub data Model { prime: Int, coefficients: Map<List<Int>, Int> = Map() }
+
+pub fn Model.of(prime: Int, terms: [Term]) -> Model {
+  var model = Model { prime }
+  for term in terms { model.add_term(term.coefficient, term.exponents) }
+  model
+}
+
+fn Model.add_term(edit self, coefficient: i128, exponents: List<Int>) {
+  total = Int((coefficient + (@coefficients.get(exponents) else 0)).floor_mod(@prime))
+  if total == 0 {
+    _ = @coefficients.swap_remove(exponents)
+  } else {
+    @coefficients[exponents] = total
+  }
+}
+
+// The terms in graded lexicographic order.
+pub fn Model.terms(self) -> List<Term> {
+  terms = @coefficients.map((exponents, coefficient) => Term { coefficient, exponents })
+  terms.sorted_by(term => (term.exponents.sum(), copy term.exponents)).reversed()
+}
+
+// Whether a result has just these terms, in order, and is `==` to one that's built from them.
+pub fn Model.matches(self, polynomial: Polynomial) -> Bool {
+  polynomial.terms() == @terms() and polynomial == polynomial.ring.polynomial(@terms())
+}
+
+pub fn Model.add(self, other: Model) -> Model { Model.of(@prime, @terms() + other.terms()) }
+
+pub fn Model.scale(self, factor: Int) -> Model {
+  var out = Model { prime: @prime }
+  for exponents, coefficient in @coefficients {
+    out.add_term(i128(coefficient) * factor, exponents)
+  }
+
+  out
+}

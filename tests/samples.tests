@@ -1,0 +1,48 @@
+// Random polynomials that are likely to share terms, to cancel, and to outgrow their fields.
+
+import packed_poly { Polynomial, Ring, Term }
+import random
+import ./model { Model }
+
+pub const largest_prime = 9_223_372_036_854_775_783
+const primes: [Int] = [2, 3, 7, 65_537, 4_294_967_311, largest_prime]
+const variable_counts: [Int] = [0, 1, 2, 2, 3, 3, 4, 6, 9, 17, 40]
+const field_widths: [Int] = [4, 5, 6, 7, 8, 9, 10, 12, 16, 21, 32, 56]
+
+pub data Sample { polynomial: Polynomial, model: Model }
+
+// Each variable's exponents are small multiples of its step. A step of 0 leaves a variable unused.
+pub type Sampler { pub readonly ring: Ring, rng: random.Rng, steps: List<Int> }
+
+pub fn ring_of(prime: Int, variables: Size) -> Ring {
+  names = List.filled_by(variables, at => "x{at}")
+  Ring.new(prime, names.map(name => name[..]))
+}
+
+pub fn Sampler.new(seed: Int) -> Sampler {
+  var rng = random.new(seed)
+  prime = primes[rng.below(primes.size)]
+  variables = variable_counts[rng.below(variable_counts.size)]
+
+  // A few large steps add up to about as much as some field can hold.
+  capacity = (1 << (field_widths[rng.below(field_widths.size)] - 1)) - 1
+  steps = List.filled_by(variables, _ => {
+    if rng.below(variables) >= 4 { return 0 }
+    if rng.chance(0.5) { 1 } else { capacity / rng.between(2, 7) + rng.below(2) }
+  })
+
+  Sampler { ring: ring_of(prime, variables), rng, steps }
+}
+
+// Returns a polynomial with at most `most_terms` terms.
+pub fn Sampler.next(edit self, most_terms: Int) -> Sample {
+  highest = @rng.between(1, 3)
+  var terms = List<Term>()
+  for _ in 0..@rng.between(0, most_terms) {
+    exponents = List.filled_by(@steps.size, at => @steps[at] * @rng.between(0, highest))
+    coefficient = if @rng.chance(0.5) { @rng.between(-2, 2) } else { Int.wrap(@rng.next()) }
+    terms.push(Term { coefficient, exponents })
+  }
+
+  Sample { polynomial: @ring.polynomial(terms), model: Model.of(@ring.prime(), terms) }
+}
