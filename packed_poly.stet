@@ -9,6 +9,7 @@ pub module
 import scan
 import ./internals/linear
 import ./internals/modular { Modulus }
+import ./internals/multiplication
 import ./internals/notation
 import ./internals/terms { Pile, Terms }
 
@@ -135,6 +136,13 @@ pub fn Polynomial.subtract(self, other: Polynomial) -> Polynomial fails Problem 
 // Multiplies by a number, so `scale(-1)` negates.
 pub fn Polynomial.scale(self, factor: Int) -> Polynomial {
   @ring.wrap(linear.scaled(@packed, modular.residue(factor, @ring.modulus), @ring.modulus))
+}
+
+// Apart from the result, this only needs memory for a few words per term of the shorter factor.
+pub fn Polynomial.multiply(self, other: Polynomial) -> Polynomial fails Problem {
+  @check_ring(other)
+  if @packed.degree().checked_add(other.packed.degree()) is none { fail :degree_too_large }
+  @ring.wrap(multiplication.product(@packed, other.packed, @ring.modulus))
 }
 
 fn Polynomial.check_ring(self, other: Polynomial) fails Problem {

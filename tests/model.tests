@@ -41,3 +41,14 @@ pub fn Model.scale(self, factor: Int) -> Model {
 
   out
 }
+
+pub fn Model.multiply(self, other: Model) -> Model {
+  var out = Model { prime: @prime }
+  for left, a in @coefficients {
+    for right, b in other.coefficients {
+      out.add_term(i128(a) * b, List.filled_by(left.size, at => left[at] + right[at]))
+    }
+  }
+
+  out
+}

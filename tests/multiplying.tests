@@ -1,0 +1,60 @@
+import packed_poly { Ring, Term }
+import ./model { Model }
+import ./samples { Sampler, largest_prime, ring_of }
+
+test "products agree with the model" (seed: Int) {
+  var sampler = Sampler.new(seed)
+  (a, b) = (sampler.next(20), sampler.next(20))
+  expect a.model.multiply(b.model).matches(a.polynomial.multiply(b.polynomial))
+}
+
+test "terms that cancel are left out" {
+  ring = Ring.new(7, ["x", "y"])
+  expect "{ring.parse("x - y").multiply(ring.parse("x^2 + x*y + y^2"))}" == "x^3 - y^3"
+  expect ring.parse("x - y").multiply(ring.constant(0)) == ring.constant(0)
+}
+
+test "an exponent doesn't spill at the edge of a field of any width" {
+  variables = each(1, 2, 3, 4, 5, 6, 7, 8, 9, 11, 15, 20, 31, 32, 64)
+  ring = ring_of(7, variables)
+  for variable in [0, variables / 2, variables - 1] {
+    for bits in 1..63 {
+      full = power_of(variable, (1 << bits) - 1, variables)
+      for exponent in [1, (1 << bits) - 1, 1 << bits] {
+        product = ring.polynomial([full])
+          .multiply(ring.polynomial([power_of(variable, exponent, variables)]))
+        expect product.terms() == [power_of(variable, (1 << bits) - 1 + exponent, variables)]
+      }
+    }
+  }
+}
+
+fn power_of(variable: Int, exponent: Int, variables: Size) -> Term {
+  Term {
+    coefficient: 1,
+    exponents: List.filled_by(variables, at => if at == variable { exponent } else { 0 }),
+  }
+}
+
+test "a product is refused if its degree isn't an Int, or its rings differ" {
+  ring = Ring.new(7, ["x", "y"])
+  highest = ring.parse("x^9223372036854775807")
+  expect highest.multiply(ring.variable("y")) fails :degree_too_large
+  expect highest.multiply(ring.constant(2)) == highest.scale(2)
+  expect highest.multiply(Ring.new(5, ["x", "y"]).constant(1)) fails :different_rings
+}
+
+test "a dense product adds up many of the largest coefficients" {
+  terms = List.filled_by(150, n => Term { coefficient: -1, exponents: [n] })
+  f = ring_of(largest_prime, 1).polynomial(terms)
+  model = Model.of(largest_prime, terms)
+  expect model.multiply(model).matches(f.multiply(f))
+}
+
+test "a factor of several pages is read correctly, whether or not it has to widen" {
+  ring = ring_of(65_537, 2)
+  long = List.filled_by(9000, n => Term { coefficient: n, exponents: [n % 100, n / 100] })
+  short = [power_of(0, each(1, 1 << 25, 1 << 40), 2), power_of(1, 1, 2)]
+  expected = Model.of(65_537, long).multiply(Model.of(65_537, short))
+  expect expected.matches(ring.polynomial(long).multiply(ring.polynomial(short)))
+}
