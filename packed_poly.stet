@@ -7,6 +7,7 @@
 pub module
 
 import scan
+import ./internals/division
 import ./internals/linear
 import ./internals/modular { Modulus }
 import ./internals/multiplication
@@ -22,6 +23,7 @@ pub type Problem =
   | not_one_per_variable
   | negative_exponent
   | degree_too_large
+  | division_by_zero
 
 Problem is Shown {
   fn text(self) -> Text {
@@ -34,6 +36,7 @@ Problem is Shown {
       :not_one_per_variable => "a list needs one number for each of the ring's variables"
       :negative_exponent => "an exponent can't be negative"
       :degree_too_large => "a term's total degree would be over 2^63 - 1"
+      :division_by_zero => "a divisor can't be zero"
     }
   }
 }
@@ -59,6 +62,8 @@ pub Polynomial is Equal
 Polynomial is Shown {
   fn text(self) -> Text { notation.write(@packed, @ring.names, @ring.modulus) }
 }
+
+pub data Division { quotient: Polynomial, remainder: Polynomial }
 
 // A variable's name has letters, digits, underscores or anything outside ASCII, and can't begin
 // with a digit.
@@ -143,6 +148,15 @@ pub fn Polynomial.multiply(self, other: Polynomial) -> Polynomial fails Problem 
   @check_ring(other)
   if @packed.degree().checked_add(other.packed.degree()) is none { fail :degree_too_large }
   @ring.wrap(multiplication.product(@packed, other.packed, @ring.modulus))
+}
+
+// Returns the only quotient and remainder for which quotient * divisor + remainder is this
+// polynomial, and the divisor's leading term divides no term of the remainder.
+pub fn Polynomial.divide(self, divisor: Polynomial) -> Division fails Problem {
+  @check_ring(divisor)
+  if divisor.is_zero() { fail :division_by_zero }
+  (quotient, remainder) = division.divide(@packed, divisor.packed, @ring.modulus)
+  Division { quotient: @ring.wrap(quotient), remainder: @ring.wrap(remainder) }
 }
 
 fn Polynomial.check_ring(self, other: Polynomial) fails Problem {

@@ -51,6 +51,11 @@ fn Layout.position(self, variable: Size) -> (Int, Int) {
   ((variable + 1) / @format.count, @format.count - 1 - (variable + 1) % @format.count)
 }
 
+// Whether the term `a` divides the term `b`.
+pub inline fn Layout.divides(self, a: [u64], b: [u64]) -> Bool {
+  every word in 0..b.size { @format.divides(a[word], b[word]) }
+}
+
 // Returns the key of a constant term, which also serves as scratch space.
 pub fn Layout.constant_key(self) -> List<u64> { List.filled(@words, u64(0)) }
 

@@ -1,0 +1,69 @@
+import packed_poly { Division, Polynomial, Ring, Term }
+import ./model { Model }
+import ./samples { Sampler }
+
+fn model_of(polynomial: Polynomial) -> Model {
+  Model.of(polynomial.ring.prime(), polynomial.terms())
+}
+
+// Only one quotient and remainder pass this, so there's no need for the model to divide.
+fn check_division(dividend: Polynomial, divisor: Polynomial) {
+  leading = divisor.term(0) else {
+    expect dividend.divide(divisor) fails :division_by_zero
+    return
+  }
+
+  Division { quotient, remainder } = dividend.divide(divisor)
+  expect model_of(quotient).multiply(model_of(divisor)).add(model_of(remainder)).matches(dividend)
+  for term in remainder.terms() {
+    expect any at in 0..term.exponents.size { term.exponents[at] < leading.exponents[at] }
+  }
+
+  expect model_of(quotient).matches(quotient) and model_of(remainder).matches(remainder)
+}
+
+test "quotient times divisor plus remainder is the original, and the remainder is reduced" (
+  seed: Int,
+) {
+  var sampler = Sampler.new(seed)
+  (a, b, c) = (sampler.next(10).polynomial, sampler.next(6).polynomial, sampler.next(10).polynomial)
+  check_division(a, b)
+  check_division(a.multiply(b).add(c), b)
+}
+
+test "dividing a product by one factor gives the other" (seed: Int) {
+  var sampler = Sampler.new(seed)
+  (a, b) = (sampler.next(20).polynomial, sampler.next(20).polynomial)
+  if b.is_zero() { return }
+  expect a.multiply(b).divide(b) == Division { quotient: a, remainder: sampler.ring.constant(0) }
+}
+
+fn divided(dividend: Str, divisor: Str) -> Text {
+  ring = Ring.new(101, ["x", "y"])
+  Division { quotient, remainder } = ring.parse(dividend).divide(ring.parse(divisor))
+  "{quotient}; {remainder}"
+}
+
+test divided {
+  "x^2*y + x*y^2 + y^2", "x*y - 1" => "x + y; y^2 + x + y"
+  "x^3 - y^3", "x - y"             => "x^2 + x*y + y^2; 0"
+  "x + 1", "y^2"                   => "0; x + 1"
+  "0", "x"                         => "0; 0"
+  "4*x + 1", "2"                   => "2*x - 50; 0"
+  // The larger key isn't always a multiple of the smaller.
+  "x^9 + y", "y"                   => "1; x^9"
+  "x^9223372036854775807 + y", "x^9223372036854775806 - y" => "x; x*y + y"
+}
+
+test "a quotient of several pages is read back as it grows" {
+  ring = Ring.new(65_537, ["x"])
+  terms = List.filled_by(9000, n => Term { coefficient: 1, exponents: [n] })
+  division = ring.parse("x^9000").divide(ring.parse("x - 1"))
+  expect division == Division { quotient: ring.polynomial(terms), remainder: ring.constant(1) }
+}
+
+test "a divisor from another ring is refused" {
+  expect Ring.new(7, ["x"])
+    .constant(1)
+    .divide(Ring.new(5, ["x"]).constant(1)) fails :different_rings
+}
