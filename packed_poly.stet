@@ -159,6 +159,17 @@ pub fn Polynomial.divide(self, divisor: Polynomial) -> Division fails Problem {
   Division { quotient: @ring.wrap(quotient), remainder: @ring.wrap(remainder) }
 }
 
+pub fn Polynomial.derivative(self, variable: Str) -> Polynomial fails Problem {
+  @ring.wrap(linear.derivative(@packed, @ring.position(variable), @ring.modulus))
+}
+
+// Substitutes a number for each of the ring's variables, and returns a number below the prime.
+pub fn Polynomial.evaluate(self, point: [Int]) -> Int fails Problem {
+  if point.size != @ring.variables().size { fail :not_one_per_variable }
+  residues = point.map(value => modular.residue(value, @ring.modulus))
+  Int(linear.value_at(@packed, residues, @ring.modulus))
+}
+
 fn Polynomial.check_ring(self, other: Polynomial) fails Problem {
   if other.ring != @ring { fail :different_rings }
 }

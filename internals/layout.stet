@@ -70,6 +70,15 @@ pub fn Layout.pack(self, exponents: [Int], edit key: [u64]) {
   }
 }
 
+// Divides a term by a power of one variable, which it has to have.
+pub fn Layout.lower(self, edit key: [u64], variable: Size, exponent: Degree) {
+  require exponent <= @exponent(key, variable)
+
+  (word, index) = @position(variable)
+  key[0] -= @format.only(u64(exponent), @format.count - 1)
+  key[word] -= @format.only(u64(exponent), index)
+}
+
 // Writes a key from another layout in this one, whose fields have to be wide enough for it.
 pub fn Layout.repack(self, source: Layout, source_key: [u64], edit key: [u64]) {
   require source.variables == @variables

@@ -37,6 +37,41 @@ pub fn scaled(a: Terms, factor: u64, prime: Modulus) -> Terms {
   out.narrowed()
 }
 
+// Every term that's left is divided by the same variable, so they stay in order.
+pub fn derivative(a: Terms, variable: Size, prime: Modulus) -> Terms {
+  var out = Terms.new(a.layout), key = a.layout.constant_key()
+  for at in 0..a.size {
+    exponent = a.layout.exponent(a.key(at), variable)
+    if exponent == 0 { continue }
+    key.copy_from(a.key(at))
+    a.layout.lower(edit key, variable, 1)
+    out.push(key, modular.multiply(a.coefficient(at), modular.residue(exponent, prime), prime))
+  }
+
+  out.narrowed()
+}
+
+pub fn value_at(a: Terms, point: [u64], prime: Modulus) -> u64 {
+  // Neighboring terms mostly share their exponents, so each variable's last power is kept.
+  var powers = List.filled(point.size, (0, u64(1))), total: u64 = 0
+  for at in 0..a.size {
+    var value = a.coefficient(at)
+    for variable, base in point {
+      exponent = a.layout.exponent(a.key(at), variable)
+      if exponent == 0 { continue }
+      if powers[variable].0 != exponent {
+        powers[variable] = (exponent, modular.power(base, u64(exponent), prime))
+      }
+
+      value = modular.multiply(value, powers[variable].1, prime)
+    }
+
+    total = modular.add(total, value, prime)
+  }
+
+  total
+}
+
 // Goes through some terms, and has the current one's key in another layout.
 type Reader { source: read Terms, layout: Layout, at: Size, key: List<u64> }
 

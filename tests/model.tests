@@ -52,3 +52,31 @@ pub fn Model.multiply(self, other: Model) -> Model {
 
   out
 }
+
+pub fn Model.derivative(self, variable: Int) -> Model {
+  var out = Model { prime: @prime }
+  for exponents, coefficient in @coefficients {
+    var lowered = copy exponents
+    lowered[variable] -= 1
+    out.add_term(i128(coefficient) * exponents[variable], lowered)
+  }
+
+  out
+}
+
+pub fn Model.evaluate(self, point: [Int]) -> Int {
+  var total: i128 = 0
+  for exponents, coefficient in @coefficients {
+    var value = i128(coefficient)
+    for at, exponent in exponents { value = value * raised(point[at], exponent, @prime) % @prime }
+    total += value
+  }
+
+  Int(total.floor_mod(@prime))
+}
+
+fn raised(base: Int, exponent: Int, prime: Int) -> i128 {
+  if exponent == 0 { return 1 }
+  half = raised(base, exponent / 2, prime)
+  half * half % prime * (if exponent % 2 == 1 { base } else { 1 }) % prime
+}

@@ -46,3 +46,8 @@ pub fn Sampler.next(edit self, most_terms: Int) -> Sample {
 
   Sample { polynomial: @ring.polynomial(terms), model: Model.of(@ring.prime(), terms) }
 }
+
+// Returns a number for each variable.
+pub fn Sampler.point(edit self) -> List<Int> {
+  List.filled_by(@steps.size, _ => Int.wrap(@rng.next()))
+}
