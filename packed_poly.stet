@@ -150,6 +150,13 @@ pub fn Polynomial.multiply(self, other: Polynomial) -> Polynomial fails Problem 
   @ring.wrap(multiplication.product(@packed, other.packed, @ring.modulus))
 }
 
+// Anything to the power 0 is 1, including 0.
+pub fn Polynomial.power(self, exponent: Int) -> Polynomial fails Problem {
+  if exponent < 0 { fail :negative_exponent }
+  if @packed.degree().checked_mul(exponent) is none { fail :degree_too_large }
+  @ring.wrap(multiplication.power(@packed, exponent, @ring.modulus))
+}
+
 // Returns the only quotient and remainder for which quotient * divisor + remainder is this
 // polynomial, and the divisor's leading term divides no term of the remainder.
 pub fn Polynomial.divide(self, divisor: Polynomial) -> Division fails Problem {

@@ -1,4 +1,4 @@
-// Products of polynomials.
+// Products and powers of polynomials.
 
 import ./layout { Layout }
 import ./modular { Modulus }
@@ -29,6 +29,48 @@ fn merged<fixed>(rows: Terms, columns: Terms, layout: Layout, prime: Modulus) ->
   while not products.is_empty() {
     key.copy_from(products.next_key())
     out.push(key, products.take_all(key, columns))
+  }
+
+  out
+}
+
+// The base's degree times the exponent has to be a Degree.
+pub fn power(base: Terms, exponent: Int, prime: Modulus) -> Terms {
+  require exponent >= 0
+
+  if exponent == 0 { return Terms.constant(base.layout.variables, 1) }
+  if exponent == 1 or base.size <= 1 { return raised_termwise(base, exponent, prime) }
+
+  // Modulo p, (a + b)^p is a^p + b^p. That skips the far longer powers in between.
+  p = Int(prime)
+  if exponent >= p {
+    high = raised_termwise(power(base, exponent / p, prime), p, prime)
+    return product(high, power(base, exponent % p, prime), prime)
+  }
+
+  // Squaring only pays while the powers stay short. With several variables they grow so fast that
+  // it's less work to keep multiplying by the base.
+  var answer = power(base, exponent / 2, prime), reached = exponent / 2
+  if answer.size / base.size <= exponent {
+    answer = product(answer, answer, prime)
+    reached *= 2
+  }
+
+  for _ in reached..exponent { answer = product(answer, base, prime) }
+  answer
+}
+
+// Raises each term by itself. Multiplying a word multiplies all its fields, and keeps keys in
+// order.
+fn raised_termwise(base: Terms, exponent: Int, prime: Modulus) -> Terms {
+  require exponent > 0
+
+  layout = Layout.new(base.layout.variables, base.degree() * exponent)
+  var out = Terms.new(layout), key = layout.constant_key()
+  for at in 0..base.size {
+    layout.repack(base.layout, base.key(at), edit key)
+    for edit word in key { word *= u64(exponent) }
+    out.push(key, modular.power(base.coefficient(at), u64(exponent), prime))
   }
 
   out

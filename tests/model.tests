@@ -80,3 +80,9 @@ fn raised(base: Int, exponent: Int, prime: Int) -> i128 {
   half = raised(base, exponent / 2, prime)
   half * half % prime * (if exponent % 2 == 1 { base } else { 1 }) % prime
 }
+
+pub fn Model.power(self, exponent: Int, variables: Size) -> Model {
+  var out = Model.of(@prime, [Term { coefficient: 1, exponents: List.filled(variables, 0) }])
+  for _ in 0..exponent { out = out.multiply(self) }
+  out
+}

@@ -1,0 +1,39 @@
+import packed_poly { Ring }
+import ./samples { Sampler }
+
+type Exponent = Int where 0 <= it <= 10
+
+test "powers agree with the model" (seed: Int, exponent: Exponent) {
+  var sampler = Sampler.new(seed)
+  a = sampler.next(4)
+  expected = a.model.power(exponent, sampler.ring.variables().size)
+  expect expected.matches(a.polynomial.power(exponent))
+}
+
+test "a power that's too long to square is still right" {
+  ring = Ring.new(65_537, ["w", "x", "y", "z"])
+  base = ring.parse("w^2 + 2*w*x + 3*x^3 + 4*y + 5*y*z + 6*z^2 + 7")
+  var expected = ring.constant(1)
+  for exponent in 0..=10 {
+    expect base.power(exponent) == expected
+    expected = expected.multiply(base)
+  }
+}
+
+fn raised(base: Str, exponent: Int) -> Text {
+  "{Ring.new(3, ["x", "y"]).parse(base).power(exponent)}"
+}
+
+test raised {
+  "0", 0                => "1"
+  "0", Int.max_value()  => "0"
+  "-x", Int.max_value() => "-x^9223372036854775807"
+  "x + y", 4            => "x^4 + x^3*y + x*y^3 + y^4"
+  "x - 1", 3.pow(39)    => "x^4052555153018976267 - 1"
+}
+
+test "a negative power is refused, and so is one whose degree isn't an Int" {
+  f = Ring.new(7, ["x", "y"]).parse("x*y + 1")
+  expect f.power(-1) fails :negative_exponent
+  expect f.power(1 << 62) fails :degree_too_large
+}
