@@ -12,6 +12,7 @@ import ./internals/linear
 import ./internals/modular { Modulus }
 import ./internals/multiplication
 import ./internals/notation
+import ./internals/substitution
 import ./internals/terms { Pile, Terms }
 
 pub type Problem =
@@ -168,6 +169,15 @@ pub fn Polynomial.divide(self, divisor: Polynomial) -> Division fails Problem {
 
 pub fn Polynomial.derivative(self, variable: Str) -> Polynomial fails Problem {
   @ring.wrap(linear.derivative(@packed, @ring.position(variable), @ring.modulus))
+}
+
+// Replaces a variable with a polynomial, which may itself have that variable. It fails if that
+// would make any one term's degree too large, even if another term would cancel it.
+pub fn Polynomial.substitute(self, variable: Str, value: Polynomial) -> Polynomial fails Problem {
+  @check_ring(value)
+  position = @ring.position(variable)
+  if not substitution.fits(@packed, position, value.packed) { fail :degree_too_large }
+  @ring.wrap(substitution.substitute(@packed, position, value.packed, @ring.modulus))
 }
 
 // Substitutes a number for each of the ring's variables, and returns a number below the prime.

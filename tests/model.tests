@@ -86,3 +86,15 @@ pub fn Model.power(self, exponent: Int, variables: Size) -> Model {
   for _ in 0..exponent { out = out.multiply(self) }
   out
 }
+
+pub fn Model.substitute(self, variable: Int, value: Model) -> Model {
+  var out = Model { prime: @prime }
+  for exponents, coefficient in @coefficients {
+    var others = copy exponents
+    others[variable] = 0
+    rest = Model.of(@prime, [Term { coefficient, exponents: others }])
+    out = out.add(rest.multiply(value.power(exponents[variable], exponents.size)))
+  }
+
+  out
+}

@@ -1,4 +1,5 @@
 import packed_poly { Ring }
+import ./model { Model }
 import ./samples { Sampler }
 
 test "values agree with the model" (seed: Int) {
@@ -11,4 +12,45 @@ test "a point has a number for each variable" {
   f = Ring.new(101, ["x", "y"]).parse("x^2*y - 3")
   expect f.evaluate([-2, 5]) == 17 and f.evaluate([0, 0]) == 98
   expect f.evaluate([1]) fails :not_one_per_variable
+}
+
+test "substitutions agree with the model" (seed: Int, choice: u8) {
+  var sampler = Sampler.new(seed)
+  names = sampler.ring.variables().map(name => name)
+  if names.is_empty() { return }
+
+  // The model multiplies once for each power, so the variable that's replaced has small ones.
+  variable = Int(choice) % names.size
+  var terms = sampler.next(12).model.terms()
+  for edit term in terms { term.exponents[variable] %= 7 }
+
+  value = sampler.next(4)
+  expected = Model.of(sampler.ring.prime(), terms).substitute(variable, value.model)
+  expect expected.matches(
+    sampler.ring.polynomial(terms).substitute(names[variable], value.polynomial)
+  )
+}
+
+fn with_x_replaced(text: Str, value: Str) -> Text {
+  ring = Ring.new(5, ["x", "y"])
+  "{ring.parse(text).substitute("x", ring.parse(value))}"
+}
+
+test with_x_replaced {
+  "x^2 + y", "x + 1"                 => "x^2 + 2*x + y + 1"
+  "x^2 - y^2", "-y"                  => "0"
+  "x*y + y", "0"                     => "y"
+  "0", "x + y"                       => "0"
+  "x^9223372036854775807 + x", "-1"  => "-2"
+  "x^3000000000 + y", "y^3000000000" => "y^9000000000000000000 + y"
+  "x^30517578125 + x", "y + 1"       => "y^30517578125 + y + 2"
+  // The power that's left would be too long to work out, but it's multiplied by zero.
+  "x^1000000000001 - x^1000000000000*y - x^1000000000000", "y + 1" => "0"
+}
+
+test "a substitution is refused for a degree that isn't an Int, a wrong name or a wrong ring" {
+  expect with_x_replaced("x^4611686018427387904", each("y^2", "y^2 + 1")) fails :degree_too_large
+  x = Ring.new(7, ["x"]).variable("x")
+  expect x.substitute("y", x) fails :unknown_variable("y")
+  expect x.substitute("x", Ring.new(5, ["x"]).constant(1)) fails :different_rings
 }
