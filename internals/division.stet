@@ -26,13 +26,14 @@ pub fn divide(dividend: Terms, divisor: Terms, prime: Modulus) -> (Terms, Terms)
 fn merged<fixed>(dividend: Terms, divisor: Terms, prime: Modulus) -> (Terms, Terms) {
   // The order is graded, so no term along the way has a higher degree than the dividend.
   layout = dividend.layout
-  var leading = layout.constant_key(), key = layout.constant_key()
+  var leading = layout.constant_key(), scratch = layout.constant_key()
   layout.repack(divisor.layout, divisor.key(0), edit leading)
   inverse = modular.inverse(divisor.coefficient(0), prime)
 
   // The leading term has no row, since its products are just the terms that the quotient cancels.
   var products = Products<fixed>.new(divisor, 1, layout, prime)
   var quotient = Terms.new(layout), remainder = Terms.new(layout), at = 0
+  edit key = scratch[..products.words()]
   while at < dividend.size or not products.is_empty() {
     var coefficient: u64 = 0
     if at < dividend.size

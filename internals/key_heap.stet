@@ -19,6 +19,8 @@ pub type KeyHeap<fixed> {
   // The top is at 1, and node n's children are at 2n and 2n + 1.
   nodes: List<Node>,
   size: Size,
+  // Where the last row went. The node there may have changed since, so this is only a guess.
+  last_place: Size = 1,
 }
 
 pub fn KeyHeap.new(rows: Size, words: Size) -> KeyHeap<fixed> {
@@ -56,6 +58,11 @@ pub inline fn KeyHeap.next_in_chain(self, row: Int) -> Int { @links[row] }
 pub inline fn KeyHeap.push(edit self, row: Int) {
   node = Node { lead: @key(row)[0], row }
 
+  // Rows that had the same key tend to have the same next key.
+  if @last_place <= @size and @is_level(@nodes[@last_place], node) {
+    return @chain(row, @last_place)
+  }
+
   // Nothing moves until it's known that no node on the way up has the same key.
   var place = @size + 1
   while place > 1 and not @is_above(@nodes[place / 2], node) {
@@ -72,11 +79,13 @@ pub inline fn KeyHeap.push(edit self, row: Int) {
 
   @nodes[place] = node
   @links[row] = no_row
+  @last_place = place
 }
 
 inline fn KeyHeap.chain(edit self, row: Int, place: Int) {
   @links[row] = @nodes[place].row
   @nodes[place].row = row
+  @last_place = place
 }
 
 // Removes the top node, and returns the first row of its chain. Other nodes may have the same key.

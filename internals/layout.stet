@@ -80,11 +80,17 @@ pub fn Layout.lower(self, edit key: [u64], variable: Size, exponent: Degree) {
 }
 
 // Writes a key from another layout in this one, whose fields have to be wide enough for it.
-pub fn Layout.repack(self, source: Layout, source_key: [u64], edit key: [u64]) {
+pub inline fn Layout.repack(self, source: Layout, source_key: [u64], edit key: [u64]) {
   require source.variables == @variables
 
-  if source.words == @words { return key.copy_from(source_key) }
+  if source.words == @words {
+    for at, word in source_key { key[at] = word }
+  } else {
+    @move_fields(source, source_key, edit key)
+  }
+}
 
+fn Layout.move_fields(self, source: Layout, source_key: [u64], edit key: [u64]) {
   key.fill(0)
   var from = Cursor { index: source.format.count - 1 }, to = Cursor { index: @format.count - 1 }
   for _ in 0..=@variables {

@@ -50,6 +50,8 @@ pub inline fn Products.notice_columns(edit self, columns: Terms) {
   if not @rows.is_empty() { @offer(0, columns) }
 }
 
+pub inline fn Products.words(self) -> Size { @heap.words() }
+
 pub inline fn Products.is_empty(self) -> Bool { @heap.is_empty() }
 
 pub inline fn Products.next_key(self) -> [u64] { @heap.top_key() }
