@@ -51,6 +51,7 @@ fn merged<fixed>(rows: Terms, columns: Terms, layout: Layout, prime: Modulus) ->
 // The base's degree times the exponent has to be a Degree.
 pub fn power(base: Terms, exponent: Int, prime: Modulus) -> Terms {
   require exponent >= 0
+  decreases exponent
 
   if exponent == 0 { return Terms.constant(base.layout.variables, 1) }
   if exponent == 1 or base.size <= 1 { return raised_termwise(base, exponent, prime) }

@@ -50,6 +50,9 @@ fn split_by_power(a: Terms, variable: Size) -> List<Group> {
 // The plain rule would step from x^p down to x by way of value^(p - 1). That's at least p terms for
 // a value such as y + 1, although value^p has only two.
 fn horner(groups: [Group], value: Terms, place: Int, prime: Modulus) -> Terms {
+  require place >= 1
+  decreases place
+
   p = Int(prime)
   var total = Terms.zero(value.layout.variables), start = 0
   while start < groups.size {

@@ -6,8 +6,8 @@
 import ./layout { Degree, Layout }
 import ./modular { Modulus }
 
-const page_bits = 12
-const page_terms = 1 << page_bits
+// The allocator adds about 4 KB to each page, so much smaller ones would waste memory.
+const page_terms = 1 << 14
 
 pub type Terms { pub readonly layout: Layout, pub readonly size: Size, pages: List<List<u64>> }
 

@@ -57,8 +57,8 @@ test divided {
 
 test "a quotient of several pages is read back as it grows" {
   ring = Ring.new(65_537, ["x"])
-  terms = List.filled_by(9000, n => Term { coefficient: 1, exponents: [n] })
-  division = ring.parse("x^9000").divide(ring.parse("x - 1"))
+  terms = List.filled_by(40_000, n => Term { coefficient: 1, exponents: [n] })
+  division = ring.parse("x^40000").divide(ring.parse("x - 1"))
   expect division == Division { quotient: ring.polynomial(terms), remainder: ring.constant(1) }
 }
 

@@ -55,7 +55,7 @@ test "a factor of several pages is read correctly, whether or not it has to wide
   ring = ring_of(65_537, 2)
 
   // The shorter of these is widened in a copy, and the longer as it's read.
-  size = each(9000, 40_000)
+  size = each(20_000, 40_000)
   long = List.filled_by(size, n => Term { coefficient: n, exponents: [n % 100, n / 100] })
   short = [power_of(0, each(1, 1 << 25, 1 << 40), 2), power_of(1, 1, 2)]
   expected = Model.of(65_537, long).multiply(Model.of(65_537, short))
