@@ -1,4 +1,4 @@
-import packed_poly { Ring, Term }
+import packed_poly { Problem, Ring, Term }
 
 test "a ring needs a prime" {
   n = each(Int.min_value(), -7, 0, 1, 4, 561, Int.max_value())
@@ -48,4 +48,11 @@ test "bad exponents are refused" {
   expect ring.polynomial([Term { coefficient: 1, exponents: [2, -1] }]) fails :negative_exponent
   too_high = Term { coefficient: 1, exponents: [Int.max_value(), 1] }
   expect ring.polynomial([too_high]) fails :degree_too_large
+}
+
+test "a problem says what was wrong" {
+  expect "{Problem.not_prime(6)}" == "6 isn't a prime"
+  expect "{Problem.bad_name("2x")}" == `"2x" can't be a variable's name`
+  expect "{Problem.unknown_variable("z")}" == "the ring has no variable named z"
+  expect "{Problem.degree_too_large}" == "a term's total degree would be over 2^63 - 1"
 }
