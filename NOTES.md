@@ -16,3 +16,12 @@
 4. Results contain no zero or repeated terms, and their terms are in order.
 5. Every answer is the one that I'd get by hand, modulo my prime.
 6. A product with a million terms needs little memory beyond the result.
+
+## Other rules
+- A coefficient is shown as the residue that's nearest to zero, but a `Term` that's returned has one
+  from 1 to the prime minus 1.
+- Zero has no terms and no degree. Anything to the power 0 is 1, including zero.
+- Two rings are the same if they have the same prime, and the same names in the same order.
+- A variable's name has letters, digits, underscores or anything outside ASCII, and doesn't begin
+  with a digit.
+- A substitution fails if any one term's degree would pass 2^63 - 1, even if another would cancel it.

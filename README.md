@@ -1,4 +1,91 @@
 # packed_poly
 
-Polynomials in many variables, with coefficients modulo a prime, and each term's exponents packed
-into one integer.
+Polynomials in many variables, with coefficients modulo any prime below 2^63. Each term's exponents
+and total degree are packed into one integer, so multiplying terms is an addition, testing
+divisibility is a subtraction, and comparing terms is comparing integers.
+
+Add it to a project with `stet add PATH/TO/packed_poly algebra/packed_poly`.
+
+```stet
+import algebra/packed_poly { Ring }
+
+fn main() {
+  ring = Ring.new(101, ["x", "y"])
+  f = ring.parse("x + y").power(2)
+  Console.print("{f}")                                      // x^2 + 2*x*y + y^2
+  Console.print("{f.derivative("x")}")                      // 2*x + 2*y
+  Console.print("{f.substitute("y", ring.parse("x - 1"))}") // 4*x^2 - 4*x + 1
+
+  division = f.divide(ring.parse("x - 1"))
+  Console.print("{division.quotient}")                      // x + 2*y + 1
+  Console.print("{division.remainder}")                     // y^2 + 2*y + 1
+}
+```
+
+There's a longer demo: `stet build demo/main.stet -o tmp/demo && tmp/demo`.
+
+| To | Call |
+|-|-|
+| Make a ring | `Ring.new(prime, names)` |
+| Make a polynomial | `ring.parse(text)`, `ring.polynomial(terms)`, `ring.variable(name)`, `ring.constant(n)` |
+| Calculate | `f.add(g)`, `f.subtract(g)`, `f.scale(n)`, `f.multiply(g)`, `f.power(n)`, `f.divide(g)` |
+| Differentiate | `f.derivative(name)` |
+| Substitute | `f.substitute(name, g)`, or `f.evaluate(numbers)` for all the variables at once |
+| Look at one | `"{f}"`, `f == g`, `f.is_zero()`, `f.degree()`, `f.term_count()`, `f.term(at)`, `f.terms()` |
+
+Terms are in graded lexicographic order, so `f.term(0)` is the leading term. `parse` reads a sum of
+terms with no parentheses, and fails with a `ParseError`. The other calls fail with a `Problem`, such
+as a zero divisor, polynomials from different rings, or a total degree over 2^63 - 1.
+
+Nothing limits the size of a result, and a short input can ask for a huge one: x^n divided by x - 1
+has n terms. So check the degrees of input that you don't trust.
+
+## How it works
+
+With three variables, x^3·y^2·z is the word `0x0006_0003_0002_0001`: the degree, and then each
+exponent. The top bit of each field is a guard, which catches a carry or a borrow. No exponent can
+exceed the degree, so a calculation knows before it starts how wide its fields have to be. When
+they no longer fit in one word, the integer gets more words.
+
+Products and quotients are merged through a heap that has at most one entry for each term of the
+shorter factor, or of the divisor. A term takes 16 bytes while its exponents fit in one word, and
+results are stored in pages, so they aren't copied as they grow. The million-term products in
+test/million_terms.stet peak at under 4% more memory than their terms take.
+
+These times are from one core of an AMD EPYC, with a 63-bit prime. To measure your own, run
+`stet build bench/main.stet -o tmp/bench && tmp/bench`.
+
+| Factors | Product | Multiplying | Dividing it back |
+|-|-:|-:|-:|
+| Dense, with 10,626 terms each | 135,751 terms | 0.55 s | 0.55 s |
+| Sparse, with 6,188 terms each | 5,821,335 terms | 0.7 s | 0.65 s |
+
+## What's proved
+
+For one word, with fields of any width:
+- Adding two terms adds each exponent without touching its neighbors, and a guard is set exactly
+  when its field is too large.
+- The subtraction test passes exactly when no exponent is larger than the other term's, and the
+  difference is then the quotient's exponents.
+- Integer order is the order of the fields, from the top down.
+
+Also:
+- The fields that are chosen for a degree can hold it, and there's one for every variable.
+- Adding, negating and multiplying coefficients gives the exact answer modulo the prime, as does each
+  step of a running sum of products.
+
+## What's checked as it runs
+
+Every term that's stored goes through one function. It drops a term whose coefficient is zero, and
+panics if a term is repeated, is out of order, or has a guard set.
+
+## What's only tested
+
+Everything about whole polynomials is only tested, including that each operation asks for wide enough
+fields. So are keys of several words, powers, inverses and the primality test.
+- Each calculation is compared with a plain model that packs nothing, on random polynomials whose
+  exponents are near the edges of their fields.
+- The same model checks that quotient times divisor plus remainder is the original, and that the
+  divisor's leading term divides no term of the remainder.
+- Three products of over a million terms have their values checked, and may use at most a tenth more
+  memory than their results.
