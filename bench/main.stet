@@ -1,62 +1,200 @@
-// Times each operation on large polynomials. The two products are the usual benchmarks, by Fateman
-// and by Monagan and Pearce.
+// Times the work of an algebra program, modulo a small prime and a large one. The dense and sparse
+// products are the usual benchmarks, by Fateman and by Monagan and Pearce.
 //
-// The argument is the number of variables in the ring, which is 5 by default. Only five are used,
-// and the others just make the keys longer.
+// The arguments choose among the groups of work, and by default all are run. Each line ends with
+// the size and the value of its answer, so that two builds can be compared.
 
-import packed_poly { Polynomial, Ring }
+import packed_poly { ParseError, Polynomial, Problem, Ring, Term }
+import random { Rng }
 
-const prime = 9_223_372_036_854_775_783
+const primes: [Int] = [32_003, 9_223_372_036_854_775_783]
+const time_for_each_part = 1s
 
-fn timed(name: Str, work: fn() -> Polynomial fails packed_poly.Problem) -> Polynomial {
+type Group = dense | sparse | wide | power | small | unusual
+
+// Repeats some work, and returns its last answer and its mean time.
+fn repeated<T: Owned>(work: fn() -> T fails Problem | ParseError) -> (T, Duration) {
   start = Clock.monotonic()
-  answer = work()
-  elapsed = "{(Clock.monotonic() - start).ms()}"
-  Console.print(
-    "{name.pad_end(22)}{elapsed.pad_start(6)} ms  {answer.term_count().with_commas()} terms"
-  )
+  var rounds = 0
+  loop {
+    answer = work()
+    rounds += 1
+    elapsed = Clock.monotonic() - start
+    if elapsed >= time_for_each_part { return (answer, elapsed / rounds) }
+  }
+}
+
+fn report(name: Str, time: Duration, answer: Str) {
+  ms = (time.float_seconds() * 1000.0).to_fixed(2)
+  Console.print("  {name.pad_end(40)}{ms.pad_start(9)} ms  {answer}")
+}
+
+fn timed(name: Str, work: fn() -> Polynomial fails Problem | ParseError) -> Polynomial {
+  (answer, time) = repeated(work)
+  value = answer.evaluate(point(answer.ring))
+  report(name, time, "{answer.term_count().with_commas()} terms, worth {value}")
   answer
 }
 
-fn multiply_and_divide(name: Str, f: Polynomial, g: Polynomial) -> Polynomial {
-  product = timed("{name} product", () => f.multiply(g))
-  quotient = timed("{name} quotient", () => product.divide(g).quotient)
-  if quotient != f { panic("dividing didn't undo multiplying") }
+fn point(ring: Ring) -> List<Int> {
+  var rng = random.new(1)
+  ring.variables().map(_ => rng.between(2, ring.prime() - 1))
+}
+
+fn numbered_ring(prime: Int, variables: Size) -> Ring {
+  names = List.filled_by(variables, at => "x{at + 1}")
+  Ring.new(prime, names.map(name => name[..]))
+}
+
+fn random_polynomial(ring: Ring, terms: Int, highest_power: Int, edit rng: Rng) -> Polynomial {
+  ring.polynomial(List.filled_by(terms, _ => {
+    exponents = ring.variables().map(_ => rng.between(0, highest_power))
+    Term { coefficient: rng.between(1, ring.prime() - 1), exponents }
+  }))
+}
+
+fn multiply_and_divide(f: Polynomial, g: Polynomial, highest_power: Int) -> Polynomial {
+  product = timed("product", () => f.multiply(g))
+  quotient = timed("exact division", () => product.divide(f).quotient)
+  if quotient != g { panic("dividing didn't undo multiplying") }
+
+  var rng = random.new(2)
+  inexact = product.add(random_polynomial(f.ring, 1000, highest_power, edit rng))
+  _ = timed("division with a remainder", () => inexact.divide(f).remainder)
   product
 }
 
-fn variable_count() -> Size? {
-  match Env.args() {
-    [] => 5
-    [word] if word.to_int() is some(count) and count >= 5 => Size.of(count)
-    else => none
+fn transform(f: Polynomial, substitutions: [(Str, Str)]) {
+  _ = timed("derivative, added back", () => f.add(f.derivative(f.ring.variables()[0])))
+  numbers = point(f.ring)
+  _ = timed("value", () => f.ring.constant(f.evaluate(numbers)))
+  for (variable, text) in substitutions {
+    value = f.ring.parse(text)
+    _ = timed("{variable} = {text}", () => f.substitute(variable, value))
   }
 }
 
+fn time_dense(prime: Int) {
+  ring = Ring.new(prime, ["x", "y", "z", "t"])
+  f = ring.parse("1 + x + y + z + t").power(20)
+  _ = multiply_and_divide(f, f.add(ring.constant(1)), 10)
+}
+
+fn time_sparse(prime: Int) {
+  ring = Ring.new(prime, ["x", "y", "z", "t", "u"])
+  f = ring.parse("1 + x + y + 2*z^2 + 3*t^3 + 5*u^5").power(12)
+  g = ring.parse("1 + u + t + 2*z^2 + 3*y^3 + 5*x^5").power(12)
+  product = multiply_and_divide(f, g, 20)
+  transform(product, [
+    ("x", "3"),
+    ("u", "3"),
+    ("x", "x + 1"),
+    ("x", "y + 2"),
+    ("t", "u + 2"),
+    ("z", "x + 2*y + t + 3"),
+  ])
+}
+
+fn time_wide(prime: Int) {
+  ring = numbered_ring(prime, 20)
+  var rng = random.new(3)
+  f = random_polynomial(ring, 1000, 15, edit rng)
+  _ = multiply_and_divide(f, random_polynomial(ring, 1000, 15, edit rng), 15)
+}
+
+fn time_power(prime: Int) {
+  ring = numbered_ring(prime, 8)
+  base = ring.parse("1 + {ring.variables().join(" + ")}")
+  power = timed("power", () => base.power(17))
+  (text, time) = repeated(() => "{power}")
+  report("printing", time, "{text.size.with_commas()} bytes")
+  if timed("reading", () => ring.parse(text)) != power { panic("reading didn't undo printing") }
+
+  quadratic = ring.parse("3*x1^2 + x2*x3 + 5*x4*x8 + 2*x6 + 7")
+  _ = timed("division by a quadratic", () => power.divide(quadratic).remainder)
+  transform(power, [
+    ("x1", "3"),
+    ("x8", "3"),
+    ("x4", "x4 + 1"),
+    ("x1", "x2 + 2*x3 + 5"),
+    ("x7", "x1 + 2*x7 + x8 + 3"),
+  ])
+}
+
+// Runs an operation on a million pairs of numbers below 1,000.
+fn time_pairs(name: Str, work: fn(Int, Int) -> Polynomial fails Problem) {
+  (terms, time) = repeated(() => {
+    var total = 0
+    for pair in 0..1_000_000 {
+      total += work(pair % 1000, (pair + pair / 1000) % 1000).term_count()
+    }
+
+    total
+  })
+
+  report("a million {name}", time, "{terms.with_commas()} terms")
+}
+
+fn time_small(prime: Int) {
+  ring = numbered_ring(prime, 8)
+  var rng = random.new(4)
+  pool = List.filled_by(1000, _ => random_polynomial(ring, rng.between(1, 60), 3, edit rng))
+  multiples = List.filled_by(1000, at => pool[at].multiply(pool[999 - at]).subtract(pool[at / 2]))
+  time_pairs("products", (a, b) => pool[a].multiply(pool[b]))
+  time_pairs("differences", (a, b) => pool[a].subtract(pool[b]))
+  time_pairs("divisions", (a, b) => pool[a].divide(pool[b]).remainder)
+  time_pairs("divisions of products", (a, _) => multiples[a].divide(pool[a]).remainder)
+}
+
+// These aren't what the package was tuned for, and show whether that has cost anything.
+fn time_unusual(prime: Int) {
+  var rng = random.new(5)
+  ring = numbered_ring(prime, 3)
+  pool = List.filled_by(1000, _ => random_polynomial(ring, 2, 3, edit rng))
+  time_pairs("products of binomials", (a, b) => pool[a].multiply(pool[b]))
+  time_pairs("substitutions in binomials", (a, b) => pool[a].substitute("x2", pool[b]))
+  time_pairs("binomials, reread", (a, _) => ring.parse("{pool[a]}") catch _ { panic("misprinted") })
+
+  shapes = [
+    ("one variable", 1, 5000, 5000),
+    ("huge powers", 3, 500, 1 << 50),
+    ("200 variables", 200, 300, 1),
+  ]
+  for (name, variables, terms, highest_power) in shapes {
+    f = random_polynomial(numbered_ring(prime, variables), terms, highest_power, edit rng)
+    g = random_polynomial(f.ring, terms, 2 * highest_power, edit rng)
+    product = timed("product, {name}", () => f.multiply(g))
+    _ = timed("division, {name}", () => product.divide(f).quotient)
+  }
+
+  dense = numbered_ring(prime, 30).parse("1 + x1 + x9 + x17 + x25").power(14)
+  square = timed("product, 4 of 30 variables", () => dense.multiply(dense))
+  _ = timed("division, 4 of 30 variables", () => square.divide(dense).quotient)
+  base = ring.parse("1 + x1 + x2 + x3 + x1*x2 + x2*x3 + x3^2")
+  _ = timed("power whose terms meet", () => base.power(50))
+}
+
 fn main() -> u8 {
-  count = variable_count() else {
-    Log.line("usage: bench [VARIABLES], with at least 5 variables")
+  names = Env.args()
+  chosen = Group.all.filter(group => names.is_empty() or names.any(name => name == group.name))
+  if chosen.size < names.size {
+    Log.line("usage: bench [{Group.all.map(group => "{group.name}").join("] [")}]")
     return 2
   }
 
-  names = List.filled_by(count, at => "x{at}")
-  ring = Ring.new(prime, names.map(name => name[..]))
+  for group in chosen {
+    for prime in primes {
+      Console.print("{group.name}, modulo {prime}")
+      match group {
+        :dense => time_dense(prime)
+        :sparse => time_sparse(prime)
+        :wide => time_wide(prime)
+        :power => time_power(prime)
+        :small => time_small(prime)
+        :unusual => time_unusual(prime)
+      }
+    }
+  }
 
-  base = ring.parse("1 + x0 + x1 + x2 + x3")
-  dense = timed("power", () => base.power(20))
-  _ = multiply_and_divide("dense", dense, dense.add(ring.constant(1)))
-
-  f = ring.parse("1 + x0 + x1 + 2*x2^2 + 3*x3^3 + 5*x4^5").power(12)
-  g = ring.parse("1 + x4 + x3 + 2*x2^2 + 3*x1^3 + 5*x0^5").power(12)
-  large = multiply_and_divide("sparse", f, g)
-
-  derivative = timed("derivative", () => large.derivative("x2"))
-  _ = timed("sum", () => large.add(derivative))
-  high = ring.parse("x0^1000000 + x1")
-  _ = timed("widening product", () => large.multiply(high))
-  _ = timed("value", () => ring.constant(large.evaluate(List.filled_by(count, at => at + 2))))
-  _ = timed("x0 = 3", () => large.substitute("x0", ring.constant(3)))
-  shifted = ring.parse("x0 + 1")
-  _ = timed("x0 = x0 + 1", () => large.substitute("x0", shifted))
   0
 }
