@@ -2,59 +2,181 @@
 //
 // It goes down the terms of dividend - quotient * divisor without ever building that polynomial.
 // Each one goes to the quotient if the divisor's leading term divides it, and else to the
-// remainder.
+// remainder. The heap has a row for each other term of the divisor, and the quotient's terms are
+// the columns.
 
-import ./modular { Modulus }
-import ./products { Products }
-import ./terms { Terms, is_greater }
+import ./grid { Grid }
+import ./key_heap { Tournament, absent, index_bits, node_bits }
+import ./layout { Layout, Shift }
+import ./modular { Factor, Modulus }
+import ./terms { Flat, Terms }
 
 // Returns the quotient and the remainder.
 pub fn divide(dividend: Terms, divisor: Terms, prime: Modulus) -> (Terms, Terms) {
   require not divisor.is_empty()
 
-  if divisor.degree() > dividend.degree() {
+  if dividend.is_empty() or divisor.degree() > dividend.degree() {
     return (Terms.zero(dividend.layout.variables), dividend)
   }
 
+  // The order is graded, so no term along the way has a higher degree than the dividend.
+  flat = divisor.flat(dividend.layout)
   match dividend.layout.words {
-    1 => merged<1>(dividend, divisor, prime)
-    2 => merged<2>(dividend, divisor, prime)
-    else => merged<0>(dividend, divisor, prime)
+    1 => merged<1>(dividend, flat, prime)
+    2 => merged<2>(dividend, flat, prime)
+    else => merged<0>(dividend, flat, prime)
   }
 }
 
-fn merged<fixed>(dividend: Terms, divisor: Terms, prime: Modulus) -> (Terms, Terms) {
-  // The order is graded, so no term along the way has a higher degree than the dividend.
+fn merged<fixed>(dividend: Terms, divisor: Flat, prime: Modulus) -> (Terms, Terms) {
   layout = dividend.layout
-  var leading = layout.constant_key(), scratch = layout.constant_key()
-  layout.repack(divisor.layout, divisor.key(0), edit leading)
-  inverse = modular.inverse(divisor.coefficient(0), prime)
+  words = layout.words_as<fixed>()
+  leading = divisor.keys[..words]
+  inverse = Factor.new(modular.inverse(divisor.coefficients[0], prime), prime)
 
-  // The leading term has no row, since its products are just the terms that the quotient cancels.
-  var products = Products<fixed>.new(divisor, 1, layout, prime)
+  var products = Products<fixed>.new(divisor, layout, dividend.key(0)[0], prime)
   var quotient = Terms.new(layout), remainder = Terms.new(layout), at = 0
-  edit key = scratch[..products.words()]
+  var scratch = layout.constant_key()
+  edit key = scratch[..words]
   while at < dividend.size or not products.is_empty() {
     var coefficient: u64 = 0
-    if at < dividend.size
-        and (products.is_empty() or not is_greater(products.next_key(), dividend.key(at))) {
+    if at < dividend.size and not products.has_above(dividend.key(at)) {
       key.copy_from(dividend.key(at))
       coefficient = dividend.coefficient(at)
       at += 1
     } else {
-      key.copy_from(products.next_key())
+      for word in 0..words { key[word] = products.top_word(word) }
     }
 
-    coefficient =
-      modular.add(coefficient, modular.negate(products.take_all(key, quotient), prime), prime)
-    if layout.divides(leading, key) {
-      for word in 0..key.size { key[word] = layout.format.quotient(key[word], leading[word]) }
-      quotient.push(key, modular.multiply(coefficient, inverse, prime))
-      products.notice_columns(quotient)
+    coefficient = products.subtract_from(coefficient, key)
+    if coefficient != 0 and layout.divides(leading, key) {
+      for word in 0..words { key[word] = layout.format.quotient(key[word], leading[word]) }
+      coefficient = inverse.times(coefficient, prime)
+      quotient.push(key, coefficient)
+      products.add_column(key, coefficient)
     } else {
       remainder.push(key, coefficient)
     }
   }
 
   (quotient.narrowed(), remainder.narrowed())
+}
+
+// The products of the quotient's terms and the divisor's that are still to be subtracted. A node
+// has as much of its key's first word as fits, and then its row.
+type Products<fixed> {
+  layout: Layout,
+  prime: Modulus,
+  row_keys: [u64],
+  rows: List<Row>,
+  columns: Flat = Flat {},
+  // How many rows have used up the columns. Those are the first rows, which have the largest keys.
+  waiting: Size,
+  heap: Tournament,
+  row_mask: Int,
+  row_bits: Shift,
+  dropped_bits: Shift,
+}
+
+// `column` is the first that hasn't been taken from this row.
+type Row { negated: Factor, column: Int = 0 }
+
+// `highest` is the first word of the dividend's leading key.
+inline fn Products.new(
+  divisor: Flat,
+  layout: Layout,
+  highest: u64,
+  prime: Modulus,
+) -> Products<fixed> {
+  // The leading term has no row, since its products are just the terms that the quotient cancels.
+  rows = divisor.coefficients[1..].map(value => Row { negated: Factor.new(prime - value, prime) })
+  row_bits = index_bits(rows.size)
+  Products {
+    layout,
+    prime,
+    row_keys: divisor.keys[layout.words..],
+    waiting: rows.size,
+    heap: Tournament.new(rows.size),
+    rows,
+    row_mask: (1 << row_bits) - 1,
+    row_bits,
+    dropped_bits: max(0, highest.bit_width() + row_bits - node_bits),
+  }
+}
+
+inline fn Products.is_empty(self) -> Bool { @heap.top == absent }
+
+inline fn Products.grid(self) -> Grid {
+  Grid { layout: @layout, rows: @row_keys, columns: @columns.keys }
+}
+
+inline fn Products.cell(self, node: Int) -> (Int, Int) {
+  (node & @row_mask, @rows[node & @row_mask].column)
+}
+
+inline fn Products.top_word(self, at: Int) -> u64 {
+  (row, column) = @cell(@heap.top)
+  @grid().word<fixed>(row, column, at)
+}
+
+inline fn Products.has_above(self, key: [u64]) -> Bool {
+  if @is_empty() { return false }
+  for at in 0..@layout.words_as<fixed>() {
+    if @top_word(at) != key[at] { return @top_word(at) > key[at] }
+  }
+
+  false
+}
+
+// Takes every product that has this key, and subtracts it from a coefficient. None that's left may
+// have a larger key.
+inline fn Products.subtract_from(edit self, coefficient: u64, key: [u64]) -> u64 {
+  var total = coefficient
+  while not @is_empty() and every at in 0..key.size { @top_word(at) == key[at] } {
+    (row, column) = @cell(@heap.top)
+    total =
+      modular.add(total, @rows[row].negated.times(@columns.coefficients[column], @prime), @prime)
+    @rows[row].column += 1
+    if column + 1 < @columns.coefficients.size {
+      @put(row, @node(row, column + 1))
+    } else {
+      @put(row, absent)
+      @waiting += 1
+    }
+  }
+
+  total
+}
+
+inline fn Products.add_column(edit self, key: [u64], coefficient: u64) {
+  for word in key { @columns.keys.push(word) }
+  @columns.coefficients.push(coefficient)
+  for row in 0..replace(edit @waiting, 0) { @put(row, @node(row, @rows[row].column)) }
+  if @columns.coefficients.size % 4096 == 0 { @forget_passed_columns() }
+}
+
+// Drops the columns that every row has passed, once they're most of those that are kept.
+inline fn Products.forget_passed_columns(edit self) {
+  passed = @rows.last()?.column else @columns.coefficients.size
+  if 2 * passed < @columns.coefficients.size { return }
+  @columns.keys.remove_range(0, passed * @layout.words)
+  @columns.coefficients.remove_range(0, passed)
+  for edit row in @rows { row.column -= passed }
+}
+
+inline fn Products.node(self, row: Int, column: Int) -> Int {
+  (Int(@grid().word<fixed>(row, column, 0) >> @dropped_bits) << @row_bits) | row
+}
+
+inline fn Products.put(edit self, row: Int, node: Int) {
+  cells = Grid { layout: @layout, rows: @row_keys, columns: @columns.keys }
+  (rows, mask) = (@rows[..], @row_mask)
+  @heap.put(row, node, (a, b) => {
+    if (a | mask) != (b | mask) or a == absent { return max(a, b) }
+    if cells.is_above((a & mask, rows[a & mask].column), (b & mask, rows[b & mask].column)) {
+      a
+    } else {
+      b
+    }
+  })
 }

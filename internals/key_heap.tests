@@ -1,43 +1,31 @@
-// With so few values, keys are often equal, or differ only in their last word.
-type Word = u64 where it < 4
-type Step = push(Word, Word) | pop
+// With so few values, nodes are often equal or absent.
+type Node = Int where absent <= it < 20
+type Rows = Int where 1 <= it <= 64
 
-fn check_against_list<fixed>(steps: [Step], words: Size) {
-  var heap = KeyHeap<fixed>.new(steps.size, words), waiting = Map<Int, List<u64>>()
-  for row, step in steps {
-    match step {
-      :push(first, last) => {
-        heap.key(row)[words - 1] = last
-        heap.key(row)[0] = first
-        heap.push(row)
-        waiting[row] = copy heap.key(row)
-      }
-      :pop => if not waiting.is_empty() { check_pop(edit heap, edit waiting) }
+test "a tournament's top is the largest of its rows' nodes" (rows: Rows, steps: List<(u8, Node)>) {
+  var heap = Tournament.new(rows), nodes = List.filled(rows, absent)
+  for (choice, node) in steps {
+    row = Int(choice) % rows
+    heap.put(row, node, (a, b) => max(a, b))
+    nodes[row] = node
+    expect heap.top == nodes.max()
+  }
+}
+
+fn check_vector_heap<vectors>(rows: Size, steps: [Node]) {
+  var heap = VectorHeap<vectors>.new(rows), nodes = List.filled(rows, Int.max_value())
+  for round in 0..rows + 2 {
+    for node in steps {
+      heap.replace_top(node + round % 3)
+      nodes[rows - 1] = node + round % 3
+      nodes.sort()
+      expect heap.top == nodes[rows - 1]
     }
   }
-
-  while not waiting.is_empty() { check_pop(edit heap, edit waiting) }
-  expect heap.is_empty()
 }
 
-fn check_pop<fixed>(edit heap: KeyHeap<fixed>, edit waiting: Map<Int, List<u64>>) {
-  largest = waiting.values().sorted()[waiting.size - 1]
-  expect heap.top_key() == largest
-  var row = heap.pop()
-  while row != no_row {
-    expect waiting.swap_remove(row) == largest
-    row = heap.next_in_chain(row)
-  }
-}
-
-test "each row comes out once, when its key is the largest" (steps: List<Step>) {
-  check_against_list<1>(steps, 1)
-  check_against_list<2>(steps, 2)
-  check_against_list<0>(steps, 3)
-}
-
-test "rows with the same key share a node" {
-  var heap = KeyHeap<1>.new(100, 1)
-  for row in 0..100 { heap.push(row) }
-  expect heap.size == 1
+test "a vector heap's top is the largest node that's left" (rows: Rows, steps: List<Node>) {
+  check_vector_heap<2>(rows.ceil_div(4), steps)
+  check_vector_heap<4>(rows.ceil_div(2), steps)
+  check_vector_heap<8>(rows, steps)
 }

@@ -33,6 +33,42 @@ pub fn Layout.new(variables: Size, degree: Degree) -> Layout {
   Layout { variables, words, format }
 }
 
+// Returns the layout for the same variables and another degree, which is usually this one.
+pub inline fn Layout.for_degree(self, degree: Degree) -> Layout {
+  if @words == 1 and degree <= @format.capacity() { self } else { Layout.new(@variables, degree) }
+}
+
+// A hot loop is generic over `fixed`, the number of words in a key, which lets the compiler unroll
+// every loop over them. If it's 0, that number is only known at run time.
+pub inline fn Layout.words_as<fixed>(self) -> Size {
+  if fixed > 0 { fixed } else { @words }
+}
+
+// Where the degree or an exponent is, for a loop that reads it from many keys.
+pub data Field { word: Size, shift: Shift, mask: u64 }
+
+pub type Shift = Int where 0 <= it < 64
+
+pub inline fn Field.of(self, word: u64) -> u64 { (word >> @shift) & @mask }
+
+// Returns a word that has 1 in this field.
+pub inline fn Field.unit(self) -> u64 { u64(1) << @shift }
+
+pub inline fn Layout.degree_field(self) -> Field {
+  Field { word: 0, shift: (@format.count - 1) * @format.width, mask: @format.capacity() }
+}
+
+pub fn Layout.field(self, variable: Size) -> Field {
+  (word, index) = @position(variable)
+  Field { word, shift: index * @format.width, mask: @format.capacity() }
+}
+
+// Steps through a key's fields, without the division that `field` needs.
+pub inline fn Layout.field_after(self, field: Field) -> Field {
+  if field.shift > 0 { return Field { ..field, shift: field.shift - @format.width } }
+  Field { ..@degree_field(), word: field.word + 1 }
+}
+
 pub fn Layout.degree(self, key: [u64]) -> Degree { Int(@format.field(key[0], @format.count - 1)) }
 
 pub fn Layout.exponent(self, key: [u64], variable: Size) -> Degree {
@@ -79,35 +115,21 @@ pub fn Layout.lower(self, edit key: [u64], variable: Size, exponent: Degree) {
   key[word] -= @format.only(u64(exponent), index)
 }
 
-// Writes a key from another layout in this one, whose fields have to be wide enough for it.
-pub inline fn Layout.repack(self, source: Layout, source_key: [u64], edit key: [u64]) {
+// Writes some keys from another layout in this one, whose fields have to be wide enough for them.
+pub fn Layout.repack(self, source: Layout, source_keys: [u64], edit keys: [u64]) {
   require source.variables == @variables
 
-  if source.words == @words {
-    for at, word in source_key { key[at] = word }
-  } else {
-    @move_fields(source, source_key, edit key)
-  }
-}
+  if source.words == @words { return keys.copy_from(source_keys) }
 
-fn Layout.move_fields(self, source: Layout, source_key: [u64], edit key: [u64]) {
-  key.fill(0)
-  var from = Cursor { index: source.format.count - 1 }, to = Cursor { index: @format.count - 1 }
+  keys.fill(0)
+  count = keys.size / @words
+  var from = source.degree_field(), to = @degree_field()
   for _ in 0..=@variables {
-    key[to.word] |= @format.only(source.format.field(source_key[from.word], from.index), to.index)
-    from.advance(source.format)
-    to.advance(@format)
-  }
-}
+    unit = to.unit()
+    for at in 0..count {
+      keys[at * @words + to.word] |= from.of(source_keys[at * source.words + from.word]) * unit
+    }
 
-// Steps through a key's fields, without the division that `position` needs.
-type Cursor { word: Int = 0, index: Int }
-
-inline fn Cursor.advance(edit self, format: Format) {
-  if @index > 0 {
-    @index -= 1
-  } else {
-    @word += 1
-    @index = format.count - 1
+    (from, to) = (source.field_after(from), @field_after(to))
   }
 }

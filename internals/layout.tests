@@ -1,5 +1,5 @@
 // Shifting by a generated amount reaches exponents of every width.
-type Shift = Int where 0 <= it <= 48
+type Scale = Int where 0 <= it <= 48
 type Exponents = List<u8> where it.size <= 100
 
 fn packed(layout: Layout, exponents: [Int]) -> List<u64> {
@@ -30,7 +30,7 @@ test "the degree is the top field, and the first variable is next" {
 
 test "exponents survive packing, widening and narrowing" (
   small: Exponents,
-  shift: Shift,
+  shift: Scale,
   other: Degree,
 ) {
   exponents = small.map(exponent => Int(exponent) << shift)
@@ -45,7 +45,7 @@ test "exponents survive packing, widening and narrowing" (
   expect widened == packed(wide, exponents) and narrowed == key
 }
 
-test "the order of keys is graded lexicographic" (small: Exponents, shift: Shift, turn: u8) {
+test "the order of keys is graded lexicographic" (small: Exponents, shift: Scale, turn: u8) {
   // Rotating the exponents keeps their degree, so that the other fields have to decide.
   a = small.map(exponent => Int(exponent) << shift)
   divisor = each(1, 2)

@@ -2,12 +2,15 @@
 
 pub type Modulus = u64 where 2 <= it < 1 << 63
 
-pub fn add(a: u64, b: u64, modulus: Modulus) -> u64 {
+pub inline fn add(a: u64, b: u64, modulus: Modulus) -> u64 {
   require a < modulus, b < modulus
   claim result == (a + b) % modulus
 
-  if a + b >= modulus { a + b - modulus } else { a + b }
+  below(a + b, modulus)
 }
+
+// Subtracts the modulus if it can, with no branch. A difference that wraps is larger than n.
+inline fn below(n: u64, modulus: Modulus) -> u64 { min(n, n -% modulus) }
 
 pub fn negate(a: u64, modulus: Modulus) -> u64 {
   require a < modulus
@@ -21,6 +24,22 @@ pub fn multiply(a: u64, b: u64, modulus: Modulus) -> u64 {
   claim result == a * b % modulus
 
   reduce(i128(a) * b, modulus)
+}
+
+// A number that's ready to multiply many others with no division, by Shoup's method. `share` is its
+// ratio to the modulus, in units of 2^-64.
+pub type Factor { value: u64, share: u64 }
+
+pub inline fn Factor.new(value: u64, modulus: Modulus) -> Factor {
+  require value < modulus
+
+  Factor { value, share: value.div_wide(0, modulus).0 }
+}
+
+// The estimated quotient is at most 1 too small. So what's left is below 2^64, and only the low
+// words of the two products are needed.
+pub inline fn Factor.times(self, n: u64, modulus: Modulus) -> u64 {
+  below((n *% @value) -% (n.mul_high(@share) *% modulus), modulus)
 }
 
 // Adds a * b to a running sum without dividing, so that a long sum needs only one `reduce`. The sum
@@ -63,11 +82,19 @@ pub fn power(base: u64, exponent: u64, modulus: Modulus) -> u64 {
   answer
 }
 
-// This uses Fermat's little theorem, so it only works for a prime.
+// This is Euclid's algorithm. The multipliers of `a` alternate in sign, so only their sizes are
+// kept.
 pub fn inverse(a: u64, prime: Modulus) -> u64 {
   require 0 < a < prime
 
-  power(a, prime - 2, prime)
+  var larger: u64 = prime, smaller = a, before: u64 = 0, multiplier: u64 = 1, is_negative = false
+  while smaller > 1 {
+    (before, multiplier) = (multiplier, before + larger / smaller * multiplier)
+    (larger, smaller) = (smaller, larger % smaller)
+    is_negative = not is_negative
+  }
+
+  if is_negative { prime - multiplier } else { multiplier }
 }
 
 // No composite number below 2^64 passes the Miller-Rabin test for all of these.

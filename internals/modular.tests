@@ -44,3 +44,8 @@ test residue {
   14, 7              => 0
   Int.min_value(), 7 => 6
 }
+
+test "a factor multiplies any word" (seed: u64, n: u64, modulus: Modulus) {
+  value = each(seed % modulus, modulus - 1)
+  expect Factor.new(value, modulus).times(n, modulus) == i128(n % modulus) * value % modulus
+}

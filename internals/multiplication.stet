@@ -2,12 +2,8 @@
 
 import ./layout { Layout }
 import ./modular { Modulus }
-import ./products { Products }
+import ./term_product
 import ./terms { Terms }
-
-// A factor of up to this many terms is widened once, in a copy. A longer one has each key widened
-// every time that it's read, which is slower but takes no memory.
-const longest_copy = 1 << 15
 
 // The two degrees have to add up to a Degree.
 pub fn product(a: Terms, b: Terms, prime: Modulus) -> Terms {
@@ -15,37 +11,12 @@ pub fn product(a: Terms, b: Terms, prime: Modulus) -> Terms {
 
   // Modulo a prime the leading terms can't vanish, so this is just the layout that the result
   // needs.
-  layout = Layout.new(a.layout.variables, a.degree() + b.degree())
+  layout = a.layout.for_degree(a.degree() + b.degree())
 
   // The working memory goes by the number of rows, so those come from the shorter factor.
   rows = if a.size <= b.size { a } else { b }
   columns = if a.size <= b.size { b } else { a }
-  if columns.layout != layout and columns.size <= longest_copy {
-    grid_sum(rows, (copy columns).into_layout(layout), layout, prime)
-  } else {
-    grid_sum(rows, columns, layout, prime)
-  }
-}
-
-fn grid_sum(rows: Terms, columns: Terms, layout: Layout, prime: Modulus) -> Terms {
-  match layout.words {
-    1 => merged<1>(rows, columns, layout, prime)
-    2 => merged<2>(rows, columns, layout, prime)
-    else => merged<0>(rows, columns, layout, prime)
-  }
-}
-
-fn merged<fixed>(rows: Terms, columns: Terms, layout: Layout, prime: Modulus) -> Terms {
-  var products = Products<fixed>.new(rows, 0, layout, prime)
-  var out = Terms.new(layout), scratch = layout.constant_key()
-  edit key = scratch[..products.words()]
-  products.notice_columns(columns)
-  while not products.is_empty() {
-    key.copy_from(products.next_key())
-    out.push(key, products.take_all(key, columns))
-  }
-
-  out
+  term_product.product(rows, columns, layout, prime)
 }
 
 // The base's degree times the exponent has to be a Degree.

@@ -62,6 +62,24 @@ fn Terms.add_page(edit self) {
   @pages.push(page)
 }
 
+// Some terms in one piece, for a loop that reads them in any order.
+pub data Flat { keys: List<u64> = [], coefficients: List<u64> = [] }
+
+pub fn Terms.flat(self, layout: Layout) -> Flat {
+  var flat = Flat {}
+  @copy_to(0, @size, layout, edit flat)
+  flat
+}
+
+// Appends the terms from `start` up to `end`, in another layout.
+pub fn Terms.copy_to(self, start: Size, end: Size, layout: Layout, edit flat: Flat) {
+  for at in start..end {
+    flat.keys.grow_by(layout.words, 0)
+    layout.repack(@layout, @key(at), edit flat.keys.last_items(layout.words))
+    flat.coefficients.push(@coefficient(at))
+  }
+}
+
 // Compares two keys of the same layout, as integers.
 pub inline fn is_greater(a: [u64], b: [u64]) -> Bool {
   for at, word in a {

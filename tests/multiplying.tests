@@ -8,6 +8,12 @@ test "products agree with the model" (seed: Int) {
   expect a.model.multiply(b.model).matches(a.polynomial.multiply(b.polynomial))
 }
 
+test "products agree with the model in each size of heap" (seed: Int, rows: u8) {
+  var sampler = Sampler.new(seed)
+  (a, b) = (sampler.sum_of(rows % 90, 12), sampler.sum_of(90, 12))
+  expect a.model.multiply(b.model).matches(a.polynomial.multiply(b.polynomial))
+}
+
 test "terms that cancel are left out" {
   ring = Ring.new(7, ["x", "y"])
   expect "{ring.parse("x - y").multiply(ring.parse("x^2 + x*y + y^2"))}" == "x^3 - y^3"
@@ -53,8 +59,6 @@ test "a dense product adds up many of the largest coefficients" {
 
 test "a factor of several pages is read correctly, whether or not it has to widen" {
   ring = ring_of(65_537, 2)
-
-  // The shorter of these is widened in a copy, and the longer as it's read.
   size = each(20_000, 40_000)
   long = List.filled_by(size, n => Term { coefficient: n, exponents: [n % 100, n / 100] })
   short = [power_of(0, each(1, 1 << 25, 1 << 40), 2), power_of(1, 1, 2)]

@@ -34,11 +34,21 @@ pub fn Sampler.new(seed: Int) -> Sampler {
   Sampler { ring: ring_of(prime, variables), rng, steps }
 }
 
+pub fn Sampler.with_steps(prime: Int, steps: [Int]) -> Sampler {
+  Sampler { ring: ring_of(prime, steps.size), rng: random.new(steps.size), steps }
+}
+
 // Returns a polynomial with at most `most_terms` terms.
 pub fn Sampler.next(edit self, most_terms: Int) -> Sample {
   highest = @rng.between(1, 3)
+  count = @rng.between(0, most_terms)
+  @sum_of(count, highest)
+}
+
+// Returns a sum of `count` terms, whose exponents are at most `highest` times their steps.
+pub fn Sampler.sum_of(edit self, count: Int, highest: Int) -> Sample {
   var terms = List<Term>()
-  for _ in 0..@rng.between(0, most_terms) {
+  for _ in 0..count {
     exponents = List.filled_by(@steps.size, at => @steps[at] * @rng.between(0, highest))
     coefficient = if @rng.chance(0.5) { @rng.between(-2, 2) } else { Int.wrap(@rng.next()) }
     terms.push(Term { coefficient, exponents })
