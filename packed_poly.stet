@@ -13,7 +13,8 @@ import ./internals/modular { Modulus }
 import ./internals/multiplication
 import ./internals/notation
 import ./internals/substitution
-import ./internals/terms { Pile, Terms }
+import ./internals/pile { Pile }
+import ./internals/terms { Terms }
 
 pub type Problem =
   | not_prime(Int)
@@ -86,7 +87,7 @@ pub fn Ring.prime(self) -> Int { Int(@modulus) }
 pub fn Ring.variables(self) -> [Text] { @names.in_order }
 
 pub fn Ring.constant(self, value: Int) -> Polynomial {
-  @wrap(Terms.constant(@variables().size, modular.residue(value, @modulus)))
+  @wrap(Terms.constant(@variables().size, modular.residue(value, @modulus), @modulus))
 }
 
 pub fn Ring.variable(self, name: Str) -> Polynomial fails Problem {

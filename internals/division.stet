@@ -9,7 +9,7 @@ import ./grid { Grid }
 import ./key_heap { Tournament, absent, index_bits, node_bits }
 import ./layout { Layout, Shift }
 import ./modular { Factor, Modulus }
-import ./terms { Flat, Terms }
+import ./terms { Flat, Terms, Writer }
 
 // Returns the quotient and the remainder.
 pub fn divide(dividend: Terms, divisor: Terms, prime: Modulus) -> (Terms, Terms) {
@@ -35,7 +35,8 @@ fn merged<fixed>(dividend: Terms, divisor: Flat, prime: Modulus) -> (Terms, Term
   inverse = Factor.new(modular.inverse(divisor.coefficients[0], prime), prime)
 
   var products = Products<fixed>.new(divisor, layout, dividend.key(0)[0], prime)
-  var quotient = Terms.new(layout), remainder = Terms.new(layout), at = 0
+  var quotient = Writer.new(layout, prime, 4)
+  var remainder = Writer.new(layout, prime, dividend.size), at = 0
   var scratch = layout.constant_key()
   edit key = scratch[..words]
   while at < dividend.size or not products.is_empty() {
@@ -59,7 +60,7 @@ fn merged<fixed>(dividend: Terms, divisor: Flat, prime: Modulus) -> (Terms, Term
     }
   }
 
-  (quotient.narrowed(), remainder.narrowed())
+  (quotient.finish().narrowed(), remainder.finish().narrowed())
 }
 
 // The products of the quotient's terms and the divisor's that are still to be subtracted. A node

@@ -5,10 +5,7 @@
 // cells between two keys form a band, which can be added up without looking at any other.
 
 import ./layout { Layout }
-import ./terms { is_greater }
-
-// Enough that few bands get twice their share of the cells.
-const samples_per_band = 16
+import ./page { is_greater }
 
 // Both lists of keys are in this layout, which has to be wide enough for every cell.
 pub data Grid { layout: Layout, rows: [u64], columns: [u64] }
@@ -19,8 +16,9 @@ pub data Span { row: Size, column: Size, end: Size }
 // The keys that are below `high`, and not below `low`.
 pub data Band { high: List<u64>, low: List<u64> }
 
-pub fn every_cell(rows: Size, columns: Size) -> List<Span> {
-  List.filled_by(rows, row => Span { row, column: 0, end: columns })
+pub inline fn Grid.every_cell(self) -> List<Span> {
+  end = @columns.size / @layout.words
+  List.filled_by(@rows.size / @layout.words, row => Span { row, column: 0, end })
 }
 
 pub fn cell_count(spans: [Span]) -> Int { spans.sum(span => span.end - span.column) }
@@ -36,6 +34,8 @@ pub fn bands_between(take cuts: List<List<u64>>, words: Size) -> List<Band> {
 pub fn Grid.bands(self, spans: [Span], count: Size) -> List<Band> {
   if count <= 1 { return bands_between([], @layout.words) }
 
+  // Fewer bands have to be more even, to keep all the cores busy.
+  samples_per_band = (512 / count).clamp(4, 16)
   stride = max(1, cell_count(spans) / (count * samples_per_band))
   var samples = List<List<u64>>(), passed = 0
   for span in spans {

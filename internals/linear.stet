@@ -2,14 +2,17 @@
 
 import ./layout { Layout }
 import ./modular { Modulus }
-import ./terms { Terms, is_greater }
+import ./page { is_greater }
+import ./terms { Terms, Writer }
 
 pub type Sign = plus | minus
 
 // Returns a + b or a - b. If one has narrower fields, its keys are widened as they're read.
 pub fn sum(a: Terms, sign: Sign, b: Terms, prime: Modulus) -> Terms {
   layout = Layout.new(a.layout.variables, max(a.degree(), b.degree()))
-  var out = Terms.new(layout), left = Reader.new(a, layout), right = Reader.new(b, layout)
+  var out = Writer.new(layout, prime, a.size + b.size)
+  var left = Reader.new(a, layout)
+  var right = Reader.new(b, layout)
   while not (left.is_done() and right.is_done()) {
     is_left_due = not right.is_ahead_of(left)
     is_right_due = not left.is_ahead_of(right)
@@ -25,21 +28,21 @@ pub fn sum(a: Terms, sign: Sign, b: Terms, prime: Modulus) -> Terms {
     if is_right_due { right.advance() }
   }
 
-  out.narrowed()
+  out.finish().narrowed()
 }
 
 pub fn scaled(a: Terms, factor: u64, prime: Modulus) -> Terms {
-  var out = Terms.new(a.layout)
+  var out = Writer.new(a.layout, prime, a.size)
   for at in 0..a.size {
     out.push(a.key(at), modular.multiply(a.coefficient(at), factor, prime))
   }
 
-  out.narrowed()
+  out.finish().narrowed()
 }
 
 // Every term that's left is divided by the same variable, so they stay in order.
 pub fn derivative(a: Terms, variable: Size, prime: Modulus) -> Terms {
-  var out = Terms.new(a.layout), key = a.layout.constant_key()
+  var out = Writer.new(a.layout, prime, a.size), key = a.layout.constant_key()
   for at in 0..a.size {
     exponent = a.layout.exponent(a.key(at), variable)
     if exponent == 0 { continue }
@@ -48,7 +51,7 @@ pub fn derivative(a: Terms, variable: Size, prime: Modulus) -> Terms {
     out.push(key, modular.multiply(a.coefficient(at), modular.residue(exponent, prime), prime))
   }
 
-  out.narrowed()
+  out.finish().narrowed()
 }
 
 pub fn value_at(a: Terms, point: [u64], prime: Modulus) -> u64 {

@@ -3,7 +3,7 @@
 import ./layout { Layout }
 import ./modular { Modulus }
 import ./term_product
-import ./terms { Terms }
+import ./terms { Terms, Writer }
 
 // The two degrees have to add up to a Degree.
 pub fn product(a: Terms, b: Terms, prime: Modulus) -> Terms {
@@ -24,7 +24,7 @@ pub fn power(base: Terms, exponent: Int, prime: Modulus) -> Terms {
   require exponent >= 0
   decreases exponent
 
-  if exponent == 0 { return Terms.constant(base.layout.variables, 1) }
+  if exponent == 0 { return Terms.constant(base.layout.variables, 1, prime) }
   if exponent == 1 or base.size <= 1 { return raised_termwise(base, exponent, prime) }
 
   // Modulo p, (a + b)^p is a^p + b^p. That skips the far longer powers in between.
@@ -52,12 +52,12 @@ fn raised_termwise(base: Terms, exponent: Int, prime: Modulus) -> Terms {
   require exponent > 0
 
   layout = Layout.new(base.layout.variables, base.degree() * exponent)
-  var out = Terms.new(layout), key = layout.constant_key()
+  var out = Writer.new(layout, prime, base.size), key = layout.constant_key()
   for at in 0..base.size {
     layout.repack(base.layout, base.key(at), edit key)
     for edit word in key { word *= u64(exponent) }
     out.push(key, modular.power(base.coefficient(at), u64(exponent), prime))
   }
 
-  out
+  out.finish()
 }

@@ -2,7 +2,8 @@
 
 import scan { Scanner }
 import ./modular { Modulus }
-import ./terms { Pile, Terms }
+import ./pile { Pile }
+import ./terms { Terms }
 
 const digits = ascii_set("0123456789")
 const degree_too_large = "a term's total degree can't be over 2^63 - 1"

@@ -3,7 +3,8 @@
 import ./linear
 import ./modular { Modulus }
 import ./multiplication { power, product }
-import ./terms { Pile, Terms }
+import ./pile { Pile }
+import ./terms { Terms, Writer }
 
 // Whether each term's degree will still be a Degree, once the variable has been replaced.
 pub fn fits(a: Terms, variable: Size, value: Terms) -> Bool {
@@ -17,7 +18,7 @@ pub fn fits(a: Terms, variable: Size, value: Terms) -> Bool {
 pub fn substitute(a: Terms, variable: Size, value: Terms, prime: Modulus) -> Terms {
   if value.size <= 1 { return substitute_term(a, variable, value, prime) }
 
-  groups = split_by_power(a, variable)
+  groups = split_by_power(a, variable, prime)
   highest = groups.first()?.exponent else return a
   var place = 1
   while highest / place >= Int(prime) { place *= Int(prime) }
@@ -28,17 +29,21 @@ pub fn substitute(a: Terms, variable: Size, value: Terms, prime: Modulus) -> Ter
 type Group { exponent: Int, factor: Terms }
 
 // Returns the groups with the highest power first.
-fn split_by_power(a: Terms, variable: Size) -> List<Group> {
-  var groups = List<Group>(), positions = Map<Int, Size>(), key = a.layout.constant_key()
+fn split_by_power(a: Terms, variable: Size, prime: Modulus) -> List<Group> {
+  var writers = List<(Int, Writer)>()
+  var positions = Map<Int, Size>()
+  var key = a.layout.constant_key()
   for at in 0..a.size {
     key.copy_from(a.key(at))
     exponent = a.layout.exponent(key, variable)
     a.layout.lower(edit key, variable, exponent)
-    position = positions.get_or_insert(exponent, groups.size)
-    if position == groups.size { groups.push(Group { exponent, factor: Terms.new(a.layout) }) }
-    groups[position].factor.push(key, a.coefficient(at))
+    position = positions.get_or_insert(exponent, writers.size)
+    if position == writers.size { writers.push((exponent, Writer.new(a.layout, prime, 1))) }
+    writers[position].1.push(key, a.coefficient(at))
   }
 
+  var groups = List<Group>()
+  for (exponent, out) in take writers { groups.push(Group { exponent, factor: out.finish() }) }
   groups.sort_by_int(group => -group.exponent)
   groups
 }

@@ -1,61 +1,98 @@
 // Multiplies by taking each pair of terms through the heap, which suits any factors.
 
-import ./grid { Band, Grid, Span, every_cell }
+import ./grid { Band, Grid, Span }
 import ./key_heap { lanes }
 import ./layout { Layout }
 import ./merging { Merger }
 import ./modular { Factor, Modulus }
-import ./terms { Flat, Terms }
+import ./terms { Flat, Terms, Writer }
 
 // A band has at least this many cells, in all and for each row, so that finding its edges is a
 // small part of its work.
-const band_cells = 1 << 14
+const band_cells = 1 << 12
 const band_cells_per_row = 32
 
 // A factor of up to this many terms is copied whole. With a longer one, each band copies only the
 // terms that it needs, and finds them in an outline that has one key in every `outline_step`.
 const longest_copy = 1 << 13
-const outline_step = 32
+const outline_step = 64
 
 // The layout has to be wide enough for the product, and neither factor may be zero.
 pub fn product(shorter: Terms, longer: Terms, layout: Layout, prime: Modulus) -> Terms {
-  rows = shorter.flat(layout)
-  factors = rows.coefficients.map(coefficient => Factor.new(coefficient, prime))
   count = shorter.size * longer.size / max(band_cells, band_cells_per_row * shorter.size)
-  var out = Terms.new(layout)
+  if count > 1 { return banded(shorter, longer, layout, prime, count) }
+
+  shorter.with_flat(layout, (rows, row_coefficients) => {
+    longer.with_flat(layout, (columns, coefficients) => {
+      whole(Grid { layout, rows, columns }, row_coefficients, coefficients, prime)
+    })
+  })
+}
+
+fn whole(cells: Grid, row_coefficients: [u64], coefficients: [u64], prime: Modulus) -> Terms {
+  factors = row_coefficients.map(value => Factor.new(value, prime))
+  var out = Writer.new(cells.layout, prime, factors.size * coefficients.size)
+  Product.new(cells, factors, coefficients, prime).sum(cells.every_cell(), edit out)
+  out.finish()
+}
+
+fn banded(shorter: Terms, longer: Terms, layout: Layout, prime: Modulus, count: Size) -> Terms {
+  rows = shorter.flat(layout)
+  factors = rows.coefficients.map(value => Factor.new(value, prime))
   if longer.size <= longest_copy {
     columns = longer.flat(layout)
     cells = Grid { layout, rows: rows.keys, columns: columns.keys }
-    Product.new(cells, factors, columns.coefficients, prime)
-      .sum(every_cell(shorter.size, longer.size), edit out)
-    return out
+    all = Product.new(cells, factors, columns.coefficients, prime)
+    return by_bands(cells, count, prime, (band, edit out) => all.sum_within(band, edit out))
   }
 
-  var sample = Flat {}
-  for at in 0..longer.size by outline_step { longer.copy_to(at, at + 1, layout, edit sample) }
-  outline = Grid { layout, rows: rows.keys, columns: sample.keys }
-  for band in outline.bands(every_cell(shorter.size, sample.coefficients.size), count) {
-    columns = columns_near(band, outline, longer)
-    cells = Grid { ..outline, columns: columns.keys }
-    spans = cells.within(every_cell(shorter.size, columns.coefficients.size), band)
-    if not spans.is_empty() {
-      Product.new(cells, factors, columns.coefficients, prime).sum(spans, edit out)
-    }
+  outline_keys = outline_of(longer, layout)
+  outline = Grid { layout, rows: rows.keys, columns: outline_keys }
+  by_bands(outline, count, prime, (band, edit out) => {
+    near = columns_near(band, outline, longer)
+    if near.keys.is_empty() { return }
+    cells = Grid { ..outline, columns: near.keys }
+    Product.new(cells, factors, near.coefficients, prime).sum_within(band, edit out)
+  })
+}
+
+// A core takes several bands at a time if there are plenty, so that most of its pages are full.
+inline fn by_bands(
+  cells: Grid,
+  count: Size,
+  prime: Modulus,
+  write: pure fn(Band, edit Writer),
+) -> Terms {
+  bands = cells.bands(cells.every_cell(), count)
+  together = (bands.size / 32).clamp(1, 32)
+  Terms.from_parts(cells.layout, bands.size.ceil_div(together), at => {
+    var out = Writer.new(cells.layout, prime, band_cells)
+    for band in bands.chunk_up_to(at, together) { write(band, edit out) }
+    out.finish()
+  })
+}
+
+fn outline_of(longer: Terms, layout: Layout) -> List<u64> {
+  count = longer.size.ceil_div(outline_step)
+  var keys = List.filled(count * layout.words, u64(0))
+  for at in 0..count {
+    layout.repack(longer.layout, longer.key(at * outline_step), edit keys.chunk(at, layout.words))
   }
 
-  out
+  keys
 }
 
 // Returns every column that has a cell in a band, and a few beside those.
 fn columns_near(band: Band, outline: Grid, longer: Terms) -> Flat {
-  words = outline.layout.words
-  var columns = Flat {}, copied = 0
-  for span in reverse every_cell(outline.rows.size / words, outline.columns.size / words) {
-    start = max(copied, (outline.first_below(span, band.high) - 1) * outline_step)
-    copied = min(longer.size, outline.first_below(span, band.low) * outline_step)
-    longer.copy_to(start, copied, outline.layout, edit columns)
+  var ranges = List<(Int, Int)>(), end = 0
+  for span in reverse outline.every_cell() {
+    start = max(end, (outline.first_below(span, band.high) - 1) * outline_step)
+    end = min(longer.size, outline.first_below(span, band.low) * outline_step)
+    if start < end { ranges.push((start, end)) }
   }
 
+  var columns = Flat.with_room(ranges.sum(range => range.1 - range.0), outline.layout)
+  for range in ranges { columns.extend(longer, range.0, range.1, outline.layout) }
   columns
 }
 
@@ -73,8 +110,12 @@ fn Product.new(cells: Grid, factors: [Factor], coefficients: [u64], prime: Modul
   Product { cells, merger, factors, coefficients, prime }
 }
 
+fn Product.sum_within(self, band: Band, edit out: Writer) {
+  @sum(@cells.within(@cells.every_cell(), band), edit out)
+}
+
 // Adds up the cells of one band.
-fn Product.sum(self, spans: [Span], edit out: Terms) {
+fn Product.sum(self, spans: [Span], edit out: Writer) {
   match @cells.layout.words {
     1 => @sum_in_best_heap<1>(spans, edit out)
     2 => @sum_in_best_heap<2>(spans, edit out)
@@ -82,24 +123,23 @@ fn Product.sum(self, spans: [Span], edit out: Terms) {
   }
 }
 
-fn Product.sum_in_best_heap<fixed>(self, spans: [Span], edit out: Terms) {
+fn Product.sum_in_best_heap<fixed>(self, spans: [Span], edit out: Writer) {
   match if @merger.is_exact { spans.size.ceil_div(lanes) } else { 0 } {
-    1..=2 => @merged<fixed, 2>(spans, edit out)
-    3..=4 => @merged<fixed, 4>(spans, edit out)
-    5..=8 => @merged<fixed, 8>(spans, edit out)
-    else => @merged<fixed, 0>(spans, edit out)
+    1..=2 => @merge<fixed, 2>(spans, edit out)
+    3..=4 => @merge<fixed, 4>(spans, edit out)
+    5..=8 => @merge<fixed, 8>(spans, edit out)
+    else => @merge<fixed, 0>(spans, edit out)
   }
 }
 
-simd fn Product.merged<fixed, vectors>(self, spans: [Span], edit out: Terms) {
-  var total: u64 = 0, key = @cells.layout.constant_key()
+simd fn Product.merge<fixed, vectors>(self, spans: [Span], edit out: Writer) {
+  var total: u64 = 0
   @merger.merge<vectors>(@cells, spans, (row, column, is_last) => {
     total = modular.add(total, @factors[row].times(@coefficients[column], @prime), @prime)
 
     // A zero isn't stored, so this needs no branch.
     finished = total * u64(is_last)
-    for at, edit word in key { word = @cells.word<fixed>(row, column, at) }
-    out.push(key, finished)
+    out.push_by<fixed>(at => @cells.word<fixed>(row, column, at), finished)
     total -= finished
   })
 }

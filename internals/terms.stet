@@ -1,92 +1,126 @@
 // A polynomial's terms, from the largest key to the smallest.
 //
 // They're kept in pages, because one long list would hold two copies of itself each time that it
-// grew. A term is its key's words, and then its coefficient.
+// grew. Pages can be of any size, so the parts that several cores write are joined with no copying.
 
+import hint
+import parallel
 import ./layout { Degree, Layout }
 import ./modular { Modulus }
+import ./page { Page, is_greater }
 
-// The allocator adds about 4 KB to each page, so much smaller ones would waste memory.
-const page_terms = 1 << 14
+// This is just under a power of two, since the allocator would add 4 KB for its header otherwise.
+pub const page_terms = 4088
 
-pub type Terms { pub readonly layout: Layout, pub readonly size: Size, pages: List<List<u64>> }
+// A pass over many terms gives a core about this many at a time.
+pub const part_terms = 1 << 15
 
-pub Terms is Equal
+pub type Terms { pub readonly layout: Layout, pub readonly size: Size, pages: List<Placed> }
+
+// `start` is the number of terms before this page.
+pub data Placed { start: Size, page: Page }
+
+// Where the pages break makes no difference.
+pub Terms is Equal {
+  fn equals(self, other: Terms) -> Bool {
+    if @layout != other.layout or @size != other.size { return false }
+
+    var mine = Flat {}, theirs = Flat {}
+    for start in 0..@size by page_terms {
+      mine.load(self, start, min(@size, start + page_terms), @layout)
+      theirs.load(other, start, min(@size, start + page_terms), @layout)
+      if mine != theirs { return false }
+    }
+
+    true
+  }
+}
 
 pub fn Terms.new(layout: Layout) -> Terms { Terms { layout, size: 0, pages: [] } }
 
 pub fn Terms.zero(variables: Size) -> Terms { Terms.new(Layout.new(variables, 0)) }
 
-pub fn Terms.constant(variables: Size, value: u64) -> Terms {
-  var terms = Terms.zero(variables)
-  terms.push(terms.layout.constant_key(), value)
-  terms
+pub fn Terms.constant(variables: Size, value: u64, prime: Modulus) -> Terms {
+  var out = Writer.new(Layout.new(variables, 0), prime, 1)
+  out.push_by<0>(_ => 0, value)
+  out.finish()
 }
 
-pub fn Terms.is_empty(self) -> Bool { @size == 0 }
+// Joins some parts, which are made on several cores. They have to be in this layout, and in order.
+pub inline fn Terms.from_parts(layout: Layout, count: Int, part: pure fn(Int) -> Terms) -> Terms {
+  if count == 1 { return part(0) }
+
+  var whole = Terms.new(layout), parts = parallel.filled_by(count, at => part(at))
+  for terms in take parts { whole.append(terms) }
+  whole
+}
+
+pub fn Terms.append(edit self, take lower: Terms) {
+  require lower.layout == @layout
+
+  for placed in take lower.pages { @add_page(take placed.page) }
+}
+
+pub fn Terms.add_page(edit self, take page: Page) {
+  if @size > 0 and not is_greater(@key(@size - 1), page.keys[..@layout.words]) {
+    panic("a page is out of order")
+  }
+
+  start = @size
+  @size += page.size()
+  if start == 0 { @pages.reserve_exact(1) }
+  @pages.push(Placed { start, page })
+}
+
+pub inline fn Terms.is_empty(self) -> Bool { @size == 0 }
 
 // The first term has the highest degree. Zero has no terms, and fits wherever a constant does.
 pub fn Terms.degree(self) -> Degree {
-  if @is_empty() { 0 } else { @layout.degree(@key(0)) }
+  if @is_empty() { 0 } else { @layout.degree(@pages[0].page.keys) }
 }
 
-pub inline fn Terms.key(self, at: Size) -> [u64] { @term(at, @layout.words)[..@layout.words] }
-
-pub inline fn Terms.coefficient(self, at: Size) -> u64 { @term(at, @layout.words)[@layout.words] }
-
-// The caller passes the layout's `words`, since a hot loop has that as a constant.
-pub inline fn Terms.term(self, at: Size, words: Size) -> [u64] {
-  start = at % page_terms * (words + 1)
-  @pages[at / page_terms][start..start + words + 1]
+inline fn Terms.page_of(self, at: Int) -> Int {
+  if at >= @pages[@pages.size - 1].start { return @pages.size - 1 }
+  @pages.partition_point(placed => placed.start <= at) - 1
 }
 
-// Adds a term at the end, unless its coefficient is zero. Every term of every result comes through
-// here, so this is where a repeated term or an overflowed field would be stopped.
-pub inline fn Terms.push(edit self, key: [u64], coefficient: u64) {
-  require key.size == @layout.words
-  require every word in key { @layout.format.has_clear_guards(word) }
-  require @size == 0 or is_greater(@term(@size - 1, key.size)[..key.size], key)
-
-  if coefficient == 0 { return }
-  if @size % page_terms == 0 { @add_page() }
-  edit page = @pages[@size / page_terms]
-  for word in key { page.push(word) }
-  page.push(coefficient)
-  @size += 1
+pub fn Terms.key(self, at: Size) -> [u64] {
+  placed = @pages[@page_of(at)]
+  placed.page.keys.chunk(at - placed.start, @layout.words)
 }
 
-fn Terms.add_page(edit self) {
-  // The first page grows as it's filled, so that a small polynomial stays small.
-  var page = List<u64>()
-  if @size > 0 { page.reserve_exact(page_terms * (@layout.words + 1)) }
-  @pages.push(page)
+pub fn Terms.coefficient(self, at: Size) -> u64 {
+  placed = @pages[@page_of(at)]
+  placed.page.coefficient(at - placed.start)
 }
 
-// Some terms in one piece, for a loop that reads them in any order.
-pub data Flat { keys: List<u64> = [], coefficients: List<u64> = [] }
+// Returns how many terms aren't below a key, which is in a layout that's at least as wide.
+pub fn Terms.count_from(self, key: [u64], layout: Layout) -> Size {
+  var low: Size = 0, high = @size, widened = layout.constant_key()
+  while low < high {
+    middle = (low + high) / 2
+    layout.repack(@layout, @key(middle), edit widened)
+    if is_greater(key, widened) { high = middle } else { low = middle + 1 }
+  }
 
-pub fn Terms.flat(self, layout: Layout) -> Flat {
-  var flat = Flat {}
-  @copy_to(0, @size, layout, edit flat)
-  flat
+  low
 }
 
-// Appends the terms from `start` up to `end`, in another layout.
-pub fn Terms.copy_to(self, start: Size, end: Size, layout: Layout, edit flat: Flat) {
-  for at in start..end {
-    flat.keys.grow_by(layout.words, 0)
-    layout.repack(@layout, @key(at), edit flat.keys.last_items(layout.words))
-    flat.coefficients.push(@coefficient(at))
+// Passes `visit` each page that has any of the terms from `start` up to `end`, and their range in
+// it.
+pub inline fn Terms.each_page(self, start: Int, end: Int, visit: fn(Page, Int, Int)) {
+  if start >= end { return }
+  for placed in @pages[@page_of(start)..] {
+    if placed.start >= end { return }
+    visit(placed.page, max(0, start - placed.start), min(placed.page.size(), end - placed.start))
   }
 }
 
-// Compares two keys of the same layout, as integers.
-pub inline fn is_greater(a: [u64], b: [u64]) -> Bool {
-  for at, word in a {
-    if word != b[at] { return word > b[at] }
-  }
-
-  false
+// Joins what `part` makes of each range of the terms.
+pub inline fn Terms.map_parts(self, layout: Layout, part: pure fn(Int, Int) -> Terms) -> Terms {
+  Terms.from_parts(layout, max(1, @size.ceil_div(part_terms)), at => {
+    part(at * part_terms, min(@size, (at + 1) * part_terms))
+  })
 }
 
 // Returns the same terms in another layout. It frees each old page as soon as that's been copied.
@@ -94,65 +128,133 @@ pub fn Terms.into_layout(take self, layout: Layout) -> Terms {
   if layout == @layout { return self }
 
   source = @layout
-  var terms = Terms.new(layout), key = layout.constant_key()
-  for page in take @pages {
-    for term in page.chunks(source.words + 1) {
-      layout.repack(source, term[..source.words], edit key)
-      terms.push(key, term[source.words])
-    }
+  var pages = take @pages
+  if @size < part_terms {
+    for edit placed in pages { placed.page.repack(source, layout) }
+  } else {
+    pages.parallel_each((_, edit placed) => placed.page.repack(source, layout))
   }
 
-  terms
+  Terms { layout, size: @size, pages }
 }
 
-// Returns the same terms in the layout for their degree, which makes equal polynomials identical.
-pub fn Terms.narrowed(take self) -> Terms {
-  layout = Layout.new(@layout.variables, @degree())
+// Returns the same terms in the layout for their degree, so that equal polynomials have equal keys.
+pub inline fn Terms.narrowed(take self) -> Terms {
+  if @layout.words == 1 { return self }
+  layout = @layout.for_degree(@degree())
   @into_layout(layout)
 }
 
-// Terms in any order, some of which may have the same key or a coefficient of zero.
-pub type Pile { layout: Layout, keys: List<u64>, coefficients: List<u64> }
+// Some terms in one piece, for a loop that reads them in any order.
+pub data Flat { keys: List<u64> = [], coefficients: List<u64> = [] }
 
-pub fn Pile.new(variables: Size) -> Pile {
-  Pile { layout: Layout.new(variables, 0), keys: [], coefficients: [] }
+pub fn Flat.with_room(terms: Int, layout: Layout) -> Flat {
+  var flat = Flat {}
+  flat.keys.reserve_exact(terms * layout.words)
+  flat.coefficients.reserve_exact(terms)
+  flat
 }
 
-// The exponents have to add up to a Degree.
-pub fn Pile.add(edit self, exponents: [Int], coefficient: u64) {
-  degree = exponents.sum()
-  if degree > @layout.format.capacity() { @widen(Layout.new(@layout.variables, degree)) }
-
-  start = @keys.size
-  @keys.grow_by(@layout.words, 0)
-  @layout.pack(exponents, edit @keys[start..])
-  @coefficients.push(coefficient)
+pub fn Terms.flat(self, layout: Layout) -> Flat {
+  var flat = Flat.with_room(@size, layout)
+  flat.extend(self, 0, @size, layout)
+  flat
 }
 
-fn Pile.widen(edit self, wider: Layout) {
-  var keys = List.filled(@coefficients.size * wider.words, u64(0))
-  for at in 0..@coefficients.size {
-    wider.repack(@layout, @key(at), edit keys[at * wider.words..(at + 1) * wider.words])
+// Passes `work` all the keys and coefficients, and only copies them if it has to.
+pub inline fn Terms.with_flat<R: Owned>(self, layout: Layout, work: fn([u64], [u64]) -> R) -> R {
+  if @pages is [only] and only.page.narrow.is_empty() and layout.words == @layout.words {
+    return work(only.page.keys, only.page.wide)
   }
 
-  @keys = keys
-  @layout = wider
+  flat = @flat(layout)
+  work(flat.keys, flat.coefficients)
 }
 
-fn Pile.key(self, at: Int) -> [u64] { @keys[at * @layout.words..(at + 1) * @layout.words] }
+// Appends the terms from `start` up to `end`, in another layout.
+pub fn Flat.extend(edit self, terms: Terms, start: Int, end: Int, layout: Layout) {
+  words = terms.layout.words
+  terms.each_page(start, end, (page, from, to) => {
+    keys = page.keys[from * words..to * words]
+    if words == layout.words {
+      @keys.extend(keys)
+    } else {
+      size = @keys.size
+      @keys.grow_by((to - from) * layout.words, 0)
+      layout.repack(terms.layout, keys, edit @keys[size..])
+    }
 
-// Sorts the terms, and adds up those that have the same key.
-pub fn Pile.combined(self, prime: Modulus) -> Terms {
-  var order = List.filled_by(@coefficients.size, at => at)
-  order.sort_with((a, b) => is_greater(@key(a), @key(b)))
+    page.copy_coefficients(from, to, edit @coefficients)
+  })
+}
 
-  var terms = Terms.new(@layout), sum: u64 = 0
-  for rank, at in order {
-    sum = modular.add(sum, @coefficients[at], prime)
-    if order.get(rank + 1) is some(next) and @key(next) == @key(at) { continue }
-    terms.push(@key(at), sum)
-    sum = 0
+pub fn Flat.load(edit self, terms: Terms, start: Int, end: Int, layout: Layout) {
+  @keys.clear()
+  @coefficients.clear()
+  @extend(terms, start, end, layout)
+}
+
+// Takes terms in order, and makes a page each time that its buffer is full.
+pub type Writer {
+  terms: Terms,
+  prime: Modulus,
+  keys: List<u64>,
+  coefficients: List<u64>,
+  count: Int = 0,
+}
+
+// `expected` is a guess at the number of terms, which keeps a small polynomial's buffer small.
+pub inline fn Writer.new(layout: Layout, prime: Modulus, expected: Int) -> Writer {
+  room = expected.clamp(1, page_terms)
+  Writer {
+    terms: Terms.new(layout),
+    prime,
+    keys: List.filled(room * layout.words, u64(0)),
+    coefficients: List.filled(room, u64(0)),
   }
+}
 
-  terms.narrowed()
+// Adds a term at the end, unless its coefficient is zero. `word` returns each word of its key.
+pub inline fn Writer.push_by<fixed>(edit self, word: fn(Int) -> u64, coefficient: u64) {
+  if @count >= @coefficients.size { @make_room() }
+  words = @terms.layout.words_as<fixed>()
+  for at, edit stored in @keys.chunk(@count, words) { stored = word(at) }
+  @coefficients[@count] = coefficient
+  @count += Int(coefficient != 0)
+}
+
+pub inline fn Writer.push(edit self, key: [u64], coefficient: u64) {
+  @push_by<0>(at => key[at], coefficient)
+}
+
+// Lends `write` the rest of the buffer, which has room for one term or more. It returns how many
+// terms it wrote there.
+pub inline fn Writer.fill(edit self, write: fn(edit [u64], edit [u64]) -> Int) {
+  if @count >= @coefficients.size { @make_room() }
+  start = @count
+  @count += write(edit @keys[start * @terms.layout.words..], edit @coefficients[start..])
+}
+
+fn Writer.make_room(edit self) {
+  hint.no_inline()
+
+  words = @terms.layout.words
+  if @count < page_terms {
+    room = min(4 * @count, page_terms)
+    @keys.grow_to(room * words, 0)
+    @coefficients.grow_to(room, 0)
+  } else {
+    @terms.add_page(Page.new(@terms.layout, @prime, @keys, @coefficients))
+    @count = 0
+  }
+}
+
+pub fn Writer.finish(take self) -> Terms {
+  var terms = take @terms, keys = take @keys
+  if @count == 0 { return terms }
+
+  keys.truncate(@count * terms.layout.words)
+  if @coefficients.size > @count + @count / 16 + 8 { keys.shrink_to_fit() }
+  terms.add_page(Page.new(terms.layout, @prime, keys, @coefficients[..@count]))
+  terms
 }

@@ -65,3 +65,12 @@ test "a factor of several pages is read correctly, whether or not it has to wide
   expected = Model.of(65_537, long).multiply(Model.of(65_537, short))
   expect expected.matches(ring.polynomial(long).multiply(ring.polynomial(short)))
 }
+
+// With the last steps, the degree alone is too wide for a node, and every comparison is a tie.
+test "a product of several bands agrees with the model" {
+  steps: List<Int> = each([5, 7], [3, 1000, 0, 70_000], [1 << 50, (1 << 50) + 1])
+  var sampler = Sampler.with_steps(each(3, largest_prime), steps)
+  (a, b) = (sampler.sum_of(400, 25), sampler.sum_of(450, 25))
+  expect a.polynomial.term_count() * b.polynomial.term_count() > 1 << 15
+  expect a.model.multiply(b.model).matches(a.polynomial.multiply(b.polynomial))
+}

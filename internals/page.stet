@@ -1,0 +1,89 @@
+// A run of a polynomial's terms, from the largest key to the smallest.
+
+import ./layout { Layout }
+import ./modular { Modulus }
+
+// A shorter page isn't worth the time that it takes to narrow its coefficients.
+const shortest_narrow_page = 64
+
+// The coefficients are all in one of the two lists, and the other is empty.
+pub type Page {
+  pub readonly keys: List<u64>,
+  pub readonly wide: List<u64>,
+  pub readonly narrow: List<u16>,
+}
+
+// Every term of every result comes through here, so this is where a zero, a repeated term or an
+// overflowed field would be stopped.
+pub fn Page.new(layout: Layout, prime: Modulus, take keys: List<u64>, coefficients: [u64]) -> Page {
+  require not coefficients.is_empty(), keys.size == coefficients.size * layout.words
+
+  check_keys(layout, keys)
+  if has_zero(coefficients) { panic("a term is zero") }
+  if is_narrow(prime) and coefficients.size >= shortest_narrow_page {
+    Page { keys, wide: [], narrow: narrowed(coefficients) }
+  } else {
+    Page { keys, wide: coefficients, narrow: [] }
+  }
+}
+
+// Whether every residue fits in a u16.
+pub inline fn is_narrow(prime: Modulus) -> Bool { prime <= 1 << 16 }
+
+simd fn narrowed(coefficients: [u64]) -> List<u16> { coefficients.map(value => u16(value)) }
+
+simd fn has_zero(coefficients: [u64]) -> Bool {
+  var zeros: u64 = 0
+  for value in coefficients { zeros |= u64(value == 0) }
+  zeros != 0
+}
+
+simd fn check_keys(layout: Layout, keys: [u64]) {
+  var bits: u64 = 0, faults: u64 = 0
+  for word in keys { bits |= word }
+
+  words = layout.words
+  if words == 1 {
+    for at in 1..keys.size { faults |= u64(keys[at - 1] <= keys[at]) }
+  } else if words == 2 {
+    for at in 2..keys.size - 1 by 2 {
+      faults |= u64(
+        (keys[at - 2] < keys[at]) | ((keys[at - 2] == keys[at]) & (keys[at - 1] <= keys[at + 1]))
+      )
+    }
+  } else {
+    for at in words..keys.size by words {
+      if keys[at - words] > keys[at] { continue }
+      faults |= u64(not is_greater(keys[at - words..at], keys[at..at + words]))
+    }
+  }
+
+  if faults != 0 { panic("a term is repeated or out of order") }
+  if not layout.format.has_clear_guards(bits) { panic("an exponent has overflowed its field") }
+}
+
+// Compares two keys of the same layout, as integers.
+pub inline fn is_greater(a: [u64], b: [u64]) -> Bool {
+  for at, word in a {
+    if word != b[at] { return word > b[at] }
+  }
+
+  false
+}
+
+pub inline fn Page.size(self) -> Int { @wide.size + @narrow.size }
+
+pub inline fn Page.coefficient(self, at: Int) -> u64 { @wide.get(at) else u64(@narrow[at]) }
+
+pub simd fn Page.copy_coefficients(self, start: Int, end: Int, edit to: List<u64>) {
+  if @narrow.is_empty() { return to.extend(@wide[start..end]) }
+  to.reserve(end - start)
+  for value in @narrow[start..end] { to.push(value) }
+}
+
+pub fn Page.repack(edit self, source: Layout, layout: Layout) {
+  var keys = List.filled(@size() * layout.words, u64(0))
+  layout.repack(source, @keys, edit keys)
+  check_keys(layout, keys)
+  @keys = keys
+}
