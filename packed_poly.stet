@@ -7,6 +7,7 @@
 pub module
 
 import scan
+import ./internals/addition
 import ./internals/division
 import ./internals/linear
 import ./internals/modular { Modulus }
@@ -132,12 +133,12 @@ pub fn Polynomial.terms(self) -> List<Term> { List.filled_by(@packed.size, at =>
 
 pub fn Polynomial.add(self, other: Polynomial) -> Polynomial fails Problem {
   @check_ring(other)
-  @ring.wrap(linear.sum(@packed, :plus, other.packed, @ring.modulus))
+  @ring.wrap(addition.sum(@packed, :plus, other.packed, @ring.modulus))
 }
 
 pub fn Polynomial.subtract(self, other: Polynomial) -> Polynomial fails Problem {
   @check_ring(other)
-  @ring.wrap(linear.sum(@packed, :minus, other.packed, @ring.modulus))
+  @ring.wrap(addition.sum(@packed, :minus, other.packed, @ring.modulus))
 }
 
 // Multiplies by a number, so `scale(-1)` negates.

@@ -95,6 +95,14 @@ pub inline fn Layout.divides(self, a: [u64], b: [u64]) -> Bool {
 // Returns the key of a constant term, which also serves as scratch space.
 pub fn Layout.constant_key(self) -> List<u64> { List.filled(@words, u64(0)) }
 
+// Returns the key of one variable by itself.
+pub fn Layout.key_of(self, variable: Size) -> List<u64> {
+  var key = @constant_key()
+  key[0] = @degree_field().unit()
+  key[@field(variable).word] |= @field(variable).unit()
+  key
+}
+
 pub fn Layout.pack(self, exponents: [Int], edit key: [u64]) {
   require exponents.size == @variables
 

@@ -1,57 +1,70 @@
-// The operations that pass over their terms just once.
+// The operations that turn each term into at most one other, and keep them in order.
 
 import ./layout { Layout }
-import ./modular { Modulus }
-import ./page { is_greater }
+import ./modular { Factor, Modulus }
+import ./page { Page }
 import ./terms { Terms, Writer }
 
-pub type Sign = plus | minus
-
-// Returns a + b or a - b. If one has narrower fields, its keys are widened as they're read.
-pub fn sum(a: Terms, sign: Sign, b: Terms, prime: Modulus) -> Terms {
-  layout = Layout.new(a.layout.variables, max(a.degree(), b.degree()))
-  var out = Writer.new(layout, prime, a.size + b.size)
-  var left = Reader.new(a, layout)
-  var right = Reader.new(b, layout)
-  while not (left.is_done() and right.is_done()) {
-    is_left_due = not right.is_ahead_of(left)
-    is_right_due = not left.is_ahead_of(right)
-    from_left = if is_left_due { left.coefficient() } else { 0 }
-    from_right = if is_right_due { right.coefficient() } else { 0 }
-    signed = if sign is :minus { modular.negate(from_right, prime) } else { from_right }
-    out.push(
-      if is_left_due { left.key[..] } else { right.key[..] },
-      modular.add(from_left, signed, prime),
-    )
-
-    if is_left_due { left.advance() }
-    if is_right_due { right.advance() }
-  }
-
-  out.finish().narrowed()
+pub fn scaled(a: Terms, factor: u64, prime: Modulus) -> Terms {
+  if factor == 0 { return Terms.zero(a.layout.variables) }
+  times_term(a, a.layout.constant_key(), factor, a.layout, prime)
 }
 
-pub fn scaled(a: Terms, factor: u64, prime: Modulus) -> Terms {
-  var out = Writer.new(a.layout, prime, a.size)
-  for at in 0..a.size {
-    out.push(a.key(at), modular.multiply(a.coefficient(at), factor, prime))
-  }
+// Multiplies by one term, whose key is in a layout that's wide enough for the product.
+pub fn times_term(a: Terms, key: [u64], coefficient: u64, layout: Layout, prime: Modulus) -> Terms {
+  factor = Factor.new(coefficient, prime)
+  a.map_pages(layout, page => {
+    var keys = List.filled(page.size() * layout.words, u64(0))
+    layout.repack(a.layout, page.keys, edit keys)
+    for first, word in key {
+      for at in first..keys.size by key.size { keys[at] = layout.format.product(keys[at], word) }
+    }
 
-  out.finish().narrowed()
+    coefficients = List.filled_by(page.size(), at => factor.times(page.coefficient(at), prime))
+    Page.new(layout, prime, keys, coefficients)
+  })
 }
 
 // Every term that's left is divided by the same variable, so they stay in order.
 pub fn derivative(a: Terms, variable: Size, prime: Modulus) -> Terms {
-  var out = Writer.new(a.layout, prime, a.size), key = a.layout.constant_key()
-  for at in 0..a.size {
-    exponent = a.layout.exponent(a.key(at), variable)
-    if exponent == 0 { continue }
-    key.copy_from(a.key(at))
-    a.layout.lower(edit key, variable, 1)
-    out.push(key, modular.multiply(a.coefficient(at), modular.residue(exponent, prime), prime))
-  }
+  a
+    .map_parts(a.layout, (start, end) => match a.layout.words {
+      1 => derivative_of_range<1>(a, start, end, variable, prime)
+      else => derivative_of_range<0>(a, start, end, variable, prime)
+    })
+    .narrowed()
+}
 
-  out.finish().narrowed()
+fn derivative_of_range<fixed>(
+  a: Terms,
+  start: Int,
+  end: Int,
+  variable: Size,
+  prime: Modulus,
+) -> Terms {
+  words = a.layout.words_as<fixed>()
+  (field, unit) = (a.layout.field(variable), a.layout.key_of(variable))
+  small_exponents = List.filled_by(
+    min(min(a.degree(), 255) + 1, (end - start) / 8),
+    n => Factor.new(u64(n) % prime, prime),
+  )
+
+  var out = Writer.new(a.layout, prime, end - start)
+  a.each_page(start, end, (page, from, to) => {
+    for at in from..to {
+      key = page.keys.chunk(at, words)
+      exponent = field.of(key[if fixed == 1 { 0 } else { field.word }])
+      if exponent == 0 { continue }
+      coefficient = match small_exponents.get(Int(exponent)) {
+        some(factor) => factor.times(page.coefficient(at), prime)
+        none => modular.multiply(page.coefficient(at), exponent % prime, prime)
+      }
+
+      out.push_by<fixed>(word => a.layout.format.quotient(key[word], unit[word]), coefficient)
+    }
+  })
+
+  out.finish()
 }
 
 pub fn value_at(a: Terms, point: [u64], prime: Modulus) -> u64 {
@@ -73,30 +86,4 @@ pub fn value_at(a: Terms, point: [u64], prime: Modulus) -> u64 {
   }
 
   total
-}
-
-// Goes through some terms, and has the current one's key in another layout.
-type Reader { source: read Terms, layout: Layout, at: Size, key: List<u64> }
-
-fn Reader.new(source: Terms, layout: Layout) -> Reader {
-  var reader = Reader { source, layout, at: 0, key: layout.constant_key() }
-  reader.load()
-  reader
-}
-
-fn Reader.is_done(self) -> Bool { @at == @source.size }
-
-fn Reader.is_ahead_of(self, other: Reader) -> Bool {
-  not @is_done() and (other.is_done() or is_greater(@key, other.key))
-}
-
-fn Reader.coefficient(self) -> u64 { @source.coefficient(@at) }
-
-fn Reader.advance(edit self) {
-  @at += 1
-  @load()
-}
-
-fn Reader.load(edit self) {
-  if not @is_done() { @layout.repack(@source.layout, @source.key(@at), edit @key) }
 }

@@ -1,6 +1,7 @@
 // Products and powers of polynomials.
 
 import ./layout { Layout }
+import ./linear
 import ./modular { Modulus }
 import ./term_product
 import ./terms { Terms, Writer }
@@ -16,6 +17,13 @@ pub fn product(a: Terms, b: Terms, prime: Modulus) -> Terms {
   // The working memory goes by the number of rows, so those come from the shorter factor.
   rows = if a.size <= b.size { a } else { b }
   columns = if a.size <= b.size { b } else { a }
+  if rows.size == 1 {
+    return rows.with_flat(
+      layout,
+      (key, value) => linear.times_term(columns, key, value[0], layout, prime),
+    )
+  }
+
   term_product.product(rows, columns, layout, prime)
 }
 

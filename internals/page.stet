@@ -4,7 +4,7 @@ import ./layout { Layout }
 import ./modular { Modulus }
 
 // A shorter page isn't worth the time that it takes to narrow its coefficients.
-const shortest_narrow_page = 64
+const shortest_narrow_page = 128
 
 // The coefficients are all in one of the two lists, and the other is empty.
 pub type Page {
@@ -15,7 +15,12 @@ pub type Page {
 
 // Every term of every result comes through here, so this is where a zero, a repeated term or an
 // overflowed field would be stopped.
-pub fn Page.new(layout: Layout, prime: Modulus, take keys: List<u64>, coefficients: [u64]) -> Page {
+pub fn Page.new(
+  layout: Layout,
+  prime: Modulus,
+  take keys: List<u64>,
+  take coefficients: List<u64>,
+) -> Page {
   require not coefficients.is_empty(), keys.size == coefficients.size * layout.words
 
   check_keys(layout, keys)

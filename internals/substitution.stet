@@ -1,6 +1,6 @@
 // Replacing a variable with a polynomial.
 
-import ./linear
+import ./addition
 import ./modular { Modulus }
 import ./multiplication { power, product }
 import ./pile { Pile }
@@ -64,9 +64,9 @@ fn horner(groups: [Group], value: Terms, place: Int, prime: Modulus) -> Terms {
     digit = groups[start].exponent / place % p
     end = start + groups[start..].partition_point(group => group.exponent / place % p == digit)
     total = if place == 1 {
-      linear.sum(total, :plus, groups[start].factor, prime)
+      addition.sum(total, :plus, groups[start].factor, prime)
     } else {
-      linear.sum(total, :plus, horner(groups[start..end], value, place / p, prime), prime)
+      addition.sum(total, :plus, horner(groups[start..end], value, place / p, prime), prime)
     }
 
     gap = if end == groups.size { digit } else { digit - groups[end].exponent / place % p }

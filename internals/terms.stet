@@ -89,6 +89,12 @@ pub fn Terms.key(self, at: Size) -> [u64] {
   placed.page.keys.chunk(at - placed.start, @layout.words)
 }
 
+pub fn Terms.key_in(self, layout: Layout, at: Size) -> List<u64> {
+  var key = layout.constant_key()
+  layout.repack(@layout, @key(at), edit key)
+  key
+}
+
 pub fn Terms.coefficient(self, at: Size) -> u64 {
   placed = @pages[@page_of(at)]
   placed.page.coefficient(at - placed.start)
@@ -121,6 +127,19 @@ pub inline fn Terms.map_parts(self, layout: Layout, part: pure fn(Int, Int) -> T
   Terms.from_parts(layout, max(1, @size.ceil_div(part_terms)), at => {
     part(at * part_terms, min(@size, (at + 1) * part_terms))
   })
+}
+
+// Joins the page that `change` makes of each page.
+pub inline fn Terms.map_pages(self, layout: Layout, change: pure fn(Page) -> Page) -> Terms {
+  var terms = Terms.new(layout)
+  if @size < part_terms {
+    for placed in @pages { terms.add_page(change(placed.page)) }
+  } else {
+    pages = parallel.map(@pages, placed => change(placed.page))
+    for page in take pages { terms.add_page(page) }
+  }
+
+  terms
 }
 
 // Returns the same terms in another layout. It frees each old page as soon as that's been copied.
@@ -250,11 +269,17 @@ fn Writer.make_room(edit self) {
 }
 
 pub fn Writer.finish(take self) -> Terms {
-  var terms = take @terms, keys = take @keys
+  var terms = take @terms, keys = take @keys, coefficients = take @coefficients
   if @count == 0 { return terms }
 
+  is_roomy = coefficients.size > @count + @count / 8 + 8
   keys.truncate(@count * terms.layout.words)
-  if @coefficients.size > @count + @count / 16 + 8 { keys.shrink_to_fit() }
-  terms.add_page(Page.new(terms.layout, @prime, keys, @coefficients[..@count]))
+  coefficients.truncate(@count)
+  if is_roomy {
+    keys.shrink_to_fit()
+    coefficients.shrink_to_fit()
+  }
+
+  terms.add_page(Page.new(terms.layout, @prime, keys, coefficients))
   terms
 }

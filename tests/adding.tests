@@ -1,5 +1,7 @@
-import packed_poly { Ring }
-import ./samples { Sampler }
+import packed_poly { Ring, Term }
+import random
+import ./model { Model }
+import ./samples { Sampler, largest_prime, ring_of }
 
 test "sums, differences and multiples agree with the model" (seed: Int, factor: Int) {
   var sampler = Sampler.new(seed)
@@ -24,3 +26,28 @@ test "polynomials of different rings can't be added" {
   expect x.add(other) fails :different_rings
   expect x.subtract(other) fails :different_rings
 }
+
+// Each run of terms is on one side alone, or on both with coefficients that may cancel.
+fn check_runs(seed: Int, prime: Int, size: Int, step: Int) {
+  var rng = random.new(seed), left = List<Term>(), right = List<Term>(), kind = 0
+  for n in 0..size {
+    if rng.chance(0.05) { kind = rng.below(4) }
+    term = Term { coefficient: rng.between(1, 6), exponents: [n * step, 0, 0] }
+    if kind != 0 { left.push(term) }
+    if kind != 1 {
+      right.push(if kind == 2 { term } else { Term { ..term, coefficient: 3 } })
+    }
+  }
+
+  ring = ring_of(prime, 3)
+  (a, b) = (Model.of(prime, left), Model.of(prime, right))
+  expect a.add(b).matches(ring.polynomial(left).add(ring.polynomial(right)))
+  expect a.add(b.scale(-1)).matches(ring.polynomial(left).subtract(ring.polynomial(right)))
+  expect a.scale(5).matches(ring.polynomial(left).scale(5))
+}
+
+test "sums with long runs agree with the model" (seed: Int, size: u16) {
+  check_runs(seed, each(7, largest_prime), size % 1000, each(1, 1 << 16, 1 << 40))
+}
+
+test "a sum of several parts agrees with the model" { check_runs(1, 7, 48_000, 1) }

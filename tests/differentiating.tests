@@ -17,3 +17,9 @@ test "a power that the prime divides has no derivative" {
 test "an unknown variable is refused" {
   expect Ring.new(7, ["x"]).constant(1).derivative("y") fails :unknown_variable("y")
 }
+
+test "a derivative of several parts agrees with the model" {
+  var sampler = Sampler.with_steps(101, [1, 1, each(1, 1000)])
+  a = sampler.sum_of(35_000, 300)
+  expect a.model.derivative(1).matches(a.polynomial.derivative("x1"))
+}
