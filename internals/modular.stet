@@ -19,7 +19,7 @@ pub fn negate(a: u64, modulus: Modulus) -> u64 {
   if a == 0 { 0 } else { modulus - a }
 }
 
-pub fn multiply(a: u64, b: u64, modulus: Modulus) -> u64 {
+pub inline fn multiply(a: u64, b: u64, modulus: Modulus) -> u64 {
   require a < modulus, b < modulus
   claim result == a * b % modulus
 
@@ -42,20 +42,19 @@ pub inline fn Factor.times(self, n: u64, modulus: Modulus) -> u64 {
   below((n *% @value) -% (n.mul_high(@share) *% modulus), modulus)
 }
 
-// Adds a * b to a running sum without dividing, so that a long sum needs only one `reduce`. The sum
-// is kept below modulus * 2^63, which leaves room in an i128 for one more product.
-pub inline fn add_product(sum: i128, a: u64, b: u64, modulus: Modulus) -> i128 {
-  require 0 <= sum < i128(modulus) << 63, a < modulus, b < modulus
-  claim 0 <= result < modulus * (1 << 63)
-  claim result % modulus == (sum + a * b) % modulus
+// Subtracts a * b from a running sum without dividing, so that a long sum needs only one `reduce`.
+// The sum is kept below modulus * 2^64, and only its sign has to be tested for that.
+pub inline fn subtract_product(sum: i128, a: Int, b: Int, modulus: Modulus) -> i128 {
+  claim if 0 <= sum < modulus * (1 << 64) and 0 <= a <= modulus and 0 <= b < modulus {
+    0 <= result < modulus * (1 << 64) and (result + a * b) % modulus == sum % modulus
+  }
 
-  limit = i128(modulus) << 63
-  total = sum + i128(a) * b
-  if total >= limit { total - limit } else { total }
+  total = sum - i128(a) * b
+  total + (i128((Int(total >> 64) >> 63) & Int(modulus)) << 64)
 }
 
 pub inline fn reduce(sum: i128, modulus: Modulus) -> u64 {
-  require 0 <= sum < i128(modulus) << 63
+  require 0 <= (sum >> 64) < modulus
   claim result == sum % modulus
 
   u64(sum >> 64).div_wide(u64.wrap(sum), modulus).1

@@ -33,10 +33,10 @@ test "a number times its inverse is 1" (seed: u64) {
 test "a long sum of the largest products doesn't overflow" {
   var sum: i128 = 0
   for _ in 0..1000 {
-    sum = add_product(sum, largest_prime - 1, largest_prime - 1, largest_prime)
+    sum = subtract_product(sum, Int(largest_prime) - 1, Int(largest_prime) - 1, largest_prime)
   }
 
-  expect reduce(sum, largest_prime) == 1000
+  expect reduce(sum, largest_prime) == largest_prime - 1000
 }
 
 test residue {

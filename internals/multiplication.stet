@@ -1,10 +1,14 @@
 // Products and powers of polynomials.
 
+import ./block_product { Pair }
 import ./layout { Layout }
 import ./linear
 import ./modular { Modulus }
 import ./term_product
 import ./terms { Terms, Writer }
+
+// Blocks take memory for each term of a factor, so a longer one is multiplied term by term.
+const longest_in_blocks = 1 << 17
 
 // The two degrees have to add up to a Degree.
 pub fn product(a: Terms, b: Terms, prime: Modulus) -> Terms {
@@ -24,7 +28,23 @@ pub fn product(a: Terms, b: Terms, prime: Modulus) -> Terms {
     )
   }
 
-  term_product.product(rows, columns, layout, prime)
+  by_blocks(rows, columns, layout, prime) else term_product.product(rows, columns, layout, prime)
+}
+
+fn by_blocks(rows: Terms, columns: Terms, layout: Layout, prime: Modulus) -> Terms? {
+  if columns.size > longest_in_blocks or rows.size * columns.size < block_product.fewest_cells {
+    return none
+  }
+
+  if rows.layout != layout {
+    return by_blocks((copy rows).into_layout(layout), columns, layout, prime)
+  }
+
+  if columns.layout != layout {
+    return by_blocks(rows, (copy columns).into_layout(layout), layout, prime)
+  }
+
+  block_product.sum_of_products([Pair { rows, columns }], layout, prime)
 }
 
 // The base's degree times the exponent has to be a Degree.

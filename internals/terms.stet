@@ -8,6 +8,7 @@ import parallel
 import ./layout { Degree, Layout }
 import ./modular { Modulus }
 import ./page { Page, is_greater }
+import ./workers
 
 // This is just under a power of two, since the allocator would add 4 KB for its header otherwise.
 pub const page_terms = 4088
@@ -72,6 +73,8 @@ pub fn Terms.add_page(edit self, take page: Page) {
   @pages.push(Placed { start, page })
 }
 
+pub fn Terms.placed_pages(self) -> [Placed] { @pages }
+
 pub inline fn Terms.is_empty(self) -> Bool { @size == 0 }
 
 // The first term has the highest degree. Zero has no terms, and fits wherever a constant does.
@@ -132,13 +135,8 @@ pub inline fn Terms.map_parts(self, layout: Layout, part: pure fn(Int, Int) -> T
 // Joins the page that `change` makes of each page.
 pub inline fn Terms.map_pages(self, layout: Layout, change: pure fn(Page) -> Page) -> Terms {
   var terms = Terms.new(layout)
-  if @size < part_terms {
-    for placed in @pages { terms.add_page(change(placed.page)) }
-  } else {
-    pages = parallel.map(@pages, placed => change(placed.page))
-    for page in take pages { terms.add_page(page) }
-  }
-
+  pages = workers.filled_by(@pages.size, @size, at => change(@pages[at].page))
+  for page in take pages { terms.add_page(page) }
   terms
 }
 

@@ -87,6 +87,22 @@ pub inline fn Format.quotient(self, b: u64, a: u64) -> u64 {
   b - a
 }
 
+// Returns the least term that both terms divide, which has the larger of each two fields.
+pub inline fn Format.common_multiple(self, a: u64, b: u64) -> u64 {
+  claim if @has_clear_guards(a) and @has_clear_guards(b) and @is_within_fields(b) {
+    every index in 0..32 {
+      if index < @count {
+        @field(result, index) == max(@field(a, index), @field(b, index))
+      }
+    }
+  } by bits
+
+  // A guard survives the subtraction where a's field is at least b's.
+  survivors = ((a | @guards) - b) & @guards
+  from_a = survivors - (survivors >> (@width - 1))
+  (a & from_a) | (b & ~from_a)
+}
+
 // Comparing two words compares their highest fields that differ.
 pub proof fn integer_order_is_field_order(format: Format, a: u64, b: u64, first: Int) {
   require format.is_within_fields(a), format.is_within_fields(b)

@@ -74,3 +74,10 @@ test "a product of several bands agrees with the model" {
   expect a.polynomial.term_count() * b.polynomial.term_count() > 1 << 15
   expect a.model.multiply(b.model).matches(a.polynomial.multiply(b.polynomial))
 }
+
+// Exponents that are close together, or close multiples of a power of two, make blocks.
+test "products of blocks agree with the model" (seed: Int) {
+  var sampler = Sampler.crowded(seed)
+  (a, b) = (sampler.crowd(100), sampler.crowd(150))
+  expect a.model.multiply(b.model).matches(a.polynomial.multiply(b.polynomial))
+}

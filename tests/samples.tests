@@ -5,7 +5,7 @@ import random
 import ./model { Model }
 
 pub const largest_prime = 9_223_372_036_854_775_783
-const primes: [Int] = [2, 3, 7, 65_537, 4_294_967_311, largest_prime]
+const primes: [Int] = [2, 3, 7, 65_521, 65_537, 4_294_967_311, largest_prime]
 const variable_counts: [Int] = [0, 1, 2, 2, 3, 3, 4, 6, 9, 17, 40]
 const field_widths: [Int] = [4, 5, 6, 7, 8, 9, 10, 12, 16, 21, 32, 56]
 
@@ -60,4 +60,23 @@ pub fn Sampler.sum_of(edit self, count: Int, highest: Int) -> Sample {
 // Returns a number for each variable.
 pub fn Sampler.point(edit self) -> List<Int> {
   List.filled_by(@steps.size, _ => Int.wrap(@rng.next()))
+}
+
+// Uses up to five of the ring's variables, in steps that are mostly 1.
+pub fn Sampler.crowded(seed: Int) -> Sampler {
+  var rng = random.new(seed)
+  prime = primes[rng.below(primes.size)]
+  var steps = List.filled(max(1, variable_counts[rng.below(variable_counts.size)]), 0)
+  for _ in 0..rng.between(1, 5) {
+    steps[rng.below(steps.size)] = if rng.chance(0.8) { 1 } else { [2, 4, 1 << 20][rng.below(3)] }
+  }
+
+  Sampler { ring: ring_of(prime, steps.size), rng, steps }
+}
+
+// Returns a sum of `count` terms, which don't have many more exponents than that to choose from.
+pub fn Sampler.crowd(edit self, count: Int) -> Sample {
+  var highest = 1
+  while (highest + 1).pow(@steps.count(step => step > 0)) < 3 * count { highest += 1 }
+  @sum_of(count, highest)
 }

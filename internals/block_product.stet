@@ -1,0 +1,250 @@
+// Multiplies by taking each pair of blocks through the heap, in place of each pair of terms.
+//
+// The heap brings together all the pairs that land in one block of the result. Their terms are
+// added up by slot, and the block is written out before the next is begun.
+
+import ./grid { Band, Grid, Span }
+import ./layout { Field, Layout }
+import ./merging { Merger }
+import ./modular { Modulus }
+import ./page { Page, is_narrow }
+import ./shape { Axis, Shape, most_slots }
+import ./sums { Block, Sums }
+import ./survey { Survey }
+import ./terms { Terms, Writer, page_terms }
+import ./workers
+
+// Below this many pairs of terms, even looking for a shape would be much of the work.
+pub const fewest_cells = 1 << 12
+
+// Each core has a table of its own. To keep those small beside the result, a table has at most this
+// many slots, or one for every so many pairs of terms.
+const ample_slots = 1 << 13
+const cells_per_slot = 512
+
+// Two polynomials to multiply. Neither is zero, and both are in the result's layout.
+pub data Pair { rows: read Terms, columns: read Terms }
+
+// Returns the sum of the pairs' products, or none if their terms don't form blocks that are worth
+// the trouble.
+pub fn sum_of_products(pairs: [Pair], layout: Layout, prime: Modulus) -> Terms? {
+  cell_count = pairs.sum(pair => pair.rows.size * pair.columns.size)
+  if cell_count < fewest_cells { return none }
+
+  sheets = sheets_of(pairs)
+  terms = pairs.sum(pair => pair.rows.size + pair.columns.size)
+  var surveys = List.filled(2 * pairs.size, Survey.new(layout))
+  for at, survey in workers.filled_by(
+    sheets.size,
+    terms,
+    at => Survey.of(sheets[at].page, layout),
+  ) {
+    surveys[sheets[at].factor].include(survey)
+  }
+
+  shape = try best_shape(surveys, cell_count, layout)
+  cuts = workers.filled_by(sheets.size, terms, at => {
+    if layout.words == 1 {
+      cut<1>(sheets[at].page, shape, prime)
+    } else {
+      cut<0>(sheets[at].page, shape, prime)
+    }
+  })
+
+  var rows = Blocks {}, columns = Blocks {}
+  for at, sheet in sheets {
+    edit side = if sheet.factor % 2 == 0 { rows } else { columns }
+    side.add(at, cuts[at], sheet.factor / 2)
+  }
+
+  var spans = List<Span>()
+  for pair in 0..pairs.size {
+    column = if pair == 0 { 0 } else { columns.ends[pair - 1] }
+    for row in spans.size..rows.ends[pair] {
+      spans.push(Span { row, column, end: columns.ends[pair] })
+    }
+  }
+
+  cells = Grid { layout, rows: rows.keys, columns: columns.keys }
+  merger = if layout.words == 1 {
+    Merger.new<1>(cells, columns.ends)
+  } else {
+    Merger.new<0>(cells, columns.ends)
+  }
+
+  product = Product {
+    cells,
+    spans,
+    merger,
+    sheets,
+    cuts,
+    rows: rows.places,
+    columns: columns.places,
+    shape,
+    prime,
+  }
+
+  band_cells = 4 * shape.slots + 128 * spans.size + (1 << 14)
+  bands = cells.bands(spans, min(cell_count / band_cells, 64))
+  Terms.from_parts(layout, bands.size, at => product.sum_within(bands[at]))
+}
+
+// One page of a factor. The first pair's factors are numbered 0 and 1, the next pair's 2 and 3.
+type Sheet { factor: Int, page: read Page }
+
+fn sheets_of(pairs: [Pair]) -> List<Sheet> {
+  var sheets = List<Sheet>()
+  for at, pair in pairs {
+    for placed in pair.rows.placed_pages() {
+      sheets.push(Sheet { factor: 2 * at, page: placed.page })
+    }
+
+    for placed in pair.columns.placed_pages() {
+      sheets.push(Sheet { factor: 2 * at + 1, page: placed.page })
+    }
+  }
+
+  sheets
+}
+
+// Tries more and more axes. Those make fewer pairs of blocks, but a larger table to search. The
+// costs are rough nanoseconds, and affect only speed.
+fn best_shape(surveys: [Survey], cell_count: Int, layout: Layout) -> Shape? {
+  used = List.filled_by(layout.variables, variable => variable).filter(variable => {
+    surveys.any(survey => survey.bits_in(layout.field(variable)) != 0)
+  })
+
+  last = try used.last()
+  room = (cell_count / cells_per_slot).clamp(ample_slots, most_slots)
+
+  // Each axis comes with the number of fields before its own.
+  var candidates = used[..used.size - 1].reversed()
+    .map(variable => (variable + 1, axis_of(layout.field(variable), surveys)))
+  candidates.push((0, axis_of(layout.degree_field(), surveys)))
+
+  var most_blocks = 1.0
+  for (_, axis) in candidates { most_blocks *= F64(axis.size) }
+
+  var slots = 1, best_count = 0, best_cost = 8.0 * F64(cell_count)
+  for at, (fields, axis) in candidates[..max(1, candidates.size - 1)] {
+    if axis.size > room / slots { break }
+    slots *= axis.size
+    block_pairs = F64(
+      List
+        .filled_by(
+          surveys.size / 2,
+          pair => surveys[2 * pair].runs(fields) * surveys[2 * pair + 1].runs(fields),
+        )
+        .sum()
+    )
+    searching = min(block_pairs, most_blocks / F64(slots)) * F64(30 + slots / 100)
+    adding = F64(cell_count) * (if slots <= 1 << 11 { 1.0 } else { 1.3 })
+    if 35.0 * block_pairs + searching + adding < best_cost {
+      (best_count, best_cost) = (at + 1, 35.0 * block_pairs + searching + adding)
+    }
+  }
+
+  if best_count == 0 { return none }
+  Shape.new(layout, candidates[..best_count].map(candidate => candidate.1), layout.field(last))
+}
+
+// An axis that's too long for any table is only said to be just too long.
+fn axis_of(field: Field, surveys: [Survey]) -> Axis {
+  var highest: u64 = 0, bits: u64 = 0
+  for pair in surveys.chunks(2) {
+    highest = max(highest, pair[0].highest_in(field) + pair[1].highest_in(field))
+    bits |= pair[0].bits_in(field) | pair[1].bits_in(field)
+  }
+
+  twos = bits.trailing_zeros()
+  Axis { field, twos, size: Int(min(highest >> twos, most_slots)) + 1 }
+}
+
+// A page, cut into blocks. Each block has a key, and runs from its start to the next one's.
+type Cut { slots: List<u32>, keys: List<u64>, starts: List<u32>, narrowed: List<u16> }
+
+simd fn cut<fixed>(page: Page, shape: Shape, prime: Modulus) -> Cut {
+  words = shape.layout.words_as<fixed>()
+  slots = shape.slots_of<fixed>(page.keys)
+  var keys = List<u64>(), starts = List<u32>(), at = 0
+  while at < slots.size {
+    first = page.keys.chunk(at, words)
+    for word in 0..words {
+      keys.push(u64(Int(first[word]) - shape.offset<fixed>(slots[at], word)))
+    }
+
+    starts.push(u32(at))
+    while at < slots.size and shape.share_a_block(first, page.keys.chunk(at, words)) { at += 1 }
+  }
+
+  starts.push(u32(at))
+
+  // A short page keeps wide coefficients whatever the prime is.
+  narrowed = if is_narrow(prime) { page.wide.map(value => u16(value)) } else { List<u16>() }
+  Cut { slots, keys, starts, narrowed }
+}
+
+// The blocks of every pair's rows, or of every pair's columns. `ends` says where each pair's stop.
+type Blocks { keys: List<u64> = [], places: List<Place> = [], ends: List<Size> = [] }
+
+type Place { sheet: u32, start: u32, end: u32 }
+
+fn Blocks.add(edit self, sheet: Int, blocks: Cut, pair: Int) {
+  @keys.extend(blocks.keys)
+  for at in 1..blocks.starts.size {
+    @places.push(Place { sheet: u32(sheet), start: blocks.starts[at - 1], end: blocks.starts[at] })
+  }
+
+  @ends.grow_to(pair + 1, 0)
+  @ends[pair] = @places.size
+}
+
+// A grid of blocks, and where to find their terms.
+type Product {
+  cells: Grid,
+  spans: [Span],
+  merger: Merger,
+  sheets: [Sheet],
+  cuts: [Cut],
+  rows: [Place],
+  columns: [Place],
+  shape: read Shape,
+  prime: Modulus,
+}
+
+fn Product.sum_within(self, band: Band) -> Terms {
+  var sums = Sums.new(@shape.slots, @prime), out = Writer.new(@cells.layout, @prime, page_terms)
+  @merger.merge<0>(@cells, @cells.within(@spans, band), (row, column, is_last) => {
+    sums.add_product(@block(@rows[row]), @block(@columns[column]))
+    if not is_last { return }
+    if @cells.layout.words == 1 {
+      @write_block<1>(row, column, edit sums, edit out)
+    } else {
+      @write_block<0>(row, column, edit sums, edit out)
+    }
+  })
+
+  out.finish()
+}
+
+inline fn Product.block(self, place: Place) -> Block {
+  page = @sheets[place.sheet].page
+  blocks = @cuts[place.sheet]
+  slots = blocks.slots[place.start..place.end]
+  if not is_narrow(@prime) {
+    return Block { slots, narrow: page.narrow, wide: page.wide[place.start..place.end] }
+  }
+
+  narrow = if page.narrow.is_empty() { blocks.narrowed[..] } else { page.narrow[..] }
+  Block { slots, narrow: narrow[place.start..place.end], wide: page.wide[..0] }
+}
+
+simd fn Product.write_block<fixed>(self, row: Int, column: Int, edit sums: Sums, edit out: Writer) {
+  first_word = @cells.word<fixed>(row, column, 0)
+  sums.drain((slot, coefficient) => {
+    out.push_by<fixed>(at => {
+      word = if at == 0 { first_word } else { @cells.word<fixed>(row, column, at) }
+      u64(Int(word) + @shape.offset<fixed>(slot, at))
+    }, coefficient)
+  })
+}
