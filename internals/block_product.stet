@@ -11,6 +11,7 @@ import ./page { Page, is_narrow }
 import ./shape { Axis, Shape, most_slots }
 import ./sums { Block, Sums }
 import ./survey { Survey }
+import ./target { Target }
 import ./terms { Terms, Writer, page_terms }
 import ./workers
 
@@ -27,7 +28,8 @@ pub data Pair { rows: read Terms, columns: read Terms }
 
 // Returns the sum of the pairs' products, or none if their terms don't form blocks that are worth
 // the trouble.
-pub fn sum_of_products(pairs: [Pair], layout: Layout, prime: Modulus) -> Terms? {
+pub fn sum_of_products(pairs: [Pair], target: Target) -> Terms? {
+  (layout, prime) = (target.layout, target.prime)
   cell_count = pairs.sum(pair => pair.rows.size * pair.columns.size)
   if cell_count < fewest_cells { return none }
 
@@ -86,7 +88,16 @@ pub fn sum_of_products(pairs: [Pair], layout: Layout, prime: Modulus) -> Terms? 
 
   band_cells = 4 * shape.slots + 128 * spans.size + (1 << 14)
   bands = cells.bands(spans, min(cell_count / band_cells, 64))
-  Terms.from_parts(layout, bands.size, at => product.sum_within(bands[at]))
+  target.join(bands, at => product.sum_within(bands[at]))
+}
+
+// Whether a polynomial's products with others like it would often share their keys.
+pub fn is_dense(terms: Terms) -> Bool {
+  if terms.size * terms.size < fewest_cells { return false }
+
+  var survey = Survey.new(terms.layout)
+  for placed in terms.placed_pages() { survey.include(Survey.of(placed.page, terms.layout)) }
+  best_shape([survey, survey], terms.size * terms.size, terms.layout) is not none
 }
 
 // One page of a factor. The first pair's factors are numbered 0 and 1, the next pair's 2 and 3.

@@ -1,183 +1,98 @@
 // Division with a remainder.
-//
-// It goes down the terms of dividend - quotient * divisor without ever building that polynomial.
-// Each one goes to the quotient if the divisor's leading term divides it, and else to the
-// remainder. The heap has a row for each other term of the divisor, and the quotient's terms are
-// the columns.
 
-import ./grid { Grid }
-import ./key_heap { Tournament, absent, index_bits, node_bits }
-import ./layout { Layout, Shift }
-import ./modular { Factor, Modulus }
-import ./terms { Flat, Terms, Writer }
+import ./block_product
+import ./layout { Layout }
+import ./long_division
+import ./modular { Modulus }
+import ./multiplication
+import ./page { Page }
+import ./quotient
+import ./terms { Terms, Writer }
+
+// A shorter divisor makes so small a heap that long division is the quickest way.
+const shortest_for_two_steps = 9
 
 // Returns the quotient and the remainder.
+//
+// Only the terms that the divisor's leading term divides have any say in the quotient. So it's
+// often quicker to find that from those alone, and then to subtract its product on several cores.
 pub fn divide(dividend: Terms, divisor: Terms, prime: Modulus) -> (Terms, Terms) {
   require not divisor.is_empty()
 
-  if dividend.is_empty() or divisor.degree() > dividend.degree() {
-    return (Terms.zero(dividend.layout.variables), dividend)
-  }
-
   // The order is graded, so no term along the way has a higher degree than the dividend.
-  flat = divisor.flat(dividend.layout)
-  match dividend.layout.words {
-    1 => merged<1>(dividend, flat, prime)
-    2 => merged<2>(dividend, flat, prime)
-    else => merged<0>(dividend, flat, prime)
-  }
-}
-
-fn merged<fixed>(dividend: Terms, divisor: Flat, prime: Modulus) -> (Terms, Terms) {
   layout = dividend.layout
-  words = layout.words_as<fixed>()
-  leading = divisor.keys[..words]
-  inverse = Factor.new(modular.inverse(divisor.coefficients[0], prime), prime)
-
-  var products = Products<fixed>.new(divisor, layout, dividend.key(0)[0], prime)
-  var quotient = Writer.new(layout, prime, 4)
-  var remainder = Writer.new(layout, prime, dividend.size), at = 0
-  var scratch = layout.constant_key()
-  edit key = scratch[..words]
-  while at < dividend.size or not products.is_empty() {
-    var coefficient: u64 = 0
-    if at < dividend.size and not products.has_above(dividend.key(at)) {
-      key.copy_from(dividend.key(at))
-      coefficient = dividend.coefficient(at)
-      at += 1
-    } else {
-      for word in 0..words { key[word] = products.top_word(word) }
-    }
-
-    coefficient = products.subtract_from(coefficient, key)
-    if coefficient != 0 and layout.divides(leading, key) {
-      for word in 0..words { key[word] = layout.format.quotient(key[word], leading[word]) }
-      coefficient = inverse.times(coefficient, prime)
-      quotient.push(key, coefficient)
-      products.add_column(key, coefficient)
-    } else {
-      remainder.push(key, coefficient)
-    }
+  if dividend.is_empty() or divisor.degree() > dividend.degree() {
+    return (Terms.new(layout.for_degree(0)), dividend)
   }
 
-  (quotient.finish().narrowed(), remainder.finish().narrowed())
-}
-
-// The products of the quotient's terms and the divisor's that are still to be subtracted. A node
-// has as much of its key's first word as fits, and then its row.
-type Products<fixed> {
-  layout: Layout,
-  prime: Modulus,
-  row_keys: [u64],
-  rows: List<Row>,
-  columns: Flat = Flat {},
-  // How many rows have used up the columns. Those are the first rows, which have the largest keys.
-  waiting: Size,
-  heap: Tournament,
-  row_mask: Int,
-  row_bits: Shift,
-  dropped_bits: Shift,
-}
-
-// `column` is the first that hasn't been taken from this row.
-type Row { negated: Factor, column: Int = 0 }
-
-// `highest` is the first word of the dividend's leading key.
-inline fn Products.new(
-  divisor: Flat,
-  layout: Layout,
-  highest: u64,
-  prime: Modulus,
-) -> Products<fixed> {
-  // The leading term has no row, since its products are just the terms that the quotient cancels.
-  rows = divisor.coefficients[1..].map(value => Row { negated: Factor.new(prime - value, prime) })
-  row_bits = index_bits(rows.size)
-  Products {
-    layout,
-    prime,
-    row_keys: divisor.keys[layout.words..],
-    waiting: rows.size,
-    heap: Tournament.new(rows.size),
-    rows,
-    row_mask: (1 << row_bits) - 1,
-    row_bits,
-    dropped_bits: max(0, highest.bit_width() + row_bits - node_bits),
-  }
-}
-
-inline fn Products.is_empty(self) -> Bool { @heap.top == absent }
-
-inline fn Products.grid(self) -> Grid {
-  Grid { layout: @layout, rows: @row_keys, columns: @columns.keys }
-}
-
-inline fn Products.cell(self, node: Int) -> (Int, Int) {
-  (node & @row_mask, @rows[node & @row_mask].column)
-}
-
-inline fn Products.top_word(self, at: Int) -> u64 {
-  (row, column) = @cell(@heap.top)
-  @grid().word<fixed>(row, column, at)
-}
-
-inline fn Products.has_above(self, key: [u64]) -> Bool {
-  if @is_empty() { return false }
-  for at in 0..@layout.words_as<fixed>() {
-    if @top_word(at) != key[at] { return @top_word(at) > key[at] }
-  }
-
-  false
-}
-
-// Takes every product that has this key, and subtracts it from a coefficient. None that's left may
-// have a larger key.
-inline fn Products.subtract_from(edit self, coefficient: u64, key: [u64]) -> u64 {
-  var total = coefficient
-  while not @is_empty() and every at in 0..key.size { @top_word(at) == key[at] } {
-    (row, column) = @cell(@heap.top)
-    total =
-      modular.add(total, @rows[row].negated.times(@columns.coefficients[column], @prime), @prime)
-    @rows[row].column += 1
-    if column + 1 < @columns.coefficients.size {
-      @put(row, @node(row, column + 1))
-    } else {
-      @put(row, absent)
-      @waiting += 1
+  divisor.with_flat(layout, (keys, coefficients) => {
+    leading = keys[..layout.words]
+    if dividend.size <= sample_size and sampled_multiples(dividend, leading) == 0 {
+      return (Terms.new(layout.for_degree(0)), copy dividend)
     }
-  }
 
-  total
-}
-
-inline fn Products.add_column(edit self, key: [u64], coefficient: u64) {
-  for word in key { @columns.keys.push(word) }
-  @columns.coefficients.push(coefficient)
-  for row in 0..replace(edit @waiting, 0) { @put(row, @node(row, @rows[row].column)) }
-  if @columns.coefficients.size % 4096 == 0 { @forget_passed_columns() }
-}
-
-// Drops the columns that every row has passed, once they're most of those that are kept.
-inline fn Products.forget_passed_columns(edit self) {
-  passed = @rows.last()?.column else @columns.coefficients.size
-  if 2 * passed < @columns.coefficients.size { return }
-  @columns.keys.remove_range(0, passed * @layout.words)
-  @columns.coefficients.remove_range(0, passed)
-  for edit row in @rows { row.column -= passed }
-}
-
-inline fn Products.node(self, row: Int, column: Int) -> Int {
-  (Int(@grid().word<fixed>(row, column, 0) >> @dropped_bits) << @row_bits) | row
-}
-
-inline fn Products.put(edit self, row: Int, node: Int) {
-  cells = Grid { layout: @layout, rows: @row_keys, columns: @columns.keys }
-  (rows, mask) = (@rows[..], @row_mask)
-  @heap.put(row, node, (a, b) => {
-    if (a | mask) != (b | mask) or a == absent { return max(a, b) }
-    if cells.is_above((a & mask, rows[a & mask].column), (b & mask, rows[b & mask].column)) {
-      a
-    } else {
-      b
+    if not suits_two_steps(dividend, divisor, leading) {
+      return long_division.divide(dividend, keys, coefficients, prime)
     }
+
+    found = quotient.find(multiples(dividend, leading, prime), keys, coefficients, prime)
+    remainder = multiplication.subtract_product(dividend, found, divisor, prime)
+    (found.narrowed(), remainder)
   })
+}
+
+const sample_size = 64
+
+// The first step keeps each key that it meets. So it needs there to be few, or each to be met
+// often.
+fn suits_two_steps(dividend: Terms, divisor: Terms, leading: [u64]) -> Bool {
+  if divisor.size < shortest_for_two_steps { return false }
+  (dividend.size > sample_size and sampled_multiples(dividend, leading) < sample_size / 4)
+    or block_product.is_dense(divisor)
+}
+
+// Counts the multiples of a key among up to `sample_size` terms, which are evenly spread.
+fn sampled_multiples(terms: Terms, key: [u64]) -> Int {
+  step = terms.size.ceil_div(sample_size)
+  var count = 0, next = 0
+  for placed in terms.placed_pages() {
+    while next < placed.start + placed.page.size() {
+      count += Int(terms.layout.divides(key, placed.page.keys.chunk(next - placed.start, key.size)))
+      next += step
+    }
+  }
+
+  count
+}
+
+// Returns the terms that a key divides.
+fn multiples(terms: Terms, key: [u64], prime: Modulus) -> Terms {
+  terms.map_parts(terms.layout, (start, end) => {
+    var out = Writer.new(terms.layout, prime, 64)
+    terms.each_page(start, end, (page, from, to) => {
+      if key.size == 1 {
+        copy_multiples<1>(page, from, to, key, terms.layout, edit out)
+      } else {
+        copy_multiples<0>(page, from, to, key, terms.layout, edit out)
+      }
+    })
+
+    out.finish()
+  })
+}
+
+fn copy_multiples<fixed>(
+  page: Page,
+  from: Int,
+  to: Int,
+  key: [u64],
+  layout: Layout,
+  edit out: Writer,
+) {
+  words = layout.words_as<fixed>()
+  for at in from..to {
+    if layout.divides(key, page.keys.chunk(at, words)) {
+      out.push(page.keys.chunk(at, words), page.coefficient(at))
+    }
+  }
 }

@@ -4,6 +4,7 @@ import ./block_product { Pair }
 import ./layout { Layout }
 import ./linear
 import ./modular { Modulus }
+import ./target { Target }
 import ./term_product
 import ./terms { Terms, Writer }
 
@@ -16,35 +17,43 @@ pub fn product(a: Terms, b: Terms, prime: Modulus) -> Terms {
 
   // Modulo a prime the leading terms can't vanish, so this is just the layout that the result
   // needs.
-  layout = a.layout.for_degree(a.degree() + b.degree())
+  multiply(a, b, Target { layout: a.layout.for_degree(a.degree() + b.degree()), prime })
+}
 
+// Returns minuend - a * b. The product's degree mustn't be higher than the minuend's.
+pub fn subtract_product(minuend: Terms, a: Terms, b: Terms, prime: Modulus) -> Terms {
+  if a.is_empty() or b.is_empty() { return minuend }
+  multiply(a, b, Target { layout: minuend.layout, prime, minuend }).narrowed()
+}
+
+fn multiply(a: Terms, b: Terms, target: Target) -> Terms {
   // The working memory goes by the number of rows, so those come from the shorter factor.
   rows = if a.size <= b.size { a } else { b }
   columns = if a.size <= b.size { b } else { a }
-  if rows.size == 1 {
-    return rows.with_flat(
-      layout,
-      (key, value) => linear.times_term(columns, key, value[0], layout, prime),
-    )
+  if rows.size > 1 {
+    return by_blocks(rows, columns, target) else term_product.product(rows, columns, target)
   }
 
-  by_blocks(rows, columns, layout, prime) else term_product.product(rows, columns, layout, prime)
+  target.finish(rows.with_flat(target.layout, (key, value) => {
+    linear.times_term(columns, key, value[0], target.layout, target.prime)
+  }))
 }
 
-fn by_blocks(rows: Terms, columns: Terms, layout: Layout, prime: Modulus) -> Terms? {
+fn by_blocks(rows: Terms, columns: Terms, target: Target) -> Terms? {
   if columns.size > longest_in_blocks or rows.size * columns.size < block_product.fewest_cells {
     return none
   }
 
+  layout = target.layout
   if rows.layout != layout {
-    return by_blocks((copy rows).into_layout(layout), columns, layout, prime)
+    return by_blocks((copy rows).into_layout(layout), columns, target)
   }
 
   if columns.layout != layout {
-    return by_blocks(rows, (copy columns).into_layout(layout), layout, prime)
+    return by_blocks(rows, (copy columns).into_layout(layout), target)
   }
 
-  block_product.sum_of_products([Pair { rows, columns }], layout, prime)
+  block_product.sum_of_products([Pair { rows, columns }], target)
 }
 
 // The base's degree times the exponent has to be a Degree.

@@ -6,6 +6,7 @@ import ./layout { Layout }
 import ./merging { Merger }
 import ./modular { Factor, Modulus }
 import ./terms { Flat, Terms, Writer }
+import ./target { Target }
 
 // A band has at least this many cells, in all and for each row, so that finding its edges is a
 // small part of its work.
@@ -17,16 +18,17 @@ const band_cells_per_row = 32
 const longest_copy = 1 << 13
 const outline_step = 64
 
-// The layout has to be wide enough for the product, and neither factor may be zero.
-pub fn product(shorter: Terms, longer: Terms, layout: Layout, prime: Modulus) -> Terms {
+// Neither factor may be zero.
+pub fn product(shorter: Terms, longer: Terms, target: Target) -> Terms {
   count = shorter.size * longer.size / max(band_cells, band_cells_per_row * shorter.size)
-  if count > 1 { return banded(shorter, longer, layout, prime, count) }
+  if count > 1 { return banded(shorter, longer, target, count) }
 
-  shorter.with_flat(layout, (rows, row_coefficients) => {
+  layout = target.layout
+  target.finish(shorter.with_flat(layout, (rows, row_coefficients) => {
     longer.with_flat(layout, (columns, coefficients) => {
-      whole(Grid { layout, rows, columns }, row_coefficients, coefficients, prime)
+      whole(Grid { layout, rows, columns }, row_coefficients, coefficients, target.prime)
     })
-  })
+  }))
 }
 
 fn whole(cells: Grid, row_coefficients: [u64], coefficients: [u64], prime: Modulus) -> Terms {
@@ -36,19 +38,20 @@ fn whole(cells: Grid, row_coefficients: [u64], coefficients: [u64], prime: Modul
   out.finish()
 }
 
-fn banded(shorter: Terms, longer: Terms, layout: Layout, prime: Modulus, count: Size) -> Terms {
+fn banded(shorter: Terms, longer: Terms, target: Target, count: Size) -> Terms {
+  (layout, prime) = (target.layout, target.prime)
   rows = shorter.flat(layout)
   factors = rows.coefficients.map(value => Factor.new(value, prime))
   if longer.size <= longest_copy {
     columns = longer.flat(layout)
     cells = Grid { layout, rows: rows.keys, columns: columns.keys }
     all = Product.new(cells, factors, columns.coefficients, prime)
-    return by_bands(cells, count, prime, (band, edit out) => all.sum_within(band, edit out))
+    return by_bands(cells, count, target, (band, edit out) => all.sum_within(band, edit out))
   }
 
   outline_keys = outline_of(longer, layout)
   outline = Grid { layout, rows: rows.keys, columns: outline_keys }
-  by_bands(outline, count, prime, (band, edit out) => {
+  by_bands(outline, count, target, (band, edit out) => {
     near = columns_near(band, outline, longer)
     if near.keys.is_empty() { return }
     cells = Grid { ..outline, columns: near.keys }
@@ -60,14 +63,15 @@ fn banded(shorter: Terms, longer: Terms, layout: Layout, prime: Modulus, count: 
 inline fn by_bands(
   cells: Grid,
   count: Size,
-  prime: Modulus,
+  target: Target,
   write: pure fn(Band, edit Writer),
 ) -> Terms {
   bands = cells.bands(cells.every_cell(), count)
-  together = (bands.size / 32).clamp(1, 32)
-  Terms.from_parts(cells.layout, bands.size.ceil_div(together), at => {
-    var out = Writer.new(cells.layout, prime, band_cells)
-    for band in bands.chunk_up_to(at, together) { write(band, edit out) }
+  batches = bands.chunks((bands.size / 32).clamp(1, 32)).list()
+  extents = batches.map(batch => Band { high: batch[0].high, low: batch[batch.size - 1].low })
+  target.join(extents, at => {
+    var out = Writer.new(cells.layout, target.prime, band_cells)
+    for band in batches[at] { write(band, edit out) }
     out.finish()
   })
 }

@@ -1,6 +1,6 @@
 import packed_poly { Division, Polynomial, Ring, Term }
 import ./model { Model }
-import ./samples { Sampler }
+import ./samples { Sampler, largest_prime }
 
 fn model_of(polynomial: Polynomial) -> Model {
   Model.of(polynomial.ring.prime(), polynomial.terms())
@@ -66,4 +66,19 @@ test "a divisor from another ring is refused" {
   expect Ring.new(7, ["x"])
     .constant(1)
     .divide(Ring.new(5, ["x"]).constant(1)) fails :different_rings
+}
+
+test "a long divisor leaves the right remainder, whether its terms are sparse or crowded" (
+  seed: Int,
+) {
+  var sampler = if seed % 2 == 0 { Sampler.new(seed) } else { Sampler.crowded(seed) }
+  (a, b, c) = (sampler.sum_of(50, 5), sampler.sum_of(each(15, 120), 4), sampler.sum_of(20, 5))
+  check_division(a.polynomial.multiply(b.polynomial).add(c.polynomial), b.polynomial)
+}
+
+test "a remainder of several bands is right" {
+  steps: List<Int> = each([1, 1, 1], [5, 7, 3], [1 << 50, (1 << 50) + 1, 1 << 50])
+  var sampler = Sampler.with_steps(each(65_521, largest_prime), steps)
+  (a, b, c) = (sampler.sum_of(300, 8), sampler.sum_of(400, 8), sampler.sum_of(50, 8))
+  check_division(a.polynomial.multiply(b.polynomial).add(c.polynomial), b.polynomial)
 }

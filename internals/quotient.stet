@@ -1,0 +1,137 @@
+// Finds a quotient without its remainder.
+//
+// This is long division that ignores every term that the divisor's leading term doesn't divide.
+// Each new term of the quotient has its other products added up at once, by key, and a heap brings
+// those keys back in order.
+
+import ./layout { Layout }
+import ./modular { Factor, Modulus }
+import ./page { is_greater }
+import ./pending { Pending, hash }
+import ./terms { Terms, Writer }
+
+// `multiples` has the dividend's terms that the leading term divides, and the divisor's keys are in
+// its layout. So is the result.
+pub fn find(multiples: Terms, keys: [u64], coefficients: [u64], prime: Modulus) -> Terms {
+  if multiples.is_empty() { return multiples }
+  if multiples.layout.words == 1 {
+    merged<1>(multiples, keys, coefficients, prime)
+  } else {
+    merged<0>(multiples, keys, coefficients, prime)
+  }
+}
+
+fn merged<fixed>(multiples: Terms, keys: [u64], coefficients: [u64], prime: Modulus) -> Terms {
+  layout = multiples.layout
+  words = layout.words_as<fixed>()
+  inverse = Factor.new(modular.inverse(coefficients[0], prime), prime)
+  tail = Tail<fixed>.new(keys, coefficients, layout)
+  given = multiples.flat(layout)
+
+  var pending = Pending<fixed>.new(layout), out = Writer.new(layout, prime, multiples.size)
+  var scratch = layout.constant_key(), at = 0
+  edit key = scratch[..words]
+  while at < multiples.size or not pending.is_empty() {
+    var total: u64 = 0
+    if at < multiples.size
+        and (pending.is_empty() or not is_greater(pending.top(), given.keys.chunk(at, words))) {
+      key.copy_from(given.keys.chunk(at, words))
+      total = given.coefficients[at]
+      at += 1
+    } else {
+      key.copy_from(pending.top())
+    }
+
+    if not pending.is_empty() and pending.top() == key {
+      total = modular.add(total, pending.pop(), prime)
+    }
+
+    if total == 0 { continue }
+
+    for word in 0..words { key[word] = layout.format.quotient(key[word], keys[word]) }
+    coefficient = inverse.times(total, prime)
+    out.push_by<fixed>(word => key[word], coefficient)
+    tail.add_products(key, Factor.new(prime - coefficient, prime), prime, edit pending)
+  }
+
+  out.finish()
+}
+
+// The divisor's other terms. A term's need is the least that it has to be multiplied by for the
+// leading term to divide it. Terms that have the same need are grouped, so one test covers them
+// all.
+type Tail<fixed> {
+  layout: Layout,
+  keys: List<u64>,
+  coefficients: List<u64>,
+  needs: List<u64>,
+  // Each group runs from its start to the next one's.
+  starts: List<Size>,
+}
+
+// The groups of a shorter divisor wouldn't save the time that it takes to sort it.
+const shortest_sorted = 100
+
+fn Tail.new(keys: [u64], coefficients: [u64], layout: Layout) -> Tail<fixed> {
+  words = layout.words_as<fixed>()
+  var needs = copy keys
+  for at in 0..coefficients.size {
+    for word, edit need in needs.chunk(at, words) {
+      need = layout.format.common_multiple(need, keys[word]) - need
+    }
+  }
+
+  var order = List.filled_by(coefficients.size - 1, at => at + 1)
+  if order.size >= shortest_sorted {
+    order.sort_by_int(at => Int(hash(words, word => needs[at * words + word]) >> 40))
+  }
+
+  var tail = Tail<fixed> {
+    layout,
+    keys: List.filled(order.size * words, u64(0)),
+    coefficients: order.map(at => coefficients[at]),
+    needs: [],
+    starts: [],
+  }
+
+  tail.needs.reserve(needs.size)
+  tail.starts.reserve(coefficients.size)
+  for place, at in order {
+    tail.keys.chunk(place, words).copy_from(keys.chunk(at, words))
+    if tail.needs.last_items(words) == needs.chunk(at, words) { continue }
+    for word in needs.chunk(at, words) { tail.needs.push(word) }
+    tail.starts.push(place)
+  }
+
+  tail.starts.push(order.size)
+  tail
+}
+
+// Adds those products with one term that the leading term divides.
+simd fn Tail.add_products(
+  self,
+  key: [u64],
+  factor: Factor,
+  prime: Modulus,
+  edit pending: Pending<fixed>,
+) {
+  words = @layout.words_as<fixed>()
+  first_word = key[0]
+  for group in 0..@starts.size - 1 {
+    var borrows: u64 = 0
+    for word, need in @needs.chunk(group, words) {
+      borrows |= u64(not @layout.format.divides(need, key[word]))
+    }
+
+    if borrows != 0 { continue }
+
+    (start, end) = (@starts[group], @starts[group + 1])
+    (keys, coefficients) = (@keys[start * words..end * words], @coefficients[start..end])
+    pending.add_each(
+      coefficients.size,
+      (at, word) => (if word == 0 { first_word } else { key[word] }) + keys[at * words + word],
+      at => factor.times(coefficients[at], prime),
+      prime,
+    )
+  }
+}
