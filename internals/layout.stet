@@ -87,6 +87,14 @@ fn Layout.position(self, variable: Size) -> (Int, Int) {
   ((variable + 1) / @format.count, @format.count - 1 - (variable + 1) % @format.count)
 }
 
+// Returns how many fields two different keys agree on before the first where they don't.
+pub inline fn Layout.first_difference(self, a: [u64], b: [u64]) -> Int {
+  var word = 0
+  while a[word] == b[word] { word += 1 }
+  bit = (a[word] ^ b[word]).bit_width() - 1
+  (word + 1) * @format.count - 1 - Int(u32(bit) / u32(@format.width))
+}
+
 // Whether the term `a` divides the term `b`.
 pub inline fn Layout.divides(self, a: [u64], b: [u64]) -> Bool {
   every word in 0..b.size { @format.divides(a[word], b[word]) }

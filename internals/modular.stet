@@ -81,6 +81,14 @@ pub fn power(base: u64, exponent: u64, modulus: Modulus) -> u64 {
   answer
 }
 
+// Returns the first `count` powers, from the power 0.
+pub fn powers(base: u64, count: Size, modulus: Modulus) -> List<u64> {
+  factor = Factor.new(base, modulus)
+  var all = List.filled(count, u64(1))
+  for at in 1..count { all[at] = factor.times(all[at - 1], modulus) }
+  all
+}
+
 // This is Euclid's algorithm. The multipliers of `a` alternate in sign, so only their sizes are
 // kept.
 pub fn inverse(a: u64, prime: Modulus) -> u64 {

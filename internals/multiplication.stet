@@ -4,6 +4,7 @@ import ./block_product { Pair }
 import ./layout { Layout }
 import ./linear
 import ./modular { Modulus }
+import ./multinomial
 import ./target { Target }
 import ./term_product
 import ./terms { Terms, Writer }
@@ -69,6 +70,11 @@ pub fn power(base: Terms, exponent: Int, prime: Modulus) -> Terms {
   if exponent >= p {
     high = raised_termwise(power(base, exponent / p, prime), p, prime)
     return product(high, power(base, exponent % p, prime), prime)
+  }
+
+  layout = base.layout.for_degree(base.degree() * exponent)
+  if exponent > 3 and multinomial.power(base, exponent, layout, prime) is some(expanded) {
+    return expanded
   }
 
   // Squaring only pays while the powers stay short. With several variables they grow so fast that

@@ -37,12 +37,7 @@ pub fn Survey.of(page: Page, layout: Layout) -> Survey {
   }
 
   for at in words..keys.size by words * neighbor_step {
-    var word = 0
-    while keys[at + word] == keys[at - words + word] { word += 1 }
-    bit = (keys[at + word] ^ keys[at - words + word]).bit_width() - 1
-    survey.breaks[
-      (word + 1) * format.count - 1 - Int(u32(bit) / u32(format.width))
-    ] += neighbor_step
+    survey.breaks[layout.first_difference(keys[at - words..], keys[at..])] += neighbor_step
   }
 
   // A block ends with its page.

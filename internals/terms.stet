@@ -244,6 +244,29 @@ pub inline fn Writer.push(edit self, key: [u64], coefficient: u64) {
   @push_by<0>(at => key[at], coefficient)
 }
 
+// Adds `count` terms, none of which is zero. `word` is passed a term's number, and then a word's.
+pub inline fn Writer.push_each(
+  edit self,
+  count: Size,
+  word: fn(Int, Int) -> u64,
+  coefficient: fn(Int) -> u64,
+) {
+  words = @terms.layout.words
+  var done = 0
+  while done < count {
+    @fill((edit keys, edit coefficients) => {
+      size = min(count - done, coefficients.size)
+      for at in 0..words {
+        for term in 0..size { keys[term * words + at] = word(done + term, at) }
+      }
+
+      for term in 0..size { coefficients[term] = coefficient(done + term) }
+      done += size
+      size
+    })
+  }
+}
+
 // Lends `write` the rest of the buffer, which has room for one term or more. It returns how many
 // terms it wrote there.
 pub inline fn Writer.fill(edit self, write: fn(edit [u64], edit [u64]) -> Int) {

@@ -1,5 +1,5 @@
 import packed_poly { Ring }
-import ./samples { Sampler }
+import ./samples { Sampler, largest_prime }
 
 type Exponent = Int where 0 <= it <= 10
 
@@ -36,4 +36,16 @@ test "a negative power is refused, and so is one whose degree isn't an Int" {
   f = Ring.new(7, ["x", "y"]).parse("x*y + 1")
   expect f.power(-1) fails :negative_exponent
   expect f.power(1 << 62) fails :degree_too_large
+}
+
+test "a power of a sum whose terms never meet is repeated multiplication" {
+  ring = Ring.new(each(13, largest_prime), ["a", "b", "c", "d", "e", "f", "g", "h"])
+  base = ring.parse(
+    each("1 + a + 2*b + 3*c - d + e + f + 5*g + h", "h^900 + a*b + b^2 + 2*b*d + b*g - c*h")
+  )
+  var expected = ring.constant(1)
+  for exponent in 0..=10 {
+    expect base.power(exponent) == expected
+    expected = expected.multiply(base)
+  }
 }
