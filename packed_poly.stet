@@ -9,6 +9,7 @@ pub module
 import scan
 import ./internals/addition
 import ./internals/division
+import ./internals/evaluation
 import ./internals/linear
 import ./internals/modular { Modulus }
 import ./internals/multiplication
@@ -186,7 +187,7 @@ pub fn Polynomial.substitute(self, variable: Str, value: Polynomial) -> Polynomi
 pub fn Polynomial.evaluate(self, point: [Int]) -> Int fails Problem {
   if point.size != @ring.variables().size { fail :not_one_per_variable }
   residues = point.map(value => modular.residue(value, @ring.modulus))
-  Int(linear.value_at(@packed, residues, @ring.modulus))
+  Int(evaluation.value_at(@packed, residues, @ring.modulus))
 }
 
 fn Polynomial.check_ring(self, other: Polynomial) fails Problem {

@@ -66,24 +66,3 @@ fn derivative_of_range<fixed>(
 
   out.finish()
 }
-
-pub fn value_at(a: Terms, point: [u64], prime: Modulus) -> u64 {
-  // Neighboring terms mostly share their exponents, so each variable's last power is kept.
-  var powers = List.filled(point.size, (0, u64(1))), total: u64 = 0
-  for at in 0..a.size {
-    var value = a.coefficient(at)
-    for variable, base in point {
-      exponent = a.layout.exponent(a.key(at), variable)
-      if exponent == 0 { continue }
-      if powers[variable].0 != exponent {
-        powers[variable] = (exponent, modular.power(base, u64(exponent), prime))
-      }
-
-      value = modular.multiply(value, powers[variable].1, prime)
-    }
-
-    total = modular.add(total, value, prime)
-  }
-
-  total
-}

@@ -28,7 +28,7 @@ pub inline fn multiply(a: u64, b: u64, modulus: Modulus) -> u64 {
 
 // A number that's ready to multiply many others with no division, by Shoup's method. `share` is its
 // ratio to the modulus, in units of 2^-64.
-pub type Factor { value: u64, share: u64 }
+pub type Factor { pub readonly value: u64, share: u64 }
 
 pub inline fn Factor.new(value: u64, modulus: Modulus) -> Factor {
   require value < modulus

@@ -1,10 +1,20 @@
 import packed_poly { Ring }
 import ./model { Model }
-import ./samples { Sampler }
+import ./samples { Sampler, largest_prime }
 
 test "values agree with the model" (seed: Int) {
   var sampler = Sampler.new(seed)
   (a, point) = (sampler.next(20), sampler.point())
+  expect a.polynomial.evaluate(point) == a.model.evaluate(point)
+}
+
+test "values from tables of powers agree with the model" {
+  (variables, highest) = each((2, 60), (3, 12), (6, 4), (9, 2))
+  var sampler = Sampler.with_steps(each(2, 65_521, largest_prime), List.filled(variables, 1))
+  a = sampler.sum_of(if variables == 9 { 30_000 } else { 3000 }, highest)
+  var point = sampler.point()
+  expect a.polynomial.evaluate(point) == a.model.evaluate(point)
+  point[variables - 1] = 0
   expect a.polynomial.evaluate(point) == a.model.evaluate(point)
 }
 
