@@ -179,8 +179,8 @@ pub fn Polynomial.derivative(self, variable: Str) -> Polynomial fails Problem {
 pub fn Polynomial.substitute(self, variable: Str, value: Polynomial) -> Polynomial fails Problem {
   @check_ring(value)
   position = @ring.position(variable)
-  if not substitution.fits(@packed, position, value.packed) { fail :degree_too_large }
-  @ring.wrap(substitution.substitute(@packed, position, value.packed, @ring.modulus))
+  degree = substitution.degree_after(@packed, position, value.packed) else fail :degree_too_large
+  @ring.wrap(substitution.substitute(@packed, position, value.packed, degree, @ring.modulus))
 }
 
 // Substitutes a number for each of the ring's variables, and returns a number below the prime.

@@ -39,6 +39,30 @@ pub fn sum(a: Terms, sign: Sign, b: Terms, prime: Modulus) -> Terms {
   Terms.from_parts(layout, bands.size, at => adder.sum_within(a, b, bands[at])).narrowed()
 }
 
+// Adds up many polynomials. It adds those of like sizes first, so that a long one isn't rewritten
+// for each short one.
+pub type Total { layout: Layout, prime: Modulus, longest_first: List<Terms> }
+
+pub fn Total.new(layout: Layout, prime: Modulus) -> Total {
+  Total { layout, prime, longest_first: [] }
+}
+
+pub fn Total.add(edit self, take terms: Terms) {
+  var merged = terms
+  while @longest_first.last()?.size is some(size) and size <= 2 * merged.size {
+    merged = sum(@longest_first.remove(@longest_first.size - 1), :plus, merged, @prime)
+  }
+
+  @longest_first.push(merged)
+}
+
+pub fn Total.finish(take self) -> Terms {
+  var parts = take @longest_first
+  var merged = parts.pop() else Terms.new(@layout)
+  while parts.pop() is some(longer) { merged = sum(longer, :plus, merged, @prime) }
+  merged.narrowed()
+}
+
 pub data Adder { layout: Layout, sign: Sign, prime: Modulus }
 
 // Returns the terms of a + b or a - b that are in a band.

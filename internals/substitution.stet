@@ -1,83 +1,157 @@
 // Replacing a variable with a polynomial.
 
 import ./addition
+import ./block_product { Pair, fewest_cells }
+import ./grouping { Group, split_by_power }
+import ./layout { Degree }
 import ./modular { Modulus }
 import ./multiplication { power, product }
 import ./pile { Pile }
-import ./terms { Terms, Writer }
+import ./target { Target }
+import ./terms { Terms }
 
-// Whether each term's degree will still be a Degree, once the variable has been replaced.
-pub fn fits(a: Terms, variable: Size, value: Terms) -> Bool {
-  every at in 0..a.size {
-    a.layout.degree(a.key(at)) + i128(a.layout.exponent(a.key(at), variable)) * (value.degree() - 1)
-      <= Int.max_value()
+// One step of Horner's rule covers as many powers as it can without the value's passing this many
+// terms. A longer step has more products to add up, but the total is rewritten less often.
+const longest_step_power = 24
+
+// Returns the highest degree that any one term will have, or none if that isn't a Degree.
+pub fn degree_after(a: Terms, variable: Size, value: Terms) -> Degree? {
+  if value.degree() <= 1 { return a.degree() }
+
+  (field, growth) = (a.layout.field(variable), value.degree() - 1)
+  var highest: i128 = 0
+  for placed in a.placed_pages() {
+    for key in placed.page.keys.chunks(a.layout.words) {
+      highest = max(highest, a.layout.degree(key) + i128(field.of(key[field.word])) * growth)
+    }
   }
+
+  if highest > Int.max_value() { none } else { Int(highest) }
 }
 
-// The caller has to check `fits`.
-pub fn substitute(a: Terms, variable: Size, value: Terms, prime: Modulus) -> Terms {
-  if value.size <= 1 { return substitute_term(a, variable, value, prime) }
+// `degree` has to come from `degree_after`.
+pub fn substitute(a: Terms, variable: Size, value: Terms, degree: Degree, prime: Modulus) -> Terms {
+  has_large_groups = a.size >= fewest_cells and a.degree() < a.size / 16
+  if value.size <= 1 and not has_large_groups { return substitute_term(a, variable, value, prime) }
 
-  groups = split_by_power(a, variable, prime)
+  target = Target { layout: a.layout.for_degree(degree), prime }
+  var groups = split_by_power(a, variable, prime)
+  if value.size <= 1 {
+    powers = groups.map(group => power(value, group.exponent, prime))
+    return sum_of_products(powers, take_factors(edit groups), target).narrowed()
+  }
+
   highest = groups.first()?.exponent else return a
   var place = 1
   while highest / place >= Int(prime) { place *= Int(prime) }
-  horner(groups, value, place, prime)
+  powers = if has_large_groups { short_powers(value, highest, prime) } else { List<Terms>() }
+  Horner { value, powers, target }.sum(edit groups, place).narrowed()
 }
 
-// The polynomial that multiplies one power of the variable.
-type Group { exponent: Int, factor: Terms }
-
-// Returns the groups with the highest power first.
-fn split_by_power(a: Terms, variable: Size, prime: Modulus) -> List<Group> {
-  var writers = List<(Int, Writer)>()
-  var positions = Map<Int, Size>()
-  var key = a.layout.constant_key()
-  for at in 0..a.size {
-    key.copy_from(a.key(at))
-    exponent = a.layout.exponent(key, variable)
-    a.layout.lower(edit key, variable, exponent)
-    position = positions.get_or_insert(exponent, writers.size)
-    if position == writers.size { writers.push((exponent, Writer.new(a.layout, prime, 1))) }
-    writers[position].1.push(key, a.coefficient(at))
+// Returns the powers that a step can use, from the power 0.
+fn short_powers(value: Terms, highest: Int, prime: Modulus) -> List<Terms> {
+  var powers: List<Terms> = [Terms.constant(value.layout.variables, 1, prime)]
+  for exponent in 1..=min(highest, longest_step_power) {
+    if exponent > 1 and value.size > longest_step_power { break }
+    next = product(powers[exponent - 1], value, prime)
+    if exponent > 1 and next.size > longest_step_power { break }
+    powers.push(next)
   }
 
-  var groups = List<Group>()
-  for (exponent, out) in take writers { groups.push(Group { exponent, factor: out.finish() }) }
-  groups.sort_by_int(group => -group.exponent)
-  groups
+  powers
 }
+
+type Horner { value: read Terms, powers: [Terms], target: Target }
 
 // Applies Horner's rule to one digit of the exponents, in base p, and recurses for the lower
 // digits. `place` is that digit's power of p, and the groups agree on all the higher ones, which
-// are ignored.
+// are ignored. Each group is emptied as it's used.
 //
 // The plain rule would step from x^p down to x by way of value^(p - 1). That's at least p terms for
 // a value such as y + 1, although value^p has only two.
-fn horner(groups: [Group], value: Terms, place: Int, prime: Modulus) -> Terms {
+fn Horner.sum(self, edit groups: [Group], place: Int) -> Terms {
   require place >= 1
   decreases place
 
-  p = Int(prime)
-  var total = Terms.zero(value.layout.variables), start = 0
+  if place == 1 and @powers.size > 1 { return @sum_in_long_steps(edit groups) }
+
+  (prime, p) = (@target.prime, Int(@target.prime))
+  var total = Terms.new(@target.layout), start = 0
   while start < groups.size {
     digit = groups[start].exponent / place % p
     end = start + groups[start..].partition_point(group => group.exponent / place % p == digit)
-    total = if place == 1 {
-      addition.sum(total, :plus, groups[start].factor, prime)
+    lower = if place == 1 {
+      take_factor(edit groups[start])
     } else {
-      addition.sum(total, :plus, horner(groups[start..end], value, place / p, prime), prime)
+      @sum(edit groups[start..end], place / p)
     }
+
+    total = if total.is_empty() { lower } else { addition.sum(total, :plus, lower, prime) }
 
     gap = if end == groups.size { digit } else { digit - groups[end].exponent / place % p }
-    if gap > 0 and not total.is_empty() {
-      total = product(total, power(value, gap * place, prime), prime)
-    }
-
+    total = @raised(total, gap * place)
     start = end
   }
 
   total
+}
+
+// Does the last digit, with several groups in each step.
+fn Horner.sum_in_long_steps(self, edit groups: [Group]) -> Terms {
+  (p, reach) = (Int(@target.prime), @powers.size - 1)
+
+  // The sum so far is total * value^level.
+  var total = Terms.new(@target.layout), level = groups[0].exponent % p, start = 0
+  while start < groups.size {
+    next = groups[start].exponent % p
+    floor = next / reach * reach
+    if level - floor > reach {
+      total = @raised(total, level - next)
+      level = next
+    }
+
+    end = start + groups[start..].partition_point(group => group.exponent % p >= floor)
+    var powers = groups[start..end].map(group => @powers[group.exponent % p - floor])
+    var factors = take_factors(edit groups[start..end])
+    powers.push(@powers[level - floor])
+    factors.push(total)
+    (total, level, start) = (sum_of_products(powers, factors, @target), floor, end)
+  }
+
+  @raised(total, level)
+}
+
+// Multiplies by a power of the value, which may be too long to work out if it isn't needed.
+fn Horner.raised(self, take total: Terms, exponent: Int) -> Terms {
+  if exponent == 0 or total.is_empty() { return total }
+  product(total, power(@value, exponent, @target.prime), @target.prime)
+}
+
+fn take_factor(edit group: Group) -> Terms {
+  replace(edit group.factor, Terms.new(group.factor.layout))
+}
+
+fn take_factors(edit groups: [Group]) -> List<Terms> {
+  var factors = List<Terms>()
+  for edit group in groups { factors.push(take_factor(edit group)) }
+  factors
+}
+
+// Returns the sum of each power times its factor, in blocks if it can.
+fn sum_of_products(take powers: List<Terms>, take factors: List<Terms>, target: Target) -> Terms {
+  var operands = List<(Terms, Terms)>()
+  while powers.pop() is some(rows) and factors.pop() is some(columns) {
+    if rows.is_empty() or columns.is_empty() { continue }
+    operands.push((rows.into_layout(target.layout), columns.into_layout(target.layout)))
+  }
+
+  pairs =
+    List.filled_by(operands.size, at => Pair { rows: operands[at].0, columns: operands[at].1 })
+  if pairs.size > 1 and block_product.sum_of_products(pairs, target) is some(total) { return total }
+
+  var total = addition.Total.new(target.layout, target.prime)
+  for (rows, columns) in take operands { total.add(product(rows, columns, target.prime)) }
+  total.finish()
 }
 
 // If the value has one term or none, then each term just becomes another. Sorting those is much

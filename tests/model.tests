@@ -88,12 +88,13 @@ pub fn Model.power(self, exponent: Int, variables: Size) -> Model {
 }
 
 pub fn Model.substitute(self, variable: Int, value: Model) -> Model {
-  var out = Model { prime: @prime }
+  var out = Model { prime: @prime }, powers = Map<Int, Model>()
   for exponents, coefficient in @coefficients {
     var others = copy exponents
-    others[variable] = 0
+    exponent = replace(edit others[variable], 0)
+    power = powers.get_or_insert_by(exponent, () => value.power(exponent, exponents.size))
     rest = Model.of(@prime, [Term { coefficient, exponents: others }])
-    out = out.add(rest.multiply(value.power(exponents[variable], exponents.size)))
+    for product, amount in rest.multiply(power).coefficients { out.add_term(amount, product) }
   }
 
   out

@@ -41,6 +41,19 @@ test "substitutions agree with the model" (seed: Int, choice: u8) {
   )
 }
 
+// Modulo 5, the powers have two digits.
+test "substitutions in a long polynomial agree with the model" {
+  (prime, step) = each((5, 1), (65_521, 1), (largest_prime, 1), (largest_prime, 15))
+  var sampler = Sampler.with_steps(prime, [1, 1, step, 1])
+  a = sampler.sum_of(9000, 10)
+  (variable, text) =
+    each((0, "0"), (3, "3"), (1, "2*x0*x1^300"), (0, "x0 + 1"), (3, "x0 - x1^2 + 2"))
+  value = sampler.ring.parse(text)
+  expected = a.model.substitute(variable, Model.of(prime, value.terms()))
+  expect a.polynomial.term_count() > 4096
+  expect expected.matches(a.polynomial.substitute("x{variable}", value))
+}
+
 fn with_x_replaced(text: Str, value: Str) -> Text {
   ring = Ring.new(5, ["x", "y"])
   "{ring.parse(text).substitute("x", ring.parse(value))}"
