@@ -14,6 +14,7 @@ import ./internals/linear
 import ./internals/modular { Modulus }
 import ./internals/multiplication
 import ./internals/notation
+import ./internals/printing
 import ./internals/substitution
 import ./internals/pile { Pile }
 import ./internals/terms { Terms }
@@ -64,7 +65,7 @@ pub Polynomial is Equal
 
 // A coefficient is shown as the residue that's nearest to zero, as in "3*x^2*y - z + 1".
 Polynomial is Shown {
-  fn text(self) -> Text { notation.write(@packed, @ring.names, @ring.modulus) }
+  fn text(self) -> Text { printing.text_of(@packed, @ring.variables(), @ring.modulus) }
 }
 
 pub data Division { quotient: Polynomial, remainder: Polynomial }

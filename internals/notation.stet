@@ -25,37 +25,6 @@ pub fn is_name(text: Str) -> Bool {
 
 fn is_in_name(c: Char) -> Bool { c is 'a'..='z' | 'A'..='Z' | '0'..='9' | '_' or Int(c) > 127 }
 
-pub fn write(polynomial: Terms, names: Names, prime: Modulus) -> Text {
-  if polynomial.is_empty() { return "0" }
-
-  var text = ""
-  for at in 0..polynomial.size {
-    coefficient = polynomial.coefficient(at)
-    is_negative = coefficient > prime / 2
-    if at > 0 {
-      text.add(if is_negative { " - " } else { " + " })
-    } else if is_negative {
-      text.add("-")
-    }
-
-    magnitude = if is_negative { prime - coefficient } else { coefficient }
-    write_term(edit text, magnitude, polynomial.layout.exponents(polynomial.key(at)), names)
-  }
-
-  text
-}
-
-fn write_term(edit text: Text, magnitude: u64, exponents: [Int], names: Names) {
-  start = text.size
-  if magnitude != 1 or exponents.all(exponent => exponent == 0) { text.add("{magnitude}") }
-  for variable, exponent in exponents {
-    if exponent == 0 { continue }
-    if text.size > start { text.add("*") }
-    text.add(names.in_order[variable])
-    if exponent > 1 { text.add("^{exponent}") }
-  }
-}
-
 pub fn read(text: Str, names: Names, prime: Modulus) -> Terms fails scan.ParseError {
   var input = scan.new(text), pile = Pile.new(names.in_order.size)
   var exponents = List.filled(names.in_order.size, 0)

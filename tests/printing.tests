@@ -1,0 +1,43 @@
+import packed_poly { Polynomial, Ring }
+import ./samples { Sampler, largest_prime }
+
+fn plain_text(polynomial: Polynomial) -> Text {
+  if polynomial.is_zero() { return "0" }
+
+  prime = polynomial.ring.prime()
+  var text = ""
+  for at, term in polynomial.terms() {
+    is_negative = term.coefficient > prime / 2
+    if at > 0 {
+      text.add(if is_negative { " - " } else { " + " })
+    } else if is_negative {
+      text.add("-")
+    }
+
+    var factors = List<Text>()
+    for variable, name in polynomial.ring.variables() {
+      exponent = term.exponents[variable]
+      if exponent > 0 {
+        factors.push(if exponent == 1 { "{name}" } else { "{name}^{exponent}" })
+      }
+    }
+
+    magnitude = if is_negative { prime - term.coefficient } else { term.coefficient }
+    if magnitude != 1 or factors.is_empty() { factors.insert(0, "{magnitude}") }
+    text.add(factors.join("*"))
+  }
+
+  text
+}
+
+test "the text is what a plain printer writes" (seed: Int, count: u8) {
+  var sampler = Sampler.new(seed)
+  polynomial = sampler.sum_of(count, 5).polynomial
+  expect "{polynomial}" == plain_text(polynomial)
+}
+
+test "a text of many pages, with names of any length, is what a plain printer writes" {
+  ring = Ring.new(each(65_521, largest_prime), ["x", "θ_2", "seven77", "a_rather_long_name"])
+  polynomial = ring.parse("1 - x + θ_2 + seven77 + a_rather_long_name").power(39)
+  expect "{polynomial}" == plain_text(polynomial)
+}
