@@ -13,7 +13,8 @@ import ./internals/evaluation
 import ./internals/linear
 import ./internals/modular { Modulus }
 import ./internals/multiplication
-import ./internals/notation
+import ./internals/names { Names, is_name }
+import ./internals/parsing
 import ./internals/printing
 import ./internals/substitution
 import ./internals/pile { Pile }
@@ -50,7 +51,7 @@ Problem is Shown {
 pub type ParseError = scan.ParseError
 
 // A prime and some variables. It's cheap to copy, and each polynomial has a copy of its own ring.
-pub type Ring { modulus: Modulus, names: Frozen<notation.Names> }
+pub type Ring { modulus: Modulus, names: Frozen<Names> }
 
 pub Ring is Equal
 
@@ -75,9 +76,9 @@ pub data Division { quotient: Polynomial, remainder: Polynomial }
 pub fn Ring.new(prime: Int, variables: [Str]) -> Ring fails Problem {
   if prime < 2 or not modular.is_prime(u64(prime)) { fail :not_prime(prime) }
 
-  var names = notation.Names {}
+  var names = Names.new()
   for name in variables {
-    if not notation.is_name(name) { fail :bad_name(name) }
+    if not is_name(name) { fail :bad_name(name) }
     if names.position(name) is not none { fail :repeated_name(name) }
     names.add(name)
   }
@@ -113,7 +114,7 @@ pub fn Ring.polynomial(self, summands: [Term]) -> Polynomial fails Problem {
 // Reads a sum of terms, such as "3*x^2*y - z + 1", which is how a polynomial is shown. The terms
 // may be in any order, and a coefficient may have any number of digits. There are no parentheses.
 pub fn Ring.parse(self, text: Str) -> Polynomial fails ParseError {
-  @wrap(notation.read(text, @names, @modulus))
+  @wrap(parsing.read(text, @names, @modulus))
 }
 
 pub fn Polynomial.is_zero(self) -> Bool { @packed.is_empty() }

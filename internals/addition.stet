@@ -48,6 +48,13 @@ pub fn Total.new(layout: Layout, prime: Modulus) -> Total {
 }
 
 pub fn Total.add(edit self, take terms: Terms) {
+  if terms.is_empty() { return }
+
+  // Parts that come in order only have to be joined.
+  if edit @longest_first.last() is some(last) and last.is_all_above(terms) {
+    return last.append(terms.into_layout(last.layout))
+  }
+
   var merged = terms
   while @longest_first.last()?.size is some(size) and size <= 2 * merged.size {
     merged = sum(@longest_first.remove(@longest_first.size - 1), :plus, merged, @prime)

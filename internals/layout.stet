@@ -63,6 +63,10 @@ pub fn Layout.field(self, variable: Size) -> Field {
   Field { word, shift: index * @format.width, mask: @format.capacity() }
 }
 
+pub fn Layout.fields(self) -> List<Field> {
+  List.filled_by(@variables, variable => @field(variable))
+}
+
 // Steps through a key's fields, without the division that `field` needs.
 pub inline fn Layout.field_after(self, field: Field) -> Field {
   if field.shift > 0 { return Field { ..field, shift: field.shift - @format.width } }
@@ -120,15 +124,6 @@ pub fn Layout.pack(self, exponents: [Int], edit key: [u64]) {
     (word, index) = @position(variable)
     key[word] |= @format.only(u64(exponent), index)
   }
-}
-
-// Divides a term by a power of one variable, which it has to have.
-pub fn Layout.lower(self, edit key: [u64], variable: Size, exponent: Degree) {
-  require exponent <= @exponent(key, variable)
-
-  (word, index) = @position(variable)
-  key[0] -= @format.only(u64(exponent), @format.count - 1)
-  key[word] -= @format.only(u64(exponent), index)
 }
 
 // Writes some keys from another layout in this one, whose fields have to be wide enough for them.

@@ -6,6 +6,7 @@ import hint
 import ./layout { Layout, Shift }
 import ./modular { Modulus }
 import ./page { is_greater }
+import ./word { hash }
 
 // No key begins with this, since its guards are set.
 const vacant = u64.max_value()
@@ -28,16 +29,6 @@ type Node { lead: u64, start: Int }
 
 pub fn Pending.new(layout: Layout) -> Pending<fixed> {
   Pending { layout, table: [], used_slots: 0, shift: 63, heap: Heap() }
-}
-
-pub inline fn hash(words: Size, word: fn(Int) -> u64) -> u64 {
-  var mixed: u64 = 0
-  for at in 0..words {
-    bits = mixed.rotate_left(23) ^ word(at)
-    mixed = (bits ^ (bits >> 29)) *% 0x9e37_79b9_7f4a_7c15
-  }
-
-  mixed
 }
 
 inline fn Pending.words(self) -> Size { @layout.words_as<fixed>() }

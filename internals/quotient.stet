@@ -7,8 +7,9 @@
 import ./layout { Layout }
 import ./modular { Factor, Modulus }
 import ./page { is_greater }
-import ./pending { Pending, hash }
+import ./pending { Pending }
 import ./terms { Terms, Writer }
+import ./word { hash }
 
 // `multiples` has the dividend's terms that the leading term divides, and the divisor's keys are in
 // its layout. So is the result.

@@ -56,6 +56,15 @@ pub inline fn Terms.from_parts(layout: Layout, count: Int, part: pure fn(Int) ->
   whole
 }
 
+// Whether these end above where some others begin, in fields that are at least as wide.
+pub fn Terms.is_all_above(self, other: Terms) -> Bool {
+  require not other.is_empty()
+
+  @size > 0
+    and @layout.words >= other.layout.words
+    and is_greater(@key(@size - 1), other.key_in(@layout, 0))
+}
+
 pub fn Terms.append(edit self, take lower: Terms) {
   require lower.layout == @layout
 

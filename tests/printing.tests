@@ -39,5 +39,6 @@ test "the text is what a plain printer writes" (seed: Int, count: u8) {
 test "a text of many pages, with names of any length, is what a plain printer writes" {
   ring = Ring.new(each(65_521, largest_prime), ["x", "θ_2", "seven77", "a_rather_long_name"])
   polynomial = ring.parse("1 - x + θ_2 + seven77 + a_rather_long_name").power(39)
-  expect "{polynomial}" == plain_text(polynomial)
+  text = "{polynomial}"
+  expect text == plain_text(polynomial) and ring.parse(text) == polynomial
 }
