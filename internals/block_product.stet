@@ -6,17 +6,21 @@
 import ./grid { Band, Grid, Span }
 import ./layout { Field, Layout }
 import ./merging { Merger }
-import ./modular { Modulus }
+import ./modular { Factor, Modulus }
 import ./page { Page, is_narrow }
 import ./shape { Axis, Shape, most_slots }
 import ./sums { Block, Sums }
 import ./survey { Survey }
 import ./target { Target }
 import ./terms { Terms, Writer, page_terms }
+import ./tiles { Tiling }
 import ./workers
 
 // Below this many pairs of terms, even looking for a shape would be much of the work.
 pub const fewest_cells = 1 << 12
+
+// With a shorter factor, each window wouldn't be used often enough to pay for making it.
+const fewest_tiled = 256
 
 // Each core has a table of its own. To keep those small beside the result, a table has at most this
 // many slots, or one for every so many pairs of terms.
@@ -74,7 +78,7 @@ pub fn sum_of_products(pairs: [Pair], target: Target) -> Terms? {
     Merger.new<0>(cells, columns.ends)
   }
 
-  product = Product {
+  var product = Product {
     cells,
     spans,
     merger,
@@ -85,6 +89,8 @@ pub fn sum_of_products(pairs: [Pair], target: Target) -> Terms? {
     shape,
     prime,
   }
+
+  if pairs is [only] and only.rows.size >= fewest_tiled { product.tiling = product.best_tiling() }
 
   band_cells = 4 * shape.slots + 128 * spans.size + (1 << 14)
   bands = cells.bands(spans, min(cell_count / band_cells, 64))
@@ -221,12 +227,24 @@ type Product {
   columns: [Place],
   shape: read Shape,
   prime: Modulus,
+  tiling: Tiling? = none,
+}
+
+fn Product.best_tiling(self) -> Tiling? {
+  Tiling.of(@rows.map(place => @block(place)), @columns.map(place => @block(place)), @prime)
 }
 
 fn Product.sum_within(self, band: Band) -> Terms {
-  var sums = Sums.new(@shape.slots, @prime), out = Writer.new(@cells.layout, @prime, page_terms)
+  weights = @tiling?.weights else List<Factor>()
+  var sums = Sums.new(@shape.slots, @prime, weights)
+  var out = Writer.new(@cells.layout, @prime, page_terms)
   @merger.merge<0>(@cells, @cells.within(@spans, band), (row, column, is_last) => {
-    sums.add_product(@block(@rows[row]), @block(@columns[column]))
+    (a, b) = (@block(@rows[row]), @block(@columns[column]))
+    match @tiling {
+      some(tiling) => sums.add_tiled(a, b, tiling, row, column)
+      none => sums.add_product(a, b)
+    }
+
     if not is_last { return }
     if @cells.layout.words == 1 {
       @write_block<1>(row, column, edit sums, edit out)

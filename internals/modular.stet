@@ -60,6 +60,13 @@ pub inline fn reduce(sum: i128, modulus: Modulus) -> u64 {
   u64(sum >> 64).div_wide(u64.wrap(sum), modulus).1
 }
 
+pub inline fn nearest_to_zero(a: u64, modulus: Modulus) -> Int {
+  require a < modulus
+  claim (result - a) % modulus == 0 and 2 * result.abs() <= modulus
+
+  Int(a) - Int(modulus) * Int(a > modulus / 2)
+}
+
 // Returns the residue of any Int, so -1 becomes modulus - 1.
 pub fn residue(n: Int, modulus: Modulus) -> u64 {
   claim result < modulus and (n - result) % modulus == 0

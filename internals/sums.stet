@@ -4,6 +4,7 @@ import hint
 import masks
 import ./modular { Factor, Modulus }
 import ./page { is_narrow }
+import ./tiles { Tiling, overhang }
 
 // The marks are searched this many at a time.
 const group = 64
@@ -14,23 +15,28 @@ pub data Block { slots: [u32], narrow: [u16], wide: [u64] }
 
 pub type Sums {
   prime: Modulus,
-  one: Factor,
-  // Sums aren't reduced until they're drained. Only the list that suits the prime is used.
+  // Sums aren't reduced until they're drained. Only one of these lists is used.
   narrow: List<u64>,
   wide: List<i128>,
+  tiled: List<F64>,
+  // The weight of each table in `tiled`.
+  weights: List<Factor>,
   // A sum can be nonzero only if it's marked, and all the marks are from `lowest` up to `end`.
   marks: List<u8>,
   lowest: Int,
   end: Int = 0,
 }
 
-pub fn Sums.new(slots: Size, prime: Modulus) -> Sums {
+// There are weights only if the blocks are tiled.
+pub fn Sums.new(slots: Size, prime: Modulus, weights: [Factor]) -> Sums {
   size = slots.round_up(group)
+  untiled = if weights.is_empty() { size } else { 0 }
   Sums {
     prime,
-    one: Factor.new(1, prime),
-    narrow: List.filled(if is_narrow(prime) { size } else { 0 }, u64(0)),
-    wide: List.filled(if is_narrow(prime) { 0 } else { size }, i128(0)),
+    narrow: List.filled(if is_narrow(prime) { untiled } else { 0 }, u64(0)),
+    wide: List.filled(if is_narrow(prime) { 0 } else { untiled }, i128(0)),
+    tiled: List.filled(weights.size * (size + overhang), 0.0),
+    weights,
     marks: List.filled(size, u8(0)),
     lowest: size,
   }
@@ -38,9 +44,7 @@ pub fn Sums.new(slots: Size, prime: Modulus) -> Sums {
 
 // Adds the product of every term of one block and every term of another.
 pub inline fn Sums.add_product(edit self, a: Block, b: Block) {
-  lowest = Int(a.slots[a.slots.size - 1]) + b.slots[b.slots.size - 1]
-  end = Int(a.slots[0]) + b.slots[0] + 1
-  (@lowest, @end) = (min(@lowest, lowest), max(@end, end))
+  (lowest, end) = @reach(a, b)
 
   // Where the products are thick, it's cheaper to mark all the slots that they might land in.
   is_thick = 2 * a.slots.size * b.slots.size >= end - lowest
@@ -54,6 +58,21 @@ pub inline fn Sums.add_product(edit self, a: Block, b: Block) {
     (false, true) => add_wide<0>(shorter, longer, @prime, edit @wide, edit @marks)
     (false, false) => add_wide<1>(shorter, longer, @prime, edit @wide, edit @marks)
   }
+}
+
+// Does the same for two blocks that are a row and a column of a tiling.
+pub fn Sums.add_tiled(edit self, a: Block, b: Block, tiling: Tiling, row: Int, column: Int) {
+  (lowest, end) = @reach(a, b)
+  @marks[lowest..end].fill(1)
+  tiling.add_product(row, column, edit @tiled)
+}
+
+// Notes the range of slots that two blocks' products land in, and returns it.
+inline fn Sums.reach(edit self, a: Block, b: Block) -> (Int, Int) {
+  lowest = Int(a.slots[a.slots.size - 1]) + b.slots[b.slots.size - 1]
+  end = Int(a.slots[0]) + b.slots[0] + 1
+  (@lowest, @end) = (min(@lowest, lowest), max(@end, end))
+  (lowest, end)
 }
 
 // `marking` is 1 if each slot has to be marked as it's reached.
@@ -115,10 +134,25 @@ inline fn each_pair<F: Plain>(
 // Passes `visit` each slot that has a sum, from the highest down, with its residue. That may be
 // zero. All the sums are zero afterward.
 pub inline fn Sums.drain(edit self, visit: fn(Int, u64)) {
-  if @wide.is_empty() {
+  if not @tiled.is_empty() {
+    size = @marks.size + overhang
+    each_mark(edit @marks, @lowest, @end, slot => {
+      var total: u64 = 0
+      for plane, weight in @weights {
+        sum = replace(edit @tiled[plane * size + slot], 0.0)
+        if sum == 0.0 { continue }
+        whole = sum.to_int() else panic("a sum is a whole number")
+        share = weight.times(u64(whole.abs()), @prime)
+        total = modular.add(total, [share, modular.negate(share, @prime)][Int(whole < 0)], @prime)
+      }
+
+      if total != 0 { visit(slot, total) }
+    })
+  } else if @wide.is_empty() {
+    one = Factor.new(1, @prime)
     each_mark(edit @marks, @lowest, @end, slot => {
       sum = replace(edit @narrow[slot], 0)
-      if sum != 0 { visit(slot, @one.times(sum, @prime)) }
+      if sum != 0 { visit(slot, one.times(sum, @prime)) }
     })
   } else {
     each_mark(edit @marks, @lowest, @end, slot => {

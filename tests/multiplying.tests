@@ -1,4 +1,5 @@
 import packed_poly { Ring, Term }
+import random
 import ./model { Model }
 import ./samples { Sampler, largest_prime, ring_of }
 
@@ -79,5 +80,38 @@ test "a product of several bands agrees with the model" {
 test "products of blocks agree with the model" (seed: Int) {
   var sampler = Sampler.crowded(seed)
   (a, b) = (sampler.crowd(100), sampler.crowd(150))
+  expect a.model.multiply(b.model).matches(a.polynomial.multiply(b.polynomial))
+}
+
+// Returns a sum of the first `count` powers, with coefficients that are all near the largest.
+fn dense_terms(prime: Int, count: Int, edit rng: random.Rng) -> List<Term> {
+  List.filled_by(count, n => Term {
+    coefficient: prime / 2 - rng.below(prime / 16),
+    exponents: [n],
+  })
+}
+
+// The primes need one, two and three limbs. The middle ones are either side of where one isn't
+// enough.
+test "products of tiles are exact" {
+  prime = each(65_521, 4_194_301, 5_000_011, 2_147_483_647, largest_prime)
+  var rng = random.new(1)
+  (a, b) = (dense_terms(prime, 2000, edit rng), dense_terms(prime, 2003, edit rng))
+  var expected = List.filled_by(a.size + b.size, n => Term { coefficient: 0, exponents: [n] })
+  for i, left in a {
+    for j, right in b {
+      edit total = expected[i + j].coefficient
+      total = Int((total + i128(left.coefficient) * right.coefficient) % prime)
+    }
+  }
+
+  ring = ring_of(prime, 1)
+  expect ring.polynomial(a).multiply(ring.polynomial(b)) == ring.polynomial(expected)
+}
+
+test "products of tiles with gaps agree with the model" {
+  (variables, highest) = each((2, 24), (3, 7))
+  var sampler = Sampler.with_steps(65_521, List.filled(variables, 1))
+  (a, b) = (sampler.sum_of(1500, highest), sampler.sum_of(1800, highest))
   expect a.model.multiply(b.model).matches(a.polynomial.multiply(b.polynomial))
 }
