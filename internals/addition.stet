@@ -77,13 +77,13 @@ pub fn Adder.sum_within(self, a: Terms, b: Terms, band: Band) -> Terms {
   var left = Window.new(a, band, @layout), right = Window.new(b, band, @layout)
   var out = Writer.new(@layout, @prime, window_terms)
   loop {
-    left.refill(@layout)
-    right.refill(@layout)
-    if left.is_empty() and right.is_empty() { return out.finish() }
+    left.slide()
+    right.slide()
+    if left.is_done() and right.is_done() { return out.finish() }
 
-    (from_left, from_right) = @write_some(left.unread(@layout), right.unread(@layout), edit out)
-    left.taken += from_left
-    right.taken += from_right
+    (from_left, from_right) = @write_some(left.unread(), right.unread(), edit out)
+    left.next += from_left
+    right.next += from_right
   }
 }
 
@@ -93,28 +93,73 @@ inline fn Side.after(self, count: Int, layout: Layout) -> Side {
   Side { keys: @keys[count * layout.words..], coefficients: @coefficients[count..] }
 }
 
-// Slides over a range of terms. `next` is the first of them that hasn't been loaded.
-type Window { source: read Terms, next: Int, end: Int, loaded: Flat = Flat {}, taken: Int = 0 }
+// Slides over a range of terms, and shows those from `next` up to `stop`, which are all in one
+// page. It copies them, from `start` on, only as far as they have to be widened.
+type Window {
+  source: read Terms,
+  layout: Layout,
+  next: Int,
+  end: Int,
+  start: Int = 0,
+  stop: Int = 0,
+  page: Int = 0,
+  widened: Flat = Flat {},
+}
 
 fn Window.new(source: Terms, band: Band, layout: Layout) -> Window {
   Window {
     source,
+    layout,
     next: source.count_from(band.high, layout),
     end: source.count_from(band.low, layout),
   }
 }
 
-fn Window.is_empty(self) -> Bool { @taken == @loaded.coefficients.size }
+fn Window.is_done(self) -> Bool { @next == @end }
 
-fn Window.unread(self, layout: Layout) -> Side {
-  Side { keys: @loaded.keys, coefficients: @loaded.coefficients }.after(@taken, layout)
+fn Window.unread(self) -> Side {
+  if @is_done() {
+    return Side { keys: @widened.keys[..0], coefficients: @widened.coefficients[..0] }
+  }
+
+  placed = @source.placed_pages()[@page]
+  words = @layout.words
+  (in_page, in_copy, count) = (@next - placed.start, @next - @start, @stop - @next)
+  keys = if @source.layout.words == words {
+    placed.page.keys[in_page * words..]
+  } else {
+    @widened.keys[in_copy * words..]
+  }
+
+  coefficients = if placed.page.narrow.is_empty() {
+    placed.page.wide[in_page..]
+  } else {
+    @widened.coefficients[in_copy..]
+  }
+
+  Side { keys: keys[..count * words], coefficients: coefficients[..count] }
 }
 
-fn Window.refill(edit self, layout: Layout) {
-  if not @is_empty() { return }
-  start = replace(edit @next, min(@end, @next + window_terms))
-  @loaded.load(@source, start, @next, layout)
-  @taken = 0
+fn Window.slide(edit self) {
+  if @next < @stop or @is_done() { return }
+
+  @page = @source.page_of(@next)
+  placed = @source.placed_pages()[@page]
+  (@start, @stop) = (@next, min(min(@end, @next + window_terms), placed.start + placed.page.size()))
+  (from, to, source) = (@start - placed.start, @stop - placed.start, @source.layout)
+  if source.words != @layout.words {
+    @widened.keys.grow_to(window_terms * @layout.words, 0)
+    @layout.repack(
+      source,
+      placed.page.keys[from * source.words..to * source.words],
+      edit @widened.keys[..(to - from) * @layout.words],
+    )
+  }
+
+  if not placed.page.narrow.is_empty() {
+    @widened.coefficients.clear()
+    placed.page.copy_coefficients(from, to, edit @widened.coefficients)
+  }
 }
 
 fn Adder.write_all(self, a: Side, b: Side, edit out: Writer) {

@@ -89,10 +89,10 @@ fn copy_multiples<fixed>(
   layout: Layout,
   edit out: Writer,
 ) {
-  words = layout.words_as<fixed>()
-  for at in from..to {
-    if layout.divides(key, page.keys.chunk(at, words)) {
-      out.push(page.keys.chunk(at, words), page.coefficient(at))
-    }
+  keys = page.keys[..to * layout.words]
+  var at = layout.next_multiple<fixed>(keys, from, key)
+  while at < to {
+    out.push(keys.chunk(at, layout.words), page.coefficient(at))
+    at = layout.next_multiple<fixed>(keys, at + 1, key)
   }
 }

@@ -104,6 +104,41 @@ pub inline fn Layout.divides(self, a: [u64], b: [u64]) -> Bool {
   every word in 0..b.size { @format.divides(a[word], b[word]) }
 }
 
+// Returns the position of the next of some keys that divides `key`, or else how many there are.
+pub simd fn Layout.next_divisor<fixed>(self, keys: [u64], start: Int, key: [u64]) -> Int {
+  @next_match<fixed>(keys, start, key, (format, word, given) => format.divides(word, given))
+}
+
+// Returns the position of the next of some keys that `key` divides, or else how many there are.
+pub simd fn Layout.next_multiple<fixed>(self, keys: [u64], start: Int, key: [u64]) -> Int {
+  @next_match<fixed>(keys, start, key, (format, word, given) => format.divides(given, word))
+}
+
+// `fixed` has to be 1 for keys of one word. Two words are tested at once, since which of them fails
+// is hard to predict.
+inline fn Layout.next_match<fixed>(
+  self,
+  keys: [u64],
+  start: Int,
+  key: [u64],
+  passes: fn(Format, u64, u64) -> Bool,
+) -> Int {
+  (words, format) = (@words_as<fixed>(), @format)
+  if fixed == 1 {
+    given = key[0]
+    return start
+      + (keys[start..].find_where(word => passes(format, word, given)) else keys.size - start)
+  }
+
+  for at in start..keys.size / words {
+    other = keys.chunk(at, words)
+    if not (passes(format, other[0], key[0]) & passes(format, other[1], key[1])) { continue }
+    if every word in 2..words { passes(format, other[word], key[word]) } { return at }
+  }
+
+  keys.size / words
+}
+
 // Returns the key of a constant term, which also serves as scratch space.
 pub fn Layout.constant_key(self) -> List<u64> { List.filled(@words, u64(0)) }
 

@@ -4,6 +4,7 @@
 // Each new term of the quotient has its other products added up at once, by key, and a heap brings
 // those keys back in order.
 
+import ./dense_quotient { Numbering }
 import ./layout { Layout }
 import ./modular { Factor, Modulus }
 import ./page { is_greater }
@@ -25,9 +26,11 @@ pub fn find(multiples: Terms, keys: [u64], coefficients: [u64], prime: Modulus) 
 fn merged<fixed>(multiples: Terms, keys: [u64], coefficients: [u64], prime: Modulus) -> Terms {
   layout = multiples.layout
   words = layout.words_as<fixed>()
-  inverse = Factor.new(modular.inverse(coefficients[0], prime), prime)
-  tail = Tail<fixed>.new(keys, coefficients, layout)
+  tail = Tail<fixed>.new(keys, coefficients, layout, prime)
   given = multiples.flat(layout)
+  if Numbering.of(given.keys, keys, layout) is some(numbering) {
+    return dense_quotient.find<fixed>(given, tail, numbering, prime)
+  }
 
   var pending = Pending<fixed>.new(layout), out = Writer.new(layout, prime, multiples.size)
   var scratch = layout.constant_key(), at = 0
@@ -50,7 +53,7 @@ fn merged<fixed>(multiples: Terms, keys: [u64], coefficients: [u64], prime: Modu
     if total == 0 { continue }
 
     for word in 0..words { key[word] = layout.format.quotient(key[word], keys[word]) }
-    coefficient = inverse.times(total, prime)
+    coefficient = tail.inverse.times(total, prime)
     out.push_by<fixed>(word => key[word], coefficient)
     tail.add_products(key, Factor.new(prime - coefficient, prime), prime, edit pending)
   }
@@ -61,8 +64,11 @@ fn merged<fixed>(multiples: Terms, keys: [u64], coefficients: [u64], prime: Modu
 // The divisor's other terms. A term's need is the least that it has to be multiplied by for the
 // leading term to divide it. Terms that have the same need are grouped, so one test covers them
 // all.
-type Tail<fixed> {
+pub data Tail<fixed> {
   layout: Layout,
+  // The leading term's key, and the inverse of its coefficient.
+  leading: [u64],
+  inverse: Factor,
   keys: List<u64>,
   coefficients: List<u64>,
   needs: List<u64>,
@@ -73,13 +79,16 @@ type Tail<fixed> {
 // The groups of a shorter divisor wouldn't save the time that it takes to sort it.
 const shortest_sorted = 100
 
-fn Tail.new(keys: [u64], coefficients: [u64], layout: Layout) -> Tail<fixed> {
+fn Tail.new(keys: [u64], coefficients: [u64], layout: Layout, prime: Modulus) -> Tail<fixed> {
   words = layout.words_as<fixed>()
   var needs = copy keys
   for at in 0..coefficients.size {
     for word, edit need in needs.chunk(at, words) {
       need = layout.format.common_multiple(need, keys[word]) - need
     }
+
+    // The degree is high enough whenever the exponents are.
+    needs[at * words] &= layout.degree_field().unit() - 1
   }
 
   var order = List.filled_by(coefficients.size - 1, at => at + 1)
@@ -89,6 +98,8 @@ fn Tail.new(keys: [u64], coefficients: [u64], layout: Layout) -> Tail<fixed> {
 
   var tail = Tail<fixed> {
     layout,
+    leading: keys[..words],
+    inverse: Factor.new(modular.inverse(coefficients[0], prime), prime),
     keys: List.filled(order.size * words, u64(0)),
     coefficients: order.map(at => coefficients[at]),
     needs: [],
@@ -108,7 +119,15 @@ fn Tail.new(keys: [u64], coefficients: [u64], layout: Layout) -> Tail<fixed> {
   tail
 }
 
-// Adds those products with one term that the leading term divides.
+// Passes `visit` the ranges of terms whose products with a key the leading term divides.
+pub inline fn Tail.each_usable_range(self, key: [u64], visit: fn(Int, Int)) {
+  var group = @layout.next_divisor<fixed>(@needs, 0, key)
+  while group < @starts.size - 1 {
+    visit(@starts[group], @starts[group + 1])
+    group = @layout.next_divisor<fixed>(@needs, group + 1, key)
+  }
+}
+
 simd fn Tail.add_products(
   self,
   key: [u64],
@@ -117,22 +136,13 @@ simd fn Tail.add_products(
   edit pending: Pending<fixed>,
 ) {
   words = @layout.words_as<fixed>()
-  first_word = key[0]
-  for group in 0..@starts.size - 1 {
-    var borrows: u64 = 0
-    for word, need in @needs.chunk(group, words) {
-      borrows |= u64(not @layout.format.divides(need, key[word]))
-    }
-
-    if borrows != 0 { continue }
-
-    (start, end) = (@starts[group], @starts[group + 1])
+  @each_usable_range(key, (start, end) => {
     (keys, coefficients) = (@keys[start * words..end * words], @coefficients[start..end])
     pending.add_each(
       coefficients.size,
-      (at, word) => (if word == 0 { first_word } else { key[word] }) + keys[at * words + word],
+      (at, word) => key[word] + keys[at * words + word],
       at => factor.times(coefficients[at], prime),
       prime,
     )
-  }
+  })
 }

@@ -91,7 +91,7 @@ pub fn Terms.degree(self) -> Degree {
   if @is_empty() { 0 } else { @layout.degree(@pages[0].page.keys) }
 }
 
-inline fn Terms.page_of(self, at: Int) -> Int {
+pub inline fn Terms.page_of(self, at: Int) -> Int {
   if at >= @pages[@pages.size - 1].start { return @pages.size - 1 }
   @pages.partition_point(placed => placed.start <= at) - 1
 }

@@ -82,3 +82,11 @@ test "a remainder of several bands is right" {
   (a, b, c) = (sampler.sum_of(300, 8), sampler.sum_of(400, 8), sampler.sum_of(50, 8))
   check_division(a.polynomial.multiply(b.polynomial).add(c.polynomial), b.polynomial)
 }
+
+test "a dense quotient is right, even where the divisor has terms that are far below its first" {
+  ring = Ring.new(each(65_521, largest_prime), ["x", "y", "z"])
+  dense = ring.parse("1 + 2*x - y + 3*z").power(7)
+  divisor =
+    dense.multiply(ring.parse(each("1", "x^4000000000000000000"))).add(ring.parse("y + z^2"))
+  check_division(divisor.multiply(dense).add(ring.parse("x^9*y + z")), divisor)
+}
