@@ -7,6 +7,7 @@ import ./modular { Modulus }
 import ./multiplication
 import ./page { Page }
 import ./quotient
+import ./short_division
 import ./terms { Terms, Writer }
 
 // A shorter divisor makes so small a heap that long division is the quickest way.
@@ -29,6 +30,10 @@ pub fn divide(dividend: Terms, divisor: Terms, prime: Modulus) -> (Terms, Terms)
     leading = keys[..layout.words]
     if dividend.size <= sample_size and sampled_multiples(dividend, leading) == 0 {
       return (Terms.new(layout.for_degree(0)), copy dividend)
+    }
+
+    if layout.words == 1 and 2 <= divisor.size <= short_division.most_terms {
+      return short_division.divide(dividend, keys, coefficients, prime)
     }
 
     if not suits_two_steps(dividend, divisor, leading) {

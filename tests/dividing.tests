@@ -90,3 +90,10 @@ test "a dense quotient is right, even where the divisor has terms that are far b
     dense.multiply(ring.parse(each("1", "x^4000000000000000000"))).add(ring.parse("y + z^2"))
   check_division(divisor.multiply(dense).add(ring.parse("x^9*y + z")), divisor)
 }
+
+test "a long quotient's products are all subtracted, whatever the divisor's length" {
+  ring = Ring.new(each(65_521, largest_prime), ["w", "x", "y", "z"])
+  terms = ring.parse("1 + w - x + 2*y + z").power(2).terms()
+  divisor = ring.polynomial(terms.last_items(each(2, 5, 6, 9, 10)))
+  check_division(ring.parse("3 + w + x + y + z").power(18), divisor)
+}
