@@ -101,8 +101,7 @@ pub fn sum_of_products(pairs: [Pair], target: Target) -> Terms? {
 pub fn is_dense(terms: Terms) -> Bool {
   if terms.size * terms.size < fewest_cells { return false }
 
-  var survey = Survey.new(terms.layout)
-  for placed in terms.placed_pages() { survey.include(Survey.of(placed.page, terms.layout)) }
+  survey = Survey.of_all(terms)
   best_shape([survey, survey], terms.size * terms.size, terms.layout) is not none
 }
 
@@ -142,7 +141,10 @@ fn best_shape(surveys: [Survey], cell_count: Int, layout: Layout) -> Shape? {
   var most_blocks = 1.0
   for (_, axis) in candidates { most_blocks *= F64(axis.size) }
 
-  var slots = 1, best_count = 0, best_cost = 8.0 * F64(cell_count)
+  // This is the cost of going term by term, when several products also have to be added up.
+  var slots = 1
+  var best_count = 0
+  var best_cost = (if surveys.size == 2 { 8.0 } else { 20.0 }) * F64(cell_count)
   for at, (fields, axis) in candidates[..max(1, candidates.size - 1)] {
     if axis.size > room / slots { break }
     slots *= axis.size
@@ -165,7 +167,6 @@ fn best_shape(surveys: [Survey], cell_count: Int, layout: Layout) -> Shape? {
   Shape.new(layout, candidates[..best_count].map(candidate => candidate.1), layout.field(last))
 }
 
-// An axis that's too long for any table is only said to be just too long.
 fn axis_of(field: Field, surveys: [Survey]) -> Axis {
   var highest: u64 = 0, bits: u64 = 0
   for pair in surveys.chunks(2) {
@@ -173,8 +174,7 @@ fn axis_of(field: Field, surveys: [Survey]) -> Axis {
     bits |= pair[0].bits_in(field) | pair[1].bits_in(field)
   }
 
-  twos = bits.trailing_zeros()
-  Axis { field, twos, size: Int(min(highest >> twos, most_slots)) + 1 }
+  Axis.new(field, highest, bits)
 }
 
 // A page, cut into blocks. Each block has a key, and runs from its start to the next one's.

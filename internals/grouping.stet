@@ -27,12 +27,8 @@ pub fn split_by_power(a: Terms, variable: Size, prime: Modulus) -> List<Group> {
     }
   })
 
-  var pieces = List<Piece>()
-  for part in take parts { pieces.append(part) }
-  pieces.sort_by_int(piece => -piece.exponent)
-
   var groups = List<Group>()
-  for piece in take pieces {
+  for piece in take highest_first(parts) {
     if groups.last()?.exponent != piece.exponent {
       groups.push(Group { exponent: piece.exponent, factor: Terms.new(a.layout) })
     }
@@ -43,7 +39,16 @@ pub fn split_by_power(a: Terms, variable: Size, prime: Modulus) -> List<Group> {
   groups
 }
 
-type Piece { exponent: Degree, page: Page }
+// Some terms that have the same power of the variable, or the same degree.
+pub data Piece { exponent: Degree, page: Page }
+
+// Pieces that have the same exponent stay in the order of their parts.
+pub fn highest_first(take parts: List<List<Piece>>) -> List<Piece> {
+  var pieces = List<Piece>()
+  for part in take parts { pieces.append(part) }
+  pieces.sort_by_int(piece => -piece.exponent)
+  pieces
+}
 
 simd fn split_range<fixed>(
   a: Terms,

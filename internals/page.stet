@@ -80,6 +80,14 @@ pub inline fn Page.size(self) -> Int { @wide.size + @narrow.size }
 
 pub inline fn Page.coefficient(self, at: Int) -> u64 { @wide.get(at) else u64(@narrow[at]) }
 
+// Starts to fetch the first few of a range of terms into the cache.
+pub inline fn Page.prefetch(self, start: Int, end: Int) {
+  for at in start..min(end, start + 64) by 8 {
+    @keys.prefetch(at)
+    if @narrow.is_empty() { @wide.prefetch(at) } else { @narrow.prefetch(at) }
+  }
+}
+
 pub simd fn Page.copy_coefficients(self, start: Int, end: Int, edit to: List<u64>) {
   if @narrow.is_empty() { return to.extend(@wide[start..end]) }
   to.reserve(end - start)

@@ -5,16 +5,36 @@
 // none, since it follows from the rest. An axis has room for the sum of two terms' digits, so the
 // product of two terms has the sum of their blocks' keys and the sum of their slots.
 
-import ./layout { Field, Layout }
+import ./layout { Field, Layout, Shift }
 
 // A table of this many sums still fits in a core's second cache.
 pub const most_slots = 1 << 17
 
 pub type Slot = Int where 0 <= it < most_slots
-type Stride = u32 where it <= most_slots
+pub type Stride = u32 where it <= most_slots
 
 // A field whose values are `0..size` times 2^twos.
 pub data Axis { field: Field, twos: Int, size: Size }
+
+// `bits` has every bit that any value has. An axis that's too long for any table is only said to be
+// just too long.
+pub fn Axis.new(field: Field, highest: u64, bits: u64) -> Axis {
+  require bits != 0
+
+  twos = bits.trailing_zeros()
+  Axis { field, twos, size: Int(min(highest >> twos, most_slots)) + 1 }
+}
+
+// Reads an axis from its word of a key.
+pub data Digit { shift: Shift = 0, mask: Stride = 0, stride: Stride = 0 }
+
+pub fn Axis.digit(self, stride: Int) -> Digit {
+  mask = (1 << u64(@size - 1).bit_width()) - 1
+  Digit { shift: @field.shift + @twos, mask: u32(mask), stride: u32(stride) }
+}
+
+// Returns what this digit adds to a key's slot.
+pub inline fn Digit.share_of(self, word: u64) -> Int { Int((word >> @shift) & @mask) * @stride }
 
 pub type Shape {
   pub readonly layout: Layout,
@@ -72,13 +92,12 @@ fn Axis.step(self, layout: Layout, last: Field) -> List<Int> {
 
 pub inline fn Shape.slots_of<fixed>(self, keys: [u64]) -> List<u32> {
   words = @layout.words_as<fixed>()
-  var slots = List.filled(keys.size / words, u32(0)), stride: Stride = 1
+  var slots = List.filled(keys.size / words, u32(0)), stride = 1
   for axis in @axes {
     word = if fixed == 1 { 0 } else { axis.field.word }
-    mask: Slot = (1 << u64(axis.size - 1).bit_width()) - 1
-    digits = Field { word, shift: axis.field.shift + axis.twos, mask: u64(mask) }
-    for at, edit slot in slots { slot += u32(digits.of(keys[at * words + word]) * stride) }
-    stride *= u32(axis.size)
+    digit = axis.digit(stride)
+    for at, edit slot in slots { slot = u32(slot + digit.share_of(keys[at * words + word])) }
+    stride *= axis.size
   }
 
   slots

@@ -2,6 +2,7 @@
 
 import ./addition
 import ./block_product { Pair, fewest_cells }
+import ./folding
 import ./grouping { Group, split_by_power }
 import ./layout { Degree }
 import ./modular { Modulus }
@@ -12,7 +13,7 @@ import ./terms { Terms }
 
 // One step of Horner's rule covers as many powers as it can without the value's passing this many
 // terms. A longer step has more products to add up, but the total is rewritten less often.
-const longest_step_power = 24
+const longest_step_power = 20
 
 // Returns the highest degree that any one term will have, or none if that isn't a Degree.
 pub fn degree_after(a: Terms, variable: Size, value: Terms) -> Degree? {
@@ -33,6 +34,10 @@ pub fn degree_after(a: Terms, variable: Size, value: Terms) -> Degree? {
 pub fn substitute(a: Terms, variable: Size, value: Terms, degree: Degree, prime: Modulus) -> Terms {
   has_large_groups = a.size >= fewest_cells and a.degree() < a.size / 16
   if value.size <= 1 and not has_large_groups { return substitute_term(a, variable, value, prime) }
+  if value.degree() == 0 {
+    number = if value.is_empty() { 0 } else { value.coefficient(0) }
+    if folding.substitute(a, variable, number, prime) is some(folded) { return folded }
+  }
 
   target = Target { layout: a.layout.for_degree(degree), prime }
   var groups = split_by_power(a, variable, prime)

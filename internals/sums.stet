@@ -7,7 +7,7 @@ import ./page { is_narrow }
 import ./tiles { Tiling, overhang }
 
 // The marks are searched this many at a time.
-const group = 64
+pub const mark_group = 64
 
 // Some terms of one block, from the highest slot down. The coefficients are in the list that suits
 // the prime, and the other is empty.
@@ -29,7 +29,7 @@ pub type Sums {
 
 // There are weights only if the blocks are tiled.
 pub fn Sums.new(slots: Size, prime: Modulus, weights: [Factor]) -> Sums {
-  size = slots.round_up(group)
+  size = slots.round_up(mark_group)
   untiled = if weights.is_empty() { size } else { 0 }
   Sums {
     prime,
@@ -164,16 +164,17 @@ pub inline fn Sums.drain(edit self, visit: fn(Int, u64)) {
   (@lowest, @end) = (@marks.size, 0)
 }
 
-inline fn each_mark(edit marks: [u8], lowest: Int, end: Int, visit: fn(Int)) {
-  for at in reverse lowest / group..end.ceil_div(group) {
-    edit some_marks = marks.chunk(at, group)
+// Visits and clears each mark in a range, from the highest down.
+pub inline fn each_mark(edit marks: [u8], lowest: Int, end: Int, visit: fn(Int)) {
+  for at in reverse lowest / mark_group..end.ceil_div(mark_group) {
+    edit some_marks = marks.chunk(at, mark_group)
     var found = masks.bitmask_x64(lane => some_marks[lane] != 0)
     if found == 0 { continue }
 
     some_marks.fill(0)
     found = found.reverse_bits()
     while found != 0 {
-      visit((at + 1) * group - 1 - masks.first_set_bit(found))
+      visit((at + 1) * mark_group - 1 - masks.first_set_bit(found))
       found = masks.clear_first_set_bit(found)
     }
   }

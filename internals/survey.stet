@@ -2,6 +2,8 @@
 
 import ./layout { Field, Layout }
 import ./page { Page }
+import ./terms { Terms }
+import ./workers
 
 // Only one pair of neighbors in this many is compared.
 const neighbor_step = 5
@@ -42,6 +44,20 @@ pub fn Survey.of(page: Page, layout: Layout) -> Survey {
 
   // A block ends with its page.
   survey.breaks[0] += 1
+  survey
+}
+
+pub fn Survey.of_all(terms: Terms) -> Survey {
+  pages = terms.placed_pages()
+  var survey = Survey.new(terms.layout)
+  for part in workers.filled_by(
+    pages.size,
+    terms.size,
+    at => Survey.of(pages[at].page, terms.layout),
+  ) {
+    survey.include(part)
+  }
+
   survey
 }
 

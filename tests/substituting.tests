@@ -47,7 +47,7 @@ test "substitutions in a long polynomial agree with the model" {
   var sampler = Sampler.with_steps(prime, [1, 1, step, 1])
   a = sampler.sum_of(9000, 10)
   (variable, text) =
-    each((0, "0"), (3, "3"), (1, "2*x0*x1^300"), (0, "x0 + 1"), (3, "x0 - x1^2 + 2"))
+    each((0, "0"), (3, "3"), (1, "-1"), (1, "2*x0*x1^300"), (0, "x0 + 1"), (3, "x0 - x1^2 + 2"))
   value = sampler.ring.parse(text)
   expected = a.model.substitute(variable, Model.of(prime, value.terms()))
   expect a.polynomial.term_count() > 4096
