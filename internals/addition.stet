@@ -3,7 +3,7 @@
 import ./grid { Band }
 import ./layout { Layout }
 import ./modular { Modulus }
-import ./page { is_greater }
+import ./page { is_greater, read_ahead }
 import ./terms { Flat, Terms, Writer, part_terms }
 
 // This many terms of each side are read at a time, so that both stay in the nearest cache.
@@ -212,6 +212,10 @@ simd fn Adder.merge<fixed>(
       min(min(a.coefficients.size - left, b.coefficients.size - right), coefficients.size - written)
     if steps == 0 { return Progress { left, right, written } }
 
+    a.keys.prefetch(left * words + read_ahead)
+    a.coefficients.prefetch(left + read_ahead)
+    b.keys.prefetch(right * words + read_ahead)
+    b.coefficients.prefetch(right + read_ahead)
     if fixed == 1 and steps >= streak {
       (upper, lower) = (a.keys[left..left + streak], b.keys[right..right + streak])
       edit values = coefficients[written..written + streak]
@@ -257,7 +261,12 @@ simd fn Adder.merge<fixed>(
     last = min(written + streak, coefficients.size)
     while left < a.coefficients.size and right < b.coefficients.size and written < last {
       (upper, lower) = (a.keys.chunk(left, words), b.keys.chunk(right, words))
-      (is_left_due, is_right_due) = (not is_greater(lower, upper), not is_greater(upper, lower))
+      (is_left_due, is_right_due) = if fixed == 1 {
+        (upper[0] >= lower[0], lower[0] >= upper[0])
+      } else {
+        (not is_greater(lower, upper), not is_greater(upper, lower))
+      }
+
       for at, edit word in keys.chunk(written, words) {
         word = if fixed == 1 {
           max(upper[0], lower[0])

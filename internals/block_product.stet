@@ -131,7 +131,7 @@ fn best_shape(surveys: [Survey], cell_count: Int, layout: Layout) -> Shape? {
   })
 
   last = try used.last()
-  room = (cell_count / cells_per_slot).clamp(ample_slots, most_slots)
+  room = max(ample_slots, min(cell_count / cells_per_slot, most_slots) / layout.words)
 
   // Each axis comes with the number of fields before its own.
   var candidates = used[..used.size - 1].reversed()

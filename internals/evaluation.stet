@@ -2,7 +2,7 @@
 
 import ./layout { Field, Layout }
 import ./modular { Factor, Modulus }
-import ./page { Page }
+import ./page { Page, read_ahead }
 import ./terms { Terms }
 import ./workers
 
@@ -114,6 +114,8 @@ simd fn Tables.value_of(self, page: Page) -> u64 {
       value %= @prime
     } else {
       while at < keys.size and ((keys[at] ^ first) & @run_mask) == 0 {
+        keys.prefetch(at + read_ahead)
+        page.wide.prefetch(at + read_ahead)
         part = @before_last.factor(keys[at]).times(page.wide[at], @prime)
         value = modular.add(value, @last.factor(keys[at]).times(part, @prime), @prime)
         at += 1

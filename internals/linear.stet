@@ -2,7 +2,7 @@
 
 import ./layout { Layout }
 import ./modular { Factor, Modulus }
-import ./page { Page }
+import ./page { Page, read_ahead }
 import ./terms { Terms, Writer }
 
 pub fn scaled(a: Terms, factor: u64, prime: Modulus) -> Terms {
@@ -35,7 +35,7 @@ pub fn derivative(a: Terms, variable: Size, prime: Modulus) -> Terms {
     .narrowed()
 }
 
-fn derivative_of_range<fixed>(
+simd fn derivative_of_range<fixed>(
   a: Terms,
   start: Int,
   end: Int,
@@ -52,6 +52,8 @@ fn derivative_of_range<fixed>(
   var out = Writer.new(a.layout, prime, end - start)
   a.each_page(start, end, (page, from, to) => {
     for at in from..to {
+      page.keys.prefetch(at * words + read_ahead)
+      page.wide.prefetch(at + read_ahead)
       key = page.keys.chunk(at, words)
       exponent = field.of(key[if fixed == 1 { 0 } else { field.word }])
       if exponent == 0 { continue }

@@ -6,6 +6,9 @@ import ./modular { Modulus }
 // A shorter page isn't worth the time that it takes to narrow its coefficients.
 const shortest_narrow_page = 128
 
+// A loop over a page's keys asks for the word this far ahead, since memory is slow to answer.
+pub const read_ahead = 256
+
 // The coefficients are all in one of the two lists, and the other is empty.
 pub type Page {
   pub readonly keys: List<u64>,

@@ -10,7 +10,6 @@ import ./layout { Field, Layout, Shift }
 // A table of this many sums still fits in a core's second cache.
 pub const most_slots = 1 << 17
 
-pub type Slot = Int where 0 <= it < most_slots
 pub type Stride = u32 where it <= most_slots
 
 // A field whose values are `0..size` times 2^twos.
@@ -43,13 +42,8 @@ pub type Shape {
   axes: List<Axis>,
   // The bits of a key that its whole block has in common.
   shared_bits: List<u64>,
-  // A line is the slots that differ only on the first axis. These are what each line, and each step
-  // along one, adds to each word of a block's key.
-  line_offsets: List<Int>,
-  step: List<Int>,
-  line_size: Stride,
-  // 2^40 divided by the size of a line, and rounded up.
-  reciprocal: Int,
+  // What each slot adds to each word of its block's key.
+  offsets: List<Int>,
 }
 
 // `last` is the field of the last variable that any term has.
@@ -59,25 +53,21 @@ pub fn Shape.new(layout: Layout, take axes: List<Axis>, last: Field) -> Shape {
     shared_bits[field.word] &= ~(field.mask << field.shift)
   }
 
-  var line_offsets = List.filled(layout.words, 0)
-  for axis in axes[1..] {
-    (step, size) = (axis.step(layout, last), line_offsets.size)
-    for at in 0..size * (axis.size - 1) by layout.words {
-      for word, change in step { line_offsets.push(line_offsets[at + word] + change) }
+  var slots = 1
+  for axis in axes { slots *= axis.size }
+
+  var offsets = List.filled(slots * layout.words, 0), stride = layout.words
+  for axis in axes {
+    for word, change in axis.step(layout, last) {
+      for at in stride + word..stride * axis.size by layout.words {
+        offsets[at] = offsets[at - stride] + change
+      }
     }
+
+    stride *= axis.size
   }
 
-  line_size = axes[0].size
-  Shape {
-    layout,
-    slots: line_offsets.size / layout.words * line_size,
-    step: axes[0].step(layout, last),
-    axes,
-    shared_bits,
-    line_offsets,
-    line_size: u32(line_size),
-    reciprocal: (1 << 40).ceil_div(line_size),
-  }
+  Shape { layout, slots, axes, shared_bits, offsets }
 }
 
 // Returns what one step along an axis adds to each word of a key. The last exponent rises with the
@@ -110,7 +100,6 @@ pub inline fn Shape.share_a_block(self, a: [u64], b: [u64]) -> Bool {
 }
 
 // Returns what a slot adds to one word of its block's key.
-pub inline fn Shape.offset<fixed>(self, slot: Slot, word: Int) -> Int {
-  line = (slot * @reciprocal) >> 40
-  @line_offsets[line * @layout.words_as<fixed>() + word] + (slot - line * @line_size) * @step[word]
+pub inline fn Shape.offset<fixed>(self, slot: Int, word: Int) -> Int {
+  @offsets[slot * @layout.words_as<fixed>() + word]
 }

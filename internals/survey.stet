@@ -1,7 +1,7 @@
 // What a polynomial's keys have in common, which decides how they can be cut into blocks.
 
 import ./layout { Field, Layout }
-import ./page { Page }
+import ./page { Page, read_ahead }
 import ./terms { Terms }
 import ./workers
 
@@ -29,6 +29,7 @@ pub fn Survey.of(page: Page, layout: Layout) -> Survey {
   for word in 0..words {
     var highest: u64 = 0, bits: u64 = 0
     for at in word..keys.size by words {
+      keys.prefetch(at + read_ahead)
       bits |= keys[at]
       if not format.divides(keys[at], highest) {
         highest = format.common_multiple(keys[at], highest)

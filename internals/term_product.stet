@@ -123,15 +123,19 @@ fn Product.sum(self, spans: [Span], edit out: Writer) {
   match @cells.layout.words {
     1 => @sum_in_best_heap<1>(spans, edit out)
     2 => @sum_in_best_heap<2>(spans, edit out)
-    else => @sum_in_best_heap<0>(spans, edit out)
+    3 => @merge<3, 0>(spans, edit out)
+    4 => @merge<4, 0>(spans, edit out)
+    else => @merge<0, 0>(spans, edit out)
   }
 }
 
 fn Product.sum_in_best_heap<fixed>(self, spans: [Span], edit out: Writer) {
   match if @merger.is_exact { spans.size.ceil_div(lanes) } else { 0 } {
     1..=2 => @merge<fixed, 2>(spans, edit out)
-    3..=4 => @merge<fixed, 4>(spans, edit out)
-    5..=8 => @merge<fixed, 8>(spans, edit out)
+    3 => @merge<fixed, 3>(spans, edit out)
+    4 => @merge<fixed, 4>(spans, edit out)
+    5..=6 => @merge<fixed, 6>(spans, edit out)
+    7..=8 => @merge<fixed, 8>(spans, edit out)
     else => @merge<fixed, 0>(spans, edit out)
   }
 }

@@ -36,6 +36,10 @@ pub type Tiling {
 // quicker to take one at a time.
 pub fn Tiling.of(rows: [Block], columns: [Block], prime: Modulus) -> Tiling? {
   cells = rows.sum(block => block.slots.size) * columns.sum(block => block.slots.size)
+
+  // Every slot that two blocks reach has to be drained, so most of those should get a product.
+  if rows.sum(extent) * columns.size + columns.sum(extent) * rows.size > 2 * cells { return none }
+
   tiles = rows.sum(block => patch_count(block.slots, lanes))
   windows = columns.sum(block => patch_count(block.slots, window_size))
   plane_bytes = 8 * (tiles * (lanes + 1) + windows * (window_size + 1))
@@ -54,6 +58,8 @@ pub fn Tiling.of(rows: [Block], columns: [Block], prime: Modulus) -> Tiling? {
     weights: limbs.planes().map(plane => limbs.weight(plane, prime)),
   }
 }
+
+fn extent(block: Block) -> Int { block.slots[0] - block.slots[block.slots.size - 1] }
 
 fn coefficients_of(blocks: [Block], prime: Modulus) -> List<Int> {
   var all = List<Int>()
