@@ -13,10 +13,14 @@ import ./terms { Terms, Writer }
 // A shorter divisor makes so small a heap that long division is the quickest way.
 const shortest_for_two_steps = 9
 
-// Returns the quotient and the remainder.
-//
-// Only the terms that the divisor's leading term divides have any say in the quotient. So it's
-// often quicker to find that from those alone, and then to subtract its product on several cores.
+// This many of the dividend's terms are looked at to choose the method.
+const sample_size = 64
+
+// A long divisor is first tried on the guess that its quotient has at most this many terms.
+const short_quotient = 16
+const shortest_for_guess = 1 << 10
+
+// Returns the quotient and the remainder. Every method gives the same answer.
 pub fn divide(dividend: Terms, divisor: Terms, prime: Modulus) -> (Terms, Terms) {
   require not divisor.is_empty()
 
@@ -28,7 +32,8 @@ pub fn divide(dividend: Terms, divisor: Terms, prime: Modulus) -> (Terms, Terms)
 
   divisor.with_flat(layout, (keys, coefficients) => {
     leading = keys[..layout.words]
-    if dividend.size <= sample_size and sampled_multiples(dividend, leading) == 0 {
+    sampled = sampled_multiples(dividend, leading)
+    if dividend.size <= sample_size and sampled == 0 {
       return (Terms.new(layout.for_degree(0)), copy dividend)
     }
 
@@ -36,23 +41,61 @@ pub fn divide(dividend: Terms, divisor: Terms, prime: Modulus) -> (Terms, Terms)
       return short_division.divide(dividend, keys, coefficients, prime)
     }
 
-    if not suits_two_steps(dividend, divisor, leading) {
+    if may_have_short_quotient(dividend, divisor, sampled)
+        and by_subtraction(dividend, divisor, leading, prime) is some(answer) {
+      return answer
+    }
+
+    if not suits_two_steps(dividend, divisor, sampled) {
       return long_division.divide(dividend, keys, coefficients, prime)
     }
 
+    // Only the terms that the leading term divides have any say in the quotient. So it's found from
+    // those alone, and then its product is subtracted on several cores.
     found = quotient.find(multiples(dividend, leading, prime), keys, coefficients, prime)
     remainder = multiplication.subtract_product(dividend, found, divisor, prime)
     (found.narrowed(), remainder)
   })
 }
 
-const sample_size = 64
+fn may_have_short_quotient(dividend: Terms, divisor: Terms, sampled: Int) -> Bool {
+  // Where multiples are rare, two steps are quick anyway, so a wrong guess would be much of the
+  // work.
+  most_times_longer = if sampled < sample_size / 4 { 2 } else { short_quotient }
+  divisor.size >= shortest_for_guess and dividend.size <= most_times_longer * divisor.size
+}
+
+// Subtracts one multiple of the divisor at a time, and gives up if the quotient isn't short.
+fn by_subtraction(
+  dividend: Terms,
+  divisor: Terms,
+  leading: [u64],
+  prime: Modulus,
+) -> (Terms, Terms)? {
+  layout = dividend.layout
+  inverse = modular.inverse(divisor.coefficient(0), prime)
+  var found = Terms.new(layout), rest = copy dividend
+  for _ in 0..=short_quotient {
+    divisible = multiples(rest, leading, prime)
+    if divisible.is_empty() { return (found.narrowed(), rest.narrowed()) }
+
+    var out = Writer.new(layout, prime, 1)
+    coefficient = modular.multiply(divisible.coefficient(0), inverse, prime)
+    out.push_by<0>(at => layout.format.quotient(divisible.key(0)[at], leading[at]), coefficient)
+    term = out.finish()
+    rest = multiplication.subtract_product(rest, term, divisor, prime).into_layout(layout)
+    found.append(term)
+  }
+
+  none
+}
 
 // The first step keeps each key that it meets. So it needs there to be few, or each to be met
-// often.
-fn suits_two_steps(dividend: Terms, divisor: Terms, leading: [u64]) -> Bool {
-  if divisor.size < shortest_for_two_steps { return false }
-  (dividend.size > sample_size and sampled_multiples(dividend, leading) < sample_size / 4)
+// often, as they are if the dividend isn't much longer than the divisor.
+fn suits_two_steps(dividend: Terms, divisor: Terms, sampled: Int) -> Bool {
+  if divisor.size < shortest_for_two_steps or dividend.size <= sample_size { return false }
+  sampled < sample_size / 4
+    or (divisor.size > sample_size and dividend.size < 6 * divisor.size)
     or block_product.is_dense(divisor)
 }
 
@@ -73,7 +116,7 @@ fn sampled_multiples(terms: Terms, key: [u64]) -> Int {
 // Returns the terms that a key divides.
 fn multiples(terms: Terms, key: [u64], prime: Modulus) -> Terms {
   terms.map_parts(terms.layout, (start, end) => {
-    var out = Writer.new(terms.layout, prime, 64)
+    var out = Writer.new(terms.layout, prime, min(256, (end - start) / 4))
     terms.each_page(start, end, (page, from, to) => {
       if key.size == 1 {
         copy_multiples<1>(page, from, to, key, terms.layout, edit out)
@@ -86,7 +129,7 @@ fn multiples(terms: Terms, key: [u64], prime: Modulus) -> Terms {
   })
 }
 
-fn copy_multiples<fixed>(
+simd fn copy_multiples<fixed>(
   page: Page,
   from: Int,
   to: Int,
@@ -94,10 +137,14 @@ fn copy_multiples<fixed>(
   layout: Layout,
   edit out: Writer,
 ) {
-  keys = page.keys[..to * layout.words]
-  var at = layout.next_multiple<fixed>(keys, from, key)
-  while at < to {
-    out.push(keys.chunk(at, layout.words), page.coefficient(at))
-    at = layout.next_multiple<fixed>(keys, at + 1, key)
-  }
+  (format, words) = (layout.format, layout.words_as<fixed>())
+  keys = page.keys[from * words..to * words]
+  layout.each_match<fixed>(
+    keys,
+    key,
+    (word, given) => format.divides(given, word),
+    at => {
+      out.push_by<fixed>(word => keys[at * words + word], page.coefficient(from + at))
+    },
+  )
 }

@@ -103,9 +103,12 @@ pub inline fn Grid.word<fixed>(self, row: Int, column: Int, at: Int) -> u64 {
 }
 
 // Compares the keys of two cells, each given by its row and its column.
-pub fn Grid.is_above(self, a: (Int, Int), b: (Int, Int)) -> Bool {
-  for at in 0..@layout.words {
-    (left, right) = (@word<0>(a.0, a.1, at), @word<0>(b.0, b.1, at))
+pub inline fn Grid.is_above<fixed>(self, a: (Int, Int), b: (Int, Int)) -> Bool {
+  words = @layout.words_as<fixed>()
+  (row_a, column_a) = (@rows.chunk(a.0, words), @columns.chunk(a.1, words))
+  (row_b, column_b) = (@rows.chunk(b.0, words), @columns.chunk(b.1, words))
+  for at in 0..words {
+    (left, right) = (row_a[at] + column_a[at], row_b[at] + column_b[at])
     if left != right { return left > right }
   }
 

@@ -5,6 +5,7 @@
 // the one that comes first in graded lexicographic order. No field crosses from one word to the
 // next, which lets each word be added or subtracted by itself.
 
+import masks
 import ./word { Format }
 
 pub type Degree = Int where it >= 0
@@ -104,39 +105,35 @@ pub inline fn Layout.divides(self, a: [u64], b: [u64]) -> Bool {
   every word in 0..b.size { @format.divides(a[word], b[word]) }
 }
 
-// Returns the position of the next of some keys that divides `key`, or else how many there are.
-pub simd fn Layout.next_divisor<fixed>(self, keys: [u64], start: Int, key: [u64]) -> Int {
-  @next_match<fixed>(keys, start, key, (format, word, given) => format.divides(word, given))
-}
-
-// Returns the position of the next of some keys that `key` divides, or else how many there are.
-pub simd fn Layout.next_multiple<fixed>(self, keys: [u64], start: Int, key: [u64]) -> Int {
-  @next_match<fixed>(keys, start, key, (format, word, given) => format.divides(given, word))
-}
-
-// `fixed` has to be 1 for keys of one word. Two words are tested at once, since which of them fails
-// is hard to predict.
-inline fn Layout.next_match<fixed>(
+// Passes `visit` the position of each of some keys whose every word `passes` with the same word of
+// `key`. The keys are tested a batch at a time, with no branch, since a match is hard to predict.
+// `fixed` has to be 1 for keys of one word.
+pub inline fn Layout.each_match<fixed>(
   self,
   keys: [u64],
-  start: Int,
   key: [u64],
-  passes: fn(Format, u64, u64) -> Bool,
-) -> Int {
-  (words, format) = (@words_as<fixed>(), @format)
-  if fixed == 1 {
-    given = key[0]
-    return start
-      + (keys[start..].find_where(word => passes(format, word, given)) else keys.size - start)
-  }
+  passes: fn(u64, u64) -> Bool,
+  visit: fn(Int),
+) {
+  (words, first) = (@words_as<fixed>(), key[0])
+  count = keys.size / words
+  for start in 0..count by 32 {
+    var found: u64 = 0
+    if fixed == 1 and start + 32 <= keys.size {
+      found = masks.bitmask_x32(lane => passes(keys[start + lane], first))
+    } else {
+      for at in reverse start..min(count, start + 32) {
+        other = keys.chunk(at, words)
+        found = 2 * found + u64(passes(other[0], first) & (fixed == 1 or passes(other[1], key[1])))
+      }
+    }
 
-  for at in start..keys.size / words {
-    other = keys.chunk(at, words)
-    if not (passes(format, other[0], key[0]) & passes(format, other[1], key[1])) { continue }
-    if every word in 2..words { passes(format, other[word], key[word]) } { return at }
+    while found != 0 {
+      at = start + masks.first_set_bit(found)
+      found = masks.clear_first_set_bit(found)
+      if every word in 2..words { passes(keys[at * words + word], key[word]) } { visit(at) }
+    }
   }
-
-  keys.size / words
 }
 
 // Returns the key of a constant term, which also serves as scratch space.

@@ -178,7 +178,7 @@ inline fn Products.put(edit self, row: Int, node: Int) {
   (rows, mask) = (@rows[..], @row_mask)
   @heap.put(row, node, (a, b) => {
     if (a | mask) != (b | mask) or a == absent { return max(a, b) }
-    if cells.is_above((a & mask, rows[a & mask].column), (b & mask, rows[b & mask].column)) {
+    if cells.is_above<fixed>((a & mask, rows[a & mask].column), (b & mask, rows[b & mask].column)) {
       a
     } else {
       b

@@ -100,7 +100,12 @@ inline fn append_field(keys: [u64], words: Size, field: Field, width: Shift, edi
 // otherwise it has to be 0.
 //
 // A row stays in the heap after its span ends, but its cells are then below all of the band's.
-pub inline fn Merger.merge<vectors>(self, grid: Grid, spans: [Span], visit: fn(Int, Int, Bool)) {
+pub inline fn Merger.merge<fixed, vectors>(
+  self,
+  grid: Grid,
+  spans: [Span],
+  visit: fn(Int, Int, Bool),
+) {
   require vectors == 0 or @is_exact
 
   if vectors > 0 {
@@ -115,7 +120,7 @@ pub inline fn Merger.merge<vectors>(self, grid: Grid, spans: [Span], visit: fn(I
   } else {
     var heap = Tournament.new(@rows)
     for span in spans {
-      heap.put(span.row, @first_node(span), (a, b) => @larger(grid, a, b))
+      heap.put(span.row, @first_node(span), (a, b) => @larger<fixed>(grid, a, b))
     }
 
     for _ in 0..cell_count(spans) {
@@ -124,11 +129,14 @@ pub inline fn Merger.merge<vectors>(self, grid: Grid, spans: [Span], visit: fn(I
       if @is_exact {
         heap.put(row, node - @steps[column], (a, b) => max(a, b))
       } else {
-        heap.put(row, node - @steps[column], (a, b) => @larger(grid, a, b))
+        heap.put(row, node - @steps[column], (a, b) => @larger<fixed>(grid, a, b))
       }
 
       var is_last = not @have_same_rank(node, heap.top)
-      if not (@is_exact or is_last) { is_last = grid.is_above((row, column), @cell(heap.top)) }
+      if not (@is_exact or is_last) {
+        is_last = grid.is_above<fixed>((row, column), @cell(heap.top))
+      }
+
       visit(row, column, is_last)
     }
   }
@@ -145,7 +153,7 @@ inline fn Merger.cell(self, node: Int) -> (Int, Int) {
 
 inline fn Merger.have_same_rank(self, a: Int, b: Int) -> Bool { u64.wrap(a ^ b) < @rank_unit }
 
-inline fn Merger.larger(self, grid: Grid, a: Int, b: Int) -> Int {
+inline fn Merger.larger<fixed>(self, grid: Grid, a: Int, b: Int) -> Int {
   if not @have_same_rank(a, b) or a < 0 { return max(a, b) }
-  if grid.is_above(@cell(a), @cell(b)) { a } else { b }
+  if grid.is_above<fixed>(@cell(a), @cell(b)) { a } else { b }
 }

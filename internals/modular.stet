@@ -32,6 +32,7 @@ pub type Factor { pub readonly value: u64, share: u64 }
 
 pub inline fn Factor.new(value: u64, modulus: Modulus) -> Factor {
   require value < modulus
+  claim result.value == value and result.is_for(modulus)
 
   Factor { value, share: value.div_wide(0, modulus).0 }
 }
@@ -39,7 +40,35 @@ pub inline fn Factor.new(value: u64, modulus: Modulus) -> Factor {
 // The estimated quotient is at most 1 too small. So what's left is below 2^64, and only the low
 // words of the two products are needed.
 pub inline fn Factor.times(self, n: u64, modulus: Modulus) -> u64 {
-  below((n *% @value) -% (n.mul_high(@share) *% modulus), modulus)
+  claim if @is_for(modulus) { result == n * @value % modulus }
+
+  estimate = n.mul_high(@share)
+  rest = (n *% @value) -% (estimate *% modulus)
+  prove if @is_for(modulus) { 0 <= n * @value - estimate * modulus < 2 * modulus } by {
+    estimate_is_close(self, n, estimate, modulus)
+  }
+
+  prove if @is_for(modulus) { rest == n * @value - estimate * modulus }
+
+  below(rest, modulus)
+}
+
+pub spec fn Factor.is_for(self, modulus: Modulus) -> Bool {
+  0 <= @value * (1 << 64) - @share * modulus < modulus
+}
+
+proof fn estimate_is_close(factor: Factor, n: u64, estimate: u64, modulus: Modulus) {
+  require 0 <= n * factor.share - estimate * (1 << 64) < 1 << 64
+  claim if factor.is_for(modulus) { 0 <= n * factor.value - estimate * modulus < 2 * modulus }
+
+  if factor.is_for(modulus) {
+    // These are what was lost by rounding down the share, and then the estimate.
+    first = factor.value * (1 << 64) - factor.share * modulus
+    second = n * factor.share - estimate * (1 << 64)
+    prove (n * factor.value - estimate * modulus) * (1 << 64) == n * first + second * modulus
+    prove 0 <= n * first <= (1 << 64) * modulus
+    prove 0 <= second * modulus < (1 << 64) * modulus
+  }
 }
 
 // Subtracts a * b from a running sum without dividing, so that a long sum needs only one `reduce`.

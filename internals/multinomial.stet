@@ -137,6 +137,8 @@ fn Choices.add_all(
   for choice in 0..choices {
     times = if term.is_highest { count - choice } else { choice }
     for at, word in term.key { key[at] += word * u64(times) }
+
+    // allow(deep-input): It has a level for every two variables, and the power has far more terms.
     @add_all(
       peeled[1..],
       quota,

@@ -46,15 +46,12 @@ fn by_blocks(rows: Terms, columns: Terms, target: Target) -> Terms? {
   }
 
   layout = target.layout
-  if rows.layout != layout {
-    return by_blocks((copy rows).into_layout(layout), columns, target)
+  if rows.layout == layout and columns.layout == layout {
+    return block_product.sum_of_products([Pair { rows, columns }], target)
   }
 
-  if columns.layout != layout {
-    return by_blocks(rows, (copy columns).into_layout(layout), target)
-  }
-
-  block_product.sum_of_products([Pair { rows, columns }], target)
+  (wide_rows, wide_columns) = ((copy rows).into_layout(layout), (copy columns).into_layout(layout))
+  block_product.sum_of_products([Pair { rows: wide_rows, columns: wide_columns }], target)
 }
 
 // The base's degree times the exponent has to be a Degree.

@@ -121,11 +121,13 @@ fn Tail.new(keys: [u64], coefficients: [u64], layout: Layout, prime: Modulus) ->
 
 // Passes `visit` the ranges of terms whose products with a key the leading term divides.
 pub inline fn Tail.each_usable_range(self, key: [u64], visit: fn(Int, Int)) {
-  var group = @layout.next_divisor<fixed>(@needs, 0, key)
-  while group < @starts.size - 1 {
-    visit(@starts[group], @starts[group + 1])
-    group = @layout.next_divisor<fixed>(@needs, group + 1, key)
-  }
+  format = @layout.format
+  @layout.each_match<fixed>(
+    @needs,
+    key,
+    (need, word) => format.divides(need, word),
+    group => { visit(@starts[group], @starts[group + 1]) },
+  )
 }
 
 simd fn Tail.add_products(

@@ -169,12 +169,14 @@ fn substitute_term(a: Terms, variable: Size, value: Terms, prime: Modulus) -> Te
   }
 
   var pile = Pile.new(a.layout.variables)
-  for at in 0..a.size {
-    var exponents = a.layout.exponents(a.key(at))
-    exponent = replace(edit exponents[variable], 0)
-    for other, step in steps { exponents[other] += exponent * step }
-    scale = modular.power(factor, u64(exponent), prime)
-    pile.add(exponents, modular.multiply(a.coefficient(at), scale, prime))
+  for placed in a.placed_pages() {
+    for at, key in placed.page.keys.chunks(a.layout.words) {
+      var exponents = a.layout.exponents(key)
+      exponent = replace(edit exponents[variable], 0)
+      for other, step in steps { exponents[other] += exponent * step }
+      scale = modular.power(factor, u64(exponent), prime)
+      pile.add(exponents, modular.multiply(placed.page.coefficient(at), scale, prime))
+    }
   }
 
   pile.combined(prime)

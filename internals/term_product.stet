@@ -13,6 +13,9 @@ import ./target { Target }
 const band_cells = 1 << 12
 const band_cells_per_row = 32
 
+// A smaller product isn't worth waking the other cores for.
+const fewest_banded = 1 << 15
+
 // A factor of up to this many terms is copied whole. With a longer one, each band copies only the
 // terms that it needs, and finds them in an outline that has one key in every `outline_step`.
 const longest_copy = 1 << 13
@@ -21,7 +24,9 @@ const outline_step = 64
 // Neither factor may be zero.
 pub fn product(shorter: Terms, longer: Terms, target: Target) -> Terms {
   count = shorter.size * longer.size / max(band_cells, band_cells_per_row * shorter.size)
-  if count > 1 { return banded(shorter, longer, target, count) }
+  if count > 1 and shorter.size * longer.size >= fewest_banded {
+    return banded(shorter, longer, target, count)
+  }
 
   layout = target.layout
   target.finish(shorter.with_flat(layout, (rows, row_coefficients) => {
@@ -142,7 +147,7 @@ fn Product.sum_in_best_heap<fixed>(self, spans: [Span], edit out: Writer) {
 
 simd fn Product.merge<fixed, vectors>(self, spans: [Span], edit out: Writer) {
   var total: u64 = 0
-  @merger.merge<vectors>(@cells, spans, (row, column, is_last) => {
+  @merger.merge<fixed, vectors>(@cells, spans, (row, column, is_last) => {
     total = modular.add(total, @factors[row].times(@coefficients[column], @prime), @prime)
 
     // A zero isn't stored, so this needs no branch.

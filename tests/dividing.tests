@@ -97,3 +97,10 @@ test "a long quotient's products are all subtracted, whatever the divisor's leng
   divisor = ring.polynomial(terms.last_items(each(2, 5, 6, 9, 10)))
   check_division(ring.parse("3 + w + x + y + z").power(18), divisor)
 }
+
+test "a long divisor's quotient is right, whether or not it's as short as it looks" {
+  ring = Ring.new(65_537, ["x", "y"])
+  divisor = ring.parse("x + 2").power(1100)
+  product = divisor.multiply(ring.parse("x - 3").power(each(0, 15, 16, 17)))
+  check_division(product.add(ring.parse(each("y", "y^3000000"))), divisor)
+}
