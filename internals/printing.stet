@@ -7,7 +7,7 @@ import ./page { Page }
 import ./terms { Terms }
 
 // This many pages are printed at once, on several cores, while the last lot are added to the text.
-const batch_pages = 24
+const batch_pages = 18
 
 pub fn text_of(terms: Terms, names: [Text], prime: Modulus) -> Text {
   pages = terms.placed_pages()

@@ -7,7 +7,7 @@ import hint
 import parallel
 import ./layout { Degree, Layout }
 import ./modular { Modulus }
-import ./page { Page, is_greater }
+import ./page { Page, is_greater, is_narrow }
 import ./workers
 
 // This is just under a power of two, since the allocator would add 4 KB for its header otherwise.
@@ -288,8 +288,11 @@ fn Writer.make_room(edit self) {
   hint.no_inline()
 
   words = @terms.layout.words
-  if @count < page_terms {
-    room = min(4 * @count, page_terms)
+
+  // The allocator wastes an eighth of a list that's under 16 KB, as narrow coefficients would be.
+  full = if is_narrow(@prime) { 2 * page_terms } else { page_terms }
+  if @count < full {
+    room = min(4 * @count, full)
     @keys.grow_to(room * words, 0)
     @coefficients.grow_to(room, 0)
   } else {

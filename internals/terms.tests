@@ -46,6 +46,6 @@ test "terms are equal wherever their pages break" {
   var joined = powers(cut, 200, 1), changed = powers(cut, 200, 1)
   joined.append(powers(0, cut, 1))
   changed.append(powers(0, cut, 2))
-  expect joined == powers(0, 200, 1) and joined != changed
+  expect joined == powers(0, 200, 1) and joined != changed and joined != powers(1, 200, 1)
   expect joined.count_from(joined.key(150), joined.layout) == 151
 }

@@ -38,14 +38,14 @@ fn checked_product(
 ) -> Polynomial {
   before = peak_memory()
   product = a.multiply(b)
-  needed = terms * (key_words + 1) * 8
+  needed = terms * (key_words * 8 + (if a.ring.prime() < 1 << 16 { 2 } else { 8 }))
   extra = peak_memory() - before - needed
   Console.print("{name}: {product.term_count()} terms, and {extra / 1024} KB beyond the result")
 
   if product.term_count() != terms { panic("the product has the wrong number of terms") }
   if extra < -needed / 2 { panic("the product's memory wasn't measured") }
   if extra > needed / 10 { panic("the product took too much memory") }
-  if product.evaluate(point) != i128(a.evaluate(point)) * b.evaluate(point) % prime {
+  if product.evaluate(point) != i128(a.evaluate(point)) * b.evaluate(point) % a.ring.prime() {
     panic("the product has the wrong value")
   }
 
@@ -70,7 +70,18 @@ fn main() {
   mirrored = ring.parse("1 + z + y + 2*x^2 + 3*w^3 + 5*v^5").power(9)
   merged = checked_product("merged terms", base, mirrored, 1_155_540, 1)
 
-  if distinct.divide(z_series).quotient != x_series
+  // A small prime's coefficients take two bytes.
+  small_ring = Ring.new(32_003, ["v", "w", "x", "y", "z"])
+  narrow = checked_product(
+    "small prime",
+    series(small_ring, "x", 64).multiply(series(small_ring, "y", 32)),
+    small_ring.parse("{z_series}"),
+    1 << 21,
+    1,
+  )
+
+  if narrow.divide(small_ring.parse("{z_series}")).quotient.term_count() != 2048
+      or distinct.divide(z_series).quotient != x_series
       or widened.divide(high).quotient != distinct
       or merged.divide(mirrored).quotient != base {
     panic("dividing didn't undo multiplying")

@@ -85,7 +85,7 @@ test "a remainder of several bands is right" {
 
 test "a dense quotient is right, even where the divisor has terms that are far below its first" {
   ring = Ring.new(each(65_521, largest_prime), ["x", "y", "z"])
-  dense = ring.parse("1 + 2*x - y + 3*z").power(7)
+  dense = ring.parse("1 + 2*x - y + 3*z").power(12)
   divisor =
     dense.multiply(ring.parse(each("1", "x^4000000000000000000"))).add(ring.parse("y + z^2"))
   check_division(divisor.multiply(dense).add(ring.parse("x^9*y + z")), divisor)
@@ -94,7 +94,7 @@ test "a dense quotient is right, even where the divisor has terms that are far b
 test "a long quotient's products are all subtracted, whatever the divisor's length" {
   ring = Ring.new(each(65_521, largest_prime), ["w", "x", "y", "z"])
   terms = ring.parse("1 + w - x + 2*y + z").power(2).terms()
-  divisor = ring.polynomial(terms.last_items(each(2, 5, 6, 9, 10)))
+  divisor = ring.polynomial(terms.last_items(each(1, 2, 5, 6, 9, 10)))
   check_division(ring.parse("3 + w + x + y + z").power(18), divisor)
 }
 
@@ -103,4 +103,9 @@ test "a long divisor's quotient is right, whether or not it's as short as it loo
   divisor = ring.parse("x + 2").power(1100)
   product = divisor.multiply(ring.parse("x - 3").power(each(0, 15, 16, 17)))
   check_division(product.add(ring.parse(each("y", "y^3000000"))), divisor)
+}
+
+test "a long dividend is its own remainder if the leading term divides none of its terms" {
+  ring = Ring.new(101, ["x", "y", "z"])
+  check_division(ring.parse("y + z + 1").power(20), ring.parse("x + y + 1").power(4))
 }
