@@ -3,7 +3,6 @@
 // A slot has a digit for the degree and for each exponent but the last, so slots are in the order
 // of their keys, and the heap can hold them in place of keys. There's then nothing to hash.
 
-import hint
 import ./layout { Field, Layout }
 import ./modular { Factor, Modulus }
 import ./page { is_narrow }
@@ -130,8 +129,6 @@ fn add_while_queued(
   edit sums: [u64],
 ) -> Int {
   require offsets.size == coefficients.size
-
-  hint.no_inline()
 
   // A slot gets at most one product for each other slot, so narrow ones needn't be reduced.
   if is_narrow(prime) {

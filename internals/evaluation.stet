@@ -10,7 +10,7 @@ import ./workers
 const terms_per_entry = 8
 
 pub fn value_at(a: Terms, point: [u64], prime: Modulus) -> u64 {
-  if a.layout.words > 1 or point.is_empty() or a.degree() >= a.size / terms_per_entry {
+  if a.layout.words > 1 or point.size < 2 or a.degree() >= a.size / terms_per_entry {
     return sum_over_pages(a, prime, page => value_by_powering(page, a.layout, point, prime))
   }
 
@@ -58,7 +58,8 @@ type Tables { prime: Modulus, last: Table, before_last: Table, earlier: List<Tab
 type Table { field: Field, values: List<Factor> }
 
 fn Tables.new(a: Terms, point: [u64], prime: Modulus) -> Tables {
-  has_room_for_pairs = (a.size / terms_per_entry) >> a.layout.format.width > a.degree()
+  has_room_for_pairs =
+    point.size > 2 and (a.size / terms_per_entry) >> a.layout.format.width > a.degree()
   middle = max(0, point.size - 1 - Int(has_room_for_pairs))
   start = max(0, middle - 1 - Int(has_room_for_pairs))
   earlier = List.filled_by(start, at => Table.new(a, point, at, at + 1, prime))
@@ -71,11 +72,9 @@ fn Tables.new(a: Terms, point: [u64], prime: Modulus) -> Tables {
   }
 }
 
-// Covers the variables from `start` up to `end`, of which there are two at most.
+// Covers the variables from `start` up to `end`.
 fn Table.new(a: Terms, point: [u64], start: Size, end: Size, prime: Modulus) -> Table {
-  if start == end {
-    return Table { field: Field { word: 0, shift: 0, mask: 0 }, values: [Factor.new(1, prime)] }
-  }
+  require 1 <= end - start <= 2
 
   (count, width, field) = (a.degree() + 1, a.layout.format.width, a.layout.field(end - 1))
   lower = modular.powers(point[end - 1], count, prime)

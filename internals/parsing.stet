@@ -1,6 +1,5 @@
 // Reads a polynomial from text, such as "3*x^2*y - z + 1".
 
-import hint
 import parallel
 import scan
 import ./addition { Total }
@@ -84,7 +83,6 @@ simd fn Parser.sum(self, start: Int, end: Int) -> Terms {
         key[power.word] += power.increase
         (degree, at) = (degree + power.exponent, after)
       } else {
-        hint.cold_path()
         (degree, at) = @read_new_power(at, degree, edit key, edit pile, edit memo)
       }
 
@@ -151,8 +149,6 @@ fn Parser.read_new_power(
   edit pile: Pile,
   edit memo: Memo,
 ) -> (Int, Int) {
-  hint.no_inline()
-
   (variable, exponent, after) = @power(start)
   total = degree.checked_add(exponent)
     else fail Mistake { offset: start, message: degree_too_large }

@@ -2,7 +2,6 @@
 //
 // A hash table has the sum for each key, so only a key's first term has to enter the heap.
 
-import hint
 import ./layout { Layout, Shift }
 import ./modular { Modulus }
 import ./page { is_greater }
@@ -68,7 +67,6 @@ pub inline fn Pending.add_each(
   for term in 0..count {
     (start, is_new) = claim_slot(edit table, words, shift, at => word(term, at))
     if is_new {
-      hint.cold_path()
       @used_slots += 1
       push(edit @heap, start, table, words)
     }
@@ -78,8 +76,6 @@ pub inline fn Pending.add_each(
 }
 
 fn push(edit heap: Heap<Node>, start: Int, table: [u64], words: Size) {
-  hint.no_inline()
-
   heap.push(Node { lead: table[start], start }, (a, b) => is_above(a, b, table, words))
 }
 
@@ -92,7 +88,6 @@ inline fn claim_slot(
 ) -> (Int, Bool) {
   var start = Int(hash(words, word) >> shift) * (words + 1)
   while any at in 0..words { table[start + at] != word(at) } {
-    hint.cold_path()
     if table[start] == vacant {
       for at in 0..words { table[start + at] = word(at) }
       table[start + words] = 0

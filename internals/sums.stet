@@ -1,6 +1,5 @@
 // The running sums for one block of a product, with one for each slot.
 
-import hint
 import masks
 import ./modular { Factor, Modulus }
 import ./page { is_narrow }
@@ -79,8 +78,6 @@ inline fn Sums.reach(edit self, a: Block, b: Block) -> (Int, Int) {
 fn add_narrow<marking>(a: Block, b: Block, edit sums: [u64], edit marks: [u8]) {
   require marks.size == sums.size, a.narrow.size == a.slots.size, b.narrow.size == b.slots.size
 
-  hint.no_inline()
-
   each_pair(
     a.slots,
     b.slots,
@@ -94,8 +91,6 @@ fn add_narrow<marking>(a: Block, b: Block, edit sums: [u64], edit marks: [u8]) {
 
 fn add_wide<marking>(a: Block, b: Block, prime: Modulus, edit sums: [i128], edit marks: [u8]) {
   require marks.size == sums.size, a.wide.size == a.slots.size, b.wide.size == b.slots.size
-
-  hint.no_inline()
 
   each_pair(
     a.slots,

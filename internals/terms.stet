@@ -3,7 +3,6 @@
 // They're kept in pages, because one long list would hold two copies of itself each time that it
 // grew. Pages can be of any size, so the parts that several cores write are joined with no copying.
 
-import hint
 import parallel
 import ./layout { Degree, Layout }
 import ./modular { Modulus }
@@ -285,8 +284,6 @@ pub inline fn Writer.fill(edit self, write: fn(edit [u64], edit [u64]) -> Int) {
 }
 
 fn Writer.make_room(edit self) {
-  hint.no_inline()
-
   words = @terms.layout.words
 
   // The allocator wastes an eighth of a list that's under 16 KB, as narrow coefficients would be.

@@ -109,3 +109,9 @@ test "a long dividend is its own remainder if the leading term divides none of i
   ring = Ring.new(101, ["x", "y", "z"])
   check_division(ring.parse("y + z + 1").power(20), ring.parse("x + y + 1").power(4))
 }
+
+test "a dense quotient has terms that the dividend lacks, and lacks some that it has" {
+  ring = Ring.new(each(31, largest_prime), ["x", "y", "z"])
+  terms = ring.parse("5 + x + y + z").power(24).terms().filter(term => term.exponents[1] != 3)
+  check_division(ring.polynomial(terms), ring.parse("1 + 2*x - y + 3*z").power(12))
+}

@@ -54,6 +54,16 @@ test "substitutions in a long polynomial agree with the model" {
   expect expected.matches(a.polynomial.substitute("x{variable}", value))
 }
 
+test "wide gaps between powers, and long values, agree with the model" {
+  ring = Ring.new(65_537, ["x", "y", "z"])
+  a = ring.parse("1 + y + z")
+    .power(50)
+    .multiply(ring.parse(each("x^70 + x^69 + x^25 + x^2", "x^3 + x^2 + x + 1")))
+  value = ring.parse("y - 2").power(if a.degree() == 53 { 21 } else { 1 })
+  expected = Model.of(65_537, a.terms()).substitute(0, Model.of(65_537, value.terms()))
+  expect expected.matches(a.substitute("x", value))
+}
+
 fn with_x_replaced(text: Str, value: Str) -> Text {
   ring = Ring.new(5, ["x", "y"])
   "{ring.parse(text).substitute("x", ring.parse(value))}"
