@@ -149,7 +149,8 @@ pub fn Polynomial.scale(self, factor: Int) -> Polynomial {
   @ring.wrap(linear.scaled(@packed, modular.residue(factor, @ring.modulus), @ring.modulus))
 }
 
-// Apart from the result, this only needs memory for a few words per term of the shorter factor.
+// Apart from the result, this only needs memory for a few words per term of the shorter factor,
+// and for tables of a bounded size.
 pub fn Polynomial.multiply(self, other: Polynomial) -> Polynomial fails Problem {
   @check_ring(other)
   if @packed.degree().checked_add(other.packed.degree()) is none { fail :degree_too_large }

@@ -197,13 +197,7 @@ simd fn Adder.merge<fixed>(
 ) -> Progress {
   words = @layout.words_as<fixed>()
   if a.coefficients.is_empty() or b.coefficients.is_empty() {
-    left = min(a.coefficients.size, coefficients.size)
-    right = min(b.coefficients.size, coefficients.size)
-    keys[..left * words].copy_from(a.keys[..left * words])
-    keys[..right * words].copy_from(b.keys[..right * words])
-    coefficients[..left].copy_from(a.coefficients[..left])
-    for at in 0..right { coefficients[at] = @signed(b.coefficients[at]) }
-    return Progress { left, right, written: left + right }
+    return @copy_only_side(a, b, words, edit keys, edit coefficients)
   }
 
   var left = 0, right = 0, written = 0
@@ -234,11 +228,7 @@ simd fn Adder.merge<fixed>(
       }
     }
 
-    if steps >= streak
-        and are_same(
-          a.keys[left * words..][..streak * words],
-          b.keys[right * words..][..streak * words],
-        ) {
+    if steps >= streak and are_same(a.streak_keys(left, words), b.streak_keys(right, words)) {
       edit values = coefficients[written..written + streak]
       (firsts, seconds) =
         (a.coefficients[left..left + streak], b.coefficients[right..right + streak])
@@ -249,9 +239,7 @@ simd fn Adder.merge<fixed>(
       }
 
       if zeros == 0 or zeros == streak {
-        keys[written * words..][..streak * words].copy_from(
-          a.keys[left * words..][..streak * words]
-        )
+        keys[written * words..][..streak * words].copy_from(a.streak_keys(left, words))
         (left, right, written) = (left + streak, right + streak, written + streak - zeros)
         continue
       }
@@ -288,6 +276,27 @@ simd fn Adder.merge<fixed>(
       written += 1
     }
   }
+}
+
+inline fn Adder.copy_only_side(
+  self,
+  a: Side,
+  b: Side,
+  words: Size,
+  edit keys: [u64],
+  edit coefficients: [u64],
+) -> Progress {
+  left = min(a.coefficients.size, coefficients.size)
+  right = min(b.coefficients.size, coefficients.size)
+  keys[..left * words].copy_from(a.keys[..left * words])
+  keys[..right * words].copy_from(b.keys[..right * words])
+  coefficients[..left].copy_from(a.coefficients[..left])
+  for at in 0..right { coefficients[at] = @signed(b.coefficients[at]) }
+  Progress { left, right, written: left + right }
+}
+
+inline fn Side.streak_keys(self, start: Int, words: Size) -> [u64] {
+  @keys[start * words..][..streak * words]
 }
 
 inline fn are_same(a: [u64], b: [u64]) -> Bool {

@@ -39,16 +39,7 @@ pub fn sum_of_products(pairs: [Pair], target: Target) -> Terms? {
 
   sheets = sheets_of(pairs)
   terms = pairs.sum(pair => pair.rows.size + pair.columns.size)
-  var surveys = List.filled(2 * pairs.size, Survey.new(layout))
-  for at, survey in workers.filled_by(
-    sheets.size,
-    terms,
-    at => Survey.of(sheets[at].page, layout),
-  ) {
-    surveys[sheets[at].factor].include(survey)
-  }
-
-  shape = try best_shape(surveys, cell_count, layout)
+  shape = try best_shape(survey_factors(sheets, terms, layout), cell_count, layout)
   cuts = workers.filled_by(sheets.size, terms, at => {
     if layout.words == 1 {
       cut<1>(sheets[at].page, shape, prime)
@@ -63,14 +54,7 @@ pub fn sum_of_products(pairs: [Pair], target: Target) -> Terms? {
     side.add(at, cuts[at], sheet.factor / 2)
   }
 
-  var spans = List<Span>()
-  for pair in 0..pairs.size {
-    column = if pair == 0 { 0 } else { columns.ends[pair - 1] }
-    for row in spans.size..rows.ends[pair] {
-      spans.push(Span { row, column, end: columns.ends[pair] })
-    }
-  }
-
+  spans = spans_of_pairs(rows.ends, columns.ends)
   cells = Grid { layout, rows: rows.keys, columns: columns.keys }
   merger = if layout.words == 1 {
     Merger.new<1>(cells, columns.ends)
@@ -92,6 +76,7 @@ pub fn sum_of_products(pairs: [Pair], target: Target) -> Terms? {
 
   if pairs is [only] and only.rows.size >= fewest_tiled { product.tiling = product.best_tiling() }
 
+  // A band has to be worth clearing a table and searching each row for.
   band_cells = 4 * shape.slots + 128 * spans.size + (1 << 14)
   bands = cells.bands(spans, min(cell_count / band_cells, 64))
   target.join(bands, at => product.sum_within(bands[at]))
@@ -123,6 +108,24 @@ fn sheets_of(pairs: [Pair]) -> List<Sheet> {
   sheets
 }
 
+fn survey_factors(sheets: [Sheet], terms: Int, layout: Layout) -> List<Survey> {
+  of_sheets = workers.filled_by(sheets.size, terms, at => Survey.of(sheets[at].page, layout))
+  var surveys = List.filled(sheets[sheets.size - 1].factor + 1, Survey.new(layout))
+  for at, survey in of_sheets { surveys[sheets[at].factor].include(survey) }
+  surveys
+}
+
+// All the pairs share one grid, in which a row only meets its own pair's columns.
+fn spans_of_pairs(row_ends: [Size], column_ends: [Size]) -> List<Span> {
+  var spans = List<Span>(), column: Size = 0
+  for pair, end in column_ends {
+    for row in spans.size..row_ends[pair] { spans.push(Span { row, column, end }) }
+    column = end
+  }
+
+  spans
+}
+
 // Tries more and more axes. Those make fewer pairs of blocks, but a larger table to search. The
 // costs are rough nanoseconds, and affect only speed.
 fn best_shape(surveys: [Survey], cell_count: Int, layout: Layout) -> Shape? {
@@ -141,21 +144,14 @@ fn best_shape(surveys: [Survey], cell_count: Int, layout: Layout) -> Shape? {
   var most_blocks = 1.0
   for (_, axis) in candidates { most_blocks *= F64(axis.size) }
 
-  // This is the cost of going term by term, when several products also have to be added up.
-  var slots = 1
-  var best_count = 0
+  // The cost to beat is that of going term by term. Several products would then have to be added up
+  // too.
+  var slots = 1, best_count = 0
   var best_cost = (if surveys.size == 2 { 8.0 } else { 20.0 }) * F64(cell_count)
   for at, (fields, axis) in candidates[..max(1, candidates.size - 1)] {
     if axis.size > room / slots { break }
     slots *= axis.size
-    block_pairs = F64(
-      List
-        .filled_by(
-          surveys.size / 2,
-          pair => surveys[2 * pair].runs(fields) * surveys[2 * pair + 1].runs(fields),
-        )
-        .sum()
-    )
+    block_pairs = F64(block_pairs_of(surveys, fields))
     searching = min(block_pairs, most_blocks / F64(slots)) * F64(30 + slots / 100)
     adding = F64(cell_count) * (if slots <= 1 << 11 { 1.0 } else { 1.3 })
     if 35.0 * block_pairs + searching + adding < best_cost {
@@ -165,6 +161,12 @@ fn best_shape(surveys: [Survey], cell_count: Int, layout: Layout) -> Shape? {
 
   if best_count == 0 { return none }
   Shape.new(layout, candidates[..best_count].map(candidate => candidate.1), layout.field(last))
+}
+
+fn block_pairs_of(surveys: [Survey], fields: Size) -> Int {
+  var count = 0
+  for pair in surveys.chunks(2) { count += pair[0].runs(fields) * pair[1].runs(fields) }
+  count
 }
 
 fn axis_of(field: Field, surveys: [Survey]) -> Axis {

@@ -65,6 +65,8 @@ proof fn estimate_is_close(factor: Factor, n: u64, estimate: u64, modulus: Modul
     // These are what was lost by rounding down the share, and then the estimate.
     first = factor.value * (1 << 64) - factor.share * modulus
     second = n * factor.share - estimate * (1 << 64)
+
+    // Those two losses make up all of what's left, and each is worth less than one modulus.
     prove (n * factor.value - estimate * modulus) * (1 << 64) == n * first + second * modulus
     prove 0 <= n * first <= (1 << 64) * modulus
     prove 0 <= second * modulus < (1 << 64) * modulus

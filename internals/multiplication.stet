@@ -9,8 +9,11 @@ import ./target { Target }
 import ./term_product
 import ./terms { Terms, Writer }
 
-// Blocks take memory for each term of a factor, so a longer one is multiplied term by term.
-const longest_in_blocks = 1 << 17
+// Blocks take memory for each term of a factor, so a longer one is multiplied term by term. The
+// limit is lower if the other factor is so short that the result can't be very much longer.
+fn longest_in_blocks(other_terms: Size) -> Size {
+  if other_terms < 32 { 1 << 15 } else { 1 << 17 }
+}
 
 // The two degrees have to add up to a Degree.
 pub fn product(a: Terms, b: Terms, prime: Modulus) -> Terms {
@@ -41,7 +44,8 @@ fn multiply(a: Terms, b: Terms, target: Target) -> Terms {
 }
 
 fn by_blocks(rows: Terms, columns: Terms, target: Target) -> Terms? {
-  if columns.size > longest_in_blocks or rows.size * columns.size < block_product.fewest_cells {
+  if columns.size > longest_in_blocks(rows.size)
+      or rows.size * columns.size < block_product.fewest_cells {
     return none
   }
 
