@@ -4,6 +4,10 @@
 - **Which term order?** The spec packs the total degree with the exponents, but names no order. It's
   graded lexicographic: the higher total degree comes first, and ties go to the higher power of the
   ring's earliest variable.
+- **Must every single term pass through the heap?** The spec says that terms are merged through one.
+  It's taken to allow a block of neighboring terms as one entry, with a table to add up the terms
+  inside a block. A plain sum and most substitutions of a number in a long polynomial need no heap,
+  and nor does a power whose terms can't meet.
 - **What if the fields outgrow a machine word?** The spec's "one integer" then has several words, so
   a ring can have any number of variables.
 - **How far do fields widen?** To 64 bits, one of which is the guard. A total degree can be any Int

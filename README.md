@@ -47,18 +47,33 @@ exponent. The top bit of each field is a guard, which catches a carry or a borro
 exceed the degree, so a calculation knows before it starts how wide its fields have to be. When
 they no longer fit in one word, the integer gets more words.
 
-Products and quotients are merged through a heap that has at most one entry for each term of the
-shorter factor, or of the divisor. A term takes 16 bytes while its exponents fit in one word, and
-results are stored in pages, so they aren't copied as they grow. The million-term products in
-test/million_terms.stet peak at under 4% more memory than their terms take.
+Products and quotients are merged through a heap, which has an entry for each term of the shorter
+factor. Where terms share their degree and their first exponents, the heap takes a whole block of
+them as one entry, and the products that land in one block of the result are added up in a small
+table. A long divisor's quotient is usually found first, from just the terms that its leading term
+divides, and its product is then subtracted. Large calculations use all the cores, and give the same
+answers on any number of them. Set `STET_CORES` to use fewer.
 
-These times are from one core of an AMD EPYC, with a 63-bit prime. To measure your own, run
-`stet build bench/main.stet -o tmp/bench && tmp/bench`.
+A term takes 16 bytes while its exponents fit in one word, or 10 in a long polynomial whose prime is
+below 2^16. Results are stored in pages, so they aren't copied as they grow. Beyond its result, a
+product needs some working space for each core, and up to 3 MB for the tables of dense factors. On
+four cores, the million-term products in test/million_terms.stet peak at under 8% more memory than
+their terms take.
 
-| Factors | Product | Multiplying | Dividing it back |
-|-|-:|-:|-:|
-| Dense, with 10,626 terms each | 135,751 terms | 0.55 s | 0.55 s |
-| Sparse, with 6,188 terms each | 5,821,335 terms | 0.7 s | 0.65 s |
+These times are from four cores of a shared Xeon, and vary by half from run to run. To measure your
+own, run `stet build bench/main.stet -o tmp/bench && tmp/bench`.
+
+| Work | Modulo 32003 | Modulo a 63-bit prime |
+|-|-:|-:|
+| A dense product, of 10,626 terms by as many | 6 ms | 15 ms |
+| Dividing it back | 12 ms | 21 ms |
+| A sparse product that has 5.8 million terms | 21 ms | 30 ms |
+| Dividing it back | 25 ms | 35 ms |
+| Substituting x + 1 for x in it | 80 ms | 120 ms |
+| A product of 1,000 terms by as many, in 20 variables | 6 ms | 6 ms |
+| The 17th power of a sum, which has 1.1 million terms | 1.5 ms | 1.5 ms |
+| Printing that, or reading it back | 14 ms | 17 ms |
+| A product of factors that have 1 to 60 terms | 6 µs | 6 µs |
 
 ## What's proved
 
@@ -67,25 +82,29 @@ For one word, with fields of any width:
   when its field is too large.
 - The subtraction test passes exactly when no exponent is larger than the other term's, and the
   difference is then the quotient's exponents.
+- Two terms' least common multiple has the larger of each two exponents.
 - Integer order is the order of the fields, from the top down.
 
 Also:
 - The fields that are chosen for a degree can hold it, and there's one for every variable.
 - Adding, negating and multiplying coefficients gives the exact answer modulo the prime, as does each
-  step of a running sum of products.
+  step of a running sum of 128-bit products, and the quick way of multiplying many numbers by one.
 
 ## What's checked as it runs
 
-Every term that's stored goes through one function. It drops a term whose coefficient is zero, and
-panics if a term is repeated, is out of order, or has a guard set.
+Every page of terms is checked as it's made, and against the page before it. The package panics if a
+term is zero, is repeated, is out of order, or has a guard set.
 
 ## What's only tested
 
 Everything about whole polynomials is only tested, including that each operation asks for wide enough
-fields. So are keys of several words, powers, inverses and the primality test.
+fields. So are keys of several words, powers, inverses, the primality test, and the sums of dense
+products, which are made in floats under a bound that keeps them exact.
 - Each calculation is compared with a plain model that packs nothing, on random polynomials whose
   exponents are near the edges of their fields.
 - The same model checks that quotient times divisor plus remainder is the original, and that the
   divisor's leading term divides no term of the remainder.
-- Three products of over a million terms have their values checked, and may use at most a tenth more
+- Printing and reading are compared with a plain printer and a plain parser.
+- Each operation is run on a million terms or more, and checked by a formula or by undoing it.
+- Four products of over a million terms have their values checked, and may use at most a tenth more
   memory than their results.
