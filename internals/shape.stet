@@ -42,7 +42,7 @@ pub type Shape {
   axes: List<Axis>,
   // The bits of a key that its whole block has in common.
   shared_bits: List<u64>,
-  // What each slot adds to each word of its block's key.
+  // What each slot adds to each word of its block's key, if a term can be in that slot.
   offsets: List<Int>,
 }
 
@@ -56,18 +56,33 @@ pub fn Shape.new(layout: Layout, take axes: List<Axis>, last: Field) -> Shape {
   var slots = 1
   for axis in axes { slots *= axis.size }
 
-  var offsets = List.filled(slots * layout.words, 0), stride = layout.words
+  Shape { layout, slots, shared_bits, offsets: offsets_of(slots, axes, layout, last), axes }
+}
+
+// Each axis has room for its own highest exponent, but no term need have all those at once. So a
+// far slot's exponents can add up to more than any degree, and then it has no key to work out.
+fn offsets_of(slots: Size, axes: [Axis], layout: Layout, last: Field) -> List<Int> {
+  words = layout.words
+  var offsets = List.filled(slots * words, 0), stride = 1
+
+  // This is how much higher each slot's exponents could be, in all.
+  var room = List.filled(slots, u64(0))
+  room[0] = layout.format.capacity()
   for axis in axes {
-    for word, change in axis.step(layout, last) {
-      for at in stride + word..stride * axis.size by layout.words {
-        offsets[at] = offsets[at - stride] + change
+    (step, rise) = (axis.step(layout, last), u64(1) << axis.twos)
+    for from in 0..stride * (axis.size - 1) {
+      if room[from] < rise { continue }
+      to = from + stride
+      room[to] = room[from] - rise
+      for word, change in step {
+        offsets[to * words + word] = offsets[from * words + word] + change
       }
     }
 
     stride *= axis.size
   }
 
-  Shape { layout, slots, axes, shared_bits, offsets }
+  offsets
 }
 
 // Returns what one step along an axis adds to each word of a key. The last exponent rises with the
