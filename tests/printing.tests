@@ -42,3 +42,10 @@ test "a text of many pages, with names of any length, is what a plain printer wr
   text = "{polynomial}"
   expect text == plain_text(polynomial) and ring.parse(text) == polynomial
 }
+
+test "one very long term may come before many short ones" {
+  name = "n".repeat(4_000_000)
+  ring = Ring.new(32_003, [name[..], "x", "y"])
+  text = "{name}^500 + {ring.parse("1 + x + y").power(400)}"
+  expect "{ring.parse(text)}" == text
+}
