@@ -1,4 +1,6 @@
 import packed_poly { Polynomial, Ring }
+import random
+import tasks
 import ./samples { Sampler, largest_prime }
 
 fn plain_text(polynomial: Polynomial) -> Text {
@@ -48,4 +50,20 @@ test "one very long term may come before many short ones" {
   ring = Ring.new(32_003, [name[..], "x", "y"])
   text = "{name}^500 + {ring.parse("1 + x + y").power(400)}"
   expect "{ring.parse(text)}" == text
+}
+
+// These texts are all under 2 MB. Reading one makes pages of very different sizes.
+test "printing needs little memory, however the terms' lengths vary" (seed: Int) {
+  var rng = random.new(seed)
+  name = "n".repeat(rng.between(1, 500_000))
+  ring = Ring.new(32_003, [name[..], "x"])
+  count = rng.between(1, 20_000)
+  var terms = List.filled_by(count, at => "x^{count - at}")
+  for at in [0, rng.below(count), count - 1] {
+    if rng.chance(0.5) { terms[at] = "{name}^{count - at}" }
+  }
+
+  polynomial = ring.parse(terms.join(" + "))
+  text = tasks.isolated(limits: tasks.Limits { memory: 16 << 20 }, () => "{polynomial}")
+  expect text == plain_text(polynomial)
 }
