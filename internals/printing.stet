@@ -9,14 +9,19 @@ import ./terms { Terms }
 // This many pages are printed at once, on several cores, while the last lot are added to the text.
 const batch_pages = 18
 
+// The text's size is guessed from the first page, whose terms may be far longer than the rest. So
+// the guess is only trusted up to this many bytes for each word of the keys. A longer text grows.
+const trusted_bytes_per_word = 64
+
 pub fn text_of(terms: Terms, names: [Text], prime: Modulus) -> Text {
   pages = terms.placed_pages()
   if pages.is_empty() { return "0" }
 
   printer = Printer.new(terms, names, prime)
   first = printer.text_of(pages[0].page)
+  guess = first.size.ceil_div(pages[0].page.size()) * (2 * terms.size - pages[0].page.size())
   var text = ""
-  text.reserve(first.size.ceil_div(pages[0].page.size()) * (2 * terms.size - pages[0].page.size()))
+  text.reserve(min(guess, trusted_bytes_per_word * terms.size * terms.layout.words))
   if first[1] == '-' { text.push('-') }
   text.add(first[sign_size..])
 
