@@ -2,6 +2,7 @@
 
 import packed_poly { Division, Polynomial, Ring, Term }
 import random { Rng }
+import tasks
 import ../internals/layout { Layout }
 import ./model { Model }
 import ./samples { Sample, largest_prime, ring_of }
@@ -176,4 +177,11 @@ test "a substitution in three of 14 variables" {
   expect shifted == ring.parse("2 + x6 + x7 + x8").power(70)
   expect size_and_value(shifted) == (62_196, 17_359)
   expect "{shifted}".ends_with("15603*x7 + 15603*x8 + 13247")
+}
+
+// The product takes under 3 MB.
+test "a product in one of 10,000 variables fits in 32 MB" {
+  s = numbered_ring(10_000).parse("1 + x11^57")
+  limits = tasks.Limits { memory: 32 << 20 }
+  expect tasks.isolated(limits: limits, () => s.power(70).multiply(s.power(70))) == s.power(140)
 }
