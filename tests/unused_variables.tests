@@ -130,6 +130,23 @@ test "each operation is right in a ring of random size" (seed: Int) {
     == a.model.evaluate(ring.variables().map(_ => 3))
 }
 
+test "working space stays in proportion to the answer among thousands of variables" (seed: Int) {
+  var rng = random.new(seed)
+  ring = ring_of(either_prime(edit rng), rng.between(1, 3))
+  stride = rng.between(1, 60)
+  a = dense(ring, 70, 0, edit rng).polynomial.substitute("x0", ring.parse("x0^{stride}"))
+  square = a.multiply(a)
+
+  size = rng.between(4000, 6000)
+  f = pad(ring, size, rng.between(2, size - 1), edit rng).parse("{a}")
+  degree = square.degree() else panic("the square isn't zero")
+  bytes = 8 * Layout.new(size, degree).words * square.term_count()
+  limits = tasks.Limits { memory: 8 * bytes }
+  product = tasks.isolated(limits: limits, () => f.multiply(f))
+  expect "{product}" == "{square}"
+  expect tasks.isolated(limits: limits, () => product.divide(f)).quotient == f
+}
+
 fn numbered_ring(variables: Size) -> Ring {
   names = List.filled_by(variables, at => "x{at + 1}")
   Ring.new(32_003, names.map(name => name[..]))
