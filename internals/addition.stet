@@ -75,7 +75,7 @@ pub data Adder { layout: Layout, sign: Sign, prime: Modulus }
 // Returns the terms of a + b or a - b that are in a band.
 pub fn Adder.sum_within(self, a: Terms, b: Terms, band: Band) -> Terms {
   var left = Window.new(a, band, @layout), right = Window.new(b, band, @layout)
-  var out = Writer.new(@layout, @prime, window_terms)
+  var out = Writer.guessing(@layout, @prime, window_terms)
   loop {
     left.slide()
     right.slide()

@@ -239,7 +239,7 @@ fn Product.best_tiling(self) -> Tiling? {
 fn Product.sum_within(self, band: Band) -> Terms {
   weights = @tiling?.weights else List<Factor>()
   var sums = Sums.new(@shape.slots, @prime, weights)
-  var out = Writer.new(@cells.layout, @prime, page_terms)
+  var out = Writer.guessing(@cells.layout, @prime, page_terms)
   @merger.merge<0, 0>(@cells, @cells.within(@spans, band), (row, column, is_last) => {
     (a, b) = (@block(@rows[row]), @block(@columns[column]))
     match @tiling {

@@ -42,9 +42,12 @@ pub type Shape {
   axes: List<Axis>,
   // The bits of a key that its whole block has in common.
   shared_bits: List<u64>,
-  // What each slot adds to each word of its block's key, if a term can be in that slot.
-  offsets: List<Int>,
+  offsets: Offsets,
 }
+
+// What each slot adds to each word of its block's key, if a term can be in that slot. A slot has a
+// row of `width` values, and `columns` says which is each word's.
+type Offsets { values: List<Int>, width: Size, columns: List<Int> }
 
 // `last` is the field of the last variable that any term has.
 pub fn Shape.new(layout: Layout, take axes: List<Axis>, last: Field) -> Shape {
@@ -56,33 +59,39 @@ pub fn Shape.new(layout: Layout, take axes: List<Axis>, last: Field) -> Shape {
   var slots = 1
   for axis in axes { slots *= axis.size }
 
-  Shape { layout, slots, shared_bits, offsets: offsets_of(slots, axes, layout, last), axes }
+  Shape { layout, slots, shared_bits, offsets: Offsets.new(slots, axes, layout, last), axes }
 }
 
 // Each axis has room for its own highest exponent, but no term need have all those at once. So a
 // far slot's exponents can add up to more than any degree, and then it has no key to work out.
-fn offsets_of(slots: Size, axes: [Axis], layout: Layout, last: Field) -> List<Int> {
-  words = layout.words
-  var offsets = List.filled(slots * words, 0), stride = 1
+fn Offsets.new(slots: Size, axes: [Axis], layout: Layout, last: Field) -> Offsets {
+  // However many words no slot changes, they share one column of zeros.
+  var changed: List<Int> = [last.word]
+  for axis in axes { changed.push_unique(axis.field.word) }
+  columns: List<Int> = List.filled_by(layout.words, word => changed.find(word) else changed.size)
+  width = min(layout.words, changed.size + 1)
+  var values = List.filled(slots * width, 0), stride = 1
 
   // This is how much higher each slot's exponents could be, in all.
   var room = List.filled(slots, u64(0))
   room[0] = layout.format.capacity()
   for axis in axes {
     (step, rise) = (axis.step(layout, last), u64(1) << axis.twos)
-    for from in 0..stride * (axis.size - 1) {
-      if room[from] < rise { continue }
-      to = from + stride
-      room[to] = room[from] - rise
-      for word, change in step {
-        offsets[to * words + word] = offsets[from * words + word] + change
+    end = stride * (axis.size - 1)
+    for column, word in changed {
+      change = step[word]
+      for from in 0..end {
+        if room[from] < rise { continue }
+        to = from + stride
+        room[to] = room[from] - rise
+        values[to * width + column] = values[from * width + column] + change
       }
     }
 
     stride *= axis.size
   }
 
-  offsets
+  Offsets { values, width, columns }
 }
 
 // Returns what one step along an axis adds to each word of a key. The last exponent rises with the
@@ -116,5 +125,5 @@ pub inline fn Shape.share_a_block(self, a: [u64], b: [u64]) -> Bool {
 
 // Returns what a slot adds to one word of its block's key.
 pub inline fn Shape.offset<fixed>(self, slot: Int, word: Int) -> Int {
-  @offsets[slot * @layout.words_as<fixed>() + word]
+  @offsets.values[if fixed == 1 { slot } else { slot * @offsets.width + @offsets.columns[word] }]
 }

@@ -38,7 +38,7 @@ pub fn product(shorter: Terms, longer: Terms, target: Target) -> Terms {
 
 fn whole(cells: Grid, row_coefficients: [u64], coefficients: [u64], prime: Modulus) -> Terms {
   factors = row_coefficients.map(value => Factor.new(value, prime))
-  var out = Writer.new(cells.layout, prime, factors.size * coefficients.size)
+  var out = Writer.guessing(cells.layout, prime, factors.size * coefficients.size)
   Product.new(cells, factors, coefficients, prime).sum(cells.every_cell(), edit out)
   out.finish()
 }
@@ -75,7 +75,7 @@ inline fn by_bands(
   batches = bands.chunks((bands.size / 32).clamp(1, 32)).list()
   extents = batches.map(batch => Band { high: batch[0].high, low: batch[batch.size - 1].low })
   target.join(extents, at => {
-    var out = Writer.new(cells.layout, target.prime, band_cells)
+    var out = Writer.guessing(cells.layout, target.prime, band_cells)
     for band in batches[at] { write(band, edit out) }
     out.finish()
   })

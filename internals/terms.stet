@@ -228,7 +228,7 @@ pub type Writer {
   count: Int = 0,
 }
 
-// `expected` is a guess at the number of terms, which keeps a small polynomial's buffer small.
+// The buffer starts with room for `expected` terms, or for a page if that's fewer.
 pub inline fn Writer.new(layout: Layout, prime: Modulus, expected: Int) -> Writer {
   room = expected.clamp(1, page_terms)
   Writer {
@@ -237,6 +237,14 @@ pub inline fn Writer.new(layout: Layout, prime: Modulus, expected: Int) -> Write
     keys: List.filled(room * layout.words, u64(0)),
     coefficients: List.filled(room, u64(0)),
   }
+}
+
+// With longer keys, a page takes too many megabytes to set aside on a guess.
+const most_words_for_guess = 64
+
+// This is for a result that may be far shorter than `guess`.
+pub inline fn Writer.guessing(layout: Layout, prime: Modulus, guess: Int) -> Writer {
+  Writer.new(layout, prime, if layout.words > most_words_for_guess { 1 } else { guess })
 }
 
 // Adds a term at the end, unless its coefficient is zero. `word` returns each word of its key.
