@@ -4,10 +4,6 @@
 - **Which term order?** The spec packs the total degree with the exponents, but names no order. It's
   graded lexicographic: the higher total degree comes first, and ties go to the higher power of the
   ring's earliest variable.
-- **Must every single term pass through the heap?** The spec says that terms are merged through one.
-  It's taken to allow a block of neighboring terms as one entry, with a table to add up the terms
-  inside a block. A plain sum and most substitutions of a number in a long polynomial need no heap,
-  and nor does a power whose terms can't meet.
 - **What if the fields outgrow a machine word?** The spec's "one integer" then has several words, so
   a ring can have any number of variables.
 - **How far do fields widen?** To 64 bits, one of which is the guard. A total degree can be any Int
@@ -20,8 +16,13 @@
 4. Results contain no zero or repeated terms, and their terms are in order.
 5. Every answer is the one that I'd get by hand, modulo my prime.
 6. A product with a million terms needs little memory beyond the result.
+7. A valid calculation whose result fits in memory gives its answer, and never stops my program.
+8. An answer doesn't depend on how many unused variables the ring has, or on where they stand among
+   those that I use.
 
 ## Other rules
+- Settled by the owner: a block of terms may pass through the heap as one entry, and work that has
+  nothing to merge needs no heap.
 - A coefficient is shown as the residue that's nearest to zero, but a `Term` that's returned has one
   from 1 to the prime minus 1.
 - Zero has no terms and no degree. Anything to the power 0 is 1, including zero.

@@ -98,13 +98,18 @@ term is zero, is repeated, is out of order, or has a guard set.
 ## What's only tested
 
 Everything about whole polynomials is only tested, including that each operation asks for wide enough
-fields. So are keys of several words, powers, inverses, the primality test, and the sums of dense
-products, which are made in floats under a bound that keeps them exact.
+fields, and that a valid calculation never stops the program. So are keys of several words, powers,
+inverses, the primality test, and the sums of dense products, which are made in floats under a bound
+that keeps them exact.
 - Each calculation is compared with a plain model that packs nothing, on random polynomials whose
   exponents are near the edges of their fields.
 - The same model checks that quotient times divisor plus remainder is the original, and that the
   divisor's leading term divides no term of the remainder.
-- Printing and reading are compared with a plain printer and a plain parser.
+- Dense polynomials that fill their fields have to give the model's answers in rings of many sizes,
+  wherever the unused variables stand. Among thousands of variables, small products and quotients
+  may use at most eight times the product's memory.
+- Printing and reading are compared with a plain printer and a plain parser. Terms of very different
+  lengths are printed under a memory limit.
 - Each operation is run on a million terms or more, and checked by a formula or by undoing it.
 - Four products of over a million terms have their values checked, and may use at most a tenth more
   memory than their results.
