@@ -51,16 +51,23 @@ fn banded(shorter: Terms, longer: Terms, target: Target, count: Size) -> Terms {
     columns = longer.flat(layout)
     cells = Grid { layout, rows: rows.keys, columns: columns.keys }
     all = Product.new(cells, factors, columns.coefficients, prime)
-    return by_bands(cells, count, target, (band, edit out) => all.sum_within(band, edit out))
+    return by_bands(cells, count, target, (bands, edit out) => {
+      for band in bands { all.sum_within(band, edit out) }
+    })
   }
 
   outline_keys = outline_of(longer, layout)
   outline = Grid { layout, rows: rows.keys, columns: outline_keys }
-  by_bands(outline, count, target, (band, edit out) => {
-    near = columns_near(band, outline, longer)
-    if near.keys.is_empty() { return }
-    cells = Grid { ..outline, columns: near.keys }
-    Product.new(cells, factors, near.coefficients, prime).sum_within(band, edit out)
+  by_bands(outline, count, target, (bands, edit out) => {
+    // The bands share one copy. If each freed its own, the result's pages would be put in those
+    // larger blocks, and waste the rest of them.
+    var near = Flat {}
+    for band in bands {
+      load_columns_near(band, outline, longer, edit near)
+      if near.keys.is_empty() { continue }
+      cells = Grid { ..outline, columns: near.keys }
+      Product.new(cells, factors, near.coefficients, prime).sum_within(band, edit out)
+    }
   })
 }
 
@@ -69,14 +76,14 @@ inline fn by_bands(
   cells: Grid,
   count: Size,
   target: Target,
-  write: pure fn(Band, edit Writer),
+  write: pure fn([Band], edit Writer),
 ) -> Terms {
   bands = cells.bands(cells.every_cell(), count)
   batches = bands.chunks((bands.size / 32).clamp(1, 32)).list()
   extents = batches.map(batch => Band { high: batch[0].high, low: batch[batch.size - 1].low })
   target.join(extents, at => {
     var out = Writer.guessing(cells.layout, target.prime, band_cells)
-    for band in batches[at] { write(band, edit out) }
+    write(batches[at], edit out)
     out.finish()
   })
 }
@@ -91,8 +98,8 @@ fn outline_of(longer: Terms, layout: Layout) -> List<u64> {
   keys
 }
 
-// Returns every column that has a cell in a band, and a few beside those.
-fn columns_near(band: Band, outline: Grid, longer: Terms) -> Flat {
+// Copies every column that has a cell in a band, and a few beside those.
+fn load_columns_near(band: Band, outline: Grid, longer: Terms, edit columns: Flat) {
   var ranges = List<(Int, Int)>(), end = 0
   for span in reverse outline.every_cell() {
     start = max(end, (outline.first_below(span, band.high) - 1) * outline_step)
@@ -100,9 +107,8 @@ fn columns_near(band: Band, outline: Grid, longer: Terms) -> Flat {
     if start < end { ranges.push((start, end)) }
   }
 
-  var columns = Flat.with_room(ranges.sum(range => range.1 - range.0), outline.layout)
+  columns.clear()
   for range in ranges { columns.extend(longer, range.0, range.1, outline.layout) }
-  columns
 }
 
 // A grid, with the coefficients of its rows and its columns.

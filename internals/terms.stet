@@ -173,15 +173,15 @@ pub inline fn Terms.narrowed(take self) -> Terms {
 // Some terms in one piece, for a loop that reads them in any order.
 pub data Flat { keys: List<u64> = [], coefficients: List<u64> = [] }
 
-pub fn Flat.with_room(terms: Int, layout: Layout) -> Flat {
-  var flat = Flat {}
-  flat.keys.reserve_exact(terms * layout.words)
-  flat.coefficients.reserve_exact(terms)
-  flat
+pub fn Flat.clear(edit self) {
+  @keys.clear()
+  @coefficients.clear()
 }
 
 pub fn Terms.flat(self, layout: Layout) -> Flat {
-  var flat = Flat.with_room(@size, layout)
+  var flat = Flat {}
+  flat.keys.reserve_exact(@size * layout.words)
+  flat.coefficients.reserve_exact(@size)
   flat.extend(self, 0, @size, layout)
   flat
 }
@@ -214,8 +214,7 @@ pub fn Flat.extend(edit self, terms: Terms, start: Int, end: Int, layout: Layout
 }
 
 pub fn Flat.load(edit self, terms: Terms, start: Int, end: Int, layout: Layout) {
-  @keys.clear()
-  @coefficients.clear()
+  @clear()
   @extend(terms, start, end, layout)
 }
 

@@ -63,6 +63,7 @@ fn extent(block: Block) -> Int { block.slots[0] - block.slots[block.slots.size -
 
 fn coefficients_of(blocks: [Block], prime: Modulus) -> List<Int> {
   var all = List<Int>()
+  all.reserve_exact(blocks.sum(block => block.slots.size))
   for block in blocks {
     for value in block.narrow { all.push(modular.nearest_to_zero(value, prime)) }
     for value in block.wide { all.push(modular.nearest_to_zero(value, prime)) }
