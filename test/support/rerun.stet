@@ -1,0 +1,11 @@
+// Runs a script again in a new process, which has its own memory and its own number of cores.
+
+import exec
+import unix { Process }
+
+// Returns what the script printed when it was given this argument. It fails if the script does.
+pub fn on_cores(count: Int, argument: Str) -> Text {
+  :ok(path) = Process.program_path() else panic("can't find the script")
+  start = exec.Start { env: [exec.Variable { name: "STET_CORES", value: "{count}" }] }
+  exec.output(exec.any_program(path, ["{argument}"]), start)
+}
