@@ -17,7 +17,7 @@ table Case | prime: Int  | terms: Int | term_bytes: Int | table_megabytes: Int {
   widened  | large_prime | 33 << 16   | 24              | 0
   merged   | large_prime | 1_155_540  | 16              | 0
   narrow   | small_prime | 1 << 21    | 10              | 0
-  dense    | small_prime | 1_028_790  | 10              | 6
+  dense    | small_prime | 1_080_000  | 10              | 6
 }
 
 fn Case.factors(self) -> (Polynomial, Polynomial) {
@@ -38,10 +38,10 @@ fn Case.factors(self) -> (Polynomial, Polynomial) {
     // A small prime's coefficients take two bytes.
     :narrow => (rectangle(ring, "x", 64, "y"), rectangle(ring, "z", 32, "w"))
     // These nearly fill the room that tiles are allowed.
-    :dense => {
-      power = ring.parse("1 + w + x + y + z").power(34)
-      (power, power)
-    }
+    :dense => (
+      series(ring, "y", 64).multiply(rectangle(ring, "z", 64, "x")),
+      series(ring, "y", 12).multiply(series(ring, "z", 12)).multiply(series(ring, "w", 6)),
+    )
   }
 }
 
@@ -90,7 +90,7 @@ fn Case.check(self) {
     panic("the product has the wrong value")
   }
 
-  if product.divide(a).quotient != b or (a != b and product.divide(b).quotient != a) {
+  if product.divide(a).quotient != b or product.divide(b).quotient != a {
     panic("dividing didn't undo multiplying")
   }
 
