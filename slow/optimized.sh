@@ -1,0 +1,12 @@
+#!/bin/sh
+# Runs the largest inputs and many more random rounds in optimized builds, which the gate doesn't
+# make, on several numbers of cores. Run it from the project's top. It takes a few minutes.
+set -e
+
+stet build test/large_inputs.stet -o tmp/large_inputs
+stet build test/random_rounds.stet -o tmp/random_rounds
+for cores in 1 3 4; do
+  STET_CORES=$cores tmp/large_inputs
+  STET_CORES=$cores tmp/random_rounds "${cores}000" 300
+done
+echo "All the answers were right."
