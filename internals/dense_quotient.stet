@@ -9,7 +9,7 @@ import ./page { is_narrow }
 import ./quotient { Tail }
 import ./terms { Flat, Terms, Writer }
 
-const most_slots = 1 << 18
+pub const most_slots = 1 << 18
 
 // Clearing a slot takes about as long as this share of a pair of terms.
 const cells_per_slot = 64
@@ -17,12 +17,17 @@ const cells_per_slot = 64
 // `fields` are those of the digits, from the most significant, and `last` is the last exponent's.
 pub type Numbering { layout: Layout, fields: List<Field>, last: Field, radix: Int, slots: Size }
 
-// Returns none if the table would be too large. The keys are the dividend's and the divisor's.
-pub fn Numbering.of(multiples: [u64], divisor: [u64], layout: Layout) -> Numbering? {
-  room =
-    min(multiples.size / layout.words * (divisor.size / layout.words) / cells_per_slot, most_slots)
+// Returns how many slots a table is worth, for these numbers of terms.
+pub fn room_for(multiples: Size, divisor: Size) -> Size {
+  room = min(multiples * divisor / cells_per_slot, most_slots)
+  if room < cells_per_slot { 0 } else { room }
+}
+
+// Returns none if the table would have more than `room` slots. The keys are the dividend's and the
+// divisor's.
+pub fn Numbering.of(multiples: [u64], divisor: [u64], layout: Layout, room: Size) -> Numbering? {
   degree = layout.degree(multiples) - layout.degree(divisor)
-  if degree >= room or room < cells_per_slot { return none }
+  if degree >= room { return none }
 
   var used = layout.constant_key()
   for keys in [multiples, divisor] {

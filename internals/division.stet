@@ -1,6 +1,7 @@
 // Division with a remainder.
 
 import ./block_product
+import ./dense_quotient
 import ./layout { Layout }
 import ./long_division
 import ./modular { Modulus }
@@ -50,12 +51,27 @@ pub fn divide(dividend: Terms, divisor: Terms, prime: Modulus) -> (Terms, Terms)
       return long_division.divide(dividend, keys, coefficients, prime)
     }
 
-    // Only the terms that the leading term divides have any say in the quotient. So it's found from
-    // those alone, and then its product is subtracted on several cores.
-    found = quotient.find(multiples(dividend, leading, prime), keys, coefficients, prime)
-    remainder = multiplication.subtract_product(dividend, found, divisor, prime)
-    (found.narrowed(), remainder)
+    in_two_steps(dividend, divisor, keys, coefficients, prime, count => {
+      dense_quotient.room_for(count, divisor.size)
+    })
   })
+}
+
+// Only the terms that the leading term divides have any say in the quotient. So it's found from
+// those alone, and then its product is subtracted on several cores. `room` is passed the number of
+// those terms, and returns the most slots that a table may have.
+fn in_two_steps(
+  dividend: Terms,
+  divisor: Terms,
+  keys: [u64],
+  coefficients: [u64],
+  prime: Modulus,
+  room: fn(Size) -> Size,
+) -> (Terms, Terms) {
+  divisible = multiples(dividend, keys[..dividend.layout.words], prime)
+  found = quotient.find(divisible, keys, coefficients, room(divisible.size), prime)
+  remainder = multiplication.subtract_product(dividend, found, divisor, prime)
+  (found.narrowed(), remainder)
 }
 
 fn may_have_short_quotient(dividend: Terms, divisor: Terms, sampled: Int) -> Bool {

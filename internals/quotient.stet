@@ -13,22 +13,34 @@ import ./terms { Terms, Writer }
 import ./word { hash }
 
 // `multiples` has the dividend's terms that the leading term divides, and the divisor's keys are in
-// its layout. So is the result.
-pub fn find(multiples: Terms, keys: [u64], coefficients: [u64], prime: Modulus) -> Terms {
+// its layout. So is the result. Keys aren't hashed if they fit in a table of `room` slots.
+pub fn find(
+  multiples: Terms,
+  keys: [u64],
+  coefficients: [u64],
+  room: Size,
+  prime: Modulus,
+) -> Terms {
   if multiples.is_empty() { return multiples }
   if multiples.layout.words == 1 {
-    merged<1>(multiples, keys, coefficients, prime)
+    merged<1>(multiples, keys, coefficients, room, prime)
   } else {
-    merged<0>(multiples, keys, coefficients, prime)
+    merged<0>(multiples, keys, coefficients, room, prime)
   }
 }
 
-fn merged<fixed>(multiples: Terms, keys: [u64], coefficients: [u64], prime: Modulus) -> Terms {
+fn merged<fixed>(
+  multiples: Terms,
+  keys: [u64],
+  coefficients: [u64],
+  room: Size,
+  prime: Modulus,
+) -> Terms {
   layout = multiples.layout
   words = layout.words_as<fixed>()
   tail = Tail<fixed>.new(keys, coefficients, layout, prime)
   given = multiples.flat(layout)
-  if Numbering.of(given.keys, keys, layout) is some(numbering) {
+  if Numbering.of(given.keys, keys, layout, room) is some(numbering) {
     return dense_quotient.find<fixed>(given, tail, numbering, prime)
   }
 
