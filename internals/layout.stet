@@ -5,6 +5,8 @@
 // the one that comes first in graded lexicographic order. No field crosses from one word to the
 // next, which lets each word be added or subtracted by itself.
 
+part proofs/layout
+
 import masks
 import ./word { Format }
 
@@ -15,6 +17,11 @@ pub type Layout {
   pub readonly words: Size,
   pub readonly format: Format,
 } where words >= 1
+  // There's a field for the degree and for each variable, and wider fields wouldn't be enough.
+  claim @words * @format.count > @variables
+  claim every wider: Format {
+    if wider.count < @format.count { @words * wider.count <= @variables }
+  }
 
 pub Layout is Equal
 
@@ -36,7 +43,25 @@ pub fn Layout.new(variables: Size, degree: Degree) -> Layout {
 
 // Returns the layout for the same variables and another degree, which is usually this one.
 pub inline fn Layout.for_degree(self, degree: Degree) -> Layout {
+  claim result.variables == @variables and result.format.capacity() >= degree
+
   if @words == 1 and degree <= @format.capacity() { self } else { Layout.new(@variables, degree) }
+}
+
+// Returns a key's field with its guard. Field 0 is the degree, and field 1 is the first exponent.
+pub spec fn Layout.field_at(self, key: [u64], n: Int) -> Int {
+  if n < 0 { return 0 }
+  @format.field(key.get(n / @format.count) else 0, @format.count - 1 - n % @format.count)
+}
+
+// The key has these exponents and their sum, with no guard or other bit set.
+pub spec fn Layout.encodes(self, key: [u64], exponents: [Int]) -> Bool {
+  key.size == @words
+    and exponents.size == @variables
+    and (every word in key { @format.is_within_fields(word) })
+    and @field_at(key, 0) == exponents.sum()
+    and exponents.sum() <= @format.capacity()
+    and every n in 1..@words * @format.count { @field_at(key, n) == (exponents.get(n - 1) else 0) }
 }
 
 // A hot loop is generic over `fixed`, the number of words in a key, which lets the compiler unroll
@@ -55,11 +80,21 @@ pub inline fn Field.of(self, word: u64) -> u64 { (word >> @shift) & @mask }
 // Returns a word that has 1 in this field.
 pub inline fn Field.unit(self) -> u64 { u64(1) << @shift }
 
+pub spec fn Layout.locates(self, field: Field, n: Int) -> Bool {
+  field.word == n / @format.count
+    and field.shift == (@format.count - 1 - n % @format.count) * @format.width
+    and field.mask == @format.capacity()
+}
+
 pub inline fn Layout.degree_field(self) -> Field {
+  claim @locates(result, 0)
+
   Field { word: 0, shift: (@format.count - 1) * @format.width, mask: @format.capacity() }
 }
 
 pub fn Layout.field(self, variable: Size) -> Field {
+  claim @locates(result, variable + 1)
+
   (word, index) = @position(variable)
   Field { word, shift: index * @format.width, mask: @format.capacity() }
 }
@@ -74,14 +109,23 @@ pub inline fn Layout.field_after(self, field: Field) -> Field {
   Field { ..@degree_field(), word: field.word + 1 }
 }
 
-pub fn Layout.degree(self, key: [u64]) -> Degree { Int(@format.field(key[0], @format.count - 1)) }
+pub fn Layout.degree(self, key: [u64]) -> Degree {
+  claim result == @field_at(key, 0)
+
+  Int(@format.field(key[0], @format.count - 1))
+}
 
 pub fn Layout.exponent(self, key: [u64], variable: Size) -> Degree {
+  claim result == @field_at(key, variable + 1)
+
   (word, index) = @position(variable)
   Int(@format.field(key[word], index))
 }
 
 pub fn Layout.exponents(self, key: [u64]) -> List<Int> {
+  claim result.size == @variables
+  claim every variable, exponent in result { exponent == @field_at(key, variable + 1) }
+
   List.filled_by(@variables, variable => @exponent(key, variable))
 }
 
@@ -148,13 +192,23 @@ pub fn Layout.key_of(self, variable: Size) -> List<u64> {
 }
 
 pub fn Layout.pack(self, exponents: [Int], edit key: [u64]) {
-  require exponents.size == @variables
+  require exponents.size == @variables, key.size == @words
+  claim @encodes(key, exponents)
 
   key.fill(0)
   key[0] = @format.only(u64(exponents.sum()), @format.count - 1)
+  proof has_only_degree(self, key, u64(exponents.sum()))
   for variable, exponent in exponents {
+    invariant every word in key { @format.is_within_fields(word) }
+    invariant @field_at(key, 0) == exponents.sum()
+    invariant every n in 1..@words * @format.count {
+      @field_at(key, n) == if n <= variable { exponents[n - 1] } else { 0 }
+    }
+
+    spec before = key
     (word, index) = @position(variable)
     key[word] |= @format.only(u64(exponent), index)
+    proof sets_one_field(self, before, key, variable + 1, u64(exponent))
   }
 }
 
@@ -162,17 +216,110 @@ pub fn Layout.pack(self, exponents: [Int], edit key: [u64]) {
 pub fn Layout.repack(self, source: Layout, source_keys: [u64], edit keys: [u64]) {
   require source.variables == @variables
 
+  // Widening or narrowing changes no exponent.
+  claim every at in 0..keys.size / @words {
+    @is_same_term(@key_at(keys, at), source, source.key_at(source_keys, at))
+  }
+
+  proof more_words_are_wider(self, source)
   if source.words == @words { return keys.copy_from(source_keys) }
 
   keys.fill(0)
   count = keys.size / @words
+  prove every at in 0..count {
+    @has_copied(@key_at(keys, at), source, source.key_at(source_keys, at), 0)
+  } by {
+    copies_none(self, @key_at(keys, at), source, source.key_at(source_keys, at))
+  }
+
   var from = source.degree_field(), to = @degree_field()
-  for _ in 0..=@variables {
-    unit = to.unit()
-    for at in 0..count {
-      keys[at * @words + to.word] |= from.of(source_keys[at * source.words + from.word]) * unit
+  for n in 0..@variables + 1 {
+    invariant source.locates(from, n) and @locates(to, n)
+    invariant every at in 0..count {
+      @has_copied(@key_at(keys, at), source, source.key_at(source_keys, at), n)
+    }
+
+    spec before = keys
+    @copy_field(source, source_keys, from, edit keys, to, count)
+    prove every at in 0..count {
+      @has_copied(@key_at(keys, at), source, source.key_at(source_keys, at), n + 1)
+    } by {
+      copies_one_more(
+        self,
+        @key_at(before, at),
+        to,
+        source,
+        source.key_at(source_keys, at),
+        from,
+        n,
+      )
+    }
+
+    proof {
+      steps_to_next_field(source, from, n)
+      steps_to_next_field(self, to, n)
     }
 
     (from, to) = (source.field_after(from), @field_after(to))
   }
+
+  prove every at in 0..count {
+    @is_same_term(@key_at(keys, at), source, source.key_at(source_keys, at))
+  } by {
+    copies_all(self, @key_at(keys, at), source, source.key_at(source_keys, at))
+  }
+}
+
+inline fn Layout.copy_field(
+  self,
+  source: Layout,
+  source_keys: [u64],
+  from: Field,
+  edit keys: [u64],
+  to: Field,
+  count: Size,
+) {
+  require count * @words <= keys.size, count * source.words <= source_keys.size
+  require from.word < source.words, to.word < @words
+  claim every at in 0..count {
+    @key_at(keys, at) == with_field(@key_at(old keys, at), to, source.key_at(source_keys, at), from)
+  }
+
+  unit = to.unit()
+  for at in 0..count {
+    invariant every other in 0..count {
+      @key_at(keys, other)
+        == if other < at {
+          with_field(@key_at(old keys, other), to, source.key_at(source_keys, other), from)
+        } else {
+          @key_at(old keys, other)
+        }
+    }
+
+    spec before = keys
+    bits = from.of(source_keys[at * source.words + from.word]) * unit
+    keys[at * @words + to.word] |= bits
+    proof changes_one_key(self, before, at, to.word, before[at * @words + to.word] | bits)
+  }
+}
+
+// Returns one of the keys in a list, or no words if there's no such key.
+pub spec fn Layout.key_at(self, keys: [u64], at: Int) -> [u64] {
+  if 0 <= at and (at + 1) * @words <= keys.size { keys[at * @words..(at + 1) * @words] } else { [] }
+}
+
+// A key has the exponents of one in another layout, if its fields can hold their sum.
+pub spec fn Layout.is_same_term(self, key: [u64], source: Layout, source_key: [u64]) -> Bool {
+  every exponents: List<Int> {
+    if source.encodes(source_key, exponents) and exponents.sum() <= @format.capacity() {
+      @encodes(key, exponents)
+    }
+  }
+}
+
+// This lets a sum take whichever layout has more words, and lets keys of equal length be copied.
+pub proof fn more_words_are_wider(a: Layout, b: Layout) {
+  require a.variables == b.variables
+  claim if a.words >= b.words { a.format.capacity() >= b.format.capacity() }
+  claim if a.words == b.words { a.format == b.format }
 }

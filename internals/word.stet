@@ -41,6 +41,8 @@ pub inline fn Format.only(self, value: u64, index: Int) -> u64 {
     }
   } by bits
 
+  claim @is_within_fields(result) by bits
+
   value << (index * @width)
 }
 
