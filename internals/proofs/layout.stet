@@ -134,7 +134,7 @@ proof fn copies_all(layout: Layout, key: [u64], source: Layout, source_key: [u64
   }
 }
 
-proof fn exponents_are_in_range(layout: Layout, key: [u64], exponents: [Int]) {
+pub proof fn exponents_are_in_range(layout: Layout, key: [u64], exponents: [Int]) {
   require layout.encodes(key, exponents)
   claim every exponent in exponents { 0 <= exponent <= exponents.sum() }
 
