@@ -16,7 +16,7 @@ pub type Sign = plus | minus
 
 // Returns a + b or a - b. If one has narrower fields, its keys are widened as they're read.
 pub fn sum(a: Terms, sign: Sign, b: Terms, prime: Modulus) -> Terms {
-  layout = if a.layout.words >= b.layout.words { a.layout } else { b.layout }
+  layout = a.layout.or_wider(b.layout)
   adder = Adder { layout, sign, prime }
   if a.size + b.size <= window_terms {
     var out = Writer.new(layout, prime, a.size + b.size)

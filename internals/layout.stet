@@ -48,6 +48,21 @@ pub inline fn Layout.for_degree(self, degree: Degree) -> Layout {
   if @words == 1 and degree <= @format.capacity() { self } else { Layout.new(@variables, degree) }
 }
 
+// Returns whichever layout has room for the terms of both.
+pub inline fn Layout.or_wider(self, other: Layout) -> Layout {
+  claim if @variables == other.variables {
+    result.format.capacity() == max(@format.capacity(), other.format.capacity())
+  }
+
+  if @words >= other.words { self } else { other }
+}
+
+pub inline fn Layout.can_hold_product(self, a: Degree, b: Degree) -> Bool {
+  claim result == (a + b <= @format.capacity())
+
+  u64(a) + u64(b) <= @format.capacity()
+}
+
 // Returns a key's field with its guard. Field 0 is the degree, and field 1 is the first exponent.
 pub spec fn Layout.field_at(self, key: [u64], n: Int) -> Int {
   if n < 0 { return 0 }
@@ -193,6 +208,7 @@ pub fn Layout.key_of(self, variable: Size) -> List<u64> {
 
 pub fn Layout.pack(self, exponents: [Int], edit key: [u64]) {
   require exponents.size == @variables, key.size == @words
+  proved require exponents.sum() <= @format.capacity()
   claim @encodes(key, exponents)
 
   key.fill(0)
@@ -317,7 +333,7 @@ pub spec fn Layout.is_same_term(self, key: [u64], source: Layout, source_key: [u
   }
 }
 
-// This lets a sum take whichever layout has more words, and lets keys of equal length be copied.
+// This is why two layouts can be compared by their numbers of words.
 pub proof fn more_words_are_wider(a: Layout, b: Layout) {
   require a.variables == b.variables
   claim if a.words >= b.words { a.format.capacity() >= b.format.capacity() }

@@ -8,9 +8,9 @@ import ./layout { Layout }
 import ./modular { Factor, Modulus }
 import ./terms { Flat, Terms, Writer, part_terms }
 
-// The layout has to be wide enough for the power.
 pub fn power(base: Terms, exponent: Size, layout: Layout, prime: Modulus) -> Terms? {
   require base.size >= 2, exponent < prime
+  proved require base.degree() * exponent <= layout.format.capacity()
 
   order = try peeling_order(base)
   (factorial, inverses) = factorials(exponent, prime)

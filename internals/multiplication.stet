@@ -24,13 +24,17 @@ pub fn product(a: Terms, b: Terms, prime: Modulus) -> Terms {
   multiply(a, b, Target { layout: a.layout.for_degree(a.degree() + b.degree()), prime })
 }
 
-// Returns minuend - a * b. The product's degree mustn't be higher than the minuend's.
+// Returns minuend - a * b.
 pub fn subtract_product(minuend: Terms, a: Terms, b: Terms, prime: Modulus) -> Terms {
+  require minuend.layout.can_hold_product(a.degree(), b.degree())
+
   if a.is_empty() or b.is_empty() { return minuend }
   multiply(a, b, Target { layout: minuend.layout, prime, minuend }).narrowed()
 }
 
 fn multiply(a: Terms, b: Terms, target: Target) -> Terms {
+  proved require target.layout.can_hold_product(a.degree(), b.degree())
+
   // The working memory goes by the number of rows, so those come from the shorter factor.
   rows = if a.size <= b.size { a } else { b }
   columns = if a.size <= b.size { b } else { a }
@@ -94,6 +98,7 @@ pub fn power(base: Terms, exponent: Int, prime: Modulus) -> Terms {
 // order.
 fn raised_termwise(base: Terms, exponent: Int, prime: Modulus) -> Terms {
   require exponent > 0
+  claim base.degree() * exponent <= result.layout.format.capacity()
 
   layout = Layout.new(base.layout.variables, base.degree() * exponent)
   var out = Writer.new(layout, prime, base.size), key = layout.constant_key()

@@ -149,6 +149,8 @@ fn Parser.read_new_power(
   edit pile: Pile,
   edit memo: Memo,
 ) -> (Int, Int) {
+  claim if succeeds { result.0 <= pile.layout.format.capacity() }
+
   (variable, exponent, after) = @power(start)
   total = degree.checked_add(exponent)
     else fail Mistake { offset: start, message: degree_too_large }

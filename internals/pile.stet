@@ -30,6 +30,9 @@ pub inline fn Pile.move_in(edit self, edit key: [u64], coefficient: u64) {
 
 // Makes room for a higher degree, both in the pile and in a key that's being built for it.
 pub fn Pile.widen(edit self, degree: Degree, edit key: List<u64>) {
+  proved require degree > @layout.format.capacity()
+  claim degree <= @layout.format.capacity()
+
   wider = Layout.new(@layout.variables, degree)
   narrow = replace(edit key, wider.constant_key())
   wider.repack(@layout, narrow, edit key)
@@ -37,6 +40,8 @@ pub fn Pile.widen(edit self, degree: Degree, edit key: List<u64>) {
 }
 
 fn Pile.repack(edit self, wider: Layout) {
+  proved require wider.format.capacity() >= @layout.format.capacity()
+
   var keys = List.filled(@coefficients.size * wider.words, u64(0))
   wider.repack(@layout, @keys, edit keys)
   @keys = keys

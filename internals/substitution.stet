@@ -4,7 +4,7 @@ import ./addition
 import ./block_product { Pair, fewest_cells }
 import ./folding
 import ./grouping { Group, split_by_power }
-import ./layout { Degree }
+import ./layout { Degree, Layout, field_reads_key }
 import ./modular { Modulus }
 import ./multiplication { power, product }
 import ./pile { Pile }
@@ -17,17 +17,65 @@ const longest_step_power = 20
 
 // Returns the highest degree that any one term will have, or none if that isn't a Degree.
 pub fn degree_after(a: Terms, variable: Size, value: Terms) -> Degree? {
-  if value.degree() <= 1 { return a.degree() }
-
-  (field, growth) = (a.layout.field(variable), value.degree() - 1)
-  var highest: i128 = 0
-  for placed in a.placed_pages() {
-    for key in placed.page.keys.chunks(a.layout.words) {
-      highest = max(highest, a.layout.degree(key) + i128(field.of(key[field.word])) * growth)
+  claim if value.degree() > 1 and result is some(degree) {
+    every placed in a.placed_pages() {
+      stays_within(degree, a.layout, placed.page.keys, variable, value.degree())
     }
   }
 
+  if value.degree() <= 1 { return a.degree() }
+
+  var highest: i128 = 0
+  for at, placed in a.placed_pages() {
+    invariant every done in a.placed_pages()[..at] {
+      stays_within(Int(highest), a.layout, done.page.keys, variable, value.degree())
+    }
+
+    highest = max(highest, highest_after(a.layout, placed.page.keys, variable, value.degree()))
+  }
+
   if highest > Int.max_value() { none } else { Int(highest) }
+}
+
+fn highest_after(layout: Layout, keys: [u64], variable: Size, value_degree: Degree) -> i128 {
+  claim stays_within(Int(result), layout, keys, variable, value_degree)
+
+  field = layout.field(variable)
+  var highest: i128 = 0
+  for at in 0..keys.size / layout.words {
+    invariant highest >= 0
+    invariant every done in 0..at {
+      replaced_degree(layout, layout.key_at(keys, done), variable, value_degree) <= highest
+    }
+
+    key = keys.chunk(at, layout.words)
+    prove key == layout.key_at(keys, at)
+    highest =
+      max(highest, layout.degree(key) + i128(field.of(key[field.word])) * (value_degree - 1))
+    proof field_reads_key(layout, field, key, variable + 1)
+    prove replaced_degree(layout, key, variable, value_degree) <= highest
+  }
+
+  highest
+}
+
+spec fn stays_within(
+  degree: Int,
+  layout: Layout,
+  keys: [u64],
+  variable: Size,
+  value_degree: Int,
+) -> Bool {
+  every at in 0..keys.size / layout.words {
+    replaced_degree(layout, layout.key_at(keys, at), variable, value_degree) <= degree
+  }
+}
+
+// Returns a term's degree once a variable is replaced. No stored key has a guard set.
+spec fn replaced_degree(layout: Layout, key: [u64], variable: Size, value_degree: Int) -> Int {
+  exponent = layout.field_at(key, variable + 1)
+  if exponent > layout.format.capacity() { return 0 }
+  layout.field_at(key, 0) - exponent + exponent * value_degree
 }
 
 // `degree` has to come from `degree_after`.

@@ -23,6 +23,8 @@ const outline_step = 64
 
 // Neither factor may be zero.
 pub fn product(shorter: Terms, longer: Terms, target: Target) -> Terms {
+  proved require target.layout.can_hold_product(shorter.degree(), longer.degree())
+
   count = shorter.size * longer.size / max(band_cells, band_cells_per_row * shorter.size)
   if count > 1 and shorter.size * longer.size >= fewest_banded {
     return banded(shorter, longer, target, count)

@@ -150,6 +150,8 @@ pub inline fn Terms.map_pages(self, layout: Layout, change: pure fn(Page) -> Pag
 
 // Returns the same terms in another layout. It frees each old page as soon as that's been copied.
 pub fn Terms.into_layout(take self, layout: Layout) -> Terms {
+  require @degree() <= layout.format.capacity()
+
   if layout == @layout { return self }
 
   source = @layout

@@ -81,6 +81,16 @@ proof fn reads_field(format: Format, field: Field, word: u64, index: Int) {
   claim field.of(word) == format.field(word, index)
 }
 
+pub proof fn field_reads_key(layout: Layout, field: Field, key: [u64], n: Int) {
+  require n >= 0, layout.locates(field, n), field.word < key.size
+  claim if layout.field_at(key, n) <= layout.format.capacity() {
+    field.of(key[field.word]) == layout.field_at(key, n)
+  } by {
+    count = layout.format.count
+    reads_field(layout.format, field, key[field.word], count - 1 - n % count)
+  }
+}
+
 proof fn writes_field(format: Format, field: Field, value: u64, index: Int) {
   require 0 <= index < format.count, value <= format.capacity(), field.shift == index * format.width
   claim value *% field.unit() == format.only(value, index)
@@ -108,12 +118,7 @@ proof fn copies_one_more(
   if layout.has_room_for(source, source_key) {
     prove from.word < source_key.size and to.word < key.size
     value = from.of(source_key[from.word])
-    reads_field(
-      source.format,
-      from,
-      source_key[from.word],
-      source.format.count - 1 - n % source.format.count,
-    )
+    field_reads_key(source, from, source_key, n)
     writes_field(layout.format, to, value, layout.format.count - 1 - n % layout.format.count)
     sets_one_field(layout, key, with_field(key, to, source_key, from), n, value)
   }
