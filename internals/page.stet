@@ -25,6 +25,8 @@ pub fn Page.new(
   take coefficients: List<u64>,
 ) -> Page {
   require not coefficients.is_empty(), keys.size == coefficients.size * layout.words
+  claim result.keys == old keys and are_sound(layout, result.keys)
+  claim not result.wide.has(0) and not result.narrow.has(0)
 
   check_keys(layout, keys)
   if has_zero(coefficients) { panic("a term is zero") }
@@ -41,26 +43,72 @@ pub inline fn is_narrow(prime: Modulus) -> Bool { prime <= 1 << 16 }
 simd fn narrowed(coefficients: [u64]) -> List<u16> { coefficients.map(value => u16(value)) }
 
 simd fn has_zero(coefficients: [u64]) -> Bool {
+  claim result == coefficients.has(0)
+
   var zeros: u64 = 0
-  for value in coefficients { zeros |= u64(value == 0) }
+  for at, value in coefficients {
+    invariant (zeros != 0) == coefficients[..at].has(0)
+
+    zeros |= u64(value == 0)
+  }
+
   zeros != 0
 }
 
+// No key has a guard set, and each is below the one before it.
+spec fn are_sound(layout: Layout, keys: [u64]) -> Bool {
+  (every word in keys { layout.format.has_clear_guards(word) })
+    and every term in 1..keys.size / layout.words {
+      falls_at(keys, term * layout.words, layout.words)
+    }
+}
+
+// The key that ends at this word is greater than the one that starts there.
+spec fn falls_at(keys: [u64], at: Int, words: Int) -> Bool {
+  0 < words <= at <= keys.size - words and exceeds(keys[at - words..at], keys[at..at + words])
+}
+
+spec fn exceeds(a: [u64], b: [u64]) -> Bool {
+  any at in 0..min(a.size, b.size) {
+    a[at] > b[at] and every before in 0..at { a[before] == b[before] }
+  }
+}
+
 simd fn check_keys(layout: Layout, keys: [u64]) {
+  claim are_sound(layout, keys)
+
   var bits: u64 = 0, faults: u64 = 0
-  for word in keys { bits |= word }
+  for at, word in keys {
+    invariant if layout.format.has_clear_guards(bits) {
+      every earlier in keys[..at] { layout.format.has_clear_guards(earlier) }
+    }
+
+    bits |= word
+  }
 
   words = layout.words
   if words == 1 {
-    for at in 1..keys.size { faults |= u64(keys[at - 1] <= keys[at]) }
+    for at in 1..keys.size {
+      invariant faults != 0 or every term in 1..at { falls_at(keys, term, 1) }
+
+      faults |= u64(keys[at - 1] <= keys[at])
+      proof first_two_words_decide(keys, at, 1)
+    }
   } else if words == 2 {
     for at in 2..keys.size - 1 by 2 {
+      invariant faults != 0 or every term in 1..at / 2 { falls_at(keys, 2 * term, 2) }
+
       faults |= u64(
         (keys[at - 2] < keys[at]) | ((keys[at - 2] == keys[at]) & (keys[at - 1] <= keys[at + 1]))
       )
+      proof first_two_words_decide(keys, at, 2)
     }
   } else {
-    for at in words..keys.size by words {
+    for term in 1..keys.size / words {
+      invariant faults != 0 or every done in 1..term { falls_at(keys, done * words, words) }
+
+      at = term * words
+      proof first_two_words_decide(keys, at, words)
       if keys[at - words] > keys[at] { continue }
       faults |= u64(not is_greater(keys[at - words..at], keys[at..at + words]))
     }
@@ -70,8 +118,22 @@ simd fn check_keys(layout: Layout, keys: [u64]) {
   if not layout.format.has_clear_guards(bits) { panic("an exponent has overflowed its field") }
 }
 
+proof fn first_two_words_decide(keys: [u64], at: Int, words: Int) {
+  require 0 < words <= at <= keys.size - words
+  claim if keys[at - words] > keys[at] { falls_at(keys, at, words) }
+  claim if words > 1 and keys[at - words] == keys[at] and keys[at - words + 1] > keys[at + 1] {
+    falls_at(keys, at, words)
+  }
+
+  (a, b) = (keys[at - words..at], keys[at..at + words])
+  prove a[0] == keys[at - words] and b[0] == keys[at]
+  prove if words > 1 { a[1] == keys[at - words + 1] and b[1] == keys[at + 1] }
+}
+
 // Compares two keys of the same layout, as integers.
 pub inline fn is_greater(a: [u64], b: [u64]) -> Bool {
+  claim result == exceeds(a, b)
+
   for at, word in a {
     if word != b[at] { return word > b[at] }
   }
@@ -98,6 +160,8 @@ pub simd fn Page.copy_coefficients(self, start: Int, end: Int, edit to: List<u64
 }
 
 pub fn Page.repack(edit self, source: Layout, layout: Layout) {
+  claim are_sound(layout, @keys)
+
   var keys = List.filled(@size() * layout.words, u64(0))
   layout.repack(source, @keys, edit keys)
   check_keys(layout, keys)
