@@ -1,6 +1,7 @@
 // The running sums for one block of a product, with one for each slot.
 
 import masks
+import ./limbs { largest_sum }
 import ./modular { Factor, Modulus }
 import ./page { is_narrow }
 import ./tiles { Tiling, overhang }
@@ -136,7 +137,7 @@ pub inline fn Sums.drain(edit self, visit: fn(Int, u64)) {
       for plane, weight in @weights {
         sum = replace(edit @tiled[plane * size + slot], 0.0)
         if sum == 0.0 { continue }
-        whole = sum.to_int() else panic("a sum is a whole number")
+        whole = sum.to_int(-largest_sum, largest_sum) else panic("a sum may have been rounded")
         share = weight.times(u64(whole.abs()), @prime)
         total = modular.add(total, [share, modular.negate(share, @prime)][Int(whole < 0)], @prime)
       }

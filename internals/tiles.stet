@@ -49,12 +49,21 @@ pub fn Tiling.of(rows: [Block], columns: [Block], prime: Modulus) -> Tiling? {
     min(cells / (windows * tiles * (1 + Int(is_narrow(prime)))), most_bytes / plane_bytes)
   if most_planes == 0 { return none }
 
+  Tiling.new(
+    rows,
+    columns,
+    if most_planes >= 6 { 3 } else if most_planes >= 3 { 2 } else { 1 },
+    prime,
+  )
+}
+
+// Returns none if a sum might be rounded, even with `most_limbs`.
+fn Tiling.new(rows: [Block], columns: [Block], most_limbs: Int, prime: Modulus) -> Tiling? {
   (a, b) = (coefficients_of(rows, prime), coefficients_of(columns, prime))
-  limbs =
-    try Limbs.fewest(a, b, if most_planes >= 6 { 3 } else if most_planes >= 3 { 2 } else { 1 })
+  limbs = try Limbs.fewest(a, b, most_limbs)
   Tiling {
-    tiles: Patches<lanes>.new(rows, a, limbs, tiles),
-    windows: Patches<window_size>.new(columns, b, limbs, windows),
+    tiles: Patches<lanes>.new(rows, a, limbs),
+    windows: Patches<window_size>.new(columns, b, limbs),
     weights: limbs.planes().map(plane => limbs.weight(plane, prime)),
   }
 }
@@ -83,8 +92,8 @@ pub fn Tiling.add_product(self, row: Int, column: Int, edit sums: [F64]) {
 // In each plane, a block's patches run from its start to the next block's.
 type Patches<size> { planes: List<List<Patch<size>>>, starts: List<Size> }
 
-// `coefficients` has those of all the blocks, and they make `count` patches.
-fn Patches.new(blocks: [Block], coefficients: [Int], limbs: Limbs, count: Size) -> Patches<size> {
+// `coefficients` has those of all the blocks.
+fn Patches.new(blocks: [Block], coefficients: [Int], limbs: Limbs) -> Patches<size> {
   var starts: List<Size> = [0]
   for block in blocks {
     starts.push(starts[starts.size - 1] + patch_count(block.slots, size))
@@ -92,13 +101,13 @@ fn Patches.new(blocks: [Block], coefficients: [Int], limbs: Limbs, count: Size) 
 
   planes = parallel.map(limbs.planes(), plane => {
     var patches = List<Patch<size>>(), passed = 0
-    patches.reserve_exact(count)
+    patches.reserve_exact(starts[starts.size - 1])
     for block in blocks {
       each_patch(block.slots, size, (slot, first) => {
         var values = [0.0; size], term = first
         while term >= 0 and block.slots[term] < slot + lanes {
           values[block.slots[term] - (slot + lanes - size)] =
-            limbs.part(plane, coefficients[passed + term])
+            F64(limbs.part(plane, coefficients[passed + term]))
           term -= 1
         }
 
