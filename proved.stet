@@ -1,7 +1,8 @@
 // What arithmetic on keys does to their exponents, for keys of any number of words.
 
-import ./internals/layout { Layout, exponents_are_in_range }
+import ./internals/layout { Layout, Shift, exponents_are_in_range }
 import ./internals/page { is_greater }
+import ./internals/shape { Axis, most_slots }
 import ./internals/word { Format, integer_order_is_field_order }
 
 // A key gives back the exponents that were packed in it, and their sum.
@@ -147,6 +148,33 @@ pub proof fn keys_are_unique(layout: Layout, a: [u64], b: [u64], exponents: [Int
     fields_of_word(layout, b, word)
     same_fields_make_the_same_word(layout.format, a[word], b[word])
   }
+}
+
+// A slot's digit is read from just its own field, whatever the neighboring fields hold.
+pub proof fn a_digit_reads_its_own_field(format: Format, axis: Axis, stride: Int, word: u64) {
+  require axis.field.mask == format.capacity(), (axis.size - 1) << axis.twos <= format.capacity()
+  require axis.field.of(word) >> axis.twos < axis.size <= most_slots
+  claim if axis.digit(stride) returns digit {
+    digit.share_of(word) == (axis.field.of(word) >> axis.twos) * stride
+  }
+
+  if axis.field.shift + axis.twos < 64 {
+    shifts_add_up(word, axis.field.shift, axis.twos)
+    short_mask_is_enough(word >> axis.field.shift, format, axis.twos, u64(axis.size - 1))
+  }
+}
+
+proof fn shifts_add_up(word: u64, first: Shift, second: Shift) {
+  require first + second < 64
+  claim word >> (first + second) == (word >> first) >> second by bits
+}
+
+proof fn short_mask_is_enough(word: u64, format: Format, twos: Shift, highest: u64) {
+  spec value = (word & format.capacity()) >> twos
+
+  require highest << twos <= format.capacity(), value <= highest, highest < most_slots
+
+  claim (word >> twos) & ((1 << highest.bit_width()) - 1) == value by bits
 }
 
 spec fn adds_up(a: [Int], b: [Int], total: [Int]) -> Bool {

@@ -107,16 +107,30 @@ pub fn residue(n: Int, modulus: Modulus) -> u64 {
 
 // Anything to the power 0 is 1, including 0.
 pub fn power(base: u64, exponent: u64, modulus: Modulus) -> u64 {
-  require base < modulus
+  require base < modulus, exponent < 1 << 63
   claim result < modulus
+  claim result == Int(base).power(Int(exponent)) % modulus
 
   var answer: u64 = 1
   for bit in reverse 0..exponent.bit_width() {
+    invariant answer == Int(base).power(Int(exponent >> bit)) % modulus
+
+    prove exponent >> bit == 2 * (exponent >> (bit + 1)) + ((exponent >> bit) & 1)
+    proof squaring_doubles_the_exponent(Int(base), Int(exponent >> (bit + 1)), Int(modulus))
     answer = multiply(answer, answer, modulus)
     if ((exponent >> bit) & 1) == 1 { answer = multiply(answer, base, modulus) }
   }
 
   answer
+}
+
+proof fn squaring_doubles_the_exponent(base: Int, half: Int, modulus: Int) {
+  require base >= 0, half >= 0, modulus > 0
+  claim base.power(2 * half) % modulus
+    == (base.power(half) % modulus) * (base.power(half) % modulus) % modulus
+  claim base.power(2 * half + 1) % modulus == (base.power(2 * half) % modulus) * base % modulus
+
+  power_of_sum(base, half, half)
 }
 
 // Returns the first `count` powers, from the power 0.
@@ -131,15 +145,34 @@ pub fn powers(base: u64, count: Size, modulus: Modulus) -> List<u64> {
 // kept.
 pub fn inverse(a: u64, prime: Modulus) -> u64 {
   require 0 < a < prime
+  claim never panics
+  claim if has_no_factor(prime) { result < prime and a * result % prime == 1 }
 
   var larger: u64 = prime, smaller = a, before: u64 = 0, multiplier: u64 = 1, is_negative = false
+
+  // These are the multipliers of the prime.
+  spec var primes_before = 1
+  spec var primes = 0
   while smaller > 1 {
+    invariant smaller < larger and smaller <= a and (smaller > 0 or 1 < larger <= a)
+    invariant larger * multiplier + smaller * before == prime and multiplier >= 1
+    invariant smaller + primes * prime == (if is_negative { -1 } else { 1 }) * a * multiplier
+    invariant larger - primes_before * prime == (if is_negative { 1 } else { -1 }) * a * before
+
+    spec next = -primes_before - larger / smaller * primes
+    spec primes_before = -primes
+    spec primes = next
     (before, multiplier) = (multiplier, before + larger / smaller * multiplier)
     (larger, smaller) = (smaller, larger % smaller)
     is_negative = not is_negative
   }
 
+  prove if smaller == 0 { prime % larger == 0 }
   if is_negative { prime - multiplier } else { multiplier }
+}
+
+spec fn has_no_factor(n: Modulus) -> Bool {
+  every factor in 2..Int(n) { n % factor != 0 }
 }
 
 // No composite number below 2^64 passes the Miller-Rabin test for all of these.

@@ -13,12 +13,24 @@ pub const most_slots = 1 << 17
 pub type Stride = u32 where it <= most_slots
 
 // A field whose values are `0..size` times 2^twos.
-pub data Axis { field: Field, twos: Int, size: Size }
+pub data Axis { field: Field, twos: Shift, size: Size }
 
 // `bits` has every bit that any value has. An axis that's too long for any table is only said to be
 // just too long.
 pub fn Axis.new(field: Field, highest: u64, bits: u64) -> Axis {
   require bits != 0
+
+  // Two values' digits add up to their sum's digit, with no carry into the next axis.
+  claim if result.size <= most_slots {
+    every a: u64 {
+      every b: u64 {
+        if a + b <= highest and (a | b | bits) == bits {
+          digit = (a >> result.twos) + (b >> result.twos)
+          digit < result.size and digit << result.twos == a + b
+        }
+      }
+    }
+  }
 
   twos = bits.trailing_zeros()
   Axis { field, twos, size: Int(min(highest >> twos, most_slots)) + 1 }
