@@ -32,28 +32,58 @@ pub fn divide(dividend: Terms, divisor: Terms, prime: Modulus) -> (Terms, Terms)
   }
 
   divisor.with_flat(layout, (keys, coefficients) => {
-    leading = keys[..layout.words]
-    sampled = sampled_multiples(dividend, leading)
+    sampled = sampled_multiples(dividend, keys[..layout.words])
     if dividend.size <= sample_size and sampled == 0 {
       return (Terms.new(layout.for_degree(0)), copy dividend)
     }
 
-    if layout.words == 1 and 2 <= divisor.size <= short_division.most_terms {
-      return short_division.divide(dividend, keys, coefficients, prime)
-    }
+    answer = by_best_method(dividend, divisor, keys, coefficients, sampled, prime)
+    if not is_reduced(answer.1, divisor) { panic("a remainder can still be divided") }
+    answer
+  })
+}
 
-    if may_have_short_quotient(dividend, divisor, sampled)
-        and by_subtraction(dividend, divisor, leading, prime) is some(answer) {
-      return answer
-    }
+// Two steps never look at the remainder, but their quotient is right only if this is true of it.
+fn is_reduced(remainder: Terms, divisor: Terms) -> Bool {
+  if remainder.is_empty() or divisor.degree() > remainder.degree() { return true }
 
-    if not suits_two_steps(dividend, divisor, sampled) {
-      return long_division.divide(dividend, keys, coefficients, prime)
-    }
+  leading = divisor.key_in(remainder.layout, 0)
+  remainder.placed_pages()
+    .all(placed => not has_multiple(placed.page.keys, leading, remainder.layout))
+}
 
-    in_two_steps(dividend, divisor, keys, coefficients, prime, count => {
-      dense_quotient.room_for(count, divisor.size)
-    })
+// This doesn't share the search that the methods use.
+simd fn has_multiple(keys: [u64], key: [u64], layout: Layout) -> Bool {
+  [only] = key else return keys.chunks(layout.words).any(other => layout.divides(key, other))
+
+  var found: u64 = 0
+  for other in keys { found |= u64(layout.format.divides(only, other)) }
+  found != 0
+}
+
+fn by_best_method(
+  dividend: Terms,
+  divisor: Terms,
+  keys: [u64],
+  coefficients: [u64],
+  sampled: Int,
+  prime: Modulus,
+) -> (Terms, Terms) {
+  if dividend.layout.words == 1 and 2 <= divisor.size <= short_division.most_terms {
+    return short_division.divide(dividend, keys, coefficients, prime)
+  }
+
+  if may_have_short_quotient(dividend, divisor, sampled)
+      and by_subtraction(dividend, divisor, keys[..dividend.layout.words], prime) is some(answer) {
+    return answer
+  }
+
+  if not suits_two_steps(dividend, divisor, sampled) {
+    return long_division.divide(dividend, keys, coefficients, prime)
+  }
+
+  in_two_steps(dividend, divisor, keys, coefficients, prime, count => {
+    dense_quotient.room_for(count, divisor.size)
   })
 }
 

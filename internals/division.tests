@@ -87,3 +87,17 @@ test "a long quotient is right by every method, whether or not its old terms can
   divisor = model_of(each("2*x^2 + x - 3", "x^5000 - 2*x^4999 + 3"), 1, prime, unused)
   expect check_methods(dividend, divisor) == [Method.short].first_items(unused) + [:subtraction]
 }
+
+fn passes_check(remainder: Str, divisor: Str) -> Bool {
+  is_reduced(packed(model_of(remainder, 1, 7, 0), 3), packed(model_of(divisor, 1, 7, 0), 3))
+}
+
+test passes_check {
+  "0", "1"                     => true
+  "1", "1"                     => false
+  "x^3 + y^3 + z", "x*y + z"   => true
+  "x^3 + y^3 + x*y", "x*y + z" => false
+  "x^3 + y", "y^100000"        => true
+  "x^100000 + y*z", "y*z^2"    => true
+  "x^100000 + y*z^2", "y*z^2"  => false
+}
