@@ -197,6 +197,7 @@ simd fn cut<fixed>(page: Page, shape: Shape, prime: Modulus) -> Cut {
     }
 
     starts.push(u32(at))
+    at += 1
     while at < slots.size and shape.share_a_block(first, page.keys.chunk(at, words)) { at += 1 }
   }
 

@@ -103,6 +103,8 @@ pub fn find<fixed>(
     tail.each_usable_range(key, (start, end) => {
       var at = start
       loop {
+        decreases end - at
+
         at += add_while_queued(
           slot,
           factor,
@@ -112,8 +114,9 @@ pub fn find<fixed>(
           edit sums,
         )
         if at == end { return }
-        sums[slot + offsets[at]] = 0
+        sums[slot + offsets[at]] = factor.times(tail.coefficients[at], prime)
         heap.push(slot + offsets[at], (a, b) => a > b)
+        at += 1
       }
     })
   }
@@ -132,7 +135,7 @@ fn add_while_queued(
   coefficients: [u64],
   prime: Modulus,
   edit sums: [u64],
-) -> Int {
+) -> Size {
   require offsets.size == coefficients.size
 
   // A slot gets at most one product for each other slot, so narrow ones needn't be reduced.
@@ -153,7 +156,7 @@ inline fn update_each(
   offsets: [Int],
   edit sums: [u64],
   updated: fn(Int, u64) -> u64,
-) -> Int {
+) -> Size {
   for at, offset in offsets {
     edit sum = sums[slot + offset]
     if sum == unqueued { return at }

@@ -147,10 +147,14 @@ fn suits_two_steps(dividend: Terms, divisor: Terms, sampled: Int) -> Bool {
 
 // Counts the multiples of a key among up to `sample_size` terms, which are evenly spread.
 fn sampled_multiples(terms: Terms, key: [u64]) -> Int {
+  require terms.size > 0
+
   step = terms.size.ceil_div(sample_size)
   var count = 0, next = 0
   for placed in terms.placed_pages() {
     while next < placed.start + placed.page.size() {
+      decreases placed.start + placed.page.size() - next
+
       count += Int(terms.layout.divides(key, placed.page.keys.chunk(next - placed.start, key.size)))
       next += step
     }

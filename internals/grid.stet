@@ -40,6 +40,8 @@ pub fn Grid.bands(self, spans: [Span], count: Size) -> List<Band> {
   var samples = List<List<u64>>(), passed = 0
   for span in spans {
     loop {
+      decreases span.end - span.column + passed - samples.size
+
       // The jitter keeps samples from falling in the same column of each row.
       jitter = (u64(samples.size) *% 0x9e37_79b9_7f4a_7c15).mul_high(u64(stride))
       column = span.column + samples.size * stride + Int(jitter) - passed

@@ -33,10 +33,15 @@ fn read_in_parts(text: Str, names: Names, prime: Modulus, size: Size) -> Terms
 type Parser { text: Str, names: read Names, prime: Modulus }
 
 fn Parser.sum_of_parts(self, size: Size) -> Terms {
+  require size > 0
+
   if @text.size <= size { return @sum(0, @text.size) }
 
-  var cuts: List<Int> = [0]
-  while cuts[cuts.size - 1] < @text.size { cuts.push(@next_cut(cuts[cuts.size - 1] + size)) }
+  var cuts: List<Int> = [0], cut = 0
+  while cut < @text.size {
+    cut = @next_cut(cut + size)
+    cuts.push(cut)
+  }
 
   parts = parallel.filled_by(cuts.size - 1, at => @sum(cuts[at], cuts[at + 1]))
   var total = Total.new(parts[0].layout, @prime)
@@ -47,6 +52,8 @@ fn Parser.sum_of_parts(self, size: Size) -> Terms {
 // Returns the offset of a later sign that follows a name or a number, and so begins a term, or else
 // the end of the text.
 fn Parser.next_cut(self, from: Int) -> Int {
+  claim min(from, @text.size) <= result <= @text.size
+
   var is_after_factor = false
   for at in from..@text.size {
     byte = @text[at]
@@ -66,10 +73,14 @@ simd fn Parser.sum(self, start: Int, end: Int) -> Terms {
   // A minus sign belongs to the term after it, so "x - y" and "x + -y" are read alike.
   var is_negative = false
   loop {
+    decreases @text.size - at
+
     if @byte(at) == '-' and not is_negative { (is_negative, at) = (true, @skip_space(at + 1)) }
 
     var coefficient: u64 = 1, degree = 0
     loop {
+      decreases @text.size - at
+
       if @byte(at).is_digit() {
         (number, after) = @residue(at)
         coefficient = if coefficient == 1 {
@@ -149,6 +160,7 @@ fn Parser.read_new_power(
   edit pile: Pile,
   edit memo: Memo,
 ) -> (Int, Int) {
+  claim if succeeds { result.1 >= start }
   claim if succeeds { result.0 <= pile.layout.format.capacity() }
 
   (variable, exponent, after) = @power(start)
@@ -180,15 +192,19 @@ fn Parser.read_new_power(
 inline fn Parser.byte(self, at: Int) -> u8 { @text.bytes.get(at) else 0 }
 
 inline fn Parser.skip_space(self, start: Int) -> Int {
+  claim result >= start
+
   var at = start
-  while @byte(at) <= ' ' and @byte(at).is_space() { at += 1 }
+  while @text.bytes.get(at) is some(byte) and byte <= ' ' and byte.is_space() { at += 1 }
   at
 }
 
 // Reads "x" or "x^2". Returns the variable's position, its exponent and the next token's offset.
 fn Parser.power(self, start: Int) -> (Size, Int, Int) {
+  claim if succeeds { result.2 >= start }
+
   var end = start
-  while is_in_name(@byte(end)) { end += 1 }
+  while @text.bytes.get(end) is some(byte) and is_in_name(byte) { end += 1 }
   if start == end {
     fail Mistake { offset: start, message: "expected a number or a variable" }
   }

@@ -132,7 +132,9 @@ fn Horner.sum(self, edit groups: [Group], place: Int) -> Terms {
   var total = Terms.new(@target.layout), start = 0
   while start < groups.size {
     digit = groups[start].exponent / place % p
-    end = start + groups[start..].partition_point(group => group.exponent / place % p == digit)
+    end = start
+      + 1
+      + groups[start + 1..].partition_point(group => group.exponent / place % p == digit)
     lower = if place == 1 {
       take_factor(edit groups[start])
     } else {
@@ -163,7 +165,7 @@ fn Horner.sum_in_long_steps(self, edit groups: [Group]) -> Terms {
       level = next
     }
 
-    end = start + groups[start..].partition_point(group => group.exponent % p >= floor)
+    end = start + 1 + groups[start + 1..].partition_point(group => group.exponent % p >= floor)
     var powers = groups[start..end].map(group => @powers[group.exponent % p - floor])
     var factors = take_factors(edit groups[start..end])
     powers.push(@powers[level - floor])

@@ -293,6 +293,9 @@ pub inline fn Writer.fill(edit self, write: fn(edit [u64], edit [u64]) -> Int) {
 }
 
 fn Writer.make_room(edit self) {
+  require 0 < @coefficients.size <= @count
+  claim 0 <= @count < @coefficients.size
+
   words = @terms.layout.words
 
   // The allocator wastes an eighth of a list that's under 16 KB, as narrow coefficients would be.
