@@ -152,6 +152,8 @@ pub fn Polynomial.scale(self, factor: Int) -> Polynomial {
 // Apart from the result, this only needs memory for a few words per term of the shorter factor,
 // and for tables of a bounded size.
 pub fn Polynomial.multiply(self, other: Polynomial) -> Polynomial fails Problem {
+  claim fails == (other.ring != @ring or @packed.degree() + other.packed.degree() >= 1 << 63)
+
   @check_ring(other)
   if @packed.degree().checked_add(other.packed.degree()) is none { fail :degree_too_large }
   @ring.wrap(multiplication.product(@packed, other.packed, @ring.modulus))
@@ -159,6 +161,8 @@ pub fn Polynomial.multiply(self, other: Polynomial) -> Polynomial fails Problem 
 
 // Anything to the power 0 is 1, including 0.
 pub fn Polynomial.power(self, exponent: Int) -> Polynomial fails Problem {
+  claim fails == (exponent < 0 or @packed.degree() * exponent >= 1 << 63)
+
   if exponent < 0 { fail :negative_exponent }
   if @packed.degree().checked_mul(exponent) is none { fail :degree_too_large }
   @ring.wrap(multiplication.power(@packed, exponent, @ring.modulus))
@@ -167,6 +171,8 @@ pub fn Polynomial.power(self, exponent: Int) -> Polynomial fails Problem {
 // Returns the only quotient and remainder for which quotient * divisor + remainder is this
 // polynomial, and the divisor's leading term divides no term of the remainder.
 pub fn Polynomial.divide(self, divisor: Polynomial) -> Division fails Problem {
+  claim fails == (divisor.ring != @ring or divisor.term_count() == 0)
+
   @check_ring(divisor)
   if divisor.is_zero() { fail :division_by_zero }
   (quotient, remainder) = division.divide(@packed, divisor.packed, @ring.modulus)
@@ -209,10 +215,18 @@ fn Ring.position(self, name: Str) -> Size fails Problem {
 }
 
 fn Ring.check_exponents(self, exponents: [Int]) fails Problem {
+  claim never panics
+  claim succeeds
+    == (exponents.size == @variables().size
+      and exponents.all(exponent => exponent >= 0)
+      and exponents.sum() < 1 << 63)
+
   if exponents.size != @variables().size { fail :not_one_per_variable }
 
   var room = Int.max_value()
-  for exponent in exponents {
+  for at, exponent in exponents {
+    invariant room >= 0 and room == Int.max_value() - exponents[..at].sum()
+
     if exponent < 0 { fail :negative_exponent }
     if exponent > room { fail :degree_too_large }
     room -= exponent

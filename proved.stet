@@ -1,7 +1,7 @@
 // What arithmetic on keys does to their exponents, for keys of any number of words.
 
 import ./internals/layout { Layout, Shift, exponents_are_in_range }
-import ./internals/page { is_greater }
+import ./internals/page { exceeds }
 import ./internals/shape { Axis, most_slots }
 import ./internals/word { Format, integer_order_is_field_order }
 
@@ -133,7 +133,7 @@ pub proof fn key_order_is_graded_lexicographic(
       and 0 <= first < in_a.size
       and in_a[first] > in_b[first]
       and in_a[..first] == in_b[..first])
-  claim is_greater(a, b) and not is_greater(b, a)
+  claim exceeds(a, b) and not exceeds(b, a)
 
   first_field_decides(layout, a, b, if in_a.sum() > in_b.sum() { 0 } else { first + 1 })
 }
@@ -260,7 +260,7 @@ proof fn first_field_decides(layout: Layout, a: [u64], b: [u64], first: Int) {
 
   require every n in 0..first { layout.field_at(a, n) == layout.field_at(b, n) }
   require layout.field_at(a, first) > layout.field_at(b, first)
-  claim is_greater(a, b) and not is_greater(b, a)
+  claim exceeds(a, b) and not exceeds(b, a)
 
   (format, count) = (layout.format, layout.format.count)
   prove every word in 0..first / count { a[word] == b[word] } by {

@@ -33,11 +33,11 @@ pub data Pair { rows: read Terms, columns: read Terms }
 // Returns the sum of the pairs' products, or none if their terms don't form blocks that are worth
 // the trouble.
 pub fn sum_of_products(pairs: [Pair], target: Target) -> Terms? {
-  require every pair in pairs {
-    target.layout.can_hold_product(pair.rows.degree(), pair.columns.degree())
+  (layout, prime) = (target.layout, target.prime)
+  if not pairs.all(pair => layout.can_hold_product(pair.rows.degree(), pair.columns.degree())) {
+    panic("the fields are too narrow for a product")
   }
 
-  (layout, prime) = (target.layout, target.prime)
   cell_count = pairs.sum(pair => pair.rows.size * pair.columns.size)
   if cell_count < fewest_cells { return none }
 

@@ -16,6 +16,7 @@ const cells_per_slot = 64
 
 // `fields` are those of the digits, from the most significant, and `last` is the last exponent's.
 pub type Numbering { layout: Layout, fields: List<Field>, last: Field, radix: Int, slots: Size }
+  where 1 <= radix <= most_slots and fields.size > 0
 
 // Returns how many slots a table is worth, for these numbers of terms.
 pub fn room_for(multiples: Size, divisor: Size) -> Size {

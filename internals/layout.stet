@@ -29,6 +29,8 @@ pub Layout is Equal
 // few words as it can, and then fields that are as wide as those allow. So two layouts for the same
 // variables only differ if they have different numbers of words.
 pub fn Layout.new(variables: Size, degree: Degree) -> Layout {
+  require variables <= Size.max_items()
+  claim never panics
   claim result.variables == variables
   claim result.format.capacity() >= degree
   claim result.words * result.format.count > variables
@@ -86,7 +88,10 @@ pub inline fn Layout.words_as<fixed>(self) -> Size {
 }
 
 // Where the degree or an exponent is, for a loop that reads it from many keys.
-pub data Field { word: Size, shift: Shift, mask: u64 }
+pub data Field { word: Size, shift: Shift, mask: Mask }
+
+// No mask includes a word's top bit, which is either a guard or unused.
+pub type Mask = u64 where it < 1 << 63
 
 pub type Shift = Int where 0 <= it < 64
 
@@ -196,10 +201,16 @@ pub inline fn Layout.each_match<fixed>(
 }
 
 // Returns the key of a constant term, which also serves as scratch space.
-pub fn Layout.constant_key(self) -> List<u64> { List.filled(@words, u64(0)) }
+pub fn Layout.constant_key(self) -> List<u64> {
+  claim result.size == @words
+
+  List.filled(@words, u64(0))
+}
 
 // Returns the key of one variable by itself.
 pub fn Layout.key_of(self, variable: Size) -> List<u64> {
+  claim result.size == @words
+
   var key = @constant_key()
   key[0] = @degree_field().unit()
   key[@field(variable).word] |= @field(variable).unit()

@@ -19,7 +19,7 @@ pub type Merger {
   rank_unit: u64,
   // Whether cells with the same rank have the same key.
   pub readonly is_exact: Bool,
-}
+} where row_bits <= node_bits and 1 <= rank_unit <= 1 << node_bits
 
 // `ends` lists the columns at which rows stop.
 pub simd fn Merger.new<fixed>(grid: Grid, ends: [Size]) -> Merger {

@@ -108,6 +108,7 @@ pub fn residue(n: Int, modulus: Modulus) -> u64 {
 // Anything to the power 0 is 1, including 0.
 pub fn power(base: u64, exponent: u64, modulus: Modulus) -> u64 {
   require base < modulus, exponent < 1 << 63
+  claim never panics
   claim result < modulus
   claim result == Int(base).power(Int(exponent)) % modulus
 
@@ -135,6 +136,8 @@ proof fn squaring_doubles_the_exponent(base: Int, half: Int, modulus: Int) {
 
 // Returns the first `count` powers, from the power 0.
 pub fn powers(base: u64, count: Size, modulus: Modulus) -> List<u64> {
+  claim result.size == count
+
   factor = Factor.new(base, modulus)
   var all = List.filled(count, u64(1))
   for at in 1..count { all[at] = factor.times(all[at - 1], modulus) }
@@ -179,6 +182,8 @@ spec fn has_no_factor(n: Modulus) -> Bool {
 const witnesses: [u64] = [2, 3, 5, 7, 11, 13, 17, 19, 23, 29, 31, 37]
 
 pub fn is_prime(n: Modulus) -> Bool {
+  claim never panics
+
   witnesses.has(n) or witnesses.all(witness => passes_miller_rabin(n, witness % n))
 }
 

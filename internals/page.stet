@@ -14,7 +14,7 @@ pub type Page {
   pub readonly keys: List<u64>,
   pub readonly wide: List<u64>,
   pub readonly narrow: List<u16>,
-}
+} where wide.is_empty() != narrow.is_empty()
 
 // Every term of every result comes through here, so this is where a zero, a repeated term or an
 // overflowed field would be stopped.
@@ -68,7 +68,8 @@ spec fn falls_at(keys: [u64], at: Int, words: Int) -> Bool {
   0 < words <= at <= keys.size - words and exceeds(keys[at - words..at], keys[at..at + words])
 }
 
-spec fn exceeds(a: [u64], b: [u64]) -> Bool {
+// This is what `is_greater` tests.
+pub spec fn exceeds(a: [u64], b: [u64]) -> Bool {
   any at in 0..min(a.size, b.size) {
     a[at] > b[at] and every before in 0..at { a[before] == b[before] }
   }

@@ -13,7 +13,7 @@ pub const most_slots = 1 << 17
 pub type Stride = u32 where it <= most_slots
 
 // A field whose values are `0..size` times 2^twos.
-pub data Axis { field: Field, twos: Shift, size: Size }
+pub data Axis { field: Field, twos: Shift, size: Size } where 1 <= size <= most_slots + 1
 
 // `bits` has every bit that any value has. An axis that's too long for any table is only said to be
 // just too long.

@@ -17,6 +17,9 @@ pub type Survey {
   // there.
   breaks: List<Int>,
 }
+  where highest.size == layout.words
+    and bits.size == layout.words
+    and breaks.size == layout.variables + 1
 
 pub fn Survey.new(layout: Layout) -> Survey {
   zeros = layout.constant_key()

@@ -96,11 +96,15 @@ pub inline fn Terms.page_of(self, at: Int) -> Int {
 }
 
 pub fn Terms.key(self, at: Size) -> [u64] {
+  claim result.size == @layout.words
+
   placed = @pages[@page_of(at)]
   placed.page.keys.chunk(at - placed.start, @layout.words)
 }
 
 pub fn Terms.key_in(self, layout: Layout, at: Size) -> List<u64> {
+  claim result.size == layout.words
+
   var key = layout.constant_key()
   layout.repack(@layout, @key(at), edit key)
   key

@@ -3,23 +3,26 @@
 // The top bit of each field is its guard, and is 0 in a stored word. So a sum's carry stops in the
 // guard, and a difference that borrows sets it. Field 0 is the least significant.
 
+pub type Width = Int where 2 <= it <= 64
+pub type Count = Int where 1 <= it <= 32
+
 // These run from the narrowest to the widest. A width is left out if a wider one fits as many
 // fields.
-pub table Format | width: Int | count: Int | guards: u64 {
-  bits_2         | 2          | 32         | 0xaaaa_aaaa_aaaa_aaaa
-  bits_3         | 3          | 21         | 0x4924_9249_2492_4924
-  bits_4         | 4          | 16         | 0x8888_8888_8888_8888
-  bits_5         | 5          | 12         | 0x0842_1084_2108_4210
-  bits_6         | 6          | 10         | 0x0820_8208_2082_0820
-  bits_7         | 7          | 9          | 0x4081_0204_0810_2040
-  bits_8         | 8          | 8          | 0x8080_8080_8080_8080
-  bits_9         | 9          | 7          | 0x4020_1008_0402_0100
-  bits_10        | 10         | 6          | 0x0802_0080_2008_0200
-  bits_12        | 12         | 5          | 0x0800_8008_0080_0800
-  bits_16        | 16         | 4          | 0x8000_8000_8000_8000
-  bits_21        | 21         | 3          | 0x4000_0200_0010_0000
-  bits_32        | 32         | 2          | 0x8000_0000_8000_0000
-  bits_64        | 64         | 1          | 0x8000_0000_0000_0000
+pub table Format | width: Width | count: Count | guards: u64 {
+  bits_2         | 2            | 32           | 0xaaaa_aaaa_aaaa_aaaa
+  bits_3         | 3            | 21           | 0x4924_9249_2492_4924
+  bits_4         | 4            | 16           | 0x8888_8888_8888_8888
+  bits_5         | 5            | 12           | 0x0842_1084_2108_4210
+  bits_6         | 6            | 10           | 0x0820_8208_2082_0820
+  bits_7         | 7            | 9            | 0x4081_0204_0810_2040
+  bits_8         | 8            | 8            | 0x8080_8080_8080_8080
+  bits_9         | 9            | 7            | 0x4020_1008_0402_0100
+  bits_10        | 10           | 6            | 0x0802_0080_2008_0200
+  bits_12        | 12           | 5            | 0x0800_8008_0080_0800
+  bits_16        | 16           | 4            | 0x8000_8000_8000_8000
+  bits_21        | 21           | 3            | 0x4000_0200_0010_0000
+  bits_32        | 32           | 2            | 0x8000_0000_8000_0000
+  bits_64        | 64           | 1            | 0x8000_0000_0000_0000
 }
 
 // The largest value that leaves a field's guard clear.
