@@ -33,18 +33,26 @@ pub data Pair { rows: read Terms, columns: read Terms }
 // Returns the sum of the pairs' products, or none if their terms don't form blocks that are worth
 // the trouble.
 pub fn sum_of_products(pairs: [Pair], target: Target) -> Terms? {
-  (layout, prime) = (target.layout, target.prime)
+  layout = target.layout
   if not pairs.all(pair => layout.can_hold_product(pair.rows.degree(), pair.columns.degree())) {
     panic("the fields are too narrow for a product")
   }
 
-  cell_count = pairs.sum(pair => pair.rows.size * pair.columns.size)
-  if cell_count < fewest_cells { return none }
+  if cells_in(pairs) < fewest_cells { return none }
 
   sheets = sheets_of(pairs)
-  terms = pairs.sum(pair => pair.rows.size + pair.columns.size)
-  shape = try best_shape(survey_factors(sheets, terms, layout), cell_count, layout)
-  cuts = workers.filled_by(sheets.size, terms, at => {
+  surveys = survey_factors(sheets, terms_in(pairs), layout)
+  shape = try best_shape(surveys, cells_in(pairs), layout)
+  sum_in_shape(pairs, sheets, shape, target)
+}
+
+fn cells_in(pairs: [Pair]) -> Int { pairs.sum(pair => pair.rows.size * pair.columns.size) }
+
+fn terms_in(pairs: [Pair]) -> Int { pairs.sum(pair => pair.rows.size + pair.columns.size) }
+
+fn sum_in_shape(pairs: [Pair], sheets: [Sheet], shape: Shape, target: Target) -> Terms {
+  (layout, prime) = (target.layout, target.prime)
+  cuts = workers.filled_by(sheets.size, terms_in(pairs), at => {
     if layout.words == 1 {
       cut<1>(sheets[at].page, shape, prime)
     } else {
@@ -82,7 +90,7 @@ pub fn sum_of_products(pairs: [Pair], target: Target) -> Terms? {
 
   // A band has to be worth clearing a table and searching each row for.
   band_cells = 4 * shape.slots + 128 * spans.size + (1 << 14)
-  bands = cells.bands(spans, min(cell_count / band_cells, 64))
+  bands = cells.bands(spans, min(cells_in(pairs) / band_cells, 64))
   target.join(bands, at => product.sum_within(bands[at]))
 }
 
