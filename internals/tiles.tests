@@ -75,3 +75,11 @@ test "sums are exact on either side of the largest that a float can hold" {
   value = u64(each(edge - 2, edge, edge + 2, (edge + edge / 4) | 1, 2 * edge + 1))
   check_product(List.filled(terms, value), List.filled(terms, each(value, prime - value)), prime)
 }
+
+test "sums are exact if only one factor's coefficients are large" {
+  prime = primes[primes.size - 1]
+  (small, large) =
+    (List.filled(301, u64(3)), List.filled(301, (u64(1) << each(43, 44, 53, 61)) + 1))
+  check_product(small, large, prime)
+  check_product(large, small, prime)
+}
