@@ -49,7 +49,9 @@ fn is_reduced(remainder: Terms, divisor: Terms) -> Bool {
 
   if remainder.is_empty() or divisor.degree() > remainder.degree() { return true }
 
-  leading = divisor.key_in(remainder.layout, 0)
+  is_alike = divisor.layout.words == remainder.layout.words
+  widened = if is_alike { List<u64>() } else { divisor.key_in(remainder.layout, 0) }
+  leading = if is_alike { divisor.key(0) } else { widened[..] }
   remainder.placed_pages()
     .all(placed => not has_multiple(placed.page.keys, leading, remainder.layout))
 }

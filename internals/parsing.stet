@@ -195,7 +195,12 @@ inline fn Parser.skip_space(self, start: Int) -> Int {
   claim result >= start
 
   var at = start
-  while @text.bytes.get(at) is some(byte) and byte <= ' ' and byte.is_space() { at += 1 }
+  while @byte(at) <= ' ' and @byte(at).is_space() {
+    decreases @text.size - at
+
+    at += 1
+  }
+
   at
 }
 
