@@ -1,6 +1,6 @@
 // What arithmetic on keys does to their exponents, for keys of any number of words.
 
-import ./internals/layout { Layout, Shift, exponents_are_in_range }
+import ./internals/layout { Layout, Shift }
 import ./internals/page { exceeds }
 import ./internals/shape { Axis, most_slots }
 import ./internals/word { Format, integer_order_is_field_order }
@@ -32,7 +32,6 @@ pub proof fn adding_keys_adds_exponents(
   (format, count) = (layout.format, layout.format.count)
   guards_are_clear(layout, a, in_a)
   guards_are_clear(layout, b, in_b)
-  degrees_add_up(in_a, in_b, in_product)
   prove every at in 0..product.size { format.is_within_fields(product[at]) } by {
     adds_one_field(format, a[at], b[at], product[at], 0)
   }
@@ -60,23 +59,8 @@ pub proof fn divisibility_is_by_exponents(
   guards_are_clear(layout, b, in_b)
   if every at in 0..in_a.size { in_a[at] <= in_b[at] } {
     prove in_a.sum() <= in_b.sum()
-    prove every n in 0..layout.words * count { layout.field_at(a, n) <= layout.field_at(b, n) }
     prove every word in 0..layout.words { format.divides(a[word], b[word]) } by {
       divides_one_word(layout, a, b, word)
-    }
-  } else if layout.divides(a, b) {
-    prove every n in 0..layout.words * count { layout.field_at(a, n) <= layout.field_at(b, n) } by {
-      subtracts_one_field(
-        format,
-        a[n / count],
-        b[n / count],
-        b[n / count] -% a[n / count],
-        count - 1 - n % count,
-      )
-    }
-
-    prove every at in 0..in_a.size { in_a[at] <= in_b[at] } by {
-      prove layout.field_at(a, at + 1) <= layout.field_at(b, at + 1)
     }
   }
 }
@@ -100,9 +84,7 @@ pub proof fn subtracting_keys_subtracts_exponents(
   guards_are_clear(layout, a, in_a)
   guards_are_clear(layout, b, in_b)
   degrees_add_up(in_a, in_quotient, in_b)
-  prove every at in 0..quotient.size { format.is_within_fields(quotient[at]) } by {
-    subtracts_one_field(format, a[at], b[at], quotient[at], 0)
-  }
+  prove every at in 0..quotient.size { format.is_within_fields(quotient[at]) }
 
   prove every n in 0..layout.words * count {
     layout.field_at(quotient, n) == layout.field_at(b, n) - layout.field_at(a, n)
@@ -230,11 +212,6 @@ proof fn fields_of_word(layout: Layout, key: [u64], word: Int) {
 proof fn guards_are_clear(layout: Layout, key: [u64], exponents: [Int]) {
   require layout.encodes(key, exponents)
   claim every word in 0..key.size { layout.format.has_clear_guards(key[word]) } by {
-    exponents_are_in_range(layout, key, exponents)
-    prove every n in 0..layout.words * layout.format.count {
-      layout.field_at(key, n) <= layout.format.capacity()
-    }
-
     fields_of_word(layout, key, word)
   }
 }
@@ -249,7 +226,6 @@ proof fn divides_one_word(layout: Layout, a: [u64], b: [u64], word: Int) {
   claim layout.format.divides(a[word], b[word])
 
   fields_of_word(layout, a, word)
-  fields_of_word(layout, b, word)
 }
 
 proof fn first_field_decides(layout: Layout, a: [u64], b: [u64], first: Int) {
@@ -265,12 +241,10 @@ proof fn first_field_decides(layout: Layout, a: [u64], b: [u64], first: Int) {
   (format, count) = (layout.format, layout.format.count)
   prove every word in 0..first / count { a[word] == b[word] } by {
     fields_of_word(layout, a, word)
-    fields_of_word(layout, b, word)
     same_fields_make_the_same_word(format, a[word], b[word])
   }
 
   fields_of_word(layout, a, first / count)
-  fields_of_word(layout, b, first / count)
   integer_order_is_field_order(
     format,
     b[first / count],

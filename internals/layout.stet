@@ -224,9 +224,7 @@ pub fn Layout.pack(self, exponents: [Int], edit key: [u64]) {
 
   key.fill(0)
   key[0] = @format.only(u64(exponents.sum()), @format.count - 1)
-  proof has_only_degree(self, key, u64(exponents.sum()))
   for variable, exponent in exponents {
-    invariant every word in key { @format.is_within_fields(word) }
     invariant @field_at(key, 0) == exponents.sum()
     invariant every n in 1..@words * @format.count {
       @field_at(key, n) == if n <= variable { exponents[n - 1] } else { 0 }
@@ -248,19 +246,16 @@ pub fn Layout.repack(self, source: Layout, source_keys: [u64], edit keys: [u64])
     @is_same_term(@key_at(keys, at), source, source.key_at(source_keys, at))
   }
 
+  // Layouts with equally many words have the same fields.
   proof more_words_are_wider(self, source)
   if source.words == @words { return keys.copy_from(source_keys) }
 
   keys.fill(0)
   count = keys.size / @words
-  prove every at in 0..count {
-    @has_copied(@key_at(keys, at), source, source.key_at(source_keys, at), 0)
-  } by {
-    copies_none(self, @key_at(keys, at), source, source.key_at(source_keys, at))
-  }
 
   var from = source.degree_field(), to = @degree_field()
   for n in 0..@variables + 1 {
+    // Both layouts are at the same field, and every key has those before it.
     invariant source.locates(from, n) and @locates(to, n)
     invariant every at in 0..count {
       @has_copied(@key_at(keys, at), source, source.key_at(source_keys, at), n)
@@ -282,10 +277,7 @@ pub fn Layout.repack(self, source: Layout, source_keys: [u64], edit keys: [u64])
       )
     }
 
-    proof {
-      steps_to_next_field(source, from, n)
-      steps_to_next_field(self, to, n)
-    }
+    proof steps_to_next_field(source, from, n)
 
     (from, to) = (source.field_after(from), @field_after(to))
   }

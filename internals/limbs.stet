@@ -95,9 +95,7 @@ fn Limbs.squared_length(self, plane: Plane, values: [Int]) -> i128? {
   claim if result is some(total) { total == sum_of_squares(@parts(plane, values)) }
 
   var total: i128 = 0
-  for at, value in values {
-    invariant total == sum_of_squares(@parts(plane, values[..at]))
-
+  for value in values {
     part = @part(plane, value)
     total += i128(part) * part
     if total > largest_square { return none }

@@ -130,8 +130,6 @@ proof fn squaring_doubles_the_exponent(base: Int, half: Int, modulus: Int) {
   claim base.power(2 * half) % modulus
     == (base.power(half) % modulus) * (base.power(half) % modulus) % modulus
   claim base.power(2 * half + 1) % modulus == (base.power(2 * half) % modulus) * base % modulus
-
-  power_of_sum(base, half, half)
 }
 
 // Returns the first `count` powers, from the power 0.

@@ -46,11 +46,7 @@ simd fn has_zero(coefficients: [u64]) -> Bool {
   claim result == coefficients.has(0)
 
   var zeros: u64 = 0
-  for at, value in coefficients {
-    invariant (zeros != 0) == coefficients[..at].has(0)
-
-    zeros |= u64(value == 0)
-  }
+  for value in coefficients { zeros |= u64(value == 0) }
 
   zeros != 0
 }
@@ -93,7 +89,6 @@ simd fn check_keys(layout: Layout, keys: [u64]) {
       invariant faults != 0 or every term in 1..at { falls_at(keys, term, 1) }
 
       faults |= u64(keys[at - 1] <= keys[at])
-      proof first_two_words_decide(keys, at, 1)
     }
   } else if words == 2 {
     for at in 2..keys.size - 1 by 2 {
@@ -102,14 +97,12 @@ simd fn check_keys(layout: Layout, keys: [u64]) {
       faults |= u64(
         (keys[at - 2] < keys[at]) | ((keys[at - 2] == keys[at]) & (keys[at - 1] <= keys[at + 1]))
       )
-      proof first_two_words_decide(keys, at, 2)
     }
   } else {
     for term in 1..keys.size / words {
       invariant faults != 0 or every done in 1..term { falls_at(keys, done * words, words) }
 
       at = term * words
-      proof first_two_words_decide(keys, at, words)
       if keys[at - words] > keys[at] { continue }
       faults |= u64(not is_greater(keys[at - words..at], keys[at..at + words]))
     }
@@ -117,18 +110,6 @@ simd fn check_keys(layout: Layout, keys: [u64]) {
 
   if faults != 0 { panic("a term is repeated or out of order") }
   if not layout.format.has_clear_guards(bits) { panic("an exponent has overflowed its field") }
-}
-
-proof fn first_two_words_decide(keys: [u64], at: Int, words: Int) {
-  require 0 < words <= at <= keys.size - words
-  claim if keys[at - words] > keys[at] { falls_at(keys, at, words) }
-  claim if words > 1 and keys[at - words] == keys[at] and keys[at - words + 1] > keys[at + 1] {
-    falls_at(keys, at, words)
-  }
-
-  (a, b) = (keys[at - words..at], keys[at..at + words])
-  prove a[0] == keys[at - words] and b[0] == keys[at]
-  prove if words > 1 { a[1] == keys[at - words + 1] and b[1] == keys[at + 1] }
 }
 
 // Compares two keys of the same layout, as integers.

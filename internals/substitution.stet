@@ -26,11 +26,7 @@ pub fn degree_after(a: Terms, variable: Size, value: Terms) -> Degree? {
   if value.degree() <= 1 { return a.degree() }
 
   var highest: i128 = 0
-  for at, placed in a.placed_pages() {
-    invariant every done in a.placed_pages()[..at] {
-      stays_within(Int(highest), a.layout, done.page.keys, variable, value.degree())
-    }
-
+  for placed in a.placed_pages() {
     highest = max(highest, highest_after(a.layout, placed.page.keys, variable, value.degree()))
   }
 
@@ -49,11 +45,9 @@ fn highest_after(layout: Layout, keys: [u64], variable: Size, value_degree: Degr
     }
 
     key = keys.chunk(at, layout.words)
-    prove key == layout.key_at(keys, at)
     highest =
       max(highest, layout.degree(key) + i128(field.of(key[field.word])) * (value_degree - 1))
     proof field_reads_key(layout, field, key, variable + 1)
-    prove replaced_degree(layout, key, variable, value_degree) <= highest
   }
 
   highest

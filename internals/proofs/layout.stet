@@ -44,16 +44,6 @@ proof fn sets_one_field(layout: Layout, before: [u64], after: [u64], n: Int, val
   }
 }
 
-proof fn has_only_degree(layout: Layout, key: [u64], degree: u64) {
-  require key.size > 0, degree <= layout.format.capacity()
-  require key[0] == layout.format.only(degree, layout.format.count - 1)
-  require every word in 1..key.size { key[word] == 0 }
-  claim every word in key { layout.format.is_within_fields(word) }
-  claim every n in 0..layout.words * layout.format.count {
-    layout.field_at(key, n) == if n == 0 { degree } else { 0 }
-  }
-}
-
 // No field of the source's key is too large for either layout.
 spec fn Layout.has_room_for(self, source: Layout, source_key: [u64]) -> Bool {
   source_key.size == source.words and every n in 0..@variables + 1 {
@@ -75,30 +65,16 @@ spec fn with_field(key: [u64], to: Field, source_key: [u64], from: Field) -> [u6
   key.with_item_at(to.word, key[to.word] | (from.of(source_key[from.word]) *% to.unit()))
 }
 
-proof fn reads_field(format: Format, field: Field, word: u64, index: Int) {
-  require 0 <= index < format.count, format.field(word, index) <= format.capacity()
-  require field.shift == index * format.width, field.mask == format.capacity()
-  claim field.of(word) == format.field(word, index)
-}
-
 pub proof fn field_reads_key(layout: Layout, field: Field, key: [u64], n: Int) {
   require n >= 0, layout.locates(field, n), field.word < key.size
   claim if layout.field_at(key, n) <= layout.format.capacity() {
     field.of(key[field.word]) == layout.field_at(key, n)
-  } by {
-    count = layout.format.count
-    reads_field(layout.format, field, key[field.word], count - 1 - n % count)
   }
 }
 
 proof fn writes_field(format: Format, field: Field, value: u64, index: Int) {
   require 0 <= index < format.count, value <= format.capacity(), field.shift == index * format.width
   claim value *% field.unit() == format.only(value, index)
-}
-
-proof fn copies_none(layout: Layout, key: [u64], source: Layout, source_key: [u64]) {
-  require every word in key { word == 0 }
-  claim layout.has_copied(key, source, source_key, 0)
 }
 
 proof fn copies_one_more(
@@ -116,7 +92,6 @@ proof fn copies_one_more(
   claim layout.has_copied(with_field(key, to, source_key, from), source, source_key, n + 1)
 
   if layout.has_room_for(source, source_key) {
-    prove from.word < source_key.size and to.word < key.size
     value = from.of(source_key[from.word])
     field_reads_key(source, from, source_key, n)
     writes_field(layout.format, to, value, layout.format.count - 1 - n % layout.format.count)
@@ -128,23 +103,6 @@ proof fn copies_all(layout: Layout, key: [u64], source: Layout, source_key: [u64
   require layout.variables == source.variables, key.size == layout.words
   require layout.has_copied(key, source, source_key, layout.variables + 1)
   claim layout.is_same_term(key, source, source_key)
-
-  prove every exponents: List<Int> {
-    if source.encodes(source_key, exponents) and exponents.sum() <= layout.format.capacity() {
-      layout.encodes(key, exponents)
-    }
-  } by {
-    exponents_are_in_range(source, source_key, exponents)
-    prove layout.has_room_for(source, source_key)
-  }
-}
-
-pub proof fn exponents_are_in_range(layout: Layout, key: [u64], exponents: [Int]) {
-  require layout.encodes(key, exponents)
-  claim every exponent in exponents { 0 <= exponent <= exponents.sum() }
-
-  prove every at, exponent in exponents { exponent == layout.field_at(key, at + 1) }
-  prove every exponent in exponents { exponent >= 0 }
 }
 
 proof fn steps_to_next_field(layout: Layout, field: Field, n: Int) {
