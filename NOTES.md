@@ -8,6 +8,9 @@
   a ring can have any number of variables.
 - **How far do fields widen?** To 64 bits, one of which is the guard. A total degree can be any Int
   up to 2^63 - 1, and an operation that would pass that fails.
+- **How little is "little memory beyond the result"?** A tenth of the result, on up to four cores. A
+  dense product may also take a few megabytes for its tables, which make it faster. At a million
+  terms modulo a small prime, that can be half as much again as the result.
 
 ## Rules that must always hold
 1. An exponent never spills into its neighbor, however large the powers grow.

@@ -57,8 +57,8 @@ answers on any number of them. Set `STET_CORES` to use fewer.
 A term takes 16 bytes while its exponents fit in one word, or 10 in a long polynomial whose prime is
 below 2^16. Results are stored in pages, so they aren't copied as they grow. Beyond its result, a
 product needs some working space for each core, and up to 3 MB for the tables of dense factors. On
-four cores, the million-term products in test/million_terms.stet peak at under 8% more memory than
-their terms take.
+one to four cores, the sparse million-term products in test/million_terms.stet peak at under a tenth
+more memory than their terms take. The dense one needs about 5 MB beyond its result's 10 MB.
 
 These times are from four cores of a shared Xeon, and vary by half from run to run. To measure your
 own, run `stet build bench/main.stet -o tmp/bench && tmp/bench`.
@@ -77,39 +77,74 @@ own, run `stet build bench/main.stet -o tmp/bench && tmp/bench`.
 
 ## What's proved
 
-For one word, with fields of any width:
-- Adding two terms adds each exponent without touching its neighbors, and a guard is set exactly
-  when its field is too large.
-- The subtraction test passes exactly when no exponent is larger than the other term's, and the
-  difference is then the quotient's exponents.
-- Two terms' least common multiple has the larger of each two exponents.
-- Integer order is the order of the fields, from the top down.
+Unless it says otherwise, a proof is about the calls that return.
 
-Also:
-- The fields that are chosen for a degree can hold it, and there's one for every variable.
-- Adding, negating and multiplying coefficients gives the exact answer modulo the prime, as does each
-  step of a running sum of 128-bit products, and the quick way of multiplying many numbers by one.
+**Keys of any number of words,** with fields of any width (proved.stet and internals/layout.stet):
+- Packing, unpacking, widening and narrowing keep every exponent, if the fields can hold the degree.
+- Adding two keys adds each exponent, and none spills, if the fields can hold the product's degree.
+- The subtraction test passes exactly when no exponent is larger than the other term's, and the
+  difference is then the quotient's key.
+- Keys are in graded lexicographic order, and a term has only one key in each layout.
+- In one word, a guard is set exactly when its field is too large, and a least common multiple has
+  the larger of each two exponents.
+
+The tuned loops do this arithmetic for themselves, and it's only tested that they follow these laws.
+
+**The choice of width.** The fields that are chosen for a list of terms, a sum, a product or a power
+can hold its degree. When a substitution raises degrees, the degree that it asks for covers every
+term. The widths along the way in reading, dividing and substituting are only tested.
+
+**Blocks.** Along each axis of a block, two digits add with no carry, and a digit is read from just
+its own field, if the exponents are within the axis's bounds. Finding those bounds, joining digits
+into a slot, and turning a slot back into a key are only tested.
+
+**Sums in floats.** Coefficients are split into limbs so that no sum of their products can pass 2^53,
+in any order, if it has each coefficient at most once. It's assumed that floats are exact on whole
+numbers up to there, as IEEE 754 says. That the tiles form just those sums, and that the limbs are
+put back together rightly, are only tested.
+
+**Coefficients.** Adding, negating, multiplying, raising and inverting give the exact answer modulo a
+prime. So does each step of a running sum of 128-bit products, and the quick way of multiplying many
+numbers by one. Raising, inverting and the primality test never panic on valid arguments.
+
+**Refusals.** `multiply`, `power` and `divide` fail exactly for different rings, a negative exponent,
+a degree over 2^63 - 1 or a zero divisor. A term's exponents are accepted exactly when they're valid.
 
 ## What's checked as it runs
 
-Every page of terms is checked as it's made, and against the page before it. The package panics if a
-term is zero, is repeated, is out of order, or has a guard set.
+The package panics if one of these fails, which would take a bug.
+- No term of a page is zero, repeated or out of order, or has a guard set. It's proved that this
+  check misses none of those. Each page also has to be below the one before it.
+- The fields can hold the degree, before a polynomial changes its layout, before a product of
+  blocks, and before a quotient's product is subtracted.
+- The divisor's leading term divides no term of the remainder that a method of division has made.
+- Each finished sum of floats is within 2^53.
 
 ## What's only tested
 
-Everything about whole polynomials is only tested, including that each operation asks for wide enough
-fields, and that a valid calculation never stops the program. So are keys of several words, powers,
-inverses, the primality test, and the sums of dense products, which are made in floats under a bound
-that keeps them exact.
-- Each calculation is compared with a plain model that packs nothing, on random polynomials whose
-  exponents are near the edges of their fields.
-- The same model checks that quotient times divisor plus remainder is the original, and that the
-  divisor's leading term divides no term of the remainder.
+It's only tested that an operation on whole polynomials gives the right answer. That includes the
+rule that quotient times divisor plus remainder is the original. So are the primality test's answers.
+
+It's also only tested that a valid calculation never stops the program. `stet add` reports about 620
+guards that aren't proved, most of them on indexes and on residues being below the prime. Nine loops
+aren't proved to end: six in division, two in addition and one in evaluation.
+- Each calculation is compared with a plain model that packs nothing, on random polynomials, and at
+  degrees that just fill a field or are just too large for it.
+- The model checks both rules of division. Every method of dividing is called by name and has to give
+  that answer, wherever the thresholds that choose among them are.
+- Products are made term by term, in blocks with each number of axes, and in tiles, whichever would
+  be quickest. Tiles are tried on sums just either side of 2^53.
 - Dense polynomials that fill their fields have to give the model's answers in rings of many sizes,
   wherever the unused variables stand. Among thousands of variables, small products and quotients
   may use at most eight times the product's memory.
 - Printing and reading are compared with a plain printer and a plain parser. Terms of very different
   lengths are printed under a memory limit.
-- Each operation is run on a million terms or more, and checked by a formula or by undoing it.
-- Four products of over a million terms have their values checked, and may use at most a tenth more
-  memory than their results.
+- Each operation is run on a million terms or more, and on long random polynomials. It's checked by a
+  formula, by its value at a point, or by undoing it.
+- Large calculations have to give the same answers with `STET_CORES` at 1, 2, 3, 4 and 16. No more
+  threads are started than the machine has cores.
+- Five products of over a million terms are each measured in a process of their own, on one, two and
+  four cores. They may use a tenth more memory than their results, and the dense one 6 MB besides.
+
+`stet test --thorough --scripts` runs all of those, unoptimized. slow/optimized.sh runs the largest
+inputs and 900 more random rounds in optimized builds.
