@@ -17,6 +17,7 @@ table Case | prime: Int  | terms: Int | term_bytes: Int | table_megabytes: Int {
   widened  | large_prime | 33 << 16   | 24              | 0
   merged   | large_prime | 1_155_540  | 16              | 0
   narrow   | small_prime | 1 << 21    | 10              | 0
+  long     | large_prime | 1_061_208  | 16              | 0
   dense    | small_prime | 1_080_000  | 10              | 6
 }
 
@@ -37,6 +38,11 @@ fn Case.factors(self) -> (Polynomial, Polynomial) {
     )
     // A small prime's coefficients take two bytes.
     :narrow => (rectangle(ring, "x", 64, "y"), rectangle(ring, "z", 32, "w"))
+    // The result is hardly longer than its long factor.
+    :long => (
+      series(ring, "x", 100).multiply(series(ring, "y", 100)).multiply(series(ring, "z", 100)),
+      series(ring, "x", 3).multiply(series(ring, "y", 3)).multiply(series(ring, "z", 3)),
+    )
     // These nearly fill the room that tiles are allowed.
     :dense => (
       series(ring, "y", 64).multiply(rectangle(ring, "z", 64, "x")),
