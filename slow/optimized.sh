@@ -5,8 +5,10 @@ set -e
 
 stet build test/large_inputs.stet -o tmp/large_inputs
 stet build test/random_rounds.stet -o tmp/random_rounds
+stet build test/drawn_products.stet -o tmp/drawn_products
 for cores in 1 3 4; do
   STET_CORES=$cores tmp/large_inputs
   STET_CORES=$cores tmp/random_rounds "${cores}000" 300
 done
+tmp/drawn_products 1000 200 > tmp/drawn_products.txt
 echo "All the answers were right."

@@ -3,8 +3,7 @@
 // Each is made in a process of its own, so it can't use working space that another has freed.
 
 import packed_poly { Polynomial, Ring }
-import parallel
-import unix { Process }
+import ./support/memory
 import ./support/rerun
 
 const small_prime = 32_003
@@ -62,33 +61,11 @@ fn series(ring: Ring, step: Str, count: Int) -> Polynomial {
   ratio.power(count).divide(ratio.subtract(ring.constant(1))).quotient
 }
 
-fn peak_memory() -> Int {
-  :ok(_, _, bytes) = Process.resource_usage() else panic("can't read the peak memory")
-  bytes
-}
-
-// A peak that was inherited, or left from making the factors, would hide a product's memory. So
-// this takes up memory until the peak rises.
-fn ballast() -> List<List<u8>> {
-  earlier = peak_memory()
-  var blocks = List<List<u8>>()
-  while peak_memory() == earlier { blocks.push(List.filled(1 << 14, u8(1))) }
-  blocks
-}
-
 fn Case.check(self) {
-  // The threads' stacks belong to the process, so they're made before anything is measured.
-  _ = parallel.filled_by(1 << 12, at => at)
-
   (a, b) = @factors()
-  held = ballast()
-  before = peak_memory()
-  product = a.multiply(b)
+  (product, used) = memory.measured_product(a, b)
   needed = @terms * @term_bytes
-  extra = peak_memory() - before - needed
-
-  // Using the ballast here keeps it from being freed early.
-  Log.line("{extra / 1024} KB beyond {needed / 1024} KB, after {held.size} blocks of ballast")
+  extra = used - needed
   if product.term_count() != @terms { panic("the product has the wrong number of terms") }
   if extra < -needed / 50 { panic("the product's memory wasn't measured") }
   if extra > needed / 10 + (@table_megabytes << 20) { panic("the product took too much memory") }

@@ -1,0 +1,85 @@
+// Checks the memory and the value of million-term products whose shapes are drawn at random. Each
+// has a long factor that fills a box of exponents, and a short one that may overlap with it.
+//
+// The arguments may give the first seed, and the number of products.
+
+import packed_poly { Polynomial, Ring, Term }
+import random { Rng }
+import ../internals/layout { Layout }
+import ./support/memory
+import ./support/rerun
+
+const fewest_terms = 1_000_000
+const point: [Int] = [1_234_567_891, 98_765_432_123, 5_555_555_557, 31_415_926_535]
+const cores = 4
+
+// A product of two factors up to this long may be made in blocks.
+const longest_in_blocks = 1 << 17
+
+// Returns every term whose exponents are below these sides, in steps.
+fn box(ring: Ring, sides: [Int], step: Int, edit rng: Rng) -> Polynomial {
+  var product = ring.constant(1)
+  for variable, side in sides {
+    series = ring.polynomial(List.filled_by(side, n => Term {
+      coefficient: rng.between(1, ring.prime() - 1),
+      exponents: List.filled_by(sides.size, at => if at == variable { n * step } else { 0 }),
+    }))
+
+    product = product.multiply(series)
+  }
+
+  product
+}
+
+fn factors(edit rng: Rng) -> (Polynomial, Polynomial) {
+  ring = Ring.new([32_003, 9_223_372_036_854_775_783][rng.below(2)], ["w", "x", "y", "z"])
+  step = [1, 1, 3, 1001, 1 << 40][rng.below(5)]
+  side = [100, 100, 80, 60, 50, 32][rng.below(6)]
+  overlap = rng.between(1, 3)
+  (
+    box(ring, [1, side, side, side], step, edit rng),
+    box(ring, [fewest_terms.ceil_div(side.pow(3)), overlap, overlap, overlap], step, edit rng),
+  )
+}
+
+fn term_bytes(f: Polynomial) -> Int {
+  degree = f.degree() else panic("it isn't zero")
+  8 * Layout.new(point.size, degree).words + (if f.ring.prime() < 1 << 16 { 2 } else { 8 })
+}
+
+// This is what NOTES.md allows beyond the result.
+fn allowance(long: Polynomial, product: Polynomial) -> Int {
+  bytes = product.term_count() * term_bytes(product) / 10 + cores * (1 << 19)
+  if long.term_count() > longest_in_blocks { return bytes }
+
+  copied = if term_bytes(long) < term_bytes(product) { long.term_count() } else { 0 }
+  bytes + (6 << 20) + copied * term_bytes(product)
+}
+
+fn check(seed: Int) {
+  var rng = random.new(seed)
+  (long, short) = factors(edit rng)
+  (product, used) = memory.measured_product(long, short)
+  needed = product.term_count() * term_bytes(product)
+  Console.print(
+    "{long.term_count()} terms by {short.term_count()}: {used / 1024} KB for {needed / 1024} KB"
+  )
+
+  if used < needed - needed / 10 { panic("the product's memory wasn't measured") }
+  if used > needed + allowance(long, product) { panic("the product took too much memory") }
+  expected = i128(long.evaluate(point)) * short.evaluate(point) % long.ring.prime()
+  if product.evaluate(point) != expected { panic("the product has the wrong value") }
+}
+
+fn main() {
+  if Env.args() is [only] and "{only}".strip_prefix("seed=") is some(seed) {
+    return check(seed.to_int() else panic("the seed isn't a number"))
+  }
+
+  numbers = Env.args().map(word => word.to_int() else panic("an argument isn't a number"))
+  first = numbers.get(0) else 0
+  for seed in first..first + (numbers.get(1) else 12) {
+    Console.print("seed={seed}")
+    Console.print("  {rerun.on_cores(cores, "seed={seed}").trim()}")
+  }
+}

@@ -1,0 +1,35 @@
+// Measures the memory that a product takes. It should have a process of its own, so that it can't
+// use working space that another has freed.
+
+import packed_poly { Polynomial }
+import parallel
+import unix { Process }
+
+// Returns a product, and how far the process's peak memory rose while it was made.
+pub fn measured_product(a: Polynomial, b: Polynomial) -> (Polynomial, Int) {
+  // The threads' stacks belong to the process, so they're made before anything is measured.
+  _ = parallel.filled_by(1 << 12, at => at)
+
+  held = ballast()
+  before = peak_memory()
+  product = a.multiply(b)
+  rise = peak_memory() - before
+
+  // Using the ballast here keeps it from being freed early.
+  Log.line("the peak rose by {rise / 1024} KB, after {held.size} blocks of ballast")
+  (product, rise)
+}
+
+fn peak_memory() -> Int {
+  :ok(_, _, bytes) = Process.resource_usage() else panic("can't read the peak memory")
+  bytes
+}
+
+// A peak that was inherited, or left from making the factors, would hide a product's memory. So
+// this takes up memory until the peak rises.
+fn ballast() -> List<List<u8>> {
+  earlier = peak_memory()
+  var blocks = List<List<u8>>()
+  while peak_memory() == earlier { blocks.push(List.filled(1 << 14, u8(1))) }
+  blocks
+}
