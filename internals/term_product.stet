@@ -2,10 +2,10 @@
 
 import ./grid { Band, Grid, Span }
 import ./key_heap { lanes }
-import ./layout { Layout }
+import ./long_product
 import ./merging { Merger }
 import ./modular { Factor, Modulus }
-import ./terms { Flat, Terms, Writer }
+import ./terms { Terms, Writer }
 import ./target { Target }
 
 // A band has at least this many cells, in all and for each row, so that finding its edges is a
@@ -16,10 +16,8 @@ const band_cells_per_row = 32
 // A smaller product isn't worth waking the other cores for.
 const fewest_banded = 1 << 15
 
-// A factor of up to this many terms is copied whole. With a longer one, each band copies only the
-// terms that it needs, and finds them in an outline that has one key in every `outline_step`.
+// A factor of up to this many terms is copied whole.
 const longest_copy = 1 << 13
-const outline_step = 64
 
 // Neither factor may be zero.
 pub fn product(shorter: Terms, longer: Terms, target: Target) -> Terms {
@@ -27,6 +25,7 @@ pub fn product(shorter: Terms, longer: Terms, target: Target) -> Terms {
 
   count = shorter.size * longer.size / max(band_cells, band_cells_per_row * shorter.size)
   if count > 1 and shorter.size * longer.size >= fewest_banded {
+    if longer.size > longest_copy { return long_product.product(shorter, longer, target) }
     return banded(shorter, longer, target, count)
   }
 
@@ -45,72 +44,22 @@ fn whole(cells: Grid, row_coefficients: [u64], coefficients: [u64], prime: Modul
   out.finish()
 }
 
+// A core takes several bands at a time if there are plenty, so that most of its pages are full.
 fn banded(shorter: Terms, longer: Terms, target: Target, count: Size) -> Terms {
   (layout, prime) = (target.layout, target.prime)
-  rows = shorter.flat(layout)
+  (rows, columns) = (shorter.flat(layout), longer.flat(layout))
   factors = rows.coefficients.map(value => Factor.new(value, prime))
-  if longer.size <= longest_copy {
-    columns = longer.flat(layout)
-    cells = Grid { layout, rows: rows.keys, columns: columns.keys }
-    all = Product.new(cells, factors, columns.coefficients, prime)
-    return by_bands(cells, count, target, (bands, edit out) => {
-      for band in bands { all.sum_within(band, edit out) }
-    })
-  }
+  cells = Grid { layout, rows: rows.keys, columns: columns.keys }
+  all = Product.new(cells, factors, columns.coefficients, prime)
 
-  outline_keys = outline_of(longer, layout)
-  outline = Grid { layout, rows: rows.keys, columns: outline_keys }
-  by_bands(outline, count, target, (bands, edit out) => {
-    // The bands share one copy. If each freed its own, the result's pages would be put in those
-    // larger blocks, and waste the rest of them.
-    var near = Flat {}
-    for band in bands {
-      load_columns_near(band, outline, longer, edit near)
-      if near.keys.is_empty() { continue }
-      cells = Grid { ..outline, columns: near.keys }
-      Product.new(cells, factors, near.coefficients, prime).sum_within(band, edit out)
-    }
-  })
-}
-
-// A core takes several bands at a time if there are plenty, so that most of its pages are full.
-inline fn by_bands(
-  cells: Grid,
-  count: Size,
-  target: Target,
-  write: pure fn([Band], edit Writer),
-) -> Terms {
   bands = cells.bands(cells.every_cell(), count)
-  batches = bands.chunks((bands.size / 32).clamp(1, 32)).list()
+  batches = bands.chunks(max(1, bands.size / 32)).list()
   extents = batches.map(batch => Band { high: batch[0].high, low: batch[batch.size - 1].low })
   target.join(extents, at => {
-    var out = Writer.guessing(cells.layout, target.prime, band_cells)
-    write(batches[at], edit out)
+    var out = Writer.guessing(layout, prime, band_cells)
+    for band in batches[at] { all.sum_within(band, edit out) }
     out.finish()
   })
-}
-
-fn outline_of(longer: Terms, layout: Layout) -> List<u64> {
-  count = longer.size.ceil_div(outline_step)
-  var keys = List.filled(count * layout.words, u64(0))
-  for at in 0..count {
-    layout.repack(longer.layout, longer.key(at * outline_step), edit keys.chunk(at, layout.words))
-  }
-
-  keys
-}
-
-// Copies every column that has a cell in a band, and a few beside those.
-fn load_columns_near(band: Band, outline: Grid, longer: Terms, edit columns: Flat) {
-  var ranges = List<(Int, Int)>(), end = 0
-  for span in reverse outline.every_cell() {
-    start = max(end, (outline.first_below(span, band.high) - 1) * outline_step)
-    end = min(longer.size, outline.first_below(span, band.low) * outline_step)
-    if start < end { ranges.push((start, end)) }
-  }
-
-  columns.clear()
-  for range in ranges { columns.extend(longer, range.0, range.1, outline.layout) }
 }
 
 // A grid, with the coefficients of its rows and its columns.
