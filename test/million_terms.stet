@@ -17,6 +17,7 @@ table Case | prime: Int  | terms: Int | term_bytes: Int | table_megabytes: Int {
   merged   | large_prime | 1_155_540  | 16              | 0
   narrow   | small_prime | 1 << 21    | 10              | 0
   long     | large_prime | 1_061_208  | 16              | 0
+  listed   | small_prime | 1_000_000  | 10              | 0
   dense    | small_prime | 1_080_000  | 10              | 6
 }
 
@@ -38,10 +39,9 @@ fn Case.factors(self) -> (Polynomial, Polynomial) {
     // A small prime's coefficients take two bytes.
     :narrow => (rectangle(ring, "x", 64, "y"), rectangle(ring, "z", 32, "w"))
     // The result is hardly longer than its long factor.
-    :long => (
-      series(ring, "x", 100).multiply(series(ring, "y", 100)).multiply(series(ring, "z", 100)),
-      series(ring, "x", 3).multiply(series(ring, "y", 3)).multiply(series(ring, "z", 3)),
-    )
+    :long => (cube(ring, 100), cube(ring, 3))
+    // Terms that are given in order are kept in one long page.
+    :listed => (ring.polynomial(cube(ring, 100).terms()), ring.parse("3*v"))
     // These nearly fill the room that tiles are allowed.
     :dense => (
       series(ring, "y", 64).multiply(rectangle(ring, "z", 64, "x")),
@@ -53,6 +53,10 @@ fn Case.factors(self) -> (Polynomial, Polynomial) {
 // Returns every product of `count` powers of one variable and 32 of another.
 fn rectangle(ring: Ring, first: Str, count: Int, second: Str) -> Polynomial {
   series(ring, first, count).multiply(series(ring, second, 32))
+}
+
+fn cube(ring: Ring, side: Int) -> Polynomial {
+  series(ring, "x", side).multiply(series(ring, "y", side)).multiply(series(ring, "z", side))
 }
 
 // Returns 1 + step + step^2 + …, with `count` terms.
