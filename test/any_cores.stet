@@ -49,9 +49,9 @@ fn main() {
     return
   }
 
-  expected = rerun.on_cores(1, "1")
+  expected = rerun.on_cores(1, ["1"])
   for count in [2, 3, 4, 16] {
-    answers = rerun.on_cores(count, "{count}")
+    answers = rerun.on_cores(count, ["{count}"])
     if answers == expected { continue }
     Console.print("On one core:\n{expected}\nOn {count}:\n{answers}")
     panic("an answer depends on the number of cores")

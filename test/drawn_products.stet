@@ -1,7 +1,7 @@
 // Checks the memory and the value of million-term products whose shapes are drawn at random. Each
 // has a long factor that fills a box of exponents, and a short one that may overlap with it.
 //
-// The arguments may give the first seed, and the number of products.
+// The arguments may give the first seed, and the number of seeds.
 
 import packed_poly { Polynomial, Ring, Term }
 import random { Rng }
@@ -31,15 +31,30 @@ fn box(ring: Ring, sides: [Int], step: Int, edit rng: Rng) -> Polynomial {
   product
 }
 
-fn factors(edit rng: Rng) -> (Polynomial, Polynomial) {
+// Returns an equal polynomial, whose pages may be of other sizes.
+fn remade(f: Polynomial, edit rng: Rng) -> Polynomial {
+  match rng.below(4) {
+    0 => f.ring.polynomial(f.terms())
+    1 => f.ring.parse("{f}")
+    2 => f.substitute("w", f.ring.constant(2))
+    else => f
+  }
+}
+
+// The short factor is one of these.
+type Kind = sum | term
+
+fn Kind.factors(self, edit rng: Rng) -> (Polynomial, Polynomial) {
   ring = Ring.new([32_003, 9_223_372_036_854_775_783][rng.below(2)], ["w", "x", "y", "z"])
   step = [1, 1, 3, 1001, 1 << 40][rng.below(5)]
-  side = [100, 100, 80, 60, 50, 32][rng.below(6)]
-  overlap = rng.between(1, 3)
-  (
-    box(ring, [1, side, side, side], step, edit rng),
-    box(ring, [fewest_terms.ceil_div(side.pow(3)), overlap, overlap, overlap], step, edit rng),
-  )
+  (side, overlap) = match self {
+    :sum => ([100, 100, 80, 60, 50, 32][rng.below(6)], rng.between(1, 3))
+    :term => (100, 1)
+  }
+
+  long = box(ring, [1, side, side, side], step, edit rng)
+  short = box(ring, [fewest_terms.ceil_div(side.pow(3)), overlap, overlap, overlap], step, edit rng)
+  (long, short)
 }
 
 fn term_bytes(f: Polynomial) -> Int {
@@ -56,10 +71,10 @@ fn allowance(long: Polynomial, product: Polynomial) -> Int {
   bytes + (6 << 20) + copied * term_bytes(product)
 }
 
-fn check(seed: Int) {
+fn Kind.check(self, seed: Int) {
   var rng = random.new(seed)
-  (long, short) = factors(edit rng)
-  (product, used) = memory.measured_product(long, short)
+  (long, short) = @factors(edit rng)
+  (product, used) = memory.measured_product(remade(long, edit rng), short)
   needed = product.term_count() * term_bytes(product)
   Console.print(
     "{long.term_count()} terms by {short.term_count()}: {used / 1024} KB for {needed / 1024} KB"
@@ -71,15 +86,19 @@ fn check(seed: Int) {
   if product.evaluate(point) != expected { panic("the product has the wrong value") }
 }
 
+fn number(word: Str) -> Int { word.to_int() else panic("an argument isn't a number") }
+
 fn main() {
-  if Env.args() is [only] and "{only}".strip_prefix("seed=") is some(seed) {
-    return check(seed.to_int() else panic("the seed isn't a number"))
+  if Env.args() is [name, seed] and Kind.from_name("{name}") is some(kind) {
+    return kind.check(number("{seed}"))
   }
 
-  numbers = Env.args().map(word => word.to_int() else panic("an argument isn't a number"))
+  numbers = Env.args().map(word => number("{word}"))
   first = numbers.get(0) else 0
   for seed in first..first + (numbers.get(1) else 12) {
-    Console.print("seed={seed}")
-    Console.print("  {rerun.on_cores(cores, "seed={seed}").trim()}")
+    for kind in Kind.all {
+      Console.print("{kind.name} {seed}")
+      Console.print("  {rerun.on_cores(cores, [kind.name, "{seed}"]).trim()}")
+    }
   }
 }

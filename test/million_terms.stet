@@ -92,7 +92,7 @@ fn main() {
   for case in Case.all {
     for cores in [1, 2, 4] {
       Console.print("{case.name}, with STET_CORES={cores}")
-      Console.print("  {rerun.on_cores(cores, case.name).trim()}")
+      Console.print("  {rerun.on_cores(cores, [case.name]).trim()}")
     }
   }
 }

@@ -25,11 +25,14 @@ fn peak_memory() -> Int {
   bytes
 }
 
-// A peak that was inherited, or left from making the factors, would hide a product's memory. So
-// this takes up memory until the peak rises.
+// A peak that was inherited, or blocks that were freed in making the factors, would hide a
+// product's memory. So this takes up blocks of each size until the peak has risen by a megabyte.
 fn ballast() -> List<List<u8>> {
-  earlier = peak_memory()
   var blocks = List<List<u8>>()
-  while peak_memory() == earlier { blocks.push(List.filled(1 << 14, u8(1))) }
+  for bits in reverse 13..=21 {
+    earlier = peak_memory()
+    while peak_memory() < earlier + (1 << 20) { blocks.push(List.filled((1 << bits) - 128, u8(1))) }
+  }
+
   blocks
 }
