@@ -2,7 +2,7 @@
 
 import ./layout { Layout }
 import ./modular { Factor, Modulus }
-import ./page { Page, read_ahead }
+import ./page { read_ahead }
 import ./terms { Terms, Writer }
 
 pub fn scaled(a: Terms, factor: u64, prime: Modulus) -> Terms {
@@ -13,15 +13,12 @@ pub fn scaled(a: Terms, factor: u64, prime: Modulus) -> Terms {
 // Multiplies by one term, whose key is in a layout that's wide enough for the product.
 pub fn times_term(a: Terms, key: [u64], coefficient: u64, layout: Layout, prime: Modulus) -> Terms {
   factor = Factor.new(coefficient, prime)
-  a.map_pages(layout, page => {
-    var keys = List.filled(page.size() * layout.words, u64(0))
-    layout.repack(a.layout, page.keys, edit keys)
+  a.changed(layout, prime, (edit keys, edit coefficients) => {
     for first, word in key {
       for at in first..keys.size by key.size { keys[at] = layout.format.product(keys[at], word) }
     }
 
-    coefficients = List.filled_by(page.size(), at => factor.times(page.coefficient(at), prime))
-    Page.new(layout, prime, keys, coefficients)
+    for edit value in coefficients { value = factor.times(value, prime) }
   })
 }
 

@@ -12,6 +12,11 @@ import ./workers
 // This is just under a power of two, since the allocator would add 4 KB for its header otherwise.
 pub const page_terms = 4088
 
+// The allocator wastes an eighth of a list that's under 16 KB, as narrow coefficients would be.
+inline fn full_page(prime: Modulus) -> Size {
+  if is_narrow(prime) { 2 * page_terms } else { page_terms }
+}
+
 // A pass over many terms gives a core about this many at a time.
 pub const part_terms = 1 << 15
 
@@ -144,10 +149,23 @@ pub inline fn Terms.map_parts(self, layout: Layout, part: pure fn(Int, Int) -> T
   })
 }
 
-// Joins the page that `change` makes of each page.
-pub inline fn Terms.map_pages(self, layout: Layout, change: pure fn(Page) -> Page) -> Terms {
+// Returns the terms in another layout, after `change` has edited them. It's given a full page at a
+// time, however long these terms' own pages are.
+pub inline fn Terms.changed(
+  self,
+  layout: Layout,
+  prime: Modulus,
+  change: pure fn(edit [u64], edit [u64]),
+) -> Terms {
+  size = full_page(prime)
+  pages = workers.filled_by(@size.ceil_div(size), @size, at => {
+    (start, end) = (at * size, min(@size, (at + 1) * size))
+    var flat = Flat.of(self, start, end, layout)
+    change(edit flat.keys, edit flat.coefficients)
+    Page.new(layout, prime, take flat.keys, take flat.coefficients)
+  })
+
   var terms = Terms.new(layout)
-  pages = workers.filled_by(@pages.size, @size, at => change(@pages[at].page))
   for page in take pages { terms.add_page(page) }
   terms
 }
@@ -184,13 +202,15 @@ pub fn Flat.clear(edit self) {
   @coefficients.clear()
 }
 
-pub fn Terms.flat(self, layout: Layout) -> Flat {
+fn Flat.of(terms: Terms, start: Int, end: Int, layout: Layout) -> Flat {
   var flat = Flat {}
-  flat.keys.reserve_exact(@size * layout.words)
-  flat.coefficients.reserve_exact(@size)
-  flat.extend(self, 0, @size, layout)
+  flat.keys.reserve_exact((end - start) * layout.words)
+  flat.coefficients.reserve_exact(end - start)
+  flat.extend(terms, start, end, layout)
   flat
 }
+
+pub fn Terms.flat(self, layout: Layout) -> Flat { Flat.of(self, 0, @size, layout) }
 
 // Passes `work` all the keys and coefficients, and only copies them if it has to.
 pub inline fn Terms.with_flat<R: Owned>(self, layout: Layout, work: fn([u64], [u64]) -> R) -> R {
@@ -300,10 +320,7 @@ fn Writer.make_room(edit self) {
   require 0 < @coefficients.size <= @count
   claim 0 <= @count < @coefficients.size
 
-  words = @terms.layout.words
-
-  // The allocator wastes an eighth of a list that's under 16 KB, as narrow coefficients would be.
-  full = if is_narrow(@prime) { 2 * page_terms } else { page_terms }
+  (words, full) = (@terms.layout.words, full_page(@prime))
   if @count < full {
     room = min(4 * @count, full)
     @keys.grow_to(room * words, 0)
