@@ -7,7 +7,6 @@ import packed_poly { Polynomial, Ring, Term }
 import random { Rng }
 import ../internals/layout { Layout }
 import ./support/memory
-import ./support/rerun
 
 const fewest_terms = 1_000_000
 const point: [Int] = [1_234_567_891, 98_765_432_123, 5_555_555_557, 31_415_926_535]
@@ -76,12 +75,8 @@ fn Kind.check(self, seed: Int) {
   (long, short) = @factors(edit rng)
   (product, used) = memory.measured_product(remade(long, edit rng), short)
   needed = product.term_count() * term_bytes(product)
-  Console.print(
-    "{long.term_count()} terms by {short.term_count()}: {used / 1024} KB for {needed / 1024} KB"
-  )
+  memory.report(used, needed, -needed / 10, allowance(long, product))
 
-  if used < needed - needed / 10 { panic("the product's memory wasn't measured") }
-  if used > needed + allowance(long, product) { panic("the product took too much memory") }
   expected = i128(long.evaluate(point)) * short.evaluate(point) % long.ring.prime()
   if product.evaluate(point) != expected { panic("the product has the wrong value") }
 }
@@ -98,7 +93,7 @@ fn main() {
   for seed in first..first + (numbers.get(1) else 12) {
     for kind in Kind.all {
       Console.print("{kind.name} {seed}")
-      Console.print("  {rerun.on_cores(cores, [kind.name, "{seed}"]).trim()}")
+      memory.check_in_new_process(cores, [kind.name, "{seed}"])
     }
   }
 }

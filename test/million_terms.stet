@@ -4,7 +4,6 @@
 
 import packed_poly { Polynomial, Ring }
 import ./support/memory
-import ./support/rerun
 
 const small_prime = 32_003
 const large_prime = 9_223_372_036_854_775_783
@@ -68,11 +67,7 @@ fn series(ring: Ring, step: Str, count: Int) -> Polynomial {
 fn Case.check(self) {
   (a, b) = @factors()
   (product, used) = memory.measured_product(a, b)
-  needed = @terms * @term_bytes
-  extra = used - needed
   if product.term_count() != @terms { panic("the product has the wrong number of terms") }
-  if extra < -needed / 50 { panic("the product's memory wasn't measured") }
-  if extra > needed / 10 + (@table_megabytes << 20) { panic("the product took too much memory") }
   if product.evaluate(point) != i128(a.evaluate(point)) * b.evaluate(point) % @prime {
     panic("the product has the wrong value")
   }
@@ -81,7 +76,8 @@ fn Case.check(self) {
     panic("dividing didn't undo multiplying")
   }
 
-  Console.print("{extra / 1024} KB beyond the result's {needed / 1024} KB")
+  needed = @terms * @term_bytes
+  memory.report(used, needed, -needed / 50, needed / 10 + (@table_megabytes << 20))
 }
 
 fn main() {
@@ -92,7 +88,7 @@ fn main() {
   for case in Case.all {
     for cores in [1, 2, 4] {
       Console.print("{case.name}, with STET_CORES={cores}")
-      Console.print("  {rerun.on_cores(cores, [case.name]).trim()}")
+      memory.check_in_new_process(cores, [case.name])
     }
   }
 }

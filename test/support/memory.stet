@@ -4,6 +4,29 @@
 import packed_poly { Polynomial }
 import parallel
 import unix { Process }
+import ./rerun
+
+const out_of_bounds = "out of bounds"
+
+// Runs the script again for it to `report` one product, and prints that.
+//
+// About one process in 300 takes 1.7 MB more than the rest, even if it only fills plain lists. So a
+// reading that's out of bounds is taken once more. A wrong answer gets no second try.
+pub fn check_in_new_process(cores: Int, arguments: [Str]) {
+  for _ in 0..2 {
+    reading = rerun.on_cores(cores, arguments)
+    Console.print("  {reading.trim()}")
+    if not reading.contains(out_of_bounds) { return }
+  }
+
+  panic("the product took too much memory, or too little for it all to have been measured")
+}
+
+// `least` and `most` are the bounds on the bytes that were used beyond those that the result needs.
+pub fn report(used: Int, needed: Int, least: Int, most: Int) {
+  verdict = if least <= used - needed <= most { "allowed" } else { out_of_bounds }
+  Console.print("{(used - needed) / 1024} KB beyond the result's {needed / 1024} KB is {verdict}")
+}
 
 // Returns a product, and how far the process's peak memory rose while it was made.
 pub fn measured_product(a: Polynomial, b: Polynomial) -> (Polynomial, Int) {
