@@ -1,4 +1,5 @@
 import packed_poly { Ring }
+import tasks
 import ./model { Model }
 import ./samples { Sampler, largest_prime }
 
@@ -86,4 +87,19 @@ test "a substitution is refused for a degree that isn't an Int, a wrong name or 
   x = Ring.new(7, ["x"]).variable("x")
   expect x.substitute("y", x) fails :unknown_variable("y")
   expect x.substitute("x", Ring.new(5, ["x"]).constant(1)) fails :different_rings
+}
+
+// Optimized, each of these takes under a second.
+test "a substitution is quick when its powers are far apart, or their terms never meet" {
+  ring = Ring.new(largest_prime, ["x", "y", "z"])
+  (text, replacement, count) = each(
+    ("x^1400 + x^700", "x + y + z", 1_228_152),
+    ("x^200000 + x^100000", "x + 1", 200_001),
+    ("x^240 + x^120", "x^1001*y^999 + x^1001 + 2*y^999 + 3", 58_081),
+    (List.filled_by(1500, n => "x^{n}").join(" + "), "x + y", 1_125_750),
+  )
+  (f, value) = (ring.parse(text), ring.parse(replacement))
+  answer = tasks.isolated(limits: tasks.Limits { cpu: :total(10s) }, () => f.substitute("x", value))
+  expect answer.term_count() == count
+  expect answer.evaluate([2, 3, 5]) == f.evaluate([value.evaluate([2, 3, 5]), 3, 5])
 }
