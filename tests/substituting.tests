@@ -1,4 +1,6 @@
-import packed_poly { Ring }
+import packed_poly { Polynomial, Ring, Term }
+import random
+import sim
 import tasks
 import ./model { Model }
 import ./samples { Sampler, largest_prime }
@@ -102,4 +104,53 @@ test "a substitution is quick when its powers are far apart, or their terms neve
   answer = tasks.isolated(limits: tasks.Limits { cpu: :total(10s) }, () => f.substitute("x", value))
   expect answer.term_count() == count
   expect answer.evaluate([2, 3, 5]) == f.evaluate([value.evaluate([2, 3, 5]), 3, 5])
+}
+
+// Each value comes with a power of it that has at most about 100,000 terms.
+const high_powers: [(Str, Int)] = [
+  ("x + 1", 100_000),
+  ("2*y - z", 100_000),
+  ("x*z + 3*y^1000", 100_000),
+  ("x + y + z", 450),
+  ("x^2 - y*z + 3", 450),
+  ("x + 2*y - z + 1", 80),
+  ("x^1001*y^999 + x^1001 + 2*y^999 + 3", 200),
+]
+
+test "substituting in a sum is about as quick as substituting in each of its terms" {
+  set_time_limit(120s)
+  ring = Ring.new(each(1009, largest_prime), ["x", "y", "z"])
+  (text, highest) = each(high_powers)
+  value = ring.parse(text)
+
+  // The more terms there are, the lower their powers.
+  count = if value.term_count() == 2 { each(2, 20, 500) } else { each(2, 3) }
+  var rng = random.new(count)
+  gap = (2 * highest).ceil_div(count * count)
+  terms = List.filled_by(count, at => Term {
+    coefficient: rng.between(1, 1000),
+    exponents: [(at + 1) * gap, rng.below(3), rng.below(2)],
+  })
+
+  singles = terms.map(term => ring.polynomial([term]))
+  sim.allow_panics(20)
+
+  // The limit doubles until it's enough for the terms one by one.
+  var limit = 50ms
+  loop {
+    parts = substituted_within(limit, singles, value) catch tasks.StopReport(_) {
+      limit = limit * 2
+      continue
+    }
+
+    expected = ring.polynomial(parts.flat_map(part => part.terms()))
+    expect substituted_within(limit * 16, [ring.polynomial(terms)], value) == [expected]
+    return
+  }
+}
+
+// A test counts steps for its CPU time, so this doesn't depend on the machine.
+fn substituted_within(limit: Duration, all: [Polynomial], value: Polynomial) -> List<Polynomial> {
+  limits = tasks.Limits { cpu: :total(limit) }
+  tasks.isolated(limits: limits, () => all.map(f => f.substitute("x", value)))
 }
