@@ -62,6 +62,22 @@ pub fn power(base: Terms, exponent: Size, layout: Layout, prime: Modulus) -> Ter
   })
 }
 
+pub fn suits(base: Terms) -> Bool { peeling_order(base) is not none }
+
+// Returns the most terms that a power can have. It has a factor for each of the exponent's digits
+// in base p.
+pub fn most_terms(base_terms: Size, exponent: Int, prime: Modulus) -> F64 {
+  var count = 1.0, rest = exponent
+  while rest > 0 {
+    digit = rest % Int(prime)
+    for k in 1..=min(digit, base_terms - 1) { count *= (F64(digit) + F64(base_terms - k)) / F64(k) }
+
+    rest /= Int(prime)
+  }
+
+  count
+}
+
 // Returns each term's position, and whether it's the highest of those that are left.
 fn peeling_order(base: Terms) -> List<(Size, Bool)>? {
   if base.size > base.layout.variables + 1 { return none }

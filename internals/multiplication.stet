@@ -15,6 +15,11 @@ fn longest_in_blocks(other_terms: Size) -> Size {
   if other_terms < 32 { 1 << 15 } else { 1 << 17 }
 }
 
+// A pair of terms in `in_steps` takes about as long as this many in one large product, if that's
+// made term by term, or in blocks. These affect only speed.
+const step_cost = 2.0
+const step_cost_in_blocks = 128.0
+
 // The two degrees have to add up to a Degree.
 pub fn product(a: Terms, b: Terms, prime: Modulus) -> Terms {
   if a.is_empty() or b.is_empty() { return Terms.zero(a.layout.variables) }
@@ -91,6 +96,26 @@ pub fn power(base: Terms, exponent: Int, prime: Modulus) -> Terms {
   }
 
   for _ in reached..exponent { answer = product(answer, base, prime) }
+  answer
+}
+
+// Returns a * whole, where `whole` is base^exponent, by multiplying by the base again and again.
+// That's far less work if the terms mostly merge. It returns none as soon as it looks like more.
+pub fn in_steps(a: Terms, base: Terms, exponent: Int, whole: Terms, prime: Modulus) -> Terms? {
+  if F64(base.size) * F64(exponent) * step_cost > F64(whole.size) { return none }
+
+  has_blocks = max(a.size, whole.size) <= longest_in_blocks(min(a.size, whole.size))
+    and block_product.is_dense(whole)
+  var pairs_left =
+    F64(a.size) * F64(whole.size) / (if has_blocks { step_cost_in_blocks } else { step_cost })
+  var answer = copy a
+  for steps_left in reverse 1..=exponent {
+    pairs = F64(answer.size) * F64(base.size)
+    if pairs * F64(steps_left) > pairs_left { return none }
+    answer = product(answer, base, prime)
+    pairs_left -= pairs
+  }
+
   answer
 }
 

@@ -6,6 +6,7 @@ import ./folding
 import ./grouping { Group, split_by_power }
 import ./layout { Degree, Layout, field_reads_key }
 import ./modular { Modulus }
+import ./multinomial
 import ./multiplication { power, product }
 import ./pile { Pile }
 import ./target { Target }
@@ -14,6 +15,9 @@ import ./terms { Terms }
 // One step of Horner's rule covers as many powers as it can without the value's passing this many
 // terms. A longer step has more products to add up, but the total is rewritten less often.
 const longest_step_power = 20
+
+// Horner's rule may multiply this many times as many pairs of terms as `group_by_group` would.
+const horner_allowance = 8.0
 
 // Returns the highest degree that any one term will have, or none if that isn't a Degree.
 pub fn degree_after(a: Terms, variable: Size, value: Terms) -> Degree? {
@@ -92,7 +96,31 @@ pub fn substitute(a: Terms, variable: Size, value: Terms, degree: Degree, prime:
   var place = 1
   while highest / place >= Int(prime) { place *= Int(prime) }
   powers = if has_large_groups { short_powers(value, highest, prime) } else { List<Terms>() }
-  Horner { value, powers, target }.sum(edit groups, place).narrowed()
+  var horner = Horner { value, powers, target, pairs_left: most_pairs(groups, value, prime) }
+  horner.sum(edit groups, place).narrowed() catch TooManyPairs(_) {
+    group_by_group(split_by_power(a, variable, prime), value, target)
+  }
+}
+
+// Horner's rule gains where the groups' terms merge. Where they don't, it goes over a long total
+// again and again, and across a wide gap it multiplies one long power by another. This does
+// neither.
+fn group_by_group(take groups: List<Group>, value: Terms, target: Target) -> Terms {
+  var total = addition.Total.new(target.layout, target.prime)
+  for group in take groups {
+    total.add(product(group.factor, power(value, group.exponent, target.prime), target.prime))
+  }
+
+  total.finish()
+}
+
+// Returns how many pairs of terms Horner's rule may multiply before it's given up. The other way's
+// cost is only known if the value's powers can be written out directly.
+fn most_pairs(groups: [Group], value: Terms, prime: Modulus) -> F64 {
+  if not multinomial.suits(value) { return F64.infinity() }
+  horner_allowance * groups.sum(group => {
+    F64(group.factor.size + 1) * multinomial.most_terms(value.size, group.exponent, prime)
+  })
 }
 
 // Returns the powers that a step can use, from the power 0.
@@ -108,7 +136,14 @@ fn short_powers(value: Terms, highest: Int, prime: Modulus) -> List<Terms> {
   powers
 }
 
-type Horner { value: read Terms, powers: [Terms], target: Target }
+type Horner { value: read Terms, powers: [Terms], target: Target, pairs_left: F64 }
+
+type TooManyPairs {}
+
+fn Horner.spend(edit self, a: Terms, b: Terms) fails TooManyPairs {
+  @pairs_left -= F64(a.size) * F64(b.size)
+  if @pairs_left < 0.0 { fail TooManyPairs {} }
+}
 
 // Applies Horner's rule to one digit of the exponents, in base p, and recurses for the lower
 // digits. `place` is that digit's power of p, and the groups agree on all the higher ones, which
@@ -116,7 +151,7 @@ type Horner { value: read Terms, powers: [Terms], target: Target }
 //
 // The plain rule would step from x^p down to x by way of value^(p - 1). That's at least p terms for
 // a value such as y + 1, although value^p has only two.
-fn Horner.sum(self, edit groups: [Group], place: Int) -> Terms {
+fn Horner.sum(edit self, edit groups: [Group], place: Int) -> Terms {
   require place >= 1
   decreases place
 
@@ -146,7 +181,7 @@ fn Horner.sum(self, edit groups: [Group], place: Int) -> Terms {
 }
 
 // Does the last digit, with several groups in each step.
-fn Horner.sum_in_long_steps(self, edit groups: [Group]) -> Terms {
+fn Horner.sum_in_long_steps(edit self, edit groups: [Group]) -> Terms {
   (p, reach) = (Int(@target.prime), @powers.size - 1)
 
   // The sum so far is total * value^level.
@@ -164,6 +199,7 @@ fn Horner.sum_in_long_steps(self, edit groups: [Group]) -> Terms {
     var factors = take_factors(edit groups[start..end])
     powers.push(@powers[level - floor])
     factors.push(total)
+    for at, factor in factors { @spend(powers[at], factor) }
     (total, level, start) = (sum_of_products(powers, factors, @target), floor, end)
   }
 
@@ -171,9 +207,13 @@ fn Horner.sum_in_long_steps(self, edit groups: [Group]) -> Terms {
 }
 
 // Multiplies by a power of the value, which may be too long to work out if it isn't needed.
-fn Horner.raised(self, take total: Terms, exponent: Int) -> Terms {
+fn Horner.raised(edit self, take total: Terms, exponent: Int) -> Terms {
   if exponent == 0 or total.is_empty() { return total }
-  product(total, power(@value, exponent, @target.prime), @target.prime)
+
+  whole = power(@value, exponent, @target.prime)
+  @spend(total, whole)
+  multiplication.in_steps(total, @value, exponent, whole, @target.prime)
+    else product(total, whole, @target.prime)
 }
 
 fn take_factor(edit group: Group) -> Terms {
