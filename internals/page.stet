@@ -26,10 +26,11 @@ pub fn Page.new(
 ) -> Page {
   require not coefficients.is_empty(), keys.size == coefficients.size * layout.words
   claim result.keys == old keys and are_sound(layout, result.keys)
-  claim not result.wide.has(0) and not result.narrow.has(0)
+  claim every value in result.wide { 0 < value < prime }
+  claim every value in result.narrow { 0 < value < prime }
 
   check_keys(layout, keys)
-  if has_zero(coefficients) { panic("a term is zero") }
+  if not are_nonzero_residues(coefficients, prime) { panic("a term is zero, or isn't reduced") }
   if is_narrow(prime) and coefficients.size >= shortest_narrow_page {
     Page { keys, wide: [], narrow: narrowed(coefficients) }
   } else {
@@ -42,13 +43,13 @@ pub inline fn is_narrow(prime: Modulus) -> Bool { prime <= 1 << 16 }
 
 simd fn narrowed(coefficients: [u64]) -> List<u16> { coefficients.map(value => u16(value)) }
 
-simd fn has_zero(coefficients: [u64]) -> Bool {
-  claim result == coefficients.has(0)
+simd fn are_nonzero_residues(coefficients: [u64], prime: Modulus) -> Bool {
+  claim result == every value in coefficients { 0 < value < prime }
 
-  var zeros: u64 = 0
-  for value in coefficients { zeros |= u64(value == 0) }
+  var faults: u64 = 0
+  for value in coefficients { faults |= u64((value == 0) | (value >= prime)) }
 
-  zeros != 0
+  faults == 0
 }
 
 // No key has a guard set, and each is below the one before it.

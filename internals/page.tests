@@ -25,9 +25,11 @@ test "a page is refused for any one zero, repeat, rise or guard" {
   expect Page.new(layout, prime, keys, ones).size() == count
 
   at = each(0, 1, 64, count - 1)
-  var zeroed = copy ones
-  zeroed[at] = 0
-  expect panics(() => { _ = Page.new(layout, prime, keys, zeroed) })
+  for zero in [0, prime] {
+    var zeroed = copy ones
+    zeroed[at] = zero
+    expect panics(() => { _ = Page.new(layout, prime, keys, zeroed) })
+  }
 
   for rise in [u64(2), 3] {
     var risen = copy keys
