@@ -8,9 +8,16 @@
   a ring can have any number of variables.
 - **How far do fields widen?** To 64 bits, one of which is the guard. A total degree can be any Int
   up to 2^63 - 1, and an operation that would pass that fails.
-- **How little is "little memory beyond the result"?** A tenth of the result, on up to four cores. A
-  dense product may also take a few megabytes for its tables, which make it faster. At a million
-  terms modulo a small prime, that can be half as much again as the result.
+- **How little is "little memory beyond the result"?** A tenth of the result, and half a megabyte for
+  each core. If both factors have at most 131,072 terms, a dense product may also take up to 6 MB of
+  tables, and a copy of the factors if their fields have to widen. Those make it many times
+  faster. At a million terms modulo a small prime, all that can come to 70% of the result.
+- **Does a short answer have to be reached, however long the steps on the way are?** It isn't, if
+  it's only short because those steps cancel. Modulo 2^61 - 1, (x^2 + 2*x + 1)^(2^60) has four terms,
+  but working it out panics, just as an answer that's too long for memory would. That falls short of
+  rule 7. The alternative is a limit on size that the caller sets, with a `Problem` for passing it.
+- **Do very long dense factors have to be as quick as shorter ones?** They aren't. Past the limits
+  that README.md gives they go term by term, which keeps their memory small.
 
 ## Rules that must always hold
 1. An exponent never spills into its neighbor, however large the powers grow.

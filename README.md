@@ -56,9 +56,14 @@ answers on any number of them. Set `STET_CORES` to use fewer.
 
 A term takes 16 bytes while its exponents fit in one word, or 10 in a long polynomial whose prime is
 below 2^16. Results are stored in pages, so they aren't copied as they grow. Beyond its result, a
-product needs some working space for each core, and up to 3 MB for the tables of dense factors. On
-one to four cores, the sparse million-term products in test/million_terms.stet peak at under a tenth
-more memory than their terms take. The dense one needs about 5 MB beyond its result's 10 MB.
+million-term product needs at most a tenth more memory, and half a megabyte for each core. One that's
+made in blocks may take up to 6 MB besides, and a copy of its factors if their fields have to widen.
+
+Two kinds of work are much slower than the times below would suggest:
+- Blocks aren't used if a factor has over 131,072 terms, or a dense product in one variable would.
+  Squaring 65,000 terms in one variable takes under a second, but 66,000 take about a minute.
+- Substituting for n powers can take time in n^3 when the answer has only n^2 terms, as putting
+  x^2 + x·y + y^2 for x does: 1,000 powers take 7 s. Linear values and binomials don't have this cost.
 
 These times are from four cores of a shared Xeon, and vary by half from run to run. To measure your
 own, run `stet build bench/main.stet -o tmp/bench && tmp/bench`.
@@ -90,9 +95,9 @@ Unless it says otherwise, a proof is about the calls that return.
 
 The tuned loops do this arithmetic for themselves, and it's only tested that they follow these laws.
 
-**The choice of width.** The fields that are chosen for a list of terms, a sum, a product or a power
-can hold its degree. When a substitution raises degrees, the degree that it asks for covers every
-term. The widths along the way in reading, dividing and substituting are only tested.
+**The choice of width.** The fields that are chosen for a list of terms, a product or a power can
+hold its degree. When a substitution raises degrees, the degree that it asks for covers every term.
+The widths along the way in adding, reading, dividing and substituting are only tested.
 
 **Blocks.** Along each axis of a block, two digits add with no carry, and a digit is read from just
 its own field, if the exponents are within the axis's bounds. Finding those bounds, joining digits
@@ -109,12 +114,14 @@ numbers by one. Raising, inverting and the primality test never panic on valid a
 
 **Refusals.** `multiply`, `power` and `divide` fail exactly for different rings, a negative exponent,
 a degree over 2^63 - 1 or a zero divisor. A term's exponents are accepted exactly when they're valid.
+Which `Problem` is given, and when `substitute` fails, are only tested.
 
 ## What's checked as it runs
 
 The package panics if one of these fails, which would take a bug.
-- No term of a page is zero, repeated or out of order, or has a guard set. It's proved that this
-  check misses none of those. Each page also has to be below the one before it.
+- No term of a page is zero, repeated or out of order, or has a guard set, and every coefficient is
+  below the prime. It's proved that this check misses none of those. Each page also has to be below
+  the one before it.
 - The fields can hold the degree, before a polynomial changes its layout, before a product of
   blocks, and before a quotient's product is subtracted.
 - The divisor's leading term divides no term of the remainder that a method of division has made.
@@ -125,7 +132,7 @@ The package panics if one of these fails, which would take a bug.
 It's only tested that an operation on whole polynomials gives the right answer. That includes the
 rule that quotient times divisor plus remainder is the original. So are the primality test's answers.
 
-It's also only tested that a valid calculation never stops the program. `stet add` reports about 620
+It's also only tested that a valid calculation never stops the program. `stet add` reports about 650
 guards that aren't proved, most of them on indexes and on residues being below the prime. Nine loops
 aren't proved to end: six in division, two in addition and one in evaluation.
 - Each calculation is compared with a plain model that packs nothing, on random polynomials, and at
@@ -143,8 +150,11 @@ aren't proved to end: six in division, two in addition and one in evaluation.
   formula, by its value at a point, or by undoing it.
 - Large calculations have to give the same answers with `STET_CORES` at 1, 2, 3, 4 and 16. No more
   threads are started than the machine has cores.
-- Five products of over a million terms are each measured in a process of their own, on one, two and
-  four cores. They may use a tenth more memory than their results, and the dense one 6 MB besides.
+- Seven products of a million terms or more are each measured in a process of their own, on one, two
+  and four cores. They may use a tenth more memory than their results, and the dense one 6 MB
+  besides. Another 24, of random shapes, are held to the limits above on four cores. A reading that's
+  out of bounds is taken once more, since the runtime's own memory varies.
+- For seven values, substituting in a sum may take at most 32 times the steps that its terms do.
 
 `stet test --thorough --scripts` runs all of those, unoptimized. slow/optimized.sh runs the largest
-inputs and 900 more random rounds in optimized builds.
+inputs, 900 more random rounds and 400 more measured products in optimized builds.
