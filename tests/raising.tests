@@ -49,3 +49,16 @@ test "a power of a sum whose terms never meet is repeated multiplication" {
     expected = expected.multiply(base)
   }
 }
+
+// Returns the answer modulo 2^61 - 1, or the reason that there's none.
+fn raised_high(base: Str, exponent: Int) -> Text {
+  f = Ring.new((1 << 61) - 1, ["x"]).parse(base)
+  "{f.power(exponent)}" catch problem { "{problem}" }
+}
+
+test raised_high {
+  "x^2 + 2*x + 1", 1 << 60 => "the power is too long to work out"
+  "x^8 + 1", 1 << 60       => "a term's total degree would be over 2^63 - 1"
+  "x + 1", 1 << 61         => "x^2305843009213693952 + x^2305843009213693951 + x + 1"
+  "-x", 1 << 60            => "x^1152921504606846976"
+}
