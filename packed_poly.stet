@@ -159,13 +159,21 @@ pub fn Polynomial.multiply(self, other: Polynomial) -> Polynomial fails Problem 
   @ring.wrap(multiplication.product(@packed, other.packed, @ring.modulus))
 }
 
-// Anything to the power 0 is 1, including 0.
+// Anything to the power 0 is 1, including 0. A power of two or more terms is too long to work out
+// if its exponent, written in base p, has a digit of 2^40 or more.
 pub fn Polynomial.power(self, exponent: Int) -> Polynomial fails Problem {
-  claim fails == (exponent < 0 or @packed.degree() * exponent >= 1 << 63)
+  claim fails
+    == (exponent < 0
+      or @packed.degree() * exponent >= 1 << 63
+      or (@term_count() >= 2 and largest_digit(exponent, @ring.prime()) >= 1 << 40))
 
   if exponent < 0 { fail :negative_exponent }
   if @packed.degree().checked_mul(exponent) is none { fail :degree_too_large }
   @ring.wrap(multiplication.power(@packed, exponent, @ring.modulus))
+}
+
+spec fn largest_digit(n: Int, base: Int) -> Int {
+  if base < 2 or n < base { n } else { max(n % base, largest_digit(n / base, base)) }
 }
 
 // Returns the only quotient and remainder for which quotient * divisor + remainder is this
