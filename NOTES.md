@@ -1,21 +1,10 @@
 # Notes
 
 ## Open questions about the spec
-- **Which term order?** The spec packs the total degree with the exponents, but names no order. It's
-  graded lexicographic: the higher total degree comes first, and ties go to the higher power of the
-  ring's earliest variable.
-- **What if the fields outgrow a machine word?** The spec's "one integer" then has several words, so
-  a ring can have any number of variables.
-- **How far do fields widen?** To 64 bits, one of which is the guard. A total degree can be any Int
-  up to 2^63 - 1, and an operation that would pass that fails.
 - **How little is "little memory beyond the result"?** A tenth of the result, and half a megabyte for
   each core. If both factors have at most 131,072 terms, a dense product may also take up to 6 MB of
   tables, and a copy of the factors if their fields have to widen. Those make it many times
   faster. At a million terms modulo a small prime, all that can come to 70% of the result.
-- **Does a short answer have to be reached, however long the steps on the way are?** It isn't, if
-  it's only short because those steps cancel. Modulo 2^61 - 1, (x^2 + 2*x + 1)^(2^60) has four terms,
-  but working it out panics, just as an answer that's too long for memory would. That falls short of
-  rule 7. The alternative is a limit on size that the caller sets, with a `Problem` for passing it.
 - **Do very long dense factors have to be as quick as shorter ones?** They aren't. Past the limits
   that README.md gives they go term by term, which keeps their memory small.
 
@@ -26,11 +15,21 @@
 4. Results contain no zero or repeated terms, and their terms are in order.
 5. Every answer is the one that I'd get by hand, modulo my prime.
 6. A product with a million terms needs little memory beyond the result.
-7. A valid calculation whose result fits in memory gives its answer, and never stops my program.
+7. A valid calculation whose steps and result fit in memory gives its answer, and never stops my
+   program. There's no size limit for me to set.
 8. An answer doesn't depend on how many unused variables the ring has, or on where they stand among
    those that I use.
+9. A power fails exactly for a negative exponent, for too large a degree, or for being too long to
+   work out, in that order. It's too long if the polynomial has two or more terms, and the exponent
+   has a digit of 2^40 or more in base p.
 
 ## Other rules
+- Terms are in graded lexicographic order: the higher total degree comes first, and ties go to the
+  higher power of the ring's earliest variable.
+- If the fields outgrow a machine word, the spec's "one integer" has several words. So a ring can
+  have any number of variables.
+- A total degree can be up to 2^63 - 1, and an operation that would pass that fails.
+- Some substitutions take cubic time, as README.md describes.
 - Settled by the owner: a block of terms may pass through the heap as one entry, and work that has
   nothing to merge needs no heap.
 - A coefficient is shown as the residue that's nearest to zero, but a `Term` that's returned has one

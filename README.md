@@ -37,8 +37,13 @@ Terms are in graded lexicographic order, so `f.term(0)` is the leading term. `pa
 terms with no parentheses, and fails with a `ParseError`. The other calls fail with a `Problem`, such
 as a zero divisor, polynomials from different rings, or a total degree over 2^63 - 1.
 
-Nothing limits the size of a result, and a short input can ask for a huge one: x^n divided by x - 1
-has n terms. So check the degrees of input that you don't trust.
+A calculation's steps have to fit in memory, as well as its result, or it may stop your program.
+There's no size limit to set, and a short input can ask for a huge answer: x^n divided by x - 1 has
+n terms. So check the degrees of input that you don't trust.
+
+One kind of hopeless work is refused at once. If a polynomial has two or more terms, and the exponent
+has a digit of 2^40 or more when it's written in base p, the prime, then `power` fails with "the
+power is too long to work out". `substitute` has no such refusal.
 
 ## How it works
 
@@ -113,8 +118,8 @@ prime. So does each step of a running sum of 128-bit products, and the quick way
 numbers by one. Raising, inverting and the primality test never panic on valid arguments.
 
 **Refusals.** `multiply`, `power` and `divide` fail exactly for different rings, a negative exponent,
-a degree over 2^63 - 1 or a zero divisor. A term's exponents are accepted exactly when they're valid.
-Which `Problem` is given, and when `substitute` fails, are only tested.
+a degree over 2^63 - 1, a power that's too long or a zero divisor. A term's exponents are accepted
+exactly when they're valid. Which `Problem` is given, and when `substitute` fails, are only tested.
 
 ## What's checked as it runs
 

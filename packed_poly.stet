@@ -30,6 +30,7 @@ pub type Problem =
   | negative_exponent
   | degree_too_large
   | division_by_zero
+  | power_too_long
 
 Problem is Shown {
   fn text(self) -> Text {
@@ -43,6 +44,7 @@ Problem is Shown {
       :negative_exponent => "an exponent can't be negative"
       :degree_too_large => "a term's total degree would be over 2^63 - 1"
       :division_by_zero => "a divisor can't be zero"
+      :power_too_long => "the power is too long to work out"
     }
   }
 }
@@ -169,11 +171,23 @@ pub fn Polynomial.power(self, exponent: Int) -> Polynomial fails Problem {
 
   if exponent < 0 { fail :negative_exponent }
   if @packed.degree().checked_mul(exponent) is none { fail :degree_too_large }
+
+  proof only_last_digit_can_be_huge(exponent, @ring.prime())
+  if @term_count() >= 2 and exponent % @ring.prime() >= 1 << 40 { fail :power_too_long }
   @ring.wrap(multiplication.power(@packed, exponent, @ring.modulus))
 }
 
 spec fn largest_digit(n: Int, base: Int) -> Int {
   if base < 2 or n < base { n } else { max(n % base, largest_digit(n / base, base)) }
+}
+
+// A higher digit is below both the base and 2^63 divided by the base.
+proof fn only_last_digit_can_be_huge(n: Int, base: Int) {
+  require 0 <= n < 1 << 63, base >= 2
+  decreases n
+  claim (largest_digit(n, base) >= 1 << 40) == (n % base >= 1 << 40)
+
+  if n >= base { only_last_digit_can_be_huge(n / base, base) }
 }
 
 // Returns the only quotient and remainder for which quotient * divisor + remainder is this

@@ -57,8 +57,19 @@ fn raised_high(base: Str, exponent: Int) -> Text {
 }
 
 test raised_high {
-  "x^2 + 2*x + 1", 1 << 60 => "the power is too long to work out"
-  "x^8 + 1", 1 << 60       => "a term's total degree would be over 2^63 - 1"
-  "x + 1", 1 << 61         => "x^2305843009213693952 + x^2305843009213693951 + x + 1"
-  "-x", 1 << 60            => "x^1152921504606846976"
+  "x^2 + 2*x + 1", 1 << 60           => "the power is too long to work out"
+  "x + 1", 1 << 40                   => "the power is too long to work out"
+  "x + 1", (1 << 61) - 1 + (1 << 40) => "the power is too long to work out"
+  "x + 1", -(1 << 40)                => "an exponent can't be negative"
+  "0", 1 << 60                       => "0"
+  "x^8 + 1", 1 << 60                 => "a term's total degree would be over 2^63 - 1"
+  "x + 1", 1 << 61                   => "x^2305843009213693952 + x^2305843009213693951 + x + 1"
+  "-x", 1 << 60                      => "x^1152921504606846976"
+}
+
+test "an exponent of 2^40 or more is fine if its digits are small" {
+  prime = each(2, (1 << 40) - 87, (1 << 40) + 15)
+  (ring, exponent) = (Ring.new(prime, ["x"]), if prime == 2 { 1 << 40 } else { 2 * prime })
+  expected = ring.parse("x^{exponent} + 2*x^{exponent / 2} + 1")
+  expect ring.parse("x + 1").power(exponent) == expected
 }
