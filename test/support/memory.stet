@@ -43,7 +43,7 @@ pub fn measured_product(a: Polynomial, b: Polynomial) -> (Polynomial, Int) {
   (product, rise)
 }
 
-fn peak_memory() -> Int {
+pub fn peak_memory() -> Int {
   :ok(_, _, bytes) = Process.resource_usage() else panic("can't read the peak memory")
   bytes
 }
