@@ -34,6 +34,8 @@
   nothing to merge needs no heap.
 - A coefficient is shown as the residue that's nearest to zero, but a `Term` that's returned has one
   from 1 to the prime minus 1.
+- In a text or a list, a term that's zero modulo the prime doesn't make the others cost more, though
+  it's refused for the same mistakes as any other. Terms that only cancel each other may cost more.
 - Zero has no terms and no degree. Anything to the power 0 is 1, including zero.
 - Two rings are the same if they have the same prime, and the same names in the same order.
 - A variable's name has letters, digits, underscores or anything outside ASCII, and doesn't begin

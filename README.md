@@ -150,7 +150,7 @@ aren't proved to end: six in division, two in addition and one in evaluation.
   wherever the unused variables stand. Among thousands of variables, small products and quotients
   may use at most eight times the product's memory.
 - Printing and reading are compared with a plain printer and a plain parser. Terms of very different
-  lengths are printed under a memory limit.
+  lengths are printed under a memory limit, and zero terms of huge degrees are read under one.
 - Each operation is run on a million terms or more, and on long random polynomials. It's checked by a
   formula, by its value at a point, or by undoing it.
 - Large calculations have to give the same answers with `STET_CORES` at 1, 2, 3, 4 and 16. No more

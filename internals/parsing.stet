@@ -94,7 +94,7 @@ simd fn Parser.sum(self, start: Int, end: Int) -> Terms {
         key[power.word] += power.increase
         (degree, at) = (degree + power.exponent, after)
       } else {
-        (degree, at) = @read_new_power(at, degree, edit key, edit pile, edit memo)
+        (degree, at) = @read_new_power(at, degree, edit coefficient, edit key, edit pile, edit memo)
       }
 
       if @byte(at) != '*' { break }
@@ -152,10 +152,13 @@ inline fn Parser.recall(self, start: Int, memo: Memo) -> (Power, Int)? {
 }
 
 // Multiplies a key of some degree by the next power. Returns its new degree and the next offset.
+//
+// The pile isn't widened for a term that turns out to be zero. The rest of that term is skipped.
 fn Parser.read_new_power(
   self,
   start: Int,
   degree: Int,
+  edit coefficient: u64,
   edit key: List<u64>,
   edit pile: Pile,
   edit memo: Memo,
@@ -164,9 +167,12 @@ fn Parser.read_new_power(
   claim if succeeds { result.0 <= pile.layout.format.capacity() }
 
   (variable, exponent, after) = @power(start)
-  total = degree.checked_add(exponent)
-    else fail Mistake { offset: start, message: degree_too_large }
+  total = raised_degree(degree, exponent, start)
   if total > pile.layout.format.capacity() {
+    (has_zero, end) = @look_ahead(after, total)
+    if has_zero { coefficient = 0 }
+    if coefficient == 0 { return (0, end) }
+
     pile.widen(total, edit key)
     memo.powers.fill(Power {})
   }
@@ -186,6 +192,32 @@ fn Parser.read_new_power(
   }
 
   (total, after)
+}
+
+// Checks the rest of a term that has some degree so far. Returns whether any of its numbers is zero
+// modulo the prime, and the next token's offset.
+fn Parser.look_ahead(self, start: Int, degree: Int) -> (Bool, Int) {
+  claim if succeeds { result.1 >= start }
+
+  var has_zero = false, total = degree, at = start
+  while @byte(at) == '*' {
+    decreases @text.size - at
+
+    at = @skip_space(at + 1)
+    if @byte(at).is_digit() {
+      (number, after) = @residue(at)
+      (has_zero, at) = (has_zero or number == 0, @skip_space(after))
+    } else {
+      (_, exponent, after) = @power(at)
+      (total, at) = (raised_degree(total, exponent, at), after)
+    }
+  }
+
+  (has_zero, at)
+}
+
+fn raised_degree(degree: Int, exponent: Int, offset: Size) -> Int {
+  degree.checked_add(exponent) else fail Mistake { offset, message: degree_too_large }
 }
 
 // Past the end there's a 0, which begins no token.

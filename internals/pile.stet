@@ -1,4 +1,4 @@
-// Terms in any order, some of which may have the same key or a coefficient of zero.
+// Terms in any order, some of which may have the same key. Those that are zero aren't kept.
 
 import ./layout { Degree, Layout }
 import ./modular { Modulus }
@@ -13,6 +13,8 @@ pub fn Pile.new(variables: Size) -> Pile {
 
 // The exponents have to add up to a Degree.
 pub fn Pile.add(edit self, exponents: [Int], coefficient: u64) {
+  if coefficient == 0 { return }
+
   degree = exponents.sum()
   if degree > @layout.format.capacity() { @repack(Layout.new(@layout.variables, degree)) }
 
@@ -24,6 +26,7 @@ pub fn Pile.add(edit self, exponents: [Int], coefficient: u64) {
 
 // Adds a term whose key is in the pile's layout, and leaves that key zero.
 pub inline fn Pile.move_in(edit self, edit key: [u64], coefficient: u64) {
+  if coefficient == 0 { return key.fill(0) }
   for edit word in key { @keys.push(replace(edit word, 0)) }
   @coefficients.push(coefficient)
 }
@@ -51,7 +54,7 @@ fn Pile.repack(edit self, wider: Layout) {
 fn Pile.key(self, at: Int) -> [u64] { @keys[at * @layout.words..(at + 1) * @layout.words] }
 
 fn Pile.is_in_order(self) -> Bool {
-  if @coefficients.is_empty() or @coefficients.has(0) { return false }
+  if @coefficients.is_empty() { return false }
   if @layout.words == 1 {
     return every at in 1..@keys.size { @keys[at - 1] > @keys[at] }
   }

@@ -31,6 +31,15 @@ test complaint {
   "x^9223372036854775807*y" => "23: a term's total degree can't be over 2^63 - 1"
 }
 
+test "a zero term is checked to its end" {
+  start = "0*x^9223372036854775807"
+  expect complaint("{start}*y") == "25: a term's total degree can't be over 2^63 - 1"
+  expect complaint("{start}*z") == "25: the ring has no variable named z"
+  expect complaint("{start}*") == "25: expected a number or a variable"
+  expect complaint("{start} y") == "25: expected +, - or *"
+  expect reprinted(start) == "0"
+}
+
 test "what's shown reads back the same" (seed: Int) {
   var sampler = Sampler.new(seed)
   polynomial = sampler.next(10).polynomial
