@@ -1,10 +1,9 @@
 # Notes
 
 ## Open questions about the spec
-- **How little is "little memory beyond the result"?** A tenth of the result, and half a megabyte for
-  each core. If both factors have at most 131,072 terms, a dense product may also take up to 6 MB of
-  tables, and a copy of the factors if their fields have to widen. Those make it many times
-  faster. At a million terms modulo a small prime, all that can come to 70% of the result.
+- **Which products are "dense", in rule 6?** Those that have at least four pairs of terms for each
+  term of the result, and those whose factors have so many neighboring terms that they're multiplied
+  in tables. The drawn tests give the 6 MB only to the first kind.
 - **Do very long dense factors have to be as quick as shorter ones?** They aren't. Past the limits
   that README.md gives they go term by term, which keeps their memory small.
 
@@ -14,7 +13,10 @@
 3. No term of a remainder is divisible by the divisor's leading term.
 4. Results contain no zero or repeated terms, and their terms are in order.
 5. Every answer is the one that I'd get by hand, modulo my prime.
-6. A product with a million terms needs little memory beyond the result.
+6. On up to four cores, a product with a million terms or more needs at most a tenth beyond its
+   result. Smaller results, and further cores, may also take half a megabyte for each core. A dense
+   product may take 6 MB besides, whatever its factors' length, and a widened copy of a factor that
+   has up to 131,072 terms.
 7. A valid calculation whose steps and result fit in memory gives its answer, and never stops my
    program. There's no size limit for me to set.
 8. An answer doesn't depend on how many unused variables the ring has, or on where they stand among

@@ -12,8 +12,11 @@ const fewest_terms = 1_000_000
 const point: [Int] = [1_234_567_891, 98_765_432_123, 5_555_555_557, 31_415_926_535]
 const cores = 4
 
-// A product of two factors up to this long may be made in blocks.
-const longest_in_blocks = 1 << 17
+// A product counts as dense here if it has this many pairs of terms for each term of its result.
+const dense_pairs = 4
+
+// A dense product may widen a copy of a factor that's up to this long.
+const longest_copy = 1 << 17
 
 // Returns every term whose exponents are below these sides, in steps.
 fn box(ring: Ring, sides: [Int], step: Int, edit rng: Rng) -> Polynomial {
@@ -41,7 +44,7 @@ fn remade(f: Polynomial, edit rng: Rng) -> Polynomial {
 }
 
 // The short factor is one of these.
-type Kind = sum | term
+type Kind = sum | term | long_sum
 
 fn Kind.factors(self, edit rng: Rng) -> (Polynomial, Polynomial) {
   ring = Ring.new([32_003, 9_223_372_036_854_775_783][rng.below(2)], ["w", "x", "y", "z"])
@@ -49,6 +52,7 @@ fn Kind.factors(self, edit rng: Rng) -> (Polynomial, Polynomial) {
   (side, overlap) = match self {
     :sum => ([100, 100, 80, 60, 50, 32][rng.below(6)], rng.between(1, 3))
     :term => (100, 1)
+    :long_sum => (rng.between(10, 25), 1)
   }
 
   long = box(ring, [1, side, side, side], step, edit rng)
@@ -62,12 +66,12 @@ fn term_bytes(f: Polynomial) -> Int {
 }
 
 // This is what NOTES.md allows beyond the result.
-fn allowance(long: Polynomial, product: Polynomial) -> Int {
-  bytes = product.term_count() * term_bytes(product) / 10 + cores * (1 << 19)
-  if long.term_count() > longest_in_blocks { return bytes }
+fn allowance(long: Polynomial, short: Polynomial, product: Polynomial) -> Int {
+  tenth = product.term_count() * term_bytes(product) / 10
+  if long.term_count() * short.term_count() < dense_pairs * product.term_count() { return tenth }
 
-  copied = if term_bytes(long) < term_bytes(product) { long.term_count() } else { 0 }
-  bytes + (6 << 20) + copied * term_bytes(product)
+  is_copied = long.term_count() <= longest_copy and term_bytes(long) < term_bytes(product)
+  tenth + (6 << 20) + (if is_copied { long.term_count() * term_bytes(product) } else { 0 })
 }
 
 fn Kind.check(self, seed: Int) {
@@ -75,7 +79,7 @@ fn Kind.check(self, seed: Int) {
   (long, short) = @factors(edit rng)
   (product, used) = memory.measured_product(remade(long, edit rng), short)
   needed = product.term_count() * term_bytes(product)
-  memory.report(used, needed, -needed / 10, allowance(long, product))
+  memory.report(used, needed, -needed / 10, allowance(long, short, product))
 
   expected = i128(long.evaluate(point)) * short.evaluate(point) % long.ring.prime()
   if product.evaluate(point) != expected { panic("the product has the wrong value") }

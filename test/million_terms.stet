@@ -16,6 +16,7 @@ table Case | prime: Int  | terms: Int | term_bytes: Int | table_megabytes: Int {
   merged   | large_prime | 1_155_540  | 16              | 0
   narrow   | small_prime | 1 << 21    | 10              | 0
   long     | large_prime | 1_061_208  | 16              | 0
+  layered  | small_prime | 1_080_000  | 10              | 0
   listed   | small_prime | 1_000_000  | 10              | 0
   dense    | small_prime | 1_080_000  | 10              | 6
 }
@@ -39,6 +40,8 @@ fn Case.factors(self) -> (Polynomial, Polynomial) {
     :narrow => (rectangle(ring, "x", 64, "y"), rectangle(ring, "z", 32, "w"))
     // The result is hardly longer than its long factor.
     :long => (cube(ring, 100), cube(ring, 3))
+    // A long factor's buffers count for most when the result's terms are small.
+    :layered => (cube(ring, 60), series(ring, "w", 5))
     // Terms that are given in order are kept in one long page.
     :listed => (ring.polynomial(cube(ring, 100).terms()), ring.parse("3*v"))
     // These nearly fill the room that tiles are allowed.

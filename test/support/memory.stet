@@ -6,26 +6,43 @@ import parallel
 import unix { Process }
 import ./rerun
 
-const out_of_bounds = "out of bounds"
+// About one process in 300 takes 1.7 MB more than the rest, even if it only fills plain lists.
+const noise = 2 << 20
+
+type Verdict = low | allowed | high | excessive
+
+// `least` and `most` are the bounds on the bytes that were used beyond those that the result needs.
+fn verdict(beyond: Int, least: Int, most: Int) -> Verdict {
+  if beyond < least { return :low }
+  if beyond <= most { :allowed } else if beyond <= most + noise { :high } else { :excessive }
+}
+
+test verdict {
+  -6, -5, 100              => :low
+  100, -5, 100             => :allowed
+  101, -5, 100             => :high
+  100 + (2 << 20), -5, 100 => :high
+  101 + (2 << 20), -5, 100 => :excessive
+}
 
 // Runs the script again for it to `report` one product, and prints that.
 //
-// About one process in 300 takes 1.7 MB more than the rest, even if it only fills plain lists. So a
-// reading that's out of bounds is taken once more. A wrong answer gets no second try.
+// A reading that's out of bounds is taken once more, unless it's too high to be noise. A wrong
+// answer gets no second try either.
 pub fn check_in_new_process(cores: Int, arguments: [Str]) {
   for _ in 0..2 {
     reading = rerun.on_cores(cores, arguments)
     Console.print("  {reading.trim()}")
-    if not reading.contains(out_of_bounds) { return }
+    if reading.contains(Verdict.allowed.name) { return }
+    if reading.contains(Verdict.excessive.name) { break }
   }
 
   panic("the product took too much memory, or too little for it all to have been measured")
 }
 
-// `least` and `most` are the bounds on the bytes that were used beyond those that the result needs.
 pub fn report(used: Int, needed: Int, least: Int, most: Int) {
-  verdict = if least <= used - needed <= most { "allowed" } else { out_of_bounds }
-  Console.print("{(used - needed) / 1024} KB beyond the result's {needed / 1024} KB is {verdict}")
+  found = verdict(used - needed, least, most).name
+  Console.print("{(used - needed) / 1024} KB beyond the result's {needed / 1024} KB is {found}")
 }
 
 // Returns a product, and how far the process's peak memory rose while it was made.
