@@ -12,7 +12,7 @@ import ./shape { Axis, Shape, most_slots }
 import ./sums { Block, Sums }
 import ./survey { Survey }
 import ./target { Target }
-import ./terms { Terms, Writer, page_terms }
+import ./terms { Terms, Writer, buffer_terms }
 import ./tiles { Tiling }
 import ./workers
 
@@ -90,7 +90,8 @@ fn sum_in_shape(pairs: [Pair], sheets: [Sheet], shape: Shape, target: Target) ->
 
   // A band has to be worth clearing a table and searching each row for.
   band_cells = 4 * shape.slots + 128 * spans.size + (1 << 14)
-  bands = cells.bands(spans, min(cells_in(pairs) / band_cells, 64))
+  bands =
+    cells.bands(spans, min(cells_in(pairs) / band_cells, grid.most_parts(cells_in(pairs), layout)))
   target.join(bands, at => product.sum_within(bands[at]))
 }
 
@@ -252,7 +253,7 @@ fn Product.best_tiling(self) -> Tiling? {
 fn Product.sum_within(self, band: Band) -> Terms {
   weights = @tiling?.weights else List<Factor>()
   var sums = Sums.new(@shape.slots, @prime, weights)
-  var out = Writer.guessing(@cells.layout, @prime, page_terms)
+  var out = Writer.guessing(@cells.layout, @prime, buffer_terms)
   @merger.merge<0, 0>(@cells, @cells.within(@spans, band), (row, column, is_last) => {
     (a, b) = (@block(@rows[row]), @block(@columns[column]))
     match @tiling {

@@ -23,6 +23,12 @@ pub inline fn Grid.every_cell(self) -> List<Span> {
 
 pub fn cell_count(spans: [Span]) -> Int { spans.sum(span => span.end - span.column) }
 
+// Returns how many parts the cores may make a product in. Each ends with a page that isn't full,
+// and only a larger result can afford what many of those waste.
+pub fn most_parts(cells: Int, layout: Layout) -> Int {
+  min(max(12, cells >> 18) * layout.words, 64)
+}
+
 // Cuts all keys into bands, at some keys that are in falling order.
 pub fn bands_between(take cuts: List<List<u64>>, words: Size) -> List<Band> {
   cuts.insert(0, List.filled(words, u64.max_value()))
@@ -62,6 +68,7 @@ pub fn Grid.bands(self, spans: [Span], count: Size) -> List<Band> {
 // Returns the parts of some spans that are in a band.
 pub fn Grid.within(self, spans: [Span], band: Band) -> List<Span> {
   var inside = List<Span>(), column: Size = 0, end: Size = 0
+  inside.reserve_exact(spans.size)
   for at, span in spans {
     // Keys fall down a column too, so a lower row crosses the band no further to the right.
     if at == 0 or spans[at - 1].end != span.end { (column, end) = (span.end, span.end) }

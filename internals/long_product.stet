@@ -10,10 +10,8 @@ import ./modular { Factor, Modulus }
 import ./page { is_greater }
 import ./survey { Survey }
 import ./target { Target }
-import ./terms { Flat, Terms, Writer, page_terms }
+import ./terms { Flat, Terms, Writer, buffer_terms }
 
-// Each band ends with a page that isn't full, which wastes some memory.
-const most_bands = 32
 const fewest_band_cells = 1 << 12
 
 // The bands' edges are found in an outline, which has one key in every so many.
@@ -32,7 +30,8 @@ pub fn product(shorter: Terms, longer: Terms, target: Target) -> Terms {
   outline = Grid { layout, rows: rows.keys, columns: outline_keys }
   all = Product { outline, factors, longer, prime, ranking: Ranking.new(shorter, longer, layout) }
 
-  count = min(shorter.size * longer.size / fewest_band_cells, most_bands)
+  cells = shorter.size * longer.size
+  count = min(cells / fewest_band_cells, grid.most_parts(cells, layout))
   bands = outline.bands(outline.every_cell(), count)
   target.join(bands, at => match layout.words {
     1 => all.sum_within<1>(bands[at])
@@ -90,7 +89,7 @@ type Product {
 simd fn Product.sum_within<fixed>(self, band: Band) -> Terms {
   spans = @spans_within(band)
   var rows = Rows<fixed>.new(self, spans)
-  var out = Writer.guessing(@outline.layout, @prime, page_terms), total: u64 = 0
+  var out = Writer.guessing(@outline.layout, @prime, buffer_terms), total: u64 = 0
   var scratch = @outline.layout.constant_key()
   edit key = scratch[..@outline.layout.words_as<fixed>()]
   for _ in 0..grid.cell_count(spans) {

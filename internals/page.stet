@@ -16,8 +16,8 @@ pub type Page {
   pub readonly narrow: List<u16>,
 } where wide.is_empty() != narrow.is_empty()
 
-// Every term of every result comes through here, so this is where a zero, a repeated term or an
-// overflowed field would be stopped.
+// Every term of every result comes through here or `of_narrow`, so this is where a zero, a repeated
+// term or an overflowed field would be stopped.
 pub fn Page.new(
   layout: Layout,
   prime: Modulus,
@@ -38,6 +38,22 @@ pub fn Page.new(
   }
 }
 
+// This is `new` for coefficients that have already been narrowed.
+pub fn Page.of_narrow(
+  layout: Layout,
+  prime: Modulus,
+  take keys: List<u64>,
+  take narrow: List<u16>,
+) -> Page {
+  require not narrow.is_empty(), keys.size == narrow.size * layout.words
+  claim result.keys == old keys and are_sound(layout, result.keys)
+  claim result.wide.is_empty() and every value in result.narrow { 0 < value < prime }
+
+  check_keys(layout, keys)
+  if not are_narrow_residues(narrow, prime) { panic("a term is zero, or isn't reduced") }
+  Page { keys, wide: [], narrow }
+}
+
 // Whether every residue fits in a u16.
 pub inline fn is_narrow(prime: Modulus) -> Bool { prime <= 1 << 16 }
 
@@ -48,6 +64,16 @@ simd fn are_nonzero_residues(coefficients: [u64], prime: Modulus) -> Bool {
 
   var faults: u64 = 0
   for value in coefficients { faults |= u64((value == 0) | (value >= prime)) }
+
+  faults == 0
+}
+
+simd fn are_narrow_residues(coefficients: [u16], prime: Modulus) -> Bool {
+  claim result == every value in coefficients { 0 < value < prime }
+
+  largest = u16(min(prime - 1, 0xffff))
+  var faults: u16 = 0
+  for value in coefficients { faults |= u16((value == 0) | (value > largest)) }
 
   faults == 0
 }

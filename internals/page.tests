@@ -18,29 +18,35 @@ fn falling(count: Size, layout: Layout, word: Int) -> List<u64> {
   keys
 }
 
+// Modulo 11, the coefficients are narrowed first.
+fn page_of(layout: Layout, prime: Modulus, keys: [u64], coefficients: [u64]) -> Page {
+  if prime != 11 { return Page.new(layout, prime, keys, coefficients) }
+  Page.of_narrow(layout, prime, keys, narrowed(coefficients))
+}
+
 test "a page is refused for any one zero, repeat, rise or guard" {
-  (layout, prime) = (Layout.new(3, each(degrees)), each(u64(7), 65_537))
+  (layout, prime) = (Layout.new(3, each(degrees)), each(u64(7), 11, 65_537))
   (words, word, count) = (layout.words, each(0..layout.words), 131)
   (keys, ones) = (falling(count, layout, word), List.filled(count, u64(1)))
-  expect Page.new(layout, prime, keys, ones).size() == count
+  expect page_of(layout, prime, keys, ones).size() == count
 
   at = each(0, 1, 64, count - 1)
   for zero in [0, prime] {
     var zeroed = copy ones
     zeroed[at] = zero
-    expect panics(() => { _ = Page.new(layout, prime, keys, zeroed) })
+    expect panics(() => { _ = page_of(layout, prime, keys, zeroed) })
   }
 
   for rise in [u64(2), 3] {
     var risen = copy keys
     risen[max(at, 1) * words + word] += rise
-    expect panics(() => { _ = Page.new(layout, prime, risen, ones) })
+    expect panics(() => { _ = page_of(layout, prime, risen, ones) })
   }
 
   // Every earlier key gets the guard too, so they stay in order.
   var spilled = copy keys
   for term in 0..=at { spilled[term * words + word] |= layout.format.capacity() + 1 }
-  expect panics(() => { _ = Page.new(layout, prime, spilled, ones) })
+  expect panics(() => { _ = page_of(layout, prime, spilled, ones) })
 }
 
 test "a page is refused unless it's below the one before it" {

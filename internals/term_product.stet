@@ -5,7 +5,7 @@ import ./key_heap { lanes }
 import ./long_product
 import ./merging { Merger }
 import ./modular { Factor, Modulus }
-import ./terms { Terms, Writer }
+import ./terms { Terms, Writer, buffer_terms }
 import ./target { Target }
 
 // A band has at least this many cells, in all and for each row, so that finding its edges is a
@@ -52,12 +52,14 @@ fn banded(shorter: Terms, longer: Terms, target: Target, count: Size) -> Terms {
   cells = Grid { layout, rows: rows.keys, columns: columns.keys }
   all = Product.new(cells, factors, columns.coefficients, prime)
 
-  bands = cells.bands(cells.every_cell(), count)
-  batches = bands.chunks(max(1, bands.size / 32)).list()
+  spans = cells.every_cell()
+  bands = cells.bands(spans, count)
+  batches =
+    bands.chunks(bands.size.ceil_div(grid.most_parts(shorter.size * longer.size, layout))).list()
   extents = batches.map(batch => Band { high: batch[0].high, low: batch[batch.size - 1].low })
   target.join(extents, at => {
-    var out = Writer.guessing(layout, prime, band_cells)
-    for band in batches[at] { all.sum_within(band, edit out) }
+    var out = Writer.guessing(layout, prime, buffer_terms)
+    for band in batches[at] { all.sum(cells.within(spans, band), edit out) }
     out.finish()
   })
 }
@@ -74,10 +76,6 @@ fn Product.new(cells: Grid, factors: [Factor], coefficients: [u64], prime: Modul
   }
 
   Product { cells, merger, factors, coefficients, prime }
-}
-
-fn Product.sum_within(self, band: Band, edit out: Writer) {
-  @sum(@cells.within(@cells.every_cell(), band), edit out)
 }
 
 // Adds up the cells of one band.

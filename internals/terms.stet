@@ -17,6 +17,10 @@ inline fn full_page(prime: Modulus) -> Size {
   if is_narrow(prime) { 2 * page_terms } else { page_terms }
 }
 
+// A page of narrow coefficients can be gathered from a buffer of just this many terms. Every core
+// has a buffer, and whole pages would be much of the memory that a product is allowed.
+pub const buffer_terms = page_terms / 4
+
 // A pass over many terms gives a core about this many at a time.
 pub const part_terms = 1 << 15
 
@@ -244,13 +248,16 @@ pub fn Flat.load(edit self, terms: Terms, start: Int, end: Int, layout: Layout) 
   @extend(terms, start, end, layout)
 }
 
-// Takes terms in order, and makes a page each time that its buffer is full.
+// Takes terms in order, and makes pages of them.
 pub type Writer {
   terms: Terms,
   prime: Modulus,
   keys: List<u64>,
   coefficients: List<u64>,
   count: Int = 0,
+  // These have left the buffer, and are waiting for the rest of their page.
+  gathered_keys: List<u64> = [],
+  gathered: List<u16> = [],
 }
 
 // The buffer starts with room for `expected` terms, or for a page if that's fewer.
@@ -320,18 +327,48 @@ fn Writer.make_room(edit self) {
   require 0 < @coefficients.size <= @count
   claim 0 <= @count < @coefficients.size
 
-  (words, full) = (@terms.layout.words, full_page(@prime))
+  full = if is_narrow(@prime) { buffer_terms } else { page_terms }
   if @count < full {
     room = min(4 * @count, full)
-    @keys.grow_to(room * words, 0)
-    @coefficients.grow_to(room, 0)
+    @keys.grow_to(room * @terms.layout.words, 0)
+    return @coefficients.grow_to(room, 0)
+  }
+
+  if is_narrow(@prime) {
+    @gather()
+    if @gathered.size + @count > full_page(@prime) { @add_gathered() }
   } else {
     @terms.add_page(Page.new(@terms.layout, @prime, @keys, @coefficients))
-    @count = 0
   }
+
+  @count = 0
+}
+
+simd fn Writer.gather(edit self) {
+  (words, room) = (@terms.layout.words, full_page(@prime) - @gathered.size)
+  @gathered_keys.reserve_exact(room * words)
+  @gathered.reserve_exact(room)
+  @gathered_keys.extend(@keys[..@count * words])
+  for value in @coefficients[..@count] { @gathered.push(u16(value)) }
+}
+
+fn Writer.add_gathered(edit self) {
+  var keys = replace(edit @gathered_keys, []), coefficients = replace(edit @gathered, [])
+  if coefficients.size < full_page(@prime) {
+    keys.shrink_to_fit()
+    coefficients.shrink_to_fit()
+  }
+
+  @terms.add_page(Page.of_narrow(@terms.layout, @prime, keys, coefficients))
 }
 
 pub fn Writer.finish(take self) -> Terms {
+  if not @gathered.is_empty() {
+    @gather()
+    @add_gathered()
+    return take @terms
+  }
+
   var terms = take @terms, keys = take @keys, coefficients = take @coefficients
   if @count == 0 { return terms }
 

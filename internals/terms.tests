@@ -49,3 +49,16 @@ test "terms are equal wherever their pages break" {
   expect joined == powers(0, 200, 1) and joined != changed and joined != powers(1, 200, 1)
   expect joined.count_from(joined.key(150), joined.layout) == 151
 }
+
+test "a writer keeps every term, whatever its buffer's size and however full that is at the end" {
+  (layout, prime) = (Layout.new(1, each(1 << 20, 1 << 40)), each(u64(7), 65_537))
+  count = each(buffer_terms, buffer_terms + 1, 6000, 2 * page_terms, 2 * page_terms + 1, 20_000)
+  var out = Writer.new(layout, prime, each(1, buffer_terms, 3000, page_terms))
+  unit = layout.key_of(0)
+  for n in reverse 0..count {
+    out.push_by<0>(at => unit[at] * u64(n), 3)
+    out.push(unit, 0)
+  }
+
+  expect out.finish().narrowed() == powers(0, count, 3)
+}
