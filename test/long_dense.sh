@@ -1,6 +1,8 @@
 #!/bin/sh
-# These products have billions of pairs of terms, so they need an optimized build.
+# These products have up to billions of pairs of terms, so they need optimized builds.
 set -e
 
 stet build test/optimized/long_dense.stet -o tmp/long_dense
+stet build test/optimized/drawn_dense.stet -o tmp/drawn_dense
 tmp/long_dense
+tmp/drawn_dense 0 10

@@ -1,12 +1,15 @@
 // Checks every coefficient of some long dense products, and the time and memory that they take.
 
-import packed_poly { Polynomial, Problem, Ring, Term }
+import packed_poly { Polynomial, Ring, Term }
 import tasks
-import unix { Process }
 import ../support/memory
+import ../support/timing { timed }
 
 const small_prime = 32_003
 const large_prime = 9_223_372_036_854_775_783
+
+// This is ten seconds of four cores.
+const most_cpu = 40s
 
 // Each factor is the sum of all the terms whose exponents are below its side.
 table Case | variables: Int | long_side: Int | short_side: Int {
@@ -30,25 +33,10 @@ fn Case.factors(self, prime: Int) -> (Polynomial, Polynomial) {
   (@box(prime, @long_side, _ => 1), @box(prime, @short_side, _ => 1))
 }
 
-// The limit is ten seconds of four cores. It's in CPU time, since other scripts run beside this.
-fn timed<T: Owned>(what: Str, work: fn() -> T fails Problem) -> T {
-  (start, cpu_before) = (Clock.monotonic(), cpu_ms())
-  answer = work()
-  cpu = cpu_ms() - cpu_before
-  Console.print("  the {what} took {(Clock.monotonic() - start).ms()} ms, and {cpu} ms of CPU")
-  if cpu >= 40_000 { panic("that's too slow") }
-  answer
-}
-
-fn cpu_ms() -> Int {
-  :ok(user, system, _) = Process.resource_usage() else panic("can't read the CPU time")
-  (user + system) / 1000
-}
-
 fn Case.check(self, prime: Int) {
   (m, n) = (@long_side, @short_side)
   (long, short) = @factors(prime)
-  product = timed("product", () => long.multiply(short))
+  product = timed("product", most_cpu, () => long.multiply(short))
   if product != @box(prime, m + n - 1, k => min(min(k + 1, m + n - 1 - k), min(m, n))) {
     panic("the product is wrong")
   }

@@ -1,0 +1,89 @@
+// Checks the time, the memory and the value of long dense products whose shapes are drawn at
+// random. Both factors fill boxes of exponents, which may be thin, in one to five variables.
+//
+// The arguments give the first seed, and the number of seeds.
+
+import packed_poly { Polynomial, Ring, Term }
+import random { Rng }
+import ../../internals/layout { Layout }
+import ../support/memory
+import ../support/timing { timed }
+
+const primes: [Int] = [2, 3, 32_003, 2_147_483_647, 9_223_372_036_854_775_783]
+const names: [Str] = ["v", "w", "x", "y", "z"]
+
+// The boxes have about 2^28 pairs of terms, whatever the longer one's length.
+const pair_bits = 28.0
+
+// A thousand pairs take up to 4 us, or 30 us and more if they go through the heap one by one.
+const cpu_per_thousand_pairs = 12us
+
+// The coefficients are random, so modulo a small prime many terms are missing.
+fn box(ring: Ring, sides: [Int], step: Int, edit rng: Rng) -> Polynomial {
+  var terms: List<Term> = [Term { coefficient: 1, exponents: [] }]
+  for side in sides {
+    terms = terms.flat_map(term => List.filled_by(side, n => Term {
+      coefficient: rng.below(ring.prime()),
+      exponents: term.exponents + [n * step],
+    }))
+  }
+
+  ring.polynomial(terms)
+}
+
+// Returns the sides of a box that has about 2^bits terms. Each gets its share of the bits.
+fn sides_of(bits: F64, shares: [Int]) -> List<Int> {
+  shares.map(share => {
+    2.0.pow(bits * F64(share) / F64(shares.sum())).round().to_int() else panic("it's small")
+  })
+}
+
+fn check(seed: Int) {
+  var rng = random.new(seed), shares = List.filled(names.size, 0)
+  for _ in 0..rng.between(1, 6) { shares[rng.below(shares.size)] = rng.between(1, 8) }
+  (ring, step) = (Ring.new(primes[seed % primes.size], names), [1, 1, 3, 1 << 30][rng.below(4)])
+  bits = 15.0 + 5.0 * rng.float()
+  long = box(ring, sides_of(bits, shares), step, edit rng)
+  short = box(ring, sides_of(pair_bits - bits, shares), step, edit rng)
+
+  // The product is made twice, since measuring its memory takes time of its own.
+  limit = cpu_per_thousand_pairs * (max(long.term_count() * short.term_count(), 1 << 28) / 1000)
+  (product, used) = memory.measured_product(long, short)
+  _ = timed("product", limit, () => long.multiply(short))
+
+  point = names.map(_ => rng.between(1, ring.prime() - 1))
+  expected = i128(long.evaluate(point)) * short.evaluate(point) % ring.prime()
+  if product.evaluate(point) != expected { panic("the product has the wrong value") }
+
+  report_memory(used, long, short, product)
+}
+
+// The bound is what NOTES.md allows beyond the result.
+fn report_memory(used: Int, long: Polynomial, short: Polynomial, product: Polynomial) {
+  needed = product.term_count() * term_bytes(product)
+  var most = needed / 10 + (6 << 20) + (if product.term_count() < 1_000_000 { 4 << 19 } else { 0 })
+  for (count, bytes) in [
+    (long.term_count(), term_bytes(long)),
+    (short.term_count(), term_bytes(short)),
+  ] {
+    if count <= 1 << 17 and bytes < term_bytes(product) { most += count * term_bytes(product) }
+  }
+
+  memory.report(used, needed, -needed / 2, most)
+}
+
+fn term_bytes(f: Polynomial) -> Int {
+  degree = f.degree() else panic("it isn't zero")
+  8 * Layout.new(names.size, degree).words + (if f.ring.prime() < 1 << 16 { 2 } else { 8 })
+}
+
+fn main() {
+  numbers = Env.args().map(word => word.to_int() else panic("an argument isn't a number"))
+  if numbers is [seed] { return check(seed) }
+
+  [first, count] = numbers else panic("give the first seed, and the number of seeds")
+  for seed in first..first + count {
+    Console.print("seed {seed}")
+    memory.check_in_new_process(4, ["{seed}"])
+  }
+}
