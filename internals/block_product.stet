@@ -31,8 +31,8 @@ const cells_per_slot = 512
 pub data Pair { rows: read Terms, columns: read Terms }
 
 // Returns the sum of the pairs' products, or none if their terms don't form blocks that are worth
-// the trouble.
-pub fn sum_of_products(pairs: [Pair], target: Target) -> Terms? {
+// the trouble. They also have to cost less than `rival`, which is another method's estimate.
+pub fn sum_of_products(pairs: [Pair], target: Target, rival: F64? = none) -> Terms? {
   layout = target.layout
   if not pairs.all(pair => layout.can_hold_product(pair.rows.degree(), pair.columns.degree())) {
     panic("the fields are too narrow for a product")
@@ -42,7 +42,7 @@ pub fn sum_of_products(pairs: [Pair], target: Target) -> Terms? {
 
   sheets = sheets_of(pairs)
   surveys = survey_factors(sheets, terms_in(pairs), layout)
-  shape = try best_shape(surveys, cells_in(pairs), layout)
+  shape = try best_shape(surveys, cells_in(pairs), layout, rival)
   sum_in_shape(pairs, sheets, shape, target)
 }
 
@@ -100,7 +100,7 @@ pub fn is_dense(terms: Terms) -> Bool {
   if terms.size * terms.size < fewest_cells { return false }
 
   survey = Survey.of_all(terms)
-  best_shape([survey, survey], terms.size * terms.size, terms.layout) is not none
+  best_shape([survey, survey], terms.size * terms.size, terms.layout, none) is not none
 }
 
 // One page of a factor. The first pair's factors are numbered 0 and 1, the next pair's 2 and 3.
@@ -141,7 +141,7 @@ fn spans_of_pairs(row_ends: [Size], column_ends: [Size]) -> List<Span> {
 
 // Tries more and more axes. Those make fewer pairs of blocks, but a larger table to search. The
 // costs are rough nanoseconds, and affect only speed.
-fn best_shape(surveys: [Survey], cell_count: Int, layout: Layout) -> Shape? {
+fn best_shape(surveys: [Survey], cell_count: Int, layout: Layout, rival: F64?) -> Shape? {
   used = List.filled_by(layout.variables, variable => variable).filter(variable => {
     surveys.any(survey => survey.bits_in(layout.field(variable)) != 0)
   })
@@ -161,6 +161,7 @@ fn best_shape(surveys: [Survey], cell_count: Int, layout: Layout) -> Shape? {
   // too.
   var slots = 1, best_count = 0
   var best_cost = (if surveys.size == 2 { 8.0 } else { 20.0 }) * F64(cell_count)
+  if rival is some(cost) { best_cost = min(best_cost, cost) }
   for at, (fields, axis) in candidates[..max(1, candidates.size - 1)] {
     if axis.size > room / slots { break }
     slots *= axis.size

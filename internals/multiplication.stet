@@ -5,6 +5,7 @@ import ./layout { Layout }
 import ./linear
 import ./modular { Modulus }
 import ./multinomial
+import ./strip_product
 import ./target { Target }
 import ./term_product
 import ./terms { Terms, Writer }
@@ -13,6 +14,11 @@ import ./terms { Terms, Writer }
 // limit is lower if the other factor is so short that the result can't be very much longer.
 fn longest_in_blocks(other_terms: Size) -> Size {
   if other_terms < 32 { 1 << 15 } else { 1 << 17 }
+}
+
+// Whether a product is large enough to look for strips in.
+fn suits_strips(shorter: Size, longer: Size) -> Bool {
+  shorter >= 32 and shorter * longer >= (if longer > 1 << 15 { 1 << 23 } else { 1 << 27 })
 }
 
 // A pair of terms in `in_steps` takes about as long as this many in one large product, if that's
@@ -44,7 +50,12 @@ fn multiply(a: Terms, b: Terms, target: Target) -> Terms {
   rows = if a.size <= b.size { a } else { b }
   columns = if a.size <= b.size { b } else { a }
   if rows.size > 1 {
-    return by_blocks(rows, columns, target) else term_product.product(rows, columns, target)
+    if suits_strips(rows.size, columns.size)
+        and strip_product.Product.of(rows, columns, target.prime) is some(strips) {
+      return by_blocks(rows, columns, target, strips.cost()) else strips.work_out(target)
+    }
+
+    return by_blocks(rows, columns, target, none) else term_product.product(rows, columns, target)
   }
 
   target.finish(rows.with_flat(target.layout, (key, value) => {
@@ -52,19 +63,15 @@ fn multiply(a: Terms, b: Terms, target: Target) -> Terms {
   }))
 }
 
-fn by_blocks(rows: Terms, columns: Terms, target: Target) -> Terms? {
+fn by_blocks(rows: Terms, columns: Terms, target: Target, rival: F64?) -> Terms? {
   if columns.size > longest_in_blocks(rows.size)
       or rows.size * columns.size < block_product.fewest_cells {
     return none
   }
 
-  layout = target.layout
-  if rows.layout == layout and columns.layout == layout {
-    return block_product.sum_of_products([Pair { rows, columns }], target)
-  }
-
-  (wide_rows, wide_columns) = ((copy rows).into_layout(layout), (copy columns).into_layout(layout))
-  block_product.sum_of_products([Pair { rows: wide_rows, columns: wide_columns }], target)
+  rows.with_layout(target.layout, wide_rows => columns.with_layout(target.layout, wide_columns => {
+    block_product.sum_of_products([Pair { rows: wide_rows, columns: wide_columns }], target, rival)
+  }))
 }
 
 // The base's degree times the exponent has to be a Degree.

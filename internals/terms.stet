@@ -191,6 +191,11 @@ pub fn Terms.into_layout(take self, layout: Layout) -> Terms {
   Terms { layout, size: @size, pages }
 }
 
+// Passes `work` the same terms in another layout, and only copies them if it has to.
+pub inline fn Terms.with_layout<R: Owned>(self, layout: Layout, work: fn(Terms) -> R) -> R {
+  if layout == @layout { work(self) } else { work((copy self).into_layout(layout)) }
+}
+
 // Returns the same terms in the layout for their degree, so that equal polynomials have equal keys.
 pub inline fn Terms.narrowed(take self) -> Terms {
   if @layout.words == 1 { return self }

@@ -4,11 +4,11 @@
 // products, which land in four neighboring slots. They're added up as floats, once for each plane
 // of the coefficients' limbs.
 
-import parallel
 import ./limbs { Limbs }
 import ./modular { Factor, Modulus }
 import ./page { is_narrow }
 import ./sums { Block }
+import ./workers
 
 const lanes = 4
 const window_size = 2 * lanes - 1
@@ -99,7 +99,10 @@ fn Patches.new(blocks: [Block], coefficients: [Int], limbs: Limbs) -> Patches<si
     starts.push(starts[starts.size - 1] + patch_count(block.slots, size))
   }
 
-  planes = parallel.map(limbs.planes(), plane => {
+  // A strip is too short to wake other cores for. Its own would start a new band while it waited.
+  all = limbs.planes()
+  planes = workers.filled_by(all.size, 3 * coefficients.size, at => {
+    plane = all[at]
     var patches = List<Patch<size>>(), passed = 0
     patches.reserve_exact(starts[starts.size - 1])
     for block in blocks {

@@ -40,6 +40,10 @@ fn calculate(prime: Int) {
     report("{what} product", product)
     report_division(what, product.add(ring.parse("1 + w + y + z").power(30)), factor)
   }
+
+  series = ring.parse("v^40000").divide(ring.parse("v - 3")).quotient
+  short = ring.parse("v + 2").power(600)
+  report("a product of strips", series.multiply(short))
 }
 
 fn main() {
