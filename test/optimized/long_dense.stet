@@ -1,4 +1,5 @@
-// Checks every coefficient of some long dense products, and the time and memory that they take.
+// Checks every coefficient of some long dense products, and their memory. It also times making each
+// one, and dividing it back.
 
 import packed_poly { Polynomial, Ring, Term }
 import tasks
@@ -8,8 +9,8 @@ import ../support/timing { timed }
 const small_prime = 32_003
 const large_prime = 9_223_372_036_854_775_783
 
-// This is ten seconds of four cores.
-const most_cpu = 40s
+// This is five seconds of four cores.
+const most_cpu = 20s
 
 // Each factor is the sum of all the terms whose exponents are below its side.
 table Case | variables: Int | long_side: Int | short_side: Int {
@@ -39,6 +40,11 @@ fn Case.check(self, prime: Int) {
   product = timed("product", most_cpu, () => long.multiply(short))
   if product != @box(prime, m + n - 1, k => min(min(k + 1, m + n - 1 - k), min(m, n))) {
     panic("the product is wrong")
+  }
+
+  division = timed("division", most_cpu, () => product.divide(short))
+  if division.quotient != long or not division.remainder.is_zero() {
+    panic("dividing didn't undo multiplying")
   }
 }
 
