@@ -1,5 +1,6 @@
 // Checks the time, the memory and the value of long dense products whose shapes are drawn at
-// random. Both factors fill boxes of exponents, which may be thin, in one to five variables.
+// random. Both factors fill boxes of exponents, which may be thin, in one to five variables. Each
+// product is also divided back, with a remainder.
 //
 // The arguments give the first seed, and the number of seeds.
 
@@ -55,7 +56,22 @@ fn check(seed: Int) {
   expected = i128(long.evaluate(point)) * short.evaluate(point) % ring.prime()
   if product.evaluate(point) != expected { panic("the product has the wrong value") }
 
+  for (quotient, divisor) in [(long, short), (short, long)] {
+    rest = remainder_for(divisor, box(ring, sides_of(16.0, shares), step, edit rng))
+    dividend = product.add(rest)
+    division = timed("division", limit * 2, () => dividend.divide(divisor))
+    if division.quotient != quotient or division.remainder != rest { panic("a division is wrong") }
+  }
+
   report_memory(used, long, short, product)
+}
+
+// Returns the terms that a divisor's leading term doesn't divide.
+fn remainder_for(divisor: Polynomial, f: Polynomial) -> Polynomial {
+  leading = divisor.term(0) else panic("it isn't zero")
+  f.ring.polynomial(f.terms().filter(term => {
+    any at in 0..names.size { term.exponents[at] < leading.exponents[at] }
+  }))
 }
 
 // The bound is what NOTES.md allows beyond the result.
