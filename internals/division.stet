@@ -9,6 +9,7 @@ import ./multiplication
 import ./page { Page }
 import ./quotient
 import ./short_division
+import ./strip_quotient
 import ./terms { Terms, Writer }
 
 // A shorter divisor makes so small a heap that long division is the quickest way.
@@ -20,6 +21,10 @@ const sample_size = 64
 // A long divisor is first tried on the guess that its quotient has at most this many terms.
 const short_quotient = 16
 const shortest_for_guess = 1 << 10
+
+// Strips need a divisor of this many terms, and this many pairs of its terms and the quotient's.
+const shortest_for_strips = 32
+const fewest_strip_cells = 1 << 22
 
 // Returns the quotient and the remainder. Every method gives the same answer.
 pub fn divide(dividend: Terms, divisor: Terms, prime: Modulus) -> (Terms, Terms) {
@@ -82,6 +87,11 @@ fn by_best_method(
     return answer
   }
 
+  if suits_strips(dividend, divisor, sampled)
+      and in_strips(dividend, divisor, prime) is some(answer) {
+    return answer
+  }
+
   if not suits_two_steps(dividend, divisor, sampled) {
     return long_division.divide(dividend, keys, coefficients, prime)
   }
@@ -106,6 +116,25 @@ fn in_two_steps(
   found = quotient.find(divisible, keys, coefficients, room(divisible.size), prime)
   remainder = multiplication.subtract_product(dividend, found, divisor, prime)
   (found.narrowed(), remainder)
+}
+
+// This is the same two steps, for a dense divisor.
+fn in_strips(dividend: Terms, divisor: Terms, prime: Modulus) -> (Terms, Terms)? {
+  widened = (copy divisor).into_layout(dividend.layout)
+  found = try strip_quotient.find(multiples(dividend, widened.key(0), prime), widened, prime)
+  remainder = multiplication.subtract_product(dividend, found, divisor, prime)
+  (found.narrowed(), remainder)
+}
+
+fn suits_strips(dividend: Terms, divisor: Terms, sampled: Int) -> Bool {
+  if divisor.size < shortest_for_strips { return false }
+
+  // A quotient usually has a term for each multiple, but even one multiple can lead to a term of
+  // each degree. Where multiples are rare, the other methods skip more pairs than strips can.
+  is_common = sampled >= sample_size / 4
+  guess = dividend.size * sampled / sample_size / (if is_common { 1 } else { 64 })
+  max(guess, dividend.degree() - divisor.degree()) >= fewest_strip_cells / divisor.size
+    and (is_common or strip_quotient.suits(divisor))
 }
 
 fn may_have_short_quotient(dividend: Terms, divisor: Terms, sampled: Int) -> Bool {

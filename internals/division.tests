@@ -5,7 +5,7 @@ import ../tests/model { Model }
 import ../tests/packing { packed, unpacked }
 import ../tests/samples { Sampler, largest_prime }
 
-type Method = chosen | short | long | subtraction | hashed | table
+type Method = chosen | short | long | subtraction | hashed | table | narrow_strips | wide_strips
 
 // Returns none if the method can't do this division at all.
 fn Method.divide(self, dividend: Terms, divisor: Terms, prime: Modulus) -> (Terms, Terms)? {
@@ -26,6 +26,13 @@ fn Method.divide(self, dividend: Terms, divisor: Terms, prime: Modulus) -> (Term
       if given.keys.is_empty() { return none }
       _ = try dense_quotient.Numbering.of(given.keys, keys, layout, room)
       in_two_steps(dividend, divisor, keys, coefficients, prime, _ => room)
+    }
+    :narrow_strips | :wide_strips => {
+      (given, widened) = (multiples(dividend, leading, prime), (copy divisor).into_layout(layout))
+      bits = if self is :narrow_strips { 2 } else { 7 }
+      found = try strip_quotient.find_with(given, widened, prime, _ => bits)
+      rest = multiplication.subtract_product(dividend, found, divisor, prime)
+      (found.narrowed(), rest)
     }
   }
 }
@@ -86,6 +93,12 @@ test "a long quotient is right by every method, whether or not its old terms can
   dividend = model_of("x^20000 + 3*x^9000 + x", 1, prime, unused)
   divisor = model_of(each("2*x^2 + x - 3", "x^5000 - 2*x^4999 + 3"), 1, prime, unused)
   expect check_methods(dividend, divisor) == [Method.short].first_items(unused) + [:subtraction]
+}
+
+test "a quotient is right by every method when its exponents outgrow the dividend's" {
+  prime = each(65_521, largest_prime)
+  dividend = model_of("x^40 + 2*x^3*z^20", 1, prime, 0)
+  expect check_methods(dividend, model_of("x + 2*y - z + 3", 3, prime, 0)) == [:short, :subtraction]
 }
 
 fn passes_check(remainder: Str, divisor: Str) -> Bool {

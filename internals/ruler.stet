@@ -65,6 +65,8 @@ pub fn Ruler.new(bounds: Bounds) -> Ruler? {
   Ruler { step, degree_stride: stride, digits }
 }
 
+pub fn Ruler.variables(self) -> List<Size> { @digits.map(digit => digit.variable) }
+
 // Reads the positions of keys that are in one layout. Each field comes with its exponent's weight.
 pub type Gauge { step: Int, weights: List<(Field, Int)> } where step > 0
 

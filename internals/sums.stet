@@ -160,6 +160,26 @@ pub inline fn Sums.drain(edit self, visit: fn(Int, u64)) {
   (@lowest, @end) = (@marks.size, 0)
 }
 
+// Removes the highest sum from `floor` up whose residue isn't zero, and returns its slot and that
+// residue. The sums mustn't be tiled.
+pub inline fn Sums.pop(edit self, floor: Int) -> (Int, u64)? {
+  while @end > floor and @marks[floor..@end].find_last(1) is some(at) {
+    decreases @end
+
+    slot = floor + at
+    (@marks[slot], @end) = (0, slot)
+    residue = if @wide.is_empty() {
+      replace(edit @narrow[slot], 0) % @prime
+    } else {
+      modular.reduce(replace(edit @wide[slot], 0), @prime)
+    }
+
+    if residue != 0 { return (slot, residue) }
+  }
+
+  none
+}
+
 // Visits and clears each mark in a range, from the highest down.
 pub inline fn each_mark(edit marks: [u8], lowest: Int, end: Int, visit: fn(Int)) {
   for at in reverse lowest / mark_group..end.ceil_div(mark_group) {

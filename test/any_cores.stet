@@ -44,6 +44,7 @@ fn calculate(prime: Int) {
   series = ring.parse("v^40000").divide(ring.parse("v - 3")).quotient
   short = ring.parse("v + 2").power(600)
   report("a product of strips", series.multiply(short))
+  report_division("a long dense", series, short.power(2))
 }
 
 fn main() {

@@ -115,3 +115,11 @@ test "a dense quotient has terms that the dividend lacks, and lacks some that it
   terms = ring.parse("5 + x + y + z").power(24).terms().filter(term => term.exponents[1] != 3)
   check_division(ring.polynomial(terms), ring.parse("1 + 2*x - y + 3*z").power(12))
 }
+
+test "one term divided by a dense divisor has a long, dense quotient" {
+  ring = Ring.new(each(2, largest_prime), ["x"])
+  divisor = ring.parse("x + 3").power(255).add(ring.parse("x^100"))
+  dividend = ring.parse("x^20000")
+  Division { quotient, remainder } = dividend.divide(divisor)
+  expect quotient.multiply(divisor).add(remainder) == dividend and (remainder.degree() else 0) < 255
+}

@@ -1,0 +1,229 @@
+// Finds a dense divisor's quotient a strip at a time.
+//
+// A strip's table gets the dividend's terms, less the products of the quotient's earlier strips,
+// which are shared among the cores. Long division then goes down the table, and only has to
+// multiply by the divisor's terms that are within a strip of its leading term.
+
+import ./layout { Field, Layout, Shift }
+import ./modular { Factor, Modulus }
+import ./ruler { Bounds, Gauge, Ruler }
+import ./strips { Cell, Strip, Strips, is_higher, most_bits }
+import ./sums { Sums }
+import ./terms { Terms, Writer, buffer_terms }
+
+// One core works within a strip, so these are narrower than a product's.
+const fewest_bits = 8
+
+// On average a pair of strips has at least this many pairs of terms.
+const fewest_cells = 16
+
+// A table's products are shared among up to this many helpers, who each get this many pairs of
+// terms.
+const most_helpers = 8
+const helper_cells = 1 << 15
+
+// Whether a divisor's strips are likely to be long enough, however sparse the dividend is.
+pub fn suits(divisor: Terms) -> Bool {
+  ruler = Ruler.new(Bounds.of(divisor)) else return false
+  Strips.of(divisor, ruler, most_bits, divisor.size / (2 * fewest_cells)) is not none
+}
+
+// `multiples` has the dividend's terms that the leading term divides. The divisor is in its layout,
+// and so is the result. That's none if the terms are too far apart.
+pub fn find(multiples: Terms, divisor: Terms, prime: Modulus) -> Terms? {
+  find_with(multiples, divisor, prime, ruler => {
+    columns = try Strips.narrowest(divisor, ruler, fewest_bits, divisor.size)
+    most_rows = multiples.size * divisor.size / (fewest_cells * columns.count())
+    Strips.of(multiples, ruler, columns.bits, most_rows)?.bits
+  })
+}
+
+// `bits_for` chooses the width of the strips, or gives up.
+pub fn find_with(
+  multiples: Terms,
+  divisor: Terms,
+  prime: Modulus,
+  bits_for: fn(Ruler) -> Shift?,
+) -> Terms? {
+  if multiples.is_empty() { return multiples }
+
+  // The quotient's bounds are a guess. An exponent can outgrow it if some term of the divisor has
+  // more of that variable than the leading term does.
+  (of_divisor, leading) = (Bounds.of(divisor), divisor.layout.exponents(divisor.key(0)))
+  var guess = Bounds.of(multiples)
+  guess.degree -= divisor.degree()
+  for variable, exponent in leading { guess.highest[variable] -= exponent }
+
+  loop {
+    ruler = try Ruler.new(guess.times(of_divisor))
+    bits = try bits_for(ruler)
+    given = try Strips.of(multiples, ruler, bits, multiples.size)
+    tail = try Tail.of(divisor, ruler, bits, guess, prime)
+    if tail.quotient_of(given) is some(found) { return found }
+
+    for variable, edit highest in guess.highest {
+      gain = of_divisor.highest[variable] - leading[variable]
+      if gain > 0 { highest += min(max(highest, gain), guess.degree - highest) }
+    }
+  }
+}
+
+// A strip that's kept. Its ceiling is a key that each of its own divides.
+type Kept { number: Int, terms: Strip, ceiling: List<u64> }
+
+fn Kept.raise_ceiling(edit self, key: [u64], layout: Layout) {
+  for at, edit word in @ceiling { word = layout.format.common_multiple(word, key[at]) }
+}
+
+// The divisor's other terms, in strips that are counted down from its leading term. The strip
+// that's just below that has the number 0.
+//
+// A term of the quotient has the position of its product with the leading term. So the products of
+// two strips land in the strip that has the sum of their numbers, and in the one below it.
+type Tail {
+  layout: Layout,
+  prime: Modulus,
+  ruler: Ruler,
+  gauge: Gauge,
+  width: Size,
+  leading: List<u64>,
+  inverse: Factor,
+  strips: List<Kept>,
+  // The ruler has room for a term of the quotient that has at most this much in each field.
+  limits: List<(Field, Int)>,
+}
+
+fn Tail.of(divisor: Terms, ruler: Ruler, bits: Shift, guess: Bounds, prime: Modulus) -> Tail? {
+  (layout, gauge) = (divisor.layout, ruler.gauge(divisor.layout))
+  offset = (-gauge.position(divisor.key(0))).floor_mod(1 << bits)
+  cut = try Strips.of(divisor, ruler, bits, divisor.size, offset)
+  var kept = List<Kept>()
+  for at in 1..cut.count() {
+    number = Int(cut.numbers[at]) + 1 - Int(cut.numbers[0])
+    var strip = Kept { number, terms: Strip.new(prime), ceiling: layout.constant_key() }
+    cut.load(at, edit strip.terms)
+    for term in cut.starts[at]..cut.starts[at + 1] {
+      strip.raise_ceiling(divisor.key(term), layout)
+    }
+
+    kept.push(strip)
+  }
+
+  Tail {
+    layout,
+    prime,
+    ruler,
+    gauge,
+    width: 1 << bits,
+    leading: divisor.key(0),
+    inverse: Factor.new(modular.inverse(divisor.coefficient(0), prime), prime),
+    strips: kept,
+    limits: ruler.variables().map(variable => (layout.field(variable), guess.highest[variable])),
+  }
+}
+
+fn Tail.new_table(self) -> Sums { Sums.new(2 * @width, @prime, List<Factor>()) }
+
+// Returns none if the quotient outgrows the ruler.
+fn Tail.quotient_of(self, given: Strips) -> Terms? {
+  var out = Writer.guessing(@layout, @prime, buffer_terms), sums = @new_table()
+  var helpers = List.filled(most_helpers, Helper { sums: @new_table(), total: Strip.new(@prime) })
+  var rows = List<Kept>(), heap = Heap<Cell>(), cells = List<Cell>(), carried = Strip.new(@prime)
+  var number = 0, next = 0
+  lowest = @gauge.position(@leading) / @width
+  loop {
+    next_given = given.numbers.get(next).map(n => Int(n)) else -1
+    number = if carried.size() > 0 {
+      number - 1
+    } else {
+      max(next_given, heap.peek()?.number else -1)
+    }
+
+    if number < lowest { return out.finish() }
+
+    carried.move_into(edit sums, @width)
+    if next_given == number {
+      given.load(next, edit carried)
+      carried.move_into(edit sums, @width)
+      next += 1
+    }
+
+    cells.clear()
+    while heap.peek()?.number == number and heap.pop(is_higher) is some(cell) {
+      cells.push(cell)
+      @offer(rows, cell.row, cell.column + 1, edit heap)
+    }
+
+    @add_cells(cells, rows, edit helpers, edit sums)
+    found = try @divide_table(number, edit sums, edit out)
+    sums.drain((slot, coefficient) => carried.push(slot, coefficient))
+    if found.terms.size() > 0 {
+      rows.push(found)
+      @offer(rows, rows.size - 1, 0, edit heap)
+    }
+  }
+}
+
+// Puts a row's next cell in the heap. It skips those that have no multiple of the leading term.
+fn Tail.offer(self, rows: [Kept], row: Size, from: Size, edit heap: Heap<Cell>) {
+  for column in from..@strips.size {
+    if @strips[column].number < 0 and @may_divide(rows[row].ceiling, @strips[column]) {
+      return heap.push(
+        Cell { number: rows[row].number + @strips[column].number, row, column },
+        is_higher,
+      )
+    }
+  }
+}
+
+// Whether the leading term may divide a product of a key and one of a strip's terms.
+inline fn Tail.may_divide(self, key: [u64], strip: Kept) -> Bool {
+  every at, word in @leading { @layout.format.divides(word, key[at] + strip.ceiling[at]) }
+}
+
+type Helper { sums: Sums, total: Strip }
+
+fn Tail.add_cells(self, cells: [Cell], rows: [Kept], edit helpers: [Helper], edit sums: Sums) {
+  pairs = cells.sum(cell => rows[cell.row].terms.size() * @strips[cell.column].terms.size())
+  count = min(min(pairs / helper_cells, cells.size), helpers.size)
+  if count <= 1 { return @add_every(1, cells, rows, edit sums) }
+
+  helpers[..count].parallel_each((at, edit helper) => {
+    @add_every(count, cells[at..], rows, edit helper.sums)
+    helper.sums.drain((slot, coefficient) => helper.total.push(slot, coefficient))
+  })
+
+  for edit helper in helpers[..count] { helper.total.move_into(edit sums, 0) }
+}
+
+simd fn Tail.add_every(self, step: Size, cells: [Cell], rows: [Kept], edit sums: Sums) {
+  for at in 0..cells.size by step {
+    sums.add_product(rows[cells[at].row].terms.block(), @strips[cells[at].column].terms.block())
+  }
+}
+
+// Empties the table's upper half, and writes the quotient's terms that come from it. It returns
+// those negated, or none if one outgrows the ruler.
+simd fn Tail.divide_table(self, number: Int, edit sums: Sums, edit out: Writer) -> Kept? {
+  var found = Kept { number, terms: Strip.new(@prime), ceiling: @layout.constant_key() }
+  var key = @layout.constant_key(), term = Strip.new(@prime)
+  while sums.pop(@width) is some((slot, total)) {
+    @ruler.write_key((number - 1) * @width + slot, @gauge, @layout, edit key)
+    if not @layout.divides(@leading, key) { continue }
+
+    for at, edit word in key { word = @layout.format.quotient(word, @leading[at]) }
+    if @limits.any(((field, limit)) => field.of(key[field.word]) > limit) { return none }
+
+    coefficient = @inverse.times(total, @prime)
+    out.push(key, coefficient)
+    found.terms.push(slot - @width, @prime - coefficient)
+    found.raise_ceiling(key, @layout)
+    if @strips.first() is some(nearest) and nearest.number == 0 and @may_divide(key, nearest) {
+      term.clear()
+      term.push(slot - @width, @prime - coefficient)
+      sums.add_product(term.block(), nearest.terms.block())
+    }
+  }
+
+  found
+}
