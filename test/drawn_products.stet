@@ -5,7 +5,6 @@
 
 import packed_poly { Polynomial, Ring, Term }
 import random { Rng }
-import ../internals/layout { Layout }
 import ./support/memory
 
 const fewest_terms = 1_000_000
@@ -14,9 +13,6 @@ const cores = 4
 
 // A product counts as dense here if it has this many pairs of terms for each term of its result.
 const dense_pairs = 4
-
-// A dense product may widen a copy of a factor that's up to this long.
-const longest_copy = 1 << 17
 
 // Returns every term whose exponents are below these sides, in steps.
 fn box(ring: Ring, sides: [Int], step: Int, edit rng: Rng) -> Polynomial {
@@ -60,26 +56,14 @@ fn Kind.factors(self, edit rng: Rng) -> (Polynomial, Polynomial) {
   (long, short)
 }
 
-fn term_bytes(f: Polynomial) -> Int {
-  degree = f.degree() else panic("it isn't zero")
-  8 * Layout.new(point.size, degree).words + (if f.ring.prime() < 1 << 16 { 2 } else { 8 })
-}
-
-// This is what NOTES.md allows beyond the result.
-fn allowance(long: Polynomial, short: Polynomial, product: Polynomial) -> Int {
-  tenth = product.term_count() * term_bytes(product) / 10
-  if long.term_count() * short.term_count() < dense_pairs * product.term_count() { return tenth }
-
-  is_copied = long.term_count() <= longest_copy and term_bytes(long) < term_bytes(product)
-  tenth + (6 << 20) + (if is_copied { long.term_count() * term_bytes(product) } else { 0 })
-}
-
 fn Kind.check(self, seed: Int) {
   var rng = random.new(seed)
   (long, short) = @factors(edit rng)
   (product, used) = memory.measured_product(remade(long, edit rng), short)
-  needed = product.term_count() * term_bytes(product)
-  memory.report(used, needed, -needed / 10, allowance(long, short, product))
+  needed = product.term_count() * memory.term_bytes(product)
+  is_dense = long.term_count() * short.term_count() >= dense_pairs * product.term_count()
+  besides = if is_dense { memory.dense_allowance(long, short, product) } else { 0 }
+  memory.report(used, needed, -needed / 10, needed / 10 + besides)
 
   expected = i128(long.evaluate(point)) * short.evaluate(point) % long.ring.prime()
   if product.evaluate(point) != expected { panic("the product has the wrong value") }

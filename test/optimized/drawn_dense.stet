@@ -4,9 +4,9 @@
 //
 // The arguments give the first seed, and the number of seeds.
 
-import packed_poly { Polynomial, Ring, Term }
-import random { Rng }
-import ../../internals/layout { Layout }
+import packed_poly { Polynomial, Ring }
+import random
+import ../support/boxes { box }
 import ../support/memory
 import ../support/timing { timed }
 
@@ -19,19 +19,6 @@ const pair_bits = 28.0
 // A thousand pairs take up to 4 us, or 30 us and more if they go through the heap one by one.
 const cpu_per_thousand_pairs = 12us
 
-// The coefficients are random, so modulo a small prime many terms are missing.
-fn box(ring: Ring, sides: [Int], step: Int, edit rng: Rng) -> Polynomial {
-  var terms: List<Term> = [Term { coefficient: 1, exponents: [] }]
-  for side in sides {
-    terms = terms.flat_map(term => List.filled_by(side, n => Term {
-      coefficient: rng.below(ring.prime()),
-      exponents: term.exponents + [n * step],
-    }))
-  }
-
-  ring.polynomial(terms)
-}
-
 // Returns the sides of a box that has about 2^bits terms. Each gets its share of the bits.
 fn sides_of(bits: F64, shares: [Int]) -> List<Int> {
   shares.map(share => {
@@ -43,9 +30,10 @@ fn check(seed: Int) {
   var rng = random.new(seed), shares = List.filled(names.size, 0)
   for _ in 0..rng.between(1, 6) { shares[rng.below(shares.size)] = rng.between(1, 8) }
   (ring, step) = (Ring.new(primes[seed % primes.size], names), [1, 1, 3, 1 << 30][rng.below(4)])
+  steps = List.filled(names.size, step)
   bits = 15.0 + 5.0 * rng.float()
-  long = box(ring, sides_of(bits, shares), step, edit rng)
-  short = box(ring, sides_of(pair_bits - bits, shares), step, edit rng)
+  long = box(ring, sides_of(bits, shares), steps, edit rng)
+  short = box(ring, sides_of(pair_bits - bits, shares), steps, edit rng)
 
   // The product is made twice, since measuring its memory takes time of its own.
   limit = cpu_per_thousand_pairs * (max(long.term_count() * short.term_count(), 1 << 28) / 1000)
@@ -57,13 +45,13 @@ fn check(seed: Int) {
   if product.evaluate(point) != expected { panic("the product has the wrong value") }
 
   for (quotient, divisor) in [(long, short), (short, long)] {
-    rest = remainder_for(divisor, box(ring, sides_of(16.0, shares), step, edit rng))
+    rest = remainder_for(divisor, box(ring, sides_of(16.0, shares), steps, edit rng))
     dividend = product.add(rest)
     division = timed("division", limit * 2, () => dividend.divide(divisor))
     if division.quotient != quotient or division.remainder != rest { panic("a division is wrong") }
   }
 
-  report_memory(used, long, short, product)
+  memory.report_dense(used, long, short, product)
 }
 
 // Returns the terms that a divisor's leading term doesn't divide.
@@ -72,25 +60,6 @@ fn remainder_for(divisor: Polynomial, f: Polynomial) -> Polynomial {
   f.ring.polynomial(f.terms().filter(term => {
     any at in 0..names.size { term.exponents[at] < leading.exponents[at] }
   }))
-}
-
-// The bound is what NOTES.md allows beyond the result.
-fn report_memory(used: Int, long: Polynomial, short: Polynomial, product: Polynomial) {
-  needed = product.term_count() * term_bytes(product)
-  var most = needed / 10 + (6 << 20) + (if product.term_count() < 1_000_000 { 4 << 19 } else { 0 })
-  for (count, bytes) in [
-    (long.term_count(), term_bytes(long)),
-    (short.term_count(), term_bytes(short)),
-  ] {
-    if count <= 1 << 17 and bytes < term_bytes(product) { most += count * term_bytes(product) }
-  }
-
-  memory.report(used, needed, -needed / 2, most)
-}
-
-fn term_bytes(f: Polynomial) -> Int {
-  degree = f.degree() else panic("it isn't zero")
-  8 * Layout.new(names.size, degree).words + (if f.ring.prime() < 1 << 16 { 2 } else { 8 })
 }
 
 fn main() {

@@ -4,6 +4,7 @@
 import packed_poly { Polynomial }
 import parallel
 import unix { Process }
+import ../../internals/layout { Layout }
 import ./rerun
 
 // About one process in 300 takes 1.7 MB more than the rest, even if it only fills plain lists.
@@ -43,6 +44,29 @@ pub fn check_in_new_process(cores: Int, arguments: [Str]) {
 pub fn report(used: Int, needed: Int, least: Int, most: Int) {
   found = verdict(used - needed, least, most).name
   Console.print("{(used - needed) / 1024} KB beyond the result's {needed / 1024} KB is {found}")
+}
+
+// Reports a dense product that was made on four cores.
+pub fn report_dense(used: Int, a: Polynomial, b: Polynomial, product: Polynomial) {
+  needed = product.term_count() * term_bytes(product)
+  for_cores = if product.term_count() < 1_000_000 { 4 << 19 } else { 0 }
+  report(used, needed, -needed / 2, needed / 10 + for_cores + dense_allowance(a, b, product))
+}
+
+// This is what NOTES.md allows a dense product besides a tenth of its result.
+pub fn dense_allowance(a: Polynomial, b: Polynomial, product: Polynomial) -> Int {
+  (6 << 20) + copy_bytes(a, product) + copy_bytes(b, product)
+}
+
+fn copy_bytes(factor: Polynomial, product: Polynomial) -> Int {
+  is_allowed = factor.term_count() <= 1 << 17 and term_bytes(factor) < term_bytes(product)
+  if is_allowed { factor.term_count() * term_bytes(product) } else { 0 }
+}
+
+pub fn term_bytes(f: Polynomial) -> Int {
+  degree = f.degree() else panic("it isn't zero")
+  words = Layout.new(f.ring.variables().size, degree).words
+  8 * words + (if f.ring.prime() < 1 << 16 { 2 } else { 8 })
 }
 
 // Returns a product, and how far the process's peak memory rose while it was made.
