@@ -1,7 +1,9 @@
 // Checks the memory and the value of dense million-term products whose factors have unlike shapes.
+//
+// The arguments give the first seed of those that are drawn at random, and the number of seeds.
 
 import packed_poly { Ring }
-import random
+import random { Rng }
 import ../support/boxes { box }
 import ../support/memory
 
@@ -33,6 +35,36 @@ fn Case.factors(self) -> Factors {
   }
 }
 
+// Draws boxes until both are long, and their product has just over a million terms.
+fn Factors.drawn(seed: Int) -> Factors {
+  var rng = random.new(seed)
+  prime = [small_prime, large_prime][rng.below(2)]
+  steps = [[1, 1, 1, 1], [2, 3, 2, 3], [101, 53, 97, 13]][rng.below(3)]
+  loop {
+    (first, second) = (any_sides(edit rng), any_sides(edit rng))
+    var terms = 1.0, in_first = 1.0, in_second = 1.0
+    for at in 0..4 {
+      terms *= F64(first[at] + second[at] - 1)
+      in_first *= F64(first[at])
+      in_second *= F64(second[at])
+    }
+
+    if 1.01e6 < terms < 1.2e6 and min(in_first, in_second) > 6000.0 and in_first * in_second < 4e8 {
+      return Factors { prime, first, second, steps }
+    }
+  }
+}
+
+fn any_sides(edit rng: Rng) -> [Int; 4] {
+  var sides = [1; 4]
+  for edit side in sides {
+    bits = rng.below(16) * rng.below(2)
+    side = rng.between(1, 1 << bits)
+  }
+
+  sides
+}
+
 fn Factors.check(self) {
   var rng = random.new(1)
   ring = Ring.new(@prime, ["w", "x", "y", "z"])
@@ -48,6 +80,15 @@ fn Factors.check(self) {
 fn main() {
   if Env.args() is [word] and Case.from_name("{word}") is some(case) {
     return case.factors().check()
+  }
+
+  numbers = Env.args().map(word => word.to_int() else panic("an argument isn't a number"))
+  if numbers is [seed] { return Factors.drawn(seed).check() }
+
+  [first, count] = numbers else panic("give the first seed, and the number of seeds")
+  for seed in first..first + count {
+    Console.print("seed {seed}")
+    memory.check_in_new_process(4, ["{seed}"])
   }
 
   for case in Case.all {
