@@ -27,6 +27,10 @@ const fewest_tiled = 256
 const ample_slots = 1 << 13
 const cells_per_slot = 512
 
+// One product's factors may have this many blocks. A row counts as three, since it also takes
+// memory on each core.
+const most_blocks_kept = 40_000
+
 // Two polynomials to multiply. Neither is zero, and both are in the result's layout.
 pub data Pair { rows: read Terms, columns: read Terms }
 
@@ -147,7 +151,10 @@ fn best_shape(surveys: [Survey], cell_count: Int, layout: Layout, rival: F64?) -
   })
 
   last = try used.last()
-  room = max(ample_slots, min(cell_count / cells_per_slot, most_slots) / layout.words)
+
+  // Four of the largest tables would take more memory than one product is allowed.
+  largest = if surveys.size == 2 { most_slots / 2 } else { most_slots }
+  room = max(ample_slots, min(cell_count / cells_per_slot, largest) / layout.words)
 
   // Each axis comes with the number of fields before its own.
   var candidates = used[..used.size - 1].reversed()
@@ -165,6 +172,11 @@ fn best_shape(surveys: [Survey], cell_count: Int, layout: Layout, rival: F64?) -
   for at, (fields, axis) in candidates[..max(1, candidates.size - 1)] {
     if axis.size > room / slots { break }
     slots *= axis.size
+    if surveys is [rows, columns]
+        and 3 * rows.runs(fields) + columns.runs(fields) > most_blocks_kept {
+      continue
+    }
+
     block_pairs = F64(block_pairs_of(surveys, fields))
     searching = min(block_pairs, most_blocks / F64(slots)) * F64(30 + slots / 100)
     adding = F64(cell_count) * (if slots <= 1 << 11 { 1.0 } else { 1.3 })
@@ -248,7 +260,10 @@ type Product {
 }
 
 fn Product.best_tiling(self) -> Tiling? {
-  Tiling.of(@rows.map(place => @block(place)), @columns.map(place => @block(place)), @prime)
+  // The memory is reckoned for four cores, and a core only fills its table if it gets a block.
+  slots = @shape.slots * min(4, @rows.size * @columns.size)
+  (rows, columns) = (@rows.map(place => @block(place)), @columns.map(place => @block(place)))
+  Tiling.of(rows, columns, @prime, slots)
 }
 
 fn Product.sum_within(self, band: Band) -> Terms {

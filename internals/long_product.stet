@@ -17,9 +17,14 @@ const fewest_band_cells = 1 << 12
 // The bands' edges are found in an outline, which has one key in every so many.
 const outline_step = 64
 
-// The keys of the cells that are ready take this many words, unless each row would have too few.
+// The keys of the cells that are ready take this many words. They take more, up to the limit, if a
+// row wouldn't have ample cells otherwise.
 const ready_words = 1 << 10
-const fewest_ready_per_row = 8
+const most_ready_words = 1 << 15
+const ample_ready_per_row = 8
+
+// The rows may take this many words, besides a share of the answer's.
+const spare_words = 9 << 16
 
 pub fn product(shorter: Terms, longer: Terms, target: Target) -> Terms {
   proved require target.layout.can_hold_product(shorter.degree(), longer.degree())
@@ -33,11 +38,34 @@ pub fn product(shorter: Terms, longer: Terms, target: Target) -> Terms {
   cells = shorter.size * longer.size
   count = min(cells / fewest_band_cells, grid.most_parts(cells, layout))
   bands = outline.bands(outline.every_cell(), count)
-  target.join(bands, at => match layout.words {
-    1 => all.sum_within<1>(bands[at])
-    2 => all.sum_within<2>(bands[at])
-    else => all.sum_within<0>(bands[at])
-  })
+  var answer = Terms.new(layout), done = 0
+  while done < bands.size {
+    decreases bands.size - done
+
+    // A difference is part of a division, which has no limit on its memory.
+    limit = if target.minuend is none { most_at_once(shorter.size, answer) } else { none }
+    wave = bands[done..].first_items(limit else bands.size)
+    answer.append(target.join(wave, at => match layout.words {
+      1 => all.sum_within<1>(wave[at])
+      2 => all.sum_within<2>(wave[at])
+      else => all.sum_within<0>(wave[at])
+    }))
+
+    done += wave.size
+  }
+
+  answer
+}
+
+// With very many rows, fewer cores work until the answer is long enough to be allowed four heaps.
+// This returns none once it is.
+fn most_at_once(rows: Size, answer: Terms) -> Size? {
+  claim result != 0
+
+  words = answer.layout.words
+  (shared, per_heap) = (rows * (3 + words), rows * (11 + words))
+  heaps = (spare_words + answer.size * words / 16 - shared) / max(per_heap, 1)
+  if heaps < 4 { max(heaps, 1) } else { none }
 }
 
 fn outline_of(longer: Terms, layout: Layout) -> List<u64> {
@@ -88,11 +116,12 @@ type Product {
 
 simd fn Product.sum_within<fixed>(self, band: Band) -> Terms {
   spans = @spans_within(band)
+  cells = grid.cell_count(spans)
   var rows = Rows<fixed>.new(self, spans)
   var out = Writer.guessing(@outline.layout, @prime, buffer_terms), total: u64 = 0
   var scratch = @outline.layout.constant_key()
   edit key = scratch[..@outline.layout.words_as<fixed>()]
-  for _ in 0..grid.cell_count(spans) {
+  for _ in 0..cells {
     row = rows.heap.top & @ranking.row_mask
     cell = rows.ready[row].next
 
@@ -152,17 +181,18 @@ type Rows<fixed> {
 // Where a row's cells are that have been worked out, but not yet added up.
 type Ready { next: Int = 0, end: Int = 0 }
 
-inline fn Rows.new(product: Product, spans: [Span]) -> Rows<fixed> {
+inline fn Rows.new(product: Product, take spans: List<Span>) -> Rows<fixed> {
   words = product.outline.layout.words
-  room = max(ready_words / words / product.factors.size, fewest_ready_per_row)
+  row_words = words * product.factors.size
+  room = max(ready_words / row_words, (most_ready_words / row_words).clamp(1, ample_ready_per_row))
   var rows = Rows<fixed> {
-    spans,
     room,
     keys: List.filled(spans.size * room * words, u64(0)),
     coefficients: List.filled(spans.size * room, u64(0)),
     nodes: List.filled(spans.size * room, absent),
     ready: List.filled(spans.size, Ready {}),
     heap: Tournament.new(spans.size),
+    spans,
   }
 
   for row in 0..spans.size { rows.offer(row, product) }

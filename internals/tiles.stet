@@ -18,6 +18,7 @@ pub const overhang = 2 * lanes
 
 // The patches of all the planes may take this many bytes, which is little beside a large result.
 const most_bytes = 3 << 20
+const most_bytes_with_tables = 9 << 19
 
 // The coefficients of `size` neighboring slots, of which the last four begin at `slot`.
 type Patch<size> { slot: u32, values: [F64; size] }
@@ -33,8 +34,8 @@ pub type Tiling {
 }
 
 // Returns none if the blocks have so many gaps, or need so many planes, that their terms are
-// quicker to take one at a time.
-pub fn Tiling.of(rows: [Block], columns: [Block], prime: Modulus) -> Tiling? {
+// quicker to take one at a time. `slots` counts those of every core's table, if they're large.
+pub fn Tiling.of(rows: [Block], columns: [Block], prime: Modulus, slots: Size = 0) -> Tiling? {
   cells = rows.sum(block => block.slots.size) * columns.sum(block => block.slots.size)
 
   // Every slot that two blocks reach has to be drained, so most of those should get a product.
@@ -45,8 +46,8 @@ pub fn Tiling.of(rows: [Block], columns: [Block], prime: Modulus) -> Tiling? {
   plane_bytes = 8 * (tiles * (lanes + 1) + windows * (window_size + 1))
 
   // A tile times a window takes as long as two pairs of narrow terms, or one pair of wide ones.
-  most_planes =
-    min(cells / (windows * tiles * (1 + Int(is_narrow(prime)))), most_bytes / plane_bytes)
+  affordable = min(most_bytes / plane_bytes, most_bytes_with_tables / (plane_bytes + 8 * slots))
+  most_planes = min(cells / (windows * tiles * (1 + Int(is_narrow(prime)))), affordable)
   if most_planes == 0 { return none }
 
   Tiling.new(
