@@ -4,8 +4,10 @@
 - **Which products are "dense", in rule 6?** Those that have at least four pairs of terms for each
   term of the result, and those whose factors have so many neighboring terms that they're multiplied
   in tables. The drawn tests give the 6 MB only to the first kind.
-- **Do very long dense factors have to be as quick as shorter ones?** They aren't. Past the limits
-  that README.md gives they go term by term, which keeps their memory small.
+- **Should memory or time give way when both factors are very long, and no table suits them?** That
+  takes exponents in uneven steps, such as 101, 13 and 97. For rule 6, fewer cores work if both have
+  over about 12,000 terms and the result is short, which can take four times as long. Past about
+  45,000 terms each, even one core's heap breaks that rule for a result of only a million terms.
 
 ## Rules that must always hold
 1. An exponent never spills into its neighbor, however large the powers grow.
@@ -31,6 +33,8 @@
 - If the fields outgrow a machine word, the spec's "one integer" has several words. So a ring can
   have any number of variables.
 - A total degree can be up to 2^63 - 1, and an operation that would pass that fails.
+- A dense product or quotient of a few billion pairs of terms takes well under 10 s on four cores,
+  with any prime.
 - Some substitutions take cubic time, as README.md describes.
 - Settled by the owner: a block of terms may pass through the heap as one entry, and work that has
   nothing to merge needs no heap.

@@ -55,18 +55,30 @@ they no longer fit in one word, the integer gets more words.
 Products and quotients are merged through a heap, which has an entry for each term of the shorter
 factor. Where terms share their degree and their first exponents, the heap takes a whole block of
 them as one entry, and the products that land in one block of the result are added up in a small
-table. A long divisor's quotient is usually found first, from just the terms that its leading term
-divides, and its product is then subtracted. Large calculations use all the cores, and give the same
-answers on any number of them. Set `STET_CORES` to use fewer.
+table. Long dense factors are cut into strips instead, which each cover a fixed range of the possible
+terms, so their tables are small at any length. A long divisor's quotient is usually found first,
+from just the terms that its leading term divides, and its product is then subtracted. Large
+calculations use all the cores, and give the same answers on any number of them. Set `STET_CORES` to
+use fewer.
 
 A term takes 16 bytes while its exponents fit in one word, or 10 in a long polynomial whose prime is
-below 2^16. Results are stored in pages, so they aren't copied as they grow. Beyond its result, a
-million-term product needs at most a tenth more memory, and half a megabyte for each core. One that's
-made in blocks may take up to 6 MB besides, and a copy of its factors if their fields have to widen.
+below 2^16. Results are stored in pages, so they aren't copied as they grow. On up to four cores, a
+product of a million terms or more needs at most a tenth beyond its result. Smaller results and
+further cores may also take half a megabyte for each core. A dense product may take 6 MB besides, and
+a widened copy of a factor that has up to 131,072 terms. NOTES.md gives one exception, for two very
+long factors whose exponents go in uneven steps.
 
-Two kinds of work are much slower than the times below would suggest:
-- Blocks aren't used if a factor has over 131,072 terms, or a dense product in one variable would.
-  Squaring 65,000 terms in one variable takes under a second, but 66,000 take about a minute.
+A dense product or quotient takes time in proportion to its pairs of terms. These steps are left,
+where similar work gets slower:
+- In several variables, a product can take up to about five times as long once a factor passes
+  131,072 terms, if the prime is small.
+- A dense product may go term by term, at 10 to 30 times the cost for each pair, if a factor has under
+  32 terms. So may one that has under 2^27 pairs, or 2^23 if a factor has over 32,768 terms. The same
+  goes for a divisor of under 32 terms, or a division that's short. At a million terms these take
+  about a second at most.
+- Work goes term by term at any length if few terms are neighbors in the term order. That happens if
+  the exponents go in large, uneven steps, or are tied together as in powers of x·y. It can also
+  happen when the two factors are long in different variables.
 - Substituting for n powers can take time in n^3 when the answer has only n^2 terms, as putting
   x^2 + x·y + y^2 for x does: 1,000 powers take 7 s. Linear values and binomials don't have this cost.
 
@@ -77,6 +89,10 @@ own, run `stet build bench/main.stet -o tmp/bench && tmp/bench`.
 |-|-:|-:|
 | A dense product, of 10,626 terms by as many | 6 ms | 15 ms |
 | Dividing it back | 12 ms | 21 ms |
+| Squaring 66,000 terms in one variable | 0.2 s | 1 s |
+| Dividing it back | 0.8 s | 2.4 s |
+| A million terms times 2,000, in one variable | 0.08 s | 0.4 s |
+| Dividing it back | 1.3 s | 2.5 s |
 | A sparse product that has 5.8 million terms | 21 ms | 30 ms |
 | Dividing it back | 25 ms | 35 ms |
 | Substituting x + 1 for x in it | 80 ms | 120 ms |
@@ -106,7 +122,7 @@ The widths along the way in adding, reading, dividing and substituting are only 
 
 **Blocks.** Along each axis of a block, two digits add with no carry, and a digit is read from just
 its own field, if the exponents are within the axis's bounds. Finding those bounds, joining digits
-into a slot, and turning a slot back into a key are only tested.
+into a slot, and turning a slot back into a key are only tested. So are the positions of strips.
 
 **Sums in floats.** Coefficients are split into limbs so that no sum of their products can pass 2^53,
 in any order, if it has each coefficient at most once. It's assumed that floats are exact on whole
@@ -144,8 +160,8 @@ aren't proved to end: six in division, two in addition and one in evaluation.
   degrees that just fill a field or are just too large for it.
 - The model checks both rules of division. Every method of dividing is called by name and has to give
   that answer, wherever the thresholds that choose among them are.
-- Products are made term by term, in blocks with each number of axes, and in tiles, whichever would
-  be quickest. Tiles are tried on sums just either side of 2^53.
+- Products are made term by term, in blocks with each number of axes, in strips and in tiles,
+  whichever would be quickest. Tiles are tried on sums just either side of 2^53.
 - Dense polynomials that fill their fields have to give the model's answers in rings of many sizes,
   wherever the unused variables stand. Among thousands of variables, small products and quotients
   may use at most eight times the product's memory.
@@ -155,11 +171,14 @@ aren't proved to end: six in division, two in addition and one in evaluation.
   formula, by its value at a point, or by undoing it.
 - Large calculations have to give the same answers with `STET_CORES` at 1, 2, 3, 4 and 16. No more
   threads are started than the machine has cores.
-- Seven products of a million terms or more are each measured in a process of their own, on one, two
-  and four cores. They may use a tenth more memory than their results, and the dense one 6 MB
-  besides. Another 24, of random shapes, are held to the limits above on four cores. A reading that's
-  out of bounds is taken once more, since the runtime's own memory varies.
+- Nine products of a million terms or more are each measured in a process of their own, on one, two
+  and four cores. They may use a tenth more memory than their results, and the dense ones 6 MB
+  besides. Another 56, mostly of random shapes, are held to the limits above on four cores. Since the
+  runtime's own memory varies, a reading that's over by at most 2 MB is taken once more.
+- Long dense products and their quotients have limits on their CPU time, in three set shapes and ten
+  random ones.
 - For seven values, substituting in a sum may take at most 32 times the steps that its terms do.
 
-`stet test --thorough --scripts` runs all of those, unoptimized. slow/optimized.sh runs the largest
-inputs, 900 more random rounds and 400 more measured products in optimized builds.
+`stet test --thorough --scripts` runs all of those, and only optimizes the longest dense work.
+slow/optimized.sh runs the largest inputs, 900 more random rounds and 700 more measured products in
+optimized builds.
