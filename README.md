@@ -70,7 +70,7 @@ long factors whose exponents go in uneven steps.
 
 A dense product or quotient takes time in proportion to its pairs of terms. These steps are left,
 where similar work gets slower:
-- In several variables, a product can take up to about five times as long once a factor passes
+- In several variables, a product can take up to about ten times as long once a factor passes
   131,072 terms, if the prime is small.
 - A dense product may go term by term, at 10 to 30 times the cost for each pair, if a factor has under
   32 terms. So may one that has under 2^27 pairs, or 2^23 if a factor has over 32,768 terms. The same
@@ -90,9 +90,9 @@ own, run `stet build bench/main.stet -o tmp/bench && tmp/bench`.
 | A dense product, of 10,626 terms by as many | 6 ms | 15 ms |
 | Dividing it back | 12 ms | 21 ms |
 | Squaring 66,000 terms in one variable | 0.2 s | 1 s |
-| Dividing it back | 0.8 s | 2.4 s |
+| Dividing it back | 1 s | 3 s |
 | A million terms times 2,000, in one variable | 0.08 s | 0.4 s |
-| Dividing it back | 1.3 s | 2.5 s |
+| Dividing it back | 1.5 s | 3 s |
 | A sparse product that has 5.8 million terms | 21 ms | 30 ms |
 | Dividing it back | 25 ms | 35 ms |
 | Substituting x + 1 for x in it | 80 ms | 120 ms |

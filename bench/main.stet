@@ -10,7 +10,7 @@ import random { Rng }
 const primes: [Int] = [32_003, 9_223_372_036_854_775_783]
 const time_for_each_part = 1s
 
-type Group = dense | sparse | wide | power | small | unusual
+type Group = dense | long | sparse | wide | power | small | unusual
 
 // Repeats some work, and returns its last answer and its mean time.
 fn repeated<T: Owned>(work: fn() -> T fails Problem | ParseError) -> (T, Duration) {
@@ -78,6 +78,18 @@ fn time_dense(prime: Int) {
   ring = Ring.new(prime, ["x", "y", "z", "t"])
   f = ring.parse("1 + x + y + z + t").power(20)
   _ = multiply_and_divide(f, f.add(ring.constant(1)), 10)
+}
+
+fn time_long(prime: Int) {
+  ring = numbered_ring(prime, 1)
+  var rng = random.new(6)
+  terms =
+    List.filled_by(1_000_000, n => Term { coefficient: rng.between(1, prime - 1), exponents: [n] })
+  for (longer, shorter) in [(66_000, 66_000), (1_000_000, 2000)] {
+    (f, g) = (ring.polynomial(terms[..longer]), ring.polynomial(terms[..shorter]))
+    product = timed("{longer} terms by {shorter}", () => f.multiply(g))
+    _ = timed("divided by the {shorter}", () => product.divide(g).quotient)
+  }
 }
 
 fn time_sparse(prime: Int) {
@@ -187,6 +199,7 @@ fn main() -> u8 {
       Console.print("{group.name}, modulo {prime}")
       match group {
         :dense => time_dense(prime)
+        :long => time_long(prime)
         :sparse => time_sparse(prime)
         :wide => time_wide(prime)
         :power => time_power(prime)
