@@ -87,7 +87,7 @@ fn by_best_method(
     return answer
   }
 
-  if suits_strips(dividend, divisor, sampled)
+  if suits_strips(dividend, divisor, sampled, prime)
       and in_strips(dividend, divisor, prime) is some(answer) {
     return answer
   }
@@ -126,7 +126,7 @@ fn in_strips(dividend: Terms, divisor: Terms, prime: Modulus) -> (Terms, Terms)?
   (found.narrowed(), remainder)
 }
 
-fn suits_strips(dividend: Terms, divisor: Terms, sampled: Int) -> Bool {
+fn suits_strips(dividend: Terms, divisor: Terms, sampled: Int, prime: Modulus) -> Bool {
   if divisor.size < shortest_for_strips { return false }
 
   // A quotient usually has a term for each multiple, but even one multiple can lead to a term of
@@ -134,7 +134,8 @@ fn suits_strips(dividend: Terms, divisor: Terms, sampled: Int) -> Bool {
   is_common = sampled >= sample_size / 4
   guess = dividend.size * sampled / sample_size / (if is_common { 1 } else { 64 })
   max(guess, dividend.degree() - divisor.degree()) >= fewest_strip_cells / divisor.size
-    and (is_common or strip_quotient.suits(divisor))
+    and (strip_quotient.suits_divisor(divisor)
+      or (is_common and strip_quotient.suits_dividend(dividend, prime)))
 }
 
 fn may_have_short_quotient(dividend: Terms, divisor: Terms, sampled: Int) -> Bool {

@@ -17,15 +17,29 @@ const fewest_bits = 8
 // On average a pair of strips has at least this many pairs of terms.
 const fewest_cells = 16
 
+const sample_size = 256
+
 // A table's products are shared among up to this many helpers, who each get this many pairs of
 // terms.
 const most_helpers = 8
 const helper_cells = 1 << 15
 
 // Whether a divisor's strips are likely to be long enough, however sparse the dividend is.
-pub fn suits(divisor: Terms) -> Bool {
-  ruler = Ruler.new(Bounds.of(divisor)) else return false
-  Strips.of(divisor, ruler, most_bits, divisor.size / (2 * fewest_cells)) is not none
+pub fn suits_divisor(divisor: Terms) -> Bool { has_strips_of(2 * fewest_cells, divisor) }
+
+// Whether a dividend's strips may be long enough, to judge by a few terms from its middle.
+pub fn suits_dividend(dividend: Terms, prime: Modulus) -> Bool {
+  var out = Writer.new(dividend.layout, prime, sample_size)
+  for at in dividend.size / 2..min(dividend.size / 2 + sample_size, dividend.size) {
+    out.push(dividend.key(at), 1)
+  }
+
+  has_strips_of(fewest_cells.isqrt(), out.finish())
+}
+
+fn has_strips_of(mean_terms: Int, terms: Terms) -> Bool {
+  ruler = Ruler.new(Bounds.of(terms)) else return false
+  Strips.of(terms, ruler, most_bits, terms.size / mean_terms) is not none
 }
 
 // `multiples` has the dividend's terms that the leading term divides. The divisor is in its layout,
