@@ -72,11 +72,6 @@ pub proof fn field_reads_key(layout: Layout, field: Field, key: [u64], n: Int) {
   }
 }
 
-proof fn writes_field(format: Format, field: Field, value: u64, index: Int) {
-  require 0 <= index < format.count, value <= format.capacity(), field.shift == index * format.width
-  claim value *% field.unit() == format.only(value, index)
-}
-
 proof fn copies_one_more(
   layout: Layout,
   key: [u64],
@@ -94,7 +89,6 @@ proof fn copies_one_more(
   if layout.has_room_for(source, source_key) {
     value = from.of(source_key[from.word])
     field_reads_key(source, from, source_key, n)
-    writes_field(layout.format, to, value, layout.format.count - 1 - n % layout.format.count)
     sets_one_field(layout, key, with_field(key, to, source_key, from), n, value)
   }
 }
