@@ -1,9 +1,9 @@
 # Notes
 
 ## Open questions about the spec
-- **Which products are "dense", in rule 6?** Those that have at least four pairs of terms for each
-  term of the result, and those whose factors have so many neighboring terms that they're multiplied
-  in tables. The drawn tests give the 6 MB only to the first kind.
+- **Which products are "dense", in rule 6?** Those whose factors have 32 terms or more, with at least
+  four pairs of terms for each term of the result. So are those whose factors have so many neighboring
+  terms that they're multiplied in tables, though the tests give the 6 MB only to the first kind.
 - **Should memory or time give way when both factors are very long, and no table suits them?** That
   takes exponents in uneven steps, such as 101, 13 and 97. For rule 6, fewer cores work if both have
   over about 12,000 terms and the result is short, which can take four times as long. Past about

@@ -11,8 +11,10 @@ const fewest_terms = 1_000_000
 const point: [Int] = [1_234_567_891, 98_765_432_123, 5_555_555_557, 31_415_926_535]
 const cores = 4
 
-// A product counts as dense here if it has this many pairs of terms for each term of its result.
+// A product counts as dense here if it has this many pairs of terms for each term of its result,
+// and neither factor is very short.
 const dense_pairs = 4
+const shortest_dense = 32
 
 // Returns every term whose exponents are below these sides, in steps.
 fn box(ring: Ring, sides: [Int], step: Int, edit rng: Rng) -> Polynomial {
@@ -61,7 +63,8 @@ fn Kind.check(self, seed: Int) {
   (long, short) = @factors(edit rng)
   (product, used) = memory.measured_product(remade(long, edit rng), short)
   needed = product.term_count() * memory.term_bytes(product)
-  is_dense = long.term_count() * short.term_count() >= dense_pairs * product.term_count()
+  is_dense = short.term_count() >= shortest_dense
+    and long.term_count() * short.term_count() >= dense_pairs * product.term_count()
   besides = if is_dense { memory.dense_allowance(long, short, product) } else { 0 }
   memory.report(used, needed, -needed / 10, needed / 10 + besides)
 
