@@ -153,9 +153,9 @@ The package panics if one of these fails, which would take a bug.
 It's only tested that an operation on whole polynomials gives the right answer. That includes the
 rule that quotient times divisor plus remainder is the original. So are the primality test's answers.
 
-It's also only tested that a valid calculation never stops the program. `stet add` reports about 650
-guards that aren't proved, most of them on indexes and on residues being below the prime. Nine loops
-aren't proved to end: six in division, two in addition and one in evaluation.
+It's also only tested that a valid calculation never stops the program. `stet add` reports about 770
+guards that aren't proved, most of them on indexes and on residues being below the prime. Fifteen loops
+aren't proved to end: ten in division, two in products, two in addition and one in evaluation.
 - Each calculation is compared with a plain model that packs nothing, on random polynomials, and at
   degrees that just fill a field or are just too large for it.
 - The model checks both rules of division. Every method of dividing is called by name and has to give
