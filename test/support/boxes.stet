@@ -1,18 +1,23 @@
 // Polynomials that fill boxes of exponents.
 
-import packed_poly { Polynomial, Ring, Term }
+import packed_poly { Polynomial, Ring }
 import random { Rng }
 
 // Each variable has a side and a step. The coefficients are random, so modulo a small prime many
 // terms are missing.
 pub fn box(ring: Ring, sides: [Int], steps: [Int], edit rng: Rng) -> Polynomial {
-  var terms: List<Term> = [Term { coefficient: 1, exponents: [] }]
-  for at, side in sides {
-    terms = terms.flat_map(term => List.filled_by(side, n => Term {
-      coefficient: rng.below(ring.prime()),
-      exponents: term.exponents + [n * steps[at]],
-    }))
+  var count = 1, text = "0"
+  for side in sides { count *= side }
+
+  // A list of terms would leave so many freed blocks that they could hide a product's memory.
+  for n in 0..count {
+    text.add("+{rng.below(ring.prime())}")
+    var rest = n
+    for at, side in sides {
+      text.add("*{ring.variables()[at]}^{rest % side * steps[at]}")
+      rest /= side
+    }
   }
 
-  ring.polynomial(terms)
+  ring.parse(text)
 }
