@@ -73,9 +73,8 @@ where similar work gets slower:
 - In several variables, a product can take up to about ten times as long once a factor passes
   131,072 terms, if the prime is small.
 - A dense product may go term by term, at 10 to 30 times the cost for each pair, if a factor has under
-  32 terms. So may one that has under 2^27 pairs, or 2^23 if a factor has over 32,768 terms. The same
-  goes for a divisor of under 32 terms, or a division that's short. At a million terms these take
-  about a second at most.
+  32 terms or there are under 2^23 pairs. The same goes for a divisor of under 32 terms, or a division
+  that's short. At a million terms these take about a second at most.
 - Work goes term by term at any length if few terms are neighbors in the term order. That happens if
   the exponents go in large, uneven steps, or are tied together as in powers of x·y. It can also
   happen when the two factors are long in different variables.

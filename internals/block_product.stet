@@ -154,7 +154,7 @@ fn best_shape(surveys: [Survey], cell_count: Int, layout: Layout, rival: F64?) -
 
   // Four of the largest tables would take more memory than one product is allowed.
   largest = if surveys.size == 2 { most_slots / 2 } else { most_slots }
-  room = max(ample_slots, min(cell_count / cells_per_slot, largest) / layout.words)
+  room = (min(cell_count / cells_per_slot, most_slots) / layout.words).clamp(ample_slots, largest)
 
   // Each axis comes with the number of fields before its own.
   var candidates = used[..used.size - 1].reversed()

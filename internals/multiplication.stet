@@ -16,10 +16,9 @@ fn longest_in_blocks(other_terms: Size) -> Size {
   if other_terms < 32 { 1 << 15 } else { 1 << 17 }
 }
 
-// Whether a product is large enough to look for strips in.
-fn suits_strips(shorter: Size, longer: Size) -> Bool {
-  shorter >= 32 and shorter * longer >= (if longer > 1 << 15 { 1 << 23 } else { 1 << 27 })
-}
+// Strips need factors of this many terms, and this many pairs of them.
+const shortest_in_strips = 32
+const fewest_strip_cells = 1 << 23
 
 // A pair of terms in `in_steps` takes about as long as this many in one large product, if that's
 // made term by term, or in blocks. These affect only speed.
@@ -50,17 +49,30 @@ fn multiply(a: Terms, b: Terms, target: Target) -> Terms {
   rows = if a.size <= b.size { a } else { b }
   columns = if a.size <= b.size { b } else { a }
   if rows.size > 1 {
-    if suits_strips(rows.size, columns.size)
-        and strip_product.Product.of(rows, columns, target.prime) is some(strips) {
-      return by_blocks(rows, columns, target, strips.cost()) else strips.work_out(target)
-    }
-
-    return by_blocks(rows, columns, target, none) else term_product.product(rows, columns, target)
+    return in_tables(rows, columns, target) else term_product.product(rows, columns, target)
   }
 
   target.finish(rows.with_flat(target.layout, (key, value) => {
     linear.times_term(columns, key, value[0], target.layout, target.prime)
   }))
+}
+
+// Returns none if neither blocks nor strips are worth the trouble.
+fn in_tables(rows: Terms, columns: Terms, target: Target) -> Terms? {
+  cells = rows.size * columns.size
+  if rows.size < shortest_in_strips or cells < fewest_strip_cells {
+    return by_blocks(rows, columns, target, none)
+  }
+
+  // Blocks may be so quick here that looking for strips would be much of the work.
+  if cells < 1 << 27
+      and columns.size <= 1 << 15
+      and by_blocks(rows, columns, target, none) is some(answer) {
+    return answer
+  }
+
+  strips = strip_product.Product.of(rows, columns, target.prime)
+  by_blocks(rows, columns, target, strips?.cost()) else strips?.work_out(target)
 }
 
 fn by_blocks(rows: Terms, columns: Terms, target: Target, rival: F64?) -> Terms? {

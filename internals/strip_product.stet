@@ -28,7 +28,7 @@ const most_rows = 1 << 14
 const terms_per_column = 8
 
 // Going term by term costs at least this much for each pair of terms, if a factor is long.
-const most_cost_per_cell = 12.0
+const most_cost_per_cell = 18.0
 
 // Each band repeats the last table of the band above, so it should have this many of its own.
 const tables_per_band = 8
@@ -53,7 +53,8 @@ fn Product.cells(self) -> Int { @rows.terms.size * @columns.terms.size }
 // This is in the same rough nanoseconds as the costs of blocks, and affects only speed.
 pub fn Product.cost(self) -> F64 {
   loaded = @rows.count() * @columns.terms.size + @columns.count() * @rows.terms.size
-  1.2 * F64(@cells()) + 5.0 * F64(loaded) + 60.0 * F64(@rows.count() * @columns.count())
+  per_load = 2.0 + 1.5 * F64(@ruler.variables().size)
+  1.2 * F64(@cells()) + per_load * F64(loaded) + 60.0 * F64(@rows.count() * @columns.count())
 }
 
 pub fn Product.work_out(self, target: Target) -> Terms {

@@ -6,3 +6,4 @@ stet build test/optimized/long_dense.stet -o tmp/long_dense
 stet build test/optimized/drawn_dense.stet -o tmp/drawn_dense
 tmp/long_dense
 tmp/drawn_dense 0 10
+tmp/drawn_dense 1211 1  # This one needs a large table, with keys of two words.
