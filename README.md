@@ -172,9 +172,9 @@ aren't proved to end: ten in division, two in products, two in addition and one 
   threads are started than the machine has cores.
 - Nine products of a million terms or more are each measured in a process of their own, on one, two
   and four cores. They may use a tenth more memory than their results, and the dense ones 6 MB
-  besides. Another 57, mostly of random shapes, are held to the limits above on four cores. Since the
+  besides. Another 58, mostly of random shapes, are held to the limits above on four cores. Since the
   runtime's own memory varies, a reading that's over by at most 2 MB is taken once more.
-- Long dense products and their quotients have limits on their CPU time, in three set shapes and 11
+- Long dense products and their quotients have limits on their CPU time, in three set shapes and 12
   random ones.
 - For seven values, substituting in a sum may take at most 32 times the steps that its terms do.
 

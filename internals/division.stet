@@ -179,18 +179,20 @@ fn suits_two_steps(dividend: Terms, divisor: Terms, sampled: Int) -> Bool {
     or block_product.is_dense(divisor)
 }
 
-// Counts the multiples of a key among up to `sample_size` terms, which are evenly spread.
+// Counts the multiples of a key among about `sample_size` terms, or all of them if there are no
+// more. The steps vary, or every sample might fall at the same place in a box's rows.
 fn sampled_multiples(terms: Terms, key: [u64]) -> Int {
   require terms.size > 0
 
   step = terms.size.ceil_div(sample_size)
-  var count = 0, next = 0
+  var count = 0, next = 0, jitter: u64 = 0
   for placed in terms.placed_pages() {
     while next < placed.start + placed.page.size() {
       decreases placed.start + placed.page.size() - next
 
       count += Int(terms.layout.divides(key, placed.page.keys.chunk(next - placed.start, key.size)))
-      next += step
+      jitter = jitter +% 0x9e37_79b9_7f4a_7c15
+      next += if step == 1 { 1 } else { step.ceil_div(2) + Int(jitter.mul_high(u64(step))) }
     }
   }
 

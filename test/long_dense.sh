@@ -7,3 +7,4 @@ stet build test/optimized/drawn_dense.stet -o tmp/drawn_dense
 tmp/long_dense
 tmp/drawn_dense 0 10
 tmp/drawn_dense 1211 1  # This one needs a large table, with keys of two words.
+tmp/drawn_dense 1073 1  # Evenly spaced samples of this one miss the multiples.
