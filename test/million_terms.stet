@@ -18,6 +18,7 @@ table Case | prime: Int  | terms: Int | term_bytes: Int | table_megabytes: Int {
   long     | large_prime | 1_061_208  | 16              | 0
   layered  | small_prime | 1_080_000  | 10              | 0
   listed   | small_prime | 1_000_000  | 10              | 0
+  folded   | small_prime | 1_002_500  | 10              | 0
   dense    | small_prime | 1_080_000  | 10              | 6
 }
 
@@ -44,6 +45,14 @@ fn Case.factors(self) -> (Polynomial, Polynomial) {
     :layered => (cube(ring, 60), series(ring, "w", 5))
     // Terms that are given in order are kept in one long page.
     :listed => (ring.polynomial(cube(ring, 100).terms()), ring.parse("3*v"))
+    // Substituting a number leaves thousands of short pages.
+    :folded => (
+      series(ring, "x", 50)
+        .multiply(series(ring, "y", 50))
+        .multiply(series(ring, "z", 400))
+        .substitute("w", ring.constant(2)),
+      ring.parse("z + 1"),
+    )
     // These nearly fill the room that tiles are allowed.
     :dense => (
       series(ring, "y", 64).multiply(rectangle(ring, "z", 64, "x")),
