@@ -36,13 +36,25 @@ fn remade(f: Polynomial, edit rng: Rng) -> Polynomial {
   match rng.below(4) {
     0 => f.ring.polynomial(f.terms())
     1 => f.ring.parse("{f}")
-    2 => f.substitute("w", f.ring.constant(2))
+    2 => substituted(f)
     else => f
   }
 }
 
-// The short factor is one of these.
-type Kind = sum | term | long_sum
+// No long factor has w in it.
+fn substituted(f: Polynomial) -> Polynomial { f.substitute("w", f.ring.constant(2)) }
+
+// Returns a box of any length that's long in z, and a factor that takes it to a million terms. It
+// has many degrees, so substituting a number in it leaves many short pages.
+fn thin_factors(ring: Ring, edit rng: Rng) -> (Polynomial, Polynomial) {
+  (x, z) = (rng.between(16, 64), rng.between(500, 1800))
+  y = max(1, [fewest_terms + x * z, 1 << 19, 1 << 17, 1 << 15][rng.below(4)] / (x * z))
+  (w, overlap) = (fewest_terms.ceil_div(x * y * z), rng.between(2, 5))
+  (box(ring, [1, x, y, z], 1, edit rng), box(ring, [w, 1, 1, overlap], 1, edit rng))
+}
+
+// The first three say what the short factor is.
+type Kind = sum | term | long_sum | thin
 
 fn Kind.factors(self, edit rng: Rng) -> (Polynomial, Polynomial) {
   ring = Ring.new([32_003, 9_223_372_036_854_775_783][rng.below(2)], ["w", "x", "y", "z"])
@@ -51,6 +63,7 @@ fn Kind.factors(self, edit rng: Rng) -> (Polynomial, Polynomial) {
     :sum => ([100, 100, 80, 60, 50, 32][rng.below(6)], rng.between(1, 3))
     :term => (100, 1)
     :long_sum => (rng.between(10, 25), 1)
+    :thin => return thin_factors(ring, edit rng)
   }
 
   long = box(ring, [1, side, side, side], step, edit rng)
@@ -61,7 +74,8 @@ fn Kind.factors(self, edit rng: Rng) -> (Polynomial, Polynomial) {
 fn Kind.check(self, seed: Int) {
   var rng = random.new(seed)
   (long, short) = @factors(edit rng)
-  (product, used) = memory.measured_product(remade(long, edit rng), short)
+  paged = if self is :thin { substituted(long) } else { remade(long, edit rng) }
+  (product, used) = memory.measured_product(paged, short)
   needed = product.term_count() * memory.term_bytes(product)
   is_dense = short.term_count() >= shortest_dense
     and long.term_count() * short.term_count() >= dense_pairs * product.term_count()
