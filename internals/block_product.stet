@@ -44,10 +44,8 @@ pub fn sum_of_products(pairs: [Pair], target: Target, rival: F64? = none) -> Ter
 
   if cells_in(pairs) < fewest_cells { return none }
 
-  sheets = sheets_of(pairs)
-  surveys = survey_factors(sheets, terms_in(pairs), layout)
-  shape = try best_shape(surveys, cells_in(pairs), layout, rival)
-  sum_in_shape(pairs, sheets, shape, target)
+  shape = try best_shape(survey_factors(pairs), cells_in(pairs), layout, rival)
+  sum_in_shape(pairs, sheets_of(pairs), shape, target)
 }
 
 fn cells_in(pairs: [Pair]) -> Int { pairs.sum(pair => pair.rows.size * pair.columns.size) }
@@ -125,11 +123,10 @@ fn sheets_of(pairs: [Pair]) -> List<Sheet> {
   sheets
 }
 
-fn survey_factors(sheets: [Sheet], terms: Int, layout: Layout) -> List<Survey> {
-  of_sheets = workers.filled_by(sheets.size, terms, at => Survey.of(sheets[at].page, layout))
-  var surveys = List.filled(sheets[sheets.size - 1].factor + 1, Survey.new(layout))
-  for at, survey in of_sheets { surveys[sheets[at].factor].include(survey) }
-  surveys
+fn survey_factors(pairs: [Pair]) -> List<Survey> {
+  workers.filled_by(2 * pairs.size, terms_in(pairs), at => {
+    Survey.of_all(if at % 2 == 0 { pairs[at / 2].rows } else { pairs[at / 2].columns })
+  })
 }
 
 // All the pairs share one grid, in which a row only meets its own pair's columns.

@@ -7,7 +7,7 @@ import ./term_product
 // `used` lists the variables that the terms have.
 fn with_axes(count: Size, used: [Int], pairs: [Pair], target: Target) -> Terms {
   (layout, sheets) = (target.layout, sheets_of(pairs))
-  surveys = survey_factors(sheets, terms_in(pairs), layout)
+  surveys = survey_factors(pairs)
   fields = used.reversed().map(variable => layout.field(variable)) + [layout.degree_field()]
   axes = fields[1..count + 1].map(field => axis_of(field, surveys))
   sum_in_shape(pairs, sheets, Shape.new(layout, axes, fields[0]), target)

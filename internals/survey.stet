@@ -1,12 +1,15 @@
 // What a polynomial's keys have in common, which decides how they can be cut into blocks.
 
 import ./layout { Field, Layout }
-import ./page { Page, read_ahead }
-import ./terms { Terms }
+import ./page { read_ahead }
+import ./terms { Placed, Terms }
 import ./workers
 
 // Only one pair of neighbors in this many is compared.
 const neighbor_step = 5
+
+// Pages can be so short that a survey of each would take more memory than a product is allowed.
+const most_batches = 32
 
 pub type Survey {
   layout: Layout,
@@ -21,16 +24,33 @@ pub type Survey {
     and bits.size == layout.words
     and breaks.size == layout.variables + 1
 
-pub fn Survey.new(layout: Layout) -> Survey {
+fn Survey.new(layout: Layout) -> Survey {
   zeros = layout.constant_key()
   Survey { layout, highest: zeros, bits: zeros, breaks: List.filled(layout.variables + 1, 0) }
 }
 
-pub fn Survey.of(page: Page, layout: Layout) -> Survey {
-  (format, words, keys) = (layout.format, layout.words, page.keys[..])
+pub fn Survey.of_all(terms: Terms) -> Survey {
+  pages = terms.placed_pages()
+  if pages.size <= 1 { return Survey.of(pages, terms.layout) }
+
+  batches = pages.chunks(pages.size.ceil_div(most_batches)).list()
+  parts = workers.filled_by(batches.size, terms.size, at => Survey.of(batches[at], terms.layout))
+  var survey = Survey.new(terms.layout)
+  for part in parts { survey.include(part) }
+  survey
+}
+
+fn Survey.of(pages: [Placed], layout: Layout) -> Survey {
   var survey = Survey.new(layout)
+  for placed in pages { survey.add_page(placed.page.keys) }
+  survey
+}
+
+fn Survey.add_page(edit self, keys: [u64]) {
+  layout = @layout
+  (format, words) = (layout.format, layout.words)
   for word in 0..words {
-    var highest: u64 = 0, bits: u64 = 0
+    var highest = @highest[word], bits = @bits[word]
     for at in word..keys.size by words {
       keys.prefetch(at + read_ahead)
       bits |= keys[at]
@@ -39,33 +59,18 @@ pub fn Survey.of(page: Page, layout: Layout) -> Survey {
       }
     }
 
-    (survey.highest[word], survey.bits[word]) = (highest, bits)
+    (@highest[word], @bits[word]) = (highest, bits)
   }
 
   for at in words..keys.size by words * neighbor_step {
-    survey.breaks[layout.first_difference(keys[at - words..], keys[at..])] += neighbor_step
+    @breaks[layout.first_difference(keys[at - words..], keys[at..])] += neighbor_step
   }
 
   // A block ends with its page.
-  survey.breaks[0] += 1
-  survey
+  @breaks[0] += 1
 }
 
-pub fn Survey.of_all(terms: Terms) -> Survey {
-  pages = terms.placed_pages()
-  var survey = Survey.new(terms.layout)
-  for part in workers.filled_by(
-    pages.size,
-    terms.size,
-    at => Survey.of(pages[at].page, terms.layout),
-  ) {
-    survey.include(part)
-  }
-
-  survey
-}
-
-pub fn Survey.include(edit self, other: Survey) {
+fn Survey.include(edit self, other: Survey) {
   for word in 0..@layout.words {
     @highest[word] = @layout.format.common_multiple(@highest[word], other.highest[word])
     @bits[word] |= other.bits[word]
