@@ -170,14 +170,15 @@ aren't proved to end: ten in division, two in products, two in addition and one 
   formula, by its value at a point, or by undoing it.
 - Large calculations have to give the same answers with `STET_CORES` at 1, 2, 3, 4 and 16. No more
   threads are started than the machine has cores.
-- Nine products of a million terms or more are each measured in a process of their own, on one, two
+- Ten products of a million terms or more are each measured in a process of their own, on one, two
   and four cores. They may use a tenth more memory than their results, and the dense ones 6 MB
-  besides. Another 58, mostly of random shapes, are held to the limits above on four cores. Since the
-  runtime's own memory varies, a reading that's over by at most 2 MB is taken once more.
+  besides. Another 70, mostly of random shapes, are held to the limits above on four cores. Since the
+  runtime's own memory varies, a reading that's over by at most 2 MB is taken once more. If the runtime
+  took a huge page during such a reading, that doesn't count as a try, for up to 20 readings.
 - Long dense products and their quotients have limits on their CPU time, in three set shapes and 12
   random ones.
 - For seven values, substituting in a sum may take at most 32 times the steps that its terms do.
 
 `stet test --thorough --scripts` runs all of those, and only optimizes the longest dense work.
-slow/optimized.sh runs the largest inputs, 900 more random rounds and 700 more measured products in
+slow/optimized.sh runs the largest inputs, 900 more random rounds and 900 more measured products in
 optimized builds.

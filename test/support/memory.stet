@@ -1,14 +1,18 @@
 // Measures the memory that a product takes. It should have a process of its own, so that it can't
 // use working space that another has freed.
 
+import io
 import packed_poly { Polynomial }
 import parallel
 import unix { Process }
 import ../../internals/layout { Layout }
 import ./rerun
 
-// About one process in 300 takes 1.7 MB more than the rest, even if it only fills plain lists.
+// The runtime takes a huge page when its heap passes 32 MB. For some shapes, that falls within the
+// product in about one run out of four.
 const noise = 2 << 20
+const huge_page_note = "the runtime took a huge page"
+const most_readings = 20
 
 type Verdict = low | allowed | high | excessive
 
@@ -29,13 +33,15 @@ test verdict {
 // Runs the script again for it to `report` one product, and prints that.
 //
 // A reading that's out of bounds is taken once more, unless it's too high to be noise. A wrong
-// answer gets no second try either.
+// answer gets no second try either. A high one that has a huge page in it doesn't count as a try.
 pub fn check_in_new_process(cores: Int, arguments: [Str]) {
-  for _ in 0..2 {
+  var tries = 0
+  for _ in 0..most_readings {
     reading = rerun.on_cores(cores, arguments)
     Console.print("  {reading.trim()}")
     if reading.contains(Verdict.allowed.name) { return }
-    if reading.contains(Verdict.excessive.name) { break }
+    if not (reading.contains(Verdict.high.name) and reading.contains(huge_page_note)) { tries += 1 }
+    if tries == 2 or reading.contains(Verdict.excessive.name) { break }
   }
 
   panic("the product took too much memory, or too little for it all to have been measured")
@@ -75,9 +81,11 @@ pub fn measured_product(a: Polynomial, b: Polynomial) -> (Polynomial, Int) {
   _ = parallel.filled_by(1 << 12, at => at)
 
   held = ballast()
+  huge_before = huge_page_kilobytes()
   before = peak_memory()
   product = a.multiply(b)
   rise = peak_memory() - before
+  if huge_page_kilobytes() > huge_before { Console.print(huge_page_note) }
 
   // Using the ballast here keeps it from being freed early.
   Log.line("the peak rose by {rise / 1024} KB, after {held.size} blocks of ballast")
@@ -87,6 +95,16 @@ pub fn measured_product(a: Polynomial, b: Polynomial) -> (Polynomial, Int) {
 pub fn peak_memory() -> Int {
   :ok(_, _, bytes) = Process.resource_usage() else panic("can't read the peak memory")
   bytes
+}
+
+// This is 0 on a system that doesn't say.
+fn huge_page_kilobytes() -> Int {
+  totals = io.read_text("/proc/self/smaps_rollup") catch _ { return 0 }
+  for line in totals.lines() {
+    if line.words().list() is ["AnonHugePages:", size, _] { return size.to_int() else 0 }
+  }
+
+  0
 }
 
 // A peak that was inherited, or blocks that were freed in making the factors, would hide a
