@@ -174,7 +174,8 @@ aren't proved to end: ten in division, two in products, two in addition and one 
   and four cores. They may use a tenth more memory than their results, and the dense ones 6 MB
   besides. Another 70, mostly of random shapes, are held to the limits above on four cores. Since the
   runtime's own memory varies, a reading that's over by at most 2 MB is taken once more. If the runtime
-  took a huge page during such a reading, that doesn't count as a try, for up to 20 readings.
+  took a huge page during such a reading, that doesn't count as a try: the heap is padded to move that
+  page, up to 20 times.
 - Long dense products and their quotients have limits on their CPU time, in three set shapes and 12
   random ones.
 - For seven values, substituting in a sum may take at most 32 times the steps that its terms do.

@@ -1,6 +1,7 @@
 // Measures the memory that a product takes. It should have a process of its own, so that it can't
 // use working space that another has freed.
 
+import exec
 import io
 import packed_poly { Polynomial }
 import parallel
@@ -12,7 +13,7 @@ import ./rerun
 // product in about one run out of four.
 const noise = 2 << 20
 const huge_page_note = "the runtime took a huge page"
-const most_readings = 20
+const most_noisy_readings = 20
 
 type Verdict = low | allowed | high | excessive
 
@@ -35,13 +36,16 @@ test verdict {
 // A reading that's out of bounds is taken once more, unless it's too high to be noise. A wrong
 // answer gets no second try either. A high one that has a huge page in it doesn't count as a try.
 pub fn check_in_new_process(cores: Int, arguments: [Str]) {
-  var tries = 0
-  for _ in 0..most_readings {
-    reading = rerun.on_cores(cores, arguments)
-    Console.print("  {reading.trim()}")
+  var tries = 0, noisy = 0
+  while tries < 2 and noisy < most_noisy_readings {
+    padding = exec.Variable { name: "PADDING_MB", value: "{noisy}" }
+    reading = rerun.on_cores(cores, arguments, [padding])
+    for line in reading.lines() { Console.print("  {line}") }
     if reading.contains(Verdict.allowed.name) { return }
-    if not (reading.contains(Verdict.high.name) and reading.contains(huge_page_note)) { tries += 1 }
-    if tries == 2 or reading.contains(Verdict.excessive.name) { break }
+    if reading.contains(Verdict.excessive.name) { break }
+
+    is_noisy = reading.contains(Verdict.high.name) and reading.contains(huge_page_note)
+    if is_noisy { noisy += 1 } else { tries += 1 }
   }
 
   panic("the product took too much memory, or too little for it all to have been measured")
@@ -110,11 +114,18 @@ fn huge_page_kilobytes() -> Int {
 // A peak that was inherited, or blocks that were freed in making the factors, would hide a
 // product's memory. So this takes up blocks of each size until the peak has risen by a megabyte.
 fn ballast() -> List<List<u8>> {
-  var blocks = List<List<u8>>()
+  var blocks = padding_blocks()
   for bits in reverse 13..=21 {
     earlier = peak_memory()
     while peak_memory() < earlier + (1 << 20) { blocks.push(List.filled((1 << bits) - 128, u8(1))) }
   }
 
   blocks
+}
+
+// On one core, a huge page comes at the same point of every run. These small blocks move that
+// point.
+fn padding_blocks() -> List<List<u8>> {
+  megabytes = Env.get("PADDING_MB")?.to_int() else 0
+  List.filled_by(128 * megabytes, _ => List.filled(8000, u8(1)))
 }
