@@ -1,18 +1,12 @@
 # Notes
 
 ## Open questions about the spec
-- **Which products are "dense", in rule 6?** Those whose factors have 32 terms or more, with at least
-  four pairs of terms for each term of the result. So are those whose factors have so many neighboring
-  terms that they're multiplied in tables, though the tests give the 6 MB only to the first kind.
-- **Should memory or time give way when both factors are very long, and no table suits them?** That
-  takes exponents in uneven steps, such as 101, 13 and 97. For rule 6, fewer cores work if both have
-  over about 12,000 terms and the result is short, which can take four times as long. Past about
-  45,000 terms each, even one core's heap breaks that rule for a result of only a million terms.
+None.
 
 ## Rules that must always hold
 1. An exponent never spills into its neighbor, however large the powers grow.
-2. Quotient times divisor plus remainder always equals the original.
-3. No term of a remainder is divisible by the divisor's leading term.
+2. The quotients times their divisors, plus the remainder, always equal the original.
+3. No term of a remainder is divisible by any divisor's leading term.
 4. Results contain no zero or repeated terms, and their terms are in order.
 5. Every answer is the one that I'd get by hand, modulo my prime.
 6. On up to four cores, a product with a million terms or more needs at most a tenth beyond its
@@ -26,8 +20,19 @@
 9. A power fails exactly for a negative exponent, for too large a degree, or for being too long to
    work out, in that order. It's too long if the polynomial has two or more terms, and the exponent
    has a digit of 2^40 or more in base p.
+10. A basis generates exactly the ideal that I gave, and depends only on that ideal: never on the
+    order, scaling or repeats of my list, or on the number of cores.
+11. Elimination loses no polynomial of the ideal that's free of the named variables, and invents none.
 
 ## Other rules
+- Settled by the owner: in rule 6, a product is "dense" if its factors have 32 terms or more, with at
+  least four pairs of terms for each term of the result. So is one whose factors have so many
+  neighboring terms that they're multiplied in tables, but the tests give the 6 MB only to the first
+  kind.
+- Settled by the owner: time gives way to memory where two very long factors go in uneven steps, such
+  as 101, 13 and 97. Fewer cores work if both have over about 12,000 terms and the result is short,
+  which can take four times as long. Past about 45,000 terms each, rule 6 has an exception: even one
+  core's heap may take more than a tenth of a million-term result.
 - Terms are in graded lexicographic order: the higher total degree comes first, and ties go to the
   higher power of the ring's earliest variable.
 - If the fields outgrow a machine word, the spec's "one integer" has several words. So a ring can
@@ -47,3 +52,16 @@
 - A variable's name has letters, digits, underscores or anything outside ASCII, and doesn't begin
   with a digit.
 - A substitution fails if any one term's degree would pass 2^63 - 1, even if another would cancel it.
+- In division by a list, the leading term of what's left goes to the first divisor whose leading term
+  divides it, or else to the remainder. An empty list leaves the dividend whole, a list of one is
+  about as quick as plain division, and a zero anywhere in the list fails.
+- An ideal's list may be empty, or have zeros and repeats. Its reduced Gröbner basis is worked out
+  once, and lists the highest leading term first. Two ideals are equal exactly when they have the
+  same ring and contain the same polynomials.
+- Elimination gives an ideal in the same ring. The variables may be named in any order or twice, and
+  an unknown name fails.
+- A polynomial from another ring fails even if it's zero, and that comes before a zero divisor.
+- Making an ideal or eliminating fails for a degree over 2^63 - 1 only if one of its steps needs such
+  a term.
+- The cyclic system in six variables, Katsura's in eight, and eliminating five variables from
+  Katsura's in six each take well under 10 s on four cores, with any prime.
