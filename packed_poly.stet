@@ -11,6 +11,7 @@ import ./internals/addition
 import ./internals/division
 import ./internals/evaluation
 import ./internals/linear
+import ./internals/list_division
 import ./internals/modular { Modulus }
 import ./internals/multiplication
 import ./internals/names { Names, is_name }
@@ -72,6 +73,9 @@ Polynomial is Shown {
 }
 
 pub data Division { quotient: Polynomial, remainder: Polynomial }
+
+// The quotients are in the order of their divisors.
+pub data ListDivision { quotients: List<Polynomial>, remainder: Polynomial }
 
 // A variable's name has letters, digits, underscores or anything outside ASCII, and can't begin
 // with a digit.
@@ -201,6 +205,17 @@ pub fn Polynomial.divide(self, divisor: Polynomial) -> Division fails Problem {
   Division { quotient: @ring.wrap(quotient), remainder: @ring.wrap(remainder) }
 }
 
+// At each step, the leading term of what's left goes to the first divisor whose leading term
+// divides it, or else to the remainder. So the answer may depend on the list's order.
+pub fn Polynomial.divide_by_list(self, divisors: [Polynomial]) -> ListDivision fails Problem {
+  claim fails == divisors.any(divisor => divisor.ring != @ring or divisor.term_count() == 0)
+
+  if divisors.any(divisor => divisor.ring != @ring) { fail :different_rings }
+  if divisors.any(divisor => divisor.is_zero()) { fail :division_by_zero }
+  var answer = list_division.divide(@packed, packed_terms(divisors), @ring.modulus)
+  ListDivision { quotients: @ring.wrap_each(take answer.0), remainder: @ring.wrap(take answer.1) }
+}
+
 pub fn Polynomial.derivative(self, variable: Str) -> Polynomial fails Problem {
   @ring.wrap(linear.derivative(@packed, @ring.position(variable), @ring.modulus))
 }
@@ -231,6 +246,18 @@ fn Polynomial.unpack(self, at: Size) -> Term {
 }
 
 fn Ring.wrap(self, take packed: Terms) -> Polynomial { Polynomial { ring: self, packed } }
+
+fn Ring.wrap_each(self, take list: List<Terms>) -> List<Polynomial> {
+  var polynomials = List<Polynomial>()
+  for packed in take list { polynomials.push(@wrap(packed)) }
+  polynomials
+}
+
+fn packed_terms(polynomials: [Polynomial]) -> List<read Terms> {
+  var list = List<read Terms>()
+  for polynomial in polynomials { list.push(polynomial.packed) }
+  list
+}
 
 fn Ring.position(self, name: Str) -> Size fails Problem {
   @names.position(name) else fail :unknown_variable(name)

@@ -49,7 +49,7 @@ pub fn divide(dividend: Terms, divisor: Terms, prime: Modulus) -> (Terms, Terms)
 }
 
 // Two steps never look at the remainder, but their quotient is right only if this is true of it.
-fn is_reduced(remainder: Terms, divisor: Terms) -> Bool {
+pub fn is_reduced(remainder: Terms, divisor: Terms) -> Bool {
   require not divisor.is_empty()
 
   if remainder.is_empty() or divisor.degree() > remainder.degree() { return true }

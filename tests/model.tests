@@ -99,3 +99,46 @@ pub fn Model.substitute(self, variable: Int, value: Model) -> Model {
 
   out
 }
+
+pub fn Model.is_zero(self) -> Bool { @coefficients.size == 0 }
+
+pub fn Model.leading(self) -> Term {
+  terms = @coefficients.map((exponents, coefficient) => Term { coefficient, exponents })
+  terms.max_by(term => (term.exponents.sum(), copy term.exponents))
+    else panic("zero has no leading term")
+}
+
+pub fn divides(a: Term, b: Term) -> Bool {
+  every at in 0..a.exponents.size { a.exponents[at] <= b.exponents[at] }
+}
+
+// Returns the term a / b.
+pub fn ratio(a: Term, b: Term, prime: Int) -> Model {
+  coefficient = Int(a.coefficient * raised(b.coefficient, prime - 2, prime) % prime)
+  exponents = List.filled_by(a.exponents.size, at => a.exponents[at] - b.exponents[at])
+  Model.of(prime, [Term { coefficient, exponents }])
+}
+
+// Returns the quotients and the remainder.
+pub fn Model.divide(self, divisors: [Model]) -> (List<Model>, Model) {
+  leads = divisors.map(divisor => divisor.leading())
+  var quotients = List.filled(divisors.size, Model { prime: @prime })
+  var remainder = Model { prime: @prime }, left = copy self
+  while not left.is_zero() {
+    term = left.leading()
+    if leads.find_where(lead => divides(lead, term)) is some(at) {
+      step = ratio(term, leads[at], @prime)
+      quotients[at].add_all(step)
+      left.add_all(step.scale(-1).multiply(divisors[at]))
+    } else {
+      remainder.add_term(term.coefficient, term.exponents)
+      left.add_term(-term.coefficient, term.exponents)
+    }
+  }
+
+  (quotients, remainder)
+}
+
+fn Model.add_all(edit self, other: Model) {
+  for exponents, coefficient in other.coefficients { @add_term(coefficient, exponents) }
+}

@@ -1,0 +1,85 @@
+// Division by a list, in which each term goes to the first divisor that can take it.
+
+import ./division
+import ./modular { Factor, Modulus }
+import ./reduction { Rest, first_divisor }
+import ./terms { Terms, Writer }
+
+// Returns a quotient for each divisor, and the remainder. No divisor is zero.
+pub fn divide(dividend: Terms, divisors: [read Terms], prime: Modulus) -> (List<Terms>, Terms) {
+  var quotients = List.filled(divisors.size, Terms.zero(dividend.layout.variables))
+  places = usable_places(dividend, divisors)
+  if places.is_empty() { return (quotients, dividend) }
+  if places is [only] {
+    var answer = division.divide(dividend, divisors[only], prime)
+    quotients[only] = take answer.0
+    return (quotients, take answer.1)
+  }
+
+  var writers = places.map(_ => Writer.new(dividend.layout, prime, 1))
+  rest = reduce(dividend, places.map(place => divisors[place]), prime, (at, key, coefficient) => {
+    writers[at].push(key, coefficient)
+  })
+
+  for at, writer in take writers { quotients[places[at]] = writer.finish().narrowed() }
+  (quotients, rest)
+}
+
+// The order is graded, so no term along the way has a higher degree than the dividend. A divisor
+// that does is never used, and the others all fit in the dividend's layout.
+fn usable_places(dividend: Terms, divisors: [read Terms]) -> List<Int> {
+  List.filled_by(divisors.size, at => at).filter(at => divisors[at].degree() <= dividend.degree())
+}
+
+// Returns the remainder, and passes `found` each term of a quotient, after its divisor's position.
+inline fn reduce(
+  dividend: Terms,
+  divisors: [read Terms],
+  prime: Modulus,
+  found: fn(Int, [u64], u64),
+) -> Terms {
+  rest = match dividend.layout.words {
+    1 => merged<1>(dividend, divisors, prime, found)
+    else => merged<0>(dividend, divisors, prime, found)
+  }
+
+  if not divisors.all(divisor => division.is_reduced(rest, divisor)) {
+    panic("a remainder can still be divided")
+  }
+
+  rest
+}
+
+fn merged<fixed>(
+  dividend: Terms,
+  divisors: [read Terms],
+  prime: Modulus,
+  found: fn(Int, [u64], u64),
+) -> Terms {
+  layout = dividend.layout
+  words = layout.words_as<fixed>()
+  flats = divisors.map(divisor => divisor.flat(layout))
+  leads = flats.flat_map(flat => copy flat.keys[..words])
+  inverses = flats.map(flat => Factor.new(modular.inverse(flat.coefficients[0], prime), prime))
+
+  given = dividend.flat(layout)
+  var rest = Rest<fixed>.new(given.keys, given.coefficients, layout, prime)
+  var out = Writer.guessing(layout, prime, dividend.size), scratch = layout.constant_key()
+  edit key = scratch[..words]
+  while rest.take_leading(edit key) is some(leading) {
+    at = first_divisor<fixed>(layout, leads, key) else {
+      out.push_by<fixed>(word => key[word], leading)
+      continue
+    }
+
+    for word in 0..words {
+      key[word] = layout.format.quotient(key[word], leads[at * words + word])
+    }
+
+    coefficient = inverses[at].times(leading, prime)
+    found(at, key, coefficient)
+    rest.subtract_tail(key, coefficient, flats[at])
+  }
+
+  out.finish().narrowed()
+}
