@@ -10,6 +10,7 @@ import scan
 import ./internals/addition
 import ./internals/division
 import ./internals/evaluation
+import ./internals/groebner
 import ./internals/linear
 import ./internals/list_division
 import ./internals/modular { Modulus }
@@ -77,6 +78,12 @@ pub data Division { quotient: Polynomial, remainder: Polynomial }
 // The quotients are in the order of their divisors.
 pub data ListDivision { quotients: List<Polynomial>, remainder: Polynomial }
 
+// All the sums of multiples of some polynomials. An ideal has only one reduced basis, so two of
+// these are `==` when they have the same ring and contain the same polynomials.
+pub type Ideal { pub readonly ring: Ring, members: List<Polynomial> }
+
+pub Ideal is Equal
+
 // A variable's name has letters, digits, underscores or anything outside ASCII, and can't begin
 // with a digit.
 pub fn Ring.new(prime: Int, variables: [Str]) -> Ring fails Problem {
@@ -121,6 +128,17 @@ pub fn Ring.polynomial(self, summands: [Term]) -> Polynomial fails Problem {
 // may be in any order, and a coefficient may have any number of digits. There are no parentheses.
 pub fn Ring.parse(self, text: Str) -> Polynomial fails ParseError {
   @wrap(parsing.read(text, @names, @modulus))
+}
+
+// The list may be empty, or have zeros and repeats. This works out the ideal's basis, which takes
+// very long for some short systems.
+pub fn Ring.ideal(self, generators: [Polynomial]) -> Ideal fails Problem {
+  if generators.any(generator => generator.ring != self) { fail :different_rings }
+  basis = groebner.basis(packed_terms(generators), @variables().size, @modulus) catch _ {
+    fail :degree_too_large
+  }
+
+  Ideal { ring: self, members: @wrap_each(basis) }
 }
 
 pub fn Polynomial.is_zero(self) -> Bool { @packed.is_empty() }
@@ -235,6 +253,10 @@ pub fn Polynomial.evaluate(self, point: [Int]) -> Int fails Problem {
   residues = point.map(value => modular.residue(value, @ring.modulus))
   Int(evaluation.value_at(@packed, residues, @ring.modulus))
 }
+
+// Returns the reduced Gröbner basis, with the highest leading term first. Each member has the
+// leading coefficient 1, and none has a term that another's leading term divides.
+pub fn Ideal.basis(self) -> [Polynomial] { @members }
 
 fn Polynomial.check_ring(self, other: Polynomial) fails Problem {
   if other.ring != @ring { fail :different_rings }

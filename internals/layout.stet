@@ -289,6 +289,12 @@ pub fn Layout.repack(self, source: Layout, source_keys: [u64], edit keys: [u64])
   }
 }
 
+pub fn Layout.repacked(self, source: Layout, source_keys: [u64]) -> List<u64> {
+  var keys = List.filled(source_keys.size / source.words * @words, u64(0))
+  @repack(source, source_keys, edit keys)
+  keys
+}
+
 inline fn Layout.copy_field(
   self,
   source: Layout,

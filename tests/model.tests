@@ -142,3 +142,38 @@ pub fn Model.divide(self, divisors: [Model]) -> (List<Model>, Model) {
 fn Model.add_all(edit self, other: Model) {
   for exponents, coefficient in other.coefficients { @add_term(coefficient, exponents) }
 }
+
+// Returns what's left when the leading terms of two polynomials cancel.
+fn Model.cancel(self, other: Model) -> Model {
+  (a, b) = (@leading(), other.leading())
+  exponents = List.filled_by(a.exponents.size, at => max(a.exponents[at], b.exponents[at]))
+  multiple = Term { coefficient: 1, exponents }
+  @multiply(ratio(multiple, a, @prime)).add(other.multiply(ratio(multiple, b, @prime)).scale(-1))
+}
+
+// Returns the reduced Gröbner basis, by Buchberger's algorithm with no pair left out.
+pub fn basis_of(generators: [Model]) -> List<Model> {
+  var members = List<Model>(), waiting = generators.filter(model => not model.is_zero())
+  while waiting.find_min_by(model => model.rank()) is some(at) {
+    (_, remainder) = waiting.remove(at).divide(members)
+    if remainder.is_zero() { continue }
+    waiting.append(members.map(member => member.cancel(remainder)).filter(s => not s.is_zero()))
+    members.push(remainder)
+  }
+
+  members.sort_by(member => member.rank())
+  var reduced = List<Model>()
+  for member in members {
+    leading = member.leading()
+    if reduced.any(lower => divides(lower.leading(), leading)) { continue }
+    unit = ratio(Term { ..leading, coefficient: 1 }, leading, member.prime)
+    reduced.insert(0, member.multiply(unit).divide(reduced).1)
+  }
+
+  reduced
+}
+
+fn Model.rank(self) -> (Int, List<Int>) {
+  exponents = @leading().exponents
+  (exponents.sum(), exponents)
+}

@@ -80,3 +80,26 @@ pub fn Sampler.crowd(edit self, count: Int) -> Sample {
   while (highest + 1).pow(@steps.count(step => step > 0)) < 3 * count { highest += 1 }
   @sum_of(count, highest)
 }
+
+// Uses up to three of the ring's variables, so that the model can work out a basis. They all have
+// the same step, which may be so large that the fields have to widen along the way.
+pub fn Sampler.for_systems(seed: Int) -> Sampler {
+  var rng = random.new(seed)
+  prime = primes[rng.below(primes.size)]
+  var steps = List.filled(max(3, variable_counts[rng.below(variable_counts.size)]), 0)
+  capacity = (1 << (field_widths[rng.below(field_widths.size)] - 1)) - 1
+  step = if rng.chance(0.3) { 1 } else { capacity / rng.between(3, 6) }
+  for _ in 0..3 { steps[rng.below(steps.size)] = step }
+  Sampler { ring: ring_of(prime, steps.size), rng, steps }
+}
+
+// Returns a few short polynomials, which may be zero.
+pub fn Sampler.system(edit self) -> List<Sample> {
+  var samples = List<Sample>()
+  for _ in 0..@rng.between(2, 3) {
+    (count, highest) = (@rng.between(2, 3), @rng.between(1, 2))
+    samples.push(@sum_of(count, highest))
+  }
+
+  samples
+}

@@ -1,0 +1,59 @@
+// Reduced Gröbner bases, by Buchberger's algorithm.
+//
+// Each generator is divided by the members so far, and so is what's left when the leading terms of
+// two members cancel. A remainder that isn't zero becomes a member too.
+
+import ./members { DegreeTooLarge, Member, Members, Step }
+import ./modular { Modulus }
+import ./order { Order }
+import ./pairs { Pairs }
+import ./terms { Terms }
+
+// Returns the basis with the highest leading term first.
+pub fn basis(generators: [read Terms], ring_size: Size, prime: Modulus) -> List<Terms>
+    fails DegreeTooLarge {
+  order = Order.of(generators, ring_size)
+  var inputs = lowest_last(generators, order, prime)
+  var found = Members.new(order, prime), pairs = Pairs.new()
+  while next_step(edit inputs, edit pairs) is some(step) {
+    member = found.remainder(step) else continue
+    pairs.add(member.lead, member.excess())
+    found.add(member)
+  }
+
+  reduced(pairs.minimal.map(at => found.all[at]), found.order, prime)
+}
+
+// These are sorted so fully that no step depends on the order, scaling or repeats of their list.
+fn lowest_last(generators: [read Terms], order: Order, prime: Modulus) -> List<Member> {
+  var inputs =
+    generators.filter_map(terms => Member.of(order.flat(terms), terms.degree(), order, prime))
+  inputs.sort_by(input => (input.sugar, input.flat.keys[..], input.flat.coefficients[..]))
+  inputs.dedup()
+  inputs.reverse()
+  inputs
+}
+
+fn next_step(edit inputs: List<Member>, edit pairs: Pairs) -> Step? {
+  if inputs.last()?.sugar is some(sugar) and sugar <= (pairs.least_sugar() else sugar) {
+    return :given(try inputs.pop())
+  }
+
+  :pair(try pairs.pop())
+}
+
+// Only a lower member's leading term can divide one of a member's terms, so one pass is enough.
+fn reduced(take minimal: List<Member>, order: Order, prime: Modulus) -> List<Terms>
+    fails DegreeTooLarge {
+  minimal.sort_by(member => member.flat.keys[..])
+
+  var lower = Members.new(order, prime)
+  for member in take minimal {
+    remainder = lower.remainder(:given(member)) else panic("no other member divides its lead")
+    lower.add(remainder)
+  }
+
+  var basis = lower.all.map(member => lower.order.terms(member.flat, prime))
+  basis.reverse()
+  basis
+}

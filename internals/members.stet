@@ -1,0 +1,157 @@
+// The members of a basis that's being worked out, and remainders by them.
+
+import ./layout { Degree, Layout }
+import ./modular { Factor, Modulus }
+import ./order { Order }
+import ./pairs { Pair, Sugar }
+import ./reduction { Rest, first_divisor }
+import ./terms { Flat }
+
+// A polynomial whose leading coefficient is 1. `lead` has its leading term's exponents, and
+// `tail_degree` is the highest degree of its other terms.
+pub type Member {
+  pub readonly layout: Layout,
+  pub readonly flat: Flat,
+  pub readonly lead: List<Int>,
+  tail_degree: Degree?,
+  pub readonly sugar: Sugar,
+}
+
+pub Member is Equal
+
+// Scales a polynomial, or returns none for zero.
+pub fn Member.of(take flat: Flat, sugar: Sugar, order: Order, prime: Modulus) -> Member? {
+  inverse = Factor.new(modular.inverse(try flat.coefficients.first(), prime), prime)
+  for edit value in flat.coefficients { value = inverse.times(value, prime) }
+
+  words = order.layout.words
+  lead = order.exponents(flat.keys[..words])
+  tail_degree = flat.keys[words..].chunks(words).map(key => order.degree(key)).max()
+  Member { layout: order.layout, flat, lead, tail_degree, sugar }
+}
+
+pub fn Member.excess(self) -> Sugar { @sugar - @lead.sum() }
+
+// The cheapest divisor is tried first, even if a later member's leading term divides its own.
+// That's the one that adds the least sugar. With other choices, some quick systems take minutes or
+// more.
+fn Member.cost(self) -> (Sugar, Size) { (@excess(), @flat.coefficients.size) }
+
+// What's to be divided: a polynomial, or what's left when two members' leading terms cancel.
+pub type Step = given(Member) | pair(Pair)
+
+pub type Members {
+  pub readonly order: Order,
+  prime: Modulus,
+  pub readonly all: List<Member> = [],
+  // The members' positions and their leading keys, in the order of their costs.
+  cheapest_first: List<Size> = [],
+  leads: List<u64> = [],
+}
+
+pub fn Members.new(take order: Order, prime: Modulus) -> Members { Members { order, prime } }
+
+pub fn Members.add(edit self, take member: Member) {
+  require member.layout == @order.layout
+
+  place = @cheapest_first.partition_point(at => @all[at].cost() <= member.cost())
+  words = @order.layout.words
+  later = @leads.split_off(place * words)
+  @leads.extend(member.flat.keys[..words])
+  @leads.append(later)
+  @cheapest_first.insert(place, @all.size)
+  @all.push(member)
+}
+
+// A step needs a term whose degree is over 2^63 - 1.
+pub data DegreeTooLarge {}
+
+// A step needs a term of this degree, which the fields can't hold.
+type TooNarrow { degree: i128 }
+
+// Returns a step's remainder, or none if that's zero. If the step outgrows the fields, it's begun
+// again in wider ones.
+pub fn Members.remainder(edit self, step: Step) -> Member? fails DegreeTooLarge {
+  loop {
+    return (if @order.layout.words == 1 { @divide<1>(step) } else { @divide<0>(step) }) catch e {
+      if e.degree > Int.max_value() { fail DegreeTooLarge {} }
+      @widen(Int(e.degree))
+      continue
+    }
+  }
+}
+
+fn Members.widen(edit self, degree: Degree) {
+  wider = @order.for_degree(degree)
+  @leads = wider.layout.repacked(@order.layout, @leads)
+  for edit member in @all {
+    member.flat.keys = wider.layout.repacked(member.layout, member.flat.keys)
+    member.layout = wider.layout
+  }
+
+  @order = wider
+}
+
+fn Members.divide<fixed>(self, step: Step) -> Member? fails TooNarrow {
+  match step {
+    :given(member) => {
+      keys = @order.layout.repacked(member.layout, member.flat.keys)
+      rest = Rest<fixed>.new(keys, member.flat.coefficients, @order.layout, @prime)
+      @reduce<fixed>(rest, member.sugar)
+    }
+
+    :pair(pair) => {
+      // The leading terms cancel, so their common multiple never has to be packed.
+      var rest = Rest<fixed>.new([], [], @order.layout, @prime)
+      for (at, coefficient) in [(pair.first, u64(1)), (pair.second, @prime - 1)] {
+        member = @all[at]
+        factor = List.filled_by(member.lead.size, n => pair.multiple[n] - member.lead[n])
+        @subtract<fixed>(edit rest, @order.key(factor), coefficient, member)
+      }
+
+      @reduce<fixed>(rest, pair.sugar)
+    }
+  }
+}
+
+fn Members.reduce<fixed>(self, take rest: Rest<fixed>, first_sugar: Sugar) -> Member?
+    fails TooNarrow {
+  layout = @order.layout
+  words = layout.words_as<fixed>()
+  var out = Flat {}, sugar = first_sugar, scratch = layout.constant_key()
+  edit key = scratch[..words]
+  while rest.take_leading(edit key) is some(coefficient) {
+    place = first_divisor<fixed>(layout, @leads, key) else {
+      out.keys.extend(key)
+      out.coefficients.push(coefficient)
+      continue
+    }
+
+    member = @all[@cheapest_first[place]]
+    for word in 0..words {
+      key[word] = layout.format.quotient(key[word], member.flat.keys[word])
+    }
+
+    sugar = max(sugar, member.sugar + @order.degree(key))
+    @subtract<fixed>(edit rest, key, coefficient, member)
+  }
+
+  Member.of(out, sugar, @order, @prime)
+}
+
+// Every product is made here, so this is what keeps an exponent from spilling.
+inline fn Members.subtract<fixed>(
+  self,
+  edit rest: Rest<fixed>,
+  key: [u64],
+  coefficient: u64,
+  member: Member,
+) fails TooNarrow {
+  tail_degree = member.tail_degree else return
+  degree = @order.degree(key)
+  if not @order.layout.can_hold_product(degree, tail_degree) {
+    fail TooNarrow { degree: i128(degree) + tail_degree }
+  }
+
+  rest.subtract_tail(key, coefficient, member.flat)
+}
