@@ -258,6 +258,21 @@ pub fn Polynomial.evaluate(self, point: [Int]) -> Int fails Problem {
 // leading coefficient 1, and none has a term that another's leading term divides.
 pub fn Ideal.basis(self) -> [Polynomial] { @members }
 
+// Returns a polynomial's remainder by the basis. Two polynomials have the same one exactly when the
+// ideal contains their difference.
+pub fn Ideal.normal_form(self, polynomial: Polynomial) -> Polynomial fails Problem {
+  claim fails == (polynomial.ring != @ring)
+
+  if polynomial.ring != @ring { fail :different_rings }
+  @ring.wrap(list_division.remainder(polynomial.packed, packed_terms(@members), @ring.modulus))
+}
+
+pub fn Ideal.contains(self, polynomial: Polynomial) -> Bool fails Problem {
+  claim fails == (polynomial.ring != @ring)
+
+  @normal_form(polynomial).is_zero()
+}
+
 fn Polynomial.check_ring(self, other: Polynomial) fails Problem {
   if other.ring != @ring { fail :different_rings }
 }

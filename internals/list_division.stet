@@ -5,6 +5,9 @@ import ./modular { Factor, Modulus }
 import ./reduction { Rest, first_divisor }
 import ./terms { Terms, Writer }
 
+// Plain division is far quicker for a dense divisor of this many terms, but it keeps its quotient.
+const shortest_worth_a_quotient = 32
+
 // Returns a quotient for each divisor, and the remainder. No divisor is zero.
 pub fn divide(dividend: Terms, divisors: [read Terms], prime: Modulus) -> (List<Terms>, Terms) {
   var quotients = List.filled(divisors.size, Terms.zero(dividend.layout.variables))
@@ -23,6 +26,18 @@ pub fn divide(dividend: Terms, divisors: [read Terms], prime: Modulus) -> (List<
 
   for at, writer in take writers { quotients[places[at]] = writer.finish().narrowed() }
   (quotients, rest)
+}
+
+// Returns the same remainder. A quotient can be far longer than that, so it's dropped as it's
+// found.
+pub fn remainder(dividend: Terms, divisors: [read Terms], prime: Modulus) -> Terms {
+  usable = usable_places(dividend, divisors).map(place => divisors[place])
+  if usable.is_empty() { return dividend }
+  if usable is [only] and only.size >= shortest_worth_a_quotient {
+    return division.divide(dividend, only, prime).1
+  }
+
+  reduce(dividend, usable, prime, (_, _, _) => {})
 }
 
 // The order is graded, so no term along the way has a higher degree than the dividend. A divisor
