@@ -134,11 +134,7 @@ pub fn Ring.parse(self, text: Str) -> Polynomial fails ParseError {
 // very long for some short systems.
 pub fn Ring.ideal(self, generators: [Polynomial]) -> Ideal fails Problem {
   if generators.any(generator => generator.ring != self) { fail :different_rings }
-  basis = groebner.basis(packed_terms(generators), @variables().size, @modulus) catch _ {
-    fail :degree_too_large
-  }
-
-  Ideal { ring: self, members: @wrap_each(basis) }
+  @ideal_without(List.filled(@variables().size, false), generators)
 }
 
 pub fn Polynomial.is_zero(self) -> Bool { @packed.is_empty() }
@@ -271,6 +267,25 @@ pub fn Ideal.contains(self, polynomial: Polynomial) -> Bool fails Problem {
   claim fails == (polynomial.ring != @ring)
 
   @normal_form(polynomial).is_zero()
+}
+
+// Returns the ideal that's generated by all of this one's polynomials that use none of the named
+// variables. It's in the same ring. This works out a new basis, which can take very long.
+pub fn Ideal.eliminate(self, variables: [Str]) -> Ideal fails Problem {
+  if variables.is_empty() { return self }
+
+  var is_eliminated = List.filled(@ring.variables().size, false)
+  for name in variables { is_eliminated[@ring.position(name)] = true }
+  @ring.ideal_without(is_eliminated, @members)
+}
+
+fn Ring.ideal_without(self, is_eliminated: [Bool], generators: [Polynomial]) -> Ideal
+    fails Problem {
+  basis = groebner.basis(packed_terms(generators), is_eliminated, @modulus) catch _ {
+    fail :degree_too_large
+  }
+
+  Ideal { ring: self, members: @wrap_each(basis) }
 }
 
 fn Polynomial.check_ring(self, other: Polynomial) fails Problem {

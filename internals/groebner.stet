@@ -9,19 +9,21 @@ import ./order { Order }
 import ./pairs { Pairs }
 import ./terms { Terms }
 
-// Returns the basis with the highest leading term first.
-pub fn basis(generators: [read Terms], ring_size: Size, prime: Modulus) -> List<Terms>
+// Returns the basis of the ideal's polynomials that have no eliminated variable, with the highest
+// leading term first. `is_eliminated` has an item for each of the ring's variables.
+pub fn basis(generators: [read Terms], is_eliminated: [Bool], prime: Modulus) -> List<Terms>
     fails DegreeTooLarge {
-  order = Order.of(generators, ring_size)
+  order = Order.of(generators, is_eliminated)
   var inputs = lowest_last(generators, order, prime)
   var found = Members.new(order, prime), pairs = Pairs.new()
   while next_step(edit inputs, edit pairs) is some(step) {
     member = found.remainder(step) else continue
-    pairs.add(member.lead, member.excess())
+    pairs.add(member.lead, member.excess(), order)
     found.add(member)
   }
 
-  reduced(pairs.minimal.map(at => found.all[at]), found.order, prime)
+  kept = pairs.minimal.filter(at => order.weight(found.all[at].lead) == 0)
+  reduced(kept.map(at => found.all[at]), found.order, prime)
 }
 
 // These are sorted so fully that no step depends on the order, scaling or repeats of their list.

@@ -3,13 +3,22 @@
 // Gebauer and Möller's criteria leave out most of those that would only give zero. Terms aren't
 // packed here, since a common multiple may be too large for any field, and yet never be needed.
 
+import ./order { Order }
+
 // The degree that a polynomial would have, if an extra variable had kept the system homogeneous.
 // Doing the work with the least sugar first keeps the polynomials along the way short.
 pub type Sugar = i128
 
-// `multiple` is the least common multiple of two members' leading terms, and `degree` is its
-// degree.
-pub data Pair { first: Size, second: Size, multiple: List<Int>, degree: i128, sugar: Sugar }
+// `multiple` is the least common multiple of two members' leading terms. The weight and the degree
+// are its own.
+pub data Pair {
+  first: Size,
+  second: Size,
+  multiple: List<Int>,
+  weight: i128,
+  degree: i128,
+  sugar: Sugar,
+}
 
 // `excess` is how far a member's sugar is above its leading term's degree.
 type Lead { exponents: List<Int>, excess: Sugar }
@@ -28,11 +37,11 @@ pub fn Pairs.least_sugar(self) -> Sugar? { @waiting.peek()?.sugar }
 pub fn Pairs.pop(edit self) -> Pair? { @waiting.pop(is_sooner) }
 
 fn is_sooner(a: Pair, b: Pair) -> Bool {
-  (a.sugar, a.degree, a.multiple[..]) < (b.sugar, b.degree, b.multiple[..])
+  (a.sugar, a.weight, a.degree, a.multiple[..]) < (b.sugar, b.weight, b.degree, b.multiple[..])
 }
 
 // Adds the next member, by its leading term, which no earlier member's may divide.
-pub fn Pairs.add(edit self, take exponents: List<Int>, excess: Sugar) {
+pub fn Pairs.add(edit self, take exponents: List<Int>, excess: Sugar, order: Order) {
   newest = @leads.size
   @leads.push(Lead { exponents, excess })
   leads = @leads[..]
@@ -42,7 +51,7 @@ pub fn Pairs.add(edit self, take exponents: List<Int>, excess: Sugar) {
   // Leading terms that share no variable always give zero. Of the other new pairs, one isn't needed
   // if another's multiple divides its own.
   partners = @minimal.filter(at => share_variable(leads[at].exponents, lead))
-  var pairs = partners.map(at => Pair.of(at, newest, leads)), needed = List<Pair>()
+  var pairs = partners.map(at => Pair.of(at, newest, leads, order)), needed = List<Pair>()
   pairs.sort_by(pair => (pair.degree, pair.sugar))
   for pair in take pairs {
     if not needed.any(other => divides(other.multiple, pair.multiple)) { needed.push(pair) }
@@ -53,11 +62,11 @@ pub fn Pairs.add(edit self, take exponents: List<Int>, excess: Sugar) {
   @minimal.push(newest)
 }
 
-fn Pair.of(first: Size, second: Size, leads: [Lead]) -> Pair {
+fn Pair.of(first: Size, second: Size, leads: [Lead], order: Order) -> Pair {
   multiple = common_multiple(leads[first].exponents, leads[second].exponents)
   degree = multiple.sum(exponent => i128(exponent))
   sugar = degree + max(leads[first].excess, leads[second].excess)
-  Pair { first, second, multiple, degree, sugar }
+  Pair { first, second, weight: order.weight(multiple), multiple, degree, sugar }
 }
 
 // Whether a pair follows from the two that its members make with a new one. Their multiples have to

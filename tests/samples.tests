@@ -12,7 +12,7 @@ const field_widths: [Int] = [4, 5, 6, 7, 8, 9, 10, 12, 16, 21, 32, 56]
 pub data Sample { polynomial: Polynomial, model: Model }
 
 // Each variable's exponents are small multiples of its step. A step of 0 leaves a variable unused.
-pub type Sampler { pub readonly ring: Ring, rng: random.Rng, steps: List<Int> }
+pub type Sampler { pub readonly ring: Ring, rng: random.Rng, pub readonly steps: List<Int> }
 
 pub fn ring_of(prime: Int, variables: Size) -> Ring {
   names = List.filled_by(variables, at => "x{at}")
