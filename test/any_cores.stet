@@ -4,6 +4,7 @@
 import cores
 import packed_poly { Polynomial, Ring }
 import ./support/rerun
+import ./support/systems { katsura }
 
 // Prints a hash of an answer's text, for the runs to be compared by.
 fn report(what: Str, answer: Polynomial) {
@@ -45,6 +46,11 @@ fn calculate(prime: Int) {
   short = ring.parse("v + 2").power(600)
   report("a product of strips", series.multiply(short))
   report_division("a long dense", series, short.power(2))
+
+  system = katsura(5, prime)
+  ideal = system[0].ring.ideal(system)
+  for member in ideal.basis() { report("a basis", member) }
+  for member in ideal.eliminate(["u1", "u3", "u4"]).basis() { report("an elimination", member) }
 }
 
 fn main() {

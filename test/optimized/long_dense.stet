@@ -46,6 +46,10 @@ fn Case.check(self, prime: Int) {
   if division.quotient != long or not division.remainder.is_zero() {
     panic("dividing didn't undo multiplying")
   }
+
+  if self is not :square { return }
+  listed = timed("division by a list of one", most_cpu, () => product.divide_by_list([short]))
+  if listed.quotients != [long] or not listed.remainder.is_zero() { panic("the list differs") }
 }
 
 fn measure(prime: Int) {
