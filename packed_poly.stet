@@ -134,7 +134,13 @@ pub fn Ring.parse(self, text: Str) -> Polynomial fails ParseError {
 // very long for some short systems.
 pub fn Ring.ideal(self, generators: [Polynomial]) -> Ideal fails Problem {
   if generators.any(generator => generator.ring != self) { fail :different_rings }
-  @ideal_without(List.filled(@variables().size, false), generators)
+
+  is_eliminated = List.filled(@variables().size, false)
+  basis = groebner.basis(packed_terms(generators), is_eliminated, @modulus) catch _ {
+    fail :degree_too_large
+  }
+
+  Ideal { ring: self, members: @wrap_each(basis) }
 }
 
 pub fn Polynomial.is_zero(self) -> Bool { @packed.is_empty() }
@@ -270,22 +276,15 @@ pub fn Ideal.contains(self, polynomial: Polynomial) -> Bool fails Problem {
 }
 
 // Returns the ideal that's generated by all of this one's polynomials that use none of the named
-// variables. It's in the same ring. This works out a new basis, which can take very long.
+// variables. It's in the same ring. This usually works out a new basis, which can take very long.
 pub fn Ideal.eliminate(self, variables: [Str]) -> Ideal fails Problem {
-  if variables.is_empty() { return self }
-
   var is_eliminated = List.filled(@ring.variables().size, false)
   for name in variables { is_eliminated[@ring.position(name)] = true }
-  @ring.ideal_without(is_eliminated, @members)
-}
-
-fn Ring.ideal_without(self, is_eliminated: [Bool], generators: [Polynomial]) -> Ideal
-    fails Problem {
-  basis = groebner.basis(packed_terms(generators), is_eliminated, @modulus) catch _ {
+  basis = groebner.eliminate(packed_terms(@members), is_eliminated, @ring.modulus) catch _ {
     fail :degree_too_large
   }
 
-  Ideal { ring: self, members: @wrap_each(basis) }
+  Ideal { ring: @ring, members: @ring.wrap_each(basis) }
 }
 
 fn Polynomial.check_ring(self, other: Polynomial) fails Problem {

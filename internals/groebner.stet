@@ -5,7 +5,7 @@
 
 import ./members { DegreeTooLarge, Member, Members, Step }
 import ./modular { Modulus }
-import ./order { Order }
+import ./order { Order, variables_in }
 import ./pairs { Pairs }
 import ./terms { Terms }
 
@@ -24,6 +24,24 @@ pub fn basis(generators: [read Terms], is_eliminated: [Bool], prime: Modulus) ->
 
   kept = pairs.minimal.filter(at => order.weight(found.all[at].lead) == 0)
   reduced(kept.map(at => found.all[at]), found.order, prime)
+}
+
+// This is `basis`, for generators that are a reduced basis already.
+pub fn eliminate(members: [read Terms], is_eliminated: [Bool], prime: Modulus) -> List<Terms>
+    fails DegreeTooLarge {
+  // Only these can divide the leading term of a polynomial that's kept. So if they have no
+  // eliminated variable in their other terms either, they're the answer.
+  candidates = members.filter(terms => {
+    every at, exponent in terms.layout.exponents(terms.key(0)) {
+      exponent == 0 or not is_eliminated[at]
+    }
+  })
+
+  are_free = candidates.all(terms => {
+    every at, is_there in variables_in(terms) { not (is_there and is_eliminated[at]) }
+  })
+
+  if are_free { candidates.map(terms => copy terms) } else { basis(members, is_eliminated, prime) }
 }
 
 // These are sorted so fully that no step depends on the order, scaling or repeats of their list.

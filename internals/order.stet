@@ -32,8 +32,8 @@ pub fn Order.of(system: [read Terms], is_eliminated: [Bool]) -> Order {
   var is_used = List.filled(ring_size, false), degree: Degree = 0
   for terms in system {
     degree = max(degree, terms.degree())
-    for variable, bits in terms.layout.exponents(merged_keys(terms)) {
-      if bits != 0 { is_used[variable] = true }
+    for variable, is_there in variables_in(terms) {
+      if is_there { is_used[variable] = true }
     }
   }
 
@@ -43,8 +43,8 @@ pub fn Order.of(system: [read Terms], is_eliminated: [Bool]) -> Order {
   Order { ring_size, used, eliminated, layout, degree_field: layout.field(0) }
 }
 
-// Returns a key that has each bit that any term's has.
-fn merged_keys(terms: Terms) -> List<u64> {
+// Returns whether any term has each of the ring's variables.
+pub fn variables_in(terms: Terms) -> List<Bool> {
   var merged = terms.layout.constant_key()
   for placed in terms.placed_pages() {
     for key in placed.page.keys.chunks(merged.size) {
@@ -52,7 +52,7 @@ fn merged_keys(terms: Terms) -> List<u64> {
     }
   }
 
-  merged
+  terms.layout.exponents(merged).map(bits => bits != 0)
 }
 
 pub fn Order.for_degree(self, degree: Degree) -> Order {

@@ -43,6 +43,13 @@ test "elimination refuses a degree only if a step needs such a term" {
   expect eliminated("t - x^{top}, y - z^{top}", ["t"]) == "z^{top} - y"
 }
 
+test "no new basis is worked out if the old one shows the answer" {
+  // A new one would take a step for each power of y.
+  n = 1 << 40
+  system = "x^{n}*y - 1, x^{n}*z - y^{n}, t^2 - 3"
+  expect eliminated(system, ["y", "z"]) == "t^2 - 3"
+}
+
 // Returns the lowest terms in at most two variables, whose exponents are multiples of a step.
 fn lowest_terms(ring: Ring, kept: [Int], step: Int) -> List<Polynomial> {
   highest = [0, 30, 9][kept.size]
