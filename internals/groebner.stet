@@ -20,10 +20,13 @@ pub fn basis(generators: [read Terms], is_eliminated: [Bool], prime: Modulus) ->
     member = found.remainder(step) else continue
     pairs.add(member.lead, member.excess(), order)
     found.add(member)
+
+    // In other orders an old member may be the only divisor that keeps the degrees down.
+    if order.is_graded() { found.keep_only(pairs.members_in_use()) }
   }
 
-  kept = pairs.minimal.filter(at => order.weight(found.all[at].lead) == 0)
-  reduced(kept.map(at => found.all[at]), found.order, prime)
+  kept = pairs.minimal.filter(at => order.weight(found.member(at).lead) == 0)
+  reduced(kept.map(at => found.member(at)), found.order, prime)
 }
 
 // This is `basis`, for generators that are a reduced basis already.
@@ -67,13 +70,13 @@ fn reduced(take minimal: List<Member>, order: Order, prime: Modulus) -> List<Ter
     fails DegreeTooLarge {
   minimal.sort_by(member => member.flat.keys[..])
 
-  var lower = Members.new(order, prime)
+  var lower = Members.new(order, prime), basis = List<Terms>()
   for member in take minimal {
     remainder = lower.remainder(:given(member)) else panic("no other member divides its lead")
+    basis.push(lower.order.terms(remainder.flat, prime))
     lower.add(remainder)
   }
 
-  var basis = lower.all.map(member => lower.order.terms(member.flat, prime))
   basis.reverse()
   basis
 }

@@ -43,7 +43,8 @@ pub type Step = given(Member) | pair(Pair)
 pub type Members {
   pub readonly order: Order,
   prime: Modulus,
-  pub readonly all: List<Member> = [],
+  // A member that's been dropped leaves a gap, so that the others keep their positions.
+  all: List<Member?> = [],
   // The members' positions and their leading keys, in the order of their costs.
   cheapest_first: List<Size> = [],
   leads: List<u64> = [],
@@ -51,16 +52,31 @@ pub type Members {
 
 pub fn Members.new(take order: Order, prime: Modulus) -> Members { Members { order, prime } }
 
+pub inline fn Members.member(self, at: Size) -> read Member {
+  @all[at] else panic("a member that's in use isn't dropped")
+}
+
 pub fn Members.add(edit self, take member: Member) {
   require member.layout == @order.layout
 
-  place = @cheapest_first.partition_point(at => @all[at].cost() <= member.cost())
+  place = @cheapest_first.partition_point(at => @member(at).cost() <= member.cost())
   words = @order.layout.words
   later = @leads.split_off(place * words)
   @leads.extend(member.flat.keys[..words])
   @leads.append(later)
   @cheapest_first.insert(place, @all.size)
   @all.push(member)
+}
+
+pub fn Members.keep_only(edit self, is_kept: [Bool]) {
+  if @cheapest_first.all(at => is_kept[at]) { return }
+
+  for at in @cheapest_first {
+    if not is_kept[at] { @all[at] = none }
+  }
+
+  @cheapest_first.retain(at => is_kept[at])
+  @leads = @cheapest_first.flat_map(at => copy @member(at).flat.keys[..@order.layout.words])
 }
 
 // A step needs a term whose degree is over 2^63 - 1.
@@ -84,7 +100,8 @@ pub fn Members.remainder(edit self, step: Step) -> Member? fails DegreeTooLarge 
 fn Members.widen(edit self, degree: Degree) {
   wider = @order.for_degree(degree)
   @leads = wider.layout.repacked(@order.layout, @leads)
-  for edit member in @all {
+  for edit slot in @all {
+    if edit slot is not some(member) { continue }
     member.flat.keys = wider.layout.repacked(member.layout, member.flat.keys)
     member.layout = wider.layout
   }
@@ -104,7 +121,7 @@ fn Members.divide<fixed>(self, step: Step) -> Member? fails TooNarrow {
       // The leading terms cancel, so their common multiple never has to be packed.
       var rest = Rest<fixed>.new([], [], @order.layout, @prime)
       for (at, coefficient) in [(pair.first, u64(1)), (pair.second, @prime - 1)] {
-        member = @all[at]
+        member = @member(at)
         factor = List.filled_by(member.lead.size, n => pair.multiple[n] - member.lead[n])
         @subtract<fixed>(edit rest, @order.key(factor), coefficient, member)
       }
@@ -127,7 +144,7 @@ fn Members.reduce<fixed>(self, take rest: Rest<fixed>, first_sugar: Sugar) -> Me
       continue
     }
 
-    member = @all[@cheapest_first[place]]
+    member = @member(@cheapest_first[place])
     for word in 0..words {
       key[word] = layout.format.quotient(key[word], member.flat.keys[word])
     }

@@ -62,6 +62,8 @@ pub fn Order.for_degree(self, degree: Degree) -> Order {
   Order { ..self, layout, degree_field: layout.field(0) }
 }
 
+pub fn Order.is_graded(self) -> Bool { @eliminated.is_empty() }
+
 pub fn Order.weight(self, exponents: [Int]) -> i128 { @eliminated.sum(at => i128(exponents[at])) }
 
 pub fn Order.key(self, exponents: [Int]) -> List<u64> {

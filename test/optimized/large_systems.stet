@@ -50,6 +50,14 @@ fn check_eliminations(ideal: Ideal, degree: Int) {
   }
 }
 
+// In one variable this is Euclid's algorithm, which has thousands of members along the way.
+fn check_common_factor(prime: Int) {
+  ring = Ring.new(prime, ["x"])
+  factor = ring.parse("x^2 + 3*x - 1")
+  system = ["x + 2", "x - 5"].map(text => ring.parse(text).power(5000).multiply(factor))
+  check(solved("two long equations", system, 1).basis()[0] == factor, "the common factor")
+}
+
 fn check_division(prime: Int) {
   ring = Ring.new(prime, ["a", "b", "c", "d", "e", "f", "g", "h"])
   dividend = ring.parse("1 + a + b + c + d + e + f + g + h").power(17)
@@ -76,6 +84,7 @@ fn main() {
     check_eliminations(six, 48)
     check_eliminations(solved("K(5)", katsura(5, prime), 32), 32)
     check_pairs(solved("K(7)", katsura(7, prime), 128))
+    check_common_factor(prime)
     check_division(prime)
   }
 }
