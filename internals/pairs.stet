@@ -61,7 +61,8 @@ pub fn Pairs.add(edit self, take exponents: List<Int>, excess: Sugar, order: Ord
 
   // Leading terms that share no variable always give zero. Of the other new pairs, one isn't needed
   // if another's multiple divides its own.
-  partners = @minimal.filter(at => share_variable(leads[at].exponents, lead))
+  own_variables = List.filled_by(lead.size, at => at).filter(at => lead[at] > 0)
+  partners = @minimal.filter(at => own_variables.any(own => leads[at].exponents[own] > 0))
   var pairs = partners.map(at => Pair.of(at, newest, leads, order)), needed = List<Pair>()
   pairs.sort_by(pair => (pair.degree, pair.sugar))
   for pair in take pairs {
@@ -69,7 +70,7 @@ pub fn Pairs.add(edit self, take exponents: List<Int>, excess: Sugar, order: Ord
   }
 
   for pair in take needed { @waiting.push(pair, is_sooner) }
-  @minimal.retain(at => not divides(lead, leads[at].exponents))
+  @minimal.retain(at => own_variables.any(own => leads[at].exponents[own] < lead[own]))
   @minimal.push(newest)
 }
 
@@ -90,10 +91,6 @@ fn is_bridged(pair: Pair, lead: [Int], leads: [Lead]) -> Bool {
 
 fn divides(a: [Int], b: [Int]) -> Bool {
   every at in 0..a.size { a[at] <= b[at] }
-}
-
-fn share_variable(a: [Int], b: [Int]) -> Bool {
-  any at in 0..a.size { a[at] > 0 and b[at] > 0 }
 }
 
 fn common_multiple(a: [Int], b: [Int]) -> List<Int> {

@@ -58,6 +58,13 @@ fn check_common_factor(prime: Int) {
   check(solved("two long equations", system, 1).basis()[0] == factor, "the common factor")
 }
 
+fn check_many_variables(prime: Int) {
+  names = List.filled_by(2000, at => "x{at}")
+  ring = Ring.new(prime, names.map(name => name[..]))
+  system = names.map(name => ring.parse("{name}^2 - {name}"))
+  check(solved("2,000 equations", system, names.size).basis() == system, "a wide basis")
+}
+
 fn check_division(prime: Int) {
   ring = Ring.new(prime, ["a", "b", "c", "d", "e", "f", "g", "h"])
   dividend = ring.parse("1 + a + b + c + d + e + f + g + h").power(17)
@@ -85,6 +92,7 @@ fn main() {
     check_eliminations(solved("K(5)", katsura(5, prime), 32), 32)
     check_pairs(solved("K(7)", katsura(7, prime), 128))
     check_common_factor(prime)
+    check_many_variables(prime)
     check_division(prime)
   }
 }
