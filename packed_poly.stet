@@ -266,7 +266,7 @@ pub fn Ideal.normal_form(self, polynomial: Polynomial) -> Polynomial fails Probl
   claim fails == (polynomial.ring != @ring)
 
   if polynomial.ring != @ring { fail :different_rings }
-  @ring.wrap(list_division.remainder(polynomial.packed, packed_terms(@members), @ring.modulus))
+  @ring.wrap(list_division.normal_form(polynomial.packed, packed_terms(@members), @ring.modulus))
 }
 
 pub fn Ideal.contains(self, polynomial: Polynomial) -> Bool fails Problem {

@@ -28,15 +28,17 @@ pub fn divide(dividend: Terms, divisors: [read Terms], prime: Modulus) -> (List<
   (quotients, rest)
 }
 
-// Returns the same remainder. A quotient can be far longer than that, so it's dropped as it's
-// found.
-pub fn remainder(dividend: Terms, divisors: [read Terms], prime: Modulus) -> Terms {
-  usable = usable_places(dividend, divisors).map(place => divisors[place])
+// Returns the remainder by a Gröbner basis, which is the same in any order. A quotient can be far
+// longer than that, so it's dropped as it's found.
+pub fn normal_form(dividend: Terms, basis: [read Terms], prime: Modulus) -> Terms {
+  var usable = usable_places(dividend, basis).map(place => basis[place])
   if usable.is_empty() { return dividend }
   if usable is [only] and only.size >= shortest_worth_a_quotient {
     return division.divide(dividend, only, prime).1
   }
 
+  // A member of one term takes one step, where another might take one for each degree.
+  usable.sort_by(member => member.size > 1)
   reduce(dividend, usable, prime, (_, _, _) => {})
 }
 

@@ -53,3 +53,8 @@ test "a normal form by one polynomial is the remainder, whether that's short or 
   f = ring.parse("x - 5*y + 1").power(30)
   expect ring.ideal([divisor]).normal_form(f) == f.divide(divisor).remainder
 }
+
+test "a huge multiple of a member that has one term is found at once" {
+  ring = Ring.new(101, ["x", "y", "z"])
+  expect ideal_of(ring, "x - y, z").contains(ring.parse("x^1000000000000*z"))
+}
