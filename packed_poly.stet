@@ -133,6 +133,8 @@ pub fn Ring.parse(self, text: Str) -> Polynomial fails ParseError {
 // The list may be empty, or have zeros and repeats. This works out the ideal's basis, which takes
 // very long for some short systems.
 pub fn Ring.ideal(self, generators: [Polynomial]) -> Ideal fails Problem {
+  claim if generators.any(generator => generator.ring != self) { fails }
+
   if generators.any(generator => generator.ring != self) { fail :different_rings }
 
   is_eliminated = List.filled(@variables().size, false)

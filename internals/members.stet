@@ -164,6 +164,10 @@ inline fn Members.subtract<fixed>(
   coefficient: u64,
   member: Member,
 ) fails TooNarrow {
+  claim fails
+    == (member.tail_degree is some(highest)
+      and @order.degree(key) + highest > @order.layout.format.capacity())
+
   tail_degree = member.tail_degree else return
   degree = @order.degree(key)
   if not @order.layout.can_hold_product(degree, tail_degree) {

@@ -11,8 +11,19 @@ import ./terms { Flat }
 
 // Returns the position of the first of some leading keys that divides a key.
 pub inline fn first_divisor<fixed>(layout: Layout, leads: [u64], key: [u64]) -> Int? {
+  require fixed == 0 or fixed == layout.words, key.size == layout.words
+
+  spec count = leads.size / layout.words
+  claim if result is some(at) {
+    0 <= at < count and layout.divides(layout.key_at(leads, at), key)
+  }
+
+  claim every at in 0..(result else count) { not layout.divides(layout.key_at(leads, at), key) }
+
   words = layout.words_as<fixed>()
   for at in 0..leads.size / words {
+    invariant every earlier in 0..at { not layout.divides(layout.key_at(leads, earlier), key) }
+
     if layout.divides(leads.chunk(at, words), key) { return at }
   }
 
