@@ -4,13 +4,14 @@
 // The arguments choose among the groups of work, and by default all are run. Each line ends with
 // the size and the value of its answer, so that two builds can be compared.
 
-import packed_poly { ParseError, Polynomial, Problem, Ring, Term }
+import packed_poly { Ideal, ParseError, Polynomial, Problem, Ring, Term }
 import random { Rng }
+import /test/support/systems { cyclic, katsura }
 
 const primes: [Int] = [32_003, 9_223_372_036_854_775_783]
 const time_for_each_part = 1s
 
-type Group = dense | long | sparse | wide | power | small | unusual
+type Group = dense | long | sparse | wide | power | small | unusual | systems
 
 // Repeats some work, and returns its last answer and its mean time.
 fn repeated<T: Owned>(work: fn() -> T fails Problem | ParseError) -> (T, Duration) {
@@ -186,6 +187,34 @@ fn time_unusual(prime: Int) {
   _ = timed("power whose terms meet", () => base.power(50))
 }
 
+fn timed_ideal(name: Str, work: fn() -> Ideal fails Problem | ParseError) -> Ideal {
+  (ideal, time) = repeated(work)
+  terms = ideal.basis().sum(member => member.term_count())
+  report(name, time, "{ideal.basis().size} members, with {terms.with_commas()} terms")
+  ideal
+}
+
+fn time_systems(prime: Int) {
+  for n in [6, 7] {
+    system = cyclic(n, prime)
+    _ = timed_ideal("basis of cyclic({n})", () => system[0].ring.ideal(system))
+  }
+
+  for n in [5, 7, 8] {
+    system = katsura(n, prime)
+    ideal = timed_ideal("basis of K({n})", () => system[0].ring.ideal(system))
+    if n == 8 { continue }
+    names = ideal.ring.variables()[..n].map(name => name[..])
+    _ = timed_ideal("eliminating all but u{n}", () => ideal.eliminate(names))
+  }
+
+  ring = numbered_ring(prime, 8)
+  power = ring.parse("1 + {ring.variables().join(" + ")}").power(17)
+  divisors =
+    ["3*x1^2 + x2*x3 + 5*x4*x8 + 7", "x2*x3 - x5 + 2", "x1*x4^2 - x8"].map(text => ring.parse(text))
+  _ = timed("division by a list", () => power.divide_by_list(divisors).remainder)
+}
+
 fn main() -> u8 {
   names = Env.args()
   chosen = Group.all.filter(group => names.is_empty() or names.any(name => name == group.name))
@@ -205,6 +234,7 @@ fn main() -> u8 {
         :power => time_power(prime)
         :small => time_small(prime)
         :unusual => time_unusual(prime)
+        :systems => time_systems(prime)
       }
     }
   }

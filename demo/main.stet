@@ -20,6 +20,11 @@ fn main() {
   division = cube.divide(circle)
   Console.print("{cube} = ({division.quotient}) * circle + ({division.remainder})")
 
+  // Eliminating x from both equations leaves one for the crossings' heights.
+  system = ring.ideal([circle, ring.parse("y - x^2")])
+  Console.print("their heights: {system.eliminate(["x"]).basis()[0]}")
+  Console.print("x^6 at a crossing: {system.normal_form(ring.parse("x^6"))}")
+
   // These exponents don't fit the fields that the ring began with, so those widen.
   high = ring.parse("x^3000000000 + y")
   Console.print("({high})^2 = {high.multiply(high)}")
