@@ -65,3 +65,4 @@ None.
   a term.
 - The cyclic system in six variables, Katsura's in eight, and eliminating five variables from
   Katsura's in six each take well under 10 s on four cores, with any prime.
+- Some short systems take very long, and so can the normal form of a huge power, as README.md warns.

@@ -29,6 +29,9 @@ There's a longer demo: `stet build demo/main.stet -o tmp/demo && tmp/demo`.
 | Make a ring | `Ring.new(prime, names)` |
 | Make a polynomial | `ring.parse(text)`, `ring.polynomial(terms)`, `ring.variable(name)`, `ring.constant(n)` |
 | Calculate | `f.add(g)`, `f.subtract(g)`, `f.scale(n)`, `f.multiply(g)`, `f.power(n)`, `f.divide(g)` |
+| Divide by several | `f.divide_by_list(divisors)`, which gives `quotients` and a `remainder` |
+| Make an ideal | `ring.ideal(polynomials)`, `ideal.eliminate(names)` |
+| Ask about one | `ideal.basis()`, `ideal.normal_form(f)`, `ideal.contains(f)`, `ideal == other` |
 | Differentiate | `f.derivative(name)` |
 | Substitute | `f.substitute(name, g)`, or `f.evaluate(numbers)` for all the variables at once |
 | Look at one | `"{f}"`, `f == g`, `f.is_zero()`, `f.degree()`, `f.term_count()`, `f.term(at)`, `f.terms()` |
@@ -45,6 +48,50 @@ One kind of hopeless work is refused at once. If a polynomial has two or more te
 has a digit of 2^40 or more when it's written in base p, the prime, then `power` fails with "the
 power is too long to work out". `substitute` has no such refusal.
 
+## Solving a system
+
+An ideal is all that follows from some equations, each of which says that a polynomial is zero. Its
+reduced Gröbner basis is worked out once, when it's made. To solve a system, eliminate all the
+unknowns but one, and put each root of what's left back in.
+
+```stet
+import algebra/packed_poly { Ring }
+
+fn main() {
+  ring = Ring.new(101, ["x", "y"])
+  system = ring.ideal([ring.parse("x^2 + y^2 - 5"), ring.parse("x*y - 2")])
+  Console.print("{system.contains(ring.parse("x^2 + 2*x*y + y^2 - 9"))}") // true
+  Console.print("{system.normal_form(ring.parse("x^3"))}")                // 5*x - 2*y
+
+  in_y = system.eliminate(["x"]).basis()[0]
+  Console.print("{in_y}")                                                 // y^4 - 5*y^2 + 4
+  for y in 0..101 {
+    if in_y.evaluate([0, y]) != 0 { continue }
+    solution = ring.ideal(system.basis() + [ring.parse("y - {y}")])
+    Console.print("{solution.basis()}") // [x - 2, y - 1], [x - 1, y - 2], [x + 1, y + 2], [x + 2, y + 1]
+  }
+}
+```
+
+**Some short systems take very long,** or more memory than you have, and there's no limit that stops
+them. Eliminating x and y from x^9·y + z^7 + y - 1, y^9·z + x^8 + z - 2 and z^9·x + y^7 + x - 3 takes
+24 s, and one more variable can make a system ten or a hundred times slower. A division may also take
+a step for each degree, so the ideal of x^n - y and x - 1 takes a minute when n is a billion. So can a
+normal form.
+
+These are from the same machine as the times below, and use one core. K(n) is Katsura's system, in
+n + 1 variables. `tmp/bench systems` measures them.
+
+| Work | Members | Modulo 32003 | Modulo a 63-bit prime |
+|-|-:|-:|-:|
+| The basis of the cyclic system in six variables | 70 | 15 ms | 15 ms |
+| In seven variables | 425 | 1.4 s | 2.2 s |
+| The basis of K(7) | 128 | 90 ms | 110 ms |
+| Of K(8) | 256 | 0.8 s | 1.4 s |
+| Eliminating all but one variable from K(5) | 1 | 3 ms | 4 ms |
+| From K(7) | 1 | 0.7 s | 1.1 s |
+| Dividing 1.1 million terms by three short polynomials | | 0.5 s | 0.8 s |
+
 ## How it works
 
 With three variables, x^3·y^2·z is the word `0x0006_0003_0002_0001`: the degree, and then each
@@ -60,6 +107,12 @@ terms, so their tables are small at any length. A long divisor's quotient is usu
 from just the terms that its leading term divides, and its product is then subtracted. Large
 calculations use all the cores, and give the same answers on any number of them. Set `STET_CORES` to
 use fewer.
+
+Division by a list of two or more goes term by term on one core, and adds up the products that it
+still has to subtract in a hash table. A basis is found by Buchberger's algorithm, with Gebauer and
+Möller's criteria and the sugar strategy. Its keys have fields for just the variables that the system
+uses, and one more on top for the degree in those that are being eliminated. A step that outgrows its
+fields is begun again in wider ones.
 
 A term takes 16 bytes while its exponents fit in one word, or 10 in a long polynomial whose prime is
 below 2^16. Results are stored in pages, so they aren't copied as they grow. On up to four cores, a
@@ -117,7 +170,12 @@ The tuned loops do this arithmetic for themselves, and it's only tested that the
 
 **The choice of width.** The fields that are chosen for a list of terms, a product or a power can
 hold its degree. When a substitution raises degrees, the degree that it asks for covers every term.
-The widths along the way in adding, reading, dividing and substituting are only tested.
+The widths along the way in adding, reading, dividing and substituting are only tested. A step of a
+basis asks for wider fields exactly when two degrees add up to more than they hold. Finding those
+degrees, and packing a basis's keys, are only tested.
+
+**The choice of divisor.** The search through a list of leading keys returns the first that passes the
+subtraction test, and returns none only if none does. The division around it is only tested.
 
 **Blocks.** Along each axis of a block, two digits add with no carry, and a digit is read from just
 its own field, if the exponents are within the axis's bounds. Finding those bounds, joining digits
@@ -133,8 +191,10 @@ prime. So does each step of a running sum of 128-bit products, and the quick way
 numbers by one. Raising, inverting and the primality test never panic on valid arguments.
 
 **Refusals.** `multiply`, `power` and `divide` fail exactly for different rings, a negative exponent,
-a degree over 2^63 - 1, a power that's too long or a zero divisor. A term's exponents are accepted
-exactly when they're valid. Which `Problem` is given, and when `substitute` fails, are only tested.
+a degree over 2^63 - 1, a power that's too long or a zero divisor. So does `divide_by_list`, and
+`normal_form` and `contains` fail exactly for different rings. `ideal` never accepts a polynomial from
+another ring. A term's exponents are accepted exactly when they're valid. Which `Problem` is given, when
+`substitute` or `eliminate` fails, and when else `ideal` does, are only tested.
 
 ## What's checked as it runs
 
@@ -144,21 +204,31 @@ The package panics if one of these fails, which would take a bug.
   the one before it.
 - The fields can hold the degree, before a polynomial changes its layout, before a product of
   blocks, and before a quotient's product is subtracted.
-- The divisor's leading term divides no term of the remainder that a method of division has made.
+- No divisor's leading term divides a term of the remainder that a method of division has made, or
+  of a normal form.
 - Each finished sum of floats is within 2^53.
 
 ## What's only tested
 
 It's only tested that an operation on whole polynomials gives the right answer. That includes the
-rule that quotient times divisor plus remainder is the original. So are the primality test's answers.
+rule that the quotients times their divisors, plus the remainder, are the original, and all the rules
+about bases and elimination. So are the primality test's answers.
 
-It's also only tested that a valid calculation never stops the program. `stet add` reports about 770
-guards that aren't proved, most of them on indexes and on residues being below the prime. Fifteen loops
-aren't proved to end: ten in division, two in products, two in addition and one in evaluation.
+It's also only tested that a valid calculation never stops the program. `stet add` reports about 850
+guards that aren't proved, most of them on indexes and on residues being below the prime. Twenty loops
+aren't proved to end: twelve in division, three in bases, two in products, two in addition and one in
+evaluation.
 - Each calculation is compared with a plain model that packs nothing, on random polynomials, and at
   degrees that just fill a field or are just too large for it.
 - The model checks both rules of division. Every method of dividing is called by name and has to give
   that answer, wherever the thresholds that choose among them are.
+- Division by a list, normal forms and the bases of small systems are compared with the model's, whose
+  Buchberger's algorithm leaves out no pair. Other lists for the same ideal have to give the same basis.
+- What's left by an elimination has to be in the ideal and free of the named variables. It has to
+  contain every such polynomial of a low degree, as found by linear algebra, and to agree with
+  substituting where a variable has been solved for.
+- The cyclic system in six variables, K(7) and eliminations from K(5) have known answers modulo 32003,
+  and limits on their CPU time, also with a 63-bit prime. Every pair in the first two bases is checked.
 - Products are made term by term, in blocks with each number of axes, in strips and in tiles,
   whichever would be quickest. Tiles are tried on sums just either side of 2^53.
 - Dense polynomials that fill their fields have to give the model's answers in rings of many sizes,
@@ -180,6 +250,7 @@ aren't proved to end: ten in division, two in products, two in addition and one 
   random ones.
 - For seven values, substituting in a sum may take at most 32 times the steps that its terms do.
 
-`stet test --thorough --scripts` runs all of those, and only optimizes the longest dense work.
+`stet test --thorough --scripts` runs all of those, and only optimizes the longest dense work and the
+large systems.
 slow/optimized.sh runs the largest inputs, 900 more random rounds and 900 more measured products in
 optimized builds.

@@ -33,8 +33,8 @@ pub fn Member.of(take flat: Flat, sugar: Sugar, order: Order, prime: Modulus) ->
 pub fn Member.excess(self) -> Sugar { @sugar - @lead.sum() }
 
 // The cheapest divisor is tried first, even if a later member's leading term divides its own.
-// That's the one that adds the least sugar. With other choices, some quick systems take minutes or
-// more.
+// That's the one that adds the least sugar. With other choices, some eliminations take hundreds of
+// times as long.
 fn Member.cost(self) -> (Sugar, Size) { (@excess(), @flat.coefficients.size) }
 
 // What's to be divided: a polynomial, or what's left when two members' leading terms cancel.

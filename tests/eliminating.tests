@@ -118,3 +118,15 @@ test "eliminating a variable that's been solved for is the same as substituting"
   expect ring.ideal(given + [ring.variable(name).subtract(value)]).eliminate([name])
     == ring.ideal(given.map(f => f.substitute(name, value)))
 }
+
+test "the system in README.md has its four solutions" {
+  ring = Ring.new(101, ["x", "y"])
+  system = ideal_of(ring, "x^2 + y^2 - 5, x*y - 2")
+  expect system.contains(ring.parse("x^2 + 2*x*y + y^2 - 9"))
+  expect system.normal_form(ring.parse("x^3")) == ring.parse("5*x - 2*y")
+
+  in_y = system.eliminate(["x"]).basis()[0]
+  roots = List.filled_by(101, y => y).filter(y => in_y.evaluate([0, y]) == 0)
+  expect roots.map(y => listed(ring.ideal(system.basis() + [ring.parse("y - {y}")])))
+    == ["x - 2, y - 1", "x - 1, y - 2", "x + 1, y + 2", "x + 2, y + 1"]
+}
