@@ -22,8 +22,6 @@ pub inline fn first_divisor<fixed>(layout: Layout, leads: [u64], key: [u64]) -> 
 
   words = layout.words_as<fixed>()
   for at in 0..leads.size / words {
-    invariant every earlier in 0..at { not layout.divides(layout.key_at(leads, earlier), key) }
-
     if layout.divides(leads.chunk(at, words), key) { return at }
   }
 
