@@ -68,10 +68,12 @@ fn main() {
   for y in 0..101 {
     if in_y.evaluate([0, y]) != 0 { continue }
     solution = ring.ideal(system.basis() + [ring.parse("y - {y}")])
-    Console.print("{solution.basis()}") // [x - 2, y - 1], [x - 1, y - 2], [x + 1, y + 2], [x + 2, y + 1]
+    Console.print("{solution.basis()}")
   }
 }
 ```
+
+The loop prints `[x - 2, y - 1]`, `[x - 1, y - 2]`, `[x + 1, y + 2]` and `[x + 2, y + 1]`.
 
 **Some short systems take very long,** or more memory than you have, and there's no limit that stops
 them. Eliminating x and y from x^9·y + z^7 + y - 1, y^9·z + x^8 + z - 2 and z^9·x + y^7 + x - 3 takes

@@ -68,14 +68,14 @@ pub fn Members.add(edit self, take member: Member) {
   @all.push(member)
 }
 
-pub fn Members.keep_only(edit self, is_kept: [Bool]) {
-  if @cheapest_first.all(at => is_kept[at]) { return }
+pub fn Members.keep_only(edit self, kept: Set<Size>) {
+  if @cheapest_first.all(at => kept.has(at)) { return }
 
   for at in @cheapest_first {
-    if not is_kept[at] { @all[at] = none }
+    if not kept.has(at) { @all[at] = none }
   }
 
-  @cheapest_first.retain(at => is_kept[at])
+  @cheapest_first.retain(at => kept.has(at))
   @leads = @cheapest_first.flat_map(at => copy @member(at).flat.keys[..@order.layout.words])
 }
 

@@ -36,15 +36,11 @@ pub fn Pairs.least_sugar(self) -> Sugar? { @waiting.peek()?.sugar }
 
 pub fn Pairs.pop(edit self) -> Pair? { @waiting.pop(is_sooner) }
 
-// Returns whether each member is minimal, or is in a pair that's waiting.
-pub fn Pairs.members_in_use(self) -> List<Bool> {
-  var is_in_use = List.filled(@leads.size, false)
-  for at in @minimal { is_in_use[at] = true }
-  for pair in @waiting.unordered() {
-    (is_in_use[pair.first], is_in_use[pair.second]) = (true, true)
-  }
-
-  is_in_use
+// Returns the members that are minimal, or are in a pair that's waiting.
+pub fn Pairs.members_in_use(self) -> Set<Size> {
+  var in_use = Set.of(@minimal)
+  for pair in @waiting.unordered() { in_use.extend([pair.first, pair.second]) }
+  in_use
 }
 
 fn is_sooner(a: Pair, b: Pair) -> Bool {

@@ -58,6 +58,13 @@ fn check_common_factor(prime: Int) {
   check(solved("two long equations", system, 1).basis()[0] == factor, "the common factor")
 }
 
+// Each member lowers the power of x by one, and replaces the one before it.
+fn check_long_chain(prime: Int) {
+  ring = Ring.new(prime, ["x", "y"])
+  ideal = solved("a long chain", [ring.parse("x*y - 1"), ring.parse("x^500000")], 1)
+  check(ideal.basis()[0] == ring.constant(1), "a contradiction")
+}
+
 fn check_many_variables(prime: Int) {
   names = List.filled_by(2000, at => "x{at}")
   ring = Ring.new(prime, names.map(name => name[..]))
@@ -92,6 +99,7 @@ fn main() {
     check_eliminations(solved("K(5)", katsura(5, prime), 32), 32)
     check_pairs(solved("K(7)", katsura(7, prime), 128))
     check_common_factor(prime)
+    check_long_chain(prime)
     check_many_variables(prime)
     check_division(prime)
   }
