@@ -23,6 +23,9 @@ None.
 10. A basis generates exactly the ideal that I gave, and depends only on that ideal: never on the
     order, scaling or repeats of my list, or on the number of cores.
 11. Elimination loses no polynomial of the ideal that's free of the named variables, and invents none.
+12. A moved polynomial has the same value as the original, whenever variables of the same name are
+    given the same numbers.
+13. Moving a polynomial or an ideal to another ring and back gives what I started with.
 
 ## Other rules
 - Settled by the owner: in rule 6, a product is "dense" if its factors have 32 terms or more, with at
@@ -60,9 +63,17 @@ None.
   same ring and contain the same polynomials.
 - Elimination gives an ideal in the same ring. The variables may be named in any order or twice, and
   an unknown name fails.
-- A polynomial from another ring fails even if it's zero, and that comes before a zero divisor.
-- Making an ideal or eliminating fails for a degree over 2^63 - 1 only if one of its steps needs such
-  a term.
+- Except in a move, a polynomial from another ring fails even if it's zero, and that comes before a
+  zero divisor.
+- A move matches variables by name, in any order. The other ring may have more, and may lack any that
+  aren't in the polynomial's terms or the ideal's basis. A moved ideal is the one that its moved
+  polynomials generate.
+- A move to another prime fails as different rings do, even for zero, and that's checked first. Then
+  a missing variable fails as an unknown name, and the earliest in the old ring is the one named.
+- If the variables that are used keep their order, a moved ideal keeps its basis, and a million terms
+  move in well under a second. Otherwise an ideal's basis is worked out again.
+- Making an ideal, eliminating, or working out a moved ideal's basis again fails for a degree over
+  2^63 - 1 only if one of its steps needs such a term.
 - The cyclic system in six variables, Katsura's in eight, and eliminating five variables from
   Katsura's in six each take well under 10 s on four cores, with any prime.
 - Some short systems take very long, and so can the normal form of a huge power, as README.md warns.
