@@ -14,8 +14,10 @@ import ./internals/groebner
 import ./internals/linear
 import ./internals/list_division
 import ./internals/modular { Modulus }
+import ./internals/moving { Move }
 import ./internals/multiplication
 import ./internals/names { Names, is_name }
+import ./internals/order { variables_in }
 import ./internals/parsing
 import ./internals/printing
 import ./internals/substitution
@@ -258,6 +260,13 @@ pub fn Polynomial.evaluate(self, point: [Int]) -> Int fails Problem {
   Int(evaluation.value_at(@packed, residues, @ring.modulus))
 }
 
+// Returns the same polynomial in another ring, whose variables are matched by name. That ring needs
+// the same prime, and every variable that's in a term.
+pub fn Polynomial.move_to(self, ring: Ring) -> Polynomial fails Problem {
+  move = @ring.plan_move(ring, variables_in(@packed))
+  ring.wrap(move.apply(@packed, ring.modulus))
+}
+
 // Returns the reduced Gröbner basis, with the highest leading term first. Each member has the
 // leading coefficient 1, and none has a term that another's leading term divides.
 pub fn Ideal.basis(self) -> [Polynomial] { @members }
@@ -314,6 +323,18 @@ fn packed_terms(polynomials: [Polynomial]) -> List<read Terms> {
 
 fn Ring.position(self, name: Str) -> Size fails Problem {
   @names.position(name) else fail :unknown_variable(name)
+}
+
+// `is_used` has an item for each of this ring's variables.
+fn Ring.plan_move(self, other: Ring, is_used: [Bool]) -> Move fails Problem {
+  if other.modulus != @modulus { fail :different_rings }
+
+  var places = List<Size?>()
+  for at, name in @variables() {
+    places.push(if is_used[at] { other.position(name) } else { none })
+  }
+
+  Move { places, variables: other.variables().size }
 }
 
 fn Ring.check_exponents(self, exponents: [Int]) fails Problem {

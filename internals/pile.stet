@@ -7,9 +7,9 @@ import ./terms { Terms, Writer }
 
 pub type Pile { pub readonly layout: Layout, keys: List<u64>, coefficients: List<u64> }
 
-pub fn Pile.new(variables: Size) -> Pile {
-  Pile { layout: Layout.new(variables, 0), keys: [], coefficients: [] }
-}
+pub fn Pile.new(variables: Size) -> Pile { Pile.in_layout(Layout.new(variables, 0)) }
+
+pub fn Pile.in_layout(layout: Layout) -> Pile { Pile { layout, keys: [], coefficients: [] } }
 
 // The exponents have to add up to a Degree.
 pub fn Pile.add(edit self, exponents: [Int], coefficient: u64) {

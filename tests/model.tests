@@ -100,6 +100,17 @@ pub fn Model.substitute(self, variable: Int, value: Model) -> Model {
   out
 }
 
+// Gives each term the same power of each named variable, in a ring that has other names.
+pub fn Model.move(self, names: [Text], new_names: [Text]) -> Model {
+  var out = Model { prime: @prime }
+  for exponents, coefficient in @coefficients {
+    powers = new_names.map(name => if names.find(name) is some(at) { exponents[at] } else { 0 })
+    out.add_term(coefficient, powers)
+  }
+
+  out
+}
+
 pub fn Model.is_zero(self) -> Bool { @coefficients.size == 0 }
 
 pub fn Model.leading(self) -> Term {
