@@ -17,7 +17,7 @@ import ./internals/modular { Modulus }
 import ./internals/moving { Move }
 import ./internals/multiplication
 import ./internals/names { Names, is_name }
-import ./internals/order { variables_in }
+import ./internals/order { variables_in_any }
 import ./internals/parsing
 import ./internals/printing
 import ./internals/substitution
@@ -263,7 +263,7 @@ pub fn Polynomial.evaluate(self, point: [Int]) -> Int fails Problem {
 // Returns the same polynomial in another ring, whose variables are matched by name. That ring needs
 // the same prime, and every variable that's in a term.
 pub fn Polynomial.move_to(self, ring: Ring) -> Polynomial fails Problem {
-  move = @ring.plan_move(ring, variables_in(@packed))
+  move = @ring.plan_move(ring, [@packed])
   ring.wrap(move.apply(@packed, ring.modulus))
 }
 
@@ -298,6 +298,15 @@ pub fn Ideal.eliminate(self, variables: [Str]) -> Ideal fails Problem {
   Ideal { ring: @ring, members: @ring.wrap_each(basis) }
 }
 
+// Returns the ideal that this one's polynomials generate in another ring, which needs the same
+// prime and every variable that's in the basis. If it has those variables in another order, this
+// works out a new basis, which can take very long.
+pub fn Ideal.move_to(self, ring: Ring) -> Ideal fails Problem {
+  move = @ring.plan_move(ring, packed_terms(@members))
+  members = @members.map(member => ring.wrap(move.apply(member.packed, ring.modulus)))
+  if move.keeps_order() { Ideal { ring, members } } else { ring.ideal(members) }
+}
+
 fn Polynomial.check_ring(self, other: Polynomial) fails Problem {
   if other.ring != @ring { fail :different_rings }
 }
@@ -325,10 +334,11 @@ fn Ring.position(self, name: Str) -> Size fails Problem {
   @names.position(name) else fail :unknown_variable(name)
 }
 
-// `is_used` has an item for each of this ring's variables.
-fn Ring.plan_move(self, other: Ring, is_used: [Bool]) -> Move fails Problem {
+// Finds where another ring has the variables that some of this one's polynomials use.
+fn Ring.plan_move(self, other: Ring, polynomials: [read Terms]) -> Move fails Problem {
   if other.modulus != @modulus { fail :different_rings }
 
+  is_used = variables_in_any(polynomials, @variables().size)
   var places = List<Size?>()
   for at, name in @variables() {
     places.push(if is_used[at] { other.position(name) } else { none })

@@ -29,13 +29,9 @@ pub type Order {
 // each of the ring's variables.
 pub fn Order.of(system: [read Terms], is_eliminated: [Bool]) -> Order {
   ring_size = is_eliminated.size
-  var is_used = List.filled(ring_size, false), degree: Degree = 0
-  for terms in system {
-    degree = max(degree, terms.degree())
-    for variable, is_there in variables_in(terms) {
-      if is_there { is_used[variable] = true }
-    }
-  }
+  is_used = variables_in_any(system, ring_size)
+  var degree: Degree = 0
+  for terms in system { degree = max(degree, terms.degree()) }
 
   used = List<Size>.filled_by(ring_size, at => at).filter(at => is_used[at])
   eliminated = List<Size>.filled_by(used.size, at => at).filter(at => is_eliminated[used[at]])
@@ -53,6 +49,18 @@ pub fn variables_in(terms: Terms) -> List<Bool> {
   }
 
   terms.layout.exponents(merged).map(bits => bits != 0)
+}
+
+// This is `variables_in` for all of a system's terms.
+pub fn variables_in_any(system: [read Terms], ring_size: Size) -> List<Bool> {
+  var is_used = List.filled(ring_size, false)
+  for terms in system {
+    for variable, is_there in variables_in(terms) {
+      if is_there { is_used[variable] = true }
+    }
+  }
+
+  is_used
 }
 
 pub fn Order.for_degree(self, degree: Degree) -> Order {
