@@ -1,7 +1,11 @@
 # Notes
 
 ## Open questions about the spec
-None.
+- May the limit on degrees stop an ideal from moving back (rule 13)? If a move reorders the variables
+  that an ideal uses, its basis is worked out again each way, and a step on the way back may need a
+  degree over 2^63 - 1. With n = (2^63 - 1) / 3, rounded down, the ideal of x^2n·z^n + 2·z^n and
+  2·x^n·y^2n + 1 moves from (x, y, z) to (z, y, x), but not back. For now that fails, just as making
+  the ideal from the moved basis does. The alternative is for a moved ideal to keep its old basis too.
 
 ## Rules that must always hold
 1. An exponent never spills into its neighbor, however large the powers grow.
@@ -25,7 +29,8 @@ None.
 11. Elimination loses no polynomial of the ideal that's free of the named variables, and invents none.
 12. A moved polynomial has the same value as the original, whenever variables of the same name are
     given the same numbers.
-13. Moving a polynomial or an ideal to another ring and back gives what I started with.
+13. Moving a polynomial or an ideal to another ring and back gives what I started with. The open
+    question has the one case where the move back fails instead.
 
 ## Other rules
 - Settled by the owner: in rule 6, a product is "dense" if its factors have 32 terms or more, with at

@@ -51,6 +51,15 @@ test "the basis is worked out again only if the variables that it uses change th
   expect moved(system, "x y z", "z y x") fails :degree_too_large
 }
 
+// This is NOTES.md's open question.
+test "a move back is refused if making that ideal needs too large a degree" {
+  (ring, n) = (ring_with("x y z"), Int.max_value() / 3)
+  ideal = ideal_of(ring, "x^{2 * n}*z^{n} + 2*z^{n}, 2*x^{n}*y^{2 * n} + 1")
+  there = ideal.move_to(ring_with("z y x"))
+  expect ring.ideal(there.basis().map(member => member.move_to(ring))) fails :degree_too_large
+  expect there.move_to(ring) fails :degree_too_large
+}
+
 test "a moved ideal is the one that its moved list generates, and moves back" (seed: Int) {
   var sampler = Sampler.for_systems(seed), rng = random.new(seed)
   system = sampler.system()
