@@ -11,7 +11,7 @@ import /test/support/systems { cyclic, katsura }
 const primes: [Int] = [32_003, 9_223_372_036_854_775_783]
 const time_for_each_part = 1s
 
-type Group = dense | long | sparse | wide | power | small | unusual | systems
+type Group = dense | long | sparse | wide | power | small | unusual | systems | moves
 
 // Repeats some work, and returns its last answer and its mean time.
 fn repeated<T: Owned>(work: fn() -> T fails Problem | ParseError) -> (T, Duration) {
@@ -215,6 +215,26 @@ fn time_systems(prime: Int) {
   _ = timed("division by a list", () => power.divide_by_list(divisors).remainder)
 }
 
+// Returns a ring that has one more variable, and one that has the same ones in reverse.
+fn other_rings(ring: Ring) -> (Ring, Ring) {
+  names = ring.variables().map(name => name[..])
+  (Ring.new(ring.prime(), names + ["t"]), Ring.new(ring.prime(), names.reversed()))
+}
+
+fn time_moves(prime: Int) {
+  ring = numbered_ring(prime, 8)
+  power = ring.parse("1 + {ring.variables().join(" + ")}").power(17)
+  (wider, reversed) = other_rings(ring)
+  _ = timed("a power, with a helper", () => power.move_to(wider))
+  _ = timed("a power, reversed", () => power.move_to(reversed))
+
+  system = katsura(8, prime)
+  ideal = system[0].ring.ideal(system)
+  (with_helper, backward) = other_rings(ideal.ring)
+  _ = timed_ideal("K(8), with a helper", () => ideal.move_to(with_helper))
+  _ = timed_ideal("K(8), reversed", () => ideal.move_to(backward))
+}
+
 fn main() -> u8 {
   names = Env.args()
   chosen = Group.all.filter(group => names.is_empty() or names.any(name => name == group.name))
@@ -235,6 +255,7 @@ fn main() -> u8 {
         :small => time_small(prime)
         :unusual => time_unusual(prime)
         :systems => time_systems(prime)
+        :moves => time_moves(prime)
       }
     }
   }

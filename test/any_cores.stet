@@ -30,6 +30,10 @@ fn calculate(prime: Int) {
     report("x = {text}", long.substitute("x", ring.parse(text)))
   }
 
+  for names in ["v w t x y z", "z y x w v"] {
+    report("a move to {names}", long.move_to(Ring.new(prime, names.words().list())))
+  }
+
   high = ring.parse("v^1000000 - 2*z")
   report("narrowing", long.add(high).subtract(high))
   report("a widened product", long.multiply(high))

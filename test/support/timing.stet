@@ -12,7 +12,7 @@ pub fn timed<T: Owned>(what: Str, limit: Duration, work: fn() -> T fails Problem
   answer
 }
 
-fn cpu_time() -> Duration {
+pub fn cpu_time() -> Duration {
   :ok(user, system, _) = Process.resource_usage() else panic("can't read the CPU time")
   1us * (user + system)
 }
