@@ -263,6 +263,8 @@ pub fn Polynomial.evaluate(self, point: [Int]) -> Int fails Problem {
 // Returns the same polynomial in another ring, whose variables are matched by name. That ring needs
 // the same prime, and every variable that's in a term.
 pub fn Polynomial.move_to(self, ring: Ring) -> Polynomial fails Problem {
+  claim if ring.prime() != @ring.prime() { fails :different_rings }
+
   move = @ring.plan_move(ring, [@packed])
   ring.wrap(move.apply(@packed, ring.modulus))
 }
@@ -302,6 +304,8 @@ pub fn Ideal.eliminate(self, variables: [Str]) -> Ideal fails Problem {
 // prime and every variable that's in the basis. If it has those variables in another order, this
 // works out a new basis, which can take very long.
 pub fn Ideal.move_to(self, ring: Ring) -> Ideal fails Problem {
+  claim if ring.prime() != @ring.prime() { fails :different_rings }
+
   move = @ring.plan_move(ring, packed_terms(@members))
   members = @members.map(member => ring.wrap(move.apply(member.packed, ring.modulus)))
   if move.keeps_order() { Ideal { ring, members } } else { ring.ideal(members) }
@@ -336,6 +340,22 @@ fn Ring.position(self, name: Str) -> Size fails Problem {
 
 // Finds where another ring has the variables that some of this one's polynomials use.
 fn Ring.plan_move(self, other: Ring, polynomials: [read Terms]) -> Move fails Problem {
+  claim if other.prime() != @prime() { fails :different_rings }
+  claim if succeeds {
+    result.variables == other.variables().size and result.places.size == @variables().size
+  }
+
+  claim if other.prime() == @prime()
+      and variables_in_any(polynomials, @variables().size) returns is_used {
+    fails == any at, name in @variables() { is_used[at] and other.names.position(name) is none }
+  }
+
+  claim if succeeds and variables_in_any(polynomials, @variables().size) returns is_used {
+    every at, name in @variables() {
+      result.places[at] == if is_used[at] { other.names.position(name) } else { none }
+    }
+  }
+
   if other.modulus != @modulus { fail :different_rings }
 
   is_used = variables_in_any(polynomials, @variables().size)

@@ -1,6 +1,6 @@
 // Takes terms from one ring to another, where their variables have other positions.
 
-import ./layout { Field, Layout }
+import ./layout { Field, Layout, sets_one_field }
 import ./modular { Modulus }
 import ./pile { Pile }
 import ./terms { Terms, Writer }
@@ -30,26 +30,115 @@ pub fn Move.apply(self, terms: Terms, prime: Modulus) -> Terms {
 }
 
 // Where each field of a key goes in another layout, starting with the degree.
-type Routes { source: Layout, layout: Layout, targets: List<Field?> }
+type Routes { source: Layout, layout: Layout, places: [Size?], targets: List<Field?> }
+  claim @targets.size == @source.words * @source.format.count
+  claim every n, target in @targets {
+    match target {
+      some(field) =>
+        0 <= goal(@places, n) <= @layout.variables and @layout.locates(field, goal(@places, n))
+      none => goal(@places, n) == -1
+    }
+  }
+
+// Returns the number of the field that field n goes to, or -1 if it has none.
+spec fn goal(places: [Size?], n: Int) -> Int {
+  if n == 0 { 0 } else if places.get(n - 1) is some(some(place)) { place + 1 } else { -1 }
+}
 
 fn Routes.new(source: Layout, layout: Layout, places: [Size?]) -> Routes {
   targets = List<Field?>.filled_by(source.words * source.format.count, n => {
     if n == 0 { layout.degree_field() } else { layout.field(try try places.get(n - 1)) }
   })
 
-  Routes { source, layout, targets }
+  Routes { source, layout, places, targets }
+}
+
+// No two fields go to the same one, and the new fields can hold them.
+spec fn Routes.has_room_for(self, source_key: [u64]) -> Bool {
+  every n in 0..@targets.size {
+    goal(@places, n) == -1
+      or (@source.field_at(source_key, n) <= @layout.format.capacity()
+        and every earlier in 0..n { goal(@places, earlier) != goal(@places, n) })
+  }
+}
+
+// The first `done` of the source's fields are at their goals in a key, and its other bits are 0.
+spec fn Routes.has_carried(self, source_key: [u64], key: [u64], done: Int) -> Bool {
+  (every word in key { @layout.format.is_within_fields(word) })
+    and (every n in 0..done {
+      goal(@places, n) == -1
+        or @layout.field_at(key, goal(@places, n)) == @source.field_at(source_key, n)
+    })
+    and every field in 0..@layout.words * @layout.format.count {
+      @layout.field_at(key, field) == 0 or any n in 0..done { goal(@places, n) == field }
+    }
 }
 
 // Among many variables, most of a key's words are zero, so those are skipped whole.
 inline fn Routes.carry(self, source_key: [u64], edit key: [u64]) {
+  require source_key.size == @source.words, key.size == @layout.words
+  claim if @has_room_for(source_key) { @has_carried(source_key, key, @targets.size) }
+
   format = @source.format
   key.fill(0)
   for at, word in source_key {
-    if word == 0 { continue }
+    invariant if @has_room_for(source_key) { @has_carried(source_key, key, at * format.count) }
+
+    if word == 0 {
+      proof skips_a_word(self, source_key, key, at)
+      continue
+    }
+
     for index, target in @targets.chunk(at, format.count) {
+      invariant if @has_room_for(source_key) {
+        @has_carried(source_key, key, at * format.count + index)
+      }
+
+      proof carries_one_more(self, source_key, key, at, index)
       to = target else continue
       key[to.word] |= format.field(word, format.count - 1 - index) * to.unit()
     }
+  }
+}
+
+proof fn skips_a_word(routes: Routes, source_key: [u64], key: [u64], at: Int) {
+  spec count = routes.source.format.count
+
+  require source_key.size == routes.source.words, key.size == routes.layout.words
+  require 0 <= at < source_key.size, source_key[at] == 0
+
+  claim if routes.has_room_for(source_key) and routes.has_carried(source_key, key, at * count) {
+    routes.has_carried(source_key, key, (at + 1) * count)
+  }
+
+  prove every n in at * count..(at + 1) * count { routes.source.field_at(source_key, n) == 0 }
+}
+
+proof fn carries_one_more(routes: Routes, source_key: [u64], key: [u64], at: Int, index: Int) {
+  spec format = routes.source.format
+  spec n = at * format.count + index
+
+  require source_key.size == routes.source.words, key.size == routes.layout.words
+  require 0 <= at < source_key.size, 0 <= index < format.count
+
+  spec value = format.field(source_key[at], format.count - 1 - index)
+  claim if routes.has_room_for(source_key) and routes.has_carried(source_key, key, n) {
+    match routes.targets[n] {
+      some(to) => routes.has_carried(
+        source_key,
+        key.with_item_at(to.word, key[to.word] | (value *% to.unit())),
+        n + 1,
+      )
+      none => routes.has_carried(source_key, key, n + 1)
+    }
+  }
+
+  prove routes.source.field_at(source_key, n) == value
+  if routes.has_room_for(source_key)
+      and routes.has_carried(source_key, key, n)
+      and routes.targets[n] is some(to) {
+    after = key.with_item_at(to.word, key[to.word] | (value *% to.unit()))
+    sets_one_field(routes.layout, key, after, goal(routes.places, n), value)
   }
 }
 

@@ -15,7 +15,7 @@ proof fn sets_one_in_word(format: Format, word: u64, value: u64, index: Int, oth
   }
 }
 
-proof fn sets_one_field(layout: Layout, before: [u64], after: [u64], n: Int, value: u64) {
+pub proof fn sets_one_field(layout: Layout, before: [u64], after: [u64], n: Int, value: u64) {
   spec count = layout.format.count
 
   require 0 <= n, n / count < before.size, value <= layout.format.capacity()
