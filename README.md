@@ -32,6 +32,7 @@ There's a longer demo: `stet build demo/main.stet -o tmp/demo && tmp/demo`.
 | Divide by several | `f.divide_by_list(divisors)`, which gives `quotients` and a `remainder` |
 | Make an ideal | `ring.ideal(polynomials)`, `ideal.eliminate(names)` |
 | Ask about one | `ideal.basis()`, `ideal.normal_form(f)`, `ideal.contains(f)`, `ideal == other` |
+| Move to another ring | `f.move_to(ring)`, `ideal.move_to(ring)` |
 | Differentiate | `f.derivative(name)` |
 | Substitute | `f.substitute(name, g)`, or `f.evaluate(numbers)` for all the variables at once |
 | Look at one | `"{f}"`, `f == g`, `f.is_zero()`, `f.degree()`, `f.term_count()`, `f.term(at)`, `f.terms()` |
@@ -93,6 +94,34 @@ n + 1 variables. `tmp/bench systems` measures them.
 | Eliminating all but one variable from K(5) | 1 | 3 ms | 4 ms |
 | From K(7) | 1 | 0.7 s | 1.1 s |
 | Dividing 1.1 million terms by three short polynomials | | 0.5 s | 0.8 s |
+
+## Moving to another ring
+
+`move_to` matches variables by name. The other ring needs the same prime, and every variable that's
+in the polynomial's terms or the ideal's basis. It may have others too. This adds a helper variable
+to leave out the solution where x is 1, and then gets rid of it.
+
+```stet
+import algebra/packed_poly { Ring }
+
+fn main() {
+  (ring, wider) = (Ring.new(101, ["x", "y"]), Ring.new(101, ["x", "y", "t"]))
+  system = ring.ideal([ring.parse("x^2 + y^2 - 5"), ring.parse("x*y - 2")])
+  helped = wider.ideal(system.move_to(wider).basis() + [wider.parse("x*t - t - 1")])
+  rest = helped.eliminate(["t"]).move_to(ring)
+  Console.print("{rest.basis()}") // [x^2 + x - 2*y - 4, x*y - 2, y^2 - x + 2*y - 1]
+}
+```
+
+A move is quick if the variables that are used keep their order, wherever others come and go.
+Otherwise a polynomial's terms are sorted again, and an ideal's basis is worked out again. That's
+like making the ideal: it can take very long, and it fails if a step needs a degree over 2^63 - 1,
+even on the way back to the first ring. `tmp/bench moves` measures these, with either size of prime.
+
+| Moving | To a ring with a helper | To the variables in reverse |
+|-|-:|-:|
+| 1.1 million terms in eight variables | 20 ms | 0.4 s |
+| The ideal of K(8) | 2 ms | 2 s |
 
 ## How it works
 
@@ -179,6 +208,13 @@ degrees, and packing a basis's keys, are only tested.
 **The choice of divisor.** The search through a list of leading keys returns the first that passes the
 subtraction test, and returns none only if none does. The division around it is only tested.
 
+**Moves.** A move to another prime fails as different rings. With the same prime, matching the names
+fails exactly when a variable that was found to be used is missing, and otherwise sends each such
+variable to the one of its name. A moved key has the degree and each of those exponents in its new
+field, and nothing else, if the fields can hold them and no two variables go to one. Those two
+conditions, finding the variables that are used, which missing one is named, and the choice to keep a
+basis are only tested.
+
 **Blocks.** Along each axis of a block, two digits add with no carry, and a digit is read from just
 its own field, if the exponents are within the axis's bounds. Finding those bounds, joining digits
 into a slot, and turning a slot back into a key are only tested. So are the positions of strips.
@@ -214,7 +250,8 @@ The package panics if one of these fails, which would take a bug.
 
 It's only tested that an operation on whole polynomials gives the right answer. That includes the
 rule that the quotients times their divisors, plus the remainder, are the original, and all the rules
-about bases and elimination. So are the primality test's answers.
+about bases and elimination, and that a move keeps values and can be undone. So are the primality
+test's answers.
 
 It's also only tested that a valid calculation never stops the program. `stet add` reports about 850
 guards that aren't proved, most of them on indexes and on residues being below the prime. Twenty loops
@@ -231,6 +268,9 @@ evaluation.
   substituting where a variable has been solved for.
 - The cyclic system in six variables, K(7) and eliminations from K(5) have known answers modulo 32003,
   and limits on their CPU time, also with a 63-bit prime. Every pair in the first two bases is checked.
+- Moved polynomials and ideals are compared with the model's, in rings whose variables are added,
+  dropped and shuffled. They have to move back, and a polynomial has to keep its value. Moving K(8)
+  and a million terms have limits on their CPU time.
 - Products are made term by term, in blocks with each number of axes, in strips and in tiles,
   whichever would be quickest. Tiles are tried on sums just either side of 2^53.
 - Dense polynomials that fill their fields have to give the model's answers in rings of many sizes,
@@ -253,6 +293,6 @@ evaluation.
 - For seven values, substituting in a sum may take at most 32 times the steps that its terms do.
 
 `stet test --thorough --scripts` runs all of those, and only optimizes the longest dense work and the
-large systems.
+large systems and moves.
 slow/optimized.sh runs the largest inputs, 900 more random rounds and 900 more measured products in
 optimized builds.

@@ -31,7 +31,8 @@ pub fn Move.apply(self, terms: Terms, prime: Modulus) -> Terms {
   })
 }
 
-// Where each field of a key goes in another layout, starting with the degree.
+// Where each field of a key goes in another layout, starting with the degree. `targets` has an item
+// for every field of the source's words, and `places` is kept for the claims.
 type Routes { source: Layout, layout: Layout, places: [Size?], targets: List<Field?> }
   claim @targets.size == @source.words * @source.format.count
   claim every n, target in @targets {
