@@ -186,34 +186,43 @@ own, run `stet build bench/main.stet -o tmp/bench && tmp/bench`.
 
 ## What's proved
 
-Unless it says otherwise, a proof is about the calls that return.
+The proofs cover single steps, and when a call is refused. That a whole sum, product, quotient, basis
+or move is right is only tested. Unless it says otherwise, a proof is about the calls that return.
+
+Two gaps run through this list:
+- The tuned loops do some arithmetic on keys and coefficients for themselves. It's only tested that
+  they follow the laws below.
+- The proofs rely on the code that finds a polynomial's degree, tells whether two rings are the same,
+  and looks up a variable by its name. That code is only tested.
+
+A term's *key* is the integer that its degree and exponents are packed in.
 
 **Keys of any number of words,** with fields of any width (proved.stet and internals/layout.stet):
 - Packing, unpacking, widening and narrowing keep every exponent, if the fields can hold the degree.
 - Adding two keys adds each exponent, and none spills, if the fields can hold the product's degree.
 - The subtraction test passes exactly when no exponent is larger than the other term's, and the
   difference is then the quotient's key.
-- Keys are in graded lexicographic order, and a term has only one key in each layout.
+- Keys are in graded lexicographic order, and a term has only one key for each width of field.
 - In one word, a guard is set exactly when its field is too large, and a least common multiple has
   the larger of each two exponents.
 
-The tuned loops do this arithmetic for themselves, and it's only tested that they follow these laws.
-
 **The choice of width.** The fields that are chosen for a list of terms, a product or a power can
 hold its degree. When a substitution raises degrees, the degree that it asks for covers every term.
-The widths along the way in adding, reading, dividing and substituting are only tested. A step of a
-basis asks for wider fields exactly when two degrees add up to more than they hold. Finding those
+The widths along the way in adding, reading, dividing, substituting and moving are only tested. A step
+of a basis asks for wider fields exactly when a product's degree wouldn't fit. Finding its factors'
 degrees, and packing a basis's keys, are only tested.
 
 **The choice of divisor.** The search through a list of leading keys returns the first that passes the
 subtraction test, and returns none only if none does. The division around it is only tested.
 
-**Moves.** A move to another prime fails as different rings. With the same prime, matching the names
-fails exactly when a variable that was found to be used is missing, and otherwise sends each such
-variable to the one of its name. A moved key has the degree and each of those exponents in its new
-field, and nothing else, if the fields can hold them and no two variables go to one. Those two
-conditions, finding the variables that are used, which missing one is named, and the choice to keep a
-basis are only tested.
+**Moves.**
+- A move to a ring with another prime always fails, as mixing rings does.
+- Each variable that's used is matched with the one of its name, and the matching fails exactly when
+  the other ring lacks one. Finding which are used, and which missing one is named, are only tested.
+- A moved key has its degree and each exponent in the right field, and nothing else, if the fields are
+  wide enough and no two variables share one. It's only tested that a move meets those conditions.
+
+That a move keeps every term and coefficient, and when an ideal can keep its basis, are only tested.
 
 **Blocks.** Along each axis of a block, two digits add with no carry, and a digit is read from just
 its own field, if the exponents are within the axis's bounds. Finding those bounds, joining digits
@@ -224,15 +233,20 @@ in any order, if it has each coefficient at most once. It's assumed that floats 
 numbers up to there, as IEEE 754 says. That the tiles form just those sums, and that the limbs are
 put back together rightly, are only tested.
 
-**Coefficients.** Adding, negating, multiplying, raising and inverting give the exact answer modulo a
-prime. So does each step of a running sum of 128-bit products, and the quick way of multiplying many
-numbers by one. Raising, inverting and the primality test never panic on valid arguments.
+**Coefficients.** Adding or multiplying two numbers, and negating, raising or inverting one, give the
+exact answer modulo a prime. So does each step of a running sum of 128-bit products, and the quick way
+of multiplying many numbers by one. Raising, inverting and the primality test never panic on valid
+arguments.
 
-**Refusals.** `multiply`, `power` and `divide` fail exactly for different rings, a negative exponent,
-a degree over 2^63 - 1, a power that's too long or a zero divisor. So does `divide_by_list`, and
-`normal_form` and `contains` fail exactly for different rings. `ideal` never accepts a polynomial from
-another ring. A term's exponents are accepted exactly when they're valid. Which `Problem` is given, when
-`substitute` or `eliminate` fails, and when else `ideal` does, are only tested.
+**Refusals.** These calls fail in just these cases:
+- `multiply`, for different rings or a degree over 2^63 - 1.
+- `power`, for a negative exponent, a degree over 2^63 - 1 or a power that's too long.
+- `divide` and `divide_by_list`, for different rings or a zero divisor.
+- `normal_form` and `contains`, for different rings.
+
+`ideal` never accepts a polynomial from another ring. The check on a term's exponents passes exactly
+when there's one for each variable, none is negative, and they add up to at most 2^63 - 1. Which
+`Problem` these give, and all other refusals but those under Moves, are only tested.
 
 ## What's checked as it runs
 
