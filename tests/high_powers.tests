@@ -1,9 +1,12 @@
 // High powers in systems that have finitely many solutions.
 
-import packed_poly { Ring }
+import packed_poly { Polynomial, Ring, Term }
+import random { Rng }
 import tasks
 import /test/support/systems { katsura }
 import ./ideals { ideal_of }
+import ./model { divides }
+import ./samples { largest_prime, ring_of }
 
 // A test counts steps for its CPU time, so this doesn't depend on the machine.
 const limits = tasks.Limits { cpu: :total(10s), memory: 200 << 20 }
@@ -21,4 +24,88 @@ test "the normal form of a power with 19 digits is quick" {
   (ideal, power) = (ideal_of(ring, "x^2 + y^2 - 5, x*y - 2"), ring.parse("x^1000000000000000003"))
   expect tasks.isolated(limits: limits, () => "{ideal.normal_form(power)}") == "5*x - 2*y"
   expect tasks.isolated(limits: limits, () => ideal.contains(power.subtract(ring.parse("x^3"))))
+}
+
+// Some equations, and all their solutions. The ring's last variable is in no equation.
+type System { ring: Ring, equations: List<Polynomial>, solutions: List<List<Int>> }
+
+// Each variable, less a polynomial in the later ones, is one of a few different numbers. So no
+// solution is repeated, and a normal form is known by its values at them.
+fn System.drawn(edit rng: Rng) -> System {
+  (prime, count) = ([3, 101, 32_003, largest_prime][rng.below(4)], rng.between(1, 4))
+  ring = ring_of(prime, count + 1)
+  var equations = List<Polynomial>()
+  var solutions: List<List<Int>> = [List.filled(count + 1, rng.below(prime))]
+  for variable in reverse 0..count {
+    var offset = ring.constant(rng.below(prime))
+    for later in variable + 1..count {
+      offset = offset.add(ring.parse("{rng.below(prime)}*x{later}^{rng.between(1, 2)}"))
+    }
+
+    roots = List.filled_by(rng.between(1, 3), at => offset.add(ring.constant(at)))
+    var equation = ring.constant(1), longer = List<List<Int>>()
+    for root in roots {
+      equation = equation.multiply(ring.variable("x{variable}").subtract(root))
+      for solution in solutions {
+        var point = copy solution
+        point[variable] = root.evaluate(solution)
+        longer.push(point)
+      }
+    }
+
+    equations.push(equation)
+    solutions = longer
+  }
+
+  System { ring, equations, solutions }
+}
+
+// Returns a few terms, whose degrees may be anything up to the limit. Only the variables of the
+// equations are raised that high.
+fn System.high_terms(self, edit rng: Rng) -> Polynomial {
+  count = @equations.size
+  @ring.polynomial(List.filled_by(rng.between(1, 4), _ => {
+    var exponents = List.filled(count + 1, 0), room = Int.max_value() >> rng.below(58)
+    exponents[count] = rng.below(3)
+    room -= exponents[count]
+    for _ in 0..rng.between(1, 3) {
+      exponent = if rng.chance(0.3) { room } else { rng.between(0, room) }
+      exponents[rng.below(count)] += exponent
+      room -= exponent
+    }
+
+    Term { coefficient: rng.between(1, @ring.prime() - 1), exponents }
+  }))
+}
+
+test "any normal form in a finite system is quick, reduced, and right at each solution" (
+  seed: Int,
+) {
+  var rng = random.new(seed)
+  system = System.drawn(edit rng)
+  (ideal, f) = (system.ring.ideal(system.equations), system.high_terms(edit rng))
+  form = tasks.isolated(limits: limits, () => ideal.normal_form(f))
+  for solution in system.solutions { expect form.evaluate(solution) == f.evaluate(solution) }
+  for member in ideal.basis() {
+    expect not form.terms().any(term => divides(member.terms()[0], term))
+  }
+}
+
+test "a high power's normal form is quick if a member is long, or has a huge degree itself" {
+  ring = Ring.new(32_003, ["x", "y"])
+  (n, m) = (Int.max_value(), 1_000_000_007)
+  (system, expected) = each(
+    ("{ring.parse("x^200").divide(ring.parse("x - 1")).quotient}", "x^{n % 200}"),
+    ("x^{m} - y, y^{m} - 1", "x^{n % m}*y^{n / m % m}"),
+    ("x - y", "y^{n}"),
+  )
+  (ideal, power) = (ideal_of(ring, system), ring.parse("x^{n}"))
+  expect tasks.isolated(limits: limits, () => ideal.normal_form(power)) == ring.parse(expected)
+}
+
+test "a high power that cancels at once doesn't wait for a huge normal form" {
+  ring = Ring.new(largest_prime, ["x", "y"])
+  member = ring.parse(each("x - y - 1", "x^1000000 - x - 1"))
+  (ideal, multiple) = (ring.ideal([member]), member.multiply(ring.parse("x^1000000000000000000")))
+  expect tasks.isolated(limits: limits, () => ideal.contains(multiple))
 }
