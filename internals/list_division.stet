@@ -3,10 +3,11 @@
 import ./division
 import ./modular { Factor, Modulus }
 import ./reduction { Rest, first_divisor }
+import ./squaring { Race }
 import ./terms { Terms, Writer }
 
 // Plain division is far quicker for a dense divisor of this many terms, but it keeps its quotient.
-const shortest_worth_a_quotient = 32
+pub const shortest_worth_a_quotient = 32
 
 // Returns a quotient for each divisor, and the remainder. No divisor is zero.
 pub fn divide(dividend: Terms, divisors: [read Terms], prime: Modulus) -> (List<Terms>, Terms) {
@@ -31,15 +32,40 @@ pub fn divide(dividend: Terms, divisors: [read Terms], prime: Modulus) -> (List<
 // Returns the remainder by a Gröbner basis, which is the same in any order. A quotient can be far
 // longer than that, so it's dropped as it's found.
 pub fn normal_form(dividend: Terms, basis: [read Terms], prime: Modulus) -> Terms {
-  var usable = usable_places(dividend, basis).map(place => basis[place])
-  if usable.is_empty() { return dividend }
-  if usable is [only] and only.size >= shortest_worth_a_quotient {
+  usable = usable_places(dividend, basis).map(place => basis[place])
+  if usable is [only]
+      and only.size >= shortest_worth_a_quotient
+      and not squaring.may_beat_division(dividend, only) {
     return division.divide(dividend, only, prime).1
   }
 
-  // A member of one term takes one step, where another might take one for each degree.
-  usable.sort_by(member => member.size > 1)
-  reduce(dividend, usable, prime, (_, _, _) => {})
+  var race = Race.new(dividend.size, usable.sum(member => member.size))
+  remainder(dividend, usable, prime, member_terms => {
+    if race.is_due_after(member_terms) and race.take_turn(dividend, usable, prime) is some(form) {
+      fail Overtaken { form }
+    }
+  }) catch overtaken {
+    checked(take overtaken.form, usable)
+  }
+}
+
+// Squaring has finished before the division.
+type Overtaken { form: Terms }
+
+// Returns a remainder by some divisors in any order. Before each step it passes `on_step` the
+// divisor's number of terms.
+pub fn remainder<E>(
+  dividend: Terms,
+  divisors: [read Terms],
+  prime: Modulus,
+  on_step: fn(Size) fails E,
+) -> Terms fails E {
+  var usable = usable_places(dividend, divisors).map(place => divisors[place])
+  if usable.is_empty() { return dividend }
+
+  // A divisor of one term takes one step, where another might take one for each degree.
+  usable.sort_by(divisor => divisor.size > 1)
+  reduce(dividend, usable, prime, (at, _, _) => on_step(usable[at].size))
 }
 
 // The order is graded, so no term along the way has a higher degree than the dividend. A divisor
@@ -49,17 +75,21 @@ fn usable_places(dividend: Terms, divisors: [read Terms]) -> List<Int> {
 }
 
 // Returns the remainder, and passes `found` each term of a quotient, after its divisor's position.
-inline fn reduce(
+inline fn reduce<E>(
   dividend: Terms,
   divisors: [read Terms],
   prime: Modulus,
-  found: fn(Int, [u64], u64),
-) -> Terms {
+  found: fn(Int, [u64], u64) fails E,
+) -> Terms fails E {
   rest = match dividend.layout.words {
-    1 => merged<1>(dividend, divisors, prime, found)
-    else => merged<0>(dividend, divisors, prime, found)
+    1 => merged<1, E>(dividend, divisors, prime, found)
+    else => merged<0, E>(dividend, divisors, prime, found)
   }
 
+  checked(rest, divisors)
+}
+
+fn checked(take rest: Terms, divisors: [read Terms]) -> Terms {
   if not divisors.all(divisor => division.is_reduced(rest, divisor)) {
     panic("a remainder can still be divided")
   }
@@ -67,12 +97,12 @@ inline fn reduce(
   rest
 }
 
-fn merged<fixed>(
+fn merged<fixed, E>(
   dividend: Terms,
   divisors: [read Terms],
   prime: Modulus,
-  found: fn(Int, [u64], u64),
-) -> Terms {
+  found: fn(Int, [u64], u64) fails E,
+) -> Terms fails E {
   layout = dividend.layout
   words = layout.words_as<fixed>()
   flats = divisors.map(divisor => divisor.flat(layout))

@@ -1,0 +1,197 @@
+// Remainders of high powers, by squaring.
+//
+// Division takes a step for each term on the way down from a high power, and there may be billions.
+// But the remainder of a product is that of its factors' remainders, so squaring needs just a few
+// products for each bit of an exponent. That's quick while the remainders stay short, as they do in
+// a system with finitely many solutions.
+//
+// Neither way is always the quicker, so a division that's slow takes turns with squaring, and the
+// first to finish gives the answer.
+
+import ./addition
+import ./division
+import ./list_division
+import ./modular { Modulus }
+import ./multiplication
+import ./order { variables_in, variables_in_any }
+import ./pile { Pile }
+import ./terms { Terms }
+
+// Work is counted in pairs of terms. A step of a division costs this much besides, and so does a
+// product with its remainder. These affect only speed.
+const work_per_step = 16
+const work_per_product = 2048
+
+// If the solutions are finitely many, squaring may do this many times the work of the division,
+// whose memory grows as it goes. Otherwise it's a long shot, and the division gets the larger
+// share.
+const odds_if_finite = 256
+const odds_against = 32
+
+// Squaring is about as quick as plain division if a dividend has one term for this many times its
+// divisor's degree.
+const degrees_per_term = 256
+
+// Whether a remainder by one long divisor is worth a race, in place of plain division.
+pub fn may_beat_division(dividend: Terms, divisor: Terms) -> Bool {
+  dividend.degree() / degrees_per_term > i128(dividend.size) * divisor.degree()
+    and has_one_variable(divisor)
+}
+
+pub type Race {
+  // What the division has done, and what it will have done at squaring's next turn.
+  work: Int = 0,
+  next_turn: Int,
+  squaring: Squaring? = none,
+}
+
+// The first turn comes when the division has done about the least that squaring could need.
+pub fn Race.new(dividend_terms: Size, divisors_terms: Size) -> Race {
+  Race { next_turn: (dividend_terms + 64) * (work_per_product + divisors_terms / 8) }
+}
+
+// Counts a step of the division, and returns whether it's now squaring's turn.
+pub inline fn Race.is_due_after(edit self, divisor_terms: Size) -> Bool {
+  @work += divisor_terms + work_per_step
+  @work >= @next_turn
+}
+
+// Returns a remainder if squaring finishes in this turn. It's the division's own if the divisors
+// are a Gröbner basis. Each turn has to be given the same polynomials.
+pub fn Race.take_turn(
+  edit self,
+  dividend: Terms,
+  divisors: [read Terms],
+  prime: Modulus,
+) -> Terms? {
+  @next_turn = 2 * @work
+  var squaring = @squaring.take() else Squaring.new(dividend, divisors, prime)
+  work_left = if squaring.is_finite { @work * odds_if_finite } else { @work / odds_against }
+  var turn = Turn { divisors, prime, work_left }
+  squaring.finish(edit turn) catch TurnOver(_) {
+    @squaring = squaring
+    return none
+  }
+}
+
+// The dividend has the same remainder as the sum of the parts.
+type Squaring {
+  is_finite: Bool,
+  // The remainders of one power of each variable that's in a leading term. That power doubles.
+  bases: List<Terms>,
+  parts: List<Part>,
+}
+
+// This stands for its factor times each base to its exponent.
+type Part { exponents: List<Int>, factor: Terms }
+
+fn Squaring.new(dividend: Terms, divisors: [read Terms], prime: Modulus) -> Squaring {
+  layout = dividend.layout
+  var is_led = List.filled(layout.variables, false), is_bounded = copy is_led
+  for divisor in divisors {
+    for variable, exponent in divisor.layout.exponents(divisor.key(0)) {
+      if exponent > 0 { is_led[variable] = true }
+      if exponent == divisor.degree() { is_bounded[variable] = true }
+    }
+  }
+
+  led = List.filled_by(layout.variables, at => at).filter(at => is_led[at])
+  var parts = List<Part>()
+  for at in 0..dividend.size {
+    var others = layout.exponents(dividend.key(at)), exponents = List<Int>()
+    for variable in led { exponents.push(replace(edit others[variable], 0)) }
+    parts.push(Part { exponents, factor: single_term(others, dividend.coefficient(at), prime) })
+  }
+
+  bases = led.map(variable => {
+    single_term(List.filled_by(layout.variables, at => Int(at == variable)), 1, prime)
+  })
+
+  Squaring { is_finite: is_bounded == variables_in_any(divisors, layout.variables), bases, parts }
+}
+
+fn single_term(exponents: [Int], coefficient: u64, prime: Modulus) -> Terms {
+  var pile = Pile.new(exponents.size)
+  pile.add(exponents, coefficient)
+  pile.combined(prime)
+}
+
+// Each round uses up the exponents' lowest bits. Parts whose higher bits agree then become one, so
+// neighboring powers share their work. If the turn ends, the next goes on from the same product.
+fn Squaring.finish(edit self, edit turn: Turn) -> Terms fails TurnOver {
+  loop {
+    for edit part in @parts {
+      for at, base in @bases {
+        if part.exponents[at] % 2 == 0 { continue }
+        part.factor = turn.product(part.factor, base)
+        part.exponents[at] -= 1
+      }
+    }
+
+    @parts = merged(replace(edit @parts, []), turn.prime)
+    if @parts.is_empty() { return Terms.zero(turn.divisors[0].layout.variables) }
+    if @parts is [only] and only.exponents.all(exponent => exponent == 0) {
+      return turn.remainder(only.factor)
+    }
+
+    // A square that no part needs might have too large a degree.
+    var squares = List<Terms>()
+    for at, base in @bases {
+      is_needed = @parts.any(part => part.exponents[at] > 0)
+      squares.push(if is_needed { turn.product(base, base) } else { Terms.new(base.layout) })
+    }
+
+    @bases = squares
+    for edit part in @parts {
+      for edit exponent in part.exponents { exponent /= 2 }
+    }
+  }
+}
+
+// Adds up the parts that have the same exponents, and drops those that are zero.
+fn merged(take parts: List<Part>, prime: Modulus) -> List<Part> {
+  parts.sort_by(part => part.exponents[..])
+
+  var sums = List<Part>()
+  for alike in parts.chunks_by(part => part.exponents[..]) {
+    var total = addition.Total.new(alike[0].factor.layout, prime)
+    for part in alike { total.add(part.factor) }
+    factor = total.finish()
+    if not factor.is_empty() { sums.push(Part { exponents: alike[0].exponents, factor }) }
+  }
+
+  sums
+}
+
+type Turn { divisors: [read Terms], prime: Modulus, work_left: i128 }
+
+type TurnOver {}
+
+fn Turn.spend(edit self, work: i128) fails TurnOver {
+  @work_left -= work
+  if @work_left < 0 { fail TurnOver {} }
+}
+
+// Returns the remainder of a product.
+fn Turn.product(edit self, a: Terms, b: Terms) -> Terms fails TurnOver {
+  @spend(work_per_product + i128(a.size) * b.size)
+  @remainder(multiplication.product(a, b, @prime))
+}
+
+fn Turn.remainder(edit self, dividend: Terms) -> Terms fails TurnOver {
+  (divisors, prime) = (@divisors, @prime)
+  if divisors is [only] and is_long_and_dense(only) {
+    @spend(i128(max(0, dividend.degree() - only.degree())) * only.size)
+    return division.divide(dividend, only, prime).1
+  }
+
+  list_division.remainder(dividend, divisors, prime, terms => @spend(terms + work_per_step))
+}
+
+// Plain division by such a divisor is quick, and its work is known beforehand.
+fn is_long_and_dense(divisor: Terms) -> Bool {
+  divisor.size >= max(list_division.shortest_worth_a_quotient, divisor.degree() / 4)
+    and has_one_variable(divisor)
+}
+
+fn has_one_variable(terms: Terms) -> Bool { variables_in(terms).count(is_there => is_there) == 1 }
