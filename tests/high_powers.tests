@@ -4,7 +4,7 @@ import packed_poly { Polynomial, Ring, Term }
 import random { Rng }
 import tasks
 import /test/support/systems { katsura }
-import ./ideals { ideal_of }
+import ./ideals { ideal_of, listed }
 import ./model { divides }
 import ./samples { largest_prime, ring_of }
 
@@ -24,6 +24,35 @@ test "the normal form of a power with 19 digits is quick" {
   (ideal, power) = (ideal_of(ring, "x^2 + y^2 - 5, x*y - 2"), ring.parse("x^1000000000000000003"))
   expect tasks.isolated(limits: limits, () => "{ideal.normal_form(power)}") == "5*x - 2*y"
   expect tasks.isolated(limits: limits, () => ideal.contains(power.subtract(ring.parse("x^3"))))
+}
+
+const kept_solutions: [(Size, Str)] = [
+  (4, "u4^2 - 34*u4, u0 + 2*u4 - 1, u1, u2, u3"),
+  (5, "u5^2 - 34*u5, u0 + 2*u5 - 1, u1, u2, u3, u4"),
+  (
+    6,
+    "u5^2 + 11*u5, u5*u6 - 10*u5, u6^2 - 31*u5 - 34*u6, u0 + 7*u5 + 2*u6 - 1, u1 - 40*u5, u2 + 25*u5, u3 + 44*u5, u4 + 19*u5",
+  ),
+]
+
+test "keeping the solutions of Katsura's system modulo 101 is quick" {
+  (n, expected) = each(kept_solutions)
+  system = katsura(n, 101)
+  ring = system[0].ring
+  var list = if each(false, true) { copy ring.ideal(system).basis() } else { copy system }
+  list.insert(if each(false, true) { 0 } else { list.size }, ring.parse("u0^101 - u0"))
+  expect tasks.isolated(limits: limits, () => listed(ring.ideal(list))) == expected
+}
+
+fn quick_basis(prime: Int, system: Str) -> Text {
+  tasks.isolated(limits: limits, () => listed(ideal_of(Ring.new(prime, ["x", "y"]), system)))
+}
+
+test "keeping the solutions modulo a large prime is quick" {
+  (p, q) = ((1 << 31) - 1, (1 << 61) - 1)
+  expect quick_basis(p, "y^4 - 5*y^2 + 4, y^{p} - y") == "y^4 - 5*y^2 + 4"
+  expect quick_basis(q, "y^3 - 2*y^2 + y - 2, y^{q} - y") == "y - 2"
+  expect quick_basis(q, "x^2 + y^2 - 3, x*y + 2, x^{q} - x") == "1"
 }
 
 // Some equations, and all their solutions. The ring's last variable is in no equation.
