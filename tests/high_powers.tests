@@ -138,3 +138,37 @@ test "a high power that cancels at once doesn't wait for a huge normal form" {
   (ideal, multiple) = (ring.ideal([member]), member.multiply(ring.parse("x^1000000000000000000")))
   expect tasks.isolated(limits: limits, () => ideal.contains(multiple))
 }
+
+test "adding any polynomials to a finite system is quick, and keeps just their solutions" (
+  seed: Int,
+) {
+  var rng = random.new(seed)
+  system = System.drawn(edit rng)
+  (ring, kept) = (system.ring, system.solutions[rng.below(system.solutions.size)])
+  spare = ring.variables()[system.equations.size]
+  added = List.filled_by(rng.between(1, 3), _ => {
+    f = system.high_terms(edit rng).substitute(spare, ring.constant(1))
+    f.subtract(ring.constant(f.evaluate(kept)))
+  })
+
+  var list = system.equations + added
+  rng.shuffle(edit list)
+  ideal = tasks.isolated(limits: limits, () => ring.ideal(list))
+  for solution in system.solutions {
+    expect ideal.basis().all(member => member.evaluate(solution) == 0)
+      == added.all(f => f.evaluate(solution) == 0)
+  }
+
+  finite = ring.ideal(system.equations)
+  expect ideal == ring.ideal(system.equations + added.map(f => finite.normal_form(f)))
+}
+
+test "a system is quick if high powers are among the equations that make it finite" {
+  n = Int.max_value()
+  expect quick_basis(101, "x^{n} - y, x - 1") == "x - 1, y - 1"
+  expect quick_basis(101, "x^{n} - 2, x - y") == "y^{n} - 2, x - y"
+
+  // In Euclid's algorithm for these, it's a pair that has the second long division.
+  (a, b) = (1_000_000_000_000_000_005, 5_000_000_000)
+  expect quick_basis(101, "x^{a} - 1, x^{b} - 1") == "x^5 - 1"
+}
