@@ -3,7 +3,7 @@
 // Each generator is divided by the members so far, and so is what's left when the leading terms of
 // two members cancel. A remainder that isn't zero becomes a member too.
 
-import ./members { DegreeTooLarge, Member, Members, Step }
+import ./members { DegreeTooLarge, Member, Members, Method, Step }
 import ./modular { Modulus }
 import ./order { Order, variables_in }
 import ./pairs { Pairs }
@@ -14,8 +14,18 @@ import ./terms { Terms }
 pub fn basis(generators: [read Terms], is_eliminated: [Bool], prime: Modulus) -> List<Terms>
     fails DegreeTooLarge {
   order = Order.of(generators, is_eliminated)
+  if not order.is_graded() { return basis_by(:dividing, generators, order, prime) }
+
+  // Squaring can lead to other steps, which might need a degree that division's steps don't.
+  basis_by(:dividing_or_squaring, generators, order, prime) catch _ {
+    basis_by(:dividing, generators, order, prime)
+  }
+}
+
+fn basis_by(method: Method, generators: [read Terms], order: Order, prime: Modulus) -> List<Terms>
+    fails DegreeTooLarge {
   var inputs = lowest_last(generators, order, prime)
-  var found = Members.new(order, prime), pairs = Pairs.new()
+  var found = Members.new(order, prime, method), pairs = Pairs.new()
   while next_step(edit inputs, edit pairs) is some(step) {
     member = found.remainder(step) else continue
     pairs.add(member.lead, member.excess(), order)
@@ -26,7 +36,7 @@ pub fn basis(generators: [read Terms], is_eliminated: [Bool], prime: Modulus) ->
   }
 
   kept = pairs.minimal.filter(at => order.weight(found.member(at).lead) == 0)
-  reduced(kept.map(at => found.member(at)), found.order, prime)
+  reduced(kept.map(at => found.member(at)), found.order, prime, method)
 }
 
 // This is `basis`, for generators that are a reduced basis already.
@@ -66,11 +76,11 @@ fn next_step(edit inputs: List<Member>, edit pairs: Pairs) -> Step? {
 }
 
 // Only a lower member's leading term can divide one of a member's terms, so one pass is enough.
-fn reduced(take minimal: List<Member>, order: Order, prime: Modulus) -> List<Terms>
+fn reduced(take minimal: List<Member>, order: Order, prime: Modulus, method: Method) -> List<Terms>
     fails DegreeTooLarge {
   minimal.sort_by(member => member.flat.keys[..])
 
-  var lower = Members.new(order, prime), basis = List<Terms>()
+  var lower = Members.new(order, prime, method), basis = List<Terms>()
   for member in take minimal {
     remainder = lower.remainder(:given(member)) else panic("no other member divides its lead")
     basis.push(lower.order.terms(remainder.flat, prime))

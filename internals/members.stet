@@ -5,7 +5,8 @@ import ./modular { Factor, Modulus }
 import ./order { Order }
 import ./pairs { Pair, Sugar }
 import ./reduction { Rest, first_divisor }
-import ./terms { Flat }
+import ./squaring { Race }
+import ./terms { Flat, Terms }
 
 // A polynomial whose leading coefficient is 1. `lead` has its leading term's exponents, and
 // `tail_degree` is the highest degree of its other terms.
@@ -43,14 +44,24 @@ pub type Step = given(Member) | pair(Pair)
 pub type Members {
   pub readonly order: Order,
   prime: Modulus,
+  method: Method,
   // A member that's been dropped leaves a gap, so that the others keep their positions.
   all: List<Member?> = [],
   // The members' positions and their leading keys, in the order of their costs.
   cheapest_first: List<Size> = [],
   leads: List<u64> = [],
+  // The members have this many terms in all.
+  term_count: Size = 0,
 }
 
-pub fn Members.new(take order: Order, prime: Modulus) -> Members { Members { order, prime } }
+// How a step's remainder is found. Squaring needs a graded order.
+pub type Method = dividing | dividing_or_squaring
+
+pub fn Members.new(take order: Order, prime: Modulus, method: Method) -> Members {
+  require method is :dividing or order.is_graded()
+
+  Members { order, prime, method }
+}
 
 pub inline fn Members.member(self, at: Size) -> read Member {
   @all[at] else panic("a member that's in use isn't dropped")
@@ -65,6 +76,7 @@ pub fn Members.add(edit self, take member: Member) {
   @leads.extend(member.flat.keys[..words])
   @leads.append(later)
   @cheapest_first.insert(place, @all.size)
+  @term_count += member.flat.coefficients.size
   @all.push(member)
 }
 
@@ -77,6 +89,7 @@ pub fn Members.keep_only(edit self, kept: Set<Size>) {
 
   @cheapest_first.retain(at => kept.has(at))
   @leads = @cheapest_first.flat_map(at => copy @member(at).flat.keys[..@order.layout.words])
+  @term_count = @cheapest_first.sum(at => @member(at).flat.coefficients.size)
 }
 
 // A step needs a term whose degree is over 2^63 - 1.
@@ -89,7 +102,8 @@ type TooNarrow { degree: i128 }
 // again in wider ones.
 pub fn Members.remainder(edit self, step: Step) -> Member? fails DegreeTooLarge {
   loop {
-    return (if @order.layout.words == 1 { @divide<1>(step) } else { @divide<0>(step) }) catch e {
+    is_narrow = @order.layout.words == 1
+    return (if is_narrow { @divide<1>(step, @leads) } else { @divide<0>(step, @leads) }) catch e {
       if e.degree > Int.max_value() { fail DegreeTooLarge {} }
       @widen(Int(e.degree))
       continue
@@ -109,12 +123,13 @@ fn Members.widen(edit self, degree: Degree) {
   @order = wider
 }
 
-fn Members.divide<fixed>(self, step: Step) -> Member? fails TooNarrow {
+// `leads` has all the members' leading keys, or none of them to leave the step undivided.
+fn Members.divide<fixed>(self, step: Step, leads: [u64]) -> Member? fails TooNarrow {
   match step {
     :given(member) => {
       keys = @order.layout.repacked(member.layout, member.flat.keys)
       rest = Rest<fixed>.new(keys, member.flat.coefficients, @order.layout, @prime)
-      @reduce<fixed>(rest, member.sugar)
+      @reduce<fixed>(step, rest, member.sugar, leads)
     }
 
     :pair(pair) => {
@@ -126,19 +141,25 @@ fn Members.divide<fixed>(self, step: Step) -> Member? fails TooNarrow {
         @subtract<fixed>(edit rest, @order.key(factor), coefficient, member)
       }
 
-      @reduce<fixed>(rest, pair.sugar)
+      @reduce<fixed>(step, rest, pair.sugar, leads)
     }
   }
 }
 
-fn Members.reduce<fixed>(self, take rest: Rest<fixed>, first_sugar: Sugar) -> Member?
-    fails TooNarrow {
+fn Members.reduce<fixed>(
+  self,
+  step: Step,
+  take rest: Rest<fixed>,
+  first_sugar: Sugar,
+  leads: [u64],
+) -> Member? fails TooNarrow {
   layout = @order.layout
   words = layout.words_as<fixed>()
   var out = Flat {}, sugar = first_sugar, scratch = layout.constant_key()
+  var race = Race.new(rest.term_count(), @term_count)
   edit key = scratch[..words]
   while rest.take_leading(edit key) is some(coefficient) {
-    place = first_divisor<fixed>(layout, @leads, key) else {
+    place = first_divisor<fixed>(layout, leads, key) else {
       out.keys.extend(key)
       out.coefficients.push(coefficient)
       continue
@@ -151,9 +172,24 @@ fn Members.reduce<fixed>(self, take rest: Rest<fixed>, first_sugar: Sugar) -> Me
 
     sugar = max(sugar, member.sugar + @order.degree(key))
     @subtract<fixed>(edit rest, key, coefficient, member)
+    if race.is_due_after(member.flat.coefficients.size)
+        and @method is :dividing_or_squaring
+        and @by_squaring(step, edit race) is some(remainder) {
+      return Member.of(@order.flat(remainder), sugar, @order, @prime)
+    }
   }
 
   Member.of(out, sugar, @order, @prime)
+}
+
+// Squaring only ever replaces a factor of a term with lower terms, as division does. So its
+// remainder serves as well, though it may be another one while the basis isn't complete.
+fn Members.by_squaring(self, step: Step, edit race: Race) -> Terms? fails TooNarrow {
+  dividend = @divide<0>(step, []) else panic("a term of it has been divided")
+  members = @cheapest_first.map(at => @order.terms(@member(at).flat, @prime))
+  var divisors = List<read Terms>()
+  for member in members { divisors.push(member) }
+  race.take_turn(@order.terms(dividend.flat, @prime), divisors, @prime)
 }
 
 // Every product is made here, so this is what keeps an exponent from spilling.

@@ -32,6 +32,8 @@ pub fn Pending.new(layout: Layout) -> Pending<fixed> {
 
 inline fn Pending.words(self) -> Size { @layout.words_as<fixed>() }
 
+pub inline fn Pending.size(self) -> Size { @heap.size }
+
 pub inline fn Pending.is_empty(self) -> Bool { @heap.size == 0 }
 
 pub inline fn Pending.top(self) -> [u64] {

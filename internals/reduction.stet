@@ -43,6 +43,9 @@ pub fn Rest.new(keys: [u64], coefficients: [u64], layout: Layout, prime: Modulus
   Rest { layout, prime, keys, coefficients, products: Pending<fixed>.new(layout) }
 }
 
+// A key that's both the dividend's and a product's counts twice.
+pub fn Rest.term_count(self) -> Size { @coefficients.size - @taken + @products.size() }
+
 // Removes the leading term, writes its key and returns its coefficient, which isn't zero.
 pub inline fn Rest.take_leading(edit self, edit key: [u64]) -> u64? {
   words = @layout.words_as<fixed>()
