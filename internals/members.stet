@@ -31,6 +31,15 @@ pub fn Member.of(take flat: Flat, sugar: Sugar, order: Order, prime: Modulus) ->
   Member { layout: order.layout, flat, lead, tail_degree, sugar }
 }
 
+fn Member.degree(self) -> Degree { max(@lead.sum(), @tail_degree else 0) }
+
+fn Member.repack(edit self, layout: Layout) {
+  require @degree() <= layout.format.capacity()
+
+  @flat.keys = layout.repacked(@layout, @flat.keys)
+  @layout = layout
+}
+
 pub fn Member.excess(self) -> Sugar { @sugar - @lead.sum() }
 
 // The cheapest divisor is tried first, even if a later member's leading term divides its own.
@@ -57,10 +66,11 @@ pub type Members {
 // How a step's remainder is found. Squaring needs a graded order.
 pub type Method = dividing | dividing_or_squaring
 
-pub fn Members.new(take order: Order, prime: Modulus, method: Method) -> Members {
+// The fields begin as narrow as they can be.
+pub fn Members.new(order: Order, prime: Modulus, method: Method) -> Members {
   require method is :dividing or order.is_graded()
 
-  Members { order, prime, method }
+  Members { order: order.for_degree(0), prime, method }
 }
 
 pub inline fn Members.member(self, at: Size) -> read Member {
@@ -98,29 +108,41 @@ pub data DegreeTooLarge {}
 // A step needs a term of this degree, which the fields can't hold.
 type TooNarrow { degree: i128 }
 
-// Returns a step's remainder, or none if that's zero. If the step outgrows the fields, it's begun
-// again in wider ones.
+// Returns a step's remainder, or none if that's zero. A generator may need far wider fields than
+// its remainder does, and those would slow every later step, so they're only kept if they're
+// needed.
 pub fn Members.remainder(edit self, step: Step) -> Member? fails DegreeTooLarge {
+  capacity = Int(@order.layout.format.capacity())
+  if step is not :given(given) or given.degree() <= capacity { return @fitted_remainder(step) }
+
+  @repack(given.degree())
+  var remainder = @fitted_remainder(step)
+  @repack(max(capacity, remainder?.degree() else 0))
+  if edit remainder is some(member) { member.repack(@order.layout) }
+  remainder
+}
+
+// If the step outgrows the fields, it's begun again in wider ones.
+fn Members.fitted_remainder(edit self, step: Step) -> Member? fails DegreeTooLarge {
   loop {
     is_narrow = @order.layout.words == 1
     return (if is_narrow { @divide<1>(step, @leads) } else { @divide<0>(step, @leads) }) catch e {
       if e.degree > Int.max_value() { fail DegreeTooLarge {} }
-      @widen(Int(e.degree))
+      @repack(Int(e.degree))
       continue
     }
   }
 }
 
-fn Members.widen(edit self, degree: Degree) {
-  wider = @order.for_degree(degree)
-  @leads = wider.layout.repacked(@order.layout, @leads)
+// No member may have a higher degree than this.
+fn Members.repack(edit self, degree: Degree) {
+  order = @order.for_degree(degree)
+  @leads = order.layout.repacked(@order.layout, @leads)
   for edit slot in @all {
-    if edit slot is not some(member) { continue }
-    member.flat.keys = wider.layout.repacked(member.layout, member.flat.keys)
-    member.layout = wider.layout
+    if edit slot is some(member) { member.repack(order.layout) }
   }
 
-  @order = wider
+  @order = order
 }
 
 // `leads` has all the members' leading keys, or none of them to leave the step undivided.
