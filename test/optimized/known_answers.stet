@@ -1,0 +1,42 @@
+// Long calculations on short inputs, with their known answers and limits on time and memory.
+
+import packed_poly { Polynomial, Ring }
+import ../support/memory
+import ../support/timing { timed }
+
+const prime = 32_003
+
+// This is ten seconds of four cores.
+const most_cpu = 40s
+const most_bytes = 500 << 20
+
+// Returns a polynomial's number of terms, and its value at (2, 3, 4, …).
+fn summary(f: Polynomial) -> (Int, Int) {
+  (f.term_count(), f.evaluate(List.filled_by(f.ring.variables().size, at => at + 2)))
+}
+
+fn check(is_right: Bool) {
+  if not is_right { panic("the answer is wrong") }
+  if memory.peak_memory() > most_bytes { panic("that took too much memory") }
+}
+
+fn check_division(dividend: Polynomial, divisor: Polynomial, quotient: Polynomial) {
+  division = timed("division", most_cpu, () => dividend.divide(divisor))
+  check(division.quotient == quotient and division.remainder.is_zero())
+}
+
+fn check_far_terms() {
+  ring = Ring.new(prime, ["a", "b", "c", "d", "e", "f"])
+  s = ring.parse("1 + a + b + c + d + e + f")
+  u = s.power(15)
+  strayed = timed("product with strays", most_cpu, () => u.add(s.power(prime)).multiply(u))
+  check(summary(strayed) == (2_273_376, 28_409))
+
+  raised = u.multiply(ring.parse("a^1000*b^1000*c^1000*d^1000*e^1000*f^1000"))
+  product = timed("product with a common factor", most_cpu, () => raised.multiply(u))
+  check(summary(product) == (1_947_792, 2089))
+  check_division(product, u, raised)
+  check_division(product, raised, u)
+}
+
+fn main() { check_far_terms() }
