@@ -237,6 +237,14 @@ pub fn Layout.pack(self, exponents: [Int], edit key: [u64]) {
   }
 }
 
+pub fn Layout.packed(self, exponents: [Int]) -> List<u64> {
+  require exponents.sum() <= @format.capacity()
+
+  var key = @constant_key()
+  @pack(exponents, edit key)
+  key
+}
+
 // Writes some keys from another layout in this one, whose fields have to be wide enough for them.
 pub fn Layout.repack(self, source: Layout, source_keys: [u64], edit keys: [u64]) {
   require source.variables == @variables

@@ -1,6 +1,7 @@
 // Products and powers of polynomials.
 
 import ./block_product { Pair }
+import ./cluster_product
 import ./layout { Layout }
 import ./linear
 import ./modular { Modulus }
@@ -19,6 +20,9 @@ fn longest_in_blocks(other_terms: Size) -> Size {
 // Strips need factors of this many terms, and this many pairs of them.
 const shortest_in_strips = 32
 const fewest_strip_cells = 1 << 23
+
+// Clusters are only looked for if a pair of terms would otherwise cost more than this.
+const good_cost_per_cell = 3.0
 
 // A pair of terms in `in_steps` takes about as long as this many in one large product, if that's
 // made term by term, or in blocks. These affect only speed.
@@ -72,7 +76,24 @@ fn in_tables(rows: Terms, columns: Terms, target: Target) -> Terms? {
   }
 
   strips = strip_product.Product.of(rows, columns, target.prime)
-  by_blocks(rows, columns, target, strips?.cost()) else strips?.work_out(target)
+  good_cost = good_cost_per_cell * F64(cells)
+  if strips is some(dense) and dense.cost() <= good_cost {
+    return by_blocks(rows, columns, target, dense.cost()) else dense.work_out(target)
+  }
+
+  by_blocks(rows, columns, target, good_cost)
+    else by_clusters(rows, columns, target, strips?.cost())
+    else by_blocks(rows, columns, target, strips?.cost())
+    else strips?.work_out(target)
+}
+
+fn by_clusters(rows: Terms, columns: Terms, target: Target, rival: F64?) -> Terms? {
+  cells = rows.size * columns.size
+  first = try cluster_product.Factor.of(rows, cells)
+  factors = [first, try cluster_product.Factor.of(columns, cells)]
+  product = try cluster_product.Product.of(factors, target.prime)
+  if rival is some(cost) and product.cost() > cost { return none }
+  by_blocks(rows, columns, target, product.cost()) else product.work_out(target)
 }
 
 fn by_blocks(rows: Terms, columns: Terms, target: Target, rival: F64?) -> Terms? {

@@ -8,6 +8,8 @@ import ./layout { Degree, Field, Layout }
 import ./survey { Survey }
 import ./terms { Terms }
 
+pub const most_positions = 1 << 62
+
 // `highest` has a bound for each variable's exponent, and every exponent is a multiple of `step`.
 pub data Bounds { degree: Degree, highest: List<Int>, step: Int }
 
@@ -41,6 +43,18 @@ pub fn Bounds.times(self, other: Bounds) -> Bounds {
   }
 }
 
+// Returns the most terms that there can be, as far as the exponents or the degree allow.
+pub fn Bounds.most_terms(self) -> F64 {
+  step = max(@step, 1)
+  var in_box = 1.0, in_degree = 1.0
+  for at, highest in @highest.filter(highest => highest > 0) {
+    in_box *= F64(highest / step) + 1.0
+    in_degree *= (F64(@degree / step) + F64(at + 1)) / F64(at + 1)
+  }
+
+  min(in_box, in_degree)
+}
+
 pub type Ruler { step: Int, degree_stride: Int, digits: List<Digit> }
   where step > 0 and degree_stride > 0
 
@@ -61,20 +75,23 @@ pub fn Ruler.new(bounds: Bounds) -> Ruler? {
     later += min(own, bounds.degree / step - later)
   }
 
-  if (i128(bounds.degree) + step) * stride >= 1 << 62 { return none }
+  if (i128(bounds.degree) + step) * stride >= most_positions { return none }
   Ruler { step, degree_stride: stride, digits }
 }
 
 pub fn Ruler.variables(self) -> List<Size> { @digits.map(digit => digit.variable) }
 
-// Reads the positions of keys that are in one layout. Each field comes with its exponent's weight.
-pub type Gauge { step: Int, weights: List<(Field, Int)> } where step > 0
+// Reads the positions of keys that are in one layout. Each field comes with the exponent that it's
+// counted from, and its weight.
+pub type Gauge { step: Int, weights: List<(Field, Int, Int)> } where step > 0
 
-pub fn Ruler.gauge(self, layout: Layout) -> Gauge {
-  var weights = List<(Field, Int)>(), shared_weight = @degree_stride
+// If there's a corner, the gauge reads keys as if they'd been divided by that term.
+pub fn Ruler.gauge(self, layout: Layout, corner: List<Int>? = none) -> Gauge {
+  var weights = List<(Field, Int, Int)>(), shared_weight = @degree_stride
   for digit in @digits {
     own_weight = if digit.counts_later { 0 } else { digit.stride }
-    weights.push((layout.field(digit.variable), shared_weight + own_weight))
+    least = corner.map(exponents => exponents[digit.variable]) else 0
+    weights.push((layout.field(digit.variable), least, shared_weight + own_weight))
     if digit.counts_later { shared_weight -= digit.stride }
   }
 
@@ -83,24 +100,64 @@ pub fn Ruler.gauge(self, layout: Layout) -> Gauge {
 
 pub inline fn Gauge.position(self, key: [u64]) -> Int {
   var total = 0
-  for (field, weight) in @weights { total += Int(field.of(key[field.word])) * weight }
+  for (field, least, weight) in @weights {
+    total += (Int(field.of(key[field.word])) - least) * weight
+  }
+
   if @step == 1 { total } else { total / @step }
 }
 
-// Writes the key that has a position. The gauge has to be for this layout.
+// Writes the key that has a position, with no corner. The gauge has to be for this layout.
 pub fn Ruler.write_key(self, position: Int, gauge: Gauge, layout: Layout, edit key: [u64]) {
+  key.fill(0)
+  degree = @each_exponent(position, (at, exponent) => {
+    field = gauge.weights[at].0
+    key[field.word] += u64(exponent * @step) * field.unit()
+  })
+
+  key[0] += u64(degree * @step) * layout.degree_field().unit()
+}
+
+// Passes `visit` each digit's number and its exponent, and returns the degree. Those are in steps.
+// At a position that no term can have, an exponent may be negative.
+inline fn Ruler.each_exponent(self, position: Int, visit: fn(Int, Int)) -> Int {
   // A position leaves out the tops that digits count down from, so that positions can be added.
   var rest =
     position + @digits.sum(digit => if digit.counts_later { digit.top * digit.stride } else { 0 })
-  var left = rest / @degree_stride
-  rest -= left * @degree_stride
+  degree = rest / @degree_stride
+  rest -= degree * @degree_stride
 
-  key.fill(0)
-  key[0] = u64(left * @step) * layout.degree_field().unit()
+  var left = degree
   for at, digit in @digits {
-    (field, value) = (gauge.weights[at].0, rest / digit.stride)
+    value = rest / digit.stride
     exponent = if digit.counts_later { left - (digit.top - value) } else { value }
-    key[field.word] += u64(exponent * @step) * field.unit()
+    visit(at, exponent)
     (rest, left) = (rest - value * digit.stride, left - exponent)
   }
+
+  degree
+}
+
+// Returns how many positions have terms whose products with a corner are below a key. That key may
+// be any at all, or a band's top edge.
+pub fn Ruler.count_below(self, key: [u64], corner: [Int], layout: Layout) -> Int {
+  if not layout.format.has_clear_guards(key[0]) { return most_positions }
+
+  exponents = layout.exponents(key)
+  edge = (
+    i128(layout.degree(key)) - corner.sum(),
+    List.filled_by(corner.size, at => i128(exponents[at]) - corner[at]),
+  )
+  var low = 0, high = most_positions
+  while low < high {
+    middle = (low + high) / 2
+    var rises = List.filled(corner.size, i128(0))
+    degree = @each_exponent(middle, (at, exponent) => {
+      rises[@digits[at].variable] = i128(exponent) * @step
+    })
+
+    if (i128(degree) * @step, rises) < edge { low = middle + 1 } else { high = middle }
+  }
+
+  low
 }

@@ -24,6 +24,26 @@ test "positions add as keys do, keep their order and give them back" (seed: Int)
   expect cells.sorted().map(cell => cell.1).is_sorted()
 }
 
+test "the positions that are counted below a key are just those whose products are below it" (
+  seed: Int,
+) {
+  var sampler = if seed % 2 == 0 { Sampler.new(seed) } else { Sampler.crowded(seed) }
+  variables = sampler.ring.variables().size
+  (terms, edges) = (packed(sampler.next(12).model, variables), sampler.sum_of(12, 4).model.terms())
+  ruler = Ruler.new(Bounds.of(terms)) else return
+  corner = sampler.sum_of(1, 1).model.terms().first()?.exponents else List.filled(variables, 0)
+  for edge in edges {
+    layout = Layout.new(variables, edge.exponents.sum())
+    count = ruler.count_below(layout.packed(edge.exponents), corner, layout)
+    for at in 0..terms.size {
+      own = terms.layout.exponents(terms.key(at))
+      product = List.filled_by(variables, variable => own[variable] + corner[variable])
+      expect (ruler.gauge(terms.layout).position(terms.key(at)) < count)
+        == ((product.sum(), product) < (edge.exponents.sum(), edge.exponents))
+    }
+  }
+}
+
 // Returns how many positions each degree has.
 fn per_degree(degree: Degree, highest: [Int], step: Int) -> Int? {
   Ruler.new(Bounds { degree, highest, step })?.degree_stride

@@ -3,14 +3,17 @@
 import ../tests/model { Model }
 import ../tests/packing { packed }
 import ../tests/samples { Sampler, largest_prime }
+import ./ruler { Bounds }
 
 // Returns false if the positions don't fit in an Int.
 fn check_strips(a: Model, b: Model, variables: Size, bits: Shift) -> Bool {
   (rows, columns, model) = (packed(a, variables), packed(b, variables), a.multiply(b))
   ruler = Ruler.new(Bounds.of(rows).times(Bounds.of(columns))) else return false
   product = Product {
-    rows: Strips.of(rows, ruler, bits, rows.size) else panic("every strip has a term"),
-    columns: Strips.of(columns, ruler, bits, columns.size) else panic("every strip has a term"),
+    rows: Strips.of(Source { terms: rows }, ruler, bits, rows.size)
+      else panic("every strip has a term"),
+    columns: Strips.of(Source { terms: columns }, ruler, bits, columns.size)
+      else panic("every strip has a term"),
     ruler,
   }
 

@@ -7,7 +7,7 @@
 import ./layout { Field, Layout, Shift }
 import ./modular { Factor, Modulus }
 import ./ruler { Bounds, Gauge, Ruler }
-import ./strips { Cell, Strip, Strips, is_higher, most_bits }
+import ./strips { Cell, Source, Strip, Strips, is_higher, most_bits }
 import ./sums { Sums }
 import ./terms { Terms, Writer, buffer_terms }
 
@@ -39,16 +39,16 @@ pub fn suits_dividend(dividend: Terms, prime: Modulus) -> Bool {
 
 fn has_strips_of(mean_terms: Int, terms: Terms) -> Bool {
   ruler = Ruler.new(Bounds.of(terms)) else return false
-  Strips.of(terms, ruler, most_bits, terms.size / mean_terms) is not none
+  Strips.of(Source { terms }, ruler, most_bits, terms.size / mean_terms) is not none
 }
 
 // `multiples` has the dividend's terms that the leading term divides. The divisor is in its layout,
 // and so is the result. That's none if the terms are too far apart.
 pub fn find(multiples: Terms, divisor: Terms, prime: Modulus) -> Terms? {
   find_with(multiples, divisor, prime, ruler => {
-    columns = try Strips.narrowest(divisor, ruler, fewest_bits, divisor.size)
+    columns = try Strips.narrowest(Source { terms: divisor }, ruler, fewest_bits, divisor.size)
     most_rows = multiples.size * divisor.size / (fewest_cells * columns.count())
-    Strips.of(multiples, ruler, columns.bits, most_rows)?.bits
+    Strips.of(Source { terms: multiples }, ruler, columns.bits, most_rows)?.bits
   })
 }
 
@@ -71,7 +71,7 @@ pub fn find_with(
   loop {
     ruler = try Ruler.new(guess.times(of_divisor))
     bits = try bits_for(ruler)
-    given = try Strips.of(multiples, ruler, bits, multiples.size)
+    given = try Strips.of(Source { terms: multiples }, ruler, bits, multiples.size)
     tail = try Tail.of(divisor, ruler, bits, guess, prime)
     if tail.quotient_of(given) is some(found) { return found }
 
@@ -110,7 +110,7 @@ type Tail {
 fn Tail.of(divisor: Terms, ruler: Ruler, bits: Shift, guess: Bounds, prime: Modulus) -> Tail? {
   (layout, gauge) = (divisor.layout, ruler.gauge(divisor.layout))
   offset = (-gauge.position(divisor.key(0))).floor_mod(1 << bits)
-  cut = try Strips.of(divisor, ruler, bits, divisor.size, offset)
+  cut = try Strips.of(Source { terms: divisor }, ruler, bits, divisor.size, offset)
   var kept = List<Kept>()
   for at in 1..cut.count() {
     number = Int(cut.numbers[at]) + 1 - Int(cut.numbers[0])

@@ -126,10 +126,16 @@ pub fn Terms.coefficient(self, at: Size) -> u64 {
 
 // Returns how many terms aren't below a key, which is in a layout that's at least as wide.
 pub fn Terms.count_from(self, key: [u64], layout: Layout) -> Size {
+  @count_from_times(layout.constant_key(), key, layout)
+}
+
+// This is `count_from` for the terms' products with another key, which the layout has to hold.
+pub fn Terms.count_from_times(self, factor: [u64], key: [u64], layout: Layout) -> Size {
   var low: Size = 0, high = @size, widened = layout.constant_key()
   while low < high {
     middle = (low + high) / 2
     layout.repack(@layout, @key(middle), edit widened)
+    for at, edit word in widened { word = layout.format.product(word, factor[at]) }
     if is_greater(key, widened) { high = middle } else { low = middle + 1 }
   }
 

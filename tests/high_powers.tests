@@ -98,7 +98,7 @@ fn System.high_terms(self, edit rng: Rng) -> Polynomial {
     exponents[count] = rng.below(3)
     room -= exponents[count]
     for _ in 0..rng.between(1, 3) {
-      exponent = if rng.chance(0.3) { room } else { rng.between(0, room) }
+      exponent = if room == 0 or rng.chance(0.3) { room } else { rng.below(room) }
       exponents[rng.below(count)] += exponent
       room -= exponent
     }
