@@ -34,7 +34,7 @@ pub fn Member.of(take flat: Flat, sugar: Sugar, order: Order, prime: Modulus) ->
 fn Member.degree(self) -> Degree { max(@lead.sum(), @tail_degree else 0) }
 
 fn Member.repack(edit self, layout: Layout) {
-  require @degree() <= layout.format.capacity()
+  if @degree() > layout.format.capacity() { panic("the fields are too narrow for a member") }
 
   @flat.keys = layout.repacked(@layout, @flat.keys)
   @layout = layout
@@ -125,8 +125,7 @@ pub fn Members.remainder(edit self, step: Step) -> Member? fails DegreeTooLarge 
 // If the step outgrows the fields, it's begun again in wider ones.
 fn Members.fitted_remainder(edit self, step: Step) -> Member? fails DegreeTooLarge {
   loop {
-    is_narrow = @order.layout.words == 1
-    return (if is_narrow { @divide<1>(step, @leads) } else { @divide<0>(step, @leads) }) catch e {
+    return (if @order.layout.words == 1 { @divide<1>(step) } else { @divide<0>(step) }) catch e {
       if e.degree > Int.max_value() { fail DegreeTooLarge {} }
       @repack(Int(e.degree))
       continue
@@ -145,13 +144,21 @@ fn Members.repack(edit self, degree: Degree) {
   @order = order
 }
 
-// `leads` has all the members' leading keys, or none of them to leave the step undivided.
-fn Members.divide<fixed>(self, step: Step, leads: [u64]) -> Member? fails TooNarrow {
+fn Members.divide<fixed>(self, step: Step) -> Member? fails TooNarrow {
+  @with_dividend<fixed, Member?>(step, (edit rest, sugar) => @reduce<fixed>(step, edit rest, sugar))
+}
+
+// Passes `work` what a step has to divide, and its sugar.
+inline fn Members.with_dividend<fixed, R: Owned>(
+  self,
+  step: Step,
+  work: fn(edit Rest<fixed>, Sugar) -> R fails TooNarrow,
+) -> R fails TooNarrow {
   match step {
     :given(member) => {
       keys = @order.layout.repacked(member.layout, member.flat.keys)
-      rest = Rest<fixed>.new(keys, member.flat.coefficients, @order.layout, @prime)
-      @reduce<fixed>(step, rest, member.sugar, leads)
+      var rest = Rest<fixed>.new(keys, member.flat.coefficients, @order.layout, @prime)
+      work(edit rest, member.sugar)
     }
 
     :pair(pair) => {
@@ -163,25 +170,20 @@ fn Members.divide<fixed>(self, step: Step, leads: [u64]) -> Member? fails TooNar
         @subtract<fixed>(edit rest, @order.key(factor), coefficient, member)
       }
 
-      @reduce<fixed>(step, rest, pair.sugar, leads)
+      work(edit rest, pair.sugar)
     }
   }
 }
 
-fn Members.reduce<fixed>(
-  self,
-  step: Step,
-  take rest: Rest<fixed>,
-  first_sugar: Sugar,
-  leads: [u64],
-) -> Member? fails TooNarrow {
+fn Members.reduce<fixed>(self, step: Step, edit rest: Rest<fixed>, first_sugar: Sugar) -> Member?
+    fails TooNarrow {
   layout = @order.layout
   words = layout.words_as<fixed>()
   var out = Flat {}, sugar = first_sugar, scratch = layout.constant_key()
   var race = Race.new(rest.term_count(), @term_count)
   edit key = scratch[..words]
   while rest.take_leading(edit key) is some(coefficient) {
-    place = first_divisor<fixed>(layout, leads, key) else {
+    place = first_divisor<fixed>(layout, @leads, key) else {
       out.keys.extend(key)
       out.coefficients.push(coefficient)
       continue
@@ -207,11 +209,11 @@ fn Members.reduce<fixed>(
 // Squaring only ever replaces a factor of a term with lower terms, as division does. So its
 // remainder serves as well, though it may be another one while the basis isn't complete.
 fn Members.by_squaring(self, step: Step, edit race: Race) -> Terms? fails TooNarrow {
-  dividend = @divide<0>(step, []) else panic("a term of it has been divided")
+  dividend = @with_dividend<0, Terms>(step, (edit rest, _) => @order.terms(rest.take_all(), @prime))
   members = @cheapest_first.map(at => @order.terms(@member(at).flat, @prime))
   var divisors = List<read Terms>()
   for member in members { divisors.push(member) }
-  race.take_turn(@order.terms(dividend.flat, @prime), divisors, @prime)
+  race.take_turn(dividend, divisors, @prime)
 }
 
 // Every product is made here, so this is what keeps an exponent from spilling.

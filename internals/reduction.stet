@@ -70,6 +70,16 @@ pub inline fn Rest.take_leading(edit self, edit key: [u64]) -> u64? {
   none
 }
 
+pub fn Rest.take_all(edit self) -> Flat {
+  var all = Flat {}, key = @layout.constant_key()
+  while @take_leading(edit key) is some(coefficient) {
+    all.keys.extend(key)
+    all.coefficients.push(coefficient)
+  }
+
+  all
+}
+
 // Subtracts one term times all of a divisor but its leading term. The fields have to hold those
 // products, and each has to be below every term that's been taken.
 pub simd fn Rest.subtract_tail(edit self, key: [u64], coefficient: u64, divisor: Flat) {
