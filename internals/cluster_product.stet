@@ -31,8 +31,7 @@ pub type Factor { terms: read Terms, clusters: List<Cluster>, strays: List<Size>
 
 // Returns none if the terms are too scattered. `cells` counts the product's pairs of terms.
 pub fn Factor.of(terms: Terms, cells: Int) -> Factor? {
-  // Looking for n clusters takes about n^2 steps.
-  all = try clusters_of(terms, min(most_strays, (cells >> 8).isqrt()))
+  all = try clusters_of(terms, min(most_strays, clusters.most_for(cells)))
   if all.sum(cluster => if cluster.size < shortest_cluster { cluster.size } else { 0 })
       > most_strays {
     return none

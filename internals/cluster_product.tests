@@ -4,13 +4,6 @@ import ../tests/model { Model }
 import ../tests/packing { packed }
 import ../tests/samples { Sampler }
 
-// Returns a few copies of a crowd, which are far apart or overlap, and some stray terms.
-fn scattered(edit sampler: Sampler, reach: Int) -> Model {
-  sampler.crowd(20).model
-    .multiply(sampler.sum_of(2, reach).model)
-    .add(sampler.sum_of(4, reach).model)
-}
-
 fn factor_of(terms: Terms, shortest: Size) -> Factor {
   all = clusters_of(terms, terms.size) else panic("every cluster has a term")
   Factor.new(terms, all.filter(cluster => cluster.size >= shortest))
@@ -22,11 +15,11 @@ test "a product of clusters and strays agrees with the model, and so does a diff
   var sampler = Sampler.crowded(seed)
   (variables, prime) = (sampler.ring.variables().size, u64(sampler.ring.prime()))
   (reach, shortest) = each((40, 1), (1000, 2), (1 << 36, 2))
-  a = scattered(edit sampler, reach)
+  a = sampler.scattered(reach)
 
   // With some signs changed, the products of different clusters cancel each other.
   b = if seed % 2 == 0 {
-    scattered(edit sampler, reach)
+    sampler.scattered(reach)
   } else {
     a.add(Model.of(a.prime, a.terms().first_items(15)).scale(-2))
   }

@@ -24,6 +24,10 @@ pub type Cluster {
   pub readonly size: Size,
 }
 
+// Returns how many clusters are worth looking for, in work of this many pairs of terms. Finding n
+// of them takes about n^2 steps.
+pub fn most_for(cells: Int) -> Int { min((cells >> 8).isqrt(), 1 << 12) }
+
 // Returns clusters that have each term just once, in the order of their first terms. It gives up if
 // there are more than about `most`.
 pub fn clusters_of(terms: Terms, most: Int) -> List<Cluster>? {

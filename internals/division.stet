@@ -1,6 +1,8 @@
 // Division with a remainder.
 
+import ./addition
 import ./block_product
+import ./cluster_quotient
 import ./dense_quotient
 import ./layout { Layout }
 import ./long_division
@@ -30,6 +32,34 @@ const fewest_strip_cells = 1 << 22
 pub fn divide(dividend: Terms, divisor: Terms, prime: Modulus) -> (Terms, Terms) {
   require not divisor.is_empty()
 
+  if suits_clusters(dividend, divisor) is some(cells)
+      and cluster_quotient.find(dividend, divisor, cells, prime) is some(start) {
+    return finished(start.0, start.1, divisor, prime)
+  }
+
+  as_a_whole(dividend, divisor, prime)
+}
+
+// Returns about how many pairs of terms the division has, if that's enough to look for clusters.
+fn suits_clusters(dividend: Terms, divisor: Terms) -> Int? {
+  if divisor.size < shortest_for_strips
+      or dividend.size < cluster_quotient.fewest_cells / divisor.size
+      or divisor.degree() > dividend.degree() {
+    return none
+  }
+
+  sampled = sampled_multiples(dividend, divisor.key_in(dividend.layout, 0))
+  cells = dividend.size * sampled / sample_size * divisor.size
+  if cells < cluster_quotient.fewest_cells { none } else { cells }
+}
+
+// Takes a part of the quotient, and what that leaves of the dividend.
+fn finished(found: Terms, rest: Terms, divisor: Terms, prime: Modulus) -> (Terms, Terms) {
+  (more, remainder) = as_a_whole(rest, divisor, prime)
+  (addition.sum(found, :plus, more, prime), remainder)
+}
+
+fn as_a_whole(dividend: Terms, divisor: Terms, prime: Modulus) -> (Terms, Terms) {
   // The order is graded, so no term along the way has a higher degree than the dividend.
   layout = dividend.layout
   if dividend.is_empty() or divisor.degree() > dividend.degree() {
@@ -126,6 +156,21 @@ fn in_strips(dividend: Terms, divisor: Terms, prime: Modulus) -> (Terms, Terms)?
   (found.narrowed(), remainder)
 }
 
+// This is just the first of the two steps. The divisor's degree is at most the dividend's.
+pub fn quotient_alone(dividend: Terms, divisor: Terms, prime: Modulus) -> Terms {
+  widened = (copy divisor).into_layout(dividend.layout)
+  divisible = multiples(dividend, widened.key(0), prime)
+  if suits_strips(dividend, divisor, sampled_multiples(dividend, widened.key(0)), prime)
+      and strip_quotient.find(divisible, widened, prime) is some(found) {
+    return found
+  }
+
+  room = dense_quotient.room_for(divisible.size, divisor.size)
+  widened.with_flat(dividend.layout, (keys, coefficients) => {
+    quotient.find(divisible, keys, coefficients, room, prime)
+  })
+}
+
 fn suits_strips(dividend: Terms, divisor: Terms, sampled: Int, prime: Modulus) -> Bool {
   if divisor.size < shortest_for_strips { return false }
 
@@ -200,7 +245,7 @@ fn sampled_multiples(terms: Terms, key: [u64]) -> Int {
 }
 
 // Returns the terms that a key divides.
-fn multiples(terms: Terms, key: [u64], prime: Modulus) -> Terms {
+pub fn multiples(terms: Terms, key: [u64], prime: Modulus) -> Terms {
   terms.map_parts(terms.layout, (start, end) => {
     var out = Writer.new(terms.layout, prime, min(256, (end - start) / 4))
     terms.each_page(start, end, (page, from, to) => {

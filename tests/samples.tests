@@ -81,6 +81,13 @@ pub fn Sampler.crowd(edit self, count: Int) -> Sample {
   @sum_of(count, highest)
 }
 
+// Returns a few copies of a crowd, which may be far apart or overlap, and some stray terms. They're
+// up to `reach` steps from the constant term.
+pub fn Sampler.scattered(edit self, reach: Int) -> Model {
+  copies = @crowd(20).model.multiply(@sum_of(2, reach).model)
+  copies.add(@sum_of(4, reach).model)
+}
+
 // Uses up to three of the ring's variables, so that the model can work out a basis. They all have
 // the same step, which may be so large that the fields have to widen along the way.
 pub fn Sampler.for_systems(seed: Int) -> Sampler {

@@ -1,0 +1,130 @@
+// Finds the parts of a quotient that are dense, when they or the divisor have far terms.
+//
+// Each cluster of the multiples is divided by the divisor's leading cluster, with their common
+// factors taken out, which makes a plain dense division. That's only a guess at the quotient. But
+// its product with the whole divisor is subtracted, so a wrong guess costs nothing but time.
+
+import ./addition
+import ./block_product
+import ./clusters { Cluster, clusters_of }
+import ./division
+import ./linear
+import ./modular { Modulus }
+import ./multiplication
+import ./ruler { Bounds }
+import ./strip_quotient
+import ./terms { Terms }
+
+// A guess has to save at least this many pairs of terms.
+pub const fewest_cells = 1 << 22
+
+// Returns a part of the quotient, and what's left of the dividend without it. That's none if
+// clusters are no help. `cells` is about how many pairs of terms the division has.
+pub fn find(dividend: Terms, divisor: Terms, cells: Int, prime: Modulus) -> (Terms, Terms)? {
+  parts = try clusters_of(divisor, clusters.most_for(cells))
+  longest = try parts.max_by(cluster => cluster.size)
+  dense = longest.lowered(divisor, longest.corner(), prime)
+  if not (block_product.is_dense(dense) or strip_quotient.suits_divisor(dense)) { return none }
+
+  find_with(
+    dividend,
+    Divisor.new(divisor, parts, prime),
+    clusters.most_for(cells),
+    fewest_cells,
+    prime,
+  )
+}
+
+// `head` is the leading cluster without its corner, and `drop` is how far the others' degrees are
+// below the leading term's, if there are any.
+type Divisor { terms: read Terms, leading: List<Int>, head: Terms, corner: List<Int>, drop: Int? }
+
+fn Divisor.new(terms: Terms, parts: [Cluster], prime: Modulus) -> Divisor {
+  from terms
+
+  corner = parts[0].corner()
+  Divisor {
+    terms,
+    leading: terms.layout.exponents(terms.key(0)),
+    head: parts[0].lowered(terms, corner, prime),
+    corner,
+    drop: parts.get(1).map(next => terms.degree() - next.degree()),
+  }
+}
+
+fn find_with(
+  dividend: Terms,
+  divisor: Divisor,
+  most_clusters: Int,
+  fewest_saved: Int,
+  prime: Modulus,
+) -> (Terms, Terms)? {
+  leading = divisor.terms.key_in(dividend.layout, 0)
+  var found = addition.Total.new(dividend.layout, prime), rest: Terms? = none, round = 0
+  var divisible = division.multiples(dividend, leading, prime)
+  while not divisible.is_empty() and clusters_of(divisible, most_clusters) is some(parts) {
+    decreases divisible.size
+
+    guesses = parts.map(cluster => Guess.new(cluster, divisible, divisor))
+    if guesses is [only] and only.is_plain and divisor.drop is none { break }
+
+    // Each round goes over all that's left, so there can't be very many.
+    round += 1
+    saved = (guesses.map(guess => guess.most_terms).max() else 0.0) * F64(divisor.terms.size)
+    if saved < F64(max(fewest_saved, round * (rest?.size else dividend.size))) { break }
+
+    // A lower cluster may be just a product with the divisor's other clusters, so it has to wait.
+    floor = divisor.drop.map(drop => divisible.degree() - drop) else -1
+    count = 1 + parts[1..].count(cluster => cluster.degree() > floor)
+    var total = addition.Total.new(dividend.layout, prime)
+    for at in 0..count {
+      total.add(guesses[at].quotient(parts[at], divisible, divisor, prime))
+    }
+
+    part = total.finish()
+
+    left = multiplication.subtract_product(rest else dividend, part, divisor.terms, prime)
+    rest = left.into_layout(dividend.layout)
+    found.add(part)
+
+    // If a cluster leaves many multiples behind, its quotient goes on beyond it.
+    most_left = divisible.size - parts[..count].sum(cluster => cluster.size).ceil_div(2)
+    divisible = division.multiples(rest else dividend, leading, prime)
+    if divisible.size > most_left { break }
+  }
+
+  (found.finish(), (try take rest).narrowed())
+}
+
+// `factor` is taken to divide each term of a cluster's quotient.
+type Guess { factor: List<Int>, most_terms: F64, is_plain: Bool }
+
+fn Guess.new(cluster: Cluster, multiples: Terms, divisor: Divisor) -> Guess {
+  (corner, top) = (cluster.corner(), multiples.layout.exponents(multiples.key(cluster.start)))
+
+  // Every multiple has the leading term's exponents, so only a higher one shows a common factor.
+  factor = List.filled_by(corner.size, at => {
+    if corner[at] == divisor.leading[at] { return 0 }
+    min(corner[at] - divisor.corner[at], top[at] - divisor.leading[at])
+  })
+
+  degree = cluster.degree() - divisor.terms.degree() - factor.sum()
+  bounds = Bounds { ..cluster.bounds(multiples), degree }
+  Guess {
+    most_terms: min(bounds.most_terms(), F64(cluster.size)),
+    is_plain: factor.sum() + divisor.corner.sum() == 0,
+    factor,
+  }
+}
+
+fn Guess.quotient(
+  self,
+  cluster: Cluster,
+  multiples: Terms,
+  divisor: Divisor,
+  prime: Modulus,
+) -> Terms {
+  common = List.filled_by(@factor.size, at => @factor[at] + divisor.corner[at])
+  lowered = division.quotient_alone(cluster.lowered(multiples, common, prime), divisor.head, prime)
+  linear.times_term(lowered, multiples.layout.packed(@factor), 1, multiples.layout, prime)
+}
