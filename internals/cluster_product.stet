@@ -66,12 +66,12 @@ fn Factor.outline(self, layout: Layout) -> List<u64> {
   places.sorted().flat_map(at => @terms.key_in(layout, at))
 }
 
-pub type Product { factors: [Factor], pairs: List<Pair> }
+pub type Product { factors: [Factor], pairs: List<Pair>, cells_per_term: Size }
 
 // Two clusters' product, which is measured from the sum of their corners.
-type Pair { strips: strip_product.Product, corner: List<Int>, most_terms: F64 }
+type Pair { strips: strip_product.Product, corner: List<Int> }
 
-// Returns none if it's no better than the other methods. There are two factors.
+// Returns none if it's no better than the other methods. There are two factors, the shorter first.
 pub fn Product.of(factors: [Factor], prime: Modulus) -> Product? {
   if factors.all(factor => factor.is_plain()) { return none }
 
@@ -93,13 +93,38 @@ fn Product.new(factors: [Factor], prime: Modulus) -> Product? {
       var strips = try strip_product.Product.cut(rows, columns, count, prime)
       strips.keep_strips(count, prime)
       (first, second) = (row.corner(), column.corner())
-      corner = List.filled_by(first.size, at => first[at] + second[at])
-      most_terms = min(rows.bounds().times(columns.bounds()).most_terms(), F64(strips.cells()))
-      pairs.push(Pair { strips, corner, most_terms })
+      pairs.push(Pair { strips, corner: List.filled_by(first.size, at => first[at] + second[at]) })
     }
   }
 
-  Product { factors, pairs }
+  Product { factors, pairs, cells_per_term: cells_per_term(a.terms, b.terms) }
+}
+
+// Returns about how many pairs of terms land on one term of a product, up to `merging_cost`.
+fn cells_per_term(rows: Terms, columns: Terms) -> Size {
+  layout = rows.layout.for_degree(rows.degree() + columns.degree())
+  counts = List.filled_by(5, sample => {
+    (row, column) = ((2 * sample + 1) * rows.size / 10, (2 * sample + 1) * columns.size / 10)
+    key = product_key(rows.key_in(layout, row), columns.key_in(layout, column), layout)
+    var count: Size = 0
+    for later in 0..rows.size {
+      other = rows.key_in(layout, (row + later) % rows.size)
+      end = columns.count_from_times(other, key, layout)
+      if end > 0 and product_key(other, columns.key_in(layout, end - 1), layout) == key {
+        count += 1
+      }
+
+      if count == merging_cost { break }
+    }
+
+    count
+  })
+
+  counts.sorted()[2]
+}
+
+fn product_key(a: [u64], b: [u64], layout: Layout) -> List<u64> {
+  List.filled_by(a.size, at => layout.format.product(a[at], b[at]))
 }
 
 fn Product.cells(self) -> Int { @factors[0].terms.size * @factors[1].terms.size }
@@ -107,8 +132,8 @@ fn Product.cells(self) -> Int { @factors[0].terms.size * @factors[1].terms.size 
 pub fn Product.cost(self) -> F64 {
   (a, b) = (@factors[0], @factors[1])
   stray_cells = a.strays.size * b.terms.size + b.strays.size * a.terms.size
-  F64(merging_cost * stray_cells)
-    + @pairs.sum(pair => pair.strips.cost() + F64(merging_cost) * pair.most_terms)
+  merged = stray_cells + @cells() / @cells_per_term
+  F64(merging_cost) * F64(merged) + @pairs.sum(pair => pair.strips.cost())
 }
 
 pub fn Product.work_out(self, target: Target) -> Terms {

@@ -103,8 +103,12 @@ fn Guess.new(cluster: Cluster, multiples: Terms, divisor: Divisor) -> Guess {
   (corner, top) = (cluster.corner(), multiples.layout.exponents(multiples.key(cluster.start)))
 
   // Every multiple has the leading term's exponents, so only a higher one shows a common factor.
+  // One that's just a little higher may only show that some terms have cancelled.
   factor = List.filled_by(corner.size, at => {
-    if corner[at] == divisor.leading[at] { return 0 }
+    if corner[at] - divisor.leading[at] <= (divisor.leading[at] - divisor.corner[at]) / 8 {
+      return 0
+    }
+
     min(corner[at] - divisor.corner[at], top[at] - divisor.leading[at])
   })
 

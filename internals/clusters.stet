@@ -8,10 +8,17 @@ import ./modular { Modulus }
 import ./ruler { Bounds }
 import ./terms { Terms, Writer, buffer_terms }
 
-// Clusters are further apart than this many times the usual distance between neighboring terms.
-const gap_in_steps = 16
+// A cluster may have a gap of this many times the usual distance from a term to its nearest, or of
+// half its own width. Any more would let strays widen it in variables that it hardly has.
+const gap_in_steps = 3
 
-const sample_size = 31
+// That's judged by a few terms. Each is compared with several that follow it, since other clusters'
+// terms may come in between.
+const distance_samples = 9
+const terms_compared = 32
+
+// This many terms are looked at to see which variables vary.
+const variety_samples = 64
 
 // `low` and `high` have the least and the greatest value of each field, in the terms' own layout.
 // The cluster is all the terms within those. They're from `start` up to `end`, maybe among others.
@@ -52,7 +59,7 @@ pub fn clusters_of(terms: Terms, most: Int) -> List<Cluster>? {
   // Boxes may have grown into each other.
   var apart = List<Cluster>()
   while found.pop() is some(cluster) {
-    place = apart.find_where(other => other.is_near(cluster.low, cluster.high, reach)) else {
+    place = apart.find_where(other => other.meets(cluster, reach)) else {
       apart.push(cluster)
       continue
     }
@@ -66,29 +73,56 @@ pub fn clusters_of(terms: Terms, most: Int) -> List<Cluster>? {
   apart
 }
 
-// Returns a word whose every field has the widest gap that a cluster may have.
-fn reach_of(terms: Terms) -> u64 {
-  (layout, format) = (terms.layout, terms.layout.format)
-  count = min(sample_size, max(0, terms.size - 1))
-  distances = List.filled_by(count, sample => {
-    at = (2 * sample + 1) * (terms.size - 1) / (2 * count)
-    (a, b) = (layout.exponents(terms.key(at)), layout.exponents(terms.key(at + 1)))
-    List.filled_by(a.size, variable => (a[variable] - b[variable]).abs()).max() else 0
+// Returns the gap that even a narrow cluster may have in each field. There's none in a variable
+// that nearly all the terms agree on, or a low stray would give the cluster another dimension.
+fn reach_of(terms: Terms) -> List<u64> {
+  layout = terms.layout
+  gap = u64(min(i128(usual_distance(terms)) * gap_in_steps, layout.format.capacity()))
+  samples = spread(terms.size, variety_samples).map(at => layout.exponents(terms.key(at)))
+  var reach = layout.constant_key()
+  reach[0] = gap * layout.degree_field().unit()
+  for variable, field in layout.fields() {
+    if samples.all(sample => sample[variable] == samples[0][variable]) { continue }
+    reach[field.word] += gap * field.unit()
+  }
+
+  reach
+}
+
+fn usual_distance(terms: Terms) -> Int {
+  distances = spread(max(0, terms.size - 1), distance_samples).map(at => {
+    own = terms.layout.exponents(terms.key(at))
+    to_others = List.filled_by(min(terms_compared, terms.size - 1 - at), later => {
+      other = terms.layout.exponents(terms.key(at + 1 + later))
+      List.filled_by(own.size, variable => (own[variable] - other[variable]).abs()).max() else 0
+    })
+
+    to_others.min() else 0
   })
 
-  usual = distances.sorted().get(count / 4) else 0
-  ones = format.guards >> (format.width - 1)
-  ones * u64(min(i128(usual) * gap_in_steps, format.capacity()))
+  distances.sorted().get(distances.size / 2) else 0
+}
+
+// Returns up to `most` numbers below `end`. Their steps vary, or they might all fall at the same
+// place in a box's rows.
+fn spread(end: Size, most: Size) -> List<Size> {
+  if end <= most { return List<Size>.filled_by(end, at => at) }
+  List<Size>.filled_by(most, at => Int((u64(at + 1) *% 0x9e37_79b9_7f4a_7c15).mul_high(u64(end))))
 }
 
 // Whether another box comes within reach of this one in every field.
-inline fn Cluster.is_near(self, low: [u64], high: [u64], reach: u64) -> Bool {
+inline fn Cluster.is_near(self, low: [u64], high: [u64], reach: [u64]) -> Bool {
   format = @layout.format
   every at in 0..low.size {
     above = format.common_multiple(low[at], @high[at]) - @high[at]
     below = format.common_multiple(@low[at], high[at]) - high[at]
-    format.divides(above + below, reach)
+    half_width = ((@high[at] - @low[at]) >> 1) & ~format.guards
+    format.divides(above + below, format.common_multiple(half_width, reach[at]))
   }
+}
+
+fn Cluster.meets(self, other: Cluster, reach: [u64]) -> Bool {
+  @is_near(other.low, other.high, reach) or other.is_near(@low, @high, reach)
 }
 
 inline fn Cluster.include(edit self, low: [u64], high: [u64], start: Size, end: Size, size: Size) {

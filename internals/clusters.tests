@@ -26,18 +26,19 @@ test "each term is in just one cluster, and is that cluster's corner times one w
   }
 }
 
-// The polynomial is (x + y + 1)^9 times one text, plus another.
+// The polynomial is (x + y + 1)^60 times one text, plus another.
 fn sizes(factor: Str, strays: Str) -> Text {
-  ring = Ring.new(101, ["x", "y"])
-  f = ring.parse("x + y + 1").power(9).multiply(ring.parse(factor)).add(ring.parse(strays))
-  clusters = clusters_of(packed(Model.of(101, f.terms()), 2), 4) else return "too many"
+  ring = Ring.new(101, ["x", "y", "z"])
+  f = ring.parse("x + y + 1").power(60).multiply(ring.parse(factor)).add(ring.parse(strays))
+  clusters = clusters_of(packed(Model.of(101, f.terms()), 3), 4) else return "too many"
   "{clusters.map(cluster => cluster.size)}"
 }
 
 test sizes {
-  "1", "x^20"                              => "[56]"
-  "1", "x^101 + y^101"                     => "[1, 1, 55]"
-  "x^1000*y^1000", "x^2005 + 1"            => "[55, 1, 1]"
-  "x^1000 + y^1000", "0"                   => "[55, 55]"
-  "1", "x^100 + x^200 + x^300 + x^400 + 1" => "too many"
+  "1", "x^62"                          => "[1892]"
+  "1", "x^101 + y^101"                 => "[1, 1, 1891]"
+  "1", "z"                             => "[1891, 1]"
+  "x^1000*y^1000", "x^2005 + 1"        => "[1891, 1, 1]"
+  "x^1000 + y^1000", "0"               => "[1891, 1891]"
+  "1", "x^100 + x^200 + x^300 + x^400" => "too many"
 }

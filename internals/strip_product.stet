@@ -67,7 +67,7 @@ pub fn Product.keep_strips(edit self, shares: Size, prime: Modulus) {
   @columns.keep(most_kept_bytes / shares, prime)
 }
 
-pub fn Product.cells(self) -> Int { @rows.source.size() * @columns.source.size() }
+fn Product.cells(self) -> Int { @rows.source.size() * @columns.source.size() }
 
 pub fn Product.width(self) -> Size { 1 << @rows.bits }
 
