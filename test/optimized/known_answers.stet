@@ -39,4 +39,23 @@ fn check_far_terms() {
   check_division(product, raised, u)
 }
 
-fn main() { check_far_terms() }
+fn check_long_quotients() {
+  plane = Ring.new(prime, ["x", "y"])
+  (power, divisor) = (plane.parse("x^1000"), plane.parse("x + y + 1").power(62))
+  division = timed("division of x^1000", most_cpu, () => power.divide(divisor))
+  check(summary(division.quotient) == (441_330, 29_828))
+  check(summary(division.remainder) == (60_171, 22_939))
+  form = timed("normal form of x^1000", most_cpu, () => plane.ideal([divisor]).normal_form(power))
+  check(form == division.remainder)
+
+  space = Ring.new(prime, ["x", "y", "z"])
+  (lower, wider) = (space.parse("x^150"), space.parse("x + y + z + 1").power(20))
+  other = timed("division of x^150", most_cpu, () => lower.divide(wider))
+  check(summary(other.quotient) == (383_306, 14_717))
+  check(summary(other.remainder) == (201_970, 24_381))
+}
+
+fn main() {
+  check_long_quotients()
+  check_far_terms()
+}
