@@ -8,8 +8,10 @@ import ./layout { Layout }
 import ./long_division
 import ./modular { Modulus }
 import ./multiplication
+import ./order { variables_in }
 import ./page { Page }
 import ./quotient
+import ./ruler { Bounds }
 import ./short_division
 import ./strip_quotient
 import ./terms { Terms, Writer }
@@ -27,6 +29,11 @@ const shortest_for_guess = 1 << 10
 // Strips need a divisor of this many terms, and this many pairs of its terms and the quotient's.
 const shortest_for_strips = 32
 const fewest_strip_cells = 1 << 22
+
+// A quotient is long if it has this many times as many terms as its dividend, and this many pairs
+// with the divisor's besides.
+const outgrowth = 4
+const fewest_long_cells = 1 << 20
 
 // Returns the quotient and the remainder. Every method gives the same answer.
 pub fn divide(dividend: Terms, divisor: Terms, prime: Modulus) -> (Terms, Terms) {
@@ -143,9 +150,48 @@ fn in_two_steps(
   room: fn(Size) -> Size,
 ) -> (Terms, Terms) {
   divisible = multiples(dividend, keys[..dividend.layout.words], prime)
-  found = quotient.find(divisible, keys, coefficients, room(divisible.size), prime)
+  found = from_multiples(divisible, divisor, keys, coefficients, room(divisible.size), prime)
   remainder = multiplication.subtract_product(dividend, found, divisor, prime)
   (found.narrowed(), remainder)
+}
+
+// Finds a quotient term by term. If it turns out far longer than its multiples, it's begun again in
+// strips.
+fn from_multiples(
+  divisible: Terms,
+  divisor: Terms,
+  keys: [u64],
+  coefficients: [u64],
+  room: Size,
+  prime: Modulus,
+) -> Terms {
+  if may_have_long_quotient(divisible, divisor) {
+    most_terms = long_quotient(divisible, divisor)
+    if quotient.find(divisible, keys, coefficients, room, prime, most_terms) is some(found) {
+      return found
+    }
+
+    widened = (copy divisor).into_layout(divisible.layout)
+    if strip_quotient.find_long(divisible, widened, prime) is some(found) { return found }
+  }
+
+  quotient.find(divisible, keys, coefficients, room, prime) else panic("it has no limit")
+}
+
+// Returns how many terms a quotient needs to be long.
+fn long_quotient(dividend: Terms, divisor: Terms) -> Int {
+  outgrowth * dividend.size + fewest_long_cells / divisor.size
+}
+
+// With a dense divisor, even one multiple can lead to every term that the quotient's degree allows.
+fn may_have_long_quotient(dividend: Terms, divisor: Terms) -> Bool {
+  // Small divisions can't afford to look at the variables.
+  degree = dividend.degree() - divisor.degree()
+  if divisor.size < shortest_for_strips or degree < (1 << 10) / divisor.size { return false }
+
+  highest = variables_in(divisor).map(is_there => if is_there { degree } else { 0 })
+  Bounds { degree, highest, step: 1 }.most_terms() > F64(long_quotient(dividend, divisor))
+    and (strip_quotient.suits_divisor(divisor) or block_product.is_dense(divisor))
 }
 
 // This is the same two steps, for a dense divisor.
@@ -167,7 +213,7 @@ pub fn quotient_alone(dividend: Terms, divisor: Terms, prime: Modulus) -> Terms 
 
   room = dense_quotient.room_for(divisible.size, divisor.size)
   widened.with_flat(dividend.layout, (keys, coefficients) => {
-    quotient.find(divisible, keys, coefficients, room, prime)
+    from_multiples(divisible, divisor, keys, coefficients, room, prime)
   })
 }
 
@@ -218,6 +264,7 @@ fn by_subtraction(
 // The first step keeps each key that it meets. So it needs there to be few, or each to be met
 // often, as they are if the dividend isn't much longer than the divisor.
 fn suits_two_steps(dividend: Terms, divisor: Terms, sampled: Int) -> Bool {
+  if may_have_long_quotient(dividend, divisor) { return true }
   if divisor.size < shortest_for_two_steps or dividend.size <= sample_size { return false }
   sampled < sample_size / 4
     or (divisor.size > sample_size and dividend.size < 6 * divisor.size)

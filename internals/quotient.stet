@@ -13,19 +13,21 @@ import ./terms { Terms, Writer }
 import ./word { hash }
 
 // `multiples` has the dividend's terms that the leading term divides, and the divisor's keys are in
-// its layout. So is the result. Keys aren't hashed if they fit in a table of `room` slots.
+// its layout. So is the result. Keys aren't hashed if they fit in a table of `room` slots. If they
+// are, it gives up on a quotient of more than `most_terms`.
 pub fn find(
   multiples: Terms,
   keys: [u64],
   coefficients: [u64],
   room: Size,
   prime: Modulus,
-) -> Terms {
+  most_terms: Int = Int.max_value(),
+) -> Terms? {
   if multiples.is_empty() { return multiples }
   if multiples.layout.words == 1 {
-    merged<1>(multiples, keys, coefficients, room, prime)
+    merged<1>(multiples, keys, coefficients, room, prime, most_terms)
   } else {
-    merged<0>(multiples, keys, coefficients, room, prime)
+    merged<0>(multiples, keys, coefficients, room, prime, most_terms)
   }
 }
 
@@ -35,7 +37,8 @@ fn merged<fixed>(
   coefficients: [u64],
   room: Size,
   prime: Modulus,
-) -> Terms {
+  most_terms: Int,
+) -> Terms? {
   layout = multiples.layout
   words = layout.words_as<fixed>()
   tail = Tail<fixed>.new(keys, coefficients, layout, prime)
@@ -45,7 +48,7 @@ fn merged<fixed>(
   }
 
   var pending = Pending<fixed>.new(layout), out = Writer.new(layout, prime, multiples.size)
-  var scratch = layout.constant_key(), at = 0
+  var scratch = layout.constant_key(), at = 0, found = 0
   edit key = scratch[..words]
   while at < multiples.size or not pending.is_empty() {
     var total: u64 = 0
@@ -63,6 +66,8 @@ fn merged<fixed>(
     }
 
     if total == 0 { continue }
+    if found == most_terms { return none }
+    found += 1
 
     for word in 0..words { key[word] = layout.format.quotient(key[word], keys[word]) }
     coefficient = tail.inverse.times(total, prime)

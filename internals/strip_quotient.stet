@@ -52,6 +52,15 @@ pub fn find(multiples: Terms, divisor: Terms, prime: Modulus) -> Terms? {
   })
 }
 
+// This is `find` for a quotient that's known to be far longer than its multiples. Those say nothing
+// about its strips, which are taken to be as long as the divisor's.
+pub fn find_long(multiples: Terms, divisor: Terms, prime: Modulus) -> Terms? {
+  find_with(multiples, divisor, prime, ruler => {
+    most = divisor.size / fewest_cells.isqrt()
+    Strips.narrowest(Source { terms: divisor }, ruler, fewest_bits, most)?.bits
+  })
+}
+
 // `bits_for` chooses the width of the strips, or gives up.
 pub fn find_with(
   multiples: Terms,
