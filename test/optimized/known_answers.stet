@@ -55,7 +55,18 @@ fn check_long_quotients() {
   check(summary(other.remainder) == (201_970, 24_381))
 }
 
+fn check_linear_values() {
+  ring = Ring.new(prime, ["x", "y"])
+  series = ring.parse("x^3001").divide(ring.parse("x - 1")).quotient
+  (plain, scaled) = (ring.parse("x + y + 1"), ring.parse("3*x + 5*y - 7"))
+  first = summary(timed("substitution", most_cpu, () => series.substitute("x", plain)))
+  check(first == (4_504_501, 24_966))
+  second = summary(timed("substitution", most_cpu, () => series.substitute("x", scaled)))
+  check(second.1 == 27_369)
+}
+
 fn main() {
+  check_linear_values()
   check_long_quotients()
   check_far_terms()
 }
