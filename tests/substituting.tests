@@ -154,3 +154,30 @@ fn substituted_within(limit: Duration, all: [Polynomial], value: Polynomial) -> 
   limits = tasks.Limits { cpu: :total(limit) }
   tasks.isolated(limits: limits, () => all.map(f => f.substitute("x", value)))
 }
+
+// The terms fill a line in some direction, as powers of x do, or a homogeneous polynomial's terms.
+// The answers have at most about 200,000 terms.
+test "substituting a linear value in a line of terms takes time in proportion to the answer" {
+  set_time_limit(120s)
+  ring = Ring.new(each(1009, largest_prime), ["x", "y", "z", "w"])
+  (text, partner, count) = each(
+    ("x + y + 1", "1", 600),
+    ("3*y - 5*z + 7", "1", 600),
+    ("2*x + 3*y + 4*z + 5", "1", 100),
+    ("2*x - y + 3", "y", 600),
+    ("x + 2*y - z", "z", 600),
+    ("y + 2*z + 3*w", "y", 600),
+  )
+  var rng = random.new(count)
+  (value, step) = (ring.parse(text), each(1, 3))
+  f = ring.parse(
+    List
+      .filled_by(count / step, at => {
+        "{rng.between(1, 1000)}*x^{at * step}*{if partner == "1" { "1" } else { "{partner}^{count - at * step}" }}"
+      })
+      .join(" + ")
+  )
+
+  answer = substituted_within(1s, [f], value)[0]
+  expect answer.evaluate([2, 3, 5, 7]) == f.evaluate([value.evaluate([2, 3, 5, 7]), 3, 5, 7])
+}
