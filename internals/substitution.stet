@@ -9,8 +9,9 @@ import ./modular { Modulus }
 import ./multinomial
 import ./multiplication { power, product }
 import ./pile { Pile }
+import ./shifting
 import ./target { Target }
-import ./terms { Terms }
+import ./terms { Terms, Writer }
 
 // One step of Horner's rule covers as many powers as it can without the value's passing this many
 // terms. A longer step has more products to add up, but the total is rewritten less often.
@@ -92,6 +93,15 @@ pub fn substitute(a: Terms, variable: Size, value: Terms, degree: Degree, prime:
     return sum_of_products(powers, take_factors(edit groups), target).narrowed()
   }
 
+  if value.size >= 3
+      and value.degree() == 1
+      and shifting.best_term(groups, variable, value, prime) is some(term) {
+    groups.clear()
+
+    // allow(may-not-terminate): Both steps have values with fewer terms than this one.
+    return in_two_steps(a, variable, value, term, prime)
+  }
+
   highest = groups.first()?.exponent else return a
   var place = 1
   while highest / place >= Int(prime) { place *= Int(prime) }
@@ -100,6 +110,15 @@ pub fn substitute(a: Terms, variable: Size, value: Terms, degree: Degree, prime:
   horner.sum(edit groups, place).narrowed() catch TooManyPairs(_) {
     group_by_group(split_by_power(a, variable, prime), value, target)
   }
+}
+
+// Adds one term of a linear value to the variable, and then substitutes the rest of the value.
+fn in_two_steps(a: Terms, variable: Size, value: Terms, term: Terms, prime: Modulus) -> Terms {
+  var own = Writer.new(value.layout, prime, 1)
+  own.push(value.layout.key_of(variable), 1)
+  shifted =
+    substitute(a, variable, addition.sum(own.finish(), :plus, term, prime), a.degree(), prime)
+  substitute(shifted, variable, addition.sum(value, :minus, term, prime), shifted.degree(), prime)
 }
 
 // Horner's rule gains where the groups' terms merge. Where they don't, it goes over a long total
