@@ -67,7 +67,7 @@ pub fn Race.take_turn(
   @next_turn = 2 * @work
   var squaring = @squaring.take() else Squaring.new(dividend, divisors, prime)
   work_left = if squaring.is_finite { @work * odds_if_finite } else { @work / odds_against }
-  var turn = Turn { divisors, prime, work_left }
+  var turn = Turn { divisors, prime, work_left, most_pairs: @work }
   squaring.finish(edit turn) catch TurnOver(_) {
     @squaring = squaring
     return none
@@ -163,7 +163,9 @@ fn merged(take parts: List<Part>, prime: Modulus) -> List<Part> {
   sums
 }
 
-type Turn { divisors: [read Terms], prime: Modulus, work_left: i128 }
+// Where the remainders are very long, a division may soon finish although one product would take
+// longer. So a product has to wait until the division has done as much, which is `most_pairs`.
+type Turn { divisors: [read Terms], prime: Modulus, work_left: i128, most_pairs: Int }
 
 type TurnOver {}
 
@@ -174,7 +176,9 @@ fn Turn.spend(edit self, work: i128) fails TurnOver {
 
 // Returns the remainder of a product.
 fn Turn.product(edit self, a: Terms, b: Terms) -> Terms fails TurnOver {
-  @spend(work_per_product + i128(a.size) * b.size)
+  pairs = i128(a.size) * b.size
+  if pairs > @most_pairs { fail TurnOver {} }
+  @spend(work_per_product + pairs)
   @remainder(multiplication.product(a, b, @prime))
 }
 

@@ -17,7 +17,7 @@ test "squaring gives the model's normal form, wherever its turns end" (seed: Int
 
   var squaring = Squaring.new(packed(dividend, variables), divisors, prime), work = 1000
   loop {
-    var turn = Turn { divisors, prime, work_left: work }
+    var turn = Turn { divisors, prime, work_left: work, most_pairs: work / 100 }
     form = squaring.finish(edit turn) catch TurnOver(_) {
       work += work / 4
       continue

@@ -172,3 +172,12 @@ test "a system is quick if high powers are among the equations that make it fini
   (a, b) = (1_000_000_000_000_000_005, 5_000_000_000)
   expect quick_basis(101, "x^{a} - 1, x^{b} - 1") == "x^5 - 1"
 }
+
+// Squaring would have 100 million pairs of terms in each product.
+test "a normal form that division soon finds doesn't wait for long squares" {
+  ring = Ring.new(largest_prime, ["x"])
+  (member, power) = (ring.parse("x^10000 - x^9999 - 1"), ring.parse("x^300000"))
+  ideal = ring.ideal([member])
+  form = tasks.isolated(limits: tasks.Limits { cpu: :total(1s) }, () => ideal.normal_form(power))
+  expect form == power.divide(member).remainder
+}
