@@ -86,13 +86,20 @@ pub fn Strips.narrowest(
 pub inline fn Strips.count(self) -> Size { @numbers.size }
 
 pub fn Strips.load(self, at: Int, edit strip: Strip) {
+  match @source.cluster {
+    some(cluster) => @load_where(at, edit strip, key => cluster.has(key))
+    none => @load_where(at, edit strip, _ => true)
+  }
+}
+
+inline fn Strips.load_where(self, at: Int, edit strip: Strip, is_own: fn([u64]) -> Bool) {
   words = @source.terms.layout.words
   origin = (Int(@numbers[at]) << @bits) - @offset
   strip.clear()
   @source.terms.each_page(@starts[at], @starts[at + 1], (page, from, to) => {
     for term in from..to {
       key = page.keys.chunk(term, words)
-      if @source.has(key) {
+      if is_own(key) {
         strip.push(@gauge.position(key) - origin, page.coefficient(term))
       }
     }

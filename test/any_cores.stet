@@ -51,6 +51,12 @@ fn calculate(prime: Int) {
   report("a product of strips", series.multiply(short))
   report_division("a long dense", series, short.power(2))
 
+  far = dense.multiply(ring.parse("v^100000*y^100000 + 1")).add(ring.parse("w^7 + z^90000"))
+  scattered = far.multiply(far)
+  report("a product of clusters", scattered)
+  report_division("a scattered", scattered, far)
+  report_division("one term's", ring.parse("x^300"), ring.parse("x + y + 1").power(20))
+
   system = katsura(5, prime)
   ideal = system[0].ring.ideal(system)
   for member in ideal.basis() { report("a basis", member) }
