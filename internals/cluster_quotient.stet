@@ -2,7 +2,7 @@
 //
 // Each cluster of the multiples is divided by the divisor's leading cluster, with their common
 // factors taken out, which makes a plain dense division. That's only a guess at the quotient. But
-// its product with the whole divisor is subtracted, so a wrong guess costs nothing but time.
+// its product with the whole divisor is subtracted, so a wrong guess can't change the answer.
 
 import ./addition
 import ./block_product
@@ -76,13 +76,7 @@ fn find_with(
     // A lower cluster may be just a product with the divisor's other clusters, so it has to wait.
     floor = divisor.drop.map(drop => divisible.degree() - drop) else -1
     count = 1 + parts[1..].count(cluster => cluster.degree() > floor)
-    var total = addition.Total.new(dividend.layout, prime)
-    for at in 0..count {
-      total.add(guesses[at].quotient(parts[at], divisible, divisor, prime))
-    }
-
-    part = total.finish()
-
+    part = guessed_part(guesses[..count], divisible, divisor, prime) else break
     left = multiplication.subtract_product(rest else dividend, part, divisor.terms, prime)
     rest = left.into_layout(dividend.layout)
     found.add(part)
@@ -97,9 +91,11 @@ fn find_with(
 }
 
 // `factor` is taken to divide each term of a cluster's quotient.
-type Guess { factor: List<Int>, most_terms: F64, is_plain: Bool }
+type Guess { cluster: read Cluster, factor: List<Int>, most_terms: F64, is_plain: Bool }
 
 fn Guess.new(cluster: Cluster, multiples: Terms, divisor: Divisor) -> Guess {
+  from cluster
+
   (corner, top) = (cluster.corner(), multiples.layout.exponents(multiples.key(cluster.start)))
 
   // Every multiple has the leading term's exponents, so only a higher one shows a common factor.
@@ -115,20 +111,23 @@ fn Guess.new(cluster: Cluster, multiples: Terms, divisor: Divisor) -> Guess {
   degree = cluster.degree() - divisor.terms.degree() - factor.sum()
   bounds = Bounds { ..cluster.bounds(multiples), degree }
   Guess {
+    cluster,
     most_terms: min(bounds.most_terms(), F64(cluster.size)),
     is_plain: factor.sum() + divisor.corner.sum() == 0,
     factor,
   }
 }
 
-fn Guess.quotient(
-  self,
-  cluster: Cluster,
-  multiples: Terms,
-  divisor: Divisor,
-  prime: Modulus,
-) -> Terms {
-  common = List.filled_by(@factor.size, at => @factor[at] + divisor.corner[at])
-  lowered = division.quotient_alone(cluster.lowered(multiples, common, prime), divisor.head, prime)
-  linear.times_term(lowered, multiples.layout.packed(@factor), 1, multiples.layout, prime)
+// Returns none if a cluster's quotient is long. It may be huge, and only cancel with another's.
+fn guessed_part(guesses: [Guess], multiples: Terms, divisor: Divisor, prime: Modulus) -> Terms? {
+  layout = multiples.layout
+  var total = addition.Total.new(layout, prime)
+  for guess in guesses {
+    common = List.filled_by(layout.variables, at => guess.factor[at] + divisor.corner[at])
+    lowered = guess.cluster.lowered(multiples, common, prime)
+    found = try division.quotient_unless_long(lowered, divisor.head, prime)
+    total.add(linear.times_term(found, layout.packed(guess.factor), 1, layout, prime))
+  }
+
+  total.finish()
 }

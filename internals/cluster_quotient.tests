@@ -15,7 +15,7 @@ fn guessed(dividend: Model, divisor: Model, variables: Size) -> (Model, Model)? 
 
 test "whatever is guessed, its product and what's left add up to the dividend" (seed: Int) {
   var sampler = Sampler.crowded(seed)
-  reach = each(40, 1 << 36)
+  reach = if sampler.point()[0] % 2 == 0 { 40 } else { 1 << 36 }
   (quotient, divisor) = (sampler.scattered(reach), sampler.scattered(reach))
   if quotient.is_zero() or divisor.is_zero() { return }
 

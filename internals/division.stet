@@ -167,15 +167,14 @@ fn from_multiples(
 ) -> Terms {
   if may_have_long_quotient(divisible, divisor) {
     most_terms = long_quotient(divisible, divisor)
-    if quotient.find(divisible, keys, coefficients, room, prime, most_terms) is some(found) {
-      return found
-    }
+    start = quotient.find(divisible, keys, coefficients, room, prime, most_terms)
+    if start.size <= most_terms { return start }
 
     widened = (copy divisor).into_layout(divisible.layout)
     if strip_quotient.find_long(divisible, widened, prime) is some(found) { return found }
   }
 
-  quotient.find(divisible, keys, coefficients, room, prime) else panic("it has no limit")
+  quotient.find(divisible, keys, coefficients, room, prime)
 }
 
 // Returns how many terms a quotient needs to be long.
@@ -202,19 +201,29 @@ fn in_strips(dividend: Terms, divisor: Terms, prime: Modulus) -> (Terms, Terms)?
   (found.narrowed(), remainder)
 }
 
-// This is just the first of the two steps. The divisor's degree is at most the dividend's.
-pub fn quotient_alone(dividend: Terms, divisor: Terms, prime: Modulus) -> Terms {
+// This is just the first of the two steps, and gives up on a long quotient. The divisor's degree is
+// at most the dividend's.
+pub fn quotient_unless_long(dividend: Terms, divisor: Terms, prime: Modulus) -> Terms? {
   widened = (copy divisor).into_layout(dividend.layout)
   divisible = multiples(dividend, widened.key(0), prime)
-  if suits_strips(dividend, divisor, sampled_multiples(dividend, widened.key(0)), prime)
-      and strip_quotient.find(divisible, widened, prime) is some(found) {
-    return found
+  most_terms = long_quotient(divisible, divisor)
+  by_strips = if suits_strips(
+    dividend,
+    divisor,
+    sampled_multiples(dividend, widened.key(0)),
+    prime,
+  ) {
+    strip_quotient.find(divisible, widened, prime, most_terms)
+  } else {
+    none
   }
 
   room = dense_quotient.room_for(divisible.size, divisor.size)
-  widened.with_flat(dividend.layout, (keys, coefficients) => {
-    from_multiples(divisible, divisor, keys, coefficients, room, prime)
+  found = by_strips else widened.with_flat(dividend.layout, (keys, coefficients) => {
+    quotient.find(divisible, keys, coefficients, room, prime, most_terms)
   })
+
+  if found.size > most_terms { none } else { found }
 }
 
 fn suits_strips(dividend: Terms, divisor: Terms, sampled: Int, prime: Modulus) -> Bool {

@@ -30,7 +30,7 @@ fn Method.divide(self, dividend: Terms, divisor: Terms, prime: Modulus) -> (Term
     :narrow_strips | :wide_strips => {
       (given, widened) = (multiples(dividend, leading, prime), (copy divisor).into_layout(layout))
       bits = if self is :narrow_strips { 2 } else { 7 }
-      found = try strip_quotient.find_with(given, widened, prime, _ => bits)
+      found = try strip_quotient.find_with(given, widened, prime, Int.max_value(), _ => bits)
       rest = multiplication.subtract_product(dividend, found, divisor, prime)
       (found.narrowed(), rest)
     }

@@ -13,8 +13,8 @@ import ./terms { Terms, Writer }
 import ./word { hash }
 
 // `multiples` has the dividend's terms that the leading term divides, and the divisor's keys are in
-// its layout. So is the result. Keys aren't hashed if they fit in a table of `room` slots. If they
-// are, it gives up on a quotient of more than `most_terms`.
+// its layout. So is the result. Keys aren't hashed if they fit in a table of `room` slots. It may
+// stop early once it has more than `most_terms`.
 pub fn find(
   multiples: Terms,
   keys: [u64],
@@ -22,7 +22,7 @@ pub fn find(
   room: Size,
   prime: Modulus,
   most_terms: Int = Int.max_value(),
-) -> Terms? {
+) -> Terms {
   if multiples.is_empty() { return multiples }
   if multiples.layout.words == 1 {
     merged<1>(multiples, keys, coefficients, room, prime, most_terms)
@@ -38,7 +38,7 @@ fn merged<fixed>(
   room: Size,
   prime: Modulus,
   most_terms: Int,
-) -> Terms? {
+) -> Terms {
   layout = multiples.layout
   words = layout.words_as<fixed>()
   tail = Tail<fixed>.new(keys, coefficients, layout, prime)
@@ -66,7 +66,7 @@ fn merged<fixed>(
     }
 
     if total == 0 { continue }
-    if found == most_terms { return none }
+    if found > most_terms { break }
     found += 1
 
     for word in 0..words { key[word] = layout.format.quotient(key[word], keys[word]) }

@@ -43,9 +43,15 @@ fn has_strips_of(mean_terms: Int, terms: Terms) -> Bool {
 }
 
 // `multiples` has the dividend's terms that the leading term divides. The divisor is in its layout,
-// and so is the result. That's none if the terms are too far apart.
-pub fn find(multiples: Terms, divisor: Terms, prime: Modulus) -> Terms? {
-  find_with(multiples, divisor, prime, ruler => {
+// and so is the result. That's none if the terms are too far apart. It may stop early once it has
+// more than `most_terms`.
+pub fn find(
+  multiples: Terms,
+  divisor: Terms,
+  prime: Modulus,
+  most_terms: Int = Int.max_value(),
+) -> Terms? {
+  find_with(multiples, divisor, prime, most_terms, ruler => {
     columns = try Strips.narrowest(Source { terms: divisor }, ruler, fewest_bits, divisor.size)
     most_rows = multiples.size * divisor.size / (fewest_cells * columns.count())
     Strips.of(Source { terms: multiples }, ruler, columns.bits, most_rows)?.bits
@@ -55,7 +61,7 @@ pub fn find(multiples: Terms, divisor: Terms, prime: Modulus) -> Terms? {
 // This is `find` for a quotient that's known to be far longer than its multiples. Those say nothing
 // about its strips, which are taken to be as long as the divisor's.
 pub fn find_long(multiples: Terms, divisor: Terms, prime: Modulus) -> Terms? {
-  find_with(multiples, divisor, prime, ruler => {
+  find_with(multiples, divisor, prime, Int.max_value(), ruler => {
     most = divisor.size / fewest_cells.isqrt()
     Strips.narrowest(Source { terms: divisor }, ruler, fewest_bits, most)?.bits
   })
@@ -66,6 +72,7 @@ pub fn find_with(
   multiples: Terms,
   divisor: Terms,
   prime: Modulus,
+  most_terms: Int,
   bits_for: fn(Ruler) -> Shift?,
 ) -> Terms? {
   if multiples.is_empty() { return multiples }
@@ -82,7 +89,7 @@ pub fn find_with(
     bits = try bits_for(ruler)
     given = try Strips.of(Source { terms: multiples }, ruler, bits, multiples.size)
     tail = try Tail.of(divisor, ruler, bits, guess, prime)
-    if tail.quotient_of(given) is some(found) { return found }
+    if tail.quotient_of(given, most_terms) is some(found) { return found }
 
     for variable, edit highest in guess.highest {
       gain = of_divisor.highest[variable] - leading[variable]
@@ -148,11 +155,11 @@ fn Tail.of(divisor: Terms, ruler: Ruler, bits: Shift, guess: Bounds, prime: Modu
 fn Tail.new_table(self) -> Sums { Sums.new(2 * @width, @prime, List<Factor>()) }
 
 // Returns none if the quotient outgrows the ruler.
-fn Tail.quotient_of(self, given: Strips) -> Terms? {
+fn Tail.quotient_of(self, given: Strips, most_terms: Int) -> Terms? {
   var out = Writer.guessing(@layout, @prime, buffer_terms), sums = @new_table()
   var helpers = List.filled(most_helpers, Helper { sums: @new_table(), total: Strip.new(@prime) })
   var rows = List<Kept>(), heap = Heap<Cell>(), cells = List<Cell>(), carried = Strip.new(@prime)
-  var number = 0, next = 0
+  var number = 0, next = 0, count = 0
   lowest = @gauge.position(@leading) / @width
   loop {
     next_given = given.numbers.get(next).map(n => Int(n)) else -1
@@ -162,7 +169,7 @@ fn Tail.quotient_of(self, given: Strips) -> Terms? {
       max(next_given, heap.peek()?.number else -1)
     }
 
-    if number < lowest { return out.finish() }
+    if number < lowest or count > most_terms { return out.finish() }
 
     carried.move_into(edit sums, @width)
     if next_given == number {
@@ -180,6 +187,7 @@ fn Tail.quotient_of(self, given: Strips) -> Terms? {
     @add_cells(cells, rows, edit helpers, edit sums)
     found = try @divide_table(number, edit sums, edit out)
     sums.drain((slot, coefficient) => carried.push(slot, coefficient))
+    count += found.terms.size()
     if found.terms.size() > 0 {
       rows.push(found)
       @offer(rows, rows.size - 1, 0, edit heap)

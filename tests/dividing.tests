@@ -1,4 +1,5 @@
 import packed_poly { Division, Polynomial, Ring, Term }
+import tasks
 import ./model { Model }
 import ./samples { Sampler, largest_prime }
 
@@ -122,4 +123,15 @@ test "one term divided by a dense divisor has a long, dense quotient" {
   dividend = ring.parse("x^20000")
   Division { quotient, remainder } = dividend.divide(divisor)
   expect quotient.multiply(divisor).add(remainder) == dividend and (remainder.degree() else 0) < 255
+}
+
+// The product with the divisor's constant lies in the same box as the rest. By itself it would have
+// a quotient of over a billion terms.
+test "a stray in the divisor doesn't send a division after a huge quotient that cancels" {
+  ring = Ring.new(32_003, ["x", "y"])
+  quotient = ring.parse("x^50000").divide(ring.parse("x - 2")).quotient
+  divisor = ring.parse("x + y + 1").power(14).multiply(ring.parse("x^1000")).add(ring.constant(1))
+  dividend = quotient.multiply(divisor)
+  limits = tasks.Limits { cpu: :total(10s), memory: 200 << 20 }
+  expect tasks.isolated(limits: limits, () => dividend.divide(divisor).quotient) == quotient
 }
