@@ -16,7 +16,7 @@ import ./strip_quotient
 import ./terms { Terms }
 
 // A guess has to save at least this many pairs of terms.
-pub const fewest_cells = 1 << 22
+pub const fewest_cells = 1 << 23
 
 // Returns a part of the quotient, and what's left of the dividend without it. That's none if
 // clusters are no help. `cells` is about how many pairs of terms the division has.
@@ -26,22 +26,19 @@ pub fn find(dividend: Terms, divisor: Terms, cells: Int, prime: Modulus) -> (Ter
   dense = longest.lowered(divisor, longest.corner(), prime)
   if not (block_product.is_dense(dense) or strip_quotient.suits_divisor(dense)) { return none }
 
-  find_with(
-    dividend,
-    Divisor.new(divisor, parts, prime),
-    clusters.most_for(cells),
-    fewest_cells,
-    prime,
-  )
+  find_with(dividend, divisor, parts, clusters.most_for(cells), fewest_cells, prime)
 }
 
 // `head` is the leading cluster without its corner, and `drop` is how far the others' degrees are
 // below the leading term's, if there are any.
 type Divisor { terms: read Terms, leading: List<Int>, head: Terms, corner: List<Int>, drop: Int? }
 
-fn Divisor.new(terms: Terms, parts: [Cluster], prime: Modulus) -> Divisor {
+// If two of the divisor's clusters are closer than the multiples' are wide, their products with the
+// quotient can't be told apart. So the leading one takes in those that are that close.
+fn Divisor.new(terms: Terms, own: [Cluster], multiples: [Cluster], prime: Modulus) -> Divisor {
   from terms
 
+  parts = clusters.with_first_grown(own, multiples)
   corner = parts[0].corner()
   Divisor {
     terms,
@@ -54,30 +51,32 @@ fn Divisor.new(terms: Terms, parts: [Cluster], prime: Modulus) -> Divisor {
 
 fn find_with(
   dividend: Terms,
-  divisor: Divisor,
+  whole: Terms,
+  own: [Cluster],
   most_clusters: Int,
   fewest_saved: Int,
   prime: Modulus,
 ) -> (Terms, Terms)? {
-  leading = divisor.terms.key_in(dividend.layout, 0)
+  leading = whole.key_in(dividend.layout, 0)
   var found = addition.Total.new(dividend.layout, prime), rest: Terms? = none, round = 0
   var divisible = division.multiples(dividend, leading, prime)
   while not divisible.is_empty() and clusters_of(divisible, most_clusters) is some(parts) {
     decreases divisible.size
 
+    divisor = Divisor.new(whole, own, parts, prime)
     guesses = parts.map(cluster => Guess.new(cluster, divisible, divisor))
     if guesses is [only] and only.is_plain and divisor.drop is none { break }
 
     // Each round goes over all that's left, so there can't be very many.
     round += 1
-    saved = (guesses.map(guess => guess.most_terms).max() else 0.0) * F64(divisor.terms.size)
+    saved = (guesses.map(guess => guess.most_terms).max() else 0.0) * F64(whole.size)
     if saved < F64(max(fewest_saved, round * (rest?.size else dividend.size))) { break }
 
     // A lower cluster may be just a product with the divisor's other clusters, so it has to wait.
     floor = divisor.drop.map(drop => divisible.degree() - drop) else -1
     count = 1 + parts[1..].count(cluster => cluster.degree() > floor)
     part = guessed_part(guesses[..count], divisible, divisor, prime) else break
-    left = multiplication.subtract_product(rest else dividend, part, divisor.terms, prime)
+    left = multiplication.subtract_product(rest else dividend, part, whole, prime)
     rest = left.into_layout(dividend.layout)
     found.add(part)
 

@@ -9,7 +9,7 @@ import ../tests/samples { Sampler }
 fn guessed(dividend: Model, divisor: Model, variables: Size) -> (Model, Model)? {
   (a, b, prime) = (packed(dividend, variables), packed(divisor, variables), u64(dividend.prime))
   parts = clusters_of(b, b.size) else panic("every cluster has a term")
-  (found, rest) = try find_with(a, Divisor.new(b, parts, prime), a.size, 0, prime)
+  (found, rest) = try find_with(a, b, parts, a.size, 0, prime)
   (unpacked(found, dividend.prime), unpacked(rest, dividend.prime))
 }
 
@@ -30,6 +30,12 @@ fn dense(factor: Str, strays: Str) -> Model {
   ring = Ring.new(101, ["x", "y", "z"])
   f = ring.parse("x + y + z + 1").power(6).multiply(ring.parse(factor)).add(ring.parse(strays))
   Model.of(101, f.terms())
+}
+
+test "the guess is the whole quotient if the divisor's clusters are nearer than that is wide" {
+  quotient = dense("x^500 + x^494 + x^488 + x^482 + x^476", "0")
+  divisor = dense("x^20", "1")
+  expect guessed(quotient.multiply(divisor), divisor, 3) == (quotient, Model { prime: 101 })
 }
 
 test "the guess is the whole quotient of an exact division, wherever the clusters are" {

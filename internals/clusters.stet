@@ -73,6 +73,29 @@ pub fn clusters_of(terms: Terms, most: Int) -> List<Cluster>? {
   apart
 }
 
+// Joins the first cluster with each that's no further from it than some others are wide. Those may
+// be in another layout.
+pub fn with_first_grown(clusters: [Cluster], others: [Cluster]) -> List<Cluster> {
+  var first = copy clusters[0], rest = copy clusters[1..]
+  (layout, capacity) = (first.layout, first.layout.format.capacity())
+  var reach = layout.constant_key()
+  reach[0] = capacity * layout.degree_field().unit()
+  for variable, field in layout.fields() {
+    widest = others.map(other => other.width(variable)).max() else 0
+    reach[field.word] += min(u64(widest), capacity) * field.unit()
+  }
+
+  while rest.find_where(other => first.is_near(other.low, other.high, reach)) is some(at) {
+    decreases rest.size
+
+    near = rest.remove(at)
+    first.include(near.low, near.high, near.start, near.end, near.size)
+  }
+
+  rest.insert(0, first)
+  rest
+}
+
 // Returns the gap that even a narrow cluster may have in each field. There's none in a variable
 // that nearly all the terms agree on, or a low stray would give the cluster another dimension.
 fn reach_of(terms: Terms) -> List<u64> {
@@ -144,11 +167,14 @@ pub fn Cluster.degree(self) -> Int { @layout.degree(@high) }
 // Returns the exponents of the terms' greatest common factor.
 pub fn Cluster.corner(self) -> List<Int> { @layout.exponents(@low) }
 
+fn Cluster.width(self, variable: Size) -> Int {
+  @layout.exponent(@high, variable) - @layout.exponent(@low, variable)
+}
+
 // Returns the bounds that the terms would have without their common factor.
 pub fn Cluster.bounds(self, terms: Terms) -> Bounds {
-  (corner, top) = (@corner(), @layout.exponents(@high))
-  highest = List.filled_by(top.size, variable => top[variable] - corner[variable])
-  Bounds { degree: @degree() - corner.sum(), highest, step: @step(terms) }
+  highest = List.filled_by(@layout.variables, variable => @width(variable))
+  Bounds { degree: @degree() - @corner().sum(), highest, step: @step(terms) }
 }
 
 fn Cluster.step(self, terms: Terms) -> Int {
