@@ -57,44 +57,60 @@ fn find_with(
   fewest_saved: Int,
   prime: Modulus,
 ) -> (Terms, Terms)? {
-  leading = whole.key_in(dividend.layout, 0)
-  var found = addition.Total.new(dividend.layout, prime), rest: Terms? = none, round = 0
-  var divisible = division.multiples(dividend, leading, prime)
-  while not divisible.is_empty() and clusters_of(divisible, most_clusters) is some(parts) {
-    decreases divisible.size
-
-    divisor = Divisor.new(whole, own, parts, prime)
-    guesses = parts.map(cluster => Guess.new(cluster, divisible, divisor))
+  var found = addition.Total.new(dividend.layout, prime), rest: Terms? = none
+  var most_multiples = dividend.size, rounds = 0
+  while Round.plan(rest else dividend, whole, own, most_clusters, prime) is some(round) {
+    (guesses, divisor) = (round.guesses[..], round.divisor)
+    multiples = guesses.sum(guess => guess.cluster.size)
+    if multiples > most_multiples { break }
     if guesses is [only] and only.is_plain and divisor.drop is none { break }
 
     // Each round goes over all that's left, so there can't be very many.
-    round += 1
+    rounds += 1
     saved = (guesses.map(guess => guess.most_terms).max() else 0.0) * F64(whole.size)
-    if saved < F64(max(fewest_saved, round * (rest?.size else dividend.size))) { break }
+    if saved < F64(max(fewest_saved, rounds * (rest?.size else dividend.size))) { break }
 
     // A lower cluster may be just a product with the divisor's other clusters, so it has to wait.
-    floor = divisor.drop.map(drop => divisible.degree() - drop) else -1
-    count = 1 + parts[1..].count(cluster => cluster.degree() > floor)
-    part = guessed_part(guesses[..count], divisible, divisor, prime) else break
+    floor = divisor.drop.map(drop => guesses[0].cluster.degree() - drop) else -1
+    ready = guesses[..1 + guesses[1..].count(guess => guess.cluster.degree() > floor)]
+    part = guessed_part(ready, rest else dividend, divisor, prime) else break
     left = multiplication.subtract_product(rest else dividend, part, whole, prime)
     rest = left.into_layout(dividend.layout)
     found.add(part)
 
     // If a cluster leaves many multiples behind, its quotient goes on beyond it.
-    most_left = divisible.size - parts[..count].sum(cluster => cluster.size).ceil_div(2)
-    divisible = division.multiples(rest else dividend, leading, prime)
-    if divisible.size > most_left { break }
+    most_multiples = multiples - ready.sum(guess => guess.cluster.size).ceil_div(2)
   }
 
   (found.finish(), (try take rest).narrowed())
 }
 
+// There's a guess for each cluster of the multiples, from the highest down.
+type Round { divisor: Divisor, guesses: List<Guess> }
+
+// Returns none if there are no multiples, or they're too scattered. Their copy isn't kept, since it
+// may be as long as the dividend.
+fn Round.plan(
+  rest: Terms,
+  whole: Terms,
+  own: [Cluster],
+  most_clusters: Int,
+  prime: Modulus,
+) -> Round? {
+  from whole
+
+  multiples = division.multiples(rest, whole.key_in(rest.layout, 0), prime)
+  if multiples.is_empty() { return none }
+
+  parts = try clusters_of(multiples, most_clusters)
+  divisor = Divisor.new(whole, own, parts, prime)
+  Round { guesses: parts.map(cluster => Guess.new(cluster, multiples, divisor)), divisor }
+}
+
 // `factor` is taken to divide each term of a cluster's quotient.
-type Guess { cluster: read Cluster, factor: List<Int>, most_terms: F64, is_plain: Bool }
+type Guess { cluster: Cluster, factor: List<Int>, most_terms: F64, is_plain: Bool }
 
 fn Guess.new(cluster: Cluster, multiples: Terms, divisor: Divisor) -> Guess {
-  from cluster
-
   (corner, top) = (cluster.corner(), multiples.layout.exponents(multiples.key(cluster.start)))
 
   // Every multiple has the leading term's exponents, so only a higher one shows a common factor.
@@ -118,13 +134,14 @@ fn Guess.new(cluster: Cluster, multiples: Terms, divisor: Divisor) -> Guess {
 }
 
 // Returns none if a cluster's quotient is long. It may be huge, and only cancel with another's.
-fn guessed_part(guesses: [Guess], multiples: Terms, divisor: Divisor, prime: Modulus) -> Terms? {
-  layout = multiples.layout
+fn guessed_part(guesses: [Guess], rest: Terms, divisor: Divisor, prime: Modulus) -> Terms? {
+  layout = rest.layout
   var total = addition.Total.new(layout, prime)
   for guess in guesses {
     common = List.filled_by(layout.variables, at => guess.factor[at] + divisor.corner[at])
-    lowered = guess.cluster.lowered(multiples, common, prime)
-    found = try division.quotient_unless_long(lowered, divisor.head, prime)
+    least = List.filled_by(layout.variables, at => guess.factor[at] + divisor.leading[at])
+    multiples = guess.cluster.lowered(rest, common, prime, multiples_of: least)
+    found = try division.quotient_unless_long(multiples, guess.cluster.size, divisor.head, prime)
     total.add(linear.times_term(found, layout.packed(guess.factor), 1, layout, prime))
   }
 

@@ -193,14 +193,25 @@ fn Cluster.step(self, terms: Terms) -> Int {
   step
 }
 
-// Returns a copy of the cluster's terms, divided by a term that divides its corner.
-pub fn Cluster.lowered(self, terms: Terms, exponents: [Int], prime: Modulus) -> Terms {
-  factor = @layout.packed(exponents)
+// Returns the terms of any polynomial in this layout that are in the cluster's box, divided by a
+// term that divides its corner. They may be limited to the multiples of another.
+pub fn Cluster.lowered(
+  self,
+  terms: Terms,
+  by_term: [Int],
+  prime: Modulus,
+  multiples_of: [Int] = [],
+) -> Terms {
+  require terms.layout == @layout
+
+  factor = @layout.packed(by_term)
+  least = @layout.packed(if multiples_of.is_empty() { by_term } else { multiples_of })
+  (start, end) = (max(0, terms.count_from(@high, @layout) - 1), terms.count_from(@low, @layout))
   var out = Writer.guessing(@layout, prime, buffer_terms)
-  terms.each_page(@start, @end, (page, from, to) => {
+  terms.each_page(start, end, (page, from, to) => {
     for at in from..to {
       key = page.keys.chunk(at, factor.size)
-      if not @has(key) { continue }
+      if not (@has(key) and @layout.divides(least, key)) { continue }
       out.push_by<0>(word => @layout.format.quotient(key[word], factor[word]), page.coefficient(at))
     }
   })

@@ -201,25 +201,25 @@ fn in_strips(dividend: Terms, divisor: Terms, prime: Modulus) -> (Terms, Terms)?
   (found.narrowed(), remainder)
 }
 
-// This is just the first of the two steps, and gives up on a long quotient. The divisor's degree is
-// at most the dividend's.
-pub fn quotient_unless_long(dividend: Terms, divisor: Terms, prime: Modulus) -> Terms? {
-  widened = (copy divisor).into_layout(dividend.layout)
-  divisible = multiples(dividend, widened.key(0), prime)
+// This is just the first of the two steps, and gives up on a long quotient. It's passed the
+// multiples of a dividend that has `among` terms, and there's at least one.
+pub fn quotient_unless_long(
+  divisible: Terms,
+  among: Size,
+  divisor: Terms,
+  prime: Modulus,
+) -> Terms? {
+  widened = (copy divisor).into_layout(divisible.layout)
   most_terms = long_quotient(divisible, divisor)
-  by_strips = if suits_strips(
-    dividend,
-    divisor,
-    sampled_multiples(dividend, widened.key(0)),
-    prime,
-  ) {
+  sampled = (sample_size * divisible.size).ceil_div(among)
+  by_strips = if suits_strips(divisible, divisor, sampled, prime) {
     strip_quotient.find(divisible, widened, prime, most_terms)
   } else {
     none
   }
 
   room = dense_quotient.room_for(divisible.size, divisor.size)
-  found = by_strips else widened.with_flat(dividend.layout, (keys, coefficients) => {
+  found = by_strips else widened.with_flat(divisible.layout, (keys, coefficients) => {
     quotient.find(divisible, keys, coefficients, room, prime, most_terms)
   })
 
