@@ -11,7 +11,7 @@ import /test/support/systems { cyclic, katsura }
 const primes: [Int] = [32_003, 9_223_372_036_854_775_783]
 const time_for_each_part = 1s
 
-type Group = dense | long | sparse | wide | power | small | unusual | systems | moves
+type Group = dense | long | far | sparse | wide | power | small | unusual | systems | moves
 
 // Repeats some work, and returns its last answer and its mean time.
 fn repeated<T: Owned>(work: fn() -> T fails Problem | ParseError) -> (T, Duration) {
@@ -91,6 +91,22 @@ fn time_long(prime: Int) {
     product = timed("{longer} terms by {shorter}", () => f.multiply(g))
     _ = timed("divided by the {shorter}", () => product.divide(g).quotient)
   }
+}
+
+// These have few terms to begin with, or terms that are far from the constant.
+fn time_far(prime: Int) {
+  ring = Ring.new(prime, ["a", "b", "c", "d", "e", "f"])
+  dense = ring.parse("1 + a + b + c + d + e + f").power(15)
+  raised = dense.multiply(ring.parse("a^1000*b^1000*c^1000*d^1000*e^1000*f^1000"))
+  product = timed("product with a common factor", () => raised.multiply(dense))
+  _ = timed("divided back", () => product.divide(dense).quotient)
+
+  plane = Ring.new(prime, ["x", "y"])
+  (value, power) = (plane.parse("x + y + 1"), plane.parse("x^1000"))
+  divisor = value.power(62)
+  _ = timed("x^1000 by a dense divisor", () => power.divide(divisor).quotient)
+  series = plane.parse("x^3001").divide(plane.parse("x - 1")).quotient
+  _ = timed("x = x + y + 1 in 3,000 powers", () => series.substitute("x", value))
 }
 
 fn time_sparse(prime: Int) {
@@ -208,6 +224,10 @@ fn time_systems(prime: Int) {
     _ = timed_ideal("eliminating all but u{n}", () => ideal.eliminate(names))
   }
 
+  var with_power = katsura(7, prime)
+  with_power.push(with_power[0].ring.parse("u0^{prime} - u0"))
+  _ = timed_ideal("K(7) with u0^p - u0", () => with_power[0].ring.ideal(with_power))
+
   ring = numbered_ring(prime, 8)
   power = ring.parse("1 + {ring.variables().join(" + ")}").power(17)
   divisors =
@@ -249,6 +269,7 @@ fn main() -> u8 {
       match group {
         :dense => time_dense(prime)
         :long => time_long(prime)
+        :far => time_far(prime)
         :sparse => time_sparse(prime)
         :wide => time_wide(prime)
         :power => time_power(prime)
