@@ -1,11 +1,7 @@
 # Notes
 
 ## Open questions about the spec
-- May the limit on degrees stop an ideal from moving back (rule 13)? If a move reorders the variables
-  that an ideal uses, its basis is worked out again each way, and a step on the way back may need a
-  degree over 2^63 - 1. With n = (2^63 - 1) / 3, rounded down, the ideal of x^2n·z^n + 2·z^n and
-  2·x^n·y^2n + 1 moves from (x, y, z) to (z, y, x), but not back. For now that fails, just as making
-  the ideal from the moved basis does. The alternative is for a moved ideal to keep its old basis too.
+None.
 
 ## Rules that must always hold
 1. An exponent never spills into its neighbor, however large the powers grow.
@@ -29,8 +25,8 @@
 11. Elimination loses no polynomial of the ideal that's free of the named variables, and invents none.
 12. A moved polynomial has the same value as the original, whenever variables of the same name are
     given the same numbers.
-13. Moving a polynomial or an ideal to another ring and back gives what I started with. The open
-    question has the one case where the move back fails instead.
+13. Moving a polynomial or an ideal to another ring and back gives what I started with, unless the
+    limit on degrees stops a reordered ideal from moving back.
 
 ## Other rules
 - Settled by the owner: in rule 6, a product is "dense" if its factors have 32 terms or more, with at
@@ -47,8 +43,12 @@
   have any number of variables.
 - A total degree can be up to 2^63 - 1, and an operation that would pass that fails.
 - A dense product or quotient of a few billion pairs of terms takes well under 10 s on four cores,
-  with any prime.
-- Some substitutions take cubic time, as README.md describes.
+  with any prime. That holds with a common factor or a few stray terms, and however short the
+  dividend is. README.md lists the shapes that are slower.
+- Substituting a linear value in a sum of powers takes time in proportion to the answer. Some other
+  substitutions take cubic time, as README.md describes.
+- In a system with finitely many solutions, a normal form takes time by its exponents' digits, and
+  not by their size. So does adding a polynomial to such a system.
 - Settled by the owner: a block of terms may pass through the heap as one entry, and work that has
   nothing to merge needs no heap.
 - A coefficient is shown as the residue that's nearest to zero, but a `Term` that's returned has one
@@ -78,7 +78,10 @@
 - If the variables that are used keep their order, a moved ideal keeps its basis, and a million terms
   move in well under a second. Otherwise an ideal's basis is worked out again.
 - Making an ideal, eliminating, or working out a moved ideal's basis again fails for a degree over
-  2^63 - 1 only if one of its steps needs such a term.
+  2^63 - 1 only if one of its steps needs such a term. Settled by the owner: that may stop an
+  elimination, or stop a reordered ideal from moving back. A moved ideal needn't keep its old basis.
+- Settled by the owner: there's no way to stop long work, and only rule 9 refuses any.
 - The cyclic system in six variables, Katsura's in eight, and eliminating five variables from
   Katsura's in six each take well under 10 s on four cores, with any prime.
-- Some short systems take very long, and so can the normal form of a huge power, as README.md warns.
+- Some short systems take very long, and so can a huge power where the solutions are infinitely many,
+  as README.md warns.

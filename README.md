@@ -76,11 +76,20 @@ fn main() {
 
 The loop prints `[x - 2, y - 1]`, `[x - 1, y - 2]`, `[x + 1, y + 2]` and `[x + 2, y + 1]`.
 
+To keep just the solutions whose x is a number modulo the prime p, add x^p - x to the system. If a
+system has finitely many solutions, that takes time by the exponent's digits and not by its size, up
+to 2^63 - 1. So does a normal form. Each bit costs a product or two of normal forms, so the time also
+grows with the square of the number of solutions, or faster, and with the number of high terms.
+
 **Some short systems take very long,** or more memory than you have, and there's no limit that stops
 them. Eliminating x and y from x^9·y + z^7 + y - 1, y^9·z + x^8 + z - 2 and z^9·x + y^7 + x - 3 takes
-24 s, and one more variable can make a system ten or a hundred times slower. A division may also take
-a step for each degree, so the ideal of x^n - y and x - 1 takes a minute when n is a billion. So can a
-normal form.
+24 s, and one more variable can make a system ten or a hundred times slower. High powers may still take
+a step for each degree, or more, in these cases:
+- The solutions are infinitely many, as with the normal form of x^n by x^2 + y^2 - 1.
+- They're only finite because of the high power itself, as with x·y - 1 and x^n, or with a curve and
+  x^p - x.
+- The basis has huge degrees itself, so that normal forms have a huge number of terms.
+- A quotient is wanted, as in `divide` and `divide_by_list`, or variables are being eliminated.
 
 These are from the same machine as the times below, and use one core. K(n) is Katsura's system, in
 n + 1 variables. `tmp/bench systems` measures them.
@@ -93,6 +102,7 @@ n + 1 variables. `tmp/bench systems` measures them.
 | Of K(8) | 256 | 0.8 s | 1.4 s |
 | Eliminating all but one variable from K(5) | 1 | 3 ms | 4 ms |
 | From K(7) | 1 | 0.7 s | 1.1 s |
+| Adding u0^p - u0 to K(7) | 9 or 8 | 0.2 s | 0.4 s |
 | Dividing 1.1 million terms by three short polynomials | | 0.5 s | 0.8 s |
 
 ## Moving to another ring
@@ -139,11 +149,19 @@ from just the terms that its leading term divides, and its product is then subtr
 calculations use all the cores, and give the same answers on any number of them. Set `STET_CORES` to
 use fewer.
 
+Where a dense factor has a common factor or stray terms, its terms are sorted into clusters, which are
+boxes of exponents that are far apart. Each pair of long clusters is multiplied in strips of its own,
+and those products are merged with the strays' as they're made. A division finds each cluster's
+quotient in the same way. A linear value is substituted in two steps, such as x + 1 and then x + y, if
+the first step merges many terms.
+
 Division by a list of two or more goes term by term on one core, and adds up the products that it
 still has to subtract in a hash table. A basis is found by Buchberger's algorithm, with Gebauer and
 Möller's criteria and the sugar strategy. Its keys have fields for just the variables that the system
 uses, and one more on top for the degree in those that are being eliminated. A step that outgrows its
-fields is begun again in wider ones.
+fields is begun again in wider ones. A slow division, in a normal form or a step of a basis, takes
+turns with repeated squaring, and the first to finish gives the answer. Where both take about as long,
+that can cost three times the division's time.
 
 A term takes 16 bytes while its exponents fit in one word, or 10 in a long polynomial whose prime is
 below 2^16. Results are stored in pages, so they aren't copied as they grow. On up to four cores, a
@@ -155,15 +173,22 @@ long factors whose exponents go in uneven steps.
 A dense product or quotient takes time in proportion to its pairs of terms. These steps are left,
 where similar work gets slower:
 - In several variables, a product can take up to about ten times as long once a factor passes
-  131,072 terms, if the prime is small.
+  131,072 terms, if the prime is small. So can one in a dozen variables or more.
+- Stray terms or a common factor make a product or a quotient take up to about three times as long.
+  It may go term by term if a factor has over 1,024 strays, if they're a tenth of its terms or more, or
+  if both factors have several dense parts that are far apart.
 - A dense product may go term by term, at 10 to 30 times the cost for each pair, if a factor has under
   32 terms or there are under 2^23 pairs. The same goes for a divisor of under 32 terms, or a division
-  that's short. At a million terms these take about a second at most.
+  that's short. At a million terms these take about a second at most, or a few for a quotient.
 - Work goes term by term at any length if few terms are neighbors in the term order. That happens if
   the exponents go in large, uneven steps, or are tied together as in powers of x·y. It can also
   happen when the two factors are long in different variables.
 - Substituting for n powers can take time in n^3 when the answer has only n^2 terms, as putting
-  x^2 + x·y + y^2 for x does: 1,000 powers take 7 s. Linear values and binomials don't have this cost.
+  x^2 + x·y + y^2 for x does: 1,000 powers take 7 s. A linear value doesn't have this cost in a sum of
+  powers of x, in a few such sums times other terms, or in a homogeneous polynomial in x and one of
+  the value's variables. It does if each power of x comes with another term, as in (x·y + 1)^1000,
+  which takes 9 s for x + y + 1. It also does if the polynomial has n^2 terms itself, where n = 3,000
+  takes 4 s.
 
 These times are from four cores of a shared Xeon, and vary by half from run to run. To measure your
 own, run `stet build bench/main.stet -o tmp/bench && tmp/bench`.
@@ -179,6 +204,10 @@ own, run `stet build bench/main.stet -o tmp/bench && tmp/bench`.
 | A sparse product that has 5.8 million terms | 21 ms | 30 ms |
 | Dividing it back | 25 ms | 35 ms |
 | Substituting x + 1 for x in it | 80 ms | 120 ms |
+| Squaring 54,264 terms in six variables, with a common factor in one | 1.2 s | 3 s |
+| Dividing it back | 1.5 s | 3.5 s |
+| Dividing x^1000 by (x + y + 1)^62 | 1 s | 2 s |
+| Substituting x + y + 1 for x in a sum of 3,000 powers | 1.5 s | 1.5 s |
 | A product of 1,000 terms by as many, in 20 variables | 6 ms | 6 ms |
 | The 17th power of a sum, which has 1.1 million terms | 1.5 ms | 1.5 ms |
 | Printing that, or reading it back | 14 ms | 17 ms |
@@ -226,7 +255,8 @@ That a move keeps every term and coefficient, and when an ideal can keep its bas
 
 **Blocks.** Along each axis of a block, two digits add with no carry, and a digit is read from just
 its own field, if the exponents are within the axis's bounds. Finding those bounds, joining digits
-into a slot, and turning a slot back into a key are only tested. So are the positions of strips.
+into a slot, and turning a slot back into a key are only tested. So are the positions of strips, and
+all that's done with clusters.
 
 **Sums in floats.** Coefficients are split into limbs so that no sum of their products can pass 2^53,
 in any order, if it has each coefficient at most once. It's assumed that floats are exact on whole
@@ -254,7 +284,7 @@ The package panics if one of these fails, which would take a bug.
 - No term of a page is zero, repeated or out of order, or has a guard set, and every coefficient is
   below the prime. It's proved that this check misses none of those. Each page also has to be below
   the one before it.
-- The fields can hold the degree, before a polynomial changes its layout, before a product of
+- The fields can hold the degree, before a polynomial or a basis changes its layout, before a product of
   blocks, and before a quotient's product is subtracted.
 - No divisor's leading term divides a term of the remainder that a method of division has made, or
   of a normal form.
@@ -267,16 +297,18 @@ rule that the quotients times their divisors, plus the remainder, are the origin
 about bases and elimination, and that a move keeps values and can be undone. So are the primality
 test's answers.
 
-It's also only tested that a valid calculation never stops the program. `stet add` reports about 850
-guards that aren't proved, most of them on indexes and on residues being below the prime. Twenty loops
-aren't proved to end: twelve in division, three in bases, two in products, two in addition and one in
-evaluation.
+It's also only tested that a valid calculation never stops the program. `stet add` reports about 1,000
+guards that aren't proved, most of them on indexes and on residues being below the prime. About 25
+loops aren't proved to end, and half of those are in division.
 - Each calculation is compared with a plain model that packs nothing, on random polynomials, and at
   degrees that just fill a field or are just too large for it.
 - The model checks both rules of division. Every method of dividing is called by name and has to give
   that answer, wherever the thresholds that choose among them are.
 - Division by a list, normal forms and the bases of small systems are compared with the model's, whose
   Buchberger's algorithm leaves out no pair. Other lists for the same ideal have to give the same basis.
+- In random systems whose solutions are known, normal forms and added polynomials of degrees up to
+  2^63 - 1 have limits on their steps, and have to be right at each solution. Squaring is also called
+  by name, and compared with the model.
 - What's left by an elimination has to be in the ideal and free of the named variables. It has to
   contain every such polynomial of a low degree, as found by linear algebra, and to agree with
   substituting where a variable has been solved for.
@@ -285,8 +317,8 @@ evaluation.
 - Moved polynomials and ideals are compared with the model's, in rings whose variables are added,
   dropped and shuffled. They have to move back, and a polynomial has to keep its value. Moving K(8)
   and a million terms have limits on their CPU time.
-- Products are made term by term, in blocks with each number of axes, in strips and in tiles,
-  whichever would be quickest. Tiles are tried on sums just either side of 2^53.
+- Products are made term by term, in blocks with each number of axes, in strips, in tiles and by
+  clusters, whichever would be quickest. Tiles are tried on sums just either side of 2^53.
 - Dense polynomials that fill their fields have to give the model's answers in rings of many sizes,
   wherever the unused variables stand. Among thousands of variables, small products and quotients
   may use at most eight times the product's memory.
@@ -303,10 +335,13 @@ evaluation.
   took a huge page during such a reading, that doesn't count as a try: the heap is padded to move that
   page, up to 20 times.
 - Long dense products and their quotients have limits on their CPU time, in three set shapes and 12
-  random ones.
-- For seven values, substituting in a sum may take at most 32 times the steps that its terms do.
+  random ones. So do 11 random ones with common factors and stray terms, which are also held to the
+  limits on memory, and ten long quotients of short dividends.
+- For seven values, substituting in a sum may take at most 32 times the steps that its terms do. Six
+  linear values have a limit on their steps that cubic time would exceed.
+- The calculations in test/optimized/known_answers.stet have limits on their CPU time and memory.
 
 `stet test --thorough --scripts` runs all of those, and only optimizes the longest dense work and the
 large systems and moves.
-slow/optimized.sh runs the largest inputs, 900 more random rounds and 900 more measured products in
+slow/optimized.sh runs the largest inputs, 900 more random rounds and 950 more measured products in
 optimized builds.

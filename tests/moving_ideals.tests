@@ -51,7 +51,7 @@ test "the basis is worked out again only if the variables that it uses change th
   expect moved(system, "x y z", "z y x") fails :degree_too_large
 }
 
-// This is NOTES.md's open question.
+// This is the exception in NOTES.md's rule 13.
 test "a move back is refused if making that ideal needs too large a degree" {
   (ring, n) = (ring_with("x y z"), Int.max_value() / 3)
   ideal = ideal_of(ring, "x^{2 * n}*z^{n} + 2*z^{n}, 2*x^{n}*y^{2 * n} + 1")
