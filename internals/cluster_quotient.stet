@@ -70,9 +70,7 @@ fn find_with(
     saved = (guesses.map(guess => guess.most_terms).max() else 0.0) * F64(whole.size)
     if saved < F64(max(fewest_saved, rounds * (rest?.size else dividend.size))) { break }
 
-    // A lower cluster may be just a product with the divisor's other clusters, so it has to wait.
-    floor = divisor.drop.map(drop => guesses[0].cluster.degree() - drop) else -1
-    ready = guesses[..1 + guesses[1..].count(guess => guess.cluster.degree() > floor)]
+    ready = round.ready()
     part = guessed_part(ready, rest else dividend, divisor, prime) else break
     left = multiplication.subtract_product(rest else dividend, part, whole, prime)
     rest = left.into_layout(dividend.layout)
@@ -105,6 +103,20 @@ fn Round.plan(
   parts = try clusters_of(multiples, most_clusters)
   divisor = Divisor.new(whole, own, parts, prime)
   Round { guesses: parts.map(cluster => Guess.new(cluster, multiples, divisor)), divisor }
+}
+
+// A cluster may be just the product of a higher one's quotient and the divisor's other clusters. So
+// it has to wait if its degree is one that such a product could have.
+fn Round.ready(self) -> List<Guess> {
+  drop = @divisor.drop else return @guesses
+  spans = @guesses.map(guess => (guess.factor.sum(), guess.cluster.degree() - drop))
+  var ready = List<Guess>()
+  for at, guess in @guesses {
+    degree = guess.cluster.degree()
+    if not spans[..at].any(((low, high)) => low <= degree <= high) { ready.push(guess) }
+  }
+
+  ready
 }
 
 // `factor` is taken to divide each term of a cluster's quotient.
