@@ -26,6 +26,28 @@ test "the normal form of a power with 19 digits is quick" {
   expect tasks.isolated(limits: limits, () => ideal.contains(power.subtract(ring.parse("x^3"))))
 }
 
+fn quick_form(prime: Int, names: [Str], system: Str, text: Str) -> Text {
+  ring = Ring.new(prime, names)
+  (ideal, f) = (ideal_of(ring, system), ring.parse(text))
+  tasks.isolated(limits: limits, () => "{ideal.normal_form(f)}")
+}
+
+test "a high power's normal form is right where a solution is repeated" {
+  expect quick_form(101, ["x"], "x^3 - 3*x^2 + 3*x - 1", "x^1000000000000000000") == "x^2 - 3*x + 3"
+}
+
+test "the highest powers have normal forms modulo 2" {
+  (ring, member, n) = (Ring.new(2, ["x"]), "x^3 + x + 1", Int.max_value())
+  expect quick_form(2, ["x"], member, "x^{n}") == "1"
+  expect quick_form(2, ["x"], member, "x^{n - 1}") == "x^2 + 1"
+  expect ideal_of(ring, member).contains(ring.parse("x^{n} + 1"))
+}
+
+test "a variable that's in no equation may have a huge power too" {
+  expect quick_form(103, ["x", "t"], "x^2 + 1", "x^4611686018427387903*t^4611686018427387904")
+    == "-x*t^4611686018427387904"
+}
+
 const kept_solutions: [(Size, Str)] = [
   (4, "u4^2 - 34*u4, u0 + 2*u4 - 1, u1, u2, u3"),
   (5, "u5^2 - 34*u5, u0 + 2*u5 - 1, u1, u2, u3, u4"),
@@ -53,6 +75,20 @@ test "keeping the solutions modulo a large prime is quick" {
   expect quick_basis(p, "y^4 - 5*y^2 + 4, y^{p} - y") == "y^4 - 5*y^2 + 4"
   expect quick_basis(q, "y^3 - 2*y^2 + y - 2, y^{q} - y") == "y - 2"
   expect quick_basis(q, "x^2 + y^2 - 3, x*y + 2, x^{q} - x") == "1"
+}
+
+test "the solutions that are kept modulo a large prime can be eliminated from, and moved" {
+  p = (1 << 31) - 1
+  (ring, system) = (Ring.new(p, ["x", "y"]), "x^2 + y^2 - 5, x^3*y - 8, x^{p} - x")
+  ideal = tasks.isolated(limits: limits, () => ideal_of(ring, system))
+  expect listed(ideal)
+    == "y^3 - 400000753*x + 800001505*y, x^2 + y^2 - 5, x*y - 153818833*y^2 + 153818831"
+  expect listed(ideal.eliminate(["x"])) == "y^4 + 233897724*y^2 - 233897725"
+
+  there = ideal.move_to(Ring.new(p, ["y", "x"]))
+  expect listed(there)
+    == "x^3 + 1015276087*y + 566103776*x, y^2 + x^2 - 5, y*x + 153818833*x^2 - 615275334"
+  expect there.move_to(ring) == ideal
 }
 
 // Some equations, and all their solutions. The ring's last variable is in no equation.

@@ -20,23 +20,28 @@ fn check(is_right: Bool) {
   if memory.peak_memory() > most_bytes { panic("that took too much memory") }
 }
 
-fn check_division(dividend: Polynomial, divisor: Polynomial, quotient: Polynomial) {
+fn check_division(product: Polynomial, divisor: Polynomial, quotient: Polynomial, rest: Str) {
+  remainder = product.ring.parse(rest)
+  dividend = product.add(remainder)
   division = timed("division", most_cpu, () => dividend.divide(divisor))
-  check(division.quotient == quotient and division.remainder.is_zero())
+  check(division.quotient == quotient and division.remainder == remainder)
 }
 
 fn check_far_terms() {
   ring = Ring.new(prime, ["a", "b", "c", "d", "e", "f"])
   s = ring.parse("1 + a + b + c + d + e + f")
   u = s.power(15)
-  strayed = timed("product with strays", most_cpu, () => u.add(s.power(prime)).multiply(u))
+  v = timed("sum with strays", most_cpu, () => u.add(s.power(prime)))
+  strayed = timed("product with strays", most_cpu, () => v.multiply(u))
   check(summary(strayed) == (2_273_376, 28_409))
+  check_division(strayed, v, u, "b^40 + 7")
+  check_division(strayed, u, v, "b^40 + 7")
 
   raised = u.multiply(ring.parse("a^1000*b^1000*c^1000*d^1000*e^1000*f^1000"))
   product = timed("product with a common factor", most_cpu, () => raised.multiply(u))
   check(summary(product) == (1_947_792, 2089))
-  check_division(product, u, raised)
-  check_division(product, raised, u)
+  check_division(product, u, raised, "0")
+  check_division(product, raised, u, "0")
 }
 
 fn check_long_quotients() {
@@ -65,8 +70,18 @@ fn check_linear_values() {
   check(second.1 == 27_369)
 }
 
+fn check_powers_above_the_prime() {
+  ring = Ring.new(101, ["x", "y"])
+  series = ring.parse("x^2994").divide(ring.parse("x - 1")).quotient
+  value = ring.parse("x + y + 1")
+  answer = timed("substitution modulo 101", most_cpu, () => series.substitute("x", value))
+  check(summary(answer) == (1_041_360, 57))
+  check("{answer}".starts_with("x^2993 - 37*x^2992*y - 4*x^2991*y^2 "))
+}
+
 fn main() {
   check_linear_values()
+  check_powers_above_the_prime()
   check_long_quotients()
   check_far_terms()
 }
