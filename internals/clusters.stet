@@ -6,6 +6,7 @@
 import ./layout { Layout }
 import ./modular { Modulus }
 import ./ruler { Bounds }
+import ./sampling { spread }
 import ./terms { Terms, Writer, buffer_terms }
 
 // A cluster may have a gap of this many times the usual distance from a term to its nearest, or of
@@ -124,13 +125,6 @@ fn usual_distance(terms: Terms) -> Int {
   })
 
   distances.sorted().get(distances.size / 2) else 0
-}
-
-// Returns up to `most` numbers below `end`. Their steps vary, or they might all fall at the same
-// place in a box's rows.
-fn spread(end: Size, most: Size) -> List<Size> {
-  if end <= most { return List<Size>.filled_by(end, at => at) }
-  List<Size>.filled_by(most, at => Int((u64(at + 1) *% 0x9e37_79b9_7f4a_7c15).mul_high(u64(end))))
 }
 
 // Whether another box comes within reach of this one in every field.

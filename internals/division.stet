@@ -12,6 +12,7 @@ import ./order { variables_in }
 import ./page { Page }
 import ./quotient
 import ./ruler { Bounds }
+import ./sampling { scattered }
 import ./short_division
 import ./strip_quotient
 import ./terms { Terms, Writer }
@@ -281,19 +282,19 @@ fn suits_two_steps(dividend: Terms, divisor: Terms, sampled: Int) -> Bool {
 }
 
 // Counts the multiples of a key among about `sample_size` terms, or all of them if there are no
-// more. The steps vary, or every sample might fall at the same place in a box's rows.
+// more.
 fn sampled_multiples(terms: Terms, key: [u64]) -> Int {
   require terms.size > 0
 
   step = terms.size.ceil_div(sample_size)
-  var count = 0, next = 0, jitter: u64 = 0
+  var count = 0, next = 0, seen: Size = 0
   for placed in terms.placed_pages() {
     while next < placed.start + placed.page.size() {
       decreases placed.start + placed.page.size() - next
 
       count += Int(terms.layout.divides(key, placed.page.keys.chunk(next - placed.start, key.size)))
-      jitter = jitter +% 0x9e37_79b9_7f4a_7c15
-      next += if step == 1 { 1 } else { step.ceil_div(2) + Int(jitter.mul_high(u64(step))) }
+      seen += 1
+      next += if step == 1 { 1 } else { step.ceil_div(2) + scattered(seen, step) }
     }
   }
 

@@ -6,6 +6,7 @@
 
 import ./layout { Layout }
 import ./page { is_greater }
+import ./sampling { scattered }
 
 // Both lists of keys are in this layout, which has to be wide enough for every cell.
 pub data Grid { layout: Layout, rows: [u64], columns: [u64] }
@@ -48,9 +49,7 @@ pub fn Grid.bands(self, spans: [Span], count: Size) -> List<Band> {
     loop {
       decreases span.end - span.column + passed - samples.size
 
-      // The jitter keeps samples from falling in the same column of each row.
-      jitter = (u64(samples.size) *% 0x9e37_79b9_7f4a_7c15).mul_high(u64(stride))
-      column = span.column + samples.size * stride + Int(jitter) - passed
+      column = span.column + samples.size * stride + scattered(samples.size, stride) - passed
       if column >= span.end { break }
       samples.push(List.filled_by(@layout.words, word => @word<0>(span.row, column, word)))
     }

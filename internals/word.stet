@@ -124,12 +124,16 @@ pub spec fn Format.is_within_fields(self, word: u64) -> Bool {
   (word >> (@count * @width - 1)) <= 1
 }
 
+// This is 2^64 divided by the golden ratio. No simple fraction is near that ratio, so its multiples
+// spread out evenly as they wrap around.
+pub const golden_fraction: u64 = 0x9e37_79b9_7f4a_7c15
+
 // Mixes some words into one, whose high bits suit a hash table.
 pub inline fn hash(words: Size, word: fn(Int) -> u64) -> u64 {
   var mixed: u64 = 0
   for at in 0..words {
     bits = mixed.rotate_left(23) ^ word(at)
-    mixed = (bits ^ (bits >> 29)) *% 0x9e37_79b9_7f4a_7c15
+    mixed = (bits ^ (bits >> 29)) *% golden_fraction
   }
 
   mixed
