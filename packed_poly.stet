@@ -17,12 +17,12 @@ import ./internals/modular { Modulus }
 import ./internals/moving { Move }
 import ./internals/multiplication
 import ./internals/names { Names, is_name }
-import ./internals/order { variables_in_any }
 import ./internals/parsing
 import ./internals/printing
 import ./internals/substitution
 import ./internals/pile { Pile }
 import ./internals/terms { Terms }
+import ./internals/variables { variables_in_any }
 
 pub type Problem =
   | not_prime(Int)

@@ -8,7 +8,6 @@ import ./layout { Layout }
 import ./long_division
 import ./modular { Modulus }
 import ./multiplication
-import ./order { variables_in }
 import ./page { Page }
 import ./quotient
 import ./ruler { Bounds }
@@ -16,6 +15,7 @@ import ./sampling { scattered }
 import ./short_division
 import ./strip_quotient
 import ./terms { Terms, Writer }
+import ./variables { variables_in }
 
 // A shorter divisor makes so small a heap that long division is the quickest way.
 const shortest_for_two_steps = 9

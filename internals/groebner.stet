@@ -5,9 +5,10 @@
 
 import ./members { DegreeTooLarge, Member, Members, Method, Step }
 import ./modular { Modulus }
-import ./order { Order, variables_in }
+import ./order { Order }
 import ./pairs { Pairs }
 import ./terms { Terms }
+import ./variables { variables_in }
 
 // Returns the basis of the ideal's polynomials that have no eliminated variable, with the highest
 // leading term first. `is_eliminated` has an item for each of the ring's variables.

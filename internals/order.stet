@@ -13,6 +13,7 @@ import ./modular { Modulus }
 import ./page { is_greater }
 import ./pile { Pile }
 import ./terms { Flat, Terms }
+import ./variables { variables_in_any }
 
 pub type Order {
   ring_size: Size,
@@ -37,30 +38,6 @@ pub fn Order.of(system: [read Terms], is_eliminated: [Bool]) -> Order {
   eliminated = List<Size>.filled_by(used.size, at => at).filter(at => is_eliminated[used[at]])
   layout = Layout.new(used.size + 1, degree)
   Order { ring_size, used, eliminated, layout, degree_field: layout.field(0) }
-}
-
-// Returns whether any term has each of the ring's variables.
-pub fn variables_in(terms: Terms) -> List<Bool> {
-  var merged = terms.layout.constant_key()
-  for placed in terms.placed_pages() {
-    for key in placed.page.keys.chunks(merged.size) {
-      for at, word in key { merged[at] |= word }
-    }
-  }
-
-  terms.layout.exponents(merged).map(bits => bits != 0)
-}
-
-// This is `variables_in` for all of a system's terms.
-pub fn variables_in_any(system: [read Terms], ring_size: Size) -> List<Bool> {
-  var is_used = List.filled(ring_size, false)
-  for terms in system {
-    for variable, is_there in variables_in(terms) {
-      if is_there { is_used[variable] = true }
-    }
-  }
-
-  is_used
 }
 
 pub fn Order.for_degree(self, degree: Degree) -> Order {

@@ -13,9 +13,9 @@ import ./division
 import ./list_division
 import ./modular { Modulus }
 import ./multiplication
-import ./order { variables_in, variables_in_any }
 import ./pile { Pile }
 import ./terms { Terms }
+import ./variables { variables_in, variables_in_any }
 
 // Work is counted in pairs of terms. A step of a division costs this much besides, and so does a
 // product with its remainder. These affect only speed.
