@@ -17,7 +17,7 @@ import ./tiles { Tiling }
 import ./workers
 
 // Below this many pairs of terms, even looking for a shape would be much of the work.
-pub const fewest_cells = 1 << 12
+pub const fewest_block_cells = 1 << 12
 
 // With a shorter factor, each window wouldn't be used often enough to pay for making it.
 const fewest_tiled = 256
@@ -42,7 +42,7 @@ pub fn sum_of_products(pairs: [Pair], target: Target, rival: F64? = none) -> Ter
     panic("the fields are too narrow for a product")
   }
 
-  if cells_in(pairs) < fewest_cells { return none }
+  if cells_in(pairs) < fewest_block_cells { return none }
 
   shape = try best_shape(survey_factors(pairs), cells_in(pairs), layout, rival)
   sum_in_shape(pairs, sheets_of(pairs), shape, target)
@@ -99,7 +99,7 @@ fn sum_in_shape(pairs: [Pair], sheets: [Sheet], shape: Shape, target: Target) ->
 
 // Whether a polynomial's products with others like it would often share their keys.
 pub fn is_dense(terms: Terms) -> Bool {
-  if terms.size * terms.size < fewest_cells { return false }
+  if terms.size * terms.size < fewest_block_cells { return false }
 
   survey = Survey.of_all(terms)
   best_shape([survey, survey], terms.size * terms.size, terms.layout, none) is not none

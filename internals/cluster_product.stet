@@ -7,7 +7,7 @@
 import ./clusters { Cluster, clusters_of }
 import ./grid { Band, Grid }
 import ./layout { Layout }
-import ./modular { Modulus }
+import ./modular { Factor, Modulus }
 import ./page { is_greater }
 import ./ruler { Gauge }
 import ./strip_product { Tables, Walk, most_cost_per_cell }
@@ -27,21 +27,21 @@ const most_pairs = 64
 const merging_cost = 100
 
 // One of the two polynomials. `strays` has the positions of the terms that are in no long cluster.
-pub type Factor { terms: read Terms, clusters: List<Cluster>, strays: List<Size> }
+pub type Clustered { terms: read Terms, clusters: List<Cluster>, strays: List<Size> }
 
 // Returns none if the terms are too scattered. `cells` counts the product's pairs of terms.
-pub fn Factor.of(terms: Terms, cells: Int) -> Factor? {
+pub fn Clustered.of(terms: Terms, cells: Int) -> Clustered? {
   all = try clusters_of(terms, min(most_strays, clusters.most_for(cells)))
   if all.sum(cluster => if cluster.size < shortest_cluster { cluster.size } else { 0 })
       > most_strays {
     return none
   }
 
-  Factor.new(terms, all.filter(cluster => cluster.size >= shortest_cluster))
+  Clustered.new(terms, all.filter(cluster => cluster.size >= shortest_cluster))
 }
 
-fn Factor.new(terms: Terms, take clusters: List<Cluster>) -> Factor {
-  var factor = Factor { terms, clusters, strays: [] }
+fn Clustered.new(terms: Terms, take clusters: List<Cluster>) -> Clustered {
+  var factor = Clustered { terms, clusters, strays: [] }
   for placed in terms.placed_pages() {
     for at, key in placed.page.keys.chunks(terms.layout.words) {
       if not factor.has_in_cluster(key) { factor.strays.push(placed.start + at) }
@@ -52,27 +52,27 @@ fn Factor.new(terms: Terms, take clusters: List<Cluster>) -> Factor {
 }
 
 // Whether it has no strays, no second cluster and no common factor.
-fn Factor.is_plain(self) -> Bool {
+fn Clustered.is_plain(self) -> Bool {
   @strays.is_empty() and @clusters is [only] and only.corner().all(exponent => exponent == 0)
 }
 
-inline fn Factor.has_in_cluster(self, key: [u64]) -> Bool {
+inline fn Clustered.has_in_cluster(self, key: [u64]) -> Bool {
   @clusters.any(cluster => cluster.has(key))
 }
 
-fn Factor.outline(self, layout: Layout) -> List<u64> {
+fn Clustered.outline(self, layout: Layout) -> List<u64> {
   places =
     List<Size>.filled_by(@terms.size.ceil_div(merging_cost), at => at * merging_cost) + @strays
   places.sorted().flat_map(at => @terms.key_in(layout, at))
 }
 
-pub type Product { factors: [Factor], pairs: List<Pair>, cells_per_term: Size }
+pub type Product { factors: [Clustered], pairs: List<Pair>, cells_per_term: Size }
 
 // Two clusters' product, which is measured from the sum of their corners.
 type Pair { strips: strip_product.Product, corner: List<Int> }
 
 // Returns none if it's no better than the other methods. There are two factors, the shorter first.
-pub fn Product.of(factors: [Factor], prime: Modulus) -> Product? {
+pub fn Product.of(factors: [Clustered], prime: Modulus) -> Product? {
   if factors.all(factor => factor.is_plain()) { return none }
 
   product = try Product.new(factors, prime)
@@ -80,7 +80,7 @@ pub fn Product.of(factors: [Factor], prime: Modulus) -> Product? {
 }
 
 // Returns none if the clusters' strips would take too much memory.
-fn Product.new(factors: [Factor], prime: Modulus) -> Product? {
+fn Product.new(factors: [Clustered], prime: Modulus) -> Product? {
   (a, b) = (factors[0], factors[1])
   count = a.clusters.size * b.clusters.size
   if count > most_pairs { return none }
@@ -151,7 +151,7 @@ type Stream { key: List<u64>, coefficient: u64 = 0, origin: Origin }
 type Origin = stray(Row) | clusters(Run)
 
 // A stray term of one factor, and the other's terms that it still has to be multiplied by.
-type Row { side: Size, key: List<u64>, coefficient: modular.Factor, next: Size, end: Size }
+type Row { side: Size, key: List<u64>, coefficient: Factor, next: Size, end: Size }
 
 // `ready` has the positions and coefficients of one strip of a pair's product, from the lowest up.
 type Run { pair: Size, gauge: Gauge, corner: List<u64>, walk: Walk, ready: List<(Int, u64)> = [] }
@@ -195,7 +195,7 @@ fn Product.origins(self, band: Band, layout: Layout, prime: Modulus) -> List<Ori
       key = factor.terms.key_in(layout, at)
       next = other.count_from_times(key, band.high, layout)
       end = other.count_from_times(key, band.low, layout)
-      coefficient = modular.Factor.new(factor.terms.coefficient(at), prime)
+      coefficient = Factor.new(factor.terms.coefficient(at), prime)
       origins.push(:stray(Row { side, key, coefficient, next, end }))
     }
   }

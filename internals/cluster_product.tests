@@ -4,9 +4,9 @@ import ../tests/model { Model }
 import ../tests/packing { packed }
 import ../tests/samples { Sampler }
 
-fn factor_of(terms: Terms, shortest: Size) -> Factor {
+fn clustered(terms: Terms, shortest: Size) -> Clustered {
   all = clusters_of(terms, terms.size) else panic("every cluster has a term")
-  Factor.new(terms, all.filter(cluster => cluster.size >= shortest))
+  Clustered.new(terms, all.filter(cluster => cluster.size >= shortest))
 }
 
 test "a product of clusters and strays agrees with the model, and so does a difference" (
@@ -27,7 +27,7 @@ test "a product of clusters and strays agrees with the model, and so does a diff
   if a.is_zero() or b.is_zero() { return }
 
   (rows, columns, model) = (packed(a, variables), packed(b, variables), a.multiply(b))
-  factors = [factor_of(rows, shortest), factor_of(columns, shortest)]
+  factors = [clustered(rows, shortest), clustered(columns, shortest)]
   product = Product.new(factors, prime) else return
   expected = packed(model, variables)
   target = Target { layout: expected.layout, prime }

@@ -16,7 +16,7 @@ import ./strip_quotient
 import ./terms { Terms }
 
 // A guess has to save at least this many pairs of terms.
-pub const fewest_cells = 1 << 23
+pub const fewest_saved_cells = 1 << 23
 
 // Returns a part of the quotient, and what's left of the dividend without it. That's none if
 // clusters are no help. `cells` is about how many pairs of terms the division has.
@@ -26,7 +26,7 @@ pub fn find(dividend: Terms, divisor: Terms, cells: Int, prime: Modulus) -> (Ter
   dense = longest.lowered(divisor, longest.corner(), prime)
   if not (block_product.is_dense(dense) or strip_quotient.suits_divisor(dense)) { return none }
 
-  find_with(dividend, divisor, parts, clusters.most_for(cells), fewest_cells, prime)
+  find_with(dividend, divisor, parts, clusters.most_for(cells), fewest_saved_cells, prime)
 }
 
 // `head` is the leading cluster without its corner, and `drop` is how far the others' degrees are

@@ -51,14 +51,14 @@ pub fn divide(dividend: Terms, divisor: Terms, prime: Modulus) -> (Terms, Terms)
 // Returns about how many pairs of terms the division has, if that's enough to look for clusters.
 fn suits_clusters(dividend: Terms, divisor: Terms) -> Int? {
   if divisor.size < shortest_for_strips
-      or dividend.size < cluster_quotient.fewest_cells / divisor.size
+      or dividend.size < cluster_quotient.fewest_saved_cells / divisor.size
       or divisor.degree() > dividend.degree() {
     return none
   }
 
   sampled = sampled_multiples(dividend, divisor.key_in(dividend.layout, 0))
   cells = dividend.size * sampled / sample_size * divisor.size
-  if cells < cluster_quotient.fewest_cells { none } else { cells }
+  if cells < cluster_quotient.fewest_saved_cells { none } else { cells }
 }
 
 // Takes a part of the quotient, and what that leaves of the dividend.

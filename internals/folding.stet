@@ -140,7 +140,7 @@ simd fn Fold.sum_by_degree(self, a: Terms, runs: [Run]) -> List<Piece> {
   for degree, terms in by_degree {
     if terms.keys.is_empty() { continue }
     pieces.push(Piece {
-      exponent: degree,
+      rank: degree,
       page: Page.new(a.layout, @prime, terms.keys, terms.coefficients),
     })
   }

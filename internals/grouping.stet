@@ -29,8 +29,8 @@ pub fn split_by_power(a: Terms, variable: Size, prime: Modulus) -> List<Group> {
 
   var groups = List<Group>()
   for piece in take highest_first(parts) {
-    if groups.last()?.exponent != piece.exponent {
-      groups.push(Group { exponent: piece.exponent, factor: Terms.new(a.layout) })
+    if groups.last()?.exponent != piece.rank {
+      groups.push(Group { exponent: piece.rank, factor: Terms.new(a.layout) })
     }
 
     groups[groups.size - 1].factor.add_page(take piece.page)
@@ -39,14 +39,15 @@ pub fn split_by_power(a: Terms, variable: Size, prime: Modulus) -> List<Group> {
   groups
 }
 
-// Some terms that have the same power of the variable, or the same degree.
-pub data Piece { exponent: Degree, page: Page }
+// Some terms that belong together. `rank` is what they're sorted by, such as their power of a
+// variable or their degree.
+pub data Piece { rank: Degree, page: Page }
 
-// Pieces that have the same exponent stay in the order of their parts.
+// Pieces that have the same rank stay in the order of their parts.
 pub fn highest_first(take parts: List<List<Piece>>) -> List<Piece> {
   var pieces = List<Piece>()
   for part in take parts { pieces.append(part) }
-  pieces.sort_by_int(piece => -piece.exponent)
+  pieces.sort_by_int(piece => -piece.rank)
   pieces
 }
 
@@ -103,7 +104,7 @@ simd fn split_range<fixed>(
   for bin in take bins {
     Bin { exponent, count, keys, coefficients } = take bin
     if count > 0 {
-      pieces.push(Piece { exponent, page: Page.new(a.layout, prime, keys, coefficients) })
+      pieces.push(Piece { rank: exponent, page: Page.new(a.layout, prime, keys, coefficients) })
     }
   }
 

@@ -89,8 +89,8 @@ fn in_tables(rows: Terms, columns: Terms, target: Target) -> Terms? {
 
 fn by_clusters(rows: Terms, columns: Terms, target: Target, rival: F64?) -> Terms? {
   cells = rows.size * columns.size
-  first = try cluster_product.Factor.of(rows, cells)
-  factors = [first, try cluster_product.Factor.of(columns, cells)]
+  first = try cluster_product.Clustered.of(rows, cells)
+  factors = [first, try cluster_product.Clustered.of(columns, cells)]
   product = try cluster_product.Product.of(factors, target.prime)
   if rival is some(cost) and product.cost() > cost { return none }
   by_blocks(rows, columns, target, product.cost()) else product.work_out(target)
@@ -98,7 +98,7 @@ fn by_clusters(rows: Terms, columns: Terms, target: Target, rival: F64?) -> Term
 
 fn by_blocks(rows: Terms, columns: Terms, target: Target, rival: F64?) -> Terms? {
   if columns.size > longest_in_blocks(rows.size)
-      or rows.size * columns.size < block_product.fewest_cells {
+      or rows.size * columns.size < block_product.fewest_block_cells {
     return none
   }
 

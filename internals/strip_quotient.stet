@@ -15,9 +15,10 @@ import ./terms { Terms, Writer, buffer_terms }
 const fewest_bits = 8
 
 // On average a pair of strips has at least this many pairs of terms.
-const fewest_cells = 16
+const cells_per_strip_pair = 16
 
-const sample_size = 256
+// A dividend's strips are judged by this many terms.
+const middle_terms = 256
 
 // A table's products are shared among up to this many helpers, who each get this many pairs of
 // terms.
@@ -25,16 +26,16 @@ const most_helpers = 8
 const helper_cells = 1 << 15
 
 // Whether a divisor's strips are likely to be long enough, however sparse the dividend is.
-pub fn suits_divisor(divisor: Terms) -> Bool { has_strips_of(2 * fewest_cells, divisor) }
+pub fn suits_divisor(divisor: Terms) -> Bool { has_strips_of(2 * cells_per_strip_pair, divisor) }
 
 // Whether a dividend's strips may be long enough, to judge by a few terms from its middle.
 pub fn suits_dividend(dividend: Terms, prime: Modulus) -> Bool {
-  var out = Writer.new(dividend.layout, prime, sample_size)
-  for at in dividend.size / 2..min(dividend.size / 2 + sample_size, dividend.size) {
+  var out = Writer.new(dividend.layout, prime, middle_terms)
+  for at in dividend.size / 2..min(dividend.size / 2 + middle_terms, dividend.size) {
     out.push(dividend.key(at), 1)
   }
 
-  has_strips_of(fewest_cells.isqrt(), out.finish())
+  has_strips_of(cells_per_strip_pair.isqrt(), out.finish())
 }
 
 fn has_strips_of(mean_terms: Int, terms: Terms) -> Bool {
@@ -53,7 +54,7 @@ pub fn find(
 ) -> Terms? {
   find_with(multiples, divisor, prime, most_terms, ruler => {
     columns = try Strips.narrowest(Source { terms: divisor }, ruler, fewest_bits, divisor.size)
-    most_rows = multiples.size * divisor.size / (fewest_cells * columns.count())
+    most_rows = multiples.size * divisor.size / (cells_per_strip_pair * columns.count())
     Strips.of(Source { terms: multiples }, ruler, columns.bits, most_rows)?.bits
   })
 }
@@ -62,7 +63,7 @@ pub fn find(
 // about its strips, which are taken to be as long as the divisor's.
 pub fn find_long(multiples: Terms, divisor: Terms, prime: Modulus) -> Terms? {
   find_with(multiples, divisor, prime, Int.max_value(), ruler => {
-    most = divisor.size / fewest_cells.isqrt()
+    most = divisor.size / cells_per_strip_pair.isqrt()
     Strips.narrowest(Source { terms: divisor }, ruler, fewest_bits, most)?.bits
   })
 }
@@ -98,10 +99,10 @@ pub fn find_with(
   }
 }
 
-// A strip that's kept. Its ceiling is a key that each of its own divides.
-type Kept { number: Int, terms: Strip, ceiling: List<u64> }
+// A strip of the divisor or the quotient. Its ceiling is a key that each of its own divides.
+type NumberedStrip { number: Int, terms: Strip, ceiling: List<u64> }
 
-fn Kept.raise_ceiling(edit self, key: [u64], layout: Layout) {
+fn NumberedStrip.raise_ceiling(edit self, key: [u64], layout: Layout) {
   for at, edit word in @ceiling { word = layout.format.common_multiple(word, key[at]) }
 }
 
@@ -118,7 +119,7 @@ type Tail {
   width: Size,
   leading: List<u64>,
   inverse: Factor,
-  strips: List<Kept>,
+  strips: List<NumberedStrip>,
   // The ruler has room for a term of the quotient that has at most this much in each field.
   limits: List<(Field, Int)>,
 }
@@ -127,16 +128,16 @@ fn Tail.of(divisor: Terms, ruler: Ruler, bits: Shift, guess: Bounds, prime: Modu
   (layout, gauge) = (divisor.layout, ruler.gauge(divisor.layout))
   offset = (-gauge.position(divisor.key(0))).floor_mod(1 << bits)
   cut = try Strips.of(Source { terms: divisor }, ruler, bits, divisor.size, offset)
-  var kept = List<Kept>()
+  var numbered = List<NumberedStrip>()
   for at in 1..cut.count() {
     number = Int(cut.numbers[at]) + 1 - Int(cut.numbers[0])
-    var strip = Kept { number, terms: Strip.new(prime), ceiling: layout.constant_key() }
+    var strip = NumberedStrip { number, terms: Strip.new(prime), ceiling: layout.constant_key() }
     cut.load(at, edit strip.terms)
     for term in cut.starts[at]..cut.starts[at + 1] {
       strip.raise_ceiling(divisor.key(term), layout)
     }
 
-    kept.push(strip)
+    numbered.push(strip)
   }
 
   Tail {
@@ -147,7 +148,7 @@ fn Tail.of(divisor: Terms, ruler: Ruler, bits: Shift, guess: Bounds, prime: Modu
     width: 1 << bits,
     leading: divisor.key(0),
     inverse: Factor.new(modular.inverse(divisor.coefficient(0), prime), prime),
-    strips: kept,
+    strips: numbered,
     limits: ruler.variables().map(variable => (layout.field(variable), guess.highest[variable])),
   }
 }
@@ -158,7 +159,10 @@ fn Tail.new_table(self) -> Sums { Sums.new(2 * @width, @prime, List<Factor>()) }
 fn Tail.quotient_of(self, given: Strips, most_terms: Int) -> Terms? {
   var out = Writer.guessing(@layout, @prime, buffer_terms), sums = @new_table()
   var helpers = List.filled(most_helpers, Helper { sums: @new_table(), total: Strip.new(@prime) })
-  var rows = List<Kept>(), heap = Heap<Cell>(), cells = List<Cell>(), carried = Strip.new(@prime)
+  var rows = List<NumberedStrip>()
+  var heap = Heap<Cell>()
+  var cells = List<Cell>()
+  var carried = Strip.new(@prime)
   var number = 0, next = 0, count = 0
   lowest = @gauge.position(@leading) / @width
   loop {
@@ -196,7 +200,7 @@ fn Tail.quotient_of(self, given: Strips, most_terms: Int) -> Terms? {
 }
 
 // Puts a row's next cell in the heap. It skips those that have no multiple of the leading term.
-fn Tail.offer(self, rows: [Kept], row: Size, from: Size, edit heap: Heap<Cell>) {
+fn Tail.offer(self, rows: [NumberedStrip], row: Size, from: Size, edit heap: Heap<Cell>) {
   for column in from..@strips.size {
     if @strips[column].number < 0 and @may_divide(rows[row].ceiling, @strips[column]) {
       return heap.push(
@@ -208,13 +212,19 @@ fn Tail.offer(self, rows: [Kept], row: Size, from: Size, edit heap: Heap<Cell>) 
 }
 
 // Whether the leading term may divide a product of a key and one of a strip's terms.
-inline fn Tail.may_divide(self, key: [u64], strip: Kept) -> Bool {
+inline fn Tail.may_divide(self, key: [u64], strip: NumberedStrip) -> Bool {
   every at, word in @leading { @layout.format.divides(word, key[at] + strip.ceiling[at]) }
 }
 
 type Helper { sums: Sums, total: Strip }
 
-fn Tail.add_cells(self, cells: [Cell], rows: [Kept], edit helpers: [Helper], edit sums: Sums) {
+fn Tail.add_cells(
+  self,
+  cells: [Cell],
+  rows: [NumberedStrip],
+  edit helpers: [Helper],
+  edit sums: Sums,
+) {
   pairs = cells.sum(cell => rows[cell.row].terms.size() * @strips[cell.column].terms.size())
   count = min(min(pairs / helper_cells, cells.size), helpers.size)
   if count <= 1 { return @add_every(1, cells, rows, edit sums) }
@@ -227,7 +237,7 @@ fn Tail.add_cells(self, cells: [Cell], rows: [Kept], edit helpers: [Helper], edi
   for edit helper in helpers[..count] { helper.total.move_into(edit sums, 0) }
 }
 
-simd fn Tail.add_every(self, step: Size, cells: [Cell], rows: [Kept], edit sums: Sums) {
+simd fn Tail.add_every(self, step: Size, cells: [Cell], rows: [NumberedStrip], edit sums: Sums) {
   for at in 0..cells.size by step {
     sums.add_product(rows[cells[at].row].terms.block(), @strips[cells[at].column].terms.block())
   }
@@ -235,8 +245,8 @@ simd fn Tail.add_every(self, step: Size, cells: [Cell], rows: [Kept], edit sums:
 
 // Empties the table's upper half, and writes the quotient's terms that come from it. It returns
 // those negated, or none if one outgrows the ruler.
-simd fn Tail.divide_table(self, number: Int, edit sums: Sums, edit out: Writer) -> Kept? {
-  var found = Kept { number, terms: Strip.new(@prime), ceiling: @layout.constant_key() }
+simd fn Tail.divide_table(self, number: Int, edit sums: Sums, edit out: Writer) -> NumberedStrip? {
+  var found = NumberedStrip { number, terms: Strip.new(@prime), ceiling: @layout.constant_key() }
   var key = @layout.constant_key(), term = Strip.new(@prime)
   while sums.pop(@width) is some((slot, total)) {
     @ruler.write_key((number - 1) * @width + slot, @gauge, @layout, edit key)

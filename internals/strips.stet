@@ -37,11 +37,11 @@ pub type Strips {
   pub readonly numbers: List<u64>,
   // Each strip runs from its start to the next one's, and other clusters' terms may be in between.
   pub readonly starts: List<Size>,
-  kept: Kept? = none,
+  kept: LoadedStrips? = none,
 }
 
 // All the strips, one after another. Each runs from its start to the next one's.
-type Kept { terms: Strip, starts: List<Size> }
+type LoadedStrips { terms: Strip, starts: List<Size> }
 
 // Returns none if there would be more than `most` strips.
 pub fn Strips.of(source: Source, ruler: Ruler, bits: Shift, most: Int, offset: Int = 0) -> Strips? {
@@ -120,7 +120,7 @@ pub fn Strips.keep(edit self, most_bytes: Int, prime: Modulus) {
     starts.push(all.size())
   }
 
-  @kept = Kept { terms: all, starts }
+  @kept = LoadedStrips { terms: all, starts }
 }
 
 // Returns how many terms have to be loaded to go over the strips once.

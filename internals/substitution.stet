@@ -1,7 +1,7 @@
 // Replacing a variable with a polynomial.
 
 import ./addition
-import ./block_product { Pair, fewest_cells }
+import ./block_product { Pair, fewest_block_cells }
 import ./folding
 import ./grouping { Group, split_by_power }
 import ./layout { Degree, Layout, field_reads_key }
@@ -79,7 +79,7 @@ spec fn replaced_degree(layout: Layout, key: [u64], variable: Size, value_degree
 
 // `degree` has to come from `degree_after`.
 pub fn substitute(a: Terms, variable: Size, value: Terms, degree: Degree, prime: Modulus) -> Terms {
-  has_large_groups = a.size >= fewest_cells and a.degree() < a.size / 16
+  has_large_groups = a.size >= fewest_block_cells and a.degree() < a.size / 16
   if value.size <= 1 and not has_large_groups { return substitute_term(a, variable, value, prime) }
   if value.degree() == 0 {
     number = if value.is_empty() { 0 } else { value.coefficient(0) }
@@ -99,7 +99,7 @@ pub fn substitute(a: Terms, variable: Size, value: Terms, degree: Degree, prime:
     groups.clear()
 
     // allow(may-not-terminate): Both steps have values with fewer terms than this one.
-    return in_two_steps(a, variable, value, term, prime)
+    return by_shifting(a, variable, value, term, prime)
   }
 
   highest = groups.first()?.exponent else return a
@@ -113,7 +113,7 @@ pub fn substitute(a: Terms, variable: Size, value: Terms, degree: Degree, prime:
 }
 
 // Adds one term of a linear value to the variable, and then substitutes the rest of the value.
-fn in_two_steps(a: Terms, variable: Size, value: Terms, term: Terms, prime: Modulus) -> Terms {
+fn by_shifting(a: Terms, variable: Size, value: Terms, term: Terms, prime: Modulus) -> Terms {
   var own = Writer.new(value.layout, prime, 1)
   own.push(value.layout.key_of(variable), 1)
   shifted =
