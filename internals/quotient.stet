@@ -7,8 +7,7 @@
 import ./dense_quotient { Numbering }
 import ./layout { Layout }
 import ./modular { Factor, Modulus }
-import ./page { is_greater }
-import ./pending { Pending }
+import ./reduction { Rest }
 import ./terms { Terms, Writer }
 import ./word { hash }
 
@@ -47,32 +46,17 @@ fn merged<fixed>(
     return dense_quotient.find<fixed>(given, tail, numbering, prime)
   }
 
-  var pending = Pending<fixed>.new(layout), out = Writer.new(layout, prime, multiples.size)
-  var scratch = layout.constant_key(), at = 0, found = 0
+  var rest = Rest<fixed>.new(given.keys, given.coefficients, layout, prime)
+  var out = Writer.new(layout, prime, multiples.size), scratch = layout.constant_key(), found = 0
   edit key = scratch[..words]
-  while at < multiples.size or not pending.is_empty() {
-    var total: u64 = 0
-    if at < multiples.size
-        and (pending.is_empty() or not is_greater(pending.top(), given.keys.chunk(at, words))) {
-      key.copy_from(given.keys.chunk(at, words))
-      total = given.coefficients[at]
-      at += 1
-    } else {
-      key.copy_from(pending.top())
-    }
-
-    if not pending.is_empty() and pending.top() == key {
-      total = modular.add(total, pending.pop(), prime)
-    }
-
-    if total == 0 { continue }
+  while rest.take_leading(edit key) is some(total) {
     if found > most_terms { break }
     found += 1
 
     for word in 0..words { key[word] = layout.format.quotient(key[word], keys[word]) }
     coefficient = tail.inverse.times(total, prime)
     out.push_by<fixed>(word => key[word], coefficient)
-    tail.add_products(key, Factor.new(prime - coefficient, prime), prime, edit pending)
+    tail.add_products(key, Factor.new(prime - coefficient, prime), edit rest)
   }
 
   out.finish()
@@ -147,21 +131,9 @@ pub inline fn Tail.each_usable_range(self, key: [u64], visit: fn(Int, Int)) {
   )
 }
 
-simd fn Tail.add_products(
-  self,
-  key: [u64],
-  factor: Factor,
-  prime: Modulus,
-  edit pending: Pending<fixed>,
-) {
+simd fn Tail.add_products(self, key: [u64], factor: Factor, edit rest: Rest<fixed>) {
   words = @layout.words_as<fixed>()
   @each_usable_range(key, (start, end) => {
-    (keys, coefficients) = (@keys[start * words..end * words], @coefficients[start..end])
-    pending.add_each(
-      coefficients.size,
-      (at, word) => key[word] + keys[at * words + word],
-      at => factor.times(coefficients[at], prime),
-      prime,
-    )
+    rest.add_products(key, factor, @keys[start * words..end * words], @coefficients[start..end])
   })
 }
