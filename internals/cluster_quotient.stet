@@ -97,7 +97,7 @@ fn Round.plan(
 ) -> Round? {
   from whole
 
-  multiples = division.multiples(rest, whole.key_in(rest.layout, 0), prime)
+  multiples = division.multiples(rest, whole, prime)
   if multiples.is_empty() { return none }
 
   parts = try clusters_of(multiples, most_clusters)

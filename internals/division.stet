@@ -56,7 +56,7 @@ fn suits_clusters(dividend: Terms, divisor: Terms) -> Int? {
     return none
   }
 
-  sampled = sampled_multiples(dividend, divisor.key_in(dividend.layout, 0))
+  sampled = sampled_multiples(dividend, divisor)
   cells = dividend.size * sampled / sample_size * divisor.size
   if cells < cluster_quotient.fewest_saved_cells { none } else { cells }
 }
@@ -74,16 +74,14 @@ fn as_a_whole(dividend: Terms, divisor: Terms, prime: Modulus) -> (Terms, Terms)
     return (Terms.new(layout.for_degree(0)), dividend)
   }
 
-  divisor.with_flat(layout, (keys, coefficients) => {
-    sampled = sampled_multiples(dividend, keys[..layout.words])
-    if dividend.size <= sample_size and sampled == 0 {
-      return (Terms.new(layout.for_degree(0)), copy dividend)
-    }
+  sampled = sampled_multiples(dividend, divisor)
+  if dividend.size <= sample_size and sampled == 0 {
+    return (Terms.new(layout.for_degree(0)), dividend)
+  }
 
-    answer = by_best_method(dividend, divisor, keys, coefficients, sampled, prime)
-    if not is_reduced(answer.1, divisor) { panic("a remainder can still be divided") }
-    answer
-  })
+  answer = by_best_method(dividend, divisor, sampled, prime)
+  if not is_reduced(answer.1, divisor) { panic("a remainder can still be divided") }
+  answer
 }
 
 // Two steps never look at the remainder, but their quotient is right only if this is true of it.
@@ -108,20 +106,13 @@ simd fn has_multiple(keys: [u64], key: [u64], layout: Layout) -> Bool {
   found != 0
 }
 
-fn by_best_method(
-  dividend: Terms,
-  divisor: Terms,
-  keys: [u64],
-  coefficients: [u64],
-  sampled: Int,
-  prime: Modulus,
-) -> (Terms, Terms) {
+fn by_best_method(dividend: Terms, divisor: Terms, sampled: Int, prime: Modulus) -> (Terms, Terms) {
   if dividend.layout.words == 1 and 2 <= divisor.size <= short_division.most_terms {
-    return short_division.divide(dividend, keys, coefficients, prime)
+    return short_division.divide(dividend, divisor, prime)
   }
 
   if may_have_short_quotient(dividend, divisor, sampled)
-      and by_subtraction(dividend, divisor, keys[..dividend.layout.words], prime) is some(answer) {
+      and by_subtraction(dividend, divisor, prime) is some(answer) {
     return answer
   }
 
@@ -131,12 +122,10 @@ fn by_best_method(
   }
 
   if not suits_two_steps(dividend, divisor, sampled) {
-    return long_division.divide(dividend, keys, coefficients, prime)
+    return long_division.divide(dividend, divisor, prime)
   }
 
-  in_two_steps(dividend, divisor, keys, coefficients, prime, count => {
-    dense_quotient.room_for(count, divisor.size)
-  })
+  in_two_steps(dividend, divisor, prime, count => { dense_quotient.room_for(count, divisor.size) })
 }
 
 // Only the terms that the leading term divides have any say in the quotient. So it's found from
@@ -145,37 +134,27 @@ fn by_best_method(
 fn in_two_steps(
   dividend: Terms,
   divisor: Terms,
-  keys: [u64],
-  coefficients: [u64],
   prime: Modulus,
   room: fn(Size) -> Size,
 ) -> (Terms, Terms) {
-  divisible = multiples(dividend, keys[..dividend.layout.words], prime)
-  found = from_multiples(divisible, divisor, keys, coefficients, room(divisible.size), prime)
+  divisible = multiples(dividend, divisor, prime)
+  found = from_multiples(divisible, divisor, room(divisible.size), prime)
   remainder = multiplication.subtract_product(dividend, found, divisor, prime)
   (found.narrowed(), remainder)
 }
 
 // Finds a quotient term by term. If it turns out far longer than its multiples, it's begun again in
 // strips.
-fn from_multiples(
-  divisible: Terms,
-  divisor: Terms,
-  keys: [u64],
-  coefficients: [u64],
-  room: Size,
-  prime: Modulus,
-) -> Terms {
+fn from_multiples(divisible: Terms, divisor: Terms, room: Size, prime: Modulus) -> Terms {
   if may_have_long_quotient(divisible, divisor) {
     most_terms = long_quotient(divisible, divisor)
-    start = quotient.find(divisible, keys, coefficients, room, prime, most_terms)
+    start = quotient.find(divisible, divisor, room, prime, most_terms)
     if start.size <= most_terms { return start }
 
-    widened = (copy divisor).into_layout(divisible.layout)
-    if strip_quotient.find_long(divisible, widened, prime) is some(found) { return found }
+    if strip_quotient.find_long(divisible, divisor, prime) is some(found) { return found }
   }
 
-  quotient.find(divisible, keys, coefficients, room, prime)
+  quotient.find(divisible, divisor, room, prime)
 }
 
 // Returns how many terms a quotient needs to be long.
@@ -196,8 +175,7 @@ fn may_have_long_quotient(dividend: Terms, divisor: Terms) -> Bool {
 
 // This is the same two steps, for a dense divisor.
 fn in_strips(dividend: Terms, divisor: Terms, prime: Modulus) -> (Terms, Terms)? {
-  widened = (copy divisor).into_layout(dividend.layout)
-  found = try strip_quotient.find(multiples(dividend, widened.key(0), prime), widened, prime)
+  found = try strip_quotient.find(multiples(dividend, divisor, prime), divisor, prime)
   remainder = multiplication.subtract_product(dividend, found, divisor, prime)
   (found.narrowed(), remainder)
 }
@@ -210,20 +188,16 @@ pub fn quotient_unless_long(
   divisor: Terms,
   prime: Modulus,
 ) -> Terms? {
-  widened = (copy divisor).into_layout(divisible.layout)
   most_terms = long_quotient(divisible, divisor)
   sampled = (sample_size * divisible.size).ceil_div(among)
   by_strips = if suits_strips(divisible, divisor, sampled, prime) {
-    strip_quotient.find(divisible, widened, prime, most_terms)
+    strip_quotient.find(divisible, divisor, prime, most_terms)
   } else {
     none
   }
 
   room = dense_quotient.room_for(divisible.size, divisor.size)
-  found = by_strips else widened.with_flat(divisible.layout, (keys, coefficients) => {
-    quotient.find(divisible, keys, coefficients, room, prime, most_terms)
-  })
-
+  found = by_strips else quotient.find(divisible, divisor, room, prime, most_terms)
   if found.size > most_terms { none } else { found }
 }
 
@@ -247,17 +221,12 @@ fn may_have_short_quotient(dividend: Terms, divisor: Terms, sampled: Int) -> Boo
 }
 
 // Subtracts one multiple of the divisor at a time, and gives up if the quotient isn't short.
-fn by_subtraction(
-  dividend: Terms,
-  divisor: Terms,
-  leading: [u64],
-  prime: Modulus,
-) -> (Terms, Terms)? {
-  layout = dividend.layout
+fn by_subtraction(dividend: Terms, divisor: Terms, prime: Modulus) -> (Terms, Terms)? {
+  (layout, leading) = (dividend.layout, divisor.key_in(dividend.layout, 0))
   inverse = modular.inverse(divisor.coefficient(0), prime)
   var found = Terms.new(layout), rest = copy dividend
   for _ in 0..=short_quotient {
-    divisible = multiples(rest, leading, prime)
+    divisible = multiples(rest, divisor, prime)
     if divisible.is_empty() { return (found.narrowed(), rest.narrowed()) }
 
     var out = Writer.new(layout, prime, 1)
@@ -281,10 +250,15 @@ fn suits_two_steps(dividend: Terms, divisor: Terms, sampled: Int) -> Bool {
     or block_product.is_dense(divisor)
 }
 
-// Counts the multiples of a key among about `sample_size` terms, or all of them if there are no
-// more.
-fn sampled_multiples(terms: Terms, key: [u64]) -> Int {
+// Counts the multiples of the divisor's leading term among about `sample_size` terms, or all of
+// them if there are no more.
+fn sampled_multiples(terms: Terms, divisor: Terms) -> Int {
   require terms.size > 0
+
+  // Small divisions can't afford to copy the key.
+  is_alike = divisor.layout.words == terms.layout.words
+  widened = if is_alike { List<u64>() } else { divisor.key_in(terms.layout, 0) }
+  key = if is_alike { divisor.key(0) } else { widened[..] }
 
   step = terms.size.ceil_div(sample_size)
   var count = 0, next = 0, seen: Size = 0
@@ -301,8 +275,9 @@ fn sampled_multiples(terms: Terms, key: [u64]) -> Int {
   count
 }
 
-// Returns the terms that a key divides.
-pub fn multiples(terms: Terms, key: [u64], prime: Modulus) -> Terms {
+// Returns the terms that the divisor's leading term divides. It has to fit in their layout.
+pub fn multiples(terms: Terms, divisor: Terms, prime: Modulus) -> Terms {
+  key = divisor.key_in(terms.layout, 0)
   terms.map_parts(terms.layout, (start, end) => {
     var out = Writer.new(terms.layout, prime, min(256, (end - start) / 4))
     terms.each_page(start, end, (page, from, to) => {

@@ -10,27 +10,25 @@ type Method = chosen | short | long | subtraction | hashed | table | narrow_stri
 // Returns none if the method can't do this division at all.
 fn Method.divide(self, dividend: Terms, divisor: Terms, prime: Modulus) -> (Terms, Terms)? {
   layout = dividend.layout
-  flat = divisor.flat(layout)
-  (keys, coefficients, leading) = (flat.keys[..], flat.coefficients[..], flat.keys[..layout.words])
   match self {
     :chosen => divide(dividend, divisor, prime)
     :short => {
       if layout.words > 1 or not 2 <= divisor.size <= short_division.most_terms { return none }
-      short_division.divide(dividend, keys, coefficients, prime)
+      short_division.divide(dividend, divisor, prime)
     }
-    :long => long_division.divide(dividend, keys, coefficients, prime)
-    :subtraction => by_subtraction(dividend, divisor, leading, prime)
-    :hashed => in_two_steps(dividend, divisor, keys, coefficients, prime, _ => 0)
+    :long => long_division.divide(dividend, divisor, prime)
+    :subtraction => by_subtraction(dividend, divisor, prime)
+    :hashed => in_two_steps(dividend, divisor, prime, _ => 0)
     :table => {
-      (given, room) = (multiples(dividend, leading, prime).flat(layout), dense_quotient.most_slots)
+      (given, room) = (multiples(dividend, divisor, prime).flat(layout), dense_quotient.most_slots)
       if given.keys.is_empty() { return none }
-      _ = try dense_quotient.Numbering.of(given.keys, keys, layout, room)
-      in_two_steps(dividend, divisor, keys, coefficients, prime, _ => room)
+      _ = try dense_quotient.Numbering.of(given.keys, divisor.flat(layout).keys, layout, room)
+      in_two_steps(dividend, divisor, prime, _ => room)
     }
     :narrow_strips | :wide_strips => {
-      (given, widened) = (multiples(dividend, leading, prime), (copy divisor).into_layout(layout))
+      given = multiples(dividend, divisor, prime)
       bits = if self is :narrow_strips { 2 } else { 7 }
-      found = try strip_quotient.find_with(given, widened, prime, Int.max_value(), _ => bits)
+      found = try strip_quotient.find_with(given, divisor, prime, Int.max_value(), _ => bits)
       rest = multiplication.subtract_product(dividend, found, divisor, prime)
       (found.narrowed(), rest)
     }

@@ -11,14 +11,14 @@ import ./layout { Layout, Shift }
 import ./modular { Factor, Modulus }
 import ./terms { Flat, Terms, Writer }
 
-// Returns the quotient and the remainder. The divisor's keys are in the dividend's layout, and
-// neither is zero.
-pub fn divide(dividend: Terms, keys: [u64], coefficients: [u64], prime: Modulus) -> (Terms, Terms) {
-  match dividend.layout.words {
+// Returns the quotient and the remainder. The divisor fits in the dividend's layout, and neither is
+// zero.
+pub fn divide(dividend: Terms, divisor: Terms, prime: Modulus) -> (Terms, Terms) {
+  divisor.with_flat(dividend.layout, (keys, coefficients) => match dividend.layout.words {
     1 => merged<1>(dividend, keys, coefficients, prime)
     2 => merged<2>(dividend, keys, coefficients, prime)
     else => merged<0>(dividend, keys, coefficients, prime)
-  }
+  })
 }
 
 simd fn merged<fixed>(

@@ -11,23 +11,25 @@ import ./reduction { Rest }
 import ./terms { Terms, Writer }
 import ./word { hash }
 
-// `multiples` has the dividend's terms that the leading term divides, and the divisor's keys are in
-// its layout. So is the result. Keys aren't hashed if they fit in a table of `room` slots. It may
-// stop early once it has more than `most_terms`.
+// `multiples` has the dividend's terms that the leading term divides, and the result is in its
+// layout. Keys aren't hashed if they fit in a table of `room` slots. It may stop early once it has
+// more than `most_terms`.
 pub fn find(
   multiples: Terms,
-  keys: [u64],
-  coefficients: [u64],
+  divisor: Terms,
   room: Size,
   prime: Modulus,
   most_terms: Int = Int.max_value(),
 ) -> Terms {
   if multiples.is_empty() { return multiples }
-  if multiples.layout.words == 1 {
-    merged<1>(multiples, keys, coefficients, room, prime, most_terms)
-  } else {
-    merged<0>(multiples, keys, coefficients, room, prime, most_terms)
-  }
+
+  divisor.with_flat(multiples.layout, (keys, coefficients) => {
+    if multiples.layout.words == 1 {
+      merged<1>(multiples, keys, coefficients, room, prime, most_terms)
+    } else {
+      merged<0>(multiples, keys, coefficients, room, prime, most_terms)
+    }
+  })
 }
 
 fn merged<fixed>(

@@ -12,12 +12,14 @@ pub const most_terms = 9
 const end_mark = Int.min_value()
 
 // Returns the quotient and the remainder. The divisor has from two to `most_terms` terms.
-pub fn divide(dividend: Terms, keys: [u64], coefficients: [u64], prime: Modulus) -> (Terms, Terms) {
-  if keys.size <= 5 {
-    merged<4>(dividend, keys, coefficients, prime)
-  } else {
-    merged<8>(dividend, keys, coefficients, prime)
-  }
+pub fn divide(dividend: Terms, divisor: Terms, prime: Modulus) -> (Terms, Terms) {
+  divisor.with_flat(dividend.layout, (keys, coefficients) => {
+    if keys.size <= 5 {
+      merged<4>(dividend, keys, coefficients, prime)
+    } else {
+      merged<8>(dividend, keys, coefficients, prime)
+    }
+  })
 }
 
 type Column { key: Int, coefficient: u64 }

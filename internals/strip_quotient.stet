@@ -43,9 +43,9 @@ fn has_strips_of(mean_terms: Int, terms: Terms) -> Bool {
   Strips.of(Source { terms }, ruler, most_bits, terms.size / mean_terms) is not none
 }
 
-// `multiples` has the dividend's terms that the leading term divides. The divisor is in its layout,
-// and so is the result. That's none if the terms are too far apart. It may stop early once it has
-// more than `most_terms`.
+// `multiples` has the dividend's terms that the leading term divides, and the result is in its
+// layout. That's none if the terms are too far apart. It may stop early once it has more than
+// `most_terms`.
 pub fn find(
   multiples: Terms,
   divisor: Terms,
@@ -89,7 +89,8 @@ pub fn find_with(
     ruler = try Ruler.new(guess.times(of_divisor))
     bits = try bits_for(ruler)
     given = try Strips.of(Source { terms: multiples }, ruler, bits, multiples.size)
-    tail = try Tail.of(divisor, ruler, bits, guess, prime)
+    tail =
+      try divisor.with_layout(multiples.layout, wide => Tail.of(wide, ruler, bits, guess, prime))
     if tail.quotient_of(given, most_terms) is some(found) { return found }
 
     for variable, edit highest in guess.highest {
