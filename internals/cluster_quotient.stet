@@ -10,6 +10,7 @@ import ./clusters { Cluster, clusters_of }
 import ./division
 import ./linear
 import ./modular { Modulus }
+import ./multiples { multiples_in }
 import ./multiplication
 import ./ruler { Bounds }
 import ./strip_quotient
@@ -97,7 +98,7 @@ fn Round.plan(
 ) -> Round? {
   from whole
 
-  multiples = division.multiples(rest, whole, prime)
+  multiples = multiples_in(rest, whole, prime)
   if multiples.is_empty() { return none }
 
   parts = try clusters_of(multiples, most_clusters)

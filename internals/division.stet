@@ -4,27 +4,23 @@ import ./addition
 import ./block_product
 import ./cluster_quotient
 import ./dense_quotient
-import ./layout { Layout }
 import ./long_division
 import ./modular { Modulus }
+import ./multiples { Sample, multiples_in, sample_size }
 import ./multiplication
-import ./page { Page }
 import ./quotient
+import ./remainder_check { check_remainder }
 import ./ruler { Bounds }
-import ./sampling { scattered }
 import ./short_division
+import ./short_quotient
 import ./strip_quotient
-import ./terms { Terms, Writer }
+import ./terms { Terms }
 import ./variables { variables_in }
 
 // A shorter divisor makes so small a heap that long division is the quickest way.
 const shortest_for_two_steps = 9
 
-// This many of the dividend's terms are looked at to choose the method.
-const sample_size = 64
-
-// A long divisor is first tried on the guess that its quotient has at most this many terms.
-const short_quotient = 16
+// A divisor of this many terms is first tried on the guess that its quotient is short.
 const shortest_for_guess = 1 << 10
 
 // Strips need a divisor of this many terms, and this many pairs of its terms and the quotient's.
@@ -56,8 +52,8 @@ fn suits_clusters(dividend: Terms, divisor: Terms) -> Int? {
     return none
   }
 
-  sampled = sampled_multiples(dividend, divisor)
-  cells = dividend.size * sampled / sample_size * divisor.size
+  sample = Sample.of(dividend, divisor)
+  cells = sample.share_of(dividend.size) * divisor.size
   if cells < cluster_quotient.fewest_saved_cells { none } else { cells }
 }
 
@@ -74,54 +70,37 @@ fn as_a_whole(dividend: Terms, divisor: Terms, prime: Modulus) -> (Terms, Terms)
     return (Terms.new(layout.for_degree(0)), dividend)
   }
 
-  sampled = sampled_multiples(dividend, divisor)
-  if dividend.size <= sample_size and sampled == 0 {
+  sample = Sample.of(dividend, divisor)
+  if dividend.size <= sample_size and sample.count == 0 {
     return (Terms.new(layout.for_degree(0)), dividend)
   }
 
-  answer = by_best_method(dividend, divisor, sampled, prime)
-  if not is_reduced(answer.1, divisor) { panic("a remainder can still be divided") }
+  answer = by_best_method(dividend, divisor, sample, prime)
+  check_remainder(answer.1, divisor)
   answer
 }
 
-// Two steps never look at the remainder, but their quotient is right only if this is true of it.
-pub fn is_reduced(remainder: Terms, divisor: Terms) -> Bool {
-  require not divisor.is_empty()
-
-  if remainder.is_empty() or divisor.degree() > remainder.degree() { return true }
-
-  is_alike = divisor.layout.words == remainder.layout.words
-  widened = if is_alike { List<u64>() } else { divisor.key_in(remainder.layout, 0) }
-  leading = if is_alike { divisor.key(0) } else { widened[..] }
-  remainder.placed_pages()
-    .all(placed => not has_multiple(placed.page.keys, leading, remainder.layout))
-}
-
-// This doesn't share the search that the methods use.
-simd fn has_multiple(keys: [u64], key: [u64], layout: Layout) -> Bool {
-  [only] = key else return keys.chunks(layout.words).any(other => layout.divides(key, other))
-
-  var found: u64 = 0
-  for other in keys { found |= u64(layout.format.divides(only, other)) }
-  found != 0
-}
-
-fn by_best_method(dividend: Terms, divisor: Terms, sampled: Int, prime: Modulus) -> (Terms, Terms) {
+fn by_best_method(
+  dividend: Terms,
+  divisor: Terms,
+  sample: Sample,
+  prime: Modulus,
+) -> (Terms, Terms) {
   if dividend.layout.words == 1 and 2 <= divisor.size <= short_division.most_terms {
     return short_division.divide(dividend, divisor, prime)
   }
 
-  if may_have_short_quotient(dividend, divisor, sampled)
-      and by_subtraction(dividend, divisor, prime) is some(answer) {
+  if may_have_short_quotient(dividend, divisor, sample)
+      and short_quotient.divide(dividend, divisor, prime) is some(answer) {
     return answer
   }
 
-  if suits_strips(dividend, divisor, sampled, prime)
+  if suits_strips(dividend, divisor, sample, prime)
       and in_strips(dividend, divisor, prime) is some(answer) {
     return answer
   }
 
-  if not suits_two_steps(dividend, divisor, sampled) {
+  if not suits_two_steps(dividend, divisor, sample) {
     return long_division.divide(dividend, divisor, prime)
   }
 
@@ -137,7 +116,7 @@ fn in_two_steps(
   prime: Modulus,
   room: fn(Size) -> Size,
 ) -> (Terms, Terms) {
-  divisible = multiples(dividend, divisor, prime)
+  divisible = multiples_in(dividend, divisor, prime)
   found = from_multiples(divisible, divisor, room(divisible.size), prime)
   remainder = multiplication.subtract_product(dividend, found, divisor, prime)
   (found.narrowed(), remainder)
@@ -175,7 +154,7 @@ fn may_have_long_quotient(dividend: Terms, divisor: Terms) -> Bool {
 
 // This is the same two steps, for a dense divisor.
 fn in_strips(dividend: Terms, divisor: Terms, prime: Modulus) -> (Terms, Terms)? {
-  found = try strip_quotient.find(multiples(dividend, divisor, prime), divisor, prime)
+  found = try strip_quotient.find(multiples_in(dividend, divisor, prime), divisor, prime)
   remainder = multiplication.subtract_product(dividend, found, divisor, prime)
   (found.narrowed(), remainder)
 }
@@ -189,8 +168,8 @@ pub fn quotient_unless_long(
   prime: Modulus,
 ) -> Terms? {
   most_terms = long_quotient(divisible, divisor)
-  sampled = (sample_size * divisible.size).ceil_div(among)
-  by_strips = if suits_strips(divisible, divisor, sampled, prime) {
+  sample = Sample.expected(divisible.size, among)
+  by_strips = if suits_strips(divisible, divisor, sample, prime) {
     strip_quotient.find(divisible, divisor, prime, most_terms)
   } else {
     none
@@ -201,113 +180,30 @@ pub fn quotient_unless_long(
   if found.size > most_terms { none } else { found }
 }
 
-fn suits_strips(dividend: Terms, divisor: Terms, sampled: Int, prime: Modulus) -> Bool {
+fn suits_strips(dividend: Terms, divisor: Terms, sample: Sample, prime: Modulus) -> Bool {
   if divisor.size < shortest_for_strips { return false }
 
   // A quotient usually has a term for each multiple, but even one multiple can lead to a term of
   // each degree. Where multiples are rare, the other methods skip more pairs than strips can.
-  is_common = sampled >= sample_size / 4
-  guess = dividend.size * sampled / sample_size / (if is_common { 1 } else { 64 })
+  guess = sample.share_of(dividend.size) / (if sample.has_many() { 1 } else { 64 })
   max(guess, dividend.degree() - divisor.degree()) >= fewest_strip_cells / divisor.size
     and (strip_quotient.suits_divisor(divisor)
-      or (is_common and strip_quotient.suits_dividend(dividend, prime)))
+      or (sample.has_many() and strip_quotient.suits_dividend(dividend, prime)))
 }
 
-fn may_have_short_quotient(dividend: Terms, divisor: Terms, sampled: Int) -> Bool {
+fn may_have_short_quotient(dividend: Terms, divisor: Terms, sample: Sample) -> Bool {
   // Where multiples are rare, two steps are quick anyway, so a wrong guess would be much of the
   // work.
-  most_times_longer = if sampled < sample_size / 4 { 2 } else { short_quotient }
+  most_times_longer = if sample.has_many() { short_quotient.most_terms } else { 2 }
   divisor.size >= shortest_for_guess and dividend.size <= most_times_longer * divisor.size
-}
-
-// Subtracts one multiple of the divisor at a time, and gives up if the quotient isn't short.
-fn by_subtraction(dividend: Terms, divisor: Terms, prime: Modulus) -> (Terms, Terms)? {
-  (layout, leading) = (dividend.layout, divisor.key_in(dividend.layout, 0))
-  inverse = modular.inverse(divisor.coefficient(0), prime)
-  var found = Terms.new(layout), rest = copy dividend
-  for _ in 0..=short_quotient {
-    divisible = multiples(rest, divisor, prime)
-    if divisible.is_empty() { return (found.narrowed(), rest.narrowed()) }
-
-    var out = Writer.new(layout, prime, 1)
-    coefficient = modular.multiply(divisible.coefficient(0), inverse, prime)
-    out.push_by<0>(at => layout.format.quotient(divisible.key(0)[at], leading[at]), coefficient)
-    term = out.finish()
-    rest = multiplication.subtract_product(rest, term, divisor, prime).into_layout(layout)
-    found.append(term)
-  }
-
-  none
 }
 
 // The first step keeps each key that it meets. So it needs there to be few, or each to be met
 // often, as they are if the dividend isn't much longer than the divisor.
-fn suits_two_steps(dividend: Terms, divisor: Terms, sampled: Int) -> Bool {
+fn suits_two_steps(dividend: Terms, divisor: Terms, sample: Sample) -> Bool {
   if may_have_long_quotient(dividend, divisor) { return true }
   if divisor.size < shortest_for_two_steps or dividend.size <= sample_size { return false }
-  sampled < sample_size / 4
+  not sample.has_many()
     or (divisor.size > sample_size and dividend.size < 6 * divisor.size)
     or block_product.is_dense(divisor)
-}
-
-// Counts the multiples of the divisor's leading term among about `sample_size` terms, or all of
-// them if there are no more.
-fn sampled_multiples(terms: Terms, divisor: Terms) -> Int {
-  require terms.size > 0
-
-  // Small divisions can't afford to copy the key.
-  is_alike = divisor.layout.words == terms.layout.words
-  widened = if is_alike { List<u64>() } else { divisor.key_in(terms.layout, 0) }
-  key = if is_alike { divisor.key(0) } else { widened[..] }
-
-  step = terms.size.ceil_div(sample_size)
-  var count = 0, next = 0, seen: Size = 0
-  for placed in terms.placed_pages() {
-    while next < placed.start + placed.page.size() {
-      decreases placed.start + placed.page.size() - next
-
-      count += Int(terms.layout.divides(key, placed.page.keys.chunk(next - placed.start, key.size)))
-      seen += 1
-      next += if step == 1 { 1 } else { step.ceil_div(2) + scattered(seen, step) }
-    }
-  }
-
-  count
-}
-
-// Returns the terms that the divisor's leading term divides. It has to fit in their layout.
-pub fn multiples(terms: Terms, divisor: Terms, prime: Modulus) -> Terms {
-  key = divisor.key_in(terms.layout, 0)
-  terms.map_parts(terms.layout, (start, end) => {
-    var out = Writer.new(terms.layout, prime, min(256, (end - start) / 4))
-    terms.each_page(start, end, (page, from, to) => {
-      if key.size == 1 {
-        copy_multiples<1>(page, from, to, key, terms.layout, edit out)
-      } else {
-        copy_multiples<0>(page, from, to, key, terms.layout, edit out)
-      }
-    })
-
-    out.finish()
-  })
-}
-
-simd fn copy_multiples<fixed>(
-  page: Page,
-  from: Int,
-  to: Int,
-  key: [u64],
-  layout: Layout,
-  edit out: Writer,
-) {
-  (format, words) = (layout.format, layout.words_as<fixed>())
-  keys = page.keys[from * words..to * words]
-  layout.each_match<fixed>(
-    keys,
-    key,
-    (word, given) => format.divides(given, word),
-    at => {
-      out.push_by<fixed>(word => keys[at * words + word], page.coefficient(from + at))
-    },
-  )
 }

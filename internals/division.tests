@@ -17,16 +17,17 @@ fn Method.divide(self, dividend: Terms, divisor: Terms, prime: Modulus) -> (Term
       short_division.divide(dividend, divisor, prime)
     }
     :long => long_division.divide(dividend, divisor, prime)
-    :subtraction => by_subtraction(dividend, divisor, prime)
+    :subtraction => short_quotient.divide(dividend, divisor, prime)
     :hashed => in_two_steps(dividend, divisor, prime, _ => 0)
     :table => {
-      (given, room) = (multiples(dividend, divisor, prime).flat(layout), dense_quotient.most_slots)
+      (given, room) =
+        (multiples_in(dividend, divisor, prime).flat(layout), dense_quotient.most_slots)
       if given.keys.is_empty() { return none }
       _ = try dense_quotient.Numbering.of(given.keys, divisor.flat(layout).keys, layout, room)
       in_two_steps(dividend, divisor, prime, _ => room)
     }
     :narrow_strips | :wide_strips => {
-      given = multiples(dividend, divisor, prime)
+      given = multiples_in(dividend, divisor, prime)
       bits = if self is :narrow_strips { 2 } else { 7 }
       found = try strip_quotient.find_with(given, divisor, prime, Int.max_value(), _ => bits)
       rest = multiplication.subtract_product(dividend, found, divisor, prime)
@@ -97,18 +98,4 @@ test "a quotient is right by every method when its exponents outgrow the dividen
   prime = each(65_521, largest_prime)
   dividend = model_of("x^40 + 2*x^3*z^20", 1, prime, 0)
   expect check_methods(dividend, model_of("x + 2*y - z + 3", 3, prime, 0)) == [:short, :subtraction]
-}
-
-fn passes_check(remainder: Str, divisor: Str) -> Bool {
-  is_reduced(packed(model_of(remainder, 1, 7, 0), 3), packed(model_of(divisor, 1, 7, 0), 3))
-}
-
-test passes_check {
-  "0", "1"                     => true
-  "1", "1"                     => false
-  "x^3 + y^3 + z", "x*y + z"   => true
-  "x^3 + y^3 + x*y", "x*y + z" => false
-  "x^3 + y", "y^100000"        => true
-  "x^100000 + y*z", "y*z^2"    => true
-  "x^100000 + y*z^2", "y*z^2"  => false
 }

@@ -3,6 +3,7 @@
 import ./division
 import ./modular { Factor, Modulus }
 import ./reduction { Rest, first_divisor }
+import ./remainder_check { check_remainder }
 import ./squaring { Race }
 import ./terms { Terms, Writer }
 
@@ -90,10 +91,7 @@ inline fn reduce<E>(
 }
 
 fn checked(take rest: Terms, divisors: [read Terms]) -> Terms {
-  if not divisors.all(divisor => division.is_reduced(rest, divisor)) {
-    panic("a remainder can still be divided")
-  }
-
+  for divisor in divisors { check_remainder(rest, divisor) }
   rest
 }
 
