@@ -7,27 +7,40 @@
 import ./addition
 import ./block_product
 import ./clusters { Cluster, clusters_of }
-import ./division
 import ./linear
 import ./modular { Modulus }
-import ./multiples { multiples_in }
+import ./multiples { Sample, multiples_in }
 import ./multiplication
 import ./ruler { Bounds }
 import ./strip_quotient
 import ./terms { Terms }
+import ./two_steps { FirstStep, suits_strips }
 
 // A guess has to save at least this many pairs of terms.
-pub const fewest_saved_cells = 1 << 23
+const fewest_saved_cells = 1 << 23
 
 // Returns a part of the quotient, and what's left of the dividend without it. That's none if
-// clusters are no help. `cells` is about how many pairs of terms the division has.
-pub fn find(dividend: Terms, divisor: Terms, cells: Int, prime: Modulus) -> (Terms, Terms)? {
+// clusters are no help.
+pub fn find(dividend: Terms, divisor: Terms, prime: Modulus) -> (Terms, Terms)? {
+  cells = try cells_to_save(dividend, divisor)
   parts = try clusters_of(divisor, clusters.most_for(cells))
   longest = try parts.max_by(cluster => cluster.size)
   dense = longest.lowered(divisor, longest.corner(), prime)
   if not (block_product.is_dense(dense) or strip_quotient.suits_divisor(dense)) { return none }
 
   find_with(dividend, divisor, parts, clusters.most_for(cells), fewest_saved_cells, prime)
+}
+
+// Returns about how many pairs of terms the division has, if that's enough to look for clusters.
+fn cells_to_save(dividend: Terms, divisor: Terms) -> Int? {
+  if divisor.size < strip_quotient.shortest_divisor
+      or dividend.size < fewest_saved_cells / divisor.size
+      or divisor.degree() > dividend.degree() {
+    return none
+  }
+
+  cells = Sample.of(dividend, divisor).share_of(dividend.size) * divisor.size
+  if cells < fewest_saved_cells { none } else { cells }
 }
 
 // `head` is the leading cluster without its corner, and `drop` is how far the others' degrees are
@@ -154,9 +167,22 @@ fn guessed_part(guesses: [Guess], rest: Terms, divisor: Divisor, prime: Modulus)
     common = List.filled_by(layout.variables, at => guess.factor[at] + divisor.corner[at])
     least = List.filled_by(layout.variables, at => guess.factor[at] + divisor.leading[at])
     multiples = guess.cluster.lowered(rest, common, prime, multiples_of: least)
-    found = try division.quotient_unless_long(multiples, guess.cluster.size, divisor.head, prime)
+    found = try guess.quotient(FirstStep { multiples, divisor: divisor.head, prime })
     total.add(linear.times_term(found, layout.packed(guess.factor), 1, layout, prime))
   }
 
   total.finish()
+}
+
+// Returns none if it's long. The step has the cluster's multiples, of which there's at least one.
+fn Guess.quotient(self, step: FirstStep) -> Terms? {
+  sample = Sample.expected(step.multiples.size, @cluster.size)
+  step.unless_long(most_terms => {
+    if suits_strips(step.multiples, step.divisor, sample, step.prime)
+        and step.in_strips(most_terms) is some(found) {
+      return found
+    }
+
+    step.term_by_term(most_terms)
+  })
 }

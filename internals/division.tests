@@ -4,6 +4,10 @@ import packed_poly { Ring }
 import ../tests/model { Model }
 import ../tests/packing { packed, unpacked }
 import ../tests/samples { Sampler, largest_prime }
+import ./dense_quotient
+import ./multiples { multiples_in }
+import ./quotient
+import ./strip_quotient
 
 type Method = chosen | short | long | subtraction | hashed | table | narrow_strips | wide_strips
 
@@ -18,22 +22,28 @@ fn Method.divide(self, dividend: Terms, divisor: Terms, prime: Modulus) -> (Term
     }
     :long => long_division.divide(dividend, divisor, prime)
     :subtraction => short_quotient.divide(dividend, divisor, prime)
-    :hashed => in_two_steps(dividend, divisor, prime, _ => 0)
+    :hashed => with_room(0, dividend, divisor, prime)
     :table => {
       (given, room) =
         (multiples_in(dividend, divisor, prime).flat(layout), dense_quotient.most_slots)
       if given.keys.is_empty() { return none }
       _ = try dense_quotient.Numbering.of(given.keys, divisor.flat(layout).keys, layout, room)
-      in_two_steps(dividend, divisor, prime, _ => room)
+      with_room(room, dividend, divisor, prime)
     }
     :narrow_strips | :wide_strips => {
-      given = multiples_in(dividend, divisor, prime)
       bits = if self is :narrow_strips { 2 } else { 7 }
-      found = try strip_quotient.find_with(given, divisor, prime, Int.max_value(), _ => bits)
-      rest = multiplication.subtract_product(dividend, found, divisor, prime)
-      (found.narrowed(), rest)
+      two_steps.divide(dividend, divisor, prime, step => {
+        strip_quotient.find_with(step.multiples, divisor, prime, Int.max_value(), _ => bits)
+      })
     }
   }
+}
+
+// Finds the quotient term by term, with a table of at most this many slots.
+fn with_room(room: Size, dividend: Terms, divisor: Terms, prime: Modulus) -> (Terms, Terms)? {
+  two_steps.divide(dividend, divisor, prime, step => {
+    quotient.find(step.multiples, divisor, room, prime)
+  })
 }
 
 // Checks the spec's two rules on the answer, and that every method gives it. Returns the methods

@@ -11,6 +11,9 @@ import ./strips { Cell, Source, Strip, Strips, is_higher, most_bits }
 import ./sums { Sums }
 import ./terms { Terms, Writer, buffer_terms }
 
+// A shorter divisor isn't worth cutting into strips.
+pub const shortest_divisor = 32
+
 // One core works within a strip, so these are narrower than a product's.
 const fewest_bits = 8
 
