@@ -31,21 +31,27 @@ const cells_per_slot = 512
 // memory on each core.
 const most_blocks_kept = 40_000
 
-// Two polynomials to multiply. Neither is zero, and both are in the result's layout.
+// Two polynomials to multiply. Neither is zero.
 pub data Pair { rows: read Terms, columns: read Terms }
 
-// Returns the sum of the pairs' products, or none if their terms don't form blocks that are worth
-// the trouble. They also have to cost less than `rival`, which is another method's estimate.
-pub fn sum_of_products(pairs: [Pair], target: Target, rival: F64? = none) -> Terms? {
-  layout = target.layout
+// The axes that suit some pairs best, and the field of the last variable that they use. The cost is
+// in rough nanoseconds, and affects only speed.
+pub type Plan { axes: List<Axis>, last: Field, pub readonly cost: F64 }
+
+// Returns none if blocks are no quicker than going term by term. The layout is the result's, and
+// the pairs needn't be in it yet.
+pub fn Plan.of(pairs: [Pair], layout: Layout) -> Plan? {
   if not pairs.all(pair => layout.can_hold_product(pair.rows.degree(), pair.columns.degree())) {
     panic("the fields are too narrow for a product")
   }
 
   if cells_in(pairs) < fewest_block_cells { return none }
+  best_plan(survey_factors(pairs, layout), cells_in(pairs), layout)
+}
 
-  shape = try best_shape(survey_factors(pairs), cells_in(pairs), layout, rival)
-  sum_in_shape(pairs, sheets_of(pairs), shape, target)
+// Returns the sum of the pairs' products. By now they have to be in the result's layout.
+pub fn Plan.work_out(self, pairs: [Pair], target: Target) -> Terms {
+  sum_in_shape(pairs, sheets_of(pairs), Shape.new(target.layout, @axes, @last), target)
 }
 
 fn cells_in(pairs: [Pair]) -> Int { pairs.sum(pair => pair.rows.size * pair.columns.size) }
@@ -102,7 +108,7 @@ pub fn is_dense(terms: Terms) -> Bool {
   if terms.size * terms.size < fewest_block_cells { return false }
 
   survey = Survey.of_all(terms)
-  best_shape([survey, survey], terms.size * terms.size, terms.layout, none) is not none
+  best_plan([survey, survey], terms.size * terms.size, terms.layout) is not none
 }
 
 // One page of a factor. The first pair's factors are numbered 0 and 1, the next pair's 2 and 3.
@@ -123,9 +129,10 @@ fn sheets_of(pairs: [Pair]) -> List<Sheet> {
   sheets
 }
 
-fn survey_factors(pairs: [Pair]) -> List<Survey> {
+fn survey_factors(pairs: [Pair], layout: Layout) -> List<Survey> {
   workers.filled_by(2 * pairs.size, terms_in(pairs), at => {
-    Survey.of_all(if at % 2 == 0 { pairs[at / 2].rows } else { pairs[at / 2].columns })
+    factor = if at % 2 == 0 { pairs[at / 2].rows } else { pairs[at / 2].columns }
+    Survey.of_all(factor).into_layout(layout)
   })
 }
 
@@ -140,9 +147,8 @@ fn spans_of_pairs(row_ends: [Size], column_ends: [Size]) -> List<Span> {
   spans
 }
 
-// Tries more and more axes. Those make fewer pairs of blocks, but a larger table to search. The
-// costs are rough nanoseconds, and affect only speed.
-fn best_shape(surveys: [Survey], cell_count: Int, layout: Layout, rival: F64?) -> Shape? {
+// Tries more and more axes. Those make fewer pairs of blocks, but a larger table to search.
+fn best_plan(surveys: [Survey], cell_count: Int, layout: Layout) -> Plan? {
   used = List.filled_by(layout.variables, variable => variable).filter(variable => {
     surveys.any(survey => survey.bits_in(layout.field(variable)) != 0)
   })
@@ -165,7 +171,6 @@ fn best_shape(surveys: [Survey], cell_count: Int, layout: Layout, rival: F64?) -
   // too.
   var slots = 1, best_count = 0
   var best_cost = (if surveys.size == 2 { 8.0 } else { 20.0 }) * F64(cell_count)
-  if rival is some(cost) { best_cost = min(best_cost, cost) }
   for at, (fields, axis) in candidates[..max(1, candidates.size - 1)] {
     if axis.size > room / slots { break }
     slots *= axis.size
@@ -183,7 +188,8 @@ fn best_shape(surveys: [Survey], cell_count: Int, layout: Layout, rival: F64?) -
   }
 
   if best_count == 0 { return none }
-  Shape.new(layout, candidates[..best_count].map(candidate => candidate.1), layout.field(last))
+  axes = candidates[..best_count].map(candidate => candidate.1)
+  Plan { axes, last: layout.field(last), cost: best_cost }
 }
 
 fn block_pairs_of(surveys: [Survey], fields: Size) -> Int {

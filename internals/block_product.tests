@@ -1,4 +1,4 @@
-// The shape is chosen here, so each is tested whatever `best_shape` would make of its cost.
+// The shape is chosen here, so each is tested whatever `best_plan` would make of its cost.
 
 import ../tests/packing { packed }
 import ../tests/samples { Sampler, largest_prime }
@@ -7,7 +7,7 @@ import ./term_product
 // `used` lists the variables that the terms have.
 fn with_axes(count: Size, used: [Int], pairs: [Pair], target: Target) -> Terms {
   (layout, sheets) = (target.layout, sheets_of(pairs))
-  surveys = survey_factors(pairs)
+  surveys = survey_factors(pairs, layout)
   fields = used.reversed().map(variable => layout.field(variable)) + [layout.degree_field()]
   axes = fields[1..count + 1].map(field => axis_of(field, surveys))
   sum_in_shape(pairs, sheets, Shape.new(layout, axes, fields[0]), target)

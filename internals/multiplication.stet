@@ -1,7 +1,7 @@
 // Products and powers of polynomials.
 
-import ./block_product { Pair }
-import ./cluster_product
+import ./block_product { Pair, Plan }
+import ./cluster_product { Clustered }
 import ./layout { Layout }
 import ./linear
 import ./modular { Modulus }
@@ -11,7 +11,7 @@ import ./target { Target }
 import ./term_product
 import ./terms { Terms, Writer }
 
-// Blocks take memory for each term of a factor, so a longer one is multiplied term by term. The
+// Blocks take memory for each term of a factor, so a longer one is multiplied another way. The
 // limit is lower if the other factor is so short that the result can't be very much longer.
 fn longest_in_blocks(other_terms: Size) -> Size {
   if other_terms < 32 { 1 << 15 } else { 1 << 17 }
@@ -20,6 +20,11 @@ fn longest_in_blocks(other_terms: Size) -> Size {
 // Strips need factors of this many terms, and this many pairs of them.
 const shortest_in_strips = 32
 const fewest_strip_cells = 1 << 23
+
+// Below this many pairs, with factors of up to this many terms, blocks may be so quick that looking
+// for strips would be much of the work.
+const quick_block_cells = 1 << 27
+const longest_in_quick_blocks = 1 << 15
 
 // Clusters are only looked for if a pair of terms would otherwise cost more than this.
 const good_cost_per_cell = 3.0
@@ -52,59 +57,58 @@ fn multiply(a: Terms, b: Terms, target: Target) -> Terms {
   // The working memory goes by the number of rows, so those come from the shorter factor.
   rows = if a.size <= b.size { a } else { b }
   columns = if a.size <= b.size { b } else { a }
-  if rows.size > 1 {
-    return in_tables(rows, columns, target) else term_product.product(rows, columns, target)
-  }
+  if rows.size > 1 { return by_cheapest_method(rows, columns, target) }
 
   target.finish(rows.with_flat(target.layout, (key, value) => {
     linear.times_term(columns, key, value[0], target.layout, target.prime)
   }))
 }
 
-// Returns none if neither blocks nor strips are worth the trouble.
-fn in_tables(rows: Terms, columns: Terms, target: Target) -> Terms? {
-  cells = rows.size * columns.size
-  if rows.size < shortest_in_strips or cells < fewest_strip_cells {
-    return by_blocks(rows, columns, target, none)
+// Three methods add up the products in tables. Each estimates its cost in the same units, or gives
+// none if it wouldn't beat going term by term, and the cheapest wins.
+// - Blocks usually do if long runs of terms share their degree and their first exponents, since
+//   they find each term's slot just once.
+// - Strips do if the factors are dense, but too long for blocks or for their tables.
+// - Clusters do if stray terms or a common factor spread out the other two's tables.
+fn by_cheapest_method(rows: Terms, columns: Terms, target: Target) -> Terms {
+  blocks = plan_blocks(rows, columns, target.layout)
+  if is_worth_comparing(rows, columns, blocks is not none) {
+    strips = strip_product.Product.of(rows, columns, target.prime)
+    least = min(blocks?.cost else F64.infinity(), strips?.cost() else F64.infinity())
+    if by_clusters_within(least, rows, columns, target) is some(answer) { return answer }
+    if strips is some(dense) and dense.cost() <= least { return dense.work_out(target) }
   }
 
-  // Blocks may be so quick here that looking for strips would be much of the work.
-  if cells < 1 << 27
-      and columns.size <= 1 << 15
-      and by_blocks(rows, columns, target, none) is some(answer) {
-    return answer
-  }
-
-  strips = strip_product.Product.of(rows, columns, target.prime)
-  good_cost = good_cost_per_cell * F64(cells)
-  if strips is some(dense) and dense.cost() <= good_cost {
-    return by_blocks(rows, columns, target, dense.cost()) else dense.work_out(target)
-  }
-
-  by_blocks(rows, columns, target, good_cost)
-    else by_clusters(rows, columns, target, strips?.cost())
-    else by_blocks(rows, columns, target, strips?.cost())
-    else strips?.work_out(target)
+  plan = blocks else return term_product.product(rows, columns, target)
+  rows.with_layout(target.layout, wide_rows => columns.with_layout(target.layout, wide_columns => {
+    plan.work_out([Pair { rows: wide_rows, columns: wide_columns }], target)
+  }))
 }
 
-fn by_clusters(rows: Terms, columns: Terms, target: Target, rival: F64?) -> Terms? {
-  cells = rows.size * columns.size
-  first = try cluster_product.Clustered.of(rows, cells)
-  factors = [first, try cluster_product.Clustered.of(columns, cells)]
-  product = try cluster_product.Product.of(factors, target.prime)
-  if rival is some(cost) and product.cost() > cost { return none }
-  by_blocks(rows, columns, target, product.cost()) else product.work_out(target)
-}
-
-fn by_blocks(rows: Terms, columns: Terms, target: Target, rival: F64?) -> Terms? {
+fn plan_blocks(rows: Terms, columns: Terms, layout: Layout) -> Plan? {
   if columns.size > longest_in_blocks(rows.size)
       or rows.size * columns.size < block_product.fewest_block_cells {
     return none
   }
 
-  rows.with_layout(target.layout, wide_rows => columns.with_layout(target.layout, wide_columns => {
-    block_product.sum_of_products([Pair { rows: wide_rows, columns: wide_columns }], target, rival)
-  }))
+  Plan.of([Pair { rows, columns }], layout)
+}
+
+// Whether a product is large enough to pay for the estimates of strips and clusters.
+fn is_worth_comparing(rows: Terms, columns: Terms, has_blocks: Bool) -> Bool {
+  cells = rows.size * columns.size
+  is_quick = has_blocks and cells < quick_block_cells and columns.size <= longest_in_quick_blocks
+  rows.size >= shortest_in_strips and cells >= fewest_strip_cells and not is_quick
+}
+
+// Returns none if clusters would cost more than `rival`, or if that's too low to look for them.
+fn by_clusters_within(rival: F64, rows: Terms, columns: Terms, target: Target) -> Terms? {
+  cells = rows.size * columns.size
+  if rival <= good_cost_per_cell * F64(cells) { return none }
+
+  factors = [try Clustered.of(rows, cells), try Clustered.of(columns, cells)]
+  product = try cluster_product.Product.of(factors, target.prime)
+  if product.cost() > rival { none } else { product.work_out(target) }
 }
 
 // The base's degree times the exponent has to be a Degree.

@@ -1,7 +1,7 @@
 // Replacing a variable with a polynomial.
 
 import ./addition
-import ./block_product { Pair, fewest_block_cells }
+import ./block_product { Pair, Plan, fewest_block_cells }
 import ./folding
 import ./grouping { Group, split_by_power }
 import ./layout { Degree, Layout, field_reads_key }
@@ -255,7 +255,9 @@ fn sum_of_products(take powers: List<Terms>, take factors: List<Terms>, target: 
 
   pairs =
     List.filled_by(operands.size, at => Pair { rows: operands[at].0, columns: operands[at].1 })
-  if pairs.size > 1 and block_product.sum_of_products(pairs, target) is some(total) { return total }
+  if pairs.size > 1 and Plan.of(pairs, target.layout) is some(plan) {
+    return plan.work_out(pairs, target)
+  }
 
   var total = addition.Total.new(target.layout, target.prime)
   for (rows, columns) in take operands { total.add(product(rows, columns, target.prime)) }

@@ -79,6 +79,14 @@ fn Survey.include(edit self, other: Survey) {
   for at, count in other.breaks { @breaks[at] += count }
 }
 
+// Returns the survey that the same terms would have in another layout, which has to hold them.
+pub fn Survey.into_layout(take self, layout: Layout) -> Survey {
+  if layout == @layout { return self }
+
+  (highest, bits) = (layout.repacked(@layout, @highest), layout.repacked(@layout, @bits))
+  Survey { layout, highest, bits, breaks: @breaks }
+}
+
 pub fn Survey.highest_in(self, field: Field) -> u64 { field.of(@highest[field.word]) }
 
 pub fn Survey.bits_in(self, field: Field) -> u64 { field.of(@bits[field.word]) }
