@@ -17,6 +17,7 @@ import ./internals/modular { Modulus }
 import ./internals/moving { Move }
 import ./internals/multiplication
 import ./internals/names { Names, is_name }
+import ./internals/normal_form { normal_form_of }
 import ./internals/parsing
 import ./internals/printing
 import ./internals/substitution
@@ -279,7 +280,7 @@ pub fn Ideal.normal_form(self, polynomial: Polynomial) -> Polynomial fails Probl
   claim fails == (polynomial.ring != @ring)
 
   if polynomial.ring != @ring { fail :different_rings }
-  @ring.wrap(list_division.normal_form(polynomial.packed, packed_terms(@members), @ring.modulus))
+  @ring.wrap(normal_form_of(polynomial.packed, packed_terms(@members), @ring.modulus))
 }
 
 pub fn Ideal.contains(self, polynomial: Polynomial) -> Bool fails Problem {

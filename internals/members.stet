@@ -180,7 +180,7 @@ fn Members.reduce<fixed>(self, step: Step, edit rest: Rest<fixed>, first_sugar: 
   layout = @order.layout
   words = layout.words_as<fixed>()
   var out = Flat {}, sugar = first_sugar, scratch = layout.constant_key()
-  var race = Race.new(rest.term_count(), @term_count)
+  var race = Race.new(rest.term_count(), @term_count, @prime)
   edit key = scratch[..words]
   while rest.take_leading(edit key) is some(coefficient) {
     place = first_divisor<fixed>(layout, @leads, key) else {
@@ -196,9 +196,10 @@ fn Members.reduce<fixed>(self, step: Step, edit rest: Rest<fixed>, first_sugar: 
 
     sugar = max(sugar, member.sugar + @order.degree(key))
     @subtract<fixed>(edit rest, key, coefficient, member)
-    if race.is_due_after(member.flat.coefficients.size)
-        and @method is :dividing_or_squaring
-        and @by_squaring(step, edit race) is some(remainder) {
+    if @method is :dividing { continue }
+
+    divisor_terms = member.flat.coefficients.size
+    if race.step(divisor_terms, square => @by_squaring(step, square)) is some(remainder) {
       return Member.of(@order.flat(remainder), sugar, @order, @prime)
     }
   }
@@ -208,15 +209,17 @@ fn Members.reduce<fixed>(self, step: Step, edit rest: Rest<fixed>, first_sugar: 
 
 // Squaring only ever replaces a factor of a term with lower terms, as division does. So its
 // remainder serves as well, though it may be another one while the basis isn't complete.
-fn Members.by_squaring(self, step: Step, edit race: Race) -> Terms? fails TooNarrow {
+fn Members.by_squaring(self, step: Step, square: fn(Terms, [read Terms]) -> Terms?) -> Terms?
+    fails TooNarrow {
   dividend = @with_dividend<0, Terms>(step, (edit rest, _) => @order.terms(rest.take_all(), @prime))
   members = @cheapest_first.map(at => @order.terms(@member(at).flat, @prime))
   var divisors = List<read Terms>()
   for member in members { divisors.push(member) }
-  race.take_turn(dividend, divisors, @prime)
+  square(dividend, divisors)
 }
 
-// Every product is made here, so this is what keeps an exponent from spilling.
+// This makes every product that's packed in the order's fields, so it keeps their exponents from
+// spilling. Squaring works on whole polynomials, whose products choose fields of their own.
 inline fn Members.subtract<fixed>(
   self,
   edit rest: Rest<fixed>,

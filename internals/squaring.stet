@@ -11,11 +11,12 @@
 import ./addition
 import ./division
 import ./list_division
+import ./lone_divisor
 import ./modular { Modulus }
 import ./multiplication
 import ./pile { Pile }
 import ./terms { Terms }
-import ./variables { variables_in, variables_in_any }
+import ./variables { variables_in_any }
 
 // Work is counted in pairs of terms. A step of a division costs this much besides, and so does a
 // product with its remainder. These affect only speed.
@@ -28,17 +29,8 @@ const work_per_product = 2048
 const odds_if_finite = 256
 const odds_against = 32
 
-// Squaring is about as quick as plain division if a dividend has one term for this many times its
-// divisor's degree.
-const degrees_per_term = 256
-
-// Whether a remainder by one long divisor is worth a race, in place of plain division.
-pub fn may_beat_division(dividend: Terms, divisor: Terms) -> Bool {
-  dividend.degree() / degrees_per_term > i128(dividend.size) * divisor.degree()
-    and has_one_variable(divisor)
-}
-
 pub type Race {
+  prime: Modulus,
   // What the division has done, and what it will have done at squaring's next turn.
   work: Int = 0,
   next_turn: Int,
@@ -46,28 +38,30 @@ pub type Race {
 }
 
 // The first turn comes when the division has done about the least that squaring could need.
-pub fn Race.new(dividend_terms: Size, divisors_terms: Size) -> Race {
-  Race { next_turn: (dividend_terms + 64) * (work_per_product + divisors_terms / 8) }
+pub fn Race.new(dividend_terms: Size, divisors_terms: Size, prime: Modulus) -> Race {
+  Race { prime, next_turn: (dividend_terms + 64) * (work_per_product + divisors_terms / 8) }
 }
 
-// Counts a step of the division, and returns whether it's now squaring's turn.
-pub inline fn Race.is_due_after(edit self, divisor_terms: Size) -> Bool {
-  @work += divisor_terms + work_per_step
-  @work >= @next_turn
-}
-
-// Returns a remainder if squaring finishes in this turn. It's the division's own if the divisors
-// are a Gröbner basis. Each turn has to be given the same polynomials.
-pub fn Race.take_turn(
+// Counts a step of the division, and returns a remainder if squaring then has a turn and finishes.
+// That's the division's own remainder if the divisors are a Gröbner basis.
+//
+// For a turn, `lend` has to call the function that it's passed with the dividend and the divisors,
+// which are the same each time. So a division that has to make those only does so for a turn.
+pub inline fn Race.step<E>(
   edit self,
-  dividend: Terms,
-  divisors: [read Terms],
-  prime: Modulus,
-) -> Terms? {
+  divisor_terms: Size,
+  lend: fn(fn(Terms, [read Terms]) -> Terms?) -> Terms? fails E,
+) -> Terms? fails E {
+  @work += divisor_terms + work_per_step
+  if @work < @next_turn { return none }
+  lend((dividend, divisors) => @take_turn(dividend, divisors))
+}
+
+fn Race.take_turn(edit self, dividend: Terms, divisors: [read Terms]) -> Terms? {
   @next_turn = 2 * @work
-  var squaring = @squaring.take() else Squaring.new(dividend, divisors, prime)
+  var squaring = @squaring.take() else Squaring.new(dividend, divisors, @prime)
   work_left = if squaring.is_finite { @work * odds_if_finite } else { @work / odds_against }
-  var turn = Turn { divisors, prime, work_left, most_pairs: @work }
+  var turn = Turn { divisors, prime: @prime, work_left, most_pairs: @work }
   squaring.finish(edit turn) catch TurnOver(_) {
     @squaring = squaring
     return none
@@ -184,18 +178,13 @@ fn Turn.product(edit self, a: Terms, b: Terms) -> Terms fails TurnOver {
 
 fn Turn.remainder(edit self, dividend: Terms) -> Terms fails TurnOver {
   (divisors, prime) = (@divisors, @prime)
-  if divisors is [only] and is_long_and_dense(only) {
-    @spend(i128(max(0, dividend.degree() - only.degree())) * only.size)
+  if divisors is [only] and lone_divisor.known_work(dividend, only) is some(work) {
+    @spend(work)
     return division.divide(dividend, only, prime).1
   }
 
-  list_division.remainder(dividend, divisors, prime, terms => @spend(terms + work_per_step))
+  list_division.remainder(dividend, divisors, prime, divisor_terms => {
+    @spend(divisor_terms + work_per_step)
+    none
+  })
 }
-
-// Plain division by such a divisor is quick, and its work is known beforehand.
-fn is_long_and_dense(divisor: Terms) -> Bool {
-  divisor.size >= max(list_division.shortest_worth_a_quotient, divisor.degree() / 4)
-    and has_one_variable(divisor)
-}
-
-fn has_one_variable(terms: Terms) -> Bool { variables_in(terms).count(is_there => is_there) == 1 }
