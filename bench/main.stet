@@ -6,9 +6,10 @@
 
 import packed_poly { Ideal, ParseError, Polynomial, Problem, Ring, Term }
 import random { Rng }
+import /test/support/moduli { largest_prime }
 import /test/support/systems { cyclic, katsura }
 
-const primes: [Int] = [32_003, 9_223_372_036_854_775_783]
+const primes: [Int] = [32_003, largest_prime]
 const time_for_each_part = 1s
 
 type Group = dense | long | far | sparse | wide | power | small | unusual | systems | moves

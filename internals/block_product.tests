@@ -1,7 +1,8 @@
 // The shape is chosen here, so each is tested whatever `best_plan` would make of its cost.
 
+import /test/support/moduli { largest_prime }
 import ../tests/packing { packed }
-import ../tests/samples { Sampler, largest_prime }
+import ../tests/samples { Sampler }
 import ./term_product
 
 // `used` lists the variables that the terms have.

@@ -1,9 +1,10 @@
 // Each method is called by name here, so it's tested wherever the thresholds that choose it are.
 
 import packed_poly { Ring }
+import /test/support/moduli { largest_prime }
 import ../tests/model { Model }
 import ../tests/packing { packed, unpacked }
-import ../tests/samples { Sampler, largest_prime }
+import ../tests/samples { Sampler }
 import ./dense_quotient
 import ./multiples { multiples_in }
 import ./quotient

@@ -1,7 +1,8 @@
 import packed_poly { Term }
+import /test/support/moduli { largest_prime }
 import ../tests/model { Model }
 import ../tests/packing { packed }
-import ../tests/samples { Sampler, largest_prime }
+import ../tests/samples { Sampler }
 
 test "a fold of several parts agrees with the model" {
   (prime, variable) = (each(65_521, largest_prime), each(0, 2, 4))

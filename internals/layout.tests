@@ -2,12 +2,6 @@
 type Scale = Int where 0 <= it <= 48
 type Exponents = List<u8> where it.size <= 100
 
-fn packed(layout: Layout, exponents: [Int]) -> List<u64> {
-  var key = layout.constant_key()
-  layout.pack(exponents, edit key)
-  key
-}
-
 test "fields widen just when a degree no longer fits" {
   expect Layout.new(3, 32_767) == Layout { variables: 3, words: 1, format: :bits_16 }
   expect Layout.new(3, 32_768) == Layout { variables: 3, words: 2, format: :bits_32 }
@@ -25,7 +19,7 @@ test "a higher degree either keeps the layout or adds words" {
 }
 
 test "the degree is the top field, and the first variable is next" {
-  expect packed(Layout.new(3, 6), [3, 2, 1]) == [0x0006_0003_0002_0001]
+  expect Layout.new(3, 6).packed([3, 2, 1]) == [0x0006_0003_0002_0001]
 }
 
 test "exponents survive packing, widening and narrowing" (
@@ -36,13 +30,13 @@ test "exponents survive packing, widening and narrowing" (
   exponents = small.map(exponent => Int(exponent) << shift)
   narrow = Layout.new(exponents.size, exponents.sum())
   wide = Layout.new(exponents.size, max(exponents.sum(), other))
-  key = packed(narrow, exponents)
+  key = narrow.packed(exponents)
   expect narrow.exponents(key) == exponents and narrow.degree(key) == exponents.sum()
 
   var widened = wide.constant_key(), narrowed = narrow.constant_key()
   wide.repack(narrow, key, edit widened)
   narrow.repack(wide, widened, edit narrowed)
-  expect widened == packed(wide, exponents) and narrowed == key
+  expect widened == wide.packed(exponents) and narrowed == key
 }
 
 test "the order of keys is graded lexicographic" (small: Exponents, shift: Scale, turn: u8) {
@@ -51,6 +45,6 @@ test "the order of keys is graded lexicographic" (small: Exponents, shift: Scale
   divisor = each(1, 2)
   b = List.filled_by(a.size, at => a[(at + turn) % a.size] / divisor)
   layout = Layout.new(a.size, a.sum())
-  expect (packed(layout, a) < packed(layout, b)) == ((a.sum(), a) < (b.sum(), b))
-  expect (packed(layout, b) < packed(layout, a)) == ((b.sum(), b) < (a.sum(), a))
+  expect (layout.packed(a) < layout.packed(b)) == ((a.sum(), a) < (b.sum(), b))
+  expect (layout.packed(b) < layout.packed(a)) == ((b.sum(), b) < (a.sum(), a))
 }

@@ -1,4 +1,4 @@
-const largest_prime: Modulus = 9_223_372_036_854_775_783
+import /test/support/moduli { largest_prime }
 
 test "is_prime agrees with trial division" {
   for n in 2..3000 {
@@ -33,7 +33,7 @@ test "a number times its inverse is 1" (seed: u64) {
 test "a long sum of the largest products doesn't overflow" {
   var sum: i128 = 0
   for _ in 0..1000 {
-    sum = subtract_product(sum, Int(largest_prime) - 1, Int(largest_prime) - 1, largest_prime)
+    sum = subtract_product(sum, largest_prime - 1, largest_prime - 1, largest_prime)
   }
 
   expect reduce(sum, largest_prime) == largest_prime - 1000

@@ -1,5 +1,6 @@
 import random
 import scan { Scanner }
+import /test/support/moduli { largest_prime }
 
 // This is the plain parser, which the fast one has to agree with.
 
@@ -126,7 +127,7 @@ test "parts of any size give the plain parser's terms, or its complaint" (seed: 
   var names = Names.new()
   for name in variables { names.add(name) }
 
-  prime: Modulus = each(2, 101, 9_223_372_036_854_775_783)
+  prime: Modulus = each(2, 101, largest_prime)
   for round in 0..20 {
     text = any_text(seed ^ round)
     expected = outcome(() => plain_read(text, names, prime))

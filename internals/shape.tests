@@ -1,11 +1,5 @@
 import random { Rng }
 
-fn packed(layout: Layout, exponents: [Int]) -> List<u64> {
-  var key = layout.constant_key()
-  layout.pack(exponents, edit key)
-  key
-}
-
 fn Shape.slot_of(self, key: [u64]) -> Int { @slots_of<0>(key)[0] }
 
 fn Shape.block_of(self, key: [u64]) -> List<Int> {
@@ -34,8 +28,8 @@ fn check_two_terms(edit rng: Rng) {
   }
 
   shape = Shape.new(layout, axes, layout.field(used[used.size - 1]))
-  (left, right) = (packed(layout, a), packed(layout, b))
-  product = packed(layout, List.filled_by(variables, at => a[at] + b[at]))
+  (left, right) = (layout.packed(a), layout.packed(b))
+  product = layout.packed(List.filled_by(variables, at => a[at] + b[at]))
   expect shape.slot_of(product) == shape.slot_of(left) + shape.slot_of(right)
   expect shape.slot_of(product) < shape.slots
   for word, value in shape.block_of(product) {

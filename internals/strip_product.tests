@@ -1,8 +1,9 @@
 // The strips are cut here, so that short factors have many of them.
 
+import /test/support/moduli { largest_prime }
 import ../tests/model { Model }
 import ../tests/packing { packed }
-import ../tests/samples { Sampler, largest_prime }
+import ../tests/samples { Sampler }
 import ./ruler { Bounds }
 
 // Returns false if the positions don't fit in an Int.

@@ -1,9 +1,10 @@
 // The blocks here are tiled whether or not that would be quicker.
 
 import random { Rng }
+import /test/support/moduli { largest_prime }
 import ./sums { Sums }
 
-const primes: [Modulus] = [2, 65_521, 65_537, 4_294_967_311, 9_223_372_036_854_775_783]
+const primes: [Modulus] = [2, 65_521, 65_537, 4_294_967_311, largest_prime]
 
 type Stored { slots: List<u32>, narrow: List<u16>, wide: List<u64> }
 

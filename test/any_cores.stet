@@ -3,6 +3,7 @@
 
 import cores
 import packed_poly { Polynomial, Ring }
+import ./support/moduli { largest_prime }
 import ./support/rerun
 import ./support/systems { katsura }
 
@@ -66,7 +67,7 @@ fn calculate(prime: Int) {
 fn main() {
   if Env.args() is [count] {
     if count.to_int() != cores.count() { panic("the number of cores wasn't set") }
-    for prime in [32_003, 9_223_372_036_854_775_783] { calculate(prime) }
+    for prime in [32_003, largest_prime] { calculate(prime) }
     return
   }
 

@@ -6,6 +6,7 @@
 import packed_poly { Polynomial, Ring, Term }
 import random { Rng }
 import ./support/memory
+import ./support/moduli { largest_prime }
 
 const fewest_terms = 1_000_000
 const point: [Int] = [1_234_567_891, 98_765_432_123, 5_555_555_557, 31_415_926_535]
@@ -57,7 +58,7 @@ fn thin_factors(ring: Ring, edit rng: Rng) -> (Polynomial, Polynomial) {
 type Kind = sum | term | long_sum | thin
 
 fn Kind.factors(self, edit rng: Rng) -> (Polynomial, Polynomial) {
-  ring = Ring.new([32_003, 9_223_372_036_854_775_783][rng.below(2)], ["w", "x", "y", "z"])
+  ring = Ring.new([32_003, largest_prime][rng.below(2)], ["w", "x", "y", "z"])
   step = [1, 1, 3, 1001, 1 << 40][rng.below(5)]
   (side, overlap) = match self {
     :sum => ([100, 100, 80, 60, 50, 32][rng.below(6)], rng.between(1, 3))

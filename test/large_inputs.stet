@@ -2,6 +2,7 @@
 // by its value at a point, worked out here from the formula, or by undoing it.
 
 import packed_poly { Polynomial, Ring }
+import ./support/moduli { largest_prime }
 
 const point: [Int] = [
   1_234_567, 98_765_432_123, 5_555_557, 31_415_926_535, 27_182_818, 99, 7777, 12,
@@ -86,7 +87,7 @@ fn check_power(prime: Int) {
 }
 
 fn main() {
-  for prime in [32_003, 2_147_483_647, 9_223_372_036_854_775_783] {
+  for prime in [32_003, 2_147_483_647, largest_prime] {
     check_dense(prime, 1)
     check_dense(prime, 1_234_567_890_123)
     check_sparse(prime)

@@ -4,22 +4,22 @@
 
 import packed_poly { Polynomial, Ring }
 import ./support/memory
+import ./support/moduli { largest_prime }
 
 const small_prime = 32_003
-const large_prime = 9_223_372_036_854_775_783
 const point: [Int] = [1_234_567_891, 98_765_432_123, 5_555_555_557, 31_415_926_535, 27_182_818_284]
 
 // A product may take a tenth more memory than its result, and this many megabytes for its tables.
-table Case | prime: Int  | terms: Int | term_bytes: Int | table_megabytes: Int {
-  distinct | large_prime | 33 << 15   | 16              | 0
-  widened  | large_prime | 33 << 16   | 24              | 0
-  merged   | large_prime | 1_155_540  | 16              | 0
-  narrow   | small_prime | 1 << 21    | 10              | 0
-  long     | large_prime | 1_061_208  | 16              | 0
-  layered  | small_prime | 1_080_000  | 10              | 0
-  listed   | small_prime | 1_000_000  | 10              | 0
-  folded   | small_prime | 1_002_500  | 10              | 0
-  dense    | small_prime | 1_080_000  | 10              | 6
+table Case | prime: Int    | terms: Int | term_bytes: Int | table_megabytes: Int {
+  distinct | largest_prime | 33 << 15   | 16              | 0
+  widened  | largest_prime | 33 << 16   | 24              | 0
+  merged   | largest_prime | 1_155_540  | 16              | 0
+  narrow   | small_prime   | 1 << 21    | 10              | 0
+  long     | largest_prime | 1_061_208  | 16              | 0
+  layered  | small_prime   | 1_080_000  | 10              | 0
+  listed   | small_prime   | 1_000_000  | 10              | 0
+  folded   | small_prime   | 1_002_500  | 10              | 0
+  dense    | small_prime   | 1_080_000  | 10              | 6
 }
 
 fn Case.factors(self) -> (Polynomial, Polynomial) {

@@ -5,10 +5,9 @@
 
 import packed_poly { Polynomial, Ring, Term }
 import random { Rng }
+import ./support/moduli { largest_prime }
 
-const primes: [Int] = [
-  2, 3, 251, 32_003, 65_521, 65_537, 5_000_011, 4_294_967_311, 9_223_372_036_854_775_783,
-]
+const primes: [Int] = [2, 3, 251, 32_003, 65_521, 65_537, 5_000_011, 4_294_967_311, largest_prime]
 
 // A product has at most this many pairs of terms.
 const most_pairs = 1 << 20

@@ -1,7 +1,8 @@
 import packed_poly { Ring, Term }
 import random
+import /test/support/moduli { largest_prime }
 import ./model { Model }
-import ./samples { Sampler, largest_prime, ring_of }
+import ./samples { Sampler, ring_of }
 
 test "sums, differences and multiples agree with the model" (seed: Int, factor: Int) {
   var sampler = Sampler.new(seed)

@@ -1,7 +1,8 @@
 import packed_poly { Division, Polynomial, Ring, Term }
 import tasks
+import /test/support/moduli { largest_prime }
 import ./model { Model }
-import ./samples { Sampler, largest_prime }
+import ./samples { Sampler }
 
 fn model_of(polynomial: Polynomial) -> Model {
   Model.of(polynomial.ring.prime(), polynomial.terms())

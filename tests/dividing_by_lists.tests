@@ -1,6 +1,7 @@
 import packed_poly { ListDivision, Polynomial, Ring }
+import /test/support/moduli { largest_prime }
 import ./model { Model, divides }
-import ./samples { Sample, Sampler, largest_prime }
+import ./samples { Sample, Sampler }
 
 // The quotients come first, and then the remainder.
 fn divided(dividend: Str, divisors: [Str]) -> Text {

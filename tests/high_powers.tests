@@ -3,10 +3,11 @@
 import packed_poly { Polynomial, Ring, Term }
 import random { Rng }
 import tasks
+import /test/support/moduli { largest_prime }
 import /test/support/systems { katsura }
 import ./ideals { ideal_of, listed }
 import ./model { divides }
-import ./samples { largest_prime, ring_of }
+import ./samples { ring_of }
 
 // A test counts steps for its CPU time, so this doesn't depend on the machine.
 const limits = tasks.Limits { cpu: :total(10s), memory: 200 << 20 }

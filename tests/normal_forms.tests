@@ -1,7 +1,8 @@
 import packed_poly { Ring }
+import /test/support/moduli { largest_prime }
 import ./ideals { ideal_of }
 import ./model { Model }
-import ./samples { Sampler, largest_prime }
+import ./samples { Sampler }
 
 test "an ideal contains polynomials that its generators can't divide" {
   ring = Ring.new(101, ["x", "y"])

@@ -1,7 +1,8 @@
 import packed_poly { Polynomial, Ring }
 import random
 import tasks
-import ./samples { Sampler, largest_prime }
+import /test/support/moduli { largest_prime }
+import ./samples { Sampler }
 
 fn plain_text(polynomial: Polynomial) -> Text {
   if polynomial.is_zero() { return "0" }

@@ -1,5 +1,6 @@
 import packed_poly { Ring }
-import ./samples { Sampler, largest_prime }
+import /test/support/moduli { largest_prime }
+import ./samples { Sampler }
 
 type Exponent = Int where 0 <= it <= 10
 

@@ -2,9 +2,9 @@
 
 import packed_poly { Polynomial, Ring, Term }
 import random
+import /test/support/moduli { largest_prime }
 import ./model { Model }
 
-pub const largest_prime = 9_223_372_036_854_775_783
 const primes: [Int] = [2, 3, 7, 65_521, 65_537, 4_294_967_311, largest_prime]
 const variable_counts: [Int] = [0, 1, 2, 2, 3, 3, 4, 6, 9, 17, 40]
 const field_widths: [Int] = [4, 5, 6, 7, 8, 9, 10, 12, 16, 21, 32, 56]

@@ -2,8 +2,9 @@ import packed_poly { Polynomial, Ring, Term }
 import random
 import sim
 import tasks
+import /test/support/moduli { largest_prime }
 import ./model { Model }
-import ./samples { Sampler, largest_prime }
+import ./samples { Sampler }
 
 test "values agree with the model" (seed: Int) {
   var sampler = Sampler.new(seed)

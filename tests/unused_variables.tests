@@ -3,9 +3,10 @@
 import packed_poly { Division, Polynomial, Ring, Term }
 import random { Rng }
 import tasks
+import /test/support/moduli { largest_prime }
 import ../internals/layout { Layout }
 import ./model { Model }
-import ./samples { Sample, largest_prime, ring_of }
+import ./samples { Sample, ring_of }
 
 // Returns every list of exponents that add up to at most `degree`.
 fn all_exponents(variables: Size, degree: Int) -> List<List<Int>> {

@@ -3,7 +3,8 @@
 import packed_poly { Polynomial, Term }
 import random { Rng }
 import tasks
-import ./samples { largest_prime, ring_of }
+import /test/support/moduli { largest_prime }
+import ./samples { ring_of }
 
 // The keys of all these variables take 0.25 MB, or 8 MB in the widest fields.
 const variables = 1000

@@ -8,9 +8,10 @@ import packed_poly { Polynomial, Ring }
 import random
 import ../support/boxes { box }
 import ../support/memory
+import ../support/moduli { largest_prime }
 import ../support/timing { timed }
 
-const primes: [Int] = [2, 3, 32_003, 2_147_483_647, 9_223_372_036_854_775_783]
+const primes: [Int] = [2, 3, 32_003, 2_147_483_647, largest_prime]
 const names: [Str] = ["v", "w", "x", "y", "z"]
 
 // The boxes have about 2^28 pairs of terms, whatever the longer one's length.

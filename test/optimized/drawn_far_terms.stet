@@ -7,9 +7,10 @@ import packed_poly { Polynomial, Ring, Term }
 import random { Rng }
 import ../support/boxes { box }
 import ../support/memory
+import ../support/moduli { largest_prime }
 import ../support/timing { timed }
 
-const primes: [Int] = [2, 32_003, 2_147_483_647, 9_223_372_036_854_775_783]
+const primes: [Int] = [2, 32_003, 2_147_483_647, largest_prime]
 const names: [Str] = ["a", "b", "c", "d", "e", "f"]
 
 // A thousand pairs take up to 5 us, or 30 us and more if they go through the heap one by one.

@@ -5,9 +5,10 @@
 
 import packed_poly { Polynomial, Ring, Term }
 import random { Rng }
+import ../support/moduli { largest_prime }
 import ../support/timing { timed }
 
-const primes: [Int] = [32_003, 2_147_483_647, 9_223_372_036_854_775_783]
+const primes: [Int] = [32_003, 2_147_483_647, largest_prime]
 const names: [Str] = ["v", "w", "x", "y", "z"]
 
 // A thousand pairs take up to 10 us, or 50 us and more if they go through the heap one by one.

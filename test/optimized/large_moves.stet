@@ -1,6 +1,7 @@
 // Moves a large basis and a million terms to other rings, within limits on their CPU time.
 
 import packed_poly { Ideal, Ring }
+import ../support/moduli { largest_prime }
 import ../support/systems { katsura }
 import ../support/timing { cpu_time, timed }
 
@@ -49,7 +50,7 @@ fn main() {
 
   // With these coefficients, no two variables can be mixed up unseen.
   sum = "1 + x1 + 2*x2 + 3*x3 + 4*x4 + 5*x5 + 6*x6 + 7*x7 + 8*x8"
-  for prime in [32_003, 9_223_372_036_854_775_783] {
+  for prime in [32_003, largest_prime] {
     check_power(sum, prime, "s x1 x2 x3 x4 t x5 x6 x7 x8", 500ms)
     check_power(sum, prime, "x8 x7 x6 x5 t x4 x3 x2 x1", 3s)
   }

@@ -2,6 +2,7 @@
 // what a basis has to do. Then it divides a million terms by a list.
 
 import packed_poly { Ideal, Polynomial, Ring, Term }
+import ../support/moduli { largest_prime }
 import ../support/systems { cyclic, katsura }
 import ../support/timing { timed }
 
@@ -91,7 +92,7 @@ fn check_division(prime: Int) {
 }
 
 fn main() {
-  for prime in [32_003, 9_223_372_036_854_775_783] {
+  for prime in [32_003, largest_prime] {
     Console.print("modulo {prime}")
     six = solved("cyclic(6)", cyclic(6, prime), 70)
     check_pairs(six)

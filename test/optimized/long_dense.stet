@@ -4,10 +4,10 @@
 import packed_poly { Polynomial, Ring, Term }
 import tasks
 import ../support/memory
+import ../support/moduli { largest_prime }
 import ../support/timing { timed }
 
 const small_prime = 32_003
-const large_prime = 9_223_372_036_854_775_783
 
 // This is five seconds of four cores.
 const most_cpu = 20s
@@ -65,7 +65,7 @@ fn main() {
     return measure(prime.to_int() else panic("that isn't a number"))
   }
 
-  for prime in [small_prime, large_prime] {
+  for prime in [small_prime, largest_prime] {
     for case in Case.all {
       Console.print("{case.name}, modulo {prime}")
       case.check(prime)

@@ -6,9 +6,9 @@ import packed_poly { Ring }
 import random { Rng }
 import ../support/boxes { box }
 import ../support/memory
+import ../support/moduli { largest_prime }
 
 const small_prime = 32_003
-const large_prime = 9_223_372_036_854_775_783
 const point: [Int] = [1_234_567_891, 98_765_432_123, 5_555_555_557, 31_415_926_535]
 
 // The sides of two boxes, and each variable's step.
@@ -20,7 +20,7 @@ fn Case.factors(self) -> Factors {
   match self {
     // Each term of the second is a block by itself.
     :many_blocks => Factors {
-      prime: large_prime,
+      prime: largest_prime,
       first: [371, 66, 1, 1],
       second: [17_779, 1, 1, 1],
       steps: [2, 3, 1, 1],
@@ -38,7 +38,7 @@ fn Case.factors(self) -> Factors {
 // Draws boxes until both are long, and their product has just over a million terms.
 fn Factors.drawn(seed: Int) -> Factors {
   var rng = random.new(seed)
-  prime = [small_prime, large_prime][rng.below(2)]
+  prime = [small_prime, largest_prime][rng.below(2)]
   steps = [[1, 1, 1, 1], [2, 3, 2, 3], [101, 53, 97, 13]][rng.below(3)]
   loop {
     (first, second) = (any_sides(edit rng), any_sides(edit rng))
