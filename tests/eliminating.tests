@@ -1,6 +1,6 @@
 import packed_poly { Ideal, Polynomial, Ring, Term }
 import random
-import ./ideals { ideal_of, listed }
+import /test/support/texts { ideal_of, listed }
 import ./samples { Sampler }
 
 fn eliminated(system: Str, names: [Str]) -> Text {

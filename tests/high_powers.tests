@@ -5,7 +5,7 @@ import random { Rng }
 import tasks
 import /test/support/moduli { largest_prime }
 import /test/support/systems { katsura }
-import ./ideals { ideal_of, listed }
+import /test/support/texts { ideal_of, listed }
 import ./model { divides }
 import ./samples { ring_of }
 

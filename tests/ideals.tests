@@ -1,15 +1,8 @@
-import packed_poly { Ideal, Ring }
+import packed_poly { Ring }
 import random
+import /test/support/texts { ideal_of, listed }
 import ./model { basis_of }
 import ./samples { Sampler }
-
-// The polynomials are separated by commas.
-pub fn ideal_of(ring: Ring, system: Str) -> Ideal {
-  texts = system.split(',').list().filter(text => not text.is_blank())
-  ring.ideal(texts.map(text => ring.parse(text)))
-}
-
-pub fn listed(ideal: Ideal) -> Text { ideal.basis().map(member => "{member}").join(", ") }
 
 fn basis(prime: Int, system: Str) -> Text {
   listed(ideal_of(Ring.new(prime, ["x", "y", "z"]), system))

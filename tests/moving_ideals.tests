@@ -1,7 +1,7 @@
 import random
-import ./ideals { ideal_of, listed }
+import /test/support/texts { ideal_of, listed, ring_with }
 import ./model { basis_of }
-import ./moving { other_ring, refusal, ring_with, used_names, with_some_missing }
+import ./other_rings { other_ring, refusal, used_names, with_some_missing }
 import ./samples { Sampler }
 
 fn moved(system: Str, from: Str, to: Str) -> Text {

@@ -1,6 +1,6 @@
 import packed_poly { Ring }
 import /test/support/moduli { largest_prime }
-import ./ideals { ideal_of }
+import /test/support/texts { ideal_of }
 import ./model { Model }
 import ./samples { Sampler }
 

@@ -1,8 +1,8 @@
 // Moves a large basis and a million terms to other rings, within limits on their CPU time.
 
-import packed_poly { Ideal, Ring }
 import ../support/moduli { largest_prime }
 import ../support/systems { katsura }
+import ../support/texts { listed, ring_with }
 import ../support/timing { cpu_time, timed }
 
 fn check(is_right: Bool, what: Str) {
@@ -10,10 +10,6 @@ fn check(is_right: Bool, what: Str) {
   Log.line("{what} is wrong")
   panic("an answer is wrong")
 }
-
-fn ring_with(names: Str, prime: Int) -> Ring { Ring.new(prime, names.words().list()) }
-
-fn listed(ideal: Ideal) -> List<Text> { ideal.basis().map(member => "{member}") }
 
 fn check_basis() {
   system = katsura(8, 32_003)
