@@ -5,6 +5,7 @@
 
 import packed_poly { Polynomial, Ring, Term }
 import random { Rng }
+import ./support/checks { check_product }
 import ./support/memory
 import ./support/moduli { largest_prime }
 
@@ -82,9 +83,7 @@ fn Kind.check(self, seed: Int) {
     and long.term_count() * short.term_count() >= dense_pairs * product.term_count()
   besides = if is_dense { memory.dense_allowance(long, short, product) } else { 0 }
   memory.report(used, needed, -needed / 10, needed / 10 + besides)
-
-  expected = i128(long.evaluate(point)) * short.evaluate(point) % long.ring.prime()
-  if product.evaluate(point) != expected { panic("the product has the wrong value") }
+  check_product(long, short, product, point)
 }
 
 fn number(word: Str) -> Int { word.to_int() else panic("an argument isn't a number") }

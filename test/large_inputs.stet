@@ -2,6 +2,7 @@
 // by its value at a point, worked out here from the formula, or by undoing it.
 
 import packed_poly { Polynomial, Ring }
+import ./support/checks { check }
 import ./support/moduli { largest_prime }
 
 const point: [Int] = [
@@ -19,12 +20,6 @@ fn raised(base: i128, exponent: Int, prime: Int) -> i128 {
   var power: i128 = 1
   for _ in 0..exponent { power = power * base % prime }
   power
-}
-
-fn check(is_right: Bool, what: Str) {
-  if is_right { return }
-  Log.line("{what} is wrong")
-  panic("an answer is wrong")
 }
 
 // No term of `rest` may be divisible by f's leading term.

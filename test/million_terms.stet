@@ -3,6 +3,7 @@
 // Each is made in a process of its own, so it can't use working space that another has freed.
 
 import packed_poly { Polynomial, Ring }
+import ./support/checks { check, check_product }
 import ./support/memory
 import ./support/moduli { largest_prime }
 
@@ -79,14 +80,9 @@ fn series(ring: Ring, step: Str, count: Int) -> Polynomial {
 fn Case.check(self) {
   (a, b) = @factors()
   (product, used) = memory.measured_product(a, b)
-  if product.term_count() != @terms { panic("the product has the wrong number of terms") }
-  if product.evaluate(point) != i128(a.evaluate(point)) * b.evaluate(point) % @prime {
-    panic("the product has the wrong value")
-  }
-
-  if product.divide(a).quotient != b or product.divide(b).quotient != a {
-    panic("dividing didn't undo multiplying")
-  }
+  check(product.term_count() == @terms, "the number of terms")
+  check_product(a, b, product, point)
+  check(product.divide(a).quotient == b and product.divide(b).quotient == a, "a division")
 
   needed = @terms * @term_bytes
   memory.report(used, needed, -needed / 50, needed / 10 + (@table_megabytes << 20))

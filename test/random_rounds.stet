@@ -5,6 +5,7 @@
 
 import packed_poly { Polynomial, Ring, Term }
 import random { Rng }
+import ./support/checks { check }
 import ./support/moduli { largest_prime }
 
 const primes: [Int] = [2, 3, 251, 32_003, 65_521, 65_537, 5_000_011, 4_294_967_311, largest_prime]
@@ -75,11 +76,7 @@ fn plain_value(term: Term, point: [Int], prime: Int) -> i128 {
 
 fn Round.value(self, f: Polynomial) -> i128 { f.evaluate(@point) }
 
-fn Round.check(self, what: Str, is_right: Bool) {
-  if is_right { return }
-  Log.line("{what} is wrong, with seed {@seed}")
-  panic("an answer is wrong")
-}
+fn Round.check(self, what: Str, is_right: Bool) { check(is_right, "with seed {@seed}, {what}") }
 
 fn Round.check_value(self, what: Str, answer: Polynomial, expected: i128) {
   @check(what, @value(answer) == expected.floor_mod(@ring.prime()))

@@ -7,6 +7,7 @@
 import packed_poly { Polynomial, Ring }
 import random
 import ../support/boxes { box }
+import ../support/checks { any_point, check, check_product }
 import ../support/memory
 import ../support/moduli { largest_prime }
 import ../support/timing { timed }
@@ -27,7 +28,7 @@ fn sides_of(bits: F64, shares: [Int]) -> List<Int> {
   })
 }
 
-fn check(seed: Int) {
+fn check_seed(seed: Int) {
   var rng = random.new(seed), shares = List.filled(names.size, 0)
   for _ in 0..rng.between(1, 6) { shares[rng.below(shares.size)] = rng.between(1, 8) }
   (ring, step) = (Ring.new(primes[seed % primes.size], names), [1, 1, 3, 1 << 30][rng.below(4)])
@@ -41,15 +42,13 @@ fn check(seed: Int) {
   (product, used) = memory.measured_product(long, short)
   _ = timed("product", limit, () => long.multiply(short))
 
-  point = names.map(_ => rng.between(1, ring.prime() - 1))
-  expected = i128(long.evaluate(point)) * short.evaluate(point) % ring.prime()
-  if product.evaluate(point) != expected { panic("the product has the wrong value") }
+  check_product(long, short, product, any_point(ring, edit rng))
 
   for (quotient, divisor) in [(long, short), (short, long)] {
     rest = remainder_for(divisor, box(ring, sides_of(16.0, shares), steps, edit rng))
     dividend = product.add(rest)
     division = timed("division", limit * 2, () => dividend.divide(divisor))
-    if division.quotient != quotient or division.remainder != rest { panic("a division is wrong") }
+    check(division.quotient == quotient and division.remainder == rest, "a division")
   }
 
   memory.report_dense(used, long, short, product)
@@ -65,7 +64,7 @@ fn remainder_for(divisor: Polynomial, f: Polynomial) -> Polynomial {
 
 fn main() {
   numbers = Env.args().map(word => word.to_int() else panic("an argument isn't a number"))
-  if numbers is [seed] { return check(seed) }
+  if numbers is [seed] { return check_seed(seed) }
 
   [first, count] = numbers else panic("give the first seed, and the number of seeds")
   for seed in first..first + count {

@@ -6,6 +6,7 @@
 import packed_poly { Polynomial, Ring, Term }
 import random { Rng }
 import ../support/boxes { box }
+import ../support/checks { any_point, check, check_product }
 import ../support/memory
 import ../support/moduli { largest_prime }
 import ../support/timing { timed }
@@ -50,7 +51,7 @@ fn scattered(f: Polynomial, edit rng: Rng) -> Polynomial {
   total
 }
 
-fn check(seed: Int) {
+fn check_seed(seed: Int) {
   var rng = random.new(seed)
   (variables, is_box) = (rng.between(1, names.size), rng.chance(0.5))
 
@@ -66,15 +67,11 @@ fn check(seed: Int) {
     + cpu_per_thousand_terms * (product.term_count() / 1000)
   _ = timed("product", limit, () => a.multiply(b))
 
-  point = names.map(_ => rng.between(1, ring.prime() - 1))
-  expected = i128(a.evaluate(point)) * b.evaluate(point) % ring.prime()
-  if product.evaluate(point) != expected { panic("the product has the wrong value") }
+  check_product(a, b, product, any_point(ring, edit rng))
 
   for (quotient, divisor) in [(a, b), (b, a)] {
     division = timed("division", limit * 2, () => product.divide(divisor))
-    if division.quotient != quotient or not division.remainder.is_zero() {
-      panic("dividing didn't undo multiplying")
-    }
+    check(division.quotient == quotient and division.remainder.is_zero(), "a division")
   }
 
   memory.report_dense(used, a, b, product)
@@ -82,7 +79,7 @@ fn check(seed: Int) {
 
 fn main() {
   numbers = Env.args().map(word => word.to_int() else panic("an argument isn't a number"))
-  if numbers is [seed] { return check(seed) }
+  if numbers is [seed] { return check_seed(seed) }
 
   [first, count] = numbers else panic("give the first seed, and the number of seeds")
   for seed in first..first + count {

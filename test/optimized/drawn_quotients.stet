@@ -5,6 +5,7 @@
 
 import packed_poly { Polynomial, Ring, Term }
 import random { Rng }
+import ../support/checks { any_point, check }
 import ../support/moduli { largest_prime }
 import ../support/timing { timed }
 
@@ -30,7 +31,7 @@ fn any_term(ring: Ring, variables: Size, degree: Int, edit rng: Rng) -> Term {
   Term { coefficient: rng.between(1, ring.prime() - 1), exponents }
 }
 
-fn check(seed: Int) {
+fn check_seed(seed: Int) {
   var rng = random.new(seed)
   (ring, variables) = (Ring.new(primes[rng.below(primes.size)], names), 1 + seed % names.size)
   (degree, _) = degree_for([700, 2000, 6000][rng.below(3)], variables)
@@ -50,13 +51,11 @@ fn check(seed: Int) {
 
   limit = cpu_per_thousand_pairs * (most_terms * divisor.term_count() / 1000)
   division = timed("division", limit, () => dividend.divide(divisor))
-  point = names.map(_ => rng.between(1, ring.prime() - 1))
+  point = any_point(ring, edit rng)
   total = i128(division.quotient.evaluate(point)) * divisor.evaluate(point)
     + division.remainder.evaluate(point)
-  if total % ring.prime() != dividend.evaluate(point) { panic("the division has the wrong value") }
-  if division.remainder.terms().any(term => term.exponents[0] >= degree) {
-    panic("the remainder can still be divided")
-  }
+  check(total % ring.prime() == dividend.evaluate(point), "the division's value")
+  check(division.remainder.terms().all(term => term.exponents[0] < degree), "the remainder")
 }
 
 fn main() {
@@ -64,6 +63,6 @@ fn main() {
   [first, count] = numbers else panic("give the first seed, and the number of seeds")
   for seed in first..first + count {
     Console.print("seed {seed}")
-    check(seed)
+    check_seed(seed)
   }
 }

@@ -1,15 +1,10 @@
 // Moves a large basis and a million terms to other rings, within limits on their CPU time.
 
+import ../support/checks { check }
 import ../support/moduli { largest_prime }
 import ../support/systems { katsura }
 import ../support/texts { listed, ring_with }
 import ../support/timing { cpu_time, timed }
-
-fn check(is_right: Bool, what: Str) {
-  if is_right { return }
-  Log.line("{what} is wrong")
-  panic("an answer is wrong")
-}
 
 fn check_basis() {
   system = katsura(8, 32_003)

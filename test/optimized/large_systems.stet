@@ -2,17 +2,12 @@
 // what a basis has to do. Then it divides a million terms by a list.
 
 import packed_poly { Ideal, Polynomial, Ring, Term }
+import ../support/checks { check }
 import ../support/moduli { largest_prime }
 import ../support/systems { cyclic, katsura }
 import ../support/timing { timed }
 
 const limit = 5s
-
-fn check(is_right: Bool, what: Str) {
-  if is_right { return }
-  Log.line("{what} is wrong")
-  panic("an answer is wrong")
-}
 
 fn leading_exponents(f: Polynomial) -> List<Int> {
   (f.term(0) else panic("no member is zero")).exponents

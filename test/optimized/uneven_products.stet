@@ -5,6 +5,7 @@
 import packed_poly { Ring }
 import random { Rng }
 import ../support/boxes { box }
+import ../support/checks { check_product }
 import ../support/memory
 import ../support/moduli { largest_prime }
 
@@ -70,10 +71,7 @@ fn Factors.check(self) {
   ring = Ring.new(@prime, ["w", "x", "y", "z"])
   (a, b) = (box(ring, @first, @steps, edit rng), box(ring, @second, @steps, edit rng))
   (product, used) = memory.measured_product(a, b)
-  if product.evaluate(point) != i128(a.evaluate(point)) * b.evaluate(point) % @prime {
-    panic("the product has the wrong value")
-  }
-
+  check_product(a, b, product, point)
   memory.report_dense(used, a, b, product)
 }
 
