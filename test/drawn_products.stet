@@ -8,6 +8,7 @@ import random { Rng }
 import ./support/checks { check_product }
 import ./support/memory
 import ./support/moduli { largest_prime }
+import ./support/seeds { given_seeds }
 
 const fewest_terms = 1_000_000
 const point: [Int] = [1_234_567_891, 98_765_432_123, 5_555_555_557, 31_415_926_535]
@@ -86,16 +87,12 @@ fn Kind.check(self, seed: Int) {
   check_product(long, short, product, point)
 }
 
-fn number(word: Str) -> Int { word.to_int() else panic("an argument isn't a number") }
-
 fn main() {
   if Env.args() is [name, seed] and Kind.from_name("{name}") is some(kind) {
-    return kind.check(number("{seed}"))
+    return kind.check(seed.to_int() else panic("a seed isn't a number"))
   }
 
-  numbers = Env.args().map(word => number("{word}"))
-  first = numbers.get(0) else 0
-  for seed in first..first + (numbers.get(1) else 12) {
+  for seed in given_seeds(12) {
     for kind in Kind.all {
       Console.print("{kind.name} {seed}")
       memory.check_in_new_process(cores, [kind.name, "{seed}"])

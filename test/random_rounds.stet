@@ -7,6 +7,7 @@ import packed_poly { Polynomial, Ring, Term }
 import random { Rng }
 import ./support/checks { check }
 import ./support/moduli { largest_prime }
+import ./support/seeds { given_seeds }
 
 const primes: [Int] = [2, 3, 251, 32_003, 65_521, 65_537, 5_000_011, 4_294_967_311, largest_prime]
 
@@ -142,9 +143,7 @@ fn Round.run(edit self) {
 }
 
 fn main() {
-  numbers = Env.args().map(word => word.to_int() else panic("an argument isn't a number"))
-  first = numbers.get(0) else 0
-  for seed in first..first + (numbers.get(1) else 30) {
+  for seed in given_seeds(30) {
     var round = Round.new(seed)
     round.run()
   }

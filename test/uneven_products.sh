@@ -4,3 +4,4 @@ set -e
 
 stet build test/optimized/uneven_products.stet -o tmp/uneven_products
 tmp/uneven_products 0 8
+tmp/uneven_products

@@ -10,6 +10,7 @@ import ../support/boxes { box }
 import ../support/checks { any_point, check, check_product }
 import ../support/memory
 import ../support/moduli { largest_prime }
+import ../support/seeds { measure_each_seed }
 import ../support/timing { timed }
 
 const primes: [Int] = [2, 3, 32_003, 2_147_483_647, largest_prime]
@@ -62,13 +63,4 @@ fn remainder_for(divisor: Polynomial, f: Polynomial) -> Polynomial {
   }))
 }
 
-fn main() {
-  numbers = Env.args().map(word => word.to_int() else panic("an argument isn't a number"))
-  if numbers is [seed] { return check_seed(seed) }
-
-  [first, count] = numbers else panic("give the first seed, and the number of seeds")
-  for seed in first..first + count {
-    Console.print("seed {seed}")
-    memory.check_in_new_process(4, ["{seed}"])
-  }
-}
+fn main() { measure_each_seed(check_seed) }

@@ -7,6 +7,7 @@ import packed_poly { Polynomial, Ring, Term }
 import random { Rng }
 import ../support/checks { any_point, check }
 import ../support/moduli { largest_prime }
+import ../support/seeds { check_each_seed }
 import ../support/timing { timed }
 
 const primes: [Int] = [32_003, 2_147_483_647, largest_prime]
@@ -58,11 +59,4 @@ fn check_seed(seed: Int) {
   check(division.remainder.terms().all(term => term.exponents[0] < degree), "the remainder")
 }
 
-fn main() {
-  numbers = Env.args().map(word => word.to_int() else panic("an argument isn't a number"))
-  [first, count] = numbers else panic("give the first seed, and the number of seeds")
-  for seed in first..first + count {
-    Console.print("seed {seed}")
-    check_seed(seed)
-  }
-}
+fn main() { check_each_seed(check_seed) }

@@ -1,6 +1,7 @@
 // Checks the memory and the value of dense million-term products whose factors have unlike shapes.
 //
 // The arguments give the first seed of those that are drawn at random, and the number of seeds.
+// With no arguments, it checks the named cases.
 
 import packed_poly { Ring }
 import random { Rng }
@@ -8,6 +9,7 @@ import ../support/boxes { box }
 import ../support/checks { check_product }
 import ../support/memory
 import ../support/moduli { largest_prime }
+import ../support/seeds { measure_each_seed }
 
 const small_prime = 32_003
 const point: [Int] = [1_234_567_891, 98_765_432_123, 5_555_555_557, 31_415_926_535]
@@ -80,13 +82,8 @@ fn main() {
     return case.factors().check()
   }
 
-  numbers = Env.args().map(word => word.to_int() else panic("an argument isn't a number"))
-  if numbers is [seed] { return Factors.drawn(seed).check() }
-
-  [first, count] = numbers else panic("give the first seed, and the number of seeds")
-  for seed in first..first + count {
-    Console.print("seed {seed}")
-    memory.check_in_new_process(4, ["{seed}"])
+  if not Env.args().is_empty() {
+    return measure_each_seed(seed => Factors.drawn(seed).check())
   }
 
   for case in Case.all {
