@@ -20,9 +20,8 @@ import ./two_steps { FirstStep, suits_strips }
 const fewest_saved_cells = 1 << 23
 
 // Returns a part of the quotient, and what's left of the dividend without it. That's none if
-// clusters are no help.
-pub fn find(dividend: Terms, divisor: Terms, prime: Modulus) -> (Terms, Terms)? {
-  cells = try cells_to_save(dividend, divisor)
+// clusters are no help. `cells` comes from `cells_to_save`.
+pub fn find(dividend: Terms, divisor: Terms, cells: Int, prime: Modulus) -> (Terms, Terms)? {
   parts = try clusters_of(divisor, clusters.most_for(cells))
   longest = try parts.max_by(cluster => cluster.size)
   dense = longest.lowered(divisor, longest.corner(), prime)
@@ -32,7 +31,7 @@ pub fn find(dividend: Terms, divisor: Terms, prime: Modulus) -> (Terms, Terms)? 
 }
 
 // Returns about how many pairs of terms the division has, if that's enough to look for clusters.
-fn cells_to_save(dividend: Terms, divisor: Terms) -> Int? {
+pub inline fn cells_to_save(dividend: Terms, divisor: Terms) -> Int? {
   if divisor.size < strip_quotient.shortest_divisor
       or dividend.size < fewest_saved_cells / divisor.size
       or divisor.degree() > dividend.degree() {

@@ -26,11 +26,13 @@ const shortest_for_guess = 1 << 10
 pub fn divide(dividend: Terms, divisor: Terms, prime: Modulus) -> (Terms, Terms) {
   require not divisor.is_empty()
 
-  (found, rest) =
-    cluster_quotient.find(dividend, divisor, prime) else return as_a_whole(dividend, divisor, prime)
+  if cluster_quotient.cells_to_save(dividend, divisor) is some(cells)
+      and cluster_quotient.find(dividend, divisor, cells, prime) is some((found, rest)) {
+    (more, remainder) = as_a_whole(rest, divisor, prime)
+    return (addition.sum(found, :plus, more, prime), remainder)
+  }
 
-  (more, remainder) = as_a_whole(rest, divisor, prime)
-  (addition.sum(found, :plus, more, prime), remainder)
+  as_a_whole(dividend, divisor, prime)
 }
 
 fn as_a_whole(dividend: Terms, divisor: Terms, prime: Modulus) -> (Terms, Terms) {
@@ -69,7 +71,7 @@ fn as_a_whole(dividend: Terms, divisor: Terms, prime: Modulus) -> (Terms, Terms)
   checked(long_division.divide(dividend, divisor, prime), divisor)
 }
 
-fn undivided(dividend: Terms) -> (Terms, Terms) {
+inline fn undivided(dividend: Terms) -> (Terms, Terms) {
   (Terms.new(dividend.layout.for_degree(0)), dividend)
 }
 

@@ -13,23 +13,28 @@ pub const sample_size = 64
 pub type Sample { pub readonly count: Int }
 
 // The divisor has to fit in the terms' layout.
-pub fn Sample.of(terms: Terms, divisor: Terms) -> Sample {
+pub inline fn Sample.of(terms: Terms, divisor: Terms) -> Sample {
+  // Small divisions can't afford to copy the key.
+  if divisor.layout.words == terms.layout.words { return Sample.by_key(terms, divisor.key(0)) }
+  Sample.by_key(terms, divisor.key_in(terms.layout, 0))
+}
+
+fn Sample.by_key(terms: Terms, key: [u64]) -> Sample {
   require terms.size > 0
 
-  // Small divisions can't afford to copy the key.
-  is_alike = divisor.layout.words == terms.layout.words
-  widened = if is_alike { List<u64>() } else { divisor.key_in(terms.layout, 0) }
-  key = if is_alike { divisor.key(0) } else { widened[..] }
-
   step = terms.size.ceil_div(sample_size)
-  var count = 0, next = 0, seen: Size = 0
+  var count = 0, next = 0, jumps: Size = 0
   for placed in terms.placed_pages() {
     while next < placed.start + placed.page.size() {
       decreases placed.start + placed.page.size() - next
 
       count += Int(terms.layout.divides(key, placed.page.keys.chunk(next - placed.start, key.size)))
-      seen += 1
-      next += if step == 1 { 1 } else { step.ceil_div(2) + scattered(seen, step) }
+      if step == 1 {
+        next += 1
+      } else {
+        jumps += 1
+        next += step.ceil_div(2) + scattered(jumps, step)
+      }
     }
   }
 

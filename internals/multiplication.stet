@@ -85,7 +85,7 @@ fn by_cheapest_method(rows: Terms, columns: Terms, target: Target) -> Terms {
   }))
 }
 
-fn plan_blocks(rows: Terms, columns: Terms, layout: Layout) -> Plan? {
+inline fn plan_blocks(rows: Terms, columns: Terms, layout: Layout) -> Plan? {
   if columns.size > longest_in_blocks(rows.size)
       or rows.size * columns.size < block_product.fewest_block_cells {
     return none

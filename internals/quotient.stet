@@ -7,6 +7,7 @@
 import ./dense_quotient { Numbering }
 import ./layout { Layout }
 import ./modular { Factor, Modulus }
+import ./pending { Pending }
 import ./reduction { Rest }
 import ./terms { Terms, Writer }
 import ./word { hash }
@@ -58,7 +59,7 @@ fn merged<fixed>(
     for word in 0..words { key[word] = layout.format.quotient(key[word], keys[word]) }
     coefficient = tail.inverse.times(total, prime)
     out.push_by<fixed>(word => key[word], coefficient)
-    tail.add_products(key, Factor.new(prime - coefficient, prime), edit rest)
+    tail.add_products(key, Factor.new(prime - coefficient, prime), prime, edit rest.products)
   }
 
   out.finish()
@@ -133,9 +134,21 @@ pub inline fn Tail.each_usable_range(self, key: [u64], visit: fn(Int, Int)) {
   )
 }
 
-simd fn Tail.add_products(self, key: [u64], factor: Factor, edit rest: Rest<fixed>) {
+simd fn Tail.add_products(
+  self,
+  key: [u64],
+  factor: Factor,
+  prime: Modulus,
+  edit pending: Pending<fixed>,
+) {
   words = @layout.words_as<fixed>()
   @each_usable_range(key, (start, end) => {
-    rest.add_products(key, factor, @keys[start * words..end * words], @coefficients[start..end])
+    (keys, coefficients) = (@keys[start * words..end * words], @coefficients[start..end])
+    pending.add_each(
+      coefficients.size,
+      (at, word) => key[word] + keys[at * words + word],
+      at => factor.times(coefficients[at], prime),
+      prime,
+    )
   })
 }

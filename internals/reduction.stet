@@ -36,7 +36,8 @@ pub type Rest<fixed> {
   keys: [u64],
   coefficients: [u64],
   taken: Size = 0,
-  products: Pending<fixed>,
+  // One that's added has to be below every term that's been taken.
+  pub products: Pending<fixed>,
 }
 
 pub fn Rest.new(keys: [u64], coefficients: [u64], layout: Layout, prime: Modulus) -> Rest<fixed> {
@@ -80,22 +81,12 @@ pub fn Rest.take_all(edit self) -> Flat {
   all
 }
 
-// Subtracts one term times all of a divisor but its leading term.
+// Subtracts one term times all of a divisor but its leading term. The fields have to hold those
+// products, and each has to be below every term that's been taken.
 pub simd fn Rest.subtract_tail(edit self, key: [u64], coefficient: u64, divisor: Flat) {
-  (keys, coefficients) = (divisor.keys[@layout.words_as<fixed>()..], divisor.coefficients[1..])
-  @add_products(key, Factor.new(@prime - coefficient, @prime), keys, coefficients)
-}
-
-// Adds one term times some others. The fields have to hold those products, and each has to be below
-// every term that's been taken.
-pub inline fn Rest.add_products(
-  edit self,
-  key: [u64],
-  factor: Factor,
-  keys: [u64],
-  coefficients: [u64],
-) {
   (words, prime) = (@layout.words_as<fixed>(), @prime)
+  (keys, coefficients) = (divisor.keys[words..], divisor.coefficients[1..])
+  factor = Factor.new(prime - coefficient, prime)
   @products.add_each(
     coefficients.size,
     (at, word) => key[word] + keys[at * words + word],
