@@ -1,10 +1,15 @@
 # packed_poly
 
-Polynomials in many variables, with coefficients modulo any prime below 2^63. Each term's exponents
-and total degree are packed into one integer, so multiplying terms is an addition, testing
-divisibility is a subtraction, and comparing terms is comparing integers.
+This Stet package calculates with polynomials in many variables, whose coefficients are taken modulo
+any prime below 2^63. It adds, multiplies, divides, differentiates and substitutes them, and it solves
+systems of equations with Gröbner bases. It's meant for algebra programs whose polynomials may have
+millions of terms, or degrees up to 2^63 - 1.
 
 Add it to a project with `stet add PATH/TO/packed_poly algebra/packed_poly`.
+
+## Calculating
+
+A ring is a prime and the names of some variables. Every polynomial belongs to one.
 
 ```stet
 import algebra/packed_poly { Ring }
@@ -22,8 +27,6 @@ fn main() {
 }
 ```
 
-There's a longer demo: `stet build demo/main.stet -o tmp/demo && tmp/demo`.
-
 | To | Call |
 |-|-|
 | Make a ring | `Ring.new(prime, names)` |
@@ -37,17 +40,12 @@ There's a longer demo: `stet build demo/main.stet -o tmp/demo && tmp/demo`.
 | Substitute | `f.substitute(name, g)`, or `f.evaluate(numbers)` for all the variables at once |
 | Look at one | `"{f}"`, `f == g`, `f.is_zero()`, `f.degree()`, `f.term_count()`, `f.term(at)`, `f.terms()` |
 
-Terms are in graded lexicographic order, so `f.term(0)` is the leading term. `parse` reads a sum of
-terms with no parentheses, and fails with a `ParseError`. The other calls fail with a `Problem`, such
-as a zero divisor, polynomials from different rings, or a total degree over 2^63 - 1.
+The higher total degree comes first, and ties go to the higher power of the ring's earliest variable.
+That's graded lexicographic order, and `f.term(0)` is the leading term.
 
-A calculation's steps have to fit in memory, as well as its result, or it may stop your program.
-There's no size limit to set, and a short input can ask for a huge answer: x^n divided by x - 1 has
-n terms. So check the degrees of input that you don't trust.
-
-One kind of hopeless work is refused at once. If a polynomial has two or more terms, and the exponent
-has a digit of 2^40 or more when it's written in base p, the prime, then `power` fails with "the
-power is too long to work out". `substitute` has no such refusal.
+`parse` reads a sum of terms with no parentheses, and fails with a `ParseError`. The other calls fail
+with a `Problem`, such as a zero divisor, polynomials from different rings, or a total degree over
+2^63 - 1.
 
 ## Solving a system
 
@@ -77,33 +75,8 @@ fn main() {
 The loop prints `[x - 2, y - 1]`, `[x - 1, y - 2]`, `[x + 1, y + 2]` and `[x + 2, y + 1]`.
 
 To keep just the solutions whose x is a number modulo the prime p, add x^p - x to the system. If a
-system has finitely many solutions, that takes time by the exponent's digits and not by its size, up
-to 2^63 - 1. So does a normal form. Each bit costs a product or two of normal forms, so the time also
-grows with the square of the number of solutions, or faster, and with the number of high terms.
-
-**Some short systems take very long,** or more memory than you have, and there's no limit that stops
-them. Eliminating x and y from x^9·y + z^7 + y - 1, y^9·z + x^8 + z - 2 and z^9·x + y^7 + x - 3 takes
-24 s, and one more variable can make a system ten or a hundred times slower. High powers may still take
-a step for each degree, or more, in these cases:
-- The solutions are infinitely many, as with the normal form of x^n by x^2 + y^2 - 1.
-- They're only finite because of the high power itself, as with x·y - 1 and x^n, or with a curve and
-  x^p - x.
-- The basis has huge degrees itself, so that normal forms have a huge number of terms.
-- A quotient is wanted, as in `divide` and `divide_by_list`, or variables are being eliminated.
-
-These are from the same machine as the times below, and use one core. K(n) is Katsura's system, in
-n + 1 variables. `tmp/bench systems` measures them.
-
-| Work | Members | Modulo 32003 | Modulo a 63-bit prime |
-|-|-:|-:|-:|
-| The basis of the cyclic system in six variables | 70 | 15 ms | 15 ms |
-| In seven variables | 425 | 1.4 s | 2.2 s |
-| The basis of K(7) | 128 | 90 ms | 110 ms |
-| Of K(8) | 256 | 0.8 s | 1.4 s |
-| Eliminating all but one variable from K(5) | 1 | 3 ms | 4 ms |
-| From K(7) | 1 | 0.7 s | 1.1 s |
-| Adding u0^p - u0 to K(7) | 9 or 8 | 0.2 s | 0.4 s |
-| Dividing 1.1 million terms by three short polynomials | | 0.5 s | 0.8 s |
+system has finitely many solutions, adding a polynomial or finding a normal form takes time by the
+exponents' digits, and not by their size.
 
 ## Moving to another ring
 
@@ -124,94 +97,8 @@ fn main() {
 ```
 
 A move is quick if the variables that are used keep their order, wherever others come and go.
-Otherwise a polynomial's terms are sorted again, and an ideal's basis is worked out again. That's
-like making the ideal: it can take very long, and it fails if a step needs a degree over 2^63 - 1,
-even on the way back to the first ring. `tmp/bench moves` measures these, with either size of prime.
-
-| Moving | To a ring with a helper | To the variables in reverse |
-|-|-:|-:|
-| 1.1 million terms in eight variables | 20 ms | 0.4 s |
-| The ideal of K(8) | 2 ms | 2 s |
-
-## How it works
-
-With three variables, x^3·y^2·z is the word `0x0006_0003_0002_0001`: the degree, and then each
-exponent. The top bit of each field is a guard, which catches a carry or a borrow. No exponent can
-exceed the degree, so a calculation knows before it starts how wide its fields have to be. When
-they no longer fit in one word, the integer gets more words.
-
-Products and quotients are merged through a heap, which has an entry for each term of the shorter
-factor. Where terms share their degree and their first exponents, the heap takes a whole block of
-them as one entry, and the products that land in one block of the result are added up in a small
-table. Long dense factors are cut into strips instead, which each cover a fixed range of the possible
-terms, so their tables are small at any length. A long divisor's quotient is usually found first,
-from just the terms that its leading term divides, and its product is then subtracted. Large
-calculations use all the cores, and give the same answers on any number of them. Set `STET_CORES` to
-use fewer.
-
-Where a dense factor has a common factor or stray terms, its terms are sorted into clusters, which are
-boxes of exponents that are far apart. Each pair of long clusters is multiplied in strips of its own,
-and those products are merged with the strays' as they're made. A division finds each cluster's
-quotient in the same way. A linear value is substituted in two steps, such as x + 1 and then x + y, if
-the first step merges many terms.
-
-Division by a list of two or more goes term by term on one core, and adds up the products that it
-still has to subtract in a hash table. A basis is found by Buchberger's algorithm, with Gebauer and
-Möller's criteria and the sugar strategy. Its keys have fields for just the variables that the system
-uses, and one more on top for the degree in those that are being eliminated. A step that outgrows its
-fields is begun again in wider ones. A slow division, in a normal form or a step of a basis, takes
-turns with repeated squaring, and the first to finish gives the answer. Where both take about as long,
-that can cost three times the division's time.
-
-A term takes 16 bytes while its exponents fit in one word, or 10 in a long polynomial whose prime is
-below 2^16. Results are stored in pages, so they aren't copied as they grow. On up to four cores, a
-product of a million terms or more needs at most a tenth beyond its result. Smaller results and
-further cores may also take half a megabyte for each core. A dense product may take 6 MB besides, and
-a widened copy of a factor that has up to 131,072 terms. NOTES.md gives one exception, for two very
-long factors whose exponents go in uneven steps.
-
-A dense product or quotient takes time in proportion to its pairs of terms. These steps are left,
-where similar work gets slower:
-- In several variables, a product can take up to about ten times as long once a factor passes
-  131,072 terms, if the prime is small. So can one in a dozen variables or more.
-- Stray terms or a common factor make a product or a quotient take up to about three times as long.
-  It may go term by term if a factor has over 1,024 strays, if they're a tenth of its terms or more, or
-  if both factors have several dense parts that are far apart.
-- A dense product may go term by term, at 10 to 30 times the cost for each pair, if a factor has under
-  32 terms or there are under 2^23 pairs. The same goes for a divisor of under 32 terms, or a division
-  that's short. At a million terms these take about a second at most, or a few for a quotient.
-- Work goes term by term at any length if few terms are neighbors in the term order. That happens if
-  the exponents go in large, uneven steps, or are tied together as in powers of x·y. It can also
-  happen when the two factors are long in different variables.
-- Substituting for n powers can take time in n^3 when the answer has only n^2 terms, as putting
-  x^2 + x·y + y^2 for x does: 1,000 powers take 7 s. A linear value doesn't have this cost in a sum of
-  powers of x, in a few such sums times other terms, or in a homogeneous polynomial in x and one of
-  the value's variables. It does if each power of x comes with another term, as in (x·y + 1)^1000,
-  which takes 9 s for x + y + 1. It also does if the polynomial has n^2 terms itself, where n = 3,000
-  takes 4 s.
-
-These times are from four cores of a shared Xeon, and vary by half from run to run. To measure your
-own, run `stet build bench/main.stet -o tmp/bench && tmp/bench`.
-
-| Work | Modulo 32003 | Modulo a 63-bit prime |
-|-|-:|-:|
-| A dense product, of 10,626 terms by as many | 6 ms | 15 ms |
-| Dividing it back | 12 ms | 21 ms |
-| Squaring 66,000 terms in one variable | 0.2 s | 1 s |
-| Dividing it back | 1 s | 3 s |
-| A million terms times 2,000, in one variable | 0.08 s | 0.4 s |
-| Dividing it back | 1.5 s | 3 s |
-| A sparse product that has 5.8 million terms | 21 ms | 30 ms |
-| Dividing it back | 25 ms | 35 ms |
-| Substituting x + 1 for x in it | 80 ms | 120 ms |
-| Squaring 54,264 terms in six variables, with a common factor in one | 1.2 s | 3 s |
-| Dividing it back | 1.5 s | 3.5 s |
-| Dividing x^1000 by (x + y + 1)^62 | 1 s | 2 s |
-| Substituting x + y + 1 for x in a sum of 3,000 powers | 1.5 s | 1.5 s |
-| A product of 1,000 terms by as many, in 20 variables | 6 ms | 6 ms |
-| The 17th power of a sum, which has 1.1 million terms | 1.5 ms | 1.5 ms |
-| Printing that, or reading it back | 14 ms | 17 ms |
-| A product of factors that have 1 to 60 terms | 6 µs | 6 µs |
+Otherwise a polynomial's terms are sorted again, and an ideal's basis is worked out again. That fails
+if a step needs a degree over 2^63 - 1, even on the way back to the first ring.
 
 ## What's proved
 
@@ -224,9 +111,10 @@ Two gaps run through this list:
 - The proofs rely on the code that finds a polynomial's degree, tells whether two rings are the same,
   and looks up a variable by its name. That code is only tested.
 
-A term's *key* is the integer that its degree and exponents are packed in.
+A term's *key* is the integer that its degree and exponents are packed in. Each has a *field* of it,
+whose top bit is a *guard* that catches a carry or a borrow.
 
-**Keys of any number of words,** with fields of any width (proved.stet and internals/layout.stet):
+**Keys.** These laws hold for any number of words, and for fields of any width.
 - Packing, unpacking, widening and narrowing keep every exponent, if the fields can hold the degree.
 - Adding two keys adds each exponent, and none spills, if the fields can hold the product's degree.
 - The subtraction test passes exactly when no exponent is larger than the other term's, and the
@@ -237,9 +125,9 @@ A term's *key* is the integer that its degree and exponents are packed in.
 
 **The choice of width.** The fields that are chosen for a list of terms, a product or a power can
 hold its degree. When a substitution raises degrees, the degree that it asks for covers every term.
-The widths along the way in adding, reading, dividing, substituting and moving are only tested. A step
-of a basis asks for wider fields exactly when a product's degree wouldn't fit. Finding its factors'
-degrees, and packing a basis's keys, are only tested.
+The widths along the way in adding, reading, dividing, substituting and moving are only tested. A
+division in a basis asks for wider fields exactly when a product's degree wouldn't fit. Finding its
+factors' degrees, packing a basis's keys, and the squaring that may stand in for it are only tested.
 
 **The choice of divisor.** The search through a list of leading keys returns the first that passes the
 subtraction test, and returns none only if none does. The division around it is only tested.
@@ -293,55 +181,138 @@ The package panics if one of these fails, which would take a bug.
 ## What's only tested
 
 It's only tested that an operation on whole polynomials gives the right answer. That includes the
-rule that the quotients times their divisors, plus the remainder, are the original, and all the rules
-about bases and elimination, and that a move keeps values and can be undone. So are the primality
-test's answers.
+rule that the quotients times their divisors, plus the remainder, are the original, all the rules
+about bases and elimination, and that a move keeps values and can be undone. The primality test's
+answers, and all that's said here about time and memory, are only tested too.
 
-It's also only tested that a valid calculation never stops the program. `stet add` reports about 1,000
-guards that aren't proved, most of them on indexes and on residues being below the prime. About 25
-loops aren't proved to end, and half of those are in division.
-- Each calculation is compared with a plain model that packs nothing, on random polynomials, and at
-  degrees that just fill a field or are just too large for it.
-- The model checks both rules of division. Every method of dividing is called by name and has to give
-  that answer, wherever the thresholds that choose among them are.
-- Division by a list, normal forms and the bases of small systems are compared with the model's, whose
-  Buchberger's algorithm leaves out no pair. Other lists for the same ideal have to give the same basis.
-- In random systems whose solutions are known, normal forms and added polynomials of degrees up to
-  2^63 - 1 have limits on their steps, and have to be right at each solution. Squaring is also called
-  by name, and compared with the model.
-- What's left by an elimination has to be in the ideal and free of the named variables. It has to
-  contain every such polynomial of a low degree, as found by linear algebra, and to agree with
-  substituting where a variable has been solved for.
-- The cyclic system in six variables, K(7) and eliminations from K(5) have known answers modulo 32003,
-  and limits on their CPU time, also with a 63-bit prime. Every pair in the first two bases is checked.
-- Moved polynomials and ideals are compared with the model's, in rings whose variables are added,
-  dropped and shuffled. They have to move back, and a polynomial has to keep its value. Moving K(8)
-  and a million terms have limits on their CPU time.
-- Products are made term by term, in blocks with each number of axes, in strips, in tiles and by
-  clusters, whichever would be quickest. Tiles are tried on sums just either side of 2^53.
-- Dense polynomials that fill their fields have to give the model's answers in rings of many sizes,
-  wherever the unused variables stand. Among thousands of variables, small products and quotients
-  may use at most eight times the product's memory.
-- Printing and reading are compared with a plain printer and a plain parser. Terms of very different
-  lengths are printed under a memory limit, and zero terms of huge degrees are read under one.
-- Each operation is run on a million terms or more, and on long random polynomials. It's checked by a
-  formula, by its value at a point, or by undoing it.
-- Large calculations have to give the same answers with `STET_CORES` at 1, 2, 3, 4 and 16. No more
-  threads are started than the machine has cores.
-- Ten products of a million terms or more are each measured in a process of their own, on one, two
-  and four cores. They may use a tenth more memory than their results, and the dense ones 6 MB
-  besides. Another 70, mostly of random shapes, are held to the limits above on four cores. Since the
-  runtime's own memory varies, a reading that's over by at most 2 MB is taken once more. If the runtime
-  took a huge page during such a reading, that doesn't count as a try: the heap is padded to move that
-  page, up to 20 times.
-- Long dense products and their quotients have limits on their CPU time, in three set shapes and 12
-  random ones. So do 11 random ones with common factors and stray terms, which are also held to the
-  limits on memory, and ten long quotients of short dividends.
-- For seven values, substituting in a sum may take at most 32 times the steps that its terms do. Six
-  linear values have a limit on their steps that cubic time would exceed.
-- The calculations in test/optimized/known_answers.stet have limits on their CPU time and memory.
+So is the rule that a valid calculation never stops the program. `stet add` reports about 1,000
+run-time tests that aren't proved to pass, most of them on indexes and on residues being below the
+prime. About 25 loops aren't proved to end.
 
-`stet test --thorough --scripts` runs all of those, and only optimizes the longest dense work and the
-large systems and moves.
-slow/optimized.sh runs the largest inputs, 900 more random rounds and 950 more measured products in
-optimized builds.
+- Each calculation is compared with a plain model that packs nothing, on random polynomials and small
+  systems, among unused variables, and at degrees that just fill a field. Printing and reading are
+  compared with a plain printer and a plain parser.
+- Each method of multiplying and dividing is also called by name, and so is squaring. They're tested
+  wherever the thresholds that choose among them are.
+- Eliminations are checked by linear algebra and by substituting, high powers by their values at a
+  system's known solutions, and large bases by known answers and by every pair of their members.
+- Each operation is run on a million terms or more, and checked by a formula, by its value at a point,
+  or by undoing it. Large calculations have to agree on 1, 2, 3, 4 and 16 cores.
+- Dense products and quotients, substitutions, high powers, large systems and moves have limits on
+  their CPU time or their steps.
+- About 90 products of set and random shapes have their memory measured, each in a process of its own.
+  The runtime's own memory varies, so a reading that's over by at most 2 MB is taken again.
+
+## Slow work
+
+**Nothing stops long work,** and there's no size limit to set. A calculation's steps and its result
+have to fit in memory, or it may stop your program. A short input can ask for a huge answer, as x^n
+divided by x - 1 does with its n terms, so check the degrees of input that you don't trust.
+
+Just one kind of hopeless work is refused. If a polynomial has two or more terms, and the exponent has
+a digit of 2^40 or more in base p, `power` fails with "the power is too long to work out".
+`substitute` has no such refusal.
+
+These are the kinds of work that are known to be slow.
+
+**Systems**
+- Some short systems take very long, or more memory than you have, whether you make the ideal,
+  eliminate from it or reorder its variables. Eliminating x and y from x^9·y + z^7 + y - 1,
+  y^9·z + x^8 + z - 2 and z^9·x + y^7 + x - 3 takes 24 s, and one more variable can make a system ten
+  or a hundred times slower.
+- Eliminating both parameters from a bicubic surface patch takes over 15 s.
+- The ideal of all 5,050 products of two of 100 variables, squares included, takes over 15 s.
+- A high power may take a step for each degree, or more, if the solutions are infinitely many, as with
+  the normal form of x^n by x^2 + y^2 - 1. It may also if they're only finite because of that power, as
+  with x·y - 1 and x^n, if the basis has huge degrees itself, or if variables are being eliminated.
+- With finitely many solutions, a high power's time still grows with the square of their number, or
+  faster, and with the number of high terms. It can be three times a plain division's where squaring
+  would take about as long.
+
+**Products, powers and quotients**
+- (x^7 + x + 1)^50001 modulo 100003 takes over 15 s, though it takes 4 s if you square repeatedly with
+  `multiply`.
+- Work goes term by term at any length if few terms are neighbors in the term order. That happens if
+  the exponents are tied together, so squaring (x·y + 1)^30000 takes over 15 s. It also happens if they
+  go in large, uneven steps, and it can if the two factors are long in different variables.
+- Division by a list of two or more goes term by term on one core. If g is dense in x and has 66,000
+  terms, dividing g^2 by the list g, y^2 takes over 15 s, where g alone takes 1 to 3 s.
+- `divide` and `divide_by_list` take a step for each term of the quotient, however high a power is.
+- In several variables, a dense product can take up to about ten times as long once a factor passes
+  131,072 terms, if the prime is small. So can one in a dozen variables or more.
+- Stray terms or a common factor make a dense product or quotient take up to about three times as
+  long. It may go term by term if a factor has over 1,024 strays, if they're a tenth of its terms or
+  more, or if both factors have several dense parts that are far apart.
+- A dense product may go term by term, at 10 to 30 times the cost for each pair, if a factor has under
+  32 terms or there are under 2^23 pairs. The same goes for a divisor of under 32 terms, or a division
+  that's short. At a million terms these take about a second at most, or a few for a quotient.
+
+**Substitutions**
+- Putting x + 1 for x in a sum of 100,000 powers, modulo 1000003, takes over 15 s.
+- Substituting for n powers can take time in n^3 when the answer has only n^2 terms. Putting
+  x^2 + x·y + y^2 for x in 1,000 powers takes 7 s.
+- A linear value has that cost if each power of x comes with another term, as in (x·y + 1)^1000, which
+  takes 9 s for x + y + 1. It also does if the polynomial has n^2 terms itself, where n = 3,000 takes
+  4 s. It doesn't in a sum of powers of x, in a few such sums times other terms, or in a homogeneous
+  polynomial in x and one of the value's variables.
+
+## Usual times
+
+These are from four cores of a shared Xeon, and vary by half from run to run. Large calculations use
+all the cores, but a basis mostly uses one. Set `STET_CORES` to use fewer. K(n) is Katsura's system, in
+n + 1 variables. To measure these and more, run `stet build bench/main.stet -o tmp/bench && tmp/bench`.
+
+| Work | Modulo 32003 | Modulo a 63-bit prime |
+|-|-:|-:|
+| A product of factors that have 1 to 60 terms | 6 µs | 6 µs |
+| A dense product, of 10,626 terms by as many | 6 ms | 15 ms |
+| Dividing it back | 12 ms | 21 ms |
+| A sparse product that has 5.8 million terms | 21 ms | 30 ms |
+| Dividing it back | 25 ms | 35 ms |
+| Squaring 66,000 terms in one variable | 0.2 s | 1 s |
+| Dividing it back | 1 s | 3 s |
+| Substituting x + y + 1 for x in a sum of 3,000 powers | 1.5 s | 1.5 s |
+| Printing 1.1 million terms, or reading them back | 14 ms | 17 ms |
+| Moving them to a ring with one more variable | 20 ms | 20 ms |
+| The basis of K(8) | 0.8 s | 1.4 s |
+| Eliminating all but one variable from K(7) | 0.7 s | 1.1 s |
+| Adding u0^p - u0 to K(7) | 0.2 s | 0.4 s |
+
+## How it works
+
+With three variables, x^3·y^2·z has the key `0x0006_0003_0002_0001`: the degree, and then each
+exponent. So multiplying terms is an addition, testing divisibility is a subtraction, and comparing
+terms is comparing integers. No exponent can exceed the degree, so a calculation knows how wide its
+fields have to be. When they no longer fit in one word, the key gets more words.
+
+A term takes 16 bytes while its key is one word, or 10 in a long polynomial whose prime is below 2^16.
+Results are stored in pages, so they aren't copied as they grow. A product of a million terms or more
+usually needs at most a tenth beyond its result, and rule 6 in NOTES.md gives the exact limits.
+
+Products and quotients are merged through a heap. Where terms share their degree and their first
+exponents, the heap takes a whole *block* of them as one entry, and their products are added up in a
+small table. Long dense factors are cut into *strips* instead, which each cover a fixed range of the
+possible terms. The densest of either are multiplied in *tiles*, which are vectors of floats. A dense
+factor that has stray terms or a common factor is first sorted into *clusters*, which are boxes of
+exponents that are far apart. Work that has nothing to merge needs no heap.
+
+A basis is found by Buchberger's algorithm, with Gebauer and Möller's criteria and the sugar strategy.
+A slow division, in a normal form or a step of a basis, takes turns with repeated squaring, and the
+first to finish gives the answer.
+
+## Where things are
+
+- packed_poly.stet has all the public calls, and internals/ has the code behind them. Start there with
+  multiplication.stet, division.stet, substitution.stet, normal_form.stet or groebner.stet, which
+  choose among the methods in the other files.
+- proved.stet has the laws about keys. The other claims are in the functions that they're about, and
+  internals/proofs/ and proofs/ have steps of their proofs.
+- tests/ tests the public calls, and has the plain model. Each .tests file in internals/ tests the
+  module beside it.
+- test/ has the scripts that run large inputs and measure time and memory. Its shell scripts build the
+  programs in test/optimized/, and test/support/ has the helpers that scripts and tests share.
+- slow/optimized.sh runs the largest inputs and many more random ones, which can take 15 minutes.
+- demo/ has a longer example: `stet build demo/main.stet -o tmp/demo && tmp/demo`.
+
+`stet prove --thorough` checks the proofs, and `stet test --thorough --scripts` runs every test but the
+slow script.

@@ -71,6 +71,8 @@ fn multiply(a: Terms, b: Terms, target: Target) -> Terms {
 // - Strips do if the factors are dense, but too long for blocks or for their tables.
 // - Clusters do if stray terms or a common factor spread out the other two's tables.
 fn by_cheapest_method(rows: Terms, columns: Terms, target: Target) -> Terms {
+  proved require target.layout.can_hold_product(rows.degree(), columns.degree())
+
   blocks = plan_blocks(rows, columns, target.layout)
   if is_worth_comparing(rows, columns, blocks is not none) {
     strips = strip_product.Product.of(rows, columns, target.prime)

@@ -1,6 +1,6 @@
 #!/bin/sh
 # Runs the largest inputs and many more random rounds in optimized builds, which the gate doesn't
-# make, on several numbers of cores. Run it from the project's top. It takes a few minutes.
+# make, on several numbers of cores. Run it from the project's top. It can take 15 minutes.
 set -e
 
 stet build test/large_inputs.stet -o tmp/large_inputs
